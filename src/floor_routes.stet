@@ -1,0 +1,28 @@
+// The routes for floors and their maps.
+import error
+import json { Json }
+import server/http { Created, Reply, Request, Response }
+import server/verbs { Verbs }
+import ./access { Supervisor }
+import ./floor { Floor }
+import ./grid
+import ./state { database, Slug }
+
+pub fn add_routes(edit router: http.Router<Text>) { router.write("POST /floors", add) }
+
+data NewFloor is Json { name: Slug, map: List<Text> }
+data FloorView is Json { name: Text, map: List<Text> }
+
+fn view(name: Str, floor: Floor) -> FloorView { FloorView { name, map: floor.grid.lines() } }
+
+fn add(caller: Supervisor, request: Request, new: NewFloor) -> Response {
+  floor = Floor(grid.parse(new.map)) catch bad {
+    fail error.with_field(error.bad_request("{bad.message}"), "map")
+  }
+
+  database.write(request, caller, (state, _) => {
+    if state.floors.has(new.name) { fail error.conflict(code: "name_taken") }
+    state.floors.insert(new.name, floor)
+    Created(view(new.name, floor)).respond()
+  })
+}

@@ -1,0 +1,70 @@
+// A floor's map, and values that are kept for each of its cells.
+import json { Json }
+
+pub const max_side = 256
+
+// x counts columns from the left, and y counts rows from the top. Both start at 0.
+pub data Cell is Json { x: Int, y: Int }
+
+// One value for each cell of a rectangle.
+pub data Layer<T> { rows: List<List<T>> }
+
+pub fn Layer.has<T>(self, cell: Cell) -> Bool {
+  0 <= cell.y < @rows.size and 0 <= cell.x < @rows[cell.y].size
+}
+
+pub fn Layer.at<T: Copy>(self, cell: Cell) -> T {
+  require @has(cell)
+
+  @rows[cell.y][cell.x]
+}
+
+// A dock isn't floor: robots drive over it, but don't clean it.
+pub table Tile | symbol: Char {
+  wall         | '#'
+  floor        | '.'
+  dock         | 'D'
+}
+
+pub data Grid { tiles: Layer<Tile> }
+
+pub table BadMap | message: Literal {
+  bad_size       | "must have 1 to 256 rows, of 1 to 256 cells"
+  ragged         | "must have rows of the same length"
+  unknown_symbol | "may only have # for a wall, . for floor and D for a dock"
+  no_dock        | "must have a dock"
+}
+
+pub fn parse(lines: [Text]) -> Grid {
+  first = lines.first() else fail BadMap.bad_size
+  if lines.size > max_side or not 1 <= first.size <= max_side { fail BadMap.bad_size }
+
+  var rows = List<List<Tile>>()
+  for line in lines {
+    if line.size != first.size { fail BadMap.ragged }
+    rows.push(line.char_list().map(symbol => {
+      Tile.all.first_where(tile => tile.symbol == symbol) else fail BadMap.unknown_symbol
+    }))
+  }
+
+  if not rows.any(row => row.has(:dock)) { fail BadMap.no_dock }
+  Grid { tiles: Layer { rows } }
+}
+
+pub fn Grid.is_floor(self, cell: Cell) -> Bool { @tiles.has(cell) and @tiles.at(cell) is :floor }
+
+pub fn Grid.is_dock(self, cell: Cell) -> Bool { @tiles.has(cell) and @tiles.at(cell) is :dock }
+
+// Draws the map as a line of text for each row.
+pub fn Grid.draw(self, symbol_of: fn(Cell, Tile) -> Char) -> List<Text> {
+  var lines = List<Text>()
+  for y, row in @tiles.rows {
+    var line = ""
+    for x, tile in row { line.push_char(symbol_of(Cell { x, y }, tile)) }
+    lines.push(line)
+  }
+
+  lines
+}
+
+pub fn Grid.lines(self) -> List<Text> { @draw((_, tile) => tile.symbol) }
