@@ -1,12 +1,29 @@
 // Who is calling, and what each kind of caller may do.
+import codec
 import server/auth
 import server/config
 import server/http
+import server/verbs
+import ./state { database, Bearer }
 
+const cleaner_role = 1
 pub const supervisor_role = 2
 
 pub type Supervisor = http.Staff<Text>
 
+// A cleaner or a supervisor.
+pub type Person = verbs.HasRole<Text, cleaner_role>
+
+table role_of(bearer: Bearer) -> Int { :cleaner(_) => cleaner_role }
+
+// Supervisors' tokens come from a setting, and everyone else has a key that a supervisor issued.
 pub fn sign_in(supervisors: config.Tokens, request: http.SignInRequest) -> auth.SignIn<Text> {
-  auth.by_proof(auth.verify_token(request.bearer(), supervisors), supervisor_role)
+  if auth.verify_token(request.bearer(), supervisors) is some(proof) {
+    return auth.by_proof(proof, supervisor_role)
+  }
+
+  auth.by_hash(request.bearer(), hash => {
+    (id, key) = database.state().keys.find(it => it.hash, codec.hex(hash)) else return :unknown
+    :found(id, role_of(key.bearer))
+  })
 }

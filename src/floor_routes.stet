@@ -3,12 +3,16 @@ import error
 import json { Json }
 import server/http { Created, Reply, Request, Response }
 import server/verbs { Verbs }
-import ./access { Supervisor }
+import ./access { Person, Supervisor }
 import ./floor { Floor }
 import ./grid
 import ./state { database, Slug }
 
-pub fn add_routes(edit router: http.Router<Text>) { router.write("POST /floors", add) }
+pub fn add_routes(edit router: http.Router<Text>) {
+  router.write("POST /floors", add)
+  router.read("GET /floors", list)
+  router.read("GET /floors/:name", show)
+}
 
 data NewFloor is Json { name: Slug, map: List<Text> }
 data FloorView is Json { name: Text, map: List<Text> }
@@ -25,4 +29,14 @@ fn add(caller: Supervisor, request: Request, new: NewFloor) -> Response {
     state.floors.insert(new.name, floor)
     Created(view(new.name, floor)).respond()
   })
+}
+
+data FloorNames is Json { floors: List<Text> }
+
+fn list(_: Person, request: Request) -> FloorNames {
+  database.read(request, state => FloorNames { floors: state.floors.all().keys() })
+}
+
+fn show(_: Person, request: Request, name: Str) -> FloorView {
+  database.read(request, state => view(name, state.floor(name)))
 }

@@ -8,10 +8,12 @@ import server/config
 import server/http
 import server/saved_state
 import ./access
+import ./cleaner_routes
 import ./floor_routes
 import ./state { database }
 
 fn add_routes(edit router: http.Router<Text>) {
+  cleaner_routes.add_routes(edit router)
   floor_routes.add_routes(edit router)
   router.health("/healthz", () => true)
 }

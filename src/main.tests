@@ -20,12 +20,20 @@ fn add_floor(name: Str, map: [Text]) -> Reply {
   supervisor().post("/floors", json.object().put("name", name).put("map", map).finish())
 }
 
+fn add_cleaner(name: Str) -> TestClient {
+  added = supervisor().post("/cleaners", json.object().put("name", name).finish())
+  with_token(name, added.text_at("token"))
+}
+
 test "a floor survives a crash, and its name can't be used again" {
   with_server(() => {
     expect add_floor("ground", ["D.."]).text_at("map.0") == "D.."
     kill()
     start([])
     expect add_floor("ground", ["D."]).status() == 409
+    expect supervisor().get("/floors").json_at("floors") == `["ground"]`
+    expect supervisor().get("/floors/ground").json_at("map") == `["D.."]`
+    expect supervisor().get("/floors/attic").status() == 404
   })
 }
 
@@ -34,5 +42,21 @@ test "a floor needs a supervisor, a plain name and a valid map" {
     expect anonymous().post("/floors", `{"name":"ground","map":["D."]}`).status() == 401
     expect add_floor("Ground floor", ["D."]).text_at("field") == "name"
     expect add_floor("ground", [".."]).text_at("message") == "map: must have a dock"
+  })
+}
+
+test "a cleaner can read maps until their key is revoked, but can't add floors or keys" {
+  with_server(() => {
+    cleo = add_cleaner("cleo")
+    expect supervisor().post("/cleaners", `{"name":"cleo"}`).status() == 409
+    expect supervisor().get("/cleaners").json_at("cleaners") == `["cleo"]`
+    expect cleo.get("/floors").status() == 200
+    expect cleo.post("/floors", `{"name":"ground","map":["D."]}`).status() == 403
+    expect cleo.post("/cleaners", `{"name":"pal"}`).status() == 403
+
+    expect supervisor().delete("/cleaners/cleo").status() == 204
+    expect supervisor().delete("/cleaners/cleo").status() == 404
+    _ = add_cleaner("cleo")
+    expect cleo.get("/floors").status() == 401
   })
 }

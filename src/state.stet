@@ -1,4 +1,5 @@
 // The stored data, and the rules that every change has to follow.
+import error
 import server/saved_state { Tx }
 import server/store
 import ./floor { Floor }
@@ -8,16 +9,44 @@ pub type Slug = Text
   where 1 <= it.size <= 40 and it.bytes.all(byte => byte is 'a'..='z' | '0'..='9' | '-'),
     "must be 1 to 40 lower-case letters, digits and hyphens"
 
-pub type State { pub floors: store.Table<Text, Floor> = store.Table() }
+pub type Bearer = cleaner(Text)
+
+// The id that a bearer is signed in under.
+pub fn Bearer.caller_id(self) -> Text {
+  match self {
+    :cleaner(name) => "cleaner:{name}"
+  }
+}
+
+// Only the hash of a key's token is stored.
+pub data Key { bearer: Bearer, hash: Text }
+pub data KeyIndexes { hash: store.Index<Text> }
+
+KeyIndexes is store.Indexes<Text, Key> {
+  fn add_keys(edit self, _caller_id: Text, key: Key) { @hash.add_unique(key.hash) }
+}
+
+pub type State {
+  pub floors: store.Table<Text, Floor> = store.Table(),
+  pub keys: store.Table<Text, Key, store.InMemory, KeyIndexes> = store.Table(),  // by caller id
+}
 
 pub State is store.Tables
 
 pub const database = saved_state.Database<State>.new()
 
+pub fn State.floor(self, name: Str) -> Floor { error.found(@floors.get(name)) }
+
 pub State is saved_state.Stored {
+  // Stops a request whose key was revoked after it had signed in.
+  fn check_caller(self, user: saved_state.AppUser, _now: Moment) {
+    hash = user.key_hash else return
+    if @keys.find(it => it.hash, hash) is none { fail error.new(401, code: "key_revoked") }
+  }
+
   fn rules(before: State, after: State, edit tx: Tx) {
     // A new table won't compile until it's listed here.
-    State { floors } = after
+    State { floors, keys: _ } = after
 
     same_maps = floors.all_changes(before.floors, (_, earlier, later) => {
       if earlier is some(was) and later is some(now) { was.grid == now.grid } else { true }
