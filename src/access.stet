@@ -6,6 +6,7 @@ import server/http
 import server/verbs
 import ./state { database, Bearer }
 
+const robot_role = 0
 const cleaner_role = 1
 pub const supervisor_role = 2
 
@@ -14,7 +15,10 @@ pub type Supervisor = http.Staff<Text>
 // A cleaner or a supervisor.
 pub type Person = verbs.HasRole<Text, cleaner_role>
 
-table role_of(bearer: Bearer) -> Int { :cleaner(_) => cleaner_role }
+table role_of(bearer: Bearer) -> Int {
+  :cleaner(_)  => cleaner_role
+  :robot(_, _) => robot_role
+}
 
 // Supervisors' tokens come from a setting, and everyone else has a key that a supervisor issued.
 pub fn sign_in(supervisors: config.Tokens, request: http.SignInRequest) -> auth.SignIn<Text> {

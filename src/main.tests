@@ -25,6 +25,18 @@ fn add_cleaner(name: Str) -> TestClient {
   with_token(name, added.text_at("token"))
 }
 
+// It takes 1 mWh to drive a cell, and 1 mWh and 1 ml to clean it.
+fn register(floor: Str, name: Str) -> Reply {
+  usage =
+    json.object().put("drive_mwh", 1).put("clean_mwh", 1).put("water_ml", 1).put("reserve_mwh", 10)
+  body = json.object().put("name", name).object("usage", usage).finish()
+  supervisor().post("/floors/{floor}/robots", body)
+}
+
+fn add_robot(floor: Str, name: Str) -> TestClient {
+  with_token(name, register(floor, name).text_at("token"))
+}
+
 test "a floor survives a crash, and its name can't be used again" {
   with_server(() => {
     expect add_floor("ground", ["D.."]).text_at("map.0") == "D.."
@@ -58,5 +70,29 @@ test "a cleaner can read maps until their key is revoked, but can't add floors o
     expect supervisor().delete("/cleaners/cleo").status() == 404
     _ = add_cleaner("cleo")
     expect cleo.get("/floors").status() == 401
+  })
+}
+
+test "a robot's key opens none of the people's routes, and ends when the robot is removed" {
+  with_server(() => {
+    _ = add_floor("ground", ["D.."])
+    rosie = add_robot("ground", "Rosie")
+    expect register("ground", "Rosie").status() == 409
+    expect register("attic", "Rosie").status() == 404
+    expect supervisor().get("/floors/ground/robots").text_at("robots.0.name") == "Rosie"
+    expect rosie.get("/floors/ground").status() == 403
+
+    expect supervisor().delete("/floors/ground/robots/1").status() == 204
+    expect supervisor().delete("/floors/ground/robots/1").status() == 404
+    expect register("ground", "Rosie").int_at("id") == 2
+    expect rosie.get("/floors/ground").status() == 401
+  })
+}
+
+test "a floor has at most 32 robots" {
+  with_server(() => {
+    _ = add_floor("ground", ["D.."])
+    for i in 0..32 { expect register("ground", "robot {i}").status() == 201 }
+    expect register("ground", "one more").text_at("error") == "too_many_robots"
   })
 }

@@ -3,18 +3,20 @@ import error
 import server/saved_state { Tx }
 import server/store
 import ./floor { Floor }
+import ./robot { RobotId }
 
 // A name that goes in a path.
 pub type Slug = Text
   where 1 <= it.size <= 40 and it.bytes.all(byte => byte is 'a'..='z' | '0'..='9' | '-'),
     "must be 1 to 40 lower-case letters, digits and hyphens"
 
-pub type Bearer = cleaner(Text)
+pub type Bearer = cleaner(Text) | robot(floor: Text, id: RobotId)
 
 // The id that a bearer is signed in under.
 pub fn Bearer.caller_id(self) -> Text {
   match self {
     :cleaner(name) => "cleaner:{name}"
+    :robot(_, id) => "robot:{id}"
   }
 }
 
@@ -29,6 +31,7 @@ KeyIndexes is store.Indexes<Text, Key> {
 pub type State {
   pub floors: store.Table<Text, Floor> = store.Table(),
   pub keys: store.Table<Text, Key, store.InMemory, KeyIndexes> = store.Table(),  // by caller id
+  pub last_robot_id: Int = 0,
 }
 
 pub State is store.Tables
@@ -46,7 +49,7 @@ pub State is saved_state.Stored {
 
   fn rules(before: State, after: State, edit tx: Tx) {
     // A new table won't compile until it's listed here.
-    State { floors, keys: _ } = after
+    State { floors, keys: _, last_robot_id: _ } = after
 
     same_maps = floors.all_changes(before.floors, (_, earlier, later) => {
       if earlier is some(was) and later is some(now) { was.grid == now.grid } else { true }

@@ -1,0 +1,66 @@
+// The routes for a floor's robots.
+import codec
+import error
+import json { Json }
+import server/auth
+import server/http { Request, Response }
+import server/verbs { Verbs }
+import ./access { Person, Supervisor }
+import ./floor { max_robots }
+import ./robot { Robot, RobotId, RobotName, Usage }
+import ./state { database, Bearer, Key }
+
+pub fn add_routes(edit router: http.Router<Text>) {
+  router.write("POST /floors/:name/robots", add)
+  router.read("GET /floors/:name/robots", list)
+  router.write("DELETE /floors/:name/robots/:id", remove)
+}
+
+data NewRobot is Json { name: RobotName, usage: Usage }
+data RobotView is Json { id: RobotId, name: Text, usage: Usage }
+
+fn view(id: RobotId, robot: Robot) -> RobotView {
+  RobotView { id, name: robot.name, usage: robot.usage }
+}
+
+fn add(caller: Supervisor, request: Request, name: Str, new: NewRobot) -> Response {
+  robot = Robot { name: new.name, usage: new.usage }
+  token = auth.new_token()
+  response = database.write(request, caller, (state, _) => {
+    var floor = state.floor(name)
+    if floor.robots.size >= max_robots { fail error.conflict(code: "too_many_robots") }
+    if floor.robots.any((_, other) => other.name == new.name) {
+      fail error.conflict(code: "name_taken")
+    }
+
+    id = RobotId.of(state.last_robot_id + 1) else fail error.conflict(code: "out_of_ids")
+    state.last_robot_id = id
+    floor.add_robot(id, robot)
+    state.floors.put(name, floor)
+
+    bearer = Bearer.robot(name, id)
+    state.keys.insert(bearer.caller_id(), Key { bearer, hash: codec.hex(token.hash) })
+    http.json_of(201, view(id, robot))
+  })
+
+  response.with_token("token", token)
+}
+
+data RobotList is Json { robots: List<RobotView> }
+
+fn list(_: Person, request: Request, name: Str) -> RobotList {
+  database.read(request, state => {
+    RobotList { robots: state.floor(name).robots.map((id, robot) => view(id, robot)) }
+  })
+}
+
+fn remove(caller: Supervisor, request: Request, name: Str, id: RobotId) -> Response {
+  database.write(request, caller, (state, _) => {
+    var floor = state.floor(name)
+    if not floor.robots.has(id) { fail error.not_found() }
+    floor.remove_robot(id)
+    state.floors.put(name, floor)
+    state.keys.remove(Bearer.robot(name, id).caller_id())
+    http.empty(204)
+  })
+}
