@@ -9,12 +9,14 @@ import server/http
 import server/saved_state
 import ./access
 import ./cleaner_routes
+import ./closure_routes
 import ./floor_routes
 import ./robot_routes
 import ./state { database }
 
 fn add_routes(edit router: http.Router<Text>) {
   cleaner_routes.add_routes(edit router)
+  closure_routes.add_routes(edit router)
   floor_routes.add_routes(edit router)
   robot_routes.add_routes(edit router)
   router.health("/healthz", () => true)

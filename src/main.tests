@@ -1,6 +1,6 @@
 // These tests run the real server on a simulated network, disk and clock.
 import json
-import server/scenarios { Reply, TestClient, anonymous, as_user, kill, start }
+import server/scenarios { Reply, TestClient, anonymous, as_user, kill, start, wait }
 
 with scenarios
 
@@ -94,5 +94,42 @@ test "a floor has at most 32 robots" {
     _ = add_floor("ground", ["D.."])
     for i in 0..32 { expect register("ground", "robot {i}").status() == 201 }
     expect register("ground", "one more").text_at("error") == "too_many_robots"
+  })
+}
+
+const closures = "/floors/ground/closures"
+
+test "a closure lasts for its minutes, or until someone reopens it" {
+  with_server(() => {
+    _ = add_floor("ground", ["D..", "..."])
+    cleo = add_cleaner("cleo")
+    wet = cleo.post(
+      closures,
+      `{"area":{"x":1,"y":0,"width":2,"height":2},"note":"wet","minutes":20}`,
+    )
+    locked = cleo.post(closures, `{"area":{"x":2,"y":1},"note":"locked"}`)
+    expect wet.text_at("closed_by") == "cleaner:cleo" and wet.is_time_near("until", 20m)
+
+    wait(19m)
+    expect cleo.get(closures).int_at("closures.size") == 2
+    wait(1m)
+    expect cleo.get(closures).text_at("closures.0.note") == "locked"
+    expect cleo.delete("{closures}/{wet.text_at("id")}").status() == 404
+    expect supervisor().delete("{closures}/{locked.text_at("id")}").status() == 204
+    expect cleo.get(closures).int_at("closures.size") == 0
+  })
+}
+
+test "a closure has to be on the map, and at most 200 are in force" {
+  with_server(() => {
+    _ = add_floor("ground", ["D.."])
+    too_wide = `{"area":{"x":1,"y":0,"width":3},"note":"wet"}`
+    expect supervisor().post(closures, too_wide).text_at("field") == "area"
+
+    brief = `{"area":{"x":1,"y":0},"note":"wet","minutes":10}`
+    for _ in 0..200 { expect supervisor().post(closures, brief).status() == 201 }
+    expect supervisor().post(closures, brief).text_at("error") == "too_many_closures"
+    wait(10m)
+    expect supervisor().post(closures, brief).status() == 201
   })
 }

@@ -1,0 +1,65 @@
+// The routes by which cleaners close and reopen areas.
+import error
+import json { Json }
+import server/http { Created, Reply, Request, Response }
+import server/verbs { Verbs }
+import ./access { Person }
+import ./closure { Area, Closure, Note }
+import ./floor { max_closures }
+import ./state { database }
+
+pub fn add_routes(edit router: http.Router<Text>) {
+  router.write("POST /floors/:name/closures", close)
+  router.read("GET /floors/:name/closures", list)
+  router.write("DELETE /floors/:name/closures/:id", reopen)
+}
+
+type Minutes = Int where 1 <= it <= 365 * 24 * 60
+
+data NewClosure is Json { area: Area, note: Note, minutes: Minutes? }
+data ClosureView is Json { id: Text, area: Area, note: Text, closed_by: Text, until: Moment? }
+
+fn view(id: Str, closure: Closure) -> ClosureView {
+  Closure { area, note, closed_by, until } = closure
+  ClosureView { id, area, note, closed_by, until }
+}
+
+fn close(person: Person, request: Request, name: Str, new: NewClosure) -> Response {
+  database.write(request, person.caller, (state, tx) => {
+    var floor = state.floor(name)
+    if not floor.grid.tiles.has(new.area.bottom_right()) {
+      fail error.with_field(error.bad_request("must be on the map"), "area")
+    }
+
+    if floor.closures_in_force(tx.now).size >= max_closures {
+      fail error.conflict(code: "too_many_closures")
+    }
+
+    id = tx.new_id()
+    until = new.minutes.map(minutes => tx.now + 1m * minutes)
+    closure = Closure { area: new.area, note: new.note, closed_by: tx.user_id, until }
+    floor.close(id, closure, tx.now)
+    state.floors.put(name, floor)
+    Created(view(id, closure)).respond()
+  })
+}
+
+data ClosureList is Json { closures: List<ClosureView> }
+
+fn list(_: Person, request: Request, name: Str) -> ClosureList {
+  now = Clock.now()
+  database.read(request, state => {
+    in_force = state.floor(name).closures_in_force(now)
+    ClosureList { closures: in_force.map((id, closure) => view(id, closure)) }
+  })
+}
+
+fn reopen(person: Person, request: Request, name: Str, id: Str) -> Response {
+  database.write(request, person.caller, (state, tx) => {
+    var floor = state.floor(name)
+    if not floor.closures_in_force(tx.now).has(id) { fail error.not_found() }
+    floor.reopen(id)
+    state.floors.put(name, floor)
+    http.empty(204)
+  })
+}
