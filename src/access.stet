@@ -1,10 +1,13 @@
 // Who is calling, and what each kind of caller may do.
 import codec
+import error
 import server/auth
 import server/config
 import server/http
+import server/saved_state { Tx }
 import server/verbs
-import ./state { database, Bearer }
+import ./robot { RobotId }
+import ./state { database, Bearer, State }
 
 const robot_role = 0
 const cleaner_role = 1
@@ -30,4 +33,13 @@ pub fn sign_in(supervisors: config.Tokens, request: http.SignInRequest) -> auth.
     (id, key) = database.state().keys.find(it => it.hash, codec.hex(hash)) else return :unknown
     :found(id, role_of(key.bearer))
   })
+}
+
+// Returns the floor and the id of the robot that's making this change, and refuses anyone else.
+pub fn calling_robot(state: State, tx: Tx) -> (Text, RobotId) {
+  if tx.role == robot_role and state.keys.get(tx.user_id)?.bearer is some(:robot(floor, id)) {
+    return (floor, id)
+  }
+
+  fail error.forbidden("only a robot can check in", code: "not_a_robot")
 }

@@ -1,7 +1,7 @@
 // All that's known about one floor, and the events that change it. Nothing here uses a port.
 import ./closure { Closure }
-import ./grid { Grid }
-import ./robot { Robot, RobotId }
+import ./grid { Cell, Grid }
+import ./robot { Reading, Robot, RobotId }
 
 pub const max_robots = 32
 pub const max_closures = 200
@@ -10,6 +10,7 @@ pub data Floor {
   grid: Grid,
   robots: Map<RobotId, Robot> = Map(),
   closures: Map<Text, Closure> = Map(),  // by id, including some that have run out
+  obstacles: Map<Cell, Moment> = Map(),  // with when each was last seen
 }
 
 pub fn Floor.new(take grid: Grid) -> Floor { Floor { grid } }
@@ -34,3 +35,29 @@ pub fn Floor.close(edit self, id: Str, take closure: Closure, now: Moment) {
 }
 
 pub fn Floor.reopen(edit self, id: Str) { @closures.retain((other, _) => other != id) }
+
+pub fn Floor.clear_obstacle(edit self, cell: Cell) { _ = @obstacles.swap_remove(cell) }
+
+pub data CheckIn { reading: Reading, obstacles: List<Cell> = [] }
+
+pub type BadCheckIn = out_of_order(last_sequence: Int) | position_in_wall | obstacle_in_wall
+
+pub fn Floor.record(edit self, id: RobotId, check_in: CheckIn) {
+  require @robots.has(id)
+  claim if fails { identical(self, old self) }
+
+  reading = check_in.reading
+  var robot = @robots.get(id) else panic("the robot is on this floor")
+
+  // A check-in that was delayed would replace a reading with an older one.
+  if robot.reading is some(last) and reading.sequence <= last.sequence {
+    fail BadCheckIn.out_of_order(last.sequence)
+  }
+
+  if @grid.is_wall(reading.position) { fail BadCheckIn.position_in_wall }
+  if check_in.obstacles.any(cell => @grid.is_wall(cell)) { fail BadCheckIn.obstacle_in_wall }
+
+  robot.reading = reading
+  @robots[id] = robot
+  for cell in check_in.obstacles { @obstacles[cell] = reading.at }
+}

@@ -51,6 +51,9 @@ pub fn parse(lines: [Text]) -> Grid {
   Grid { tiles: Layer { rows } }
 }
 
+// Whatever is off the map counts as a wall.
+pub fn Grid.is_wall(self, cell: Cell) -> Bool { not @tiles.has(cell) or @tiles.at(cell) is :wall }
+
 pub fn Grid.is_floor(self, cell: Cell) -> Bool { @tiles.has(cell) and @tiles.at(cell) is :floor }
 
 pub fn Grid.is_dock(self, cell: Cell) -> Bool { @tiles.has(cell) and @tiles.at(cell) is :dock }

@@ -8,6 +8,7 @@ import server/config
 import server/http
 import server/saved_state
 import ./access
+import ./check_in_routes
 import ./cleaner_routes
 import ./closure_routes
 import ./floor_routes
@@ -15,6 +16,7 @@ import ./robot_routes
 import ./state { database }
 
 fn add_routes(edit router: http.Router<Text>) {
+  check_in_routes.add_routes(edit router)
   cleaner_routes.add_routes(edit router)
   closure_routes.add_routes(edit router)
   floor_routes.add_routes(edit router)

@@ -37,6 +37,18 @@ fn add_robot(floor: Str, name: Str) -> TestClient {
   with_token(name, register(floor, name).text_at("token"))
 }
 
+// A check-in from the top row. `more` is further members of the JSON object, each after a comma.
+fn check_in(robot: TestClient, sequence: Int, x: Int, more: Str = "") -> Reply {
+  position = json.object().put("x", x).put("y", 0)
+  body = json.object()
+    .put("sequence", sequence)
+    .object("position", position)
+    .put("battery_mwh", 1000)
+    .put("water_ml", 1000)
+    .finish()
+  robot.post("/check-ins", "{body.trim_suffix("}")}{more}}")
+}
+
 test "a floor survives a crash, and its name can't be used again" {
   with_server(() => {
     expect add_floor("ground", ["D.."]).text_at("map.0") == "D.."
@@ -131,5 +143,55 @@ test "a closure has to be on the map, and at most 200 are in force" {
     expect supervisor().post(closures, brief).text_at("error") == "too_many_closures"
     wait(10m)
     expect supervisor().post(closures, brief).status() == 201
+  })
+}
+
+fn condition_of_first_robot() -> Text {
+  supervisor().get("/floors/ground/robots").text_at("robots.0.condition")
+}
+
+test "a robot's condition follows its check-ins, and their absence" {
+  with_server(() => {
+    _ = add_floor("ground", ["D.."])
+    rosie = add_robot("ground", "Rosie")
+    expect condition_of_first_robot() == "never_seen"
+    _ = check_in(rosie, 1, 0)
+    expect condition_of_first_robot() == "ready"
+    _ = check_in(rosie, 2, 0, `,"status":"paused"`)
+    expect condition_of_first_robot() == "paused"
+    wait(5m)
+    expect condition_of_first_robot() == "silent"
+    _ = check_in(rosie, 3, 1, `,"status":"stuck"`)
+    wait(5m)
+    expect condition_of_first_robot() == "stuck"
+  })
+}
+
+test "a check-in that's late, off the floor or not from a robot is refused" {
+  with_server(() => {
+    _ = add_floor("ground", ["D.#"])
+    rosie = add_robot("ground", "Rosie")
+    _ = check_in(rosie, 7, 1)
+    expect check_in(rosie, 7, 0).text_at("error") == "out_of_order"
+    for x in [-1, 2, 3, Int.max_value()] {
+      expect check_in(rosie, 8, x).text_at("field") == "position"
+    }
+
+    expect check_in(rosie, 8, 0, `,"obstacles":[{"x":2,"y":0}]`).text_at("field") == "obstacles"
+    expect check_in(supervisor(), 8, 0).status() == 403
+    expect check_in(add_cleaner("cleo"), 8, 0).status() == 403
+    expect supervisor().get("/floors/ground/robots").int_at("robots.0.last_check_in.position.x")
+      == 1
+  })
+}
+
+test "an obstacle is known until someone clears it" {
+  with_server(() => {
+    _ = add_floor("ground", ["D.."])
+    _ = check_in(add_robot("ground", "Rosie"), 1, 0, `,"obstacles":[{"x":2,"y":0}]`)
+    cleo = add_cleaner("cleo")
+    expect cleo.get("/floors/ground/obstacles").json_at("obstacles") == `[{"x":2,"y":0}]`
+    expect cleo.delete("/floors/ground/obstacles/2/0").status() == 204
+    expect cleo.delete("/floors/ground/obstacles/2/0").status() == 404
   })
 }

@@ -1,5 +1,9 @@
 // A robot, and what its work costs it.
 import json { Json }
+import ./grid { Cell }
+
+// How long an order lasts. A robot that hasn't checked in for this long has to stop working.
+pub const order_lifetime = 5m
 
 pub type RobotId = Int where 1 <= it <= 1_000_000_000
 pub type RobotName = Text where 1 <= it.size <= 100
@@ -16,4 +20,39 @@ pub data Usage is Json {
   reserve_mwh: Amount,        // what has to be left when it gets back to a dock
 }
 
-pub data Robot { name: RobotName, usage: Usage }
+// A robot says that it's paused while it doesn't want work, as when it's charging.
+pub type Status = ready | paused | stuck
+
+// What a robot said of itself when it checked in.
+pub data Reading is Json {
+  sequence: Int,
+  at: Moment,
+  position: Cell,
+  battery_mwh: Amount,
+  water_ml: Amount,
+  status: Status,
+}
+
+pub data Robot { name: RobotName, usage: Usage, reading: Reading? = none }
+
+pub fn Robot.is_in_contact(self, now: Moment) -> Bool {
+  @reading is some(last) and now < last.at + order_lifetime
+}
+
+pub fn Robot.is_stuck_at(self, cell: Cell) -> Bool {
+  @reading is some(last) and last.status is :stuck and last.position == cell
+}
+
+pub type Condition = never_seen | ready | paused | stuck | silent
+pub Condition is Json
+
+// A stuck robot is taken to be stuck until it says otherwise, even if its battery runs out.
+pub fn Robot.condition(self, now: Moment) -> Condition {
+  last = @reading else return :never_seen
+  match last.status {
+    :stuck => :stuck
+    _ if not @is_in_contact(now) => :silent
+    :paused => :paused
+    :ready => :ready
+  }
+}

@@ -7,7 +7,7 @@ import server/http { Request, Response }
 import server/verbs { Verbs }
 import ./access { Person, Supervisor }
 import ./floor { max_robots }
-import ./robot { Robot, RobotId, RobotName, Usage }
+import ./robot { Condition, Reading, Robot, RobotId, RobotName, Usage }
 import ./state { database, Bearer, Key }
 
 pub fn add_routes(edit router: http.Router<Text>) {
@@ -17,16 +17,24 @@ pub fn add_routes(edit router: http.Router<Text>) {
 }
 
 data NewRobot is Json { name: RobotName, usage: Usage }
-data RobotView is Json { id: RobotId, name: Text, usage: Usage }
 
-fn view(id: RobotId, robot: Robot) -> RobotView {
-  RobotView { id, name: robot.name, usage: robot.usage }
+data RobotView is Json {
+  id: RobotId,
+  name: Text,
+  usage: Usage,
+  condition: Condition,
+  last_check_in: Reading?,
+}
+
+fn view(id: RobotId, robot: Robot, now: Moment) -> RobotView {
+  Robot { name, usage, reading } = robot
+  RobotView { id, name, usage, condition: robot.condition(now), last_check_in: reading }
 }
 
 fn add(caller: Supervisor, request: Request, name: Str, new: NewRobot) -> Response {
   robot = Robot { name: new.name, usage: new.usage }
   token = auth.new_token()
-  response = database.write(request, caller, (state, _) => {
+  response = database.write(request, caller, (state, tx) => {
     var floor = state.floor(name)
     if floor.robots.size >= max_robots { fail error.conflict(code: "too_many_robots") }
     if floor.robots.any((_, other) => other.name == new.name) {
@@ -40,7 +48,7 @@ fn add(caller: Supervisor, request: Request, name: Str, new: NewRobot) -> Respon
 
     bearer = Bearer.robot(name, id)
     state.keys.insert(bearer.caller_id(), Key { bearer, hash: codec.hex(token.hash) })
-    http.json_of(201, view(id, robot))
+    http.json_of(201, view(id, robot, tx.now))
   })
 
   response.with_token("token", token)
@@ -49,8 +57,9 @@ fn add(caller: Supervisor, request: Request, name: Str, new: NewRobot) -> Respon
 data RobotList is Json { robots: List<RobotView> }
 
 fn list(_: Person, request: Request, name: Str) -> RobotList {
+  now = Clock.now()
   database.read(request, state => {
-    RobotList { robots: state.floor(name).robots.map((id, robot) => view(id, robot)) }
+    RobotList { robots: state.floor(name).robots.map((id, robot) => view(id, robot, now)) }
   })
 }
 

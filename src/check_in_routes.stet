@@ -1,0 +1,67 @@
+// The route by which robots check in, and those for the obstacles that they find.
+import error
+import json { Json }
+import server/http { Request, Response, SignedIn }
+import server/verbs { Verbs }
+import ./access { Person }
+import ./floor { BadCheckIn, CheckIn }
+import ./grid { Cell }
+import ./robot { Amount, Reading, Status }
+import ./state { database }
+
+pub fn add_routes(edit router: http.Router<Text>) {
+  // This is room for every cell of the largest floor.
+  router.with(http.Options { max_body: 4 << 20 }, group => group.write("POST /check-ins", check_in))
+  router.read("GET /floors/:name/obstacles", list_obstacles)
+  router.write("DELETE /floors/:name/obstacles/:x/:y", clear_obstacle)
+}
+
+data NewCheckIn is Json {
+  sequence: Int,
+  position: Cell,
+  battery_mwh: Amount,
+  water_ml: Amount,
+  status: Status = :ready,
+  obstacles: List<Cell> = [],
+}
+
+fn NewCheckIn.received(self, at: Moment) -> CheckIn {
+  NewCheckIn { sequence, position, battery_mwh, water_ml, status, obstacles } = self
+  CheckIn { reading: Reading { sequence, at, position, battery_mwh, water_ml, status }, obstacles }
+}
+
+fn refusal(bad: BadCheckIn) -> error.Error {
+  match bad {
+    :out_of_order(last) => error.conflict("sequence must be above {last}", code: "out_of_order")
+    :position_in_wall => error.with_field(error.bad_request("must be floor or a dock"), "position")
+    :obstacle_in_wall =>
+      error.with_field(error.bad_request("must be on floor or docks"), "obstacles")
+  }
+}
+
+fn check_in(caller: SignedIn<Text>, request: Request, new: NewCheckIn) -> Response {
+  database.write(request, caller, (state, tx) => {
+    (name, id) = access.calling_robot(state, tx)
+    var floor = state.floor(name)
+    floor.record(id, new.received(tx.now)) catch bad { fail refusal(bad) }
+    state.floors.put(name, floor)
+    http.empty(204)
+  })
+}
+
+data ObstacleList is Json { obstacles: List<Cell> }
+
+fn list_obstacles(_: Person, request: Request, name: Str) -> ObstacleList {
+  database.read(request, state => ObstacleList { obstacles: state.floor(name).obstacles.keys() })
+}
+
+fn clear_obstacle(person: Person, request: Request, name: Str, x: Int, y: Int) -> Response {
+  cell = Cell { x, y }
+  database.write(request, person.caller, (state, _) => {
+    var floor = state.floor(name)
+    if not floor.obstacles.has(cell) { fail error.not_found() }
+    floor.clear_obstacle(cell)
+    state.floors.put(name, floor)
+    http.empty(204)
+  })
+}
