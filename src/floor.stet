@@ -1,6 +1,7 @@
 // All that's known about one floor, and the events that change it. Nothing here uses a port.
 import ./closure { Closure }
-import ./grid { Cell, Grid }
+import ./grid { Cell, Grid, Layer }
+import ./paths { Distances }
 import ./robot { Reading, Robot, RobotId }
 
 pub const max_robots = 32
@@ -37,6 +38,28 @@ pub fn Floor.close(edit self, id: Str, take closure: Closure, now: Moment) {
 pub fn Floor.reopen(edit self, id: Str) { @closures.retain((other, _) => other != id) }
 
 pub fn Floor.clear_obstacle(edit self, cell: Cell) { _ = @obstacles.swap_remove(cell) }
+
+pub fn Floor.is_closed(self, cell: Cell, now: Moment) -> Bool {
+  @closures.any((_, closure) => closure.area.has(cell) and closure.is_in_force(now))
+}
+
+pub fn Floor.is_obstructed(self, cell: Cell) -> Bool {
+  @obstacles.has(cell) or @robots.any((_, robot) => robot.is_stuck_at(cell))
+}
+
+// Whether a robot may drive onto this cell.
+pub fn Floor.is_open(self, cell: Cell, now: Moment) -> Bool {
+  not (@grid.is_wall(cell) or @is_closed(cell, now) or @is_obstructed(cell))
+}
+
+pub fn Floor.open_cells(self, now: Moment) -> Layer<Bool> {
+  @grid.tiles.map((cell, _) => @is_open(cell, now))
+}
+
+// How far each cell is from the nearest open dock.
+pub fn Floor.moves_to_dock(self, is_open: Layer<Bool>) -> Distances {
+  paths.distances(is_open, is_open.cells_where((cell, open) => open and @grid.is_dock(cell)))
+}
 
 pub data CheckIn { reading: Reading, obstacles: List<Cell> = [] }
 

@@ -6,6 +6,16 @@ pub const max_side = 256
 // x counts columns from the left, and y counts rows from the top. Both start at 0.
 pub data Cell is Json { x: Int, y: Int }
 
+// Left and right come first, so that a route which takes the first free neighbor sweeps in rows.
+pub fn Cell.neighbors(self) -> [Cell; 4] {
+  [
+    Cell { x: @x - 1, y: @y },
+    Cell { x: @x + 1, y: @y },
+    Cell { x: @x, y: @y - 1 },
+    Cell { x: @x, y: @y + 1 },
+  ]
+}
+
 // One value for each cell of a rectangle.
 pub data Layer<T> { rows: List<List<T>> }
 
@@ -17,6 +27,32 @@ pub fn Layer.at<T: Copy>(self, cell: Cell) -> T {
   require @has(cell)
 
   @rows[cell.y][cell.x]
+}
+
+pub fn Layer.set<T>(edit self, cell: Cell, take value: T) {
+  require @has(cell)
+
+  @rows[cell.y][cell.x] = value
+}
+
+pub fn Layer.map<T, U: Owned>(self, f: fn(Cell, T) -> U) -> Layer<U> {
+  rows = List.filled_by(@rows.size, y => {
+    List.filled_by(@rows[y].size, x => f(Cell { x, y }, @rows[y][x]))
+  })
+
+  Layer { rows }
+}
+
+// Returns the cells in reading order.
+pub fn Layer.cells_where<T>(self, is_wanted: fn(Cell, T) -> Bool) -> List<Cell> {
+  var cells = List<Cell>()
+  for y, row in @rows {
+    for x, value in row {
+      if is_wanted(Cell { x, y }, value) { cells.push(Cell { x, y }) }
+    }
+  }
+
+  cells
 }
 
 // A dock isn't floor: robots drive over it, but don't clean it.

@@ -1,0 +1,24 @@
+import ./samples { at, floor_of, midnight, place, shut }
+
+test "a cell is blocked by a wall, a closure, an obstacle or a stuck robot" {
+  var floor = floor_of(["D.....#"])
+  shut(edit floor, at(1, 0), until: midnight + 10m)
+  place(edit floor, 1, at(2, 0), status: :stuck, obstacles: [at(3, 0)])
+  place(edit floor, 2, at(4, 0))
+
+  open_at_first = [true, false, false, false, true, true, false]
+  expect floor.open_cells(midnight).rows[0] == open_at_first
+  expect floor.is_open(at(1, 0), midnight + 10m)
+  expect not floor.is_open(at(each(-1, 7), 0), midnight)
+
+  place(edit floor, 1, at(2, 0))
+  floor.clear_obstacle(at(3, 0))
+  expect floor.is_open(at(2, 0), midnight) and floor.is_open(at(3, 0), midnight)
+}
+
+test "a closed dock is no way home" {
+  var floor = floor_of(["D...D"])
+  expect floor.moves_to_dock(floor.open_cells(midnight)).at(at(1, 0)) == 1
+  shut(edit floor, at(0, 0))
+  expect floor.moves_to_dock(floor.open_cells(midnight)).at(at(1, 0)) == 3
+}

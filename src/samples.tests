@@ -1,0 +1,33 @@
+// Short ways for tests to set up a floor.
+import ./closure { Area, Closure }
+import ./floor { CheckIn, Floor }
+import ./grid { Cell }
+import ./robot { Amount, Reading, Robot, RobotId, Status, Usage }
+
+pub const midnight = Moment.epoch()
+pub const usage = Usage { drive_mwh: 1, clean_mwh: 2, water_ml: 1, reserve_mwh: 5 }
+
+pub fn at(x: Int, y: Int) -> Cell { Cell { x, y } }
+
+pub fn floor_of(lines: [Text]) -> Floor { Floor(grid.parse(lines)) }
+
+pub fn shut(edit floor: Floor, cell: Cell, until: Moment? = none) {
+  area = Area { x: cell.x, y: cell.y }
+  floor.close("{cell}", Closure { area, note: "wet", closed_by: "cleo", until }, midnight)
+}
+
+// Records a check-in, and first adds the robot if it's new.
+pub fn place(
+  edit floor: Floor,
+  id: RobotId,
+  position: Cell,
+  battery_mwh: Amount = 1_000_000,
+  water_ml: Amount = 1_000_000,
+  status: Status = :ready,
+  obstacles: List<Cell> = [],
+) {
+  if not floor.robots.has(id) { floor.add_robot(id, Robot { name: "robot {id}", usage }) }
+  sequence = (floor.robots.get(id)?.reading?.sequence else 0) + 1
+  reading = Reading { sequence, at: midnight, position, battery_mwh, water_ml, status }
+  floor.record(id, CheckIn { reading, obstacles })
+}
