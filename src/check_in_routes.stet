@@ -22,12 +22,15 @@ data NewCheckIn is Json {
   battery_mwh: Amount,
   water_ml: Amount,
   status: Status = :ready,
+  cleaned: List<Cell> = [],
+  shift: Int?,
   obstacles: List<Cell> = [],
 }
 
 fn NewCheckIn.received(self, at: Moment) -> CheckIn {
-  NewCheckIn { sequence, position, battery_mwh, water_ml, status, obstacles } = self
-  CheckIn { reading: Reading { sequence, at, position, battery_mwh, water_ml, status }, obstacles }
+  NewCheckIn { sequence, position, battery_mwh, water_ml, status, .. } = self
+  reading = Reading { sequence, at, position, battery_mwh, water_ml, status }
+  CheckIn { reading, cleaned: @cleaned, shift: @shift, obstacles: @obstacles }
 }
 
 fn refusal(bad: BadCheckIn) -> error.Error {
@@ -36,6 +39,7 @@ fn refusal(bad: BadCheckIn) -> error.Error {
     :position_in_wall => error.with_field(error.bad_request("must be floor or a dock"), "position")
     :obstacle_in_wall =>
       error.with_field(error.bad_request("must be on floor or docks"), "obstacles")
+    :cleaned_off_floor => error.with_field(error.bad_request("must be floor cells"), "cleaned")
   }
 }
 

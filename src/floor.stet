@@ -3,15 +3,21 @@ import ./closure { Closure }
 import ./grid { Cell, Grid, Layer }
 import ./paths { Distances }
 import ./robot { Reading, Robot, RobotId }
+import ./shift { Shift }
 
 pub const max_robots = 32
 pub const max_closures = 200
+
+// Most obstacles are gone by the next night, so a new shift forgets those not seen for this long.
+const obstacle_memory = 12h
 
 pub data Floor {
   grid: Grid,
   robots: Map<RobotId, Robot> = Map(),
   closures: Map<Text, Closure> = Map(),  // by id, including some that have run out
   obstacles: Map<Cell, Moment> = Map(),  // with when each was last seen
+  shift: Shift? = none,                  // the one that's running
+  shifts_started: Int = 0,
 }
 
 pub fn Floor.new(take grid: Grid) -> Floor { Floor { grid } }
@@ -61,9 +67,31 @@ pub fn Floor.moves_to_dock(self, is_open: Layer<Bool>) -> Distances {
   paths.distances(is_open, is_open.cells_where((cell, open) => open and @grid.is_dock(cell)))
 }
 
-pub data CheckIn { reading: Reading, obstacles: List<Cell> = [] }
+pub fn Floor.start_shift(edit self, now: Moment) {
+  require @shift is none
 
-pub type BadCheckIn = out_of_order(last_sequence: Int) | position_in_wall | obstacle_in_wall
+  @obstacles.retain((_, seen_at) => now < seen_at + obstacle_memory)
+  @shifts_started += 1
+  @shift = Shift(@shifts_started, @grid, now)
+}
+
+// Whether the running shift has yet to clean this cell.
+pub fn Floor.is_dirty(self, cell: Cell) -> Bool {
+  @shift is some(shift) and @grid.is_floor(cell) and not shift.is_cleaned(cell)
+}
+
+pub data CheckIn {
+  reading: Reading,
+  cleaned: List<Cell> = [],
+  shift: Int? = none,  // the shift that those were cleaned for, if the robot says
+  obstacles: List<Cell> = [],
+}
+
+pub type BadCheckIn =
+  | out_of_order(last_sequence: Int)
+  | position_in_wall
+  | obstacle_in_wall
+  | cleaned_off_floor
 
 pub fn Floor.record(edit self, id: RobotId, check_in: CheckIn) {
   require @robots.has(id)
@@ -79,8 +107,14 @@ pub fn Floor.record(edit self, id: RobotId, check_in: CheckIn) {
 
   if @grid.is_wall(reading.position) { fail BadCheckIn.position_in_wall }
   if check_in.obstacles.any(cell => @grid.is_wall(cell)) { fail BadCheckIn.obstacle_in_wall }
+  if not check_in.cleaned.all(cell => @grid.is_floor(cell)) { fail BadCheckIn.cleaned_off_floor }
 
   robot.reading = reading
   @robots[id] = robot
   for cell in check_in.obstacles { @obstacles[cell] = reading.at }
+
+  // Cleaning that was done for an earlier shift says nothing about tonight.
+  if edit @shift is some(shift) and (check_in.shift is none or check_in.shift == shift.number) {
+    shift.mark_cleaned(check_in.cleaned, by: id)
+  }
 }

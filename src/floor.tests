@@ -22,3 +22,20 @@ test "a closed dock is no way home" {
   shut(edit floor, at(0, 0))
   expect floor.moves_to_dock(floor.open_cells(midnight)).at(at(1, 0)) == 3
 }
+
+test "a new shift forgets the obstacles that haven't been seen for 12 hours" {
+  var floor = floor_of(["D.."])
+  place(edit floor, 1, at(0, 0), obstacles: [at(2, 0)])
+  age = each(0s, 12h - 1ms, 12h)
+  floor.start_shift(midnight + age)
+  expect floor.is_obstructed(at(2, 0)) == (age < 12h)
+}
+
+test "a cell is credited to the first robot that cleans it during the shift" {
+  var floor = floor_of(["D.."])
+  place(edit floor, 1, at(0, 0), cleaned: [at(1, 0), at(2, 0)])
+  floor.start_shift(midnight)
+  place(edit floor, 2, at(1, 0), cleaned: [at(1, 0), at(1, 0)])
+  place(edit floor, 1, at(1, 0), cleaned: [at(1, 0)])
+  expect floor.shift?.progress.rows == [[:dirty, :cleaned(2), :dirty]]
+}

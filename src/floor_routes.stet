@@ -15,9 +15,12 @@ pub fn add_routes(edit router: http.Router<Text>) {
 }
 
 data NewFloor is Json { name: Slug, map: List<Text> }
-data FloorView is Json { name: Text, map: List<Text> }
+data FloorView is Json { name: Text, map: List<Text>, running_shift: Int?, cells_left: Size }
 
-fn view(name: Str, floor: Floor) -> FloorView { FloorView { name, map: floor.grid.lines() } }
+fn view(name: Str, floor: Floor) -> FloorView {
+  cells_left = floor.grid.tiles.cells_where((cell, _) => floor.is_dirty(cell)).size
+  FloorView { name, map: floor.grid.lines(), running_shift: floor.shift?.number, cells_left }
+}
 
 fn add(caller: Supervisor, request: Request, new: NewFloor) -> Response {
   floor = Floor(grid.parse(new.map)) catch bad {

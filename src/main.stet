@@ -13,6 +13,7 @@ import ./cleaner_routes
 import ./closure_routes
 import ./floor_routes
 import ./robot_routes
+import ./shift_routes
 import ./state { database }
 
 fn add_routes(edit router: http.Router<Text>) {
@@ -21,6 +22,7 @@ fn add_routes(edit router: http.Router<Text>) {
   closure_routes.add_routes(edit router)
   floor_routes.add_routes(edit router)
   robot_routes.add_routes(edit router)
+  shift_routes.add_routes(edit router)
   router.health("/healthz", () => true)
 }
 

@@ -195,3 +195,24 @@ test "an obstacle is known until someone clears it" {
     expect cleo.delete("/floors/ground/obstacles/2/0").status() == 404
   })
 }
+
+fn start_shift() -> Reply { supervisor().post("/floors/ground/shifts", "") }
+
+fn cells_left() -> Int { supervisor().get("/floors/ground").int_at("cells_left") }
+
+test "a shift counts the floor cells that were cleaned for it" {
+  with_server(() => {
+    _ = add_floor("ground", ["D..."])
+    rosie = add_robot("ground", "Rosie")
+    expect start_shift().int_at("shift") == 1
+    expect start_shift().status() == 409
+
+    with_dock = `,"cleaned":[{"x":1,"y":0},{"x":0,"y":0}]`
+    expect check_in(rosie, 1, 1, with_dock).text_at("field") == "cleaned"
+    _ = check_in(rosie, 2, 1, `,"shift":0,"cleaned":[{"x":1,"y":0}]`)
+    expect cells_left() == 3
+    _ = check_in(rosie, 3, 1, `,"shift":1,"cleaned":[{"x":1,"y":0}]`)
+    _ = check_in(rosie, 4, 2, `,"cleaned":[{"x":2,"y":0}]`)
+    expect cells_left() == 1
+  })
+}

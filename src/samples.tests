@@ -24,10 +24,11 @@ pub fn place(
   battery_mwh: Amount = 1_000_000,
   water_ml: Amount = 1_000_000,
   status: Status = :ready,
+  cleaned: List<Cell> = [],
   obstacles: List<Cell> = [],
 ) {
   if not floor.robots.has(id) { floor.add_robot(id, Robot { name: "robot {id}", usage }) }
   sequence = (floor.robots.get(id)?.reading?.sequence else 0) + 1
   reading = Reading { sequence, at: midnight, position, battery_mwh, water_ml, status }
-  floor.record(id, CheckIn { reading, obstacles })
+  floor.record(id, CheckIn { reading, cleaned, obstacles })
 }

@@ -1,0 +1,23 @@
+// One night's cleaning of a floor.
+import ./grid { Cell, Grid, Layer }
+import ./robot { RobotId }
+
+pub type Progress = dirty | cleaned(by: RobotId)
+
+// `progress` has every cell of the map, but only means anything for those that are floor.
+pub data Shift { number: Int, started_at: Moment, progress: Layer<Progress> }
+
+pub fn Shift.new(number: Int, grid: Grid, now: Moment) -> Shift {
+  Shift { number, started_at: now, progress: grid.tiles.map((_, _) => Progress.dirty) }
+}
+
+pub fn Shift.is_cleaned(self, cell: Cell) -> Bool {
+  @progress.has(cell) and @progress.at(cell) is :cleaned(_)
+}
+
+// A cell that's cleaned twice stays credited to the first robot.
+pub fn Shift.mark_cleaned(edit self, cells: [Cell], by: RobotId) {
+  for cell in cells {
+    if not @is_cleaned(cell) { @progress.set(cell, :cleaned(by)) }
+  }
+}
