@@ -1,0 +1,41 @@
+// A floor as it stands at one moment, in the form that planning needs.
+import ./floor { Floor }
+import ./grid { Cell, Layer }
+import ./paths { Distances }
+import ./robot { Reading, RobotId, Usage }
+
+// A robot that's ready for work.
+pub data Worker { id: RobotId, usage: Usage, reading: Reading }
+
+pub fn Worker.can_afford(self, moves: Int, cells: Int) -> Bool {
+  @usage.charge_needed(moves, cells) <= @reading.battery_mwh
+    and @usage.water_needed(cells) <= @reading.water_ml
+}
+
+// About how many cells it could clean if they were right beside a dock.
+pub fn Worker.capacity(self) -> Int {
+  spare = max(@reading.battery_mwh - @usage.reserve_mwh, 0)
+  by_charge = spare / (2 * @usage.drive_mwh + @usage.clean_mwh)
+  if @usage.water_ml == 0 { by_charge } else { min(by_charge, @reading.water_ml / @usage.water_ml) }
+}
+
+pub data Survey {
+  is_open: Layer<Bool>,
+  is_work: Layer<Bool>,  // whether a cell is dirty, and has a route to a dock
+  moves_to_dock: Distances,
+  workers: List<Worker>,
+}
+
+pub fn Survey.new(floor: Floor, now: Moment) -> Survey {
+  is_open = floor.open_cells(now)
+  moves_to_dock = floor.moves_to_dock(is_open)
+  is_work = moves_to_dock.map((cell, moves) => moves is not none and floor.is_dirty(cell))
+  workers = floor.robots.filter_map((id, robot) => {
+    if robot.condition(now) is not :ready { return none }
+    Worker { id, usage: robot.usage, reading: try robot.reading }
+  })
+
+  Survey { is_open, is_work, moves_to_dock, workers }
+}
+
+pub fn Survey.moves_from(self, cell: Cell) -> Distances { paths.distances(@is_open, [cell]) }
