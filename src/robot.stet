@@ -20,9 +20,8 @@ pub data Usage is Json {
   reserve_mwh: Amount,        // what has to be left when it gets back to a dock
 }
 
-// The least charge with which a robot may set out to make these moves and clean these cells.
-pub fn Usage.charge_needed(self, moves: Int, cells: Int) -> Int {
-  moves * @drive_mwh + cells * @clean_mwh + @reserve_mwh
+pub fn Usage.charge_for(self, moves: Int, cells: Int) -> Int {
+  moves * @drive_mwh + cells * @clean_mwh
 }
 
 pub fn Usage.water_needed(self, cells: Int) -> Int { cells * @water_ml }

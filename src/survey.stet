@@ -8,7 +8,7 @@ import ./robot { Reading, RobotId, Usage }
 pub data Worker { id: RobotId, usage: Usage, reading: Reading }
 
 pub fn Worker.can_afford(self, moves: Int, cells: Int) -> Bool {
-  @usage.charge_needed(moves, cells) <= @reading.battery_mwh
+  @usage.charge_for(moves, cells) + @usage.reserve_mwh <= @reading.battery_mwh
     and @usage.water_needed(cells) <= @reading.water_ml
 }
 

@@ -1,0 +1,85 @@
+// What a robot is told to do, and what makes that safe. The planner's code isn't trusted: every
+// order has to pass `is_safe` before it's given.
+import json { Json }
+import ./floor { Floor }
+import ./grid { Cell }
+import ./robot { Reading, Usage }
+
+pub type Action = clean | go_to_dock | wait
+
+// Why a robot has no work.
+pub type Reason =
+  | no_shift
+  | not_ready
+  | nothing_to_do
+  | low_battery
+  | no_water
+  | no_route_to_dock
+  | too_flat_to_dock
+
+pub data Order is Json {
+  action: Action,
+  reason: Reason? = none,
+  territory: List<Cell> = [],
+  clean: List<Cell> = [],  // the cells of the territory that are still dirty
+  route: List<Cell> = [],  // from the robot's own cell to a dock, or empty if it's to stay put
+}
+
+pub spec fn is_one_move(from: Cell, to: Cell) -> Bool {
+  (from.x - to.x).abs() + (from.y - to.y).abs() == 1
+}
+
+// The route leads from `start` to a dock, a cell at a time, and enters no cell that's blocked.
+pub spec fn is_known_route(route: [Cell], start: Cell, floor: Floor, now: Moment) -> Bool {
+  route.size > 0
+    and route[0] == start
+    and floor.grid.is_dock(route[route.size - 1])
+    and every i in 1..route.size {
+      is_one_move(route[i - 1], route[i]) and floor.is_open(route[i], now)
+    }
+}
+
+pub spec fn charge_left(order: Order, usage: Usage, reading: Reading) -> Int {
+  reading.battery_mwh
+    - (order.route.size - 1) * usage.drive_mwh
+    - order.clean.size * usage.clean_mwh
+}
+
+// A robot that follows this order passes over all of its work, and gets to a dock. If it has work,
+// it has the water for it and arrives with its reserve. It may spend the reserve just to get home.
+pub spec fn gets_home(
+  order: Order,
+  usage: Usage,
+  reading: Reading,
+  floor: Floor,
+  now: Moment,
+) -> Bool {
+  if order.route.is_empty() { return order.clean.is_empty() }
+  is_known_route(order.route, reading.position, floor, now)
+    and every cell in order.clean { order.route.has(cell) }
+    and charge_left(order, usage, reading)
+      >= (if order.clean.is_empty() { 0 } else { usage.reserve_mwh })
+    and order.clean.size * usage.water_ml <= reading.water_ml
+}
+
+pub fn Order.is_safe(self, usage: Usage, reading: Reading, floor: Floor, now: Moment) -> Bool {
+  claim if result { gets_home(self, usage, reading, floor, now) }
+
+  last = @route.last() else return @clean.is_empty()
+  if @route[0] != reading.position or not floor.grid.is_dock(last) { return false }
+  for i in 1..@route.size {
+    if not @route[i - 1].neighbors().has(@route[i]) { return false }
+    if not floor.is_open(@route[i], now) { return false }
+  }
+
+  on_route = Set.of(@route)
+  reserve = if @clean.is_empty() { 0 } else { usage.reserve_mwh }
+  @clean.all(cell => on_route.has(cell))
+    and @charge_used(usage) + reserve <= reading.battery_mwh
+    and usage.water_needed(@clean.size) <= reading.water_ml
+}
+
+pub fn Order.charge_used(self, usage: Usage) -> Int {
+  moves = if @route.is_empty() { 0 } else { @route.size - 1 }
+  usage.charge_for(moves, @clean.size)
+}
