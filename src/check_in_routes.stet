@@ -4,9 +4,11 @@ import json { Json }
 import server/http { Request, Response, SignedIn }
 import server/verbs { Verbs }
 import ./access { Person }
+import ./dispatch
 import ./floor { BadCheckIn, CheckIn }
 import ./grid { Cell }
-import ./robot { Amount, Reading, Status }
+import ./order { Order }
+import ./robot { order_lifetime, Amount, Reading, Status }
 import ./state { database }
 
 pub fn add_routes(edit router: http.Router<Text>) {
@@ -43,13 +45,16 @@ fn refusal(bad: BadCheckIn) -> error.Error {
   }
 }
 
+data Answer is Json { shift: Int?, valid_until: Moment, order: Order }
+
 fn check_in(caller: SignedIn<Text>, request: Request, new: NewCheckIn) -> Response {
   database.write(request, caller, (state, tx) => {
     (name, id) = access.calling_robot(state, tx)
     var floor = state.floor(name)
-    floor.record(id, new.received(tx.now)) catch bad { fail refusal(bad) }
+    order = dispatch.check_in(edit floor, id, new.received(tx.now)) catch bad { fail refusal(bad) }
+    shift = floor.shift?.number
     state.floors.put(name, floor)
-    http.empty(204)
+    http.json_of(200, Answer { shift, valid_until: tx.now + order_lifetime, order })
   })
 }
 

@@ -216,3 +216,19 @@ test "a shift counts the floor cells that were cleaned for it" {
     expect cells_left() == 1
   })
 }
+
+test "a check-in is answered with an order, which a closure changes" {
+  with_server(() => {
+    _ = add_floor("ground", ["D..."])
+    rosie = add_robot("ground", "Rosie")
+    expect check_in(rosie, 1, 0).text_at("order.reason") == "no_shift"
+
+    _ = start_shift()
+    answer = check_in(rosie, 2, 0)
+    expect answer.int_at("shift") == 1 and answer.is_time_near("valid_until", 5m)
+    expect answer.text_at("order.action") == "clean" and answer.int_at("order.clean.size") == 3
+
+    _ = supervisor().post(closures, `{"area":{"x":2,"y":0},"note":"door shut"}`)
+    expect check_in(rosie, 3, 0).json_at("order.territory") == `[{"x":1,"y":0}]`
+  })
+}

@@ -11,12 +11,32 @@ pub fn at(x: Int, y: Int) -> Cell { Cell { x, y } }
 
 pub fn floor_of(lines: [Text]) -> Floor { Floor(grid.parse(lines)) }
 
+pub fn running(lines: [Text]) -> Floor {
+  var floor = floor_of(lines)
+  floor.start_shift(midnight)
+  floor
+}
+
 pub fn shut(edit floor: Floor, cell: Cell, until: Moment? = none) {
   area = Area { x: cell.x, y: cell.y }
   floor.close("{cell}", Closure { area, note: "wet", closed_by: "cleo", until }, midnight)
 }
 
-// Records a check-in, and first adds the robot if it's new.
+// Returns a robot's next reading, and first adds the robot if it's new.
+pub fn reading_of(
+  edit floor: Floor,
+  id: RobotId,
+  position: Cell,
+  battery_mwh: Amount,
+  water_ml: Amount,
+  status: Status,
+) -> Reading {
+  if not floor.robots.has(id) { floor.add_robot(id, Robot { name: "robot {id}", usage }) }
+  sequence = (floor.robots.get(id)?.reading?.sequence else 0) + 1
+  Reading { sequence, at: midnight, position, battery_mwh, water_ml, status }
+}
+
+// Records a check-in, without giving the robot an order.
 pub fn place(
   edit floor: Floor,
   id: RobotId,
@@ -27,8 +47,6 @@ pub fn place(
   cleaned: List<Cell> = [],
   obstacles: List<Cell> = [],
 ) {
-  if not floor.robots.has(id) { floor.add_robot(id, Robot { name: "robot {id}", usage }) }
-  sequence = (floor.robots.get(id)?.reading?.sequence else 0) + 1
-  reading = Reading { sequence, at: midnight, position, battery_mwh, water_ml, status }
+  reading = reading_of(edit floor, id, position, battery_mwh, water_ml, status)
   floor.record(id, CheckIn { reading, cleaned, obstacles })
 }

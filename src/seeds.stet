@@ -29,7 +29,7 @@ fn best_seed(survey: Survey, work: [Cell], worker: Worker, earlier: [Seed]) -> S
 
   options = work.filter_map(cell => {
     approach = try approaches.at(cell)
-    trip = approach + try survey.moves_to_dock.at(cell)
+    trip = try survey.trip(approaches, cell)
     gap = gaps.at(cell) else room
     if gaps.at(cell) == 0 or not worker.can_afford(trip, 1) { return none }
 

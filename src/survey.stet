@@ -7,9 +7,13 @@ import ./robot { Reading, RobotId, Usage }
 // A robot that's ready for work.
 pub data Worker { id: RobotId, usage: Usage, reading: Reading }
 
+pub fn Worker.has_water_for(self, cells: Int) -> Bool {
+  @usage.water_needed(cells) <= @reading.water_ml
+}
+
 pub fn Worker.can_afford(self, moves: Int, cells: Int) -> Bool {
   @usage.charge_for(moves, cells) + @usage.reserve_mwh <= @reading.battery_mwh
-    and @usage.water_needed(cells) <= @reading.water_ml
+    and @has_water_for(cells)
 }
 
 // About how many cells it could clean if they were right beside a dock.
@@ -39,3 +43,9 @@ pub fn Survey.new(floor: Floor, now: Moment) -> Survey {
 }
 
 pub fn Survey.moves_from(self, cell: Cell) -> Distances { paths.distances(@is_open, [cell]) }
+
+// The moves that it takes to drive to a cell and on to a dock, given a robot's `moves_from`.
+pub fn Survey.trip(self, approaches: Distances, cell: Cell) -> Int? {
+  approach = try approaches.at(cell)
+  approach + try @moves_to_dock.at(cell)
+}

@@ -1,11 +1,5 @@
 import ./floor { Floor }
-import ./samples { at, floor_of, midnight, place, shut }
-
-fn running(lines: [Text]) -> Floor {
-  var floor = floor_of(lines)
-  floor.start_shift(midnight)
-  floor
-}
+import ./samples { at, midnight, place, running, shut }
 
 // Shows each cell's owner by its id.
 fn picture(floor: Floor, now: Moment = midnight) -> List<Text> {

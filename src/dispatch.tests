@@ -1,0 +1,57 @@
+import ./grid { Cell }
+import ./robot { Amount, Status }
+import ./samples { at, floor_of, midnight, place, reading_of, running, shut }
+
+fn ask(
+  edit floor: Floor,
+  id: RobotId,
+  position: Cell,
+  battery_mwh: Amount = 1_000,
+  water_ml: Amount = 1_000,
+  status: Status = :ready,
+) -> Order {
+  reading = reading_of(edit floor, id, position, battery_mwh, water_ml, status)
+  check_in(edit floor, id, CheckIn { reading })
+}
+
+fn along_top(columns: [Int]) -> List<Cell> { columns.map(x => at(x, 0)) }
+
+test "an order leads through the territory to the nearest dock" {
+  var floor = running(["D...D"])
+  order = ask(edit floor, 1, at(0, 0))
+  expect order.action == :clean and order.clean == along_top([1, 2, 3])
+  expect order.route == along_top([0, 1, 2, 3, 4])
+
+  shut(edit floor, at(4, 0))
+  expect ask(edit floor, 1, at(0, 0)).route == along_top([0, 1, 2, 3, 2, 1, 0])
+}
+
+test "a robot with no work is sent to a dock, and told why" {
+  home = Order { action: :go_to_dock, route: along_top([2, 1, 0]) }
+  var floor = floor_of(["D.."])
+  expect ask(edit floor, 1, at(2, 0)) == Order { ..home, reason: :no_shift }
+
+  floor.start_shift(midnight)
+  expect ask(edit floor, 1, at(2, 0), battery_mwh: 8) == Order { ..home, reason: :low_battery }
+  expect ask(edit floor, 1, at(2, 0), water_ml: 0) == Order { ..home, reason: :no_water }
+
+  place(edit floor, 1, at(2, 0), cleaned: along_top([1, 2]))
+  expect ask(edit floor, 1, at(2, 0)) == Order { ..home, reason: :nothing_to_do }
+  expect ask(edit floor, 1, at(0, 0)) == Order { action: :wait, reason: :nothing_to_do }
+}
+
+test "a robot that can't get to a dock stays where it is" {
+  var floor = running(["D..."])
+  stay = Order { action: :wait }
+  expect ask(edit floor, 1, at(3, 0), status: :stuck) == Order { ..stay, reason: :not_ready }
+  expect ask(edit floor, 1, at(3, 0), battery_mwh: 2) == Order { ..stay, reason: :too_flat_to_dock }
+  shut(edit floor, at(1, 0))
+  expect ask(edit floor, 1, at(3, 0)) == Order { ..stay, reason: :no_route_to_dock }
+}
+
+test "a robot drives off a cell that's closed under it, and doesn't come back to it" {
+  var floor = running(["D..."])
+  shut(edit floor, at(2, 0))
+  order = ask(edit floor, 1, at(2, 0))
+  expect order.clean == [at(1, 0)] and order.route == along_top([2, 1, 0])
+}
