@@ -7,6 +7,7 @@ import ./seeds { Seed }
 import ./survey { Survey, Worker }
 import ./territories { Territories }
 import ./tours
+import ./grid { Cell }
 
 // Records a robot's check-in, and returns its next order.
 pub fn check_in(edit floor: Floor, id: RobotId, news: CheckIn) -> Order {
@@ -16,16 +17,34 @@ pub fn check_in(edit floor: Floor, id: RobotId, news: CheckIn) -> Order {
       and gets_home(result, robot.usage, news.reading, floor, news.reading.at)
   }
 
+  // What another robot holds is never given to this one, and stays that robot's.
+  claim if succeeds {
+    every cell: Cell {
+      if (old floor).holder(cell, news.reading.at) is some(other) and other != id {
+        not result.territory.has(cell) and floor.holder(cell, news.reading.at) == other
+      }
+    }
+  }
+
+  // This robot now holds all that it's told to clean.
+  claim if succeeds {
+    result.clean.all(cell => result.territory.has(cell))
+      and result.territory.all(cell => floor.holder(cell, news.reading.at) == id)
+  }
+
+  now = news.reading.at
   floor.record(id, news)
   robot = floor.robots.get(id) else panic("the robot is on this floor")
   worker = Worker { id, usage: robot.usage, reading: news.reading }
-  Plan(floor, news.reading.at).order_for(worker, floor, news.reading.at)
+  order = Plan(floor, now, asking: id).order_for(worker, floor, now)
+  floor.give(id, order.territory, now)
+  order
 }
 
 data Plan { survey: Survey, territories: Territories }
 
-fn Plan.new(floor: Floor, now: Moment) -> Plan {
-  survey = Survey(floor, now)
+fn Plan.new(floor: Floor, now: Moment, asking: RobotId?) -> Plan {
+  survey = Survey(floor, now, asking)
   drawn = territories.draw(survey)
   Plan { survey, territories: drawn }
 }

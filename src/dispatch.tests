@@ -1,5 +1,5 @@
 import ./grid { Cell }
-import ./robot { Amount, Status }
+import ./robot { Amount, Reading, Status }
 import ./samples { at, floor_of, midnight, place, reading_of, running, shut }
 
 fn ask(
@@ -54,4 +54,43 @@ test "a robot drives off a cell that's closed under it, and doesn't come back to
   shut(edit floor, at(2, 0))
   order = ask(edit floor, 1, at(2, 0))
   expect order.clean == [at(1, 0)] and order.route == along_top([2, 1, 0])
+}
+
+test "a cell changes hands only once its holder has checked in and given it up" {
+  var floor = running(["D......"])
+  expect ask(edit floor, 1, at(0, 0)).territory == along_top([1, 2, 3, 4, 5, 6])
+  expect ask(edit floor, 2, at(0, 0)).reason == :nothing_to_do
+  expect ask(edit floor, 1, at(0, 0)).territory == along_top([1, 2, 3])
+  expect ask(edit floor, 2, at(0, 0)).territory == along_top([4, 5, 6])
+}
+
+type Stop = stuck | paused | flat | dry | removed
+
+test "what a robot can't finish goes to another" {
+  var floor = running(["D......", "D######"])
+  for id in 1..=2 { place(edit floor, id, at(0, 0)) }
+  expect ask(edit floor, 1, at(0, 0)).territory == along_top([1, 2, 3])
+
+  match each(Stop.all) {
+    :stuck => _ = ask(edit floor, 1, at(0, 1), status: :stuck)
+    :paused => _ = ask(edit floor, 1, at(0, 1), status: :paused)
+    :flat => _ = ask(edit floor, 1, at(0, 1), battery_mwh: 1)
+    :dry => _ = ask(edit floor, 1, at(0, 1), water_ml: 0)
+    :removed => floor.remove_robot(1)
+  }
+
+  expect ask(edit floor, 2, at(0, 0)).territory == along_top([1, 2, 3, 4, 5, 6])
+}
+
+test "a silent robot's cells are shared out when its order expires, and no sooner" {
+  var floor = running(["D..."])
+  _ = ask(edit floor, 1, at(0, 0))
+  silence = each(5m - 1ms, 5m)
+  reading = Reading {
+    ..reading_of(edit floor, 2, at(0, 0), 99, 99, :ready),
+    at: midnight + silence,
+  }
+
+  order = check_in(edit floor, 2, CheckIn { reading })
+  expect order.clean.size == if silence < 5m { 0 } else { 3 }
 }

@@ -13,6 +13,8 @@ const obstacle_memory = 12h
 
 pub data Floor {
   grid: Grid,
+  // which robot's latest order has each cell, though that may have expired
+  given_to: Layer<RobotId?>,
   robots: Map<RobotId, Robot> = Map(),
   closures: Map<Text, Closure> = Map(),  // by id, including some that have run out
   obstacles: Map<Cell, Moment> = Map(),  // with when each was last seen
@@ -20,7 +22,10 @@ pub data Floor {
   shifts_started: Int = 0,
 }
 
-pub fn Floor.new(take grid: Grid) -> Floor { Floor { grid } }
+pub fn Floor.new(take grid: Grid) -> Floor {
+  given_to: Layer<RobotId?> = grid.tiles.map((_, _) => none)
+  Floor { grid, given_to }
+}
 
 pub fn Floor.add_robot(edit self, id: RobotId, take robot: Robot) {
   require not @robots.has(id)
@@ -29,6 +34,30 @@ pub fn Floor.add_robot(edit self, id: RobotId, take robot: Robot) {
 }
 
 pub fn Floor.remove_robot(edit self, id: RobotId) { @robots.retain((other, _) => other != id) }
+
+// Returns the robot that may be cleaning this cell, on an order that's still good.
+pub fn Floor.holder(self, cell: Cell, now: Moment) -> RobotId? {
+  if not @given_to.has(cell) { return none }
+  id = try @given_to.at(cell)
+  if @robots.get(id) is some(robot) and robot.is_in_contact(now) { id } else { none }
+}
+
+// Replaces the cells that a robot holds.
+pub fn Floor.give(edit self, id: RobotId, territory: [Cell], now: Moment) {
+  require territory.all(cell => @given_to.has(cell) and (@holder(cell, now) else id) == id)
+  claim identical(self, Floor { ..old self, given_to: @given_to })
+  claim every cell in territory { @given_to.has(cell) and @given_to.at(cell) == id }
+  claim every cell: Cell {
+    if (old self).holder(cell, now) is some(other) and other != id {
+      not territory.has(cell) and @holder(cell, now) == other
+    }
+  }
+
+  cells = Set.of(territory)
+  @given_to = @given_to.map((cell, earlier) => {
+    if cells.has(cell) { id } else if earlier == id { none } else { earlier }
+  })
+}
 
 pub fn Floor.closures_in_force(self, now: Moment) -> Map<Text, Closure> {
   var in_force = @closures
@@ -96,6 +125,12 @@ pub type BadCheckIn =
 pub fn Floor.record(edit self, id: RobotId, check_in: CheckIn) {
   require @robots.has(id)
   claim if fails { identical(self, old self) }
+  claim identical(@given_to, old @given_to)
+  claim every other: RobotId {
+    if other != id { @robots.get(other) == (old @robots).get(other) }
+  }
+
+  claim if succeeds { @robots.get(id)?.reading == check_in.reading }
 
   reading = check_in.reading
   var robot = @robots.get(id) else panic("the robot is on this floor")

@@ -42,7 +42,7 @@ pub data Reading is Json {
 pub data Robot { name: RobotName, usage: Usage, reading: Reading? = none }
 
 pub fn Robot.is_in_contact(self, now: Moment) -> Bool {
-  @reading is some(last) and now < last.at + order_lifetime
+  @reading is some(last) and now - last.at < order_lifetime
 }
 
 pub fn Robot.is_stuck_at(self, cell: Cell) -> Bool {

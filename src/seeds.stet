@@ -10,38 +10,56 @@ pub data Seed { worker: Worker, cell: Cell, trip: Int }
 pub fn choose(survey: Survey) -> List<Seed> {
   work = survey.is_work.cells_where((_, is_work) => is_work)
   var seeds = List<Seed>()
+  var newcomers = List<Worker>()
+  for worker in survey.workers {
+    match seed_in_own_work(survey, work, worker) {
+      some(seed) => seeds.push(seed)
+      none => newcomers.push(worker)
+    }
+  }
 
   // The weakest go first, so that they get the nearest work.
-  for worker in survey.workers.sorted_by(worker => worker.capacity()) {
-    if best_seed(survey, work, worker, seeds) is some(seed) { seeds.push(seed) }
+  for worker in newcomers.sorted_by(worker => worker.capacity()) {
+    if new_seed(survey, work, worker, seeds) is some(seed) { seeds.push(seed) }
   }
 
   seeds
 }
 
+// A robot that's partway through a territory carries on from the nearest of its cells.
+fn seed_in_own_work(survey: Survey, work: [Cell], worker: Worker) -> Seed? {
+  own = work.filter(cell => survey.holders.at(cell) == worker.id)
+  if own.is_empty() { return none }
+
+  approaches = survey.moves_from(worker.reading.position)
+  best(worker, own.filter_map(cell => {
+    Option { cell, trip: try survey.trip(approaches, cell), approach: try approaches.at(cell) }
+  }))
+}
+
 // Robots that share a dock would box each other in if they all began beside it. So a robot begins
 // beyond what the earlier ones can clean, or as far from them as it can, unless getting there and
 // back would take over half of its charge.
-fn best_seed(survey: Survey, work: [Cell], worker: Worker, earlier: [Seed]) -> Seed? {
+fn new_seed(survey: Survey, work: [Cell], worker: Worker, earlier: [Seed]) -> Seed? {
   approaches = survey.moves_from(worker.reading.position)
   gaps = paths.distances(survey.is_open, earlier.map(seed => seed.cell))
   room = room_needed(work.filter_map(cell => gaps.at(cell)), earlier)
 
-  options = work.filter_map(cell => {
-    approach = try approaches.at(cell)
+  best(worker, work.filter_map(cell => {
+    if gaps.at(cell) == 0 or not survey.is_available(cell, worker.id) { return none }
     trip = try survey.trip(approaches, cell)
-    gap = gaps.at(cell) else room
-    if gaps.at(cell) == 0 or not worker.can_afford(trip, 1) { return none }
-
-    useful_gap = if worker.can_afford(2 * trip, 1) { min(gap, room) } else { 0 }
-    Option { cell, trip, rank: (-useful_gap, approach) }
-  })
-
-  best = try options.min_by(option => option.rank)
-  Seed { worker, cell: best.cell, trip: best.trip }
+    gap = if worker.can_afford(2 * trip, 1) { min(gaps.at(cell) else room, room) } else { 0 }
+    Option { cell, trip, approach: try approaches.at(cell), gap }
+  }))
 }
 
-data Option { cell: Cell, trip: Int, rank: (Int, Int) }
+data Option { cell: Cell, trip: Int, approach: Int, gap: Int = 0 }
+
+fn best(worker: Worker, options: [Option]) -> Seed? {
+  affordable = options.filter(option => worker.can_afford(option.trip, 1))
+  chosen = try affordable.min_by(option => (-option.gap, option.approach))
+  Seed { worker, cell: chosen.cell, trip: chosen.trip }
+}
 
 // Given how far each cell of work is from these seeds, returns a distance that's beyond all that
 // their robots can clean.

@@ -28,9 +28,11 @@ pub data Survey {
   is_work: Layer<Bool>,  // whether a cell is dirty, and has a route to a dock
   moves_to_dock: Distances,
   workers: List<Worker>,
+  holders: Layer<RobotId?>,
+  asking: RobotId?,  // the robot that's checking in, whose cells can be shared out again
 }
 
-pub fn Survey.new(floor: Floor, now: Moment) -> Survey {
+pub fn Survey.new(floor: Floor, now: Moment, asking: RobotId? = none) -> Survey {
   is_open = floor.open_cells(now)
   moves_to_dock = floor.moves_to_dock(is_open)
   is_work = moves_to_dock.map((cell, moves) => moves is not none and floor.is_dirty(cell))
@@ -39,7 +41,18 @@ pub fn Survey.new(floor: Floor, now: Moment) -> Survey {
     Worker { id, usage: robot.usage, reading: try robot.reading }
   })
 
-  Survey { is_open, is_work, moves_to_dock, workers }
+  holders = is_open.map((cell, _) => floor.holder(cell, now))
+  Survey { is_open, is_work, moves_to_dock, workers, holders, asking }
+}
+
+// Returns the robot that this cell can't be taken from, since it wouldn't hear of that.
+pub fn Survey.keeper(self, cell: Cell) -> RobotId? {
+  holder = @holders.at(cell)
+  if holder == @asking { none } else { holder }
+}
+
+pub fn Survey.is_available(self, cell: Cell, to: RobotId) -> Bool {
+  @is_open.has(cell) and @is_open.at(cell) and (@keeper(cell) else to) == to
 }
 
 pub fn Survey.moves_from(self, cell: Cell) -> Distances { paths.distances(@is_open, [cell]) }

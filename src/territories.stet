@@ -22,7 +22,13 @@ pub fn draw(survey: Survey) -> Territories {
     reached_from: survey.is_open.map((_, _) => none),
   }
 
-  var growers = chosen.map(seed => Grower { worker: seed.worker, moves: seed.trip })
+  var growers = chosen.map(seed => {
+    kept = survey.is_work.cells_where(
+      (cell, is_work) => is_work and survey.keeper(cell) == seed.worker.id
+    )
+    Grower { worker: seed.worker, moves: seed.trip, load: kept.size }
+  })
+
   for i, seed in chosen {
     land.owners.set(seed.cell, seed.worker.id)
     growers[i].reach(survey, edit land, Step { from: seed.cell, to: seed.cell })
@@ -54,9 +60,9 @@ data Step { from: Cell, to: Cell }
 
 data Grower {
   worker: Worker,
-  moves: Int,      // enough to drive to the territory, tour it and get to a dock
+  moves: Int,  // enough to drive to the territory, tour it and get to a dock
   cells: Int = 1,  // to clean
-  load: Int = 0,
+  load: Int,  // the work that it keeps from its last order, and the other cells that it has reached
   steps_to_work: Deque<Step> = Deque(),
   other_steps: Deque<Step> = Deque(),
 }
@@ -81,9 +87,9 @@ fn Grower.grow(edit self, survey: Survey, edit land: Land) -> Bool {
 
 fn Grower.reach(edit self, survey: Survey, edit land: Land, step: Step) {
   land.reached_from.set(step.to, step.from)
-  @load += 1
+  if survey.keeper(step.to) is none { @load += 1 }
   for next in step.to.neighbors() {
-    if not (survey.is_open.has(next) and survey.is_open.at(next)) { continue }
+    if not survey.is_available(next, @worker.id) { continue }
     if land.reached_from.at(next) is not none { continue }
     edit steps = if survey.is_work.at(next) { @steps_to_work } else { @other_steps }
     steps.push_back(Step { from: step.to, to: next })
