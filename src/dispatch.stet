@@ -41,6 +41,13 @@ pub fn check_in(edit floor: Floor, id: RobotId, news: CheckIn) -> Order {
   order
 }
 
+// Returns an order for each robot that's ready, from one division of the floor as it stands now.
+// Nothing is given out.
+pub fn preview(floor: Floor, now: Moment) -> List<(Worker, Order)> {
+  plan = Plan(floor, now, asking: none)
+  plan.survey.workers.map(worker => (worker, plan.order_for(worker, floor, now)))
+}
+
 data Plan { survey: Survey, territories: Territories }
 
 fn Plan.new(floor: Floor, now: Moment, asking: RobotId?) -> Plan {

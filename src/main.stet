@@ -15,6 +15,7 @@ import ./floor_routes
 import ./robot_routes
 import ./shift_routes
 import ./state { database }
+import ./territory_routes
 
 fn add_routes(edit router: http.Router<Text>) {
   check_in_routes.add_routes(edit router)
@@ -23,6 +24,7 @@ fn add_routes(edit router: http.Router<Text>) {
   floor_routes.add_routes(edit router)
   robot_routes.add_routes(edit router)
   shift_routes.add_routes(edit router)
+  territory_routes.add_routes(edit router)
   router.health("/healthz", () => true)
 }
 

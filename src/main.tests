@@ -232,3 +232,27 @@ test "a check-in is answered with an order, which a closure changes" {
     expect check_in(rosie, 3, 0).json_at("order.territory") == `[{"x":1,"y":0}]`
   })
 }
+
+fn picture() -> Text {
+  supervisor().get("/floors/ground/territories").text_at("picture.0")
+}
+
+test "the territories are redrawn as doors close and robots stop" {
+  with_server(() => {
+    _ = add_floor("ground", ["D........D"])
+    (rosie, wall_e) = (add_robot("ground", "Rosie"), add_robot("ground", "Wall-E"))
+    _ = check_in(rosie, 1, 0)
+    _ = check_in(wall_e, 1, 9)
+    expect picture() == "D........D"
+
+    _ = start_shift()
+    expect picture() == "DaaaabbbbD"
+    _ = supervisor().post(closures, `{"area":{"x":3,"y":0},"note":"door shut","minutes":1}`)
+    expect picture() == "Daa!bbbbbD"
+    _ = check_in(wall_e, 2, 7, `,"status":"stuck","cleaned":[{"x":8,"y":0}]`)
+    expect picture() == "Daa!...!-D"
+    expect supervisor().get("/floors/ground/territories").int_at("unassigned") == 5
+    wait(1m)
+    expect picture() == "Daaaaaa!-D"
+  })
+}

@@ -1,0 +1,68 @@
+// The supervisor's view of how a floor is divided.
+import json { Json }
+import server/http { Request }
+import server/verbs { Verbs }
+import ./access { Person }
+import ./dispatch
+import ./floor { max_robots, Floor }
+import ./grid { Cell, Layer }
+import ./order { Action, Reason }
+import ./robot { RobotId }
+import ./state { database }
+
+pub fn add_routes(edit router: http.Router<Text>) {
+  router.read("GET /floors/:name/territories", show)
+}
+
+data TerritoryView is Json {
+  robot: RobotId,
+  symbol: Text,
+  action: Action,
+  reason: Reason?,
+  cells_to_clean: Size,
+  estimated_mwh: Int,
+  cells: List<Cell>,
+}
+
+data DivisionView is Json {
+  picture: List<Text>,
+  unassigned: Size,
+  territories: List<TerritoryView>,
+}
+
+const robot_symbols = "abcdefghijklmnopqrstuvwxyz012345"
+expect robot_symbols.size == max_robots
+
+fn show(_: Person, request: Request, name: Str) -> DivisionView {
+  now = Clock.now()
+  database.read(request, state => view(state.floor(name), now))
+}
+
+fn view(floor: Floor, now: Moment) -> DivisionView {
+  var symbols: Layer<Char?> = floor.grid.tiles.map((_, _) => none)
+  var territories = List<TerritoryView>()
+  for (worker, order) in dispatch.preview(floor, now) {
+    place = floor.robots.keys().find(worker.id) else panic("a worker is one of the floor's robots")
+    symbol = Char(robot_symbols[place])
+    for cell in order.territory { symbols.set(cell, symbol) }
+    territories.push(TerritoryView {
+      robot: worker.id,
+      symbol: "{symbol}",
+      action: order.action,
+      reason: order.reason,
+      cells_to_clean: order.clean.size,
+      estimated_mwh: order.charge_used(worker.usage),
+      cells: order.territory,
+    })
+  }
+
+  picture = floor.grid.draw((cell, tile) => {
+    if tile is :wall { return tile.symbol }
+    if not floor.is_open(cell, now) { return '!' }
+    if floor.shift?.is_cleaned(cell) == true { return '-' }
+    if tile is :dock { tile.symbol } else { symbols.at(cell) else tile.symbol }
+  })
+
+  unassigned = symbols.cells_where((cell, symbol) => symbol is none and floor.is_dirty(cell)).size
+  DivisionView { picture, unassigned, territories }
+}
