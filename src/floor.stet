@@ -68,6 +68,17 @@ pub fn Floor.closures_in_force(self, now: Moment) -> Map<Text, Closure> {
 pub fn Floor.close(edit self, id: Str, take closure: Closure, now: Moment) {
   @closures = @closures_in_force(now)
   @closures[id] = closure
+  @note_closed_cells(now)
+}
+
+// Lets the report say which cells a closure held up, even after it has ended.
+fn Floor.note_closed_cells(edit self, now: Moment) {
+  if @shift is none { return }
+  past_walls = @reach(_ => false)
+  past_closures = @reach(cell => @is_closed(cell, now))
+  cut_off =
+    past_walls.cells_where((cell, moves) => moves is not none and past_closures.at(cell) is none)
+  if edit @shift is some(shift) { shift.mark_closed(cut_off) }
 }
 
 pub fn Floor.reopen(edit self, id: Str) { @closures.retain((other, _) => other != id) }
@@ -96,12 +107,20 @@ pub fn Floor.moves_to_dock(self, is_open: Layer<Bool>) -> Distances {
   paths.distances(is_open, is_open.cells_where((cell, open) => open and @grid.is_dock(cell)))
 }
 
+// The same, if only walls and these cells were in the way.
+pub fn Floor.reach(self, is_blocked: fn(Cell) -> Bool) -> Distances {
+  @moves_to_dock(@grid.tiles.map((cell, tile) => tile is not :wall and not is_blocked(cell)))
+}
+
 pub fn Floor.start_shift(edit self, now: Moment) {
   require @shift is none
 
   @obstacles.retain((_, seen_at) => now < seen_at + obstacle_memory)
   @shifts_started += 1
-  @shift = Shift(@shifts_started, @grid, now)
+  var crew = @robots
+  crew.retain((_, robot) => robot.is_in_contact(now))
+  @shift = Shift(@shifts_started, @grid, crew, now)
+  @note_closed_cells(now)
 }
 
 // Whether the running shift has yet to clean this cell.
@@ -148,8 +167,11 @@ pub fn Floor.record(edit self, id: RobotId, check_in: CheckIn) {
   @robots[id] = robot
   for cell in check_in.obstacles { @obstacles[cell] = reading.at }
 
+  edit shift = @shift else return
+  shift.crew[id] = robot
+
   // Cleaning that was done for an earlier shift says nothing about tonight.
-  if edit @shift is some(shift) and (check_in.shift is none or check_in.shift == shift.number) {
+  if check_in.shift is none or check_in.shift == shift.number {
     shift.mark_cleaned(check_in.cleaned, by: id)
   }
 }

@@ -1,14 +1,20 @@
 // One night's cleaning of a floor.
 import ./grid { Cell, Grid, Layer }
-import ./robot { RobotId }
+import ./robot { Robot, RobotId }
 
-pub type Progress = dirty | cleaned(by: RobotId)
+// A cell that `was_closed` is still dirty, and at some time a closure kept robots from it.
+pub type Progress = dirty | was_closed | cleaned(by: RobotId)
 
 // `progress` has every cell of the map, but only means anything for those that are floor.
-pub data Shift { number: Int, started_at: Moment, progress: Layer<Progress> }
+pub data Shift {
+  number: Int,
+  started_at: Moment,
+  progress: Layer<Progress>,
+  crew: Map<RobotId, Robot>,  // each robot that took part, as last heard, even if it's been removed
+}
 
-pub fn Shift.new(number: Int, grid: Grid, now: Moment) -> Shift {
-  Shift { number, started_at: now, progress: grid.tiles.map((_, _) => Progress.dirty) }
+pub fn Shift.new(number: Int, grid: Grid, take crew: Map<RobotId, Robot>, now: Moment) -> Shift {
+  Shift { number, started_at: now, progress: grid.tiles.map((_, _) => Progress.dirty), crew }
 }
 
 pub fn Shift.is_cleaned(self, cell: Cell) -> Bool {
@@ -19,5 +25,11 @@ pub fn Shift.is_cleaned(self, cell: Cell) -> Bool {
 pub fn Shift.mark_cleaned(edit self, cells: [Cell], by: RobotId) {
   for cell in cells {
     if not @is_cleaned(cell) { @progress.set(cell, :cleaned(by)) }
+  }
+}
+
+pub fn Shift.mark_closed(edit self, cells: [Cell]) {
+  for cell in cells {
+    if not @is_cleaned(cell) { @progress.set(cell, :was_closed) }
   }
 }
