@@ -123,6 +123,8 @@ pub fn Floor.start_shift(edit self, now: Moment) {
   @note_closed_cells(now)
 }
 
+pub fn Floor.end_shift(edit self) { @shift = none }
+
 // Whether the running shift has yet to clean this cell.
 pub fn Floor.is_dirty(self, cell: Cell) -> Bool {
   @shift is some(shift) and @grid.is_floor(cell) and not shift.is_cleaned(cell)

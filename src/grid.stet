@@ -94,6 +94,30 @@ pub fn Grid.is_floor(self, cell: Cell) -> Bool { @tiles.has(cell) and @tiles.at(
 
 pub fn Grid.is_dock(self, cell: Cell) -> Bool { @tiles.has(cell) and @tiles.at(cell) is :dock }
 
+pub fn Grid.floor_cells(self) -> List<Cell> {
+  claim every cell: Cell {
+    result.count(other => other == cell) == if @is_floor(cell) { 1 } else { 0 }
+  }
+
+  var cells = List<Cell>()
+  for y, row in @tiles.rows {
+    invariant every cell: Cell {
+      cells.count(other => other == cell) == if @is_floor(cell) and cell.y < y { 1 } else { 0 }
+    }
+
+    for x, tile in row {
+      invariant every cell: Cell {
+        is_passed = cell.y < y or (cell.y == y and cell.x < x)
+        cells.count(other => other == cell) == if @is_floor(cell) and is_passed { 1 } else { 0 }
+      }
+
+      if tile is :floor { cells.push(Cell { x, y }) }
+    }
+  }
+
+  cells
+}
+
 // Draws the map as a line of text for each row.
 pub fn Grid.draw(self, symbol_of: fn(Cell, Tile) -> Char) -> List<Text> {
   var lines = List<Text>()

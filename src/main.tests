@@ -256,3 +256,38 @@ test "the territories are redrawn as doors close and robots stop" {
     expect picture() == "Daaaaaa!-D"
   })
 }
+
+fn end_shift(number: Int) -> Reply { supervisor().post("/floors/ground/shifts/{number}/end", "") }
+
+test "the morning report accounts for every floor cell, and stays as it was" {
+  with_server(() => {
+    _ = add_floor("ground", ["D....#."])
+    rosie = add_robot("ground", "Rosie")
+    expect supervisor().get("/floors/ground/report").status() == 404
+
+    _ = start_shift()
+    _ = supervisor().post(closures, `{"area":{"x":3,"y":0},"note":"door shut"}`)
+    _ = check_in(rosie, 1, 1, `,"cleaned":[{"x":1,"y":0}]`)
+    expect supervisor().get("/floors/ground/report").json_at("is_final") == "false"
+    expect end_shift(2).status() == 404
+
+    report = end_shift(1)
+    expect report.text_at("picture.0") == "D-.!!#!"
+    expect report.json_at("totals") == `{"floor_cells":5,"cleaned":1,"missed":1,"unreachable":3}`
+    expect report.json_at("robots") == `[{"id":1,"name":"Rosie","cleaned":1}]`
+    expect report.json_at("cells.0") == `{"cell":{"x":1,"y":0},"outcome":"cleaned","robot":1}`
+    expect report.json_at("cells.3")
+      == `{"cell":{"x":4,"y":0},"outcome":"unreachable","reason":"behind_closure"}`
+    expect List.filled_by(4, i => report.text_at("reasons.{i}.reason"))
+      == ["walled_off", "closed", "behind_closure", "out_of_time"]
+    expect report.text_at("closures.0.note") == "door shut"
+
+    expect end_shift(1).status() == 409
+    expect check_in(rosie, 2, 2, `,"cleaned":[{"x":2,"y":0}]`).text_at("order.reason") == "no_shift"
+    expect supervisor().get("/floors/ground/report").body == report.body
+    expect start_shift().int_at("shift") == 2 and cells_left() == 5
+    kill()
+    start([])
+    expect supervisor().get("/floors/ground/shifts/1/report").body == report.body
+  })
+}

@@ -6,6 +6,7 @@ import ./dispatch
 import ./floor { CheckIn, Floor }
 import ./grid { Cell }
 import ./order { Order }
+import ./report { Report }
 import ./robot { Reading, Robot, Status, Usage }
 import ./samples { at, midnight, running }
 
@@ -154,6 +155,27 @@ fn World.finish(edit self, moves_per_turn: Int) -> Int {
   rounds
 }
 
+fn World.expect_true_report(self) {
+  shift = @floor.shift else panic("the shift is running")
+  findings = Report(@floor, shift, @now, is_final: false).cells
+  expect findings.size == @map.sum(line => line.count("."))
+  expect Set.of(findings.map(finding => finding.cell)).size == findings.size
+
+  for finding in findings {
+    cell = finding.cell
+    has_dock = flood(cell, next => @is_clear(next)).any(found => @symbol(found) == 'D')
+    expect @symbol(cell) == '.'
+    expect finding.outcome
+      == if @cleaned.has(cell) {
+        :cleaned
+      } else if @is_clear(cell) and has_dock {
+        :missed
+      } else {
+        :unreachable
+      }
+  }
+}
+
 type Who = Int where 0 <= it < 3
 type Side = Int where 0 <= it < 6
 type Few = Int where 0 <= it <= 9
@@ -224,6 +246,7 @@ test "every order is sound, and all that can be cleaned is, whatever happens" (
 ) {
   var world = small_world(seed)
   for event in events { world.play(event) }
+  world.expect_true_report()
 
   world.play(:pass_minutes(9))
   for i in 0..3 {
@@ -241,6 +264,7 @@ test "every order is sound, and all that can be cleaned is, whatever happens" (
 
   _ = world.finish(moves_per_turn: 4)
   for cell in in_reach { expect world.cleaned.has(cell) or world.symbol(cell) == 'D' }
+  world.expect_true_report()
 }
 
 // Eight rooms off a corridor, which has the only dock at one end.

@@ -3,6 +3,7 @@ import error
 import server/saved_state { Tx }
 import server/store
 import ./floor { Floor }
+import ./report { Report }
 import ./robot { RobotId }
 
 // A name that goes in a path.
@@ -31,6 +32,8 @@ KeyIndexes is store.Indexes<Text, Key> {
 pub type State {
   pub floors: store.Table<Text, Floor> = store.Table(),
   pub keys: store.Table<Text, Key, store.InMemory, KeyIndexes> = store.Table(),  // by caller id
+  // by floor and shift
+  pub reports: store.Table<(Text, Int), Report, store.OnDisk> = store.Table(),
   pub last_robot_id: Int = 0,
 }
 
@@ -49,7 +52,7 @@ pub State is saved_state.Stored {
 
   fn rules(before: State, after: State, edit tx: Tx) {
     // A new table won't compile until it's listed here.
-    State { floors, keys: _, last_robot_id: _ } = after
+    State { floors, keys: _, reports: _, last_robot_id: _ } = after
 
     same_maps = floors.all_changes(before.floors, (_, earlier, later) => {
       if earlier is some(was) and later is some(now) { was.grid == now.grid } else { true }

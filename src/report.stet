@@ -1,0 +1,114 @@
+// The morning report.
+import json { Json }
+import ./closure { Closure }
+import ./floor { Floor }
+import ./grid { Cell }
+import ./reasons { Cause, Reason }
+import ./robot { RobotId }
+import ./shift { Progress, Shift }
+
+pub table Outcome | symbol: Char {
+  cleaned         | '-'
+  missed          | '.'
+  unreachable     | '!'
+}
+
+// `robot` is the one that cleaned the cell, or that the reason is about.
+pub data Finding { cell: Cell, outcome: Outcome, reason: Reason?, robot: RobotId? }
+
+pub data Totals { floor_cells: Size, cleaned: Size, missed: Size, unreachable: Size }
+pub data ReasonTotal { reason: Reason, cells: Size, explanation: Text }
+pub data RobotTotal { id: RobotId, name: Text, cleaned: Size }
+
+pub data Report is Json {
+  shift: Int,
+  started_at: Moment,
+  as_of: Moment,
+  is_final: Bool,
+  totals: Totals,
+  reasons: List<ReasonTotal>,
+  robots: List<RobotTotal>,
+  closures: List<Closure>,  // those still in force
+  picture: List<Text>,
+  cells: List<Finding>,
+}
+
+pub fn Report.new(floor: Floor, shift: Shift, now: Moment, is_final: Bool) -> Report {
+  // Every floor cell appears exactly once, and no other cell appears.
+  claim every cell: Cell {
+    result.cells.count(finding => finding.cell == cell)
+      == if floor.grid.is_floor(cell) { 1 } else { 0 }
+  }
+
+  // A cell is called cleaned just if the shift has it as cleaned, and every other has a reason.
+  claim every finding in result.cells {
+    (finding.outcome is :cleaned) == shift.is_cleaned(finding.cell)
+      and (finding.outcome is :cleaned) == (finding.reason is none)
+  }
+
+  causes = reasons.causes(floor, shift, now)
+  floor_cells = floor.grid.floor_cells()
+  var cells = List<Finding>()
+  for done, cell in floor_cells {
+    invariant every wanted: Cell {
+      cells.count(finding => finding.cell == wanted)
+        == floor_cells[..done].count(other => other == wanted)
+    }
+
+    cells.push(finding_for(cell, shift.progress.at(cell), causes.at(cell)))
+  }
+
+  Report {
+    shift: shift.number,
+    started_at: shift.started_at,
+    as_of: now,
+    is_final,
+    totals: totals_of(cells),
+    reasons: reason_totals(cells),
+    robots: robot_totals(cells, shift),
+    closures: floor.closures_in_force(now).values(),
+    picture: picture_of(cells, floor),
+    cells,
+  }
+}
+
+fn finding_for(cell: Cell, progress: Progress, cause: Cause) -> Finding {
+  if progress is :cleaned(by) {
+    return Finding { cell, outcome: :cleaned, reason: none, robot: by }
+  }
+
+  outcome: Outcome = if cause.reason.is_reachable { :missed } else { :unreachable }
+  Finding { cell, outcome, reason: cause.reason, robot: cause.robot }
+}
+
+fn totals_of(cells: [Finding]) -> Totals {
+  claim result.cleaned + result.missed + result.unreachable == result.floor_cells
+
+  Totals {
+    floor_cells: cells.size,
+    cleaned: cells.count(finding => finding.outcome is :cleaned),
+    missed: cells.count(finding => finding.outcome is :missed),
+    unreachable: cells.count(finding => finding.outcome is :unreachable),
+  }
+}
+
+fn reason_totals(cells: [Finding]) -> List<ReasonTotal> {
+  Reason.all.filter_map(reason => {
+    count = cells.count(finding => finding.reason == reason)
+    if count == 0 { return none }
+    ReasonTotal { reason, cells: count, explanation: "{reason.explanation}" }
+  })
+}
+
+fn robot_totals(cells: [Finding], shift: Shift) -> List<RobotTotal> {
+  shift.crew.map((id, robot) => {
+    cleaned = cells.count(finding => finding.outcome is :cleaned and finding.robot == id)
+    RobotTotal { id, name: robot.name, cleaned }
+  })
+}
+
+fn picture_of(cells: [Finding], floor: Floor) -> List<Text> {
+  var symbols = floor.grid.tiles.map((_, tile) => tile.symbol)
+  for finding in cells { symbols.set(finding.cell, finding.outcome.symbol) }
+  floor.grid.draw((cell, _) => symbols.at(cell))
+}
