@@ -12,6 +12,7 @@ pub fn add_routes(edit router: http.Router<Text>) {
   router.write("POST /floors", add)
   router.read("GET /floors", list)
   router.read("GET /floors/:name", show)
+  router.write("DELETE /floors/:name", remove)
 }
 
 data NewFloor is Json { name: Slug, map: List<Text> }
@@ -29,7 +30,13 @@ fn add(caller: Supervisor, request: Request, new: NewFloor) -> Response {
 
   database.write(request, caller, (state, _) => {
     if state.floors.has(new.name) { fail error.conflict(code: "name_taken") }
-    state.floors.insert(new.name, floor)
+
+    // Reports outlast their floor, so a new map under an old name carries on its numbering.
+    state.floors.insert(new.name, Floor {
+      ..floor,
+      shifts_started: state.reports.count_under(new.name),
+    })
+
     Created(view(new.name, floor)).respond()
   })
 }
@@ -42,4 +49,14 @@ fn list(_: Person, request: Request) -> FloorNames {
 
 fn show(_: Person, request: Request, name: Str) -> FloorView {
   database.read(request, state => view(name, state.floor(name)))
+}
+
+fn remove(caller: Supervisor, request: Request, name: Str) -> Response {
+  database.write(request, caller, (state, _) => {
+    floor = state.floor(name)
+    if floor.shift is not none { fail error.conflict(code: "shift_running") }
+    if not floor.robots.is_empty() { fail error.conflict(code: "has_robots") }
+    state.floors.remove(name)
+    http.empty(204)
+  })
 }

@@ -291,3 +291,20 @@ test "the morning report accounts for every floor cell, and stays as it was" {
     expect supervisor().get("/floors/ground/shifts/1/report").body == report.body
   })
 }
+
+test "a floor that's out of use can be removed and mapped again, and keeps its reports" {
+  with_server(() => {
+    _ = add_floor("ground", ["D."])
+    _ = register("ground", "Rosie")
+    _ = start_shift()
+    expect supervisor().delete("/floors/ground").text_at("error") == "shift_running"
+    _ = end_shift(1)
+    expect supervisor().delete("/floors/ground").text_at("error") == "has_robots"
+    _ = supervisor().delete("/floors/ground/robots/1")
+    expect supervisor().delete("/floors/ground").status() == 204
+
+    _ = add_floor("ground", ["D.."])
+    expect start_shift().int_at("shift") == 2
+    expect supervisor().get("/floors/ground/shifts/1/report").int_at("totals.floor_cells") == 1
+  })
+}
