@@ -1,5 +1,6 @@
 // These tests run the real server on a simulated network, disk and clock.
 import json
+import tasks
 import server/scenarios { Reply, TestClient, anonymous, as_user, kill, start, wait }
 
 with scenarios
@@ -306,5 +307,72 @@ test "a floor that's out of use can be removed and mapped again, and keeps its r
     _ = add_floor("ground", ["D.."])
     expect start_shift().int_at("shift") == 2
     expect supervisor().get("/floors/ground/shifts/1/report").int_at("totals.floor_cells") == 1
+  })
+}
+
+fn territory_in(answer: Reply) -> Set<Int> {
+  Set.of(
+    List.filled_by(
+      answer.int_at("order.territory.size"),
+      i => answer.int_at("order.territory.{i}.x"),
+    )
+  )
+}
+
+// `simulate` runs this many times. With `only: []`, just the order of the server's tasks changes.
+test "robots that check in at the same time are never given the same cell" {
+  with_server(() => {
+    _ = add_floor("ground", ["D........."])
+    robots = List.filled_by(3, i => add_robot("ground", "robot {i}"))
+    _ = start_shift()
+
+    answers = simulate(only: [], () => tasks.map_index(3, i => {
+      _ = check_in(robots[i], 1, 0)
+      check_in(robots[i], 2, 0)
+    }))
+
+    given = answers.map(answer => territory_in(answer))
+    expect given.any(cells => not cells.is_empty())
+    for i in 0..3 {
+      for j in 0..i { expect not given[i].has_any(given[j]) }
+    }
+  })
+}
+
+test "a check-in that races the end of a shift is in the report just if it came first" {
+  with_server(() => {
+    _ = add_floor("ground", ["D.."])
+    rosie = add_robot("ground", "Rosie")
+    _ = start_shift()
+
+    replies = simulate(only: [], () => tasks.map_index(2, i => {
+      if i == 0 { check_in(rosie, 1, 1, `,"cleaned":[{"x":1,"y":0}]`) } else { end_shift(1) }
+    }))
+
+    came_first = replies[0].text_at("order.action") == "clean"
+    expect replies[1].int_at("totals.cleaned") == if came_first { 1 } else { 0 }
+  })
+}
+
+// This runs many times, each with a different crash, power loss or disk fault.
+test "whatever fails, what was acknowledged is in the report" {
+  with_server(() => {
+    _ = add_floor("ground", ["D..."])
+    rosie = add_robot("ground", "Rosie")
+    _ = start_shift()
+
+    (checked_in, closed, ended) = simulate(
+      () => (
+        check_in(rosie, 1, 1, `,"cleaned":[{"x":1,"y":0}]`),
+        supervisor().post(closures, `{"area":{"x":3,"y":0},"note":"wet"}`),
+        end_shift(1),
+      )
+    )
+
+    report = supervisor().get("/floors/ground/shifts/1/report")
+    expect report.int_at("cells.size") == 3
+    if checked_in.end is :status(200) { expect report.text_at("cells.0.outcome") == "cleaned" }
+    if closed.end is :status(201) { expect report.text_at("cells.2.reason") == "closed" }
+    if ended.end is :status(200) { expect report.body == ended.body }
   })
 }

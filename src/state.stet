@@ -52,12 +52,42 @@ pub State is saved_state.Stored {
 
   fn rules(before: State, after: State, edit tx: Tx) {
     // A new table won't compile until it's listed here.
-    State { floors, keys: _, reports: _, last_robot_id: _ } = after
+    State { floors, keys: _, reports, last_robot_id: _ } = after
 
     same_maps = floors.all_changes(before.floors, (_, earlier, later) => {
       if earlier is some(was) and later is some(now) { was.grid == now.grid } else { true }
     })
 
     tx.guard_rule("a floor's map never changes", same_maps)
+
+    holds_kept = floors.all_changes(before.floors, (name, earlier, later) => {
+      if earlier is some(was) and later is some(now) {
+        keeps_holds(name, was, now, tx)
+      } else {
+        true
+      }
+    })
+
+    tx.guard_rule("a robot only loses cells when it can hear of that", holds_kept)
+
+    shifts_reported = floors.all_changes(before.floors, (name, earlier, later) => {
+      number = earlier?.shift?.number else return true
+      later?.shift?.number == number or reports.has((name, number))
+    })
+
+    tx.guard_rule("a shift only ends with its report", shifts_reported)
+    tx.guard_rule(
+      "a finished report never changes",
+      reports.all_old_rows(before.reports, _ => false),
+    )
   }
+}
+
+// Whether each cell that a robot held is still its own, unless it was removed or made this change.
+fn keeps_holds(name: Str, was: Floor, now: Floor, tx: Tx) -> Bool {
+  moved = was.given_to.cells_where((cell, id) => now.given_to.at(cell) != id)
+  moved.all(cell => {
+    holder = was.holder(cell, tx.now) else return true
+    not now.robots.has(holder) or Bearer.robot(name, holder).caller_id() == tx.user_id
+  })
 }
