@@ -1,6 +1,8 @@
 // These tests run the real server on a simulated network, disk and clock.
 import json
 import tasks
+import server/access_test { Customer }
+import server/request_search
 import server/scenarios { Reply, TestClient, anonymous, as_user, kill, start, wait }
 
 with scenarios
@@ -11,11 +13,9 @@ fn with_server(scenario: fn()) {
   scenarios.run(main, settings: ["SUPERVISORS=sam:{supervisor_token}"], scenario)
 }
 
-fn with_token(name: Str, token: Str) -> TestClient {
-  as_user(name).with_header("authorization", "Bearer {token}")
+fn supervisor() -> TestClient {
+  as_user("sam").with_header("authorization", "Bearer {supervisor_token}")
 }
-
-fn supervisor() -> TestClient { with_token("sam", supervisor_token) }
 
 fn add_floor(name: Str, map: [Text]) -> Reply {
   supervisor().post("/floors", json.object().put("name", name).put("map", map).finish())
@@ -23,7 +23,7 @@ fn add_floor(name: Str, map: [Text]) -> Reply {
 
 fn add_cleaner(name: Str) -> TestClient {
   added = supervisor().post("/cleaners", json.object().put("name", name).finish())
-  with_token(name, added.text_at("token"))
+  as_user(name).with_login(added)
 }
 
 // It takes 1 mWh to drive a cell, and 1 mWh and 1 ml to clean it.
@@ -35,7 +35,7 @@ fn register(floor: Str, name: Str) -> Reply {
 }
 
 fn add_robot(floor: Str, name: Str) -> TestClient {
-  with_token(name, register(floor, name).text_at("token"))
+  as_user("robot {name}").with_login(register(floor, name))
 }
 
 // A check-in from the top row. `more` is further members of the JSON object, each after a comma.
@@ -375,4 +375,46 @@ test "whatever fails, what was acknowledged is in the report" {
     if closed.end is :status(201) { expect report.text_at("cells.2.reason") == "closed" }
     if ended.end is :status(200) { expect report.body == ended.body }
   })
+}
+
+// Everyone on a server works together, so what's kept apart is the roles. This passes through every
+// route once, to give the next two tests requests that work.
+fn set_up_team(name: Str) -> Customer {
+  (sam, floor) = (supervisor(), "/floors/{name}")
+  _ = add_floor(name, ["D...", "...D"])
+  (cleaner, robot) = (add_cleaner(name), add_robot(name, name))
+  dismissed = add_cleaner("{name}-spare")
+  _ = sam.delete("/cleaners/{name}-spare")
+  _ = sam.delete("{floor}/robots/{register(name, "{name} spare").int_at("id")}")
+  _ = add_floor("{name}-spare", ["D."])
+  _ = sam.delete("/floors/{name}-spare")
+
+  _ = sam.post("{floor}/shifts", "")
+  _ = sam.post("{floor}/shifts/1/end", "")
+  _ = sam.post("{floor}/shifts", "")
+  wet = `{"area":{"x":1,"y":1},"note":"wet","minutes":20}`
+  _ = cleaner.post("{floor}/closures", wet)
+  _ = cleaner.delete("{floor}/closures/{cleaner.post("{floor}/closures", wet).text_at("id")}")
+  _ = check_in(robot, 1, 1, `,"cleaned":[{"x":1,"y":0}],"obstacles":[{"x":2,"y":0},{"x":0,"y":1}]`)
+  _ = cleaner.delete("{floor}/obstacles/2/0")
+  _ = check_in(robot, 2, 1, `,"shift":2,"status":"ready","obstacles":[{"x":2,"y":0}]`)
+
+  Customer {
+    people: [sam, cleaner, robot],
+    refused: [
+      (cleaner, "POST DELETE /* except /floors/:name/closures/* /floors/:name/obstacles/*"),
+      (robot, "/* except /check-ins /healthz"),
+      (dismissed, "/* except /healthz"),
+    ],
+  }
+}
+
+test "each route refuses those whose role it isn't for" {
+  set_time_limit(5m)
+  access_test.run(with_server, set_up_team, [:shared("/*")])
+}
+
+test "no sequence of requests breaks a rule or causes a panic" (seed: request_search.Seed) {
+  set_time_limit(5m)
+  request_search.run(with_server, seed, set_up_team)
 }
