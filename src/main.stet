@@ -34,7 +34,9 @@ fn main() {
   host = settings.host("HOST") else "127.0.0.1"
   port = settings.port("PORT") else 8080
   supervisors = config.tokens_from_env("SUPERVISORS")
-  http_config = http.Config { max_body: 131_072, staff_role: access.supervisor_role }
+
+  // Planning or reporting on the largest floor takes about a quarter of a second.
+  http_config = http.Config { max_body: 131_072, cpu: 5s, staff_role: access.supervisor_role }
 
   // Check the settings first, since opening the data may upgrade it, and that can't be undone.
   http_config.validate(host)

@@ -1,0 +1,98 @@
+#!/usr/bin/env python3
+"""Runs the built server at its limits: 256 by 256 cells, 32 robots and 200 closures."""
+import json
+import os
+import subprocess
+import time
+import urllib.error
+import urllib.request
+from concurrent.futures import ThreadPoolExecutor
+
+SIDE, ROBOTS, CLOSURES = 256, 32, 200
+SUPERVISOR = "a-token-for-this-test-only"
+USAGE = {"drive_mwh": 1, "clean_mwh": 2, "water_ml": 1, "reserve_mwh": 100}
+
+opener = urllib.request.build_opener(urllib.request.ProxyHandler({}))
+slowest = {}
+
+
+def start():
+    settings = dict(os.environ, SUPERVISORS=f"sam:{SUPERVISOR}")
+    server = subprocess.Popen([os.environ["PROGRAM"]], env=settings, stdout=subprocess.PIPE)
+    assert server.stdout.readline(), "the server didn't start"
+    return server
+
+
+def call(label, method, path, body=None, token=SUPERVISOR):
+    headers = {"authorization": f"Bearer {token}", "content-type": "application/json"}
+    data = None if body is None else json.dumps(body).encode()
+    request = urllib.request.Request(os.environ["URL"] + path, data, headers, method=method)
+    began = time.monotonic()
+    try:
+        with opener.open(request, timeout=120) as response:
+            reply = response.read()
+    except urllib.error.HTTPError as error:
+        raise SystemExit(f"{method} {path}: {error.code} {error.read()}")
+    slowest[label] = max(slowest.get(label, 0), time.monotonic() - began)
+    return json.loads(reply)
+
+
+def check_in(token, sequence, label="check-in", **more):
+    body = {"sequence": sequence, "position": {"x": 0, "y": 0}, "battery_mwh": 10**9, "water_ml": 10**9}
+    return call(label, "POST", "/check-ins", body | more, token)["order"]
+
+
+def cells_of(cells):
+    return {(cell["x"], cell["y"]) for cell in cells}
+
+
+def run_night():
+    rows = ["D" + "." * (SIDE - 1)] + ["." * SIDE] * (SIDE - 1)
+    call("add floor", "POST", "/floors", {"name": "hall", "map": rows})
+    tokens = [
+        call("add robot", "POST", "/floors/hall/robots", {"name": f"r{i}", "usage": USAGE})["token"]
+        for i in range(ROBOTS)
+    ]
+    for i in range(CLOSURES - 1):
+        call("close", "POST", "/floors/hall/closures", {"area": {"x": i + 9, "y": 99}, "note": "wet"})
+
+    call("start shift", "POST", "/floors/hall/shifts")
+    call("close", "POST", "/floors/hall/closures", {"area": {"x": 9, "y": 9}, "note": "wet"})
+    open_cells = SIDE * SIDE - 1 - CLOSURES
+
+    # One robot is given the whole floor, and gives most of it up once the others have arrived.
+    assert len(check_in(tokens[0], 1)["clean"]) == open_cells
+    for token in tokens[1:]:
+        assert check_in(token, 1)["reason"] == "nothing_to_do"
+    assert len(check_in(tokens[0], 2)["clean"]) < open_cells / 8
+
+    with ThreadPoolExecutor(ROBOTS) as pool:
+        orders = list(pool.map(lambda token: check_in(token, 3, "32 check-ins at once"), tokens))
+    territories = [cells_of(order["territory"]) for order in orders]
+    assert all(territories) and len(set().union(*territories)) == sum(map(len, territories))
+    assert len(call("territories", "GET", "/floors/hall/territories")["territories"]) == ROBOTS
+    assert call("report", "GET", "/floors/hall/report")["totals"]["missed"] == open_cells
+    call("end shift", "POST", "/floors/hall/shifts/1/end")
+
+    # The largest check-in there can be.
+    call("start shift", "POST", "/floors/hall/shifts")
+    everything = [{"x": x, "y": y} for y in range(SIDE) for x in range(SIDE)][1:]
+    check_in(tokens[0], 4, "largest check-in", cleaned=everything, obstacles=everything)
+    return call("end shift", "POST", "/floors/hall/shifts/2/end")
+
+
+server = start()
+try:
+    report = run_night()
+    assert report["totals"]["cleaned"] == len(report["cells"]) == SIDE * SIDE - 1
+    server.kill()
+    server.wait()
+    server = start()
+    assert call("report", "GET", "/floors/hall/report") == report
+    server.terminate()
+    assert server.wait(30) == 0
+finally:
+    server.kill()
+
+for label, seconds in slowest.items():
+    print(f"{label}: {seconds:.2f} s at most")
