@@ -37,6 +37,8 @@ pub fn check_in(edit floor: Floor, id: RobotId, news: CheckIn) -> Order {
   robot = floor.robots.get(id) else panic("the robot is on this floor")
   worker = Worker { id, usage: robot.usage, reading: news.reading }
   order = Plan(floor, now, asking: id).order_for(worker, floor, now)
+
+  // allow(slow-guard): this test is what stops a mistake in planning from giving a cell out twice.
   floor.give(id, order.territory, now)
   order
 }

@@ -1,5 +1,5 @@
 // All that's known about one floor, and the events that change it. Nothing here uses a port.
-import ./closure { Closure }
+import ./closure { Area, Closure }
 import ./grid { Cell, Grid, Layer }
 import ./paths { Distances }
 import ./robot { Reading, Robot, RobotId }
@@ -95,6 +95,24 @@ pub fn Floor.is_obstructed(self, cell: Cell) -> Bool {
 
 // Whether a robot may drive onto this cell.
 pub fn Floor.is_open(self, cell: Cell, now: Moment) -> Bool {
+  // No robot is let through a wall, an obstacle, a stuck robot or an area that's still closed.
+  claim if result {
+    (@grid.is_floor(cell) or @grid.is_dock(cell))
+      and not @obstacles.has(cell)
+      and every _, robot in @robots {
+        if robot.reading is some(last) and last.status is :stuck { last.position != cell }
+      }
+  }
+
+  claim if result {
+    every _, closure in @closures {
+      Area { x, y, width, height } = closure.area
+      if 0 <= cell.x - x < width and 0 <= cell.y - y < height {
+        closure.until is some(end) and end <= now
+      }
+    }
+  }
+
   not (@grid.is_wall(cell) or @is_closed(cell, now) or @is_obstructed(cell))
 }
 
@@ -152,6 +170,17 @@ pub fn Floor.record(edit self, id: RobotId, check_in: CheckIn) {
   }
 
   claim if succeeds { @robots.get(id)?.reading == check_in.reading }
+
+  // A cell only comes to count as cleaned if the robot says so, and then it stays that way.
+  claim if old @shift is some(was) {
+    @shift is some(shift) and every cell: Cell {
+      if was.is_cleaned(cell) {
+        shift.is_cleaned(cell)
+      } else if shift.is_cleaned(cell) {
+        check_in.cleaned.has(cell)
+      }
+    }
+  }
 
   reading = check_in.reading
   var robot = @robots.get(id) else panic("the robot is on this floor")

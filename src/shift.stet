@@ -23,12 +23,18 @@ pub fn Shift.is_cleaned(self, cell: Cell) -> Bool {
 
 // A cell that's cleaned twice stays credited to the first robot.
 pub fn Shift.mark_cleaned(edit self, cells: [Cell], by: RobotId) {
+  claim every cell: Cell {
+    @is_cleaned(cell) == ((old self).is_cleaned(cell) or cells.has(cell))
+  }
+
   for cell in cells {
     if not @is_cleaned(cell) { @progress.set(cell, :cleaned(by)) }
   }
 }
 
 pub fn Shift.mark_closed(edit self, cells: [Cell]) {
+  claim every cell: Cell { @is_cleaned(cell) == (old self).is_cleaned(cell) }
+
   for cell in cells {
     if not @is_cleaned(cell) { @progress.set(cell, :was_closed) }
   }
