@@ -7,15 +7,38 @@ SPEC.md is a brief, so these were decided without the owner.
 - **When may a cell change hands?** A robot only hears of changes when it checks in. So a cell stays
   with the robot that was last told of it, until that robot checks in, is removed, or its order
   expires.
+- **Do territories keep other robots out?** No. They say who cleans a cell. Routes may cross them,
+  and robots avoid each other and share docks by themselves.
 - **Do robots use lifts?** No. Each floor has its own map, docks and robots.
 
 ## What must always hold
 1. No cell belongs to two robots' territories at once.
 2. A robot is only given work that leaves it enough estimated charge to reach a dock by a known
    route, and that it has the water for.
-3. A robot is never sent through a wall, a known obstacle or a closed area.
+3. No order sends a robot through a wall, a known obstacle or a closed area.
 4. A territory is in one piece.
 5. Every floor cell appears exactly once in the morning report, and is only called cleaned if a
    robot said that it cleaned it.
 6. A check-in or a closure that was acknowledged is never lost, and a finished report never changes.
 7. Only a robot can check in as itself, and only a supervisor can run shifts or hand out keys.
+
+## Other rules
+- Robots move up, down, left and right. Docks are driven over, but aren't cleaned or reported.
+- A territory is sized for two moves a cell, which is the most that a tour of it can take. Charge
+  that turns out to be spare is used at the next check-in.
+- A robot that arrives while others hold every cell gets work after one of them has checked in.
+- The view of the territories is a fresh division. A robot's next order may differ from it, since a
+  robot's own cells are shared out again when it checks in.
+- A robot may spend its reserve to get to a dock. If it would run flat even so, it's told to wait.
+- A robot may drive off a cell that's closed under it, but not across other closed cells.
+- A stuck robot blocks its cell until it checks in as something else, or is removed.
+- An obstacle is known until someone clears it, or a shift starts 12 hours or more after it was last
+  reported.
+- A cell that a robot reports during a shift counts as cleaned, even if it's outside its territory
+  or closed later. The first robot to report it gets the credit. Outside a shift it isn't recorded.
+- A check-in is refused whole if its position or an obstacle is in a wall or off the map, or if a
+  cleaned cell isn't floor.
+- Any cleaner may reopen any closure. A timed one lasts a year at most, and closures outlast shifts.
+- A shift runs until a supervisor ends it. Its report's reasons go by how things stood then, and by
+  each robot's last check-in.
+- Floors' and cleaners' names are up to 40 lower-case letters, digits and hyphens.
