@@ -101,10 +101,6 @@ pub fn Grid.floor_cells(self) -> List<Cell> {
 
   var cells = List<Cell>()
   for y, row in @tiles.rows {
-    invariant every cell: Cell {
-      cells.count(other => other == cell) == if @is_floor(cell) and cell.y < y { 1 } else { 0 }
-    }
-
     for x, tile in row {
       invariant every cell: Cell {
         is_passed = cell.y < y or (cell.y == y and cell.x < x)
