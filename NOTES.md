@@ -12,7 +12,8 @@ SPEC.md is a brief, so these were decided without the owner.
 - **Do robots use lifts?** No. Each floor has its own map, docks and robots.
 
 ## What must always hold
-1. No cell belongs to two robots' territories at once.
+1. No cell belongs to two robots' territories at once. This rule and the next three also hold for
+   the answer to a retry.
 2. A robot is only given work that leaves it enough estimated charge to reach a dock by a known
    route, and that it has the water for.
 3. No order sends a robot through a wall, a known obstacle or a closed area.

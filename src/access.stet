@@ -4,7 +4,6 @@ import error
 import server/auth
 import server/config
 import server/http
-import server/saved_state { Tx }
 import server/verbs
 import ./robot { RobotId }
 import ./state { database, Bearer, State }
@@ -35,9 +34,9 @@ pub fn sign_in(supervisors: config.Tokens, request: http.SignInRequest) -> auth.
   })
 }
 
-// Returns the floor and the id of the robot that's making this change, and refuses anyone else.
-pub fn calling_robot(state: State, tx: Tx) -> (Text, RobotId) {
-  if tx.role == robot_role and state.keys.get(tx.user_id)?.bearer is some(:robot(floor, id)) {
+// Returns the floor and the id of the robot that's signed in, and refuses anyone else.
+pub fn calling_robot(state: State, caller_id: Str, role: Int) -> (Text, RobotId) {
+  if role == robot_role and state.keys.get(caller_id)?.bearer is some(:robot(floor, id)) {
     return (floor, id)
   }
 

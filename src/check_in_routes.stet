@@ -48,13 +48,35 @@ fn refusal(bad: BadCheckIn) -> error.Error {
 data Answer is Json { shift: Int?, valid_until: Moment, order: Order }
 
 fn check_in(caller: SignedIn<Text>, request: Request, new: NewCheckIn) -> Response {
-  database.write(request, caller, (state, tx) => {
-    (name, id) = access.calling_robot(state, tx)
+  // A stored answer is only sent again if its order has just been checked again.
+  claim if succeeds and result.is_repeat { can_repeat returned true }
+
+  response = database.write(request, caller, (state, tx) => {
+    (name, id) = access.calling_robot(state, tx.user_id, tx.role)
     var floor = state.floor(name)
     order = dispatch.check_in(edit floor, id, new.received(tx.now)) catch bad { fail refusal(bad) }
     shift = floor.shift?.number
     state.floors.put(name, floor)
     http.json_of(200, Answer { shift, valid_until: tx.now + order_lifetime, order })
+  })
+
+  if response.is_repeat and not can_repeat(caller, request, new.sequence, response) {
+    fail error.conflict("it was saved, but its order no longer stands", code: "already_done")
+  }
+
+  response
+}
+
+// The store answers a retry with its first response, however the floor has changed since.
+fn can_repeat(caller: SignedIn<Text>, request: Request, sequence: Int, stored: Response) -> Bool {
+  body = stored.bytes() else panic("a stored response has a body")
+  answer = json.decode<Answer>(body) catch _ { panic("a stored answer reads back") }
+  now = Clock.now()
+  database.read(request, state => {
+    (name, id) = access.calling_robot(state, caller.id, caller.role)
+    floor = state.floor(name)
+    answer.shift == floor.shift?.number
+      and dispatch.still_stands(answer.order, floor, id, sequence, now)
   })
 }
 

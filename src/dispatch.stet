@@ -43,6 +43,24 @@ pub fn check_in(edit floor: Floor, id: RobotId, news: CheckIn) -> Order {
   order
 }
 
+// Whether the order that answered the check-in with this sequence can be given again now.
+pub fn still_stands(order: Order, floor: Floor, id: RobotId, sequence: Int, now: Moment) -> Bool {
+  claim if result {
+    floor.robots.get(id) is some(robot)
+      and robot.reading is some(last)
+      and last.sequence == sequence
+      and gets_home(order, robot.usage, last, floor, now)
+      and order.territory.all(cell => floor.holder(cell, now) == id)
+  }
+
+  robot = floor.robots.get(id) else return false
+  last = robot.reading else return false
+  last.sequence == sequence
+    and robot.is_in_contact(now)
+    and order.territory.all(cell => floor.holder(cell, now) == id)
+    and order.is_safe(robot.usage, last, floor, now)
+}
+
 // Returns an order for each robot that's ready, from one division of the floor as it stands now.
 // Nothing is given out.
 pub fn preview(floor: Floor, now: Moment) -> List<(Worker, Order)> {

@@ -319,6 +319,68 @@ fn territory_in(answer: Reply) -> Set<Int> {
   )
 }
 
+fn with_key(client: TestClient, key: Str) -> TestClient {
+  client.with_header("idempotency-key", key)
+}
+
+test "a retry isn't answered with cells that have since gone to another robot" {
+  with_server(() => {
+    _ = add_floor("ground", ["D......D"])
+    (rosie, wall_e) = (add_robot("ground", "Rosie"), add_robot("ground", "Wall-E"))
+    _ = start_shift()
+    expect territory_in(check_in(with_key(rosie, "first"), 1, 0)).size == 6
+    _ = check_in(wall_e, 1, 7)
+    expect territory_in(check_in(rosie, 2, 0)) == Set.of([1, 2, 3])
+    expect territory_in(check_in(wall_e, 2, 7)) == Set.of([4, 5, 6])
+
+    retry = check_in(with_key(rosie, "first"), 1, 0)
+    expect retry.status() == 409 and retry.text_at("error") == "already_done"
+    expect picture() == "DaaabbbD"
+  })
+}
+
+table Meanwhile     | keeps_order: Bool {
+  restart           | true
+  newcomer          | true
+  closure_elsewhere | true
+  closure_on_route  | false
+  obstacle_on_route | false
+  next_check_in     | false
+  expiry            | false
+  next_shift        | false
+}
+
+test "a retry gets its first answer for just as long as that order stands" {
+  meanwhile = each(Meanwhile.all)
+  with_server(() => {
+    _ = add_floor("ground", ["D..#."])
+    (rosie, wall_e) = (add_robot("ground", "Rosie"), add_robot("ground", "Wall-E"))
+    _ = start_shift()
+    first = check_in(with_key(rosie, "first"), 1, 0)
+
+    match meanwhile {
+      :restart => {
+        kill()
+        start([])
+      }
+      :newcomer => _ = check_in(wall_e, 1, 0)
+      :closure_elsewhere => _ = supervisor().post(closures, `{"area":{"x":4,"y":0},"note":"wet"}`)
+      :closure_on_route => _ = supervisor().post(closures, `{"area":{"x":2,"y":0},"note":"wet"}`)
+      :obstacle_on_route => _ = check_in(wall_e, 1, 0, `,"obstacles":[{"x":2,"y":0}]`)
+      :next_check_in => _ = check_in(rosie, 2, 0)
+      :expiry => wait(5m)
+      :next_shift => _ = (end_shift(1), start_shift())
+    }
+
+    retry = check_in(with_key(rosie, "first"), 1, 0)
+    if meanwhile.keeps_order {
+      expect retry.status() == 200 and retry.body == first.body
+    } else {
+      expect retry.status() == 409 and retry.text_at("error") == "already_done"
+    }
+  })
+}
+
 // `simulate` runs this many times. With `only: []`, just the order of the server's tasks changes.
 test "robots that check in at the same time are never given the same cell" {
   with_server(() => {
