@@ -1,6 +1,6 @@
 // Turns territories into orders.
 import ./floor { CheckIn, Floor }
-import ./order { gets_home, Order, Reason }
+import ./order { is_sound, Order, Reason }
 import ./paths
 import ./robot { RobotId }
 import ./seeds { Seed }
@@ -14,7 +14,7 @@ pub fn check_in(edit floor: Floor, id: RobotId, news: CheckIn) -> Order {
   require floor.robots.has(id)
   claim if succeeds {
     floor.robots.get(id) is some(robot)
-      and gets_home(result, robot.usage, news.reading, floor, news.reading.at)
+      and is_sound(result, robot.usage, news.reading, floor, news.reading.at)
   }
 
   // What another robot holds is never given to this one, and stays that robot's.
@@ -49,7 +49,7 @@ pub fn still_stands(order: Order, floor: Floor, id: RobotId, sequence: Int, now:
     floor.robots.get(id) is some(robot)
       and robot.reading is some(last)
       and last.sequence == sequence
-      and gets_home(order, robot.usage, last, floor, now)
+      and is_sound(order, robot.usage, last, floor, now)
       and order.territory.all(cell => floor.holder(cell, now) == id)
   }
 
@@ -77,7 +77,7 @@ fn Plan.new(floor: Floor, now: Moment, asking: RobotId?) -> Plan {
 }
 
 fn Plan.order_for(self, worker: Worker, floor: Floor, now: Moment) -> Order {
-  claim gets_home(result, worker.usage, worker.reading, floor, now)
+  claim is_sound(result, worker.usage, worker.reading, floor, now)
 
   order = @propose(worker, floor)
   if not order.is_safe(worker.usage, worker.reading, floor, now) { panic("an order is unsafe") }

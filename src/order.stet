@@ -3,6 +3,7 @@
 import json { Json }
 import ./floor { Floor }
 import ./grid { Cell }
+import ./pieces { is_one_move, is_one_piece }
 import ./robot { Reading, Usage }
 
 pub type Action = clean | go_to_dock | wait
@@ -23,10 +24,6 @@ pub data Order is Json {
   territory: List<Cell> = [],
   clean: List<Cell> = [],  // the cells of the territory that are still dirty
   route: List<Cell> = [],  // from the robot's own cell to a dock, or empty if it's to stay put
-}
-
-pub spec fn is_one_move(from: Cell, to: Cell) -> Bool {
-  (from.x - to.x).abs() + (from.y - to.y).abs() == 1
 }
 
 // The route leads from `start` to a dock, a cell at a time, and enters no cell that's blocked.
@@ -62,9 +59,38 @@ pub spec fn gets_home(
     and order.clean.size * usage.water_ml <= reading.water_ml
 }
 
-pub fn Order.is_safe(self, usage: Usage, reading: Reading, floor: Floor, now: Moment) -> Bool {
-  claim if result { gets_home(self, usage, reading, floor, now) }
+// The territory is in one piece, none of it is blocked, and it has all of the work in it.
+pub spec fn has_sound_territory(order: Order, floor: Floor, now: Moment) -> Bool {
+  is_one_piece(order.territory)
+    and every cell in order.territory { floor.is_open(cell, now) }
+    and every cell in order.clean { order.territory.has(cell) and floor.grid.is_floor(cell) }
+}
 
+// A robot goes by the action, so that has to be the one that the rest of the order was checked for.
+pub fn Order.has_right_action(self) -> Bool {
+  match @action {
+    :clean => not @clean.is_empty()
+    :go_to_dock => @territory.is_empty() and not @route.is_empty()
+    :wait => @territory.is_empty() and @route.is_empty()
+  }
+}
+
+pub spec fn is_sound(
+  order: Order,
+  usage: Usage,
+  reading: Reading,
+  floor: Floor,
+  now: Moment,
+) -> Bool {
+  order.has_right_action()
+    and gets_home(order, usage, reading, floor, now)
+    and has_sound_territory(order, floor, now)
+}
+
+pub fn Order.is_safe(self, usage: Usage, reading: Reading, floor: Floor, now: Moment) -> Bool {
+  claim result == is_sound(self, usage, reading, floor, now)
+
+  if not @has_right_action() { return false }
   last = @route.last() else return @clean.is_empty()
   if @route[0] != reading.position or not floor.grid.is_dock(last) { return false }
   for i in 1..@route.size {
@@ -72,11 +98,15 @@ pub fn Order.is_safe(self, usage: Usage, reading: Reading, floor: Floor, now: Mo
     if not floor.is_open(@route[i], now) { return false }
   }
 
-  on_route = Set.of(@route)
+  prove is_known_route(@route, reading.position, floor, now)
+  (entered, inside) = (Set.of(@route[1..]), Set.of(@territory))
   reserve = if @clean.is_empty() { 0 } else { usage.reserve_mwh }
-  @clean.all(cell => on_route.has(cell))
+  @clean.all(cell => entered.has(cell) or cell == reading.position)
     and @charge_used(usage) + reserve <= reading.battery_mwh
     and usage.water_needed(@clean.size) <= reading.water_ml
+    and pieces.is_connected(@territory)
+    and @territory.all(cell => entered.has(cell) or floor.is_open(cell, now))
+    and @clean.all(cell => inside.has(cell) and floor.grid.is_floor(cell))
 }
 
 pub fn Order.charge_used(self, usage: Usage) -> Int {

@@ -7,12 +7,23 @@ fn is_allowed(
   clean: List<Cell>,
   battery_mwh: Amount = 99,
   water_ml: Amount = 9,
+  territory: List<Cell>? = none,
+  action: Action? = none,
 ) -> Bool {
   var floor = floor_of(["D..#", "...."])
   shut(edit floor, at(2, 1))
   place(edit floor, 1, at(1, 0), battery_mwh, water_ml, obstacles: [at(0, 1)])
   reading = floor.robots.get(1)?.reading else panic("it has checked in")
-  Order { action: :clean, territory: clean, clean, route }.is_safe(usage, reading, floor, midnight)
+  usual: Action = if route.is_empty() {
+    :wait
+  } else if clean.is_empty() {
+    :go_to_dock
+  } else {
+    :clean
+  }
+
+  order = Order { action: action else usual, territory: territory else clean, clean, route }
+  order.is_safe(usage, reading, floor, midnight)
 }
 
 const there_and_back: List<Cell> = [at(1, 0), at(2, 0), at(1, 0), at(0, 0)]
@@ -42,4 +53,28 @@ test "a route has to lead from the robot to a dock, over open cells" {
   for blocked in [at(2, 1), at(3, 0), at(2, -1)] {
     expect not is_allowed([at(1, 0), at(2, 0), blocked, at(2, 0), at(1, 0), at(0, 0)], [])
   }
+}
+
+test "a territory has to be in one piece" {
+  route: List<Cell> = [at(1, 0), at(1, 1)] + there_and_back
+  corners: List<Cell> = [at(1, 1), at(2, 0)]
+  expect not is_allowed(route, corners)
+  expect is_allowed(route, corners, territory: corners + [at(1, 0)])
+  expect not is_allowed(route, corners, territory: corners + [at(2, 1)])
+}
+
+test "a territory has all of its work, and no cell that's blocked" {
+  expect not is_allowed(there_and_back, [at(2, 0)], territory: [at(1, 0)])
+  expect not is_allowed(there_and_back, [at(0, 0)])
+  for blocked in [at(2, 1), at(3, 0), at(2, -1)] {
+    expect not is_allowed(there_and_back, [at(2, 0)], territory: [at(2, 0), blocked])
+  }
+}
+
+test "an order's action has to be what the rest of it says" {
+  action = each(Action.all)
+  expect is_allowed(there_and_back, [at(2, 0)], action: action) == (action == :clean)
+  expect is_allowed(there_and_back, [], action: action) == (action == :go_to_dock)
+  expect is_allowed([], [], action: action) == (action == :wait)
+  expect not is_allowed([], [], territory: [at(2, 0)], action: action)
 }
