@@ -161,26 +161,57 @@ pub type BadCheckIn =
   | obstacle_in_wall
   | cleaned_off_floor
 
+// The check-in is the robot's newest, and names only cells where it could be, look or clean.
+pub spec fn is_valid(check_in: CheckIn, id: RobotId, floor: Floor) -> Bool {
+  Reading { sequence, position, .. } = check_in.reading
+  if floor.robots.get(id)?.reading is some(last) and last.sequence >= sequence { return false }
+  (floor.grid.is_floor(position) or floor.grid.is_dock(position))
+    and every cell in check_in.obstacles { floor.grid.is_floor(cell) or floor.grid.is_dock(cell) }
+    and every cell in check_in.cleaned { floor.grid.is_floor(cell) }
+}
+
+// `floor` has all that the robot said in this check-in, all that `was` had, and no other news.
+pub spec fn is_recorded(check_in: CheckIn, id: RobotId, was: Floor, floor: Floor) -> Bool {
+  Floor { given_to, robots, obstacles, shift, .. } = floor
+  identical(floor, Floor { ..was, given_to, robots, obstacles, shift })
+    and has_reading(check_in, id, was, floor)
+    and has_obstacles(check_in, was, floor)
+    and has_cleaning(check_in, id, was, floor)
+}
+
+spec fn has_reading(check_in: CheckIn, id: RobotId, was: Floor, floor: Floor) -> Bool {
+  was.robots.get(id) is some(robot)
+    and floor.robots.get(id) == Robot { ..robot, reading: check_in.reading }
+    and every other: RobotId {
+      other == id or floor.robots.get(other) == was.robots.get(other)
+    }
+}
+
+spec fn has_obstacles(check_in: CheckIn, was: Floor, floor: Floor) -> Bool {
+  every cell: Cell {
+    floor.obstacles.get(cell)
+      == if check_in.obstacles.has(cell) {
+        some(check_in.reading.at)
+      } else {
+        was.obstacles.get(cell)
+      }
+  }
+}
+
+spec fn has_cleaning(check_in: CheckIn, id: RobotId, was: Floor, floor: Floor) -> Bool {
+  earlier = was.shift else return floor.shift is none
+  is_for_this_shift = (check_in.shift else earlier.number) == earlier.number
+  floor.shift is some(shift) and shift.number == earlier.number and every cell: Cell {
+    is_new = is_for_this_shift and check_in.cleaned.has(cell) and not earlier.is_cleaned(cell)
+    shift.cleaned_by(cell) == if is_new { some(id) } else { earlier.cleaned_by(cell) }
+  }
+}
+
 pub fn Floor.record(edit self, id: RobotId, check_in: CheckIn) {
   require @robots.has(id)
-  claim if fails { identical(self, old self) }
+  claim succeeds == is_valid(check_in, id, old self)
+  claim if succeeds { is_recorded(check_in, id, old self, self) } else { identical(self, old self) }
   claim identical(@given_to, old @given_to)
-  claim every other: RobotId {
-    if other != id { @robots.get(other) == (old @robots).get(other) }
-  }
-
-  claim if succeeds { @robots.get(id)?.reading == check_in.reading }
-
-  // A cell only comes to count as cleaned if the robot says so, and then it stays that way.
-  claim if old @shift is some(was) {
-    @shift is some(shift) and every cell: Cell {
-      if was.is_cleaned(cell) {
-        shift.is_cleaned(cell)
-      } else if shift.is_cleaned(cell) {
-        check_in.cleaned.has(cell)
-      }
-    }
-  }
 
   reading = check_in.reading
   var robot = @robots.get(id) else panic("the robot is on this floor")

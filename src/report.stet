@@ -46,6 +46,11 @@ pub fn Report.new(floor: Floor, shift: Shift, now: Moment, is_final: Bool) -> Re
       and (finding.outcome is :cleaned) == (finding.reason is none)
   }
 
+  // A cleaned cell is credited to the robot that cleaned it.
+  claim every finding in result.cells {
+    if finding.outcome is :cleaned { finding.robot == shift.cleaned_by(finding.cell) }
+  }
+
   causes = reasons.causes(floor, shift, now)
   floor_cells = floor.grid.floor_cells()
   var cells = List<Finding>()

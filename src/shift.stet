@@ -21,10 +21,15 @@ pub fn Shift.is_cleaned(self, cell: Cell) -> Bool {
   @progress.has(cell) and @progress.at(cell) is :cleaned(_)
 }
 
+pub fn Shift.cleaned_by(self, cell: Cell) -> RobotId? {
+  if @progress.has(cell) and @progress.at(cell) is :cleaned(by) { by } else { none }
+}
+
 // A cell that's cleaned twice stays credited to the first robot.
 pub fn Shift.mark_cleaned(edit self, cells: [Cell], by: RobotId) {
   claim every cell: Cell {
-    @is_cleaned(cell) == ((old self).is_cleaned(cell) or cells.has(cell))
+    is_new = cells.has(cell) and not (old self).is_cleaned(cell)
+    @cleaned_by(cell) == if is_new { some(by) } else { (old self).cleaned_by(cell) }
   }
 
   for cell in cells {
@@ -33,7 +38,7 @@ pub fn Shift.mark_cleaned(edit self, cells: [Cell], by: RobotId) {
 }
 
 pub fn Shift.mark_closed(edit self, cells: [Cell]) {
-  claim every cell: Cell { @is_cleaned(cell) == (old self).is_cleaned(cell) }
+  claim every cell: Cell { @cleaned_by(cell) == (old self).cleaned_by(cell) }
 
   for cell in cells {
     if not @is_cleaned(cell) { @progress.set(cell, :was_closed) }
