@@ -4,11 +4,10 @@ import json { Json }
 import server/http { Request, Response, SignedIn }
 import server/verbs { Verbs }
 import ./access { Person }
-import ./dispatch
+import ./dispatch { Answer }
 import ./floor { BadCheckIn, CheckIn }
 import ./grid { Cell }
-import ./order { Order }
-import ./robot { order_lifetime, Amount, Reading, Status }
+import ./robot { Amount, Reading, Status }
 import ./state { database }
 
 pub fn add_routes(edit router: http.Router<Text>) {
@@ -45,8 +44,6 @@ fn refusal(bad: BadCheckIn) -> error.Error {
   }
 }
 
-data Answer is Json { shift: Int?, valid_until: Moment, order: Order }
-
 fn check_in(caller: SignedIn<Text>, request: Request, new: NewCheckIn) -> Response {
   // A stored answer is only sent again if its order has just been checked again.
   claim if succeeds and result.is_repeat { can_repeat returned true }
@@ -54,10 +51,13 @@ fn check_in(caller: SignedIn<Text>, request: Request, new: NewCheckIn) -> Respon
   response = database.write(request, caller, (state, tx) => {
     (name, id) = access.calling_robot(state, tx.user_id, tx.role)
     var floor = state.floor(name)
-    order = dispatch.check_in(edit floor, id, new.received(tx.now)) catch bad { fail refusal(bad) }
-    shift = floor.shift?.number
+    answer = dispatch.check_in(edit floor, id, new.received(tx.now), dispatch.propose) catch bad {
+      fail refusal(bad)
+    }
+
+    if answer.order == dispatch.stand_by { tx.log_after_commit("planning failed for robot {id}") }
     state.floors.put(name, floor)
-    http.json_of(200, Answer { shift, valid_until: tx.now + order_lifetime, order })
+    http.json_of(200, answer)
   })
 
   if response.is_repeat and not can_repeat(caller, request, new.sequence, response) {
@@ -74,9 +74,7 @@ fn can_repeat(caller: SignedIn<Text>, request: Request, sequence: Int, stored: R
   now = Clock.now()
   database.read(request, state => {
     (name, id) = access.calling_robot(state, caller.id, caller.role)
-    floor = state.floor(name)
-    answer.shift == floor.shift?.number
-      and dispatch.still_stands(answer.order, floor, id, sequence, now)
+    answer.still_stands(state.floor(name), id, sequence, now)
   })
 }
 

@@ -1,71 +1,110 @@
 // Turns territories into orders.
-import ./floor { CheckIn, Floor }
+import json { Json }
+import ./floor { is_recorded, is_valid, CheckIn, Floor }
 import ./order { is_sound, Order, Reason }
 import ./paths
-import ./robot { RobotId }
+import ./robot { order_lifetime, RobotId }
 import ./seeds { Seed }
 import ./survey { Survey, Worker }
 import ./territories { Territories }
 import ./tours
 import ./grid { Cell }
 
-// Records a robot's check-in, and returns its next order.
-pub fn check_in(edit floor: Floor, id: RobotId, news: CheckIn) -> Order {
+pub data Answer is Json { shift: Int?, valid_until: Moment, order: Order }
+
+// What a robot is told if the planner makes a mistake, so that its news is still kept.
+pub const stand_by = Order { action: :wait, reason: :planning_failed }
+
+// Records a robot's check-in, and answers with the order that `plan` proposes, if that's safe.
+pub fn check_in(
+  edit floor: Floor,
+  id: RobotId,
+  news: CheckIn,
+  plan: fn(Floor, Worker) -> Order,
+) -> Answer {
   require floor.robots.has(id)
-  claim if succeeds {
-    floor.robots.get(id) is some(robot)
-      and is_sound(result, robot.usage, news.reading, floor, news.reading.at)
-  }
+  claim succeeds == is_valid(news, id, old floor)
+  claim if succeeds { is_recorded(news, id, old floor, floor) } else { identical(floor, old floor) }
+  claim if succeeds { can_be_followed(result, floor, id, news.reading.at) }
+  claim if succeeds { result.valid_until == news.reading.at + 5m }
 
   // What another robot holds is never given to this one, and stays that robot's.
   claim if succeeds {
     every cell: Cell {
       if (old floor).holder(cell, news.reading.at) is some(other) and other != id {
-        not result.territory.has(cell) and floor.holder(cell, news.reading.at) == other
+        not result.order.territory.has(cell) and floor.holder(cell, news.reading.at) == other
       }
     }
-  }
-
-  // This robot now holds all that it's told to clean.
-  claim if succeeds {
-    result.clean.all(cell => result.territory.has(cell))
-      and result.territory.all(cell => floor.holder(cell, news.reading.at) == id)
   }
 
   now = news.reading.at
   floor.record(id, news)
   robot = floor.robots.get(id) else panic("the robot is on this floor")
   worker = Worker { id, usage: robot.usage, reading: news.reading }
-  order = Plan(floor, now, asking: id).order_for(worker, floor, now)
-
-  // allow(slow-guard): this test is what stops a mistake in planning from giving a cell out twice.
+  order = checked(plan(floor, worker), worker, floor, now)
   floor.give(id, order.territory, now)
-  order
+  Answer { shift: floor.shift?.number, valid_until: now + order_lifetime, order }
 }
 
-// Whether the order that answered the check-in with this sequence can be given again now.
-pub fn still_stands(order: Order, floor: Floor, id: RobotId, sequence: Int, now: Moment) -> Bool {
-  claim if result {
-    floor.robots.get(id) is some(robot)
-      and robot.reading is some(last)
-      and last.sequence == sequence
-      and is_sound(order, robot.usage, last, floor, now)
-      and order.territory.all(cell => floor.holder(cell, now) == id)
-  }
+// The planner's order for a robot whose check-in has just been recorded.
+pub fn propose(floor: Floor, worker: Worker) -> Order {
+  Plan(floor, worker.reading.at, asking: worker.id).order_for(worker, floor)
+}
+
+fn checked(take order: Order, worker: Worker, floor: Floor, now: Moment) -> Order {
+  claim is_sound(result, worker.usage, worker.reading, floor, now)
+  claim floor.can_give(worker.id, result.territory, now)
+
+  is_safe = order.is_safe(worker.usage, worker.reading, floor, now)
+  if is_safe and floor.can_give(worker.id, order.territory, now) { order } else { stand_by }
+}
+
+// The order is sound by the robot's latest reading, and its cells are the robot's until it expires.
+pub spec fn can_be_followed(answer: Answer, floor: Floor, id: RobotId, now: Moment) -> Bool {
+  floor.robots.get(id) is some(robot)
+    and robot.reading is some(last)
+    and is_sound(answer.order, robot.usage, last, floor, now)
+    and answer.shift == floor.shift?.number
+    and every time: Moment {
+      if time < answer.valid_until {
+        every cell in answer.order.territory { floor.holder(cell, time) == id }
+      }
+    }
+}
+
+// Whether this answer, to the check-in with this sequence, can be given again now.
+pub fn Answer.still_stands(self, floor: Floor, id: RobotId, sequence: Int, now: Moment) -> Bool {
+  claim if result { can_be_followed(self, floor, id, now) }
 
   robot = floor.robots.get(id) else return false
   last = robot.reading else return false
   last.sequence == sequence
-    and robot.is_in_contact(now)
-    and order.territory.all(cell => floor.holder(cell, now) == id)
-    and order.is_safe(robot.usage, last, floor, now)
+    and now < @valid_until <= last.at + order_lifetime
+    and @shift == floor.shift?.number
+    and @order.territory.all(cell => floor.holder(cell, now) == id)
+    and @order.is_safe(robot.usage, last, floor, now)
 }
 
 // Returns an order for each robot that's ready, from one division of the floor as it stands now.
 // Nothing is given out.
 pub fn preview(floor: Floor, now: Moment) -> List<(Worker, Order)> {
+  claim every (worker, order) in result {
+    is_sound(order, worker.usage, worker.reading, floor, now)
+  }
+
+  // No cell is in two robots' territories.
+  claim every (worker, order) in result {
+    every (other, others_order) in result {
+      every cell in order.territory {
+        other.id == worker.id or not others_order.territory.has(cell)
+      }
+    }
+  }
+
   plan = Plan(floor, now, asking: none)
-  plan.survey.workers.map(worker => (worker, plan.order_for(worker, floor, now)))
+  plan.survey.workers.map(worker => {
+    (worker, checked(plan.order_for(worker, floor), worker, floor, now))
+  })
 }
 
 data Plan { survey: Survey, territories: Territories }
@@ -76,15 +115,11 @@ fn Plan.new(floor: Floor, now: Moment, asking: RobotId?) -> Plan {
   Plan { survey, territories: drawn }
 }
 
-fn Plan.order_for(self, worker: Worker, floor: Floor, now: Moment) -> Order {
-  claim is_sound(result, worker.usage, worker.reading, floor, now)
+fn Plan.order_for(self, worker: Worker, floor: Floor) -> Order {
+  claim every cell in result.territory {
+    @territories.owners.has(cell) and @territories.owners.at(cell) == worker.id
+  }
 
-  order = @propose(worker, floor)
-  if not order.is_safe(worker.usage, worker.reading, floor, now) { panic("an order is unsafe") }
-  order
-}
-
-fn Plan.propose(self, worker: Worker, floor: Floor) -> Order {
   if worker.reading.status is not :ready { return Order { action: :wait, reason: :not_ready } }
   match @territories.seeds.first_where(seed => seed.worker.id == worker.id) {
     some(seed) => @work_order(seed)

@@ -11,7 +11,7 @@ fn ask(
   status: Status = :ready,
 ) -> Order {
   reading = reading_of(edit floor, id, position, battery_mwh, water_ml, status)
-  check_in(edit floor, id, CheckIn { reading })
+  check_in(edit floor, id, CheckIn { reading }, propose).order
 }
 
 fn along_top(columns: [Int]) -> List<Cell> { columns.map(x => at(x, 0)) }
@@ -91,6 +91,29 @@ test "a silent robot's cells are shared out when its order expires, and no soone
     at: midnight + silence,
   }
 
-  order = check_in(edit floor, 2, CheckIn { reading })
+  order = check_in(edit floor, 2, CheckIn { reading }, propose).order
   expect order.clean.size == if silence < 5m { 0 } else { 3 }
+}
+
+// An order to clean these cells of the top row, from the dock at its left and back.
+fn out_and_back(columns: [Int]) -> Order {
+  cells = along_top(columns)
+  route = along_top([0, 1, 2, 3, 4, 3, 2, 1, 0])
+  Order { action: :clean, territory: cells, clean: cells, route }
+}
+
+test "a planner's mistake isn't passed on, and doesn't lose the robot's news" {
+  var floor = running(["D.....D", ".######"])
+  expect ask(edit floor, 2, at(6, 0), water_ml: 2).territory == along_top([4, 5])
+
+  (sound, in_two_pieces, held) = (out_and_back([2, 3]), out_and_back([1, 3]), out_and_back([3, 4]))
+  stranded = Order { ..sound, route: along_top([0, 1, 2, 3]) }
+  proposed = each(sound, in_two_pieces, held, stranded)
+  reading = reading_of(edit floor, 1, at(0, 0), 99, 99, :ready)
+  news = CheckIn { reading, cleaned: [at(1, 0)], obstacles: [at(0, 1)] }
+
+  answer = check_in(edit floor, 1, news, (_, _) => proposed)
+  expect answer.order == if proposed == sound { sound } else { stand_by }
+  expect not floor.is_dirty(at(1, 0)) and floor.is_obstructed(at(0, 1))
+  expect floor.holder(at(4, 0), midnight) == 2
 }

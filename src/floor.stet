@@ -42,9 +42,14 @@ pub fn Floor.holder(self, cell: Cell, now: Moment) -> RobotId? {
   if @robots.get(id) is some(robot) and robot.is_in_contact(now) { id } else { none }
 }
 
+// Whether these cells are on the map, and no other robot holds any of them.
+pub fn Floor.can_give(self, id: RobotId, territory: [Cell], now: Moment) -> Bool {
+  territory.all(cell => @given_to.has(cell) and (@holder(cell, now) else id) == id)
+}
+
 // Replaces the cells that a robot holds.
 pub fn Floor.give(edit self, id: RobotId, territory: [Cell], now: Moment) {
-  require territory.all(cell => @given_to.has(cell) and (@holder(cell, now) else id) == id)
+  proved require @can_give(id, territory, now)
   claim identical(self, Floor { ..old self, given_to: @given_to })
   claim every cell in territory { @given_to.has(cell) and @given_to.at(cell) == id }
   claim every cell: Cell {

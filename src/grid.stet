@@ -45,6 +45,8 @@ pub fn Layer.map<T, U: Owned>(self, f: fn(Cell, T) -> U) -> Layer<U> {
 
 // Returns the cells in reading order.
 pub fn Layer.cells_where<T>(self, is_wanted: fn(Cell, T) -> Bool) -> List<Cell> {
+  claim every cell in result { @has(cell) and is_wanted(cell, @rows[cell.y][cell.x]) }
+
   var cells = List<Cell>()
   for y, row in @rows {
     for x, value in row {

@@ -9,8 +9,13 @@ with scenarios
 
 const supervisor_token = "a-long-token-for-sam"
 
+// The server gets over a mistake in planning, but no scene should cause one.
 fn with_server(scenario: fn()) {
-  scenarios.run(main, settings: ["SUPERVISORS=sam:{supervisor_token}"], scenario)
+  scenarios.run(main, settings: ["SUPERVISORS=sam:{supervisor_token}"], () => {
+    since = scenarios.checkpoint()
+    scenario()
+    expect not since.was_logged("planning failed")
+  })
 }
 
 fn supervisor() -> TestClient {

@@ -77,14 +77,19 @@ fn World.check_in(edit self, i: Int, cleaned: List<Cell> = [], obstacles: List<C
     status,
   }
 
-  @machines[i].order =
-    dispatch.check_in(edit @floor, i + 1, CheckIn { reading, cleaned, obstacles })
+  @machines[i].order = dispatch.check_in(
+    edit @floor,
+    i + 1,
+    CheckIn { reading, cleaned, obstacles },
+    dispatch.propose,
+  ).order
   @machines[i].told_at = @now
   @expect_sound_order(i)
 }
 
 fn World.expect_sound_order(self, i: Int) {
   Machine { usage, position, battery, water, order, .. } = @machines[i]
+  expect order.reason != :planning_failed
   territory = Set.of(order.territory)
   for j, other in @machines {
     if j != i and @now < other.told_at + 5m {

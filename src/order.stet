@@ -17,6 +17,7 @@ pub type Reason =
   | no_water
   | no_route_to_dock
   | too_flat_to_dock
+  | planning_failed
 
 pub data Order is Json {
   action: Action,

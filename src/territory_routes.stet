@@ -35,7 +35,14 @@ expect robot_symbols.size == max_robots
 
 fn show(_: Person, request: Request, name: Str) -> DivisionView {
   now = Clock.now()
-  database.read(request, state => view(state.floor(name), now))
+  division = database.read(request, state => view(state.floor(name), now))
+  for territory in division.territories {
+    if territory.reason == :planning_failed {
+      Log.line("planning failed for robot {territory.robot}")
+    }
+  }
+
+  division
 }
 
 fn view(floor: Floor, now: Moment) -> DivisionView {

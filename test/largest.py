@@ -34,6 +34,7 @@ def call(label, method, path, body=None, token=SUPERVISOR):
     except urllib.error.HTTPError as error:
         raise SystemExit(f"{method} {path}: {error.code} {error.read()}")
     slowest[label] = max(slowest.get(label, 0), time.monotonic() - began)
+    assert b"planning_failed" not in reply
     return json.loads(reply)
 
 
