@@ -39,6 +39,9 @@ SPEC.md is a brief, so these were decided without the owner.
   or closed later. The first robot to report it gets the credit. Outside a shift it isn't recorded.
 - A check-in is refused whole if its position or an obstacle is in a wall or off the map, or if a
   cleaned cell isn't floor.
+- Any other check-in with a new sequence is saved, even if the planner panics, takes over 4 seconds
+  or proposes an unsafe order. The robot is then told to wait. After the first two, a retry gets
+  409 `out_of_order`.
 - Any cleaner may reopen any closure. A timed one lasts a year at most, and closures outlast shifts.
 - A shift runs until a supervisor ends it. Its report's reasons go by how things stood then, and by
   each robot's last check-in.

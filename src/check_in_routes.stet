@@ -1,14 +1,18 @@
 // The route by which robots check in, and those for the obstacles that they find.
 import error
 import json { Json }
+import tasks
 import server/http { Request, Response, SignedIn }
+import server/saved_state { Tx }
 import server/verbs { Verbs }
 import ./access { Person }
 import ./dispatch { Answer }
-import ./floor { BadCheckIn, CheckIn }
+import ./floor { BadCheckIn, CheckIn, Floor }
 import ./grid { Cell }
+import ./order { Order }
 import ./robot { Amount, Reading, Status }
-import ./state { database }
+import ./state { database, State }
+import ./survey { Worker }
 
 pub fn add_routes(edit router: http.Router<Text>) {
   // This is room for every cell of the largest floor.
@@ -17,7 +21,7 @@ pub fn add_routes(edit router: http.Router<Text>) {
   router.write("DELETE /floors/:name/obstacles/:x/:y", clear_obstacle)
 }
 
-data NewCheckIn is Json {
+pub data NewCheckIn is Json {
   sequence: Int,
   position: Cell,
   battery_mwh: Amount,
@@ -45,26 +49,56 @@ fn refusal(bad: BadCheckIn) -> error.Error {
 }
 
 fn check_in(caller: SignedIn<Text>, request: Request, new: NewCheckIn) -> Response {
+  check_in_with(caller, request, new, dispatch.propose)
+}
+
+pub fn check_in_with(
+  caller: SignedIn<Text>,
+  request: Request,
+  new: NewCheckIn,
+  plan: concurrent fn(Floor, Worker) -> Order,
+) -> Response {
   // A stored answer is only sent again if its order has just been checked again.
   claim if succeeds and result.is_repeat { can_repeat returned true }
 
-  response = database.write(request, caller, (state, tx) => {
-    (name, id) = access.calling_robot(state, tx.user_id, tx.role)
-    var floor = state.floor(name)
-    answer = dispatch.check_in(edit floor, id, new.received(tx.now), dispatch.propose) catch bad {
-      fail refusal(bad)
-    }
-
-    if answer.order == dispatch.stand_by { tx.log_after_commit("planning failed for robot {id}") }
-    state.floors.put(name, floor)
-    http.json_of(200, answer)
-  })
+  response = tasks.isolated(limits: planning_limits, () => {
+    database.write(
+      request,
+      caller,
+      (state, tx) => record_and_answer(edit state, edit tx, new, plan),
+    )
+  }) catch tasks.StopReport(_) {
+    // A planner that panics or runs away undoes its whole change, so save the news without it.
+    database.change(caller, (state, tx) => {
+      record_and_answer(edit state, edit tx, new, (_, _) => dispatch.stand_by)
+    })
+  }
 
   if response.is_repeat and not can_repeat(caller, request, new.sequence, response) {
     fail error.conflict("it was saved, but its order no longer stands", code: "already_done")
   }
 
   response
+}
+
+// This is less than a request's limit in main.stet, to leave time for saving the news.
+const planning_limits = tasks.Limits { cpu: :total(4s) }
+
+fn record_and_answer(
+  edit state: State,
+  edit tx: Tx,
+  new: NewCheckIn,
+  plan: fn(Floor, Worker) -> Order,
+) -> Response {
+  (name, id) = access.calling_robot(state, tx.user_id, tx.role)
+  var floor = state.floor(name)
+  answer = dispatch.check_in(edit floor, id, new.received(tx.now), plan) catch bad {
+    fail refusal(bad)
+  }
+
+  if answer.order == dispatch.stand_by { tx.log_after_commit("planning failed for robot {id}") }
+  state.floors.put(name, floor)
+  http.json_of(200, answer)
 }
 
 // The store answers a retry with its first response, however the floor has changed since.

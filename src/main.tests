@@ -1,9 +1,13 @@
 // These tests run the real server on a simulated network, disk and clock.
 import json
+import sim
 import tasks
 import server/access_test { Customer }
 import server/request_search
 import server/scenarios { Reply, TestClient, anonymous, as_user, kill, start, wait }
+import server/verbs { Verbs }
+import ./check_in_routes { NewCheckIn }
+import ./order { Order }
 
 with scenarios
 
@@ -45,6 +49,10 @@ fn add_robot(floor: Str, name: Str) -> TestClient {
 
 // A check-in from the top row. `more` is further members of the JSON object, each after a comma.
 fn check_in(robot: TestClient, sequence: Int, x: Int, more: Str = "") -> Reply {
+  robot.post("/check-ins", check_in_body(sequence, x, more))
+}
+
+fn check_in_body(sequence: Int, x: Int, more: Str) -> Text {
   position = json.object().put("x", x).put("y", 0)
   body = json.object()
     .put("sequence", sequence)
@@ -52,7 +60,7 @@ fn check_in(robot: TestClient, sequence: Int, x: Int, more: Str = "") -> Reply {
     .put("battery_mwh", 1000)
     .put("water_ml", 1000)
     .finish()
-  robot.post("/check-ins", "{body.trim_suffix("}")}{more}}")
+  "{body.trim_suffix("}")}{more}}"
 }
 
 test "a floor survives a crash, and its name can't be used again" {
@@ -383,6 +391,85 @@ test "a retry gets its first answer for just as long as that order stands" {
     } else {
       expect retry.status() == 409 and retry.text_at("error") == "already_done"
     }
+  })
+}
+
+// A test counts running out of CPU time in a change as two panics.
+table Bug      | panics: Int {
+  unsafe_order | 0
+  panic        | 1
+  endless_loop | 2
+}
+
+fn plan_with(bug: Bug) -> Order {
+  match bug {
+    :unsafe_order => Order { action: :clean }
+    :panic => panic("the planner has a bug")
+    :endless_loop => loop {}
+  }
+}
+
+fn check_in_with_bug(
+  caller: http.SignedIn<Text>,
+  request: http.Request,
+  name: Str,
+  new: NewCheckIn,
+) -> http.Response {
+  bug = Bug.from_name(name) else panic("the test names a bug")
+  check_in_routes.check_in_with(caller, request, new, (_, _) => plan_with(bug))
+}
+
+// Serves the real routes, and one more, whose check-ins go to a planner that has the named bug.
+fn serve_with_bugs() {
+  supervisors = config.tokens_from_env("SUPERVISORS")
+  with saved_state.Store = saved_state_disk.open(database) {
+    http.serve(
+      "127.0.0.1",
+      scenarios.port,
+      http.Config { cpu: 5s, staff_role: access.supervisor_role },
+      request => access.sign_in(supervisors, request),
+      http.coded_errors,
+      router => {
+        add_routes(edit router)
+        router.write("POST /bugs/:name", check_in_with_bug)
+      },
+      store: database.upkeep(),
+    )
+  }
+}
+
+fn main_with_bugs() -> u8 {
+  serve_with_bugs() catch _ { return 1 }
+  0
+}
+
+test "a bug in the planner is logged, and the robot's news is still saved" {
+  bug = each(Bug.all)
+  sim.allow_panics(bug.panics)
+  scenarios.run(main_with_bugs, settings: ["SUPERVISORS=sam:{supervisor_token}"], () => {
+    _ = add_floor("ground", ["D..."])
+    rosie = add_robot("ground", "Rosie")
+    _ = start_shift()
+
+    since = scenarios.checkpoint()
+    news = check_in_body(1, 1, `,"cleaned":[{"x":1,"y":0}],"obstacles":[{"x":3,"y":0}]`)
+    answer = with_key(rosie, "first").post("/bugs/{bug.name}", news)
+    expect answer.text_at("order.action") == "wait"
+    expect answer.text_at("order.reason") == "planning_failed"
+    expect since.log_lines().count(line => line.contains("planning failed")) == 1
+
+    kill()
+    start([])
+
+    // Where the first write was undone, so was its key, and the retry is known by its sequence.
+    retry = with_key(rosie, "first").post("/bugs/{bug.name}", news)
+    expect if bug == :unsafe_order {
+      retry.body == answer.body
+    } else {
+      retry.text_at("error") == "out_of_order"
+    }
+
+    expect check_in(rosie, 2, 1).json_at("order.clean") == `[{"x":2,"y":0}]`
   })
 }
 
