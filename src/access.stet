@@ -37,6 +37,10 @@ pub fn sign_in(supervisors: config.Tokens, request: http.SignInRequest) -> auth.
 // Returns the floor and the id of the robot that's signed in, and refuses anyone else.
 pub fn calling_robot(state: State, caller_id: Str, role: Int) -> (Text, RobotId) {
   if role == robot_role and state.keys.get(caller_id)?.bearer is some(:robot(floor, id)) {
+    if Bearer.robot(floor, id).caller_id() != caller_id {
+      panic("a key is kept under its bearer's id")
+    }
+
     return (floor, id)
   }
 

@@ -43,6 +43,20 @@ pub fn Layer.map<T, U: Owned>(self, f: fn(Cell, T) -> U) -> Layer<U> {
   Layer { rows }
 }
 
+pub fn Layer.all<T>(self, holds: fn(Cell) -> Bool) -> Bool {
+  claim result == every cell: Cell {
+    if @has(cell) { holds(cell) }
+  }
+
+  for y, row in @rows {
+    for x in 0..row.size {
+      if not holds(Cell { x, y }) { return false }
+    }
+  }
+
+  true
+}
+
 // Returns the cells in reading order.
 pub fn Layer.cells_where<T>(self, is_wanted: fn(Cell, T) -> Bool) -> List<Cell> {
   claim every cell in result { @has(cell) and is_wanted(cell, @rows[cell.y][cell.x]) }

@@ -5,6 +5,7 @@ import server/store
 import ./floor { Floor }
 import ./report { Report }
 import ./robot { RobotId }
+import ./floor_change
 
 // A name that goes in a path.
 pub type Slug = Text
@@ -54,40 +55,57 @@ pub State is saved_state.Stored {
     // A new table won't compile until it's listed here.
     State { floors, keys: _, reports, last_robot_id: _ } = after
 
-    same_maps = floors.all_changes(before.floors, (_, earlier, later) => {
-      if earlier is some(was) and later is some(now) { was.grid == now.grid } else { true }
+    maps_kept = all_edits(before, after, floor_change.keeps_map)
+    kept_maps = tx.keeps_rule("a floor's map never changes", maps_kept)
+    proved require kept_maps
+
+    holds_kept =
+      all_edits(before, after, (was, floor) => floor_change.keeps_holds(was, floor, tx.now))
+    kept_holds = tx.keeps_rule("a robot only loses cells when it can hear of that", holds_kept)
+    proved require kept_holds
+
+    readings_kept = all_edits(before, after, floor_change.keeps_readings)
+    kept_readings = tx.keeps_rule("a reading is only replaced by a newer one", readings_kept)
+    proved require kept_readings
+
+    by_itself = floors.all_changes(before.floors, (name, earlier, later) => {
+      floor = later else return true
+      floor.robots.all((id, robot) => {
+        robot.reading == earlier?.robots.get(id)?.reading
+          or Bearer.robot(name, id).caller_id() == tx.user_id
+      })
     })
 
-    tx.guard_rule("a floor's map never changes", same_maps)
+    kept_by_itself = tx.keeps_rule("only a robot can check in as itself", by_itself)
+    proved require kept_by_itself
 
-    holds_kept = floors.all_changes(before.floors, (name, earlier, later) => {
-      if earlier is some(was) and later is some(now) {
-        keeps_holds(name, was, now, tx)
-      } else {
-        true
-      }
-    })
+    cleaning_kept = all_edits(before, after, floor_change.keeps_cleaning)
+    kept_cleaning = tx.keeps_rule("a cleaned cell stays cleaned", cleaning_kept)
+    proved require kept_cleaning
 
-    tx.guard_rule("a robot only loses cells when it can hear of that", holds_kept)
+    not_invented = all_edits(before, after, floor_change.invents_no_cleaning)
+    kept_not_invented = tx.keeps_rule("only a check-in cleans a cell", not_invented)
+    proved require kept_not_invented
 
     shifts_reported = floors.all_changes(before.floors, (name, earlier, later) => {
       number = earlier?.shift?.number else return true
       later?.shift?.number == number or reports.has((name, number))
     })
 
-    tx.guard_rule("a shift only ends with its report", shifts_reported)
-    tx.guard_rule(
-      "a finished report never changes",
-      reports.all_old_rows(before.reports, _ => false),
-    )
+    kept_reported = tx.keeps_rule("a shift only ends with its report", shifts_reported)
+    proved require kept_reported
+
+    reports_fixed = reports.all_old_rows(before.reports, _ => false)
+    kept_reports = tx.keeps_rule("a finished report never changes", reports_fixed)
+    proved require kept_reports
   }
 }
 
-// Whether each cell that a robot held is still its own, unless it was removed or made this change.
-fn keeps_holds(name: Str, was: Floor, now: Floor, tx: Tx) -> Bool {
-  moved = was.given_to.cells_where((cell, id) => now.given_to.at(cell) != id)
-  moved.all(cell => {
-    holder = was.holder(cell, tx.now) else return true
-    not now.robots.has(holder) or Bearer.robot(name, holder).caller_id() == tx.user_id
+// Whether the rule holds for each floor that was saved, as it was before and as it is after. A new
+// floor is compared with one that has only its map.
+fn all_edits(before: State, after: State, rule: fn(Floor, Floor) -> Bool) -> Bool {
+  after.floors.all_changes(before.floors, (_, earlier, later) => {
+    floor = later else return true
+    if earlier is some(was) { rule(was, floor) } else { rule(Floor(floor.grid), floor) }
   })
 }

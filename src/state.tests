@@ -1,16 +1,18 @@
 // These tests break each rule in `State.rules` on purpose. The routes never do, so nothing else
 // would notice if a rule were weakened.
+import ./grid { Cell }
 import ./samples { at, floor_of, midnight, place, running }
+import ./shift { Progress }
 
 fn report_of(floor: Floor) -> Report {
   Report(floor, floor.shift else panic("a shift is running"), midnight, is_final: true)
 }
 
 // Returns whether the rules let this caller make this edit. The ground floor has a shift running,
-// in which robot 1 holds a cell, and the attic has a report.
+// in which robot 1 holds (1, 0) and has cleaned (2, 0), and the attic has a report.
 fn is_allowed(caller_id: Str, make_edit: fn(edit State), now: Moment = midnight) -> Bool {
-  var ground = running(["D."]), before = State {}
-  place(edit ground, 1, at(0, 0))
+  var ground = running(["D.."]), before = State {}
+  place(edit ground, 1, at(0, 0), cleaned: [at(2, 0)])
   ground.give(1, [at(1, 0)], midnight)
   before.floors.insert("ground", ground)
   before.reports.insert(("attic", 1), report_of(ground))
@@ -30,14 +32,63 @@ fn free_cell(edit state: State) {
 test "a floor's map never changes" {
   expect not is_allowed(
     "sam",
-    state => edit_ground(edit state, floor => floor.grid = floor_of(["DD"]).grid),
+    state => edit_ground(edit state, floor => floor.grid = floor_of(["DD."]).grid),
   )
 }
 
+fn check_in(edit state: State, cleaned: List<Cell> = []) {
+  var floor = state.floor("ground")
+  place(edit floor, 1, at(0, 0), cleaned: cleaned)
+  state.floors.put("ground", floor)
+}
+
 test "a robot only loses cells when it can hear of that" {
-  expect is_allowed("robot:1", free_cell)
-  expect not is_allowed(each("robot:2", "sam"), free_cell)
+  expect is_allowed("robot:1", state => {
+    check_in(edit state)
+    free_cell(edit state)
+  })
+
+  expect not is_allowed(each("robot:1", "robot:2", "sam"), free_cell)
   expect is_allowed("robot:2", free_cell, now: midnight + 5m)
+}
+
+test "only a robot can check in as itself" {
+  caller = each("robot:1", "robot:2", "sam")
+  expect is_allowed(caller, state => check_in(edit state)) == (caller == "robot:1")
+}
+
+test "a reading is only replaced by a newer one" {
+  sequence = each(0, 1, 2)
+  expect (sequence == 2) == is_allowed("robot:1", state => edit_ground(edit state, floor => {
+    if edit floor.robots[1].reading is some(reading) {
+      reading.sequence = sequence
+      reading.water_ml = 0
+    }
+  }))
+}
+
+fn set_progress(edit state: State, x: Int, progress: Progress) {
+  edit_ground(edit state, floor => {
+    if edit floor.shift is some(shift) { shift.progress.set(at(x, 0), progress) }
+  })
+}
+
+test "a cleaned cell stays cleaned" {
+  progress = each(Progress.dirty, :was_closed, :cleaned(2))
+  expect not is_allowed("sam", state => set_progress(edit state, 2, progress))
+}
+
+test "only a check-in cleans a cell" {
+  expect is_allowed("robot:1", state => check_in(edit state, cleaned: [at(1, 0)]))
+  expect not is_allowed("robot:1", state => set_progress(edit state, 1, :cleaned(1)))
+  expect not is_allowed("robot:1", state => {
+    check_in(edit state)
+    set_progress(edit state, 1, :cleaned(2))
+  })
+
+  expect not is_allowed("sam", state => {
+    state.floors.insert("twin", Floor { ..state.floor("ground"), robots: Map() })
+  })
 }
 
 test "a shift only ends with its report" {

@@ -1,0 +1,49 @@
+// What one saved change may do to a floor. `State.rules` asks these of every change.
+import ./floor { Floor }
+import ./robot { RobotId }
+
+pub fn keeps_map(was: Floor, floor: Floor) -> Bool { was.grid == floor.grid }
+
+// Whether this change records a newer check-in from the robot.
+fn checks_in(id: RobotId, was: Floor, floor: Floor) -> Bool {
+  reading = floor.robots.get(id)?.reading else return false
+  earlier = was.robots.get(id)?.reading else return true
+  earlier.sequence < reading.sequence
+}
+
+// Each cell that a robot held is still its own, unless it was removed or has checked in.
+pub fn keeps_holds(was: Floor, floor: Floor, now: Moment) -> Bool {
+  was.given_to.all(cell => {
+    holder = was.holder(cell, now) else return true
+    floor.holder(cell, now) == holder
+      or not floor.robots.has(holder)
+      or checks_in(holder, was, floor)
+  })
+}
+
+// A robot's reading is only replaced by a newer one.
+pub fn keeps_readings(was: Floor, floor: Floor) -> Bool {
+  floor.robots.all((id, robot) => {
+    robot.reading == was.robots.get(id)?.reading or checks_in(id, was, floor)
+  })
+}
+
+// While a shift runs, a cell that's cleaned stays credited to the same robot.
+pub fn keeps_cleaning(was: Floor, floor: Floor) -> Bool {
+  earlier = was.shift else return true
+  shift = floor.shift else return true
+  shift.number != earlier.number or earlier.progress.all(cell => {
+    not earlier.is_cleaned(cell) or shift.cleaned_by(cell) == earlier.cleaned_by(cell)
+  })
+}
+
+// A cell only becomes cleaned at a check-in of the robot that gets the credit.
+pub fn invents_no_cleaning(was: Floor, floor: Floor) -> Bool {
+  shift = floor.shift else return true
+  shift.progress.all(cell => {
+    id = shift.cleaned_by(cell) else return true
+    is_old =
+      was.shift is some(earlier) and earlier.number == shift.number and earlier.is_cleaned(cell)
+    is_old or checks_in(id, was, floor)
+  })
+}
