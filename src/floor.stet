@@ -71,6 +71,9 @@ pub fn Floor.closures_in_force(self, now: Moment) -> Map<Text, Closure> {
 }
 
 pub fn Floor.close(edit self, id: Str, take closure: Closure, now: Moment) {
+  require not @closures.has(id)
+  claim @closures.get(id) == old closure
+
   @closures = @closures_in_force(now)
   @closures[id] = closure
   @note_closed_cells(now)

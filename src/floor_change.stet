@@ -47,3 +47,33 @@ pub fn invents_no_cleaning(was: Floor, floor: Floor) -> Bool {
     is_old or checks_in(id, was, floor)
   })
 }
+
+// A closure stays as it is until it runs out, or a change reopens it and does nothing else.
+pub fn keeps_closures(was: Floor, floor: Floor, now: Moment) -> Bool {
+  all_kept = was.closures.all((id, closure) => {
+    floor.closures.get(id) == closure or (closure.until is some(end) and end <= now)
+  })
+
+  if all_kept { return true }
+  lacks_just_one(was.closures, floor.closures)
+    and floor == Floor { ..was, closures: floor.closures }
+}
+
+// An obstacle stays known until a shift starts 12 hours after it was last seen, or a change clears
+// it and does nothing else.
+pub fn keeps_obstacles(was: Floor, floor: Floor, now: Moment) -> Bool {
+  starts_shift = was.shift is none and floor.shift is not none
+  all_kept = was.obstacles.all((cell, seen_at) => {
+    floor.obstacles.has(cell) or (starts_shift and seen_at + 12h <= now)
+  })
+
+  if all_kept { return true }
+  lacks_just_one(was.obstacles, floor.obstacles)
+    and floor == Floor { ..was, obstacles: floor.obstacles }
+}
+
+fn lacks_just_one<K: Key, V: Equal>(earlier: Map<K, V>, later: Map<K, V>) -> Bool {
+  earlier.any((lost, _) => {
+    not later.has(lost) and earlier.all((key, value) => key == lost or later.get(key) == value)
+  })
+}

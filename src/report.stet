@@ -2,7 +2,7 @@
 import json { Json }
 import ./closure { Closure }
 import ./floor { Floor }
-import ./grid { Cell }
+import ./grid { Cell, Grid }
 import ./reasons { Cause, Reason }
 import ./robot { RobotId }
 import ./shift { Progress, Shift }
@@ -51,6 +51,8 @@ pub fn Report.new(floor: Floor, shift: Shift, now: Moment, is_final: Bool) -> Re
     if finding.outcome is :cleaned { finding.robot == shift.cleaned_by(finding.cell) }
   }
 
+  claim result.accounts_for(floor.grid, shift)
+
   causes = reasons.causes(floor, shift, now)
   floor_cells = floor.grid.floor_cells()
   var cells = List<Finding>()
@@ -75,6 +77,12 @@ pub fn Report.new(floor: Floor, shift: Shift, now: Moment, is_final: Bool) -> Re
     picture: picture_of(cells, floor),
     cells,
   }
+}
+
+// Whether this lists the floor's cells, and calls just those cleaned that the shift did.
+pub fn Report.accounts_for(self, grid: Grid, shift: Shift) -> Bool {
+  @cells.map(finding => finding.cell) == grid.floor_cells()
+    and @cells.all(finding => (finding.outcome is :cleaned) == shift.is_cleaned(finding.cell))
 }
 
 fn finding_for(cell: Cell, progress: Progress, cause: Cause) -> Finding {

@@ -87,9 +87,22 @@ pub State is saved_state.Stored {
     kept_not_invented = tx.keeps_rule("only a check-in cleans a cell", not_invented)
     proved require kept_not_invented
 
+    closures_kept =
+      all_edits(before, after, (was, floor) => floor_change.keeps_closures(was, floor, tx.now))
+    kept_closures = tx.keeps_rule("no closure is lost", closures_kept)
+    proved require kept_closures
+
+    obstacles_kept =
+      all_edits(before, after, (was, floor) => floor_change.keeps_obstacles(was, floor, tx.now))
+    kept_obstacles = tx.keeps_rule("no obstacle is lost", obstacles_kept)
+    proved require kept_obstacles
+
     shifts_reported = floors.all_changes(before.floors, (name, earlier, later) => {
-      number = earlier?.shift?.number else return true
-      later?.shift?.number == number or reports.has((name, number))
+      was = earlier else return true
+      shift = was.shift else return true
+      later?.shift?.number == shift.number
+        or (reports.get((name, shift.number)) is some(report)
+          and report.accounts_for(was.grid, shift))
     })
 
     kept_reported = tx.keeps_rule("a shift only ends with its report", shifts_reported)

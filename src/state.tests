@@ -1,7 +1,7 @@
 // These tests break each rule in `State.rules` on purpose. The routes never do, so nothing else
 // would notice if a rule were weakened.
 import ./grid { Cell }
-import ./samples { at, floor_of, midnight, place, running }
+import ./samples { at, floor_of, midnight, place, running, shut }
 import ./shift { Progress }
 
 fn report_of(floor: Floor) -> Report {
@@ -9,10 +9,12 @@ fn report_of(floor: Floor) -> Report {
 }
 
 // Returns whether the rules let this caller make this edit. The ground floor has a shift running,
-// in which robot 1 holds (1, 0) and has cleaned (2, 0), and the attic has a report.
+// in which robot 1 holds (1, 0) and has cleaned (2, 0). Its last two cells have obstacles, and are
+// closed for an hour. The attic has a report.
 fn is_allowed(caller_id: Str, make_edit: fn(edit State), now: Moment = midnight) -> Bool {
-  var ground = running(["D.."]), before = State {}
-  place(edit ground, 1, at(0, 0), cleaned: [at(2, 0)])
+  var ground = running(["D...."]), before = State {}
+  place(edit ground, 1, at(0, 0), cleaned: [at(2, 0)], obstacles: [at(3, 0), at(4, 0)])
+  for x in 3..=4 { shut(edit ground, at(x, 0), until: midnight + 1h) }
   ground.give(1, [at(1, 0)], midnight)
   before.floors.insert("ground", ground)
   before.reports.insert(("attic", 1), report_of(ground))
@@ -32,7 +34,7 @@ fn free_cell(edit state: State) {
 test "a floor's map never changes" {
   expect not is_allowed(
     "sam",
-    state => edit_ground(edit state, floor => floor.grid = floor_of(["DD."]).grid),
+    state => edit_ground(edit state, floor => floor.grid = floor_of(["DD..."]).grid),
   )
 }
 
@@ -88,6 +90,58 @@ test "only a check-in cleans a cell" {
 
   expect not is_allowed("sam", state => {
     state.floors.insert("twin", Floor { ..state.floor("ground"), robots: Map() })
+  })
+}
+
+test "no closure is lost" {
+  expect is_allowed("sam", state => reopen(edit state, 1))
+  expect not is_allowed("sam", state => reopen(edit state, 2))
+  expect is_allowed("sam", state => reopen(edit state, 2), now: midnight + 1h)
+  expect not is_allowed("robot:1", state => {
+    check_in(edit state)
+    reopen(edit state, 1)
+  })
+
+  expect not is_allowed("sam", state => {
+    edit_ground(edit state, floor => floor.closures.value_at(0).until = midnight)
+  })
+}
+
+fn reopen(edit state: State, count: Size) {
+  edit_ground(edit state, floor => {
+    for id in floor.closures.keys().first_items(count) { floor.reopen(id) }
+  })
+}
+
+fn clear(edit state: State, columns: [Int]) {
+  for x in columns {
+    edit_ground(edit state, floor => floor.clear_obstacle(at(x, 0)))
+  }
+}
+
+test "no obstacle is lost" {
+  expect is_allowed("sam", state => clear(edit state, [3]))
+  expect not is_allowed("sam", state => clear(edit state, [3, 4]), now: midnight + each(0s, 12h))
+  expect not is_allowed("robot:1", state => {
+    check_in(edit state)
+    clear(edit state, [3])
+  })
+}
+
+test "only an old obstacle may be forgotten when a shift starts" {
+  var was = floor_of(["D."])
+  place(edit was, 1, at(0, 0), obstacles: [at(1, 0)])
+  age = each(12h - 1ms, 12h)
+  expect floor_change.keeps_obstacles(was, running(["D."]), midnight + age) == (age == 12h)
+}
+
+test "a shift can't end with a report that has other cells, or lacks its cleaning" {
+  expect not is_allowed("sam", state => {
+    report = report_of(state.floor("ground"))
+    cells =
+      each(copy report.cells[1..], report.cells + report.cells, report_of(running(["D...."])).cells)
+    state.reports.insert(("ground", 1), Report { ..report, cells })
+    edit_ground(edit state, floor => floor.end_shift())
   })
 }
 
