@@ -19,8 +19,11 @@ data Cleaner is Json { name: Slug }
 fn add(caller: Supervisor, request: Request, new: Cleaner) -> Response {
   bearer = Bearer.cleaner(new.name)
   token = auth.new_token()
-  response = database.write(request, caller, (state, _) => {
+  response = database.write(request, caller, (state, tx) => {
     if state.keys.has(bearer.caller_id()) { fail error.conflict(code: "name_taken") }
+
+    // Otherwise this cleaner could be sent the stored responses of an earlier one with this name.
+    while tx.remove_idempotency_keys(bearer.caller_id()) {}
     state.keys.insert(bearer.caller_id(), Key { bearer, hash: codec.hex(token.hash) })
     http.json_of(201, new)
   })

@@ -336,6 +336,41 @@ fn with_key(client: TestClient, key: Str) -> TestClient {
   client.with_header("idempotency-key", key)
 }
 
+test "a new cleaner's closure isn't taken for a retry by an earlier one of the same name" {
+  with_server(() => {
+    _ = add_floor("ground", ["D."])
+    wet = `{"area":{"x":1,"y":0},"note":"wet"}`
+    earlier = with_key(add_cleaner("cleo"), "1").post(closures, wet)
+    _ = supervisor().delete("{closures}/{earlier.text_at("id")}")
+    _ = supervisor().delete("/cleaners/cleo")
+
+    cleo = with_key(add_cleaner("cleo"), "1")
+    for _ in 0..2 { expect cleo.post(closures, wet).status() == 201 }
+    expect supervisor().get(closures).int_at("closures.size") == 1
+  })
+}
+
+test "a token is shown once, and is never saved or logged" {
+  with_server(() => {
+    since = scenarios.checkpoint()
+    _ = add_floor("ground", ["D."])
+    sam = with_key(supervisor(), "1")
+    for added in [register("ground", "Rosie"), sam.post("/cleaners", `{"name":"cleo"}`)] {
+      token = added.text_at("token")
+      expect check_in(anonymous().with_login(added), 1, 0).status() != 401
+      for path in ["/cleaners", "/floors/ground/robots"] {
+        expect not supervisor().get(path).contains(token)
+      }
+
+      expect scenarios.count_writes_containing(added.text_at("name")) > 0
+      expect scenarios.count_writes_containing(token) == 0
+        and since.places_reached(token).is_empty()
+    }
+
+    expect sam.post("/cleaners", `{"name":"cleo"}`).text_at("error") == "already_done"
+  })
+}
+
 test "a retry isn't answered with cells that have since gone to another robot" {
   with_server(() => {
     _ = add_floor("ground", ["D......D"])
