@@ -6,6 +6,7 @@ import ./floor { Floor }
 import ./report { Report }
 import ./robot { RobotId }
 import ./floor_change
+import ./access
 
 // A name that goes in a path.
 pub type Slug = Text
@@ -53,7 +54,7 @@ pub State is saved_state.Stored {
 
   fn rules(before: State, after: State, edit tx: Tx) {
     // A new table won't compile until it's listed here.
-    State { floors, keys: _, reports, last_robot_id: _ } = after
+    State { floors, keys, reports, last_robot_id: _ } = after
 
     maps_kept = all_edits(before, after, floor_change.keeps_map)
     kept_maps = tx.keeps_rule("a floor's map never changes", maps_kept)
@@ -111,6 +112,13 @@ pub State is saved_state.Stored {
     reports_fixed = reports.all_old_rows(before.reports, _ => false)
     kept_reports = tx.keeps_rule("a finished report never changes", reports_fixed)
     proved require kept_reports
+
+    same_shifts = all_edits(before, after, (was, floor) => was.shift?.number == floor.shift?.number)
+    same_keys = keys.all_changes(before.keys, (_, _, _) => false)
+    tx.guard_rule(
+      "only a supervisor runs shifts or changes keys",
+      tx.role >= access.supervisor_role or (same_shifts and same_keys),
+    )
   }
 }
 

@@ -8,35 +8,34 @@ fn report_of(floor: Floor) -> Report {
   Report(floor, floor.shift else panic("a shift is running"), midnight, is_final: true)
 }
 
-// Returns whether the rules let this caller make this edit. The ground floor has a shift running,
-// in which robot 1 holds (1, 0) and has cleaned (2, 0). Its last two cells have obstacles, and are
-// closed for an hour. The attic has a report.
-fn is_allowed(caller_id: Str, make_edit: fn(edit State), now: Moment = midnight) -> Bool {
-  var ground = running(["D...."]), before = State {}
+// The ground floor has a shift running, in which robot 1 holds (1, 0) and has cleaned (2, 0). Its
+// last two cells have obstacles, and are closed for an hour. The attic has a report.
+fn sample_state() -> State {
+  var ground = running(["D...."]), state = State {}
   place(edit ground, 1, at(0, 0), cleaned: [at(2, 0)], obstacles: [at(3, 0), at(4, 0)])
   for x in 3..=4 { shut(edit ground, at(x, 0), until: midnight + 1h) }
   ground.give(1, [at(1, 0)], midnight)
-  before.floors.insert("ground", ground)
-  before.reports.insert(("attic", 1), report_of(ground))
+  state.floors.insert("ground", ground)
+  state.reports.insert(("attic", 1), report_of(ground))
+  state
+}
 
-  var after = copy before, tx = saved_state.fake_tx(caller_id, now)
+table role_of(caller_id: Str) -> Int {
+  "sam"          => 2
+  "cleaner:cleo" => 1
+  else           => 0
+}
+
+// Returns the name of the rule that stops this caller from making this edit, or else "allowed".
+fn verdict(caller_id: Str, make_edit: fn(edit State), now: Moment = midnight) -> Text {
+  before = sample_state()
+  var after = copy before, tx = saved_state.fake_tx(caller_id, now, role_of(caller_id))
   make_edit(edit after)
   saved_state.run_rules(before, after, edit tx)
-  tx.broken_rule is none
+  if tx.broken_rule is some(rule) { "{rule}" } else { "allowed" }
 }
 
 fn edit_ground(edit state: State, f: fn(edit Floor)) { _ = state.floors.update("ground", f) }
-
-fn free_cell(edit state: State) {
-  edit_ground(edit state, floor => floor.given_to.set(at(1, 0), none))
-}
-
-test "a floor's map never changes" {
-  expect not is_allowed(
-    "sam",
-    state => edit_ground(edit state, floor => floor.grid = floor_of(["DD..."]).grid),
-  )
-}
 
 fn check_in(edit state: State, cleaned: List<Cell> = []) {
   var floor = state.floor("ground")
@@ -44,29 +43,49 @@ fn check_in(edit state: State, cleaned: List<Cell> = []) {
   state.floors.put("ground", floor)
 }
 
-test "a robot only loses cells when it can hear of that" {
-  expect is_allowed("robot:1", state => {
+// The verdict on a check-in by robot 1 that also makes this edit.
+fn verdict_at_check_in(make_edit: fn(edit State)) -> Text {
+  verdict("robot:1", state => {
     check_in(edit state)
-    free_cell(edit state)
+    make_edit(edit state)
   })
+}
 
-  expect not is_allowed(each("robot:1", "robot:2", "sam"), free_cell)
-  expect is_allowed("robot:2", free_cell, now: midnight + 5m)
+test "a floor's map never changes" {
+  other = floor_of(["DD..."]).grid
+  expect verdict("sam", state => edit_ground(edit state, floor => floor.grid = other))
+    == "a floor's map never changes"
+}
+
+fn free_cell(edit state: State) {
+  edit_ground(edit state, floor => floor.given_to.set(at(1, 0), none))
+}
+
+test "a robot only loses cells when it can hear of that" {
+  expect verdict_at_check_in(free_cell) == "allowed"
+  expect verdict("robot:2", free_cell, now: midnight + 5m) == "allowed"
+  expect verdict(each("robot:1", "robot:2", "sam"), free_cell)
+    == "a robot only loses cells when it can hear of that"
 }
 
 test "only a robot can check in as itself" {
-  caller = each("robot:1", "robot:2", "sam")
-  expect is_allowed(caller, state => check_in(edit state)) == (caller == "robot:1")
+  expect verdict("robot:1", state => check_in(edit state)) == "allowed"
+  expect verdict(each("robot:2", "sam"), state => check_in(edit state))
+    == "only a robot can check in as itself"
+}
+
+fn replace_reading(edit state: State, sequence: Int) {
+  edit_ground(edit state, floor => {
+    edit reading = floor.robots[1].reading else panic("it has checked in")
+    reading.sequence = sequence
+    reading.water_ml = 0
+  })
 }
 
 test "a reading is only replaced by a newer one" {
-  sequence = each(0, 1, 2)
-  expect (sequence == 2) == is_allowed("robot:1", state => edit_ground(edit state, floor => {
-    if edit floor.robots[1].reading is some(reading) {
-      reading.sequence = sequence
-      reading.water_ml = 0
-    }
-  }))
+  expect verdict("robot:1", state => replace_reading(edit state, 2)) == "allowed"
+  expect verdict("robot:1", state => replace_reading(edit state, each(0, 1)))
+    == "a reading is only replaced by a newer one"
 }
 
 fn set_progress(edit state: State, x: Int, progress: Progress) {
@@ -77,40 +96,37 @@ fn set_progress(edit state: State, x: Int, progress: Progress) {
 
 test "a cleaned cell stays cleaned" {
   progress = each(Progress.dirty, :was_closed, :cleaned(2))
-  expect not is_allowed("sam", state => set_progress(edit state, 2, progress))
+  expect verdict("sam", state => set_progress(edit state, 2, progress))
+    == "a cleaned cell stays cleaned"
 }
 
 test "only a check-in cleans a cell" {
-  expect is_allowed("robot:1", state => check_in(edit state, cleaned: [at(1, 0)]))
-  expect not is_allowed("robot:1", state => set_progress(edit state, 1, :cleaned(1)))
-  expect not is_allowed("robot:1", state => {
-    check_in(edit state)
-    set_progress(edit state, 1, :cleaned(2))
-  })
+  rule = "only a check-in cleans a cell"
+  expect verdict("robot:1", state => check_in(edit state, cleaned: [at(1, 0)])) == "allowed"
+  expect verdict("robot:1", state => set_progress(edit state, 1, :cleaned(1))) == rule
+  expect verdict_at_check_in(state => set_progress(edit state, 1, :cleaned(2))) == rule
 
-  expect not is_allowed("sam", state => {
-    state.floors.insert("twin", Floor { ..state.floor("ground"), robots: Map() })
-  })
-}
-
-test "no closure is lost" {
-  expect is_allowed("sam", state => reopen(edit state, 1))
-  expect not is_allowed("sam", state => reopen(edit state, 2))
-  expect is_allowed("sam", state => reopen(edit state, 2), now: midnight + 1h)
-  expect not is_allowed("robot:1", state => {
-    check_in(edit state)
-    reopen(edit state, 1)
-  })
-
-  expect not is_allowed("sam", state => {
-    edit_ground(edit state, floor => floor.closures.value_at(0).until = midnight)
-  })
+  twin = Floor { ..sample_state().floor("ground"), robots: Map() }
+  expect verdict("sam", state => state.floors.insert("twin", twin)) == rule
 }
 
 fn reopen(edit state: State, count: Size) {
   edit_ground(edit state, floor => {
     for id in floor.closures.keys().first_items(count) { floor.reopen(id) }
   })
+}
+
+fn shorten_closure(edit state: State) {
+  edit_ground(edit state, floor => floor.closures.value_at(0).until = midnight)
+}
+
+test "no closure is lost" {
+  rule = "no closure is lost"
+  expect verdict("cleaner:cleo", state => reopen(edit state, 1)) == "allowed"
+  expect verdict("sam", state => reopen(edit state, 2), now: midnight + 1h) == "allowed"
+  expect verdict("sam", state => reopen(edit state, 2)) == rule
+  expect verdict_at_check_in(state => reopen(edit state, 1)) == rule
+  expect verdict("sam", shorten_closure) == rule
 }
 
 fn clear(edit state: State, columns: [Int]) {
@@ -120,12 +136,10 @@ fn clear(edit state: State, columns: [Int]) {
 }
 
 test "no obstacle is lost" {
-  expect is_allowed("sam", state => clear(edit state, [3]))
-  expect not is_allowed("sam", state => clear(edit state, [3, 4]), now: midnight + each(0s, 12h))
-  expect not is_allowed("robot:1", state => {
-    check_in(edit state)
-    clear(edit state, [3])
-  })
+  rule = "no obstacle is lost"
+  expect verdict("cleaner:cleo", state => clear(edit state, [3])) == "allowed"
+  expect verdict("sam", state => clear(edit state, [3, 4]), now: midnight + each(0s, 12h)) == rule
+  expect verdict_at_check_in(state => clear(edit state, [3])) == rule
 }
 
 test "only an old obstacle may be forgotten when a shift starts" {
@@ -135,31 +149,39 @@ test "only an old obstacle may be forgotten when a shift starts" {
   expect floor_change.keeps_obstacles(was, running(["D."]), midnight + age) == (age == 12h)
 }
 
-test "a shift can't end with a report that has other cells, or lacks its cleaning" {
-  expect not is_allowed("sam", state => {
-    report = report_of(state.floor("ground"))
-    cells =
-      each(copy report.cells[1..], report.cells + report.cells, report_of(running(["D...."])).cells)
-    state.reports.insert(("ground", 1), Report { ..report, cells })
-    edit_ground(edit state, floor => floor.end_shift())
-  })
+fn end_shift(edit state: State, report: Report?) {
+  if report is some(saved) { state.reports.insert(("ground", 1), saved) }
+  edit_ground(edit state, floor => floor.end_shift())
 }
 
 test "a shift only ends with its report" {
-  expect not is_allowed("sam", state => state.floors.remove("ground"))
-  has_report = each(true, false)
-  expect has_report == is_allowed("sam", state => {
-    if has_report {
-      state.reports.insert(("ground", 1), report_of(state.floor("ground")))
-    }
+  rule = "a shift only ends with its report"
+  report = report_of(sample_state().floor("ground"))
+  expect verdict("sam", state => end_shift(edit state, report)) == "allowed"
+  expect verdict("sam", state => end_shift(edit state, none)) == rule
+  expect verdict("sam", state => state.floors.remove("ground")) == rule
 
-    edit_ground(edit state, floor => floor.end_shift())
-  })
+  none_cleaned = report_of(running(["D...."])).cells
+  cells = each(copy report.cells[1..], report.cells + report.cells, none_cleaned)
+  expect verdict("sam", state => end_shift(edit state, Report { ..report, cells })) == rule
 }
 
 test "a finished report never changes" {
-  expect not is_allowed("sam", state => state.reports.remove(("attic", 1)))
-  expect not is_allowed("sam", state => state.reports.put(("attic", 1), report_of(running([
-    "D..",
-  ]))))
+  rule = "a finished report never changes"
+  other = report_of(running(["D.."]))
+  expect verdict("sam", state => state.reports.remove(("attic", 1))) == rule
+  expect verdict("sam", state => state.reports.put(("attic", 1), other)) == rule
+}
+
+fn add_key(edit state: State) {
+  state.keys.insert("cleaner:pal", Key { bearer: :cleaner("pal"), hash: "00" })
+}
+
+test "only a supervisor runs shifts or changes keys" {
+  rule = "only a supervisor runs shifts or changes keys"
+  report = report_of(sample_state().floor("ground"))
+  caller = each("cleaner:cleo", "robot:1")
+  expect verdict("sam", add_key) == "allowed"
+  expect verdict(caller, add_key) == rule
+  expect verdict(caller, state => end_shift(edit state, report)) == rule
 }
