@@ -3,14 +3,16 @@
 import random
 import ./closure { Area, Closure }
 import ./dispatch
-import ./floor { CheckIn, Floor }
+import ./floor { max_robots, CheckIn, Floor }
 import ./grid { Cell }
 import ./order { Order }
-import ./report { Report }
-import ./robot { Reading, Robot, Status, Usage }
+import ./reasons { Reason }
+import ./report { Finding, Report }
+import ./robot { Reading, Robot, RobotId, Status, Usage }
 import ./samples { at, midnight, running }
 
 data Machine {
+  id: RobotId,
   usage: Usage,
   position: Cell,
   battery: Int,
@@ -18,77 +20,102 @@ data Machine {
   status: Status = :ready,
   order: Order = Order { action: :wait },
   told_at: Moment = midnight,
+  told_in_shift: Int? = none,
 }
 
 data World {
   map: List<Text>,
   floor: Floor,
-  machines: List<Machine>,
+  machines: List<Machine> = [],
   now: Moment = midnight,
-  closed: List<(Cell, Moment)> = [],
-  obstacles: Set<Cell> = Set(),
-  cleaned: Set<Cell> = Set(),
-  check_ins: Int = 0,
+  shift: Int? = 1,
+  shifts_started: Int = 1,
+  closed: List<(Text, Closure)> = [],
+  obstacles: Map<Cell, Moment> = Map(),
+  cleaned: Map<Cell, RobotId> = Map(),
+  numbers_used: Int = 0,
   moves: Int = 0,
 }
 
-fn World.new(map: List<Text>, machines: List<Machine>) -> World {
-  var world = World { map, floor: running(map), machines }
-  for i, machine in machines {
-    world.floor.add_robot(i + 1, Robot { name: "{i}", usage: machine.usage })
-  }
+fn World.new(map: List<Text>) -> World { World { map, floor: running(map) } }
 
-  world
+// For ids and sequences.
+fn World.next_number(edit self) -> Int {
+  @numbers_used += 1
+  @numbers_used
+}
+
+fn World.add_machine(edit self, usage: Usage, position: Cell, battery: Int, water: Int) {
+  id = @next_number()
+  @machines.push(Machine { id, usage, position, battery, water })
+  @floor.add_robot(id, Robot { name: "{id}", usage })
 }
 
 fn World.symbol(self, cell: Cell) -> u8? { @map.get(cell.y)?.get(cell.x) }
 
+fn World.cells(self) -> List<Cell> {
+  width = @map[0].size
+  List.filled_by(@map.size * width, i => at(i % width, i / width))
+}
+
+fn World.is_wall(self, cell: Cell) -> Bool { @symbol(cell) is not some('.' | 'D') }
+
+fn World.is_closed(self, cell: Cell) -> Bool {
+  @closed.any(((_, closure)) => {
+    Area { x, y, width, height } = closure.area
+    has_ended = closure.until is some(end) and end <= @now
+    0 <= cell.x - x < width and 0 <= cell.y - y < height and not has_ended
+  })
+}
+
 fn World.is_clear(self, cell: Cell) -> Bool {
-  @symbol(cell) is some('.' | 'D')
-    and not @obstacles.has(cell)
-    and not @closed.any(((where_closed, until)) => where_closed == cell and @now < until)
+  not (@is_wall(cell) or @obstacles.has(cell) or @is_closed(cell))
     and not @machines.any(machine => machine.status == :stuck and machine.position == cell)
 }
 
-fn flood(start: Cell, can_enter: fn(Cell) -> Bool) -> Set<Cell> {
-  var found = Set.of([start]), waiting: List<Cell> = [start]
-  while waiting.pop() is some(cell) {
+// Returns the fewest moves to each cell that can be reached.
+fn flood(starts: [Cell], can_enter: fn(Cell) -> Bool) -> Map<Cell, Int> {
+  var found = Map.of(starts, cell => (cell, 0)), done = 0
+  while done < found.size {
+    (cell, moves) = (found.key_at(done), found.value_at(done))
     for (dx, dy) in [(0, 1), (1, 0), (0, -1), (-1, 0)] {
       next = at(cell.x + dx, cell.y + dy)
-      if can_enter(next) and not found.has(next) {
-        found.add(next)
-        waiting.push(next)
-      }
+      if not found.has(next) and can_enter(next) { found[next] = moves + 1 }
     }
+
+    done += 1
   }
 
   found
 }
 
+// The cells that can be reached from a dock.
+fn World.near_docks(self, can_enter: fn(Cell) -> Bool) -> Map<Cell, Int> {
+  docks = @cells().filter(cell => @symbol(cell) == 'D' and can_enter(cell))
+  flood(docks, cell => not @is_wall(cell) and can_enter(cell))
+}
+
 fn World.check_in(edit self, i: Int, cleaned: List<Cell> = [], obstacles: List<Cell> = []) {
-  @check_ins += 1
-  Machine { position, battery, water, status, .. } = @machines[i]
-  reading = Reading {
-    sequence: @check_ins,
-    at: @now,
-    position,
-    battery_mwh: battery,
-    water_ml: water,
-    status,
+  Machine { id, position, battery, water, status, told_in_shift, .. } = @machines[i]
+  for cell in obstacles { @obstacles[cell] = @now }
+  if @shift is not none and (told_in_shift is none or told_in_shift == @shift) {
+    for cell in cleaned { _ = @cleaned.get_or_insert(cell, id) }
   }
 
-  @machines[i].order = dispatch.check_in(
-    edit @floor,
-    i + 1,
-    CheckIn { reading, cleaned, obstacles },
-    dispatch.propose,
-  ).order
+  sequence = @next_number()
+  reading = Reading { sequence, at: @now, position, battery_mwh: battery, water_ml: water, status }
+  news = CheckIn { reading, cleaned, shift: told_in_shift, obstacles }
+  answer = dispatch.check_in(edit @floor, id, news, dispatch.propose)
+  expect answer.shift == @shift and answer.valid_until == @now + 5m
+
+  @machines[i].order = answer.order
   @machines[i].told_at = @now
+  @machines[i].told_in_shift = @shift
   @expect_sound_order(i)
 }
 
 fn World.expect_sound_order(self, i: Int) {
-  Machine { usage, position, battery, water, order, .. } = @machines[i]
+  Machine { usage, position, battery, water, status, order, .. } = @machines[i]
   expect order.reason != :planning_failed
   territory = Set.of(order.territory)
   for j, other in @machines {
@@ -97,15 +124,23 @@ fn World.expect_sound_order(self, i: Int) {
     }
   }
 
-  if order.territory.first() is some(first) {
-    expect flood(first, cell => territory.has(cell)) == territory
-  }
-
-  expect order.clean.all(
-    cell => @symbol(cell) == '.' and @is_clear(cell) and not @cleaned.has(cell)
-  )
+  expect flood(order.territory.first_items(1), cell => territory.has(cell)).size
+    == order.territory.size
+  expect order.territory.all(cell => @is_clear(cell))
+  expect order.clean
+    == order.territory.filter(cell => @symbol(cell) == '.' and not @cleaned.has(cell))
+  expect order.clean.is_empty() or (@shift is not none and status == :ready)
   expect (order.action == :clean) == (order.clean.size > 0)
   expect (order.action == :wait) == order.route.is_empty()
+
+  // A robot that's ready is only left away from a dock if it can't get to one.
+  if status == :ready and order.action == :wait and @symbol(position) != 'D' {
+    around = flood([position], cell => @is_clear(cell))
+    match around.filter((cell, _) => @symbol(cell) == 'D').values().min() {
+      some(moves) => expect order.reason == :too_flat_to_dock and moves * usage.drive_mwh > battery
+      none => expect order.reason == :no_route_to_dock
+    }
+  }
 
   last = order.route.last() else return
   expect order.route[0] == position and @symbol(last) == 'D'
@@ -123,7 +158,7 @@ fn World.expect_sound_order(self, i: Int) {
 // Follows a robot's order for some moves, or until something is in the way, and then checks in.
 fn World.work(edit self, i: Int, moves: Int) {
   var machine = @machines[i], cleaned = List<Cell>()
-  to_clean = Set.of(machine.order.clean)
+  var to_clean = Set.of(machine.order.clean)
   is_expired = @now >= machine.told_at + 5m
   for step, cell in machine.order.route.first_items(if is_expired { 0 } else { moves + 1 }) {
     if step > 0 {
@@ -133,10 +168,9 @@ fn World.work(edit self, i: Int, moves: Int) {
       @moves += 1
     }
 
-    if to_clean.has(cell) and not @cleaned.has(cell) {
+    if to_clean.swap_remove(cell) {
       machine.battery -= machine.usage.clean_mwh
       machine.water -= machine.usage.water_ml
-      @cleaned.add(cell)
       cleaned.push(cell)
     }
   }
@@ -163,113 +197,213 @@ fn World.finish(edit self, moves_per_turn: Int) -> Int {
 fn World.expect_true_report(self) {
   shift = @floor.shift else panic("the shift is running")
   findings = Report(@floor, shift, @now, is_final: false).cells
-  expect findings.size == @map.sum(line => line.count("."))
-  expect Set.of(findings.map(finding => finding.cell)).size == findings.size
+  expect findings.map(finding => finding.cell) == @cells().filter(cell => @symbol(cell) == '.')
 
-  for finding in findings {
-    cell = finding.cell
-    has_dock = flood(cell, next => @is_clear(next)).any(found => @symbol(found) == 'D')
-    expect @symbol(cell) == '.'
-    expect finding.outcome
-      == if @cleaned.has(cell) {
-        :cleaned
-      } else if @is_clear(cell) and has_dock {
-        :missed
-      } else {
-        :unreachable
-      }
+  past_walls = @near_docks(_ => true)
+  past_closures = @near_docks(cell => not @is_closed(cell))
+  past_obstacles = @near_docks(cell => not @is_closed(cell) and not @obstacles.has(cell))
+  in_reach = @near_docks(cell => @is_clear(cell))
+  for Finding { cell, outcome, reason, robot } in findings {
+    if @cleaned.has(cell) {
+      expect outcome == :cleaned and robot == @cleaned[cell]
+    } else if in_reach.has(cell) {
+      expect outcome == :missed
+    } else {
+      causes: List<(Reason, Bool)> = [
+        (:walled_off, not past_walls.has(cell)),
+        (:closed, @is_closed(cell)),
+        (:obstacle, @obstacles.has(cell)),
+        (:behind_closure, not past_closures.has(cell)),
+        (:behind_obstacle, not past_obstacles.has(cell)),
+        (:blocked_by_robot, true),
+      ]
+
+      expect outcome == :unreachable and reason == causes.first_where(cause => cause.1)?.0
+    }
   }
 }
 
-type Who = Int where 0 <= it < 3
-type Side = Int where 0 <= it < 6
+// Robots, cells, closures and obstacles are chosen by numbers that wrap around.
+type Pick = Int where 0 <= it < 60
 type Few = Int where 0 <= it <= 9
+type Span = Int where 1 <= it <= 4
 type Supply = Int where 0 <= it <= 200
 
 type Event =
-  | work(Who, Few)
-  | find_obstacle(Who, Side, Side)
-  | set_status(Who, Status)
-  | set_supplies(Who, Supply, Supply)
-  | close(Side, Side, Few)
+  | work(robot: Pick, moves: Few)
+  | all_work(moves: Few)
+  | find_obstacle(robot: Pick, x: Pick, y: Pick)
+  | clean_unasked(robot: Pick, x: Pick, y: Pick)
+  | carry(robot: Pick, x: Pick, y: Pick)
+  | set_status(robot: Pick, status: Status)
+  | set_supplies(robot: Pick, battery: Supply, water: Supply)
+  | add_robot(seed: u64)
+  | remove_robot(Pick)
+  | close(x: Pick, y: Pick, width: Span, height: Span, minutes: Few?)
+  | reopen(Pick)
+  | clear_obstacle(Pick)
+  | end_or_start_shift
+  | next_shift(hours_later: Pick)
   | pass_minutes(Few)
 
+fn World.cell(self, x: Pick, y: Pick) -> Cell { at(x % @map[0].size, y % @map.size) }
+
 fn World.play(edit self, event: Event) {
+  count = @machines.size
   match event {
-    :work(i, moves) => @work(i, moves)
-    :find_obstacle(i, x, y) => if @symbol(at(x, y)) != '#' {
-      @obstacles.add(at(x, y))
-      @check_in(i, obstacles: [at(x, y)])
+    :work(i, moves) => @work(i % count, moves)
+    :all_work(moves) => for i in 0..count { @work(i, moves) }
+    :find_obstacle(i, x, y) => if not @is_wall(@cell(x, y)) {
+      @check_in(i % count, obstacles: [@cell(x, y)])
+    }
+    :clean_unasked(i, x, y) => if @symbol(@cell(x, y)) == '.' {
+      @check_in(i % count, cleaned: [@cell(x, y)])
+    }
+    :carry(i, x, y) => if not @is_wall(@cell(x, y)) {
+      @machines[i % count].position = @cell(x, y)
+      @check_in(i % count)
     }
     :set_status(i, status) => {
-      @machines[i].status = status
-      @check_in(i)
+      @machines[i % count].status = status
+      @check_in(i % count)
     }
     :set_supplies(i, battery, water) => {
-      @machines[i].battery = battery
-      @machines[i].water = water
-      @check_in(i)
+      @machines[i % count].battery = battery
+      @machines[i % count].water = water
+      @check_in(i % count)
     }
-    :close(x, y, minutes) => {
-      until = @now + 1m * minutes
-      @closed.push((at(x, y), until))
-      closure = Closure { area: Area { x, y }, note: "wet", closed_by: "cleo", until }
-      @floor.close("{@closed.size}", closure, @now)
+    :add_robot(seed) => if count < max_robots {
+      var rng = random.new(seed)
+      @add_random_machine(edit rng)
+    }
+    :remove_robot(i) => if count > 1 { @floor.remove_robot(@machines.remove(i % count).id) }
+    :close(x, y, width, height, minutes) => @close(@cell(x, y), width, height, minutes)
+    :reopen(i) => if @closed.size > 0 { @floor.reopen(@closed.remove(i % @closed.size).0) }
+    :clear_obstacle(i) => if @obstacles.size > 0 {
+      cell = @obstacles.key_at(i % @obstacles.size)
+      @obstacles.swap_remove(cell)
+      @floor.clear_obstacle(cell)
+    }
+    :end_or_start_shift => if @shift is none { @start_shift() } else { @end_shift() }
+    :next_shift(hours_later) => {
+      if @shift is not none { @end_shift() }
+      @now += 1h * (hours_later % 15)
+      @start_shift()
     }
     :pass_minutes(minutes) => @now += 1m * minutes
   }
+
+  for cell in @cells() { expect @floor.is_open(cell, @now) == @is_clear(cell) }
+  for (_, order) in dispatch.preview(@floor, @now) { expect order.reason != :planning_failed }
 }
 
-// A floor with docks in two corners, where about a fifth of the other cells are walls.
-fn small_world(seed: u64) -> World {
-  var rng = random.new(seed)
-  map = List.filled_by(6, y => {
-    symbols = List.filled_by(6, x => if x == y and x is 0 | 5 {
-      "D"
-    } else if rng.below(5) == 0 {
-      "#"
-    } else {
-      "."
+fn World.close(edit self, corner: Cell, width: Span, height: Span, minutes: Few?) {
+  Cell { x, y } = corner
+  area = Area { x, y, width: min(width, @map[0].size - x), height: min(height, @map.size - y) }
+  until = minutes.map(count => @now + 1m * count)
+  (id, closure) = ("{@next_number()}", Closure { area, note: "wet", closed_by: "cleo", until })
+  @closed.push((id, closure))
+  @floor.close(id, closure, @now)
+}
+
+fn World.start_shift(edit self) {
+  @shifts_started += 1
+  @shift = @shifts_started
+  @obstacles.retain((_, seen_at) => @now - seen_at < 12h)
+  @floor.start_shift(@now)
+}
+
+fn World.end_shift(edit self) {
+  @expect_true_report()
+  @shift = none
+  @cleaned.clear()
+  @floor.end_shift()
+}
+
+// After the events, every robot is made ready with ample supplies, and has to clean all in reach.
+fn World.play_to_the_end(edit self, events: [Event]) {
+  for event in events { @play(event) }
+  if @shift is none { @start_shift() }
+  @expect_true_report()
+
+  @play(:pass_minutes(9))
+  for i in 0..@machines.size {
+    @machines[i].battery = 100_000
+    @machines[i].water = 100_000
+    @play(:set_status(i, :ready))
+  }
+
+  near_docks = @near_docks(cell => @is_clear(cell))
+  starts = @machines.map(machine => machine.position).filter(cell => near_docks.has(cell))
+  _ = @finish(moves_per_turn: max(4, near_docks.size / 10))
+  for cell, _ in flood(starts, cell => @is_clear(cell)) {
+    expect @cleaned.has(cell) or @symbol(cell) == 'D'
+  }
+
+  @expect_true_report()
+}
+
+fn random_map(
+  edit rng: random.Rng,
+  width: Int,
+  height: Int,
+  wall_percent: Int,
+  docks: [Cell],
+) -> List<Text> {
+  List.filled_by(height, y => {
+    symbols = List.filled_by(width, x => {
+      if docks.has(at(x, y)) { "D" } else if rng.below(100) < wall_percent { "#" } else { "." }
     })
 
     symbols.join("")
   })
+}
 
-  machines = List.filled_by(3, i => Machine {
-    usage: Usage { drive_mwh: 1 + i % 2, clean_mwh: i, water_ml: i, reserve_mwh: 4 * i },
-    position: if i == 2 { at(5, 5) } else { at(0, 0) },
-    battery: rng.below(200),
-    water: rng.below(60),
-  })
+// Its supplies are anything from none to about enough for the whole floor.
+fn World.add_random_machine(edit self, edit rng: random.Rng) {
+  usage = Usage {
+    drive_mwh: 1 + rng.below(3),
+    clean_mwh: rng.below(4),
+    water_ml: rng.below(3),
+    reserve_mwh: rng.below(10),
+  }
 
-  World(map, machines)
+  places = @cells().filter(cell => not @is_wall(cell))
+  position = places[rng.below(places.size)]
+  @add_machine(usage, position, rng.below(6 * places.size), rng.below(2 * places.size))
 }
 
 test "every order is sound, and all that can be cleaned is, whatever happens" (
   seed: u64,
   events: List<Event>,
 ) {
-  var world = small_world(seed)
-  for event in events { world.play(event) }
-  world.expect_true_report()
-
-  world.play(:pass_minutes(9))
+  var rng = random.new(seed)
+  var world = World(random_map(edit rng, 6, 6, wall_percent: 20, docks: [at(0, 0), at(5, 5)]))
   for i in 0..3 {
-    world.machines[i].battery = 100_000
-    world.machines[i].water = 100_000
-    world.play(:set_status(i, :ready))
+    usage = Usage { drive_mwh: 1 + i % 2, clean_mwh: i, water_ml: i, reserve_mwh: 4 * i }
+    world.add_machine(
+      usage,
+      if i == 2 { at(5, 5) } else { at(0, 0) },
+      rng.below(200),
+      rng.below(60),
+    )
   }
 
-  in_reach = world.machines
-    .filter(machine => world.is_clear(machine.position))
-    .flat_map(machine => {
-      around = flood(machine.position, cell => world.is_clear(cell)).keys()
-      if around.any(cell => world.symbol(cell) == 'D') { around } else { [] }
-    })
+  world.play_to_the_end(events)
+}
 
-  _ = world.finish(moves_per_turn: 4)
-  for cell in in_reach { expect world.cleaned.has(cell) or world.symbol(cell) == 'D' }
-  world.expect_true_report()
+test "the same holds for long nights, on floors of any shape, with many robots" (
+  seed: u64,
+  events: [Event; 60],
+) {
+  set_time_limit(120s)
+  var rng = random.new(seed)
+  (width, height) = (1 + rng.below(20), 1 + rng.below(20))
+  docks = List.filled_by(1 + rng.below(4), _ => at(rng.below(width), rng.below(height)))
+  wall_percent = rng.below(40)
+  var world = World(random_map(edit rng, width, height, wall_percent, docks))
+  for _ in 0..=rng.below(12) { world.add_random_machine(edit rng) }
+  world.play_to_the_end(events)
 }
 
 // Eight rooms off a corridor, which has the only dock at one end.
@@ -279,10 +413,15 @@ fn offices() -> List<Text> {
   room + [doors, "D" + ".".repeat(35), ".".repeat(36), doors] + room
 }
 
+fn offices_with(robots: Int) -> World {
+  var world = World(offices())
+  for _ in 0..robots { world.add_machine(samples.usage, at(0, 8), 100_000, 100_000) }
+  world
+}
+
 test "four robots clean some offices in much less time than one, and with little extra driving" {
-  machine = Machine { usage: samples.usage, position: at(0, 8), battery: 100_000, water: 100_000 }
   floor_cells = offices().sum(line => line.count("."))
-  var alone = World(offices(), [machine]), together = World(offices(), List.filled(4, machine))
+  var alone = offices_with(robots: 1), together = offices_with(robots: 4)
   for i in 0..4 { together.check_in(i) }
 
   (rounds_alone, rounds_together) = (alone.finish(10), together.finish(10))
