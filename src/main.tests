@@ -146,6 +146,23 @@ test "a closure lasts for its minutes, or until someone reopens it" {
   })
 }
 
+test "a write is refused if it signed in while its key was being revoked" {
+  with_server(() => {
+    _ = add_floor("ground", ["D."])
+    cleo = add_cleaner("cleo")
+    scenarios.set_disk_fault(:slow(2s))
+    (_, closed) = tasks.all(
+      () => supervisor().delete("/cleaners/cleo"),
+      () => {
+        wait(1s)
+        cleo.post(closures, `{"area":{"x":1,"y":0},"note":"wet"}`)
+      },
+    )
+
+    expect closed.status() == 401 and closed.text_at("error") == "key_revoked"
+  })
+}
+
 test "a closure has to be on the map, and at most 200 are in force" {
   with_server(() => {
     _ = add_floor("ground", ["D.."])
@@ -244,6 +261,31 @@ test "a check-in is answered with an order, which a closure changes" {
 
     _ = supervisor().post(closures, `{"area":{"x":2,"y":0},"note":"door shut"}`)
     expect check_in(rosie, 3, 0).json_at("order.territory") == `[{"x":1,"y":0}]`
+  })
+}
+
+test "an order fits the charge and the water that were sent, on the robot's own floor" {
+  // Three cells take 6 moves, 3 mWh of cleaning and the reserve of 10.
+  (battery_mwh, water_ml, cells) = each((19, 3, 3), (18, 99, 2), (99, 2, 2))
+  with_server(() => {
+    _ = add_floor("attic", ["D."])
+    _ = add_robot("attic", "Rosie")
+    _ = add_floor("ground", ["D....."])
+    _ = start_shift()
+
+    body = json.object()
+      .put("sequence", 1)
+      .object("position", json.object().put("x", 0).put("y", 0))
+      .put("battery_mwh", battery_mwh)
+      .put("water_ml", water_ml)
+      .finish()
+    expect add_robot("ground", "Rosie").post("/check-ins", body).int_at("order.clean.size") == cells
+
+    view = supervisor().get("/floors/ground/territories")
+    expect view.int_at("territories.0.robot") == 2 and view.int_at("unassigned") == 5 - cells
+    expect view.int_at("territories.0.cells.size") == cells
+    expect view.int_at("territories.0.cells_to_clean") == cells
+    expect view.int_at("territories.0.estimated_mwh") == 3 * cells
   })
 }
 
@@ -563,6 +605,45 @@ test "whatever fails, what was acknowledged is in the report" {
     if checked_in.end is :status(200) { expect report.text_at("cells.0.outcome") == "cleaned" }
     if closed.end is :status(201) { expect report.text_at("cells.2.reason") == "closed" }
     if ended.end is :status(200) { expect report.body == ended.body }
+  })
+}
+
+test "whatever fails, a check-in that's retried is saved and answered" {
+  with_server(() => {
+    _ = add_floor("ground", ["D..."])
+    rosie = with_key(add_robot("ground", "Rosie"), "first")
+    _ = start_shift()
+
+    news = `,"cleaned":[{"x":1,"y":0}],"obstacles":[{"x":3,"y":0}]`
+    first = simulate(() => check_in(rosie, 1, 1, news))
+    retry = check_in(rosie, 1, 1, news)
+    expect retry.json_at("order.clean") == `[{"x":2,"y":0}]`
+    if first.end is :status(200) { expect retry.body == first.body }
+
+    scenarios.power_loss()
+    start([])
+    expect picture() == "D-a!"
+  })
+}
+
+test "a check-in, a closure, a reopening and a clearing at the same time all take effect" {
+  with_server(() => {
+    _ = add_floor("ground", ["D.......", "DDDDDDDD"])
+    (rosie, cleo) = (add_robot("ground", "Rosie"), add_cleaner("cleo"))
+    _ = start_shift()
+    _ = check_in(rosie, 1, 0, `,"obstacles":[{"x":4,"y":0},{"x":5,"y":0}]`)
+    wet = cleo.post(closures, `{"area":{"x":6,"y":0},"note":"wet"}`).text_at("id")
+    _ = cleo.post(closures, `{"area":{"x":7,"y":0},"note":"wet"}`)
+
+    news = `,"status":"paused","cleaned":[{"x":1,"y":0}],"obstacles":[{"x":2,"y":0}]`
+    _ = simulate(only: [], () => tasks.map_index(4, i => match i {
+      0 => check_in(rosie, 2, 0, news)
+      1 => cleo.post(closures, `{"area":{"x":3,"y":0},"note":"wet"}`)
+      2 => cleo.delete("/floors/ground/obstacles/4/0")
+      else => cleo.delete("{closures}/{wet}")
+    }))
+
+    expect picture() == "D-!!.!.!"
   })
 }
 
