@@ -6,8 +6,8 @@ import server/http { Request, Response, SignedIn }
 import server/saved_state { Tx }
 import server/verbs { Verbs }
 import ./access { Person }
-import ./dispatch { Answer }
-import ./floor { BadCheckIn, CheckIn, Floor }
+import ./dispatch { can_be_followed, Answer }
+import ./floor { is_recorded, is_valid, BadCheckIn, CheckIn, Floor }
 import ./grid { Cell }
 import ./order { Order }
 import ./robot { Amount, Reading, Status }
@@ -33,6 +33,16 @@ pub data NewCheckIn is Json {
 }
 
 fn NewCheckIn.received(self, at: Moment) -> CheckIn {
+  claim result.cleaned == @cleaned and result.obstacles == @obstacles and result.shift == @shift
+  claim result.reading == Reading {
+    sequence: @sequence,
+    at,
+    position: @position,
+    battery_mwh: @battery_mwh,
+    water_ml: @water_ml,
+    status: @status,
+  }
+
   NewCheckIn { sequence, position, battery_mwh, water_ml, status, .. } = self
   reading = Reading { sequence, at, position, battery_mwh, water_ml, status }
   CheckIn { reading, cleaned: @cleaned, shift: @shift, obstacles: @obstacles }
@@ -90,6 +100,25 @@ fn record_and_answer(
   new: NewCheckIn,
   plan: fn(Floor, Worker) -> Order,
 ) -> Response {
+  // The news is in the row that's saved, and the reply is an answer that suits that row.
+  claim if succeeds {
+    state.keys.row(tx.user_id)?.bearer is some(:robot(floor_name, robot_id))
+      and (old state).floors.row(floor_name) is some(was)
+      and state.floors.row(floor_name) is some(saved)
+      and is_recorded(new.received(tx.now), robot_id, was, saved)
+      and any sent: Answer {
+        can_be_followed(sent, saved, robot_id, tx.now)
+          and identical(result, http.json_of(200, sent))
+      }
+  }
+
+  // A valid check-in from one of a floor's robots is never refused.
+  claim if access.calling_robot(old state, tx.user_id, tx.role) returns (floor_name, robot_id) {
+    if (old state).floors.row(floor_name) is some(was) {
+      succeeds == is_valid(new.received(tx.now), robot_id, was)
+    }
+  }
+
   (name, id) = access.calling_robot(state, tx.user_id, tx.role)
   var floor = state.floor(name)
   answer = dispatch.check_in(edit floor, id, new.received(tx.now), plan) catch bad {
