@@ -135,6 +135,7 @@ test "a closure lasts for its minutes, or until someone reopens it" {
     )
     locked = cleo.post(closures, `{"area":{"x":2,"y":1},"note":"locked"}`)
     expect wet.text_at("closed_by") == "cleaner:cleo" and wet.is_time_near("until", 20m)
+    expect cleo.get(closures).json_at("closures.0.area") == `{"x":1,"y":0,"width":2,"height":2}`
 
     wait(19m)
     expect cleo.get(closures).int_at("closures.size") == 2
@@ -328,7 +329,7 @@ test "the morning report accounts for every floor cell, and stays as it was" {
     expect end_shift(2).status() == 404
 
     report = end_shift(1)
-    expect report.text_at("picture.0") == "D-.!!#!"
+    expect report.text_at("picture.0") == "D-.!!#!" and report.json_at("is_final") == "true"
     expect report.json_at("totals") == `{"floor_cells":5,"cleaned":1,"missed":1,"unreachable":3}`
     expect report.json_at("robots") == `[{"id":1,"name":"Rosie","cleaned":1}]`
     expect report.json_at("cells.0") == `{"cell":{"x":1,"y":0},"outcome":"cleaned","robot":1}`

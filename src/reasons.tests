@@ -61,3 +61,12 @@ test "a closure that has ended still explains what it held up" {
   place(edit floor, 1, at(0, 0), battery_mwh: 0)
   expect cause_at(floor, 3, midnight + 1m).reason == :low_battery
 }
+
+test "a closure that has ended isn't blamed if the robot was dry or stuck" {
+  var floor = running(["D..."])
+  shut(edit floor, at(1, 0), until: midnight + 1m)
+  place(edit floor, 1, at(0, 0), water_ml: 0)
+  expect cause_at(floor, 1, midnight + 1m).reason == :no_water
+  place(edit floor, 1, at(3, 0), status: :stuck)
+  expect cause_at(floor, 1, midnight + 1m).reason == :robot_stuck
+}
