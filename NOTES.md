@@ -9,6 +9,8 @@ SPEC.md is a brief, so these were decided without the owner.
   expires.
 - **Do territories keep other robots out?** No. They say who cleans a cell. Routes may cross them,
   and robots avoid each other and share docks by themselves.
+- **What does a late retry of a check-in get?** 409, if its order no longer stands. A new order would
+  be planned from an old position and charge, so the robot has to check in anew.
 - **Do robots use lifts?** No. Each floor has its own map, docks and robots.
 
 ## What must always hold
@@ -17,10 +19,11 @@ SPEC.md is a brief, so these were decided without the owner.
 2. A robot is only given work that leaves it enough estimated charge to reach a dock by a known
    route, and that it has the water for.
 3. No order sends a robot through a wall, a known obstacle or a closed area.
-4. A territory is in one piece.
+4. A territory is in one piece, and has no cell that's blocked when it's given.
 5. Every floor cell appears exactly once in the morning report, and is only called cleaned if a
    robot said that it cleaned it.
 6. A check-in or a closure that was acknowledged is never lost, and a finished report never changes.
+   A check-in's cleaned cells and obstacles are part of it, and no slip in planning loses them.
 7. Only a robot can check in as itself, and only a supervisor can run shifts or hand out keys.
 
 ## Other rules
