@@ -70,3 +70,14 @@ test "a closure that has ended isn't blamed if the robot was dry or stuck" {
   place(edit floor, 1, at(3, 0), status: :stuck)
   expect cause_at(floor, 1, midnight + 1m).reason == :robot_stuck
 }
+
+test "a closure that has ended isn't blamed if no robot was left to do the work" {
+  var floor = running(["D..."])
+  shut(edit floor, at(0, 0), until: midnight + 1m)
+  morning = midnight + 6h
+  expect cause_at(floor, 3, morning) == Cause { reason: :no_robot }
+  place(edit floor, 1, at(0, 0))
+  expect cause_at(floor, 3, morning) == Cause { reason: :robot_silent, robot: 1 }
+  floor.remove_robot(1)
+  expect cause_at(floor, 3, morning) == Cause { reason: :robot_removed, robot: 1 }
+}
