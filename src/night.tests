@@ -33,6 +33,8 @@ data World {
   closed: List<(Text, Closure)> = [],
   obstacles: Map<Cell, Moment> = Map(),
   cleaned: Map<Cell, RobotId> = Map(),
+  crew: Map<RobotId, Machine> = Map(),  // the shift's robots, as each was last heard from
+  held_up: Set<Cell> = Set(),           // what closures have cut off at some time in the shift
   numbers_used: Int = 0,
   moves: Int = 0,
 }
@@ -111,6 +113,7 @@ fn World.check_in(edit self, i: Int, cleaned: List<Cell> = [], obstacles: List<C
   @machines[i].order = answer.order
   @machines[i].told_at = @now
   @machines[i].told_in_shift = @shift
+  @crew[id] = @machines[i]
   @expect_sound_order(i)
 }
 
@@ -194,6 +197,47 @@ fn World.finish(edit self, moves_per_turn: Int) -> Int {
   rounds
 }
 
+// Whether it has the charge to drive this far, and clean one cell.
+fn Machine.has_charge_for(self, moves: Int) -> Bool {
+  @battery - moves * @usage.drive_mwh - @usage.clean_mwh >= @usage.reserve_mwh
+}
+
+// All that keeps a robot from cleaning a cell, if going there and on to a dock takes these moves.
+fn World.troubles(self, machine: Machine, moves: Int) -> List<Reason> {
+  troubles: List<(Reason, Bool)> = [
+    (:robot_stuck, machine.status == :stuck),
+    (:robot_paused, machine.status == :paused),
+    (:robot_removed, not @machines.any(other => other.id == machine.id)),
+    (:robot_silent, @now >= machine.told_at + 5m),
+    (:no_water, machine.water < machine.usage.water_ml),
+    (:low_battery, not machine.has_charge_for(moves)),
+  ]
+
+  troubles.filter(trouble => trouble.1).map(trouble => trouble.0)
+}
+
+// `troubles` has an entry for each of the shift's robots that has a route to the cell.
+fn World.expect_true_reason(self, missed: Finding, troubles: Map<RobotId, List<Reason>>) {
+  reason = missed.reason else panic("a missed cell has a reason")
+  if troubles.any((_, own) => own.is_empty()) {
+    expect reason == if @held_up.has(missed.cell) { :was_closed } else { :out_of_time }
+  }
+
+  match reason {
+    :no_robot => expect troubles.is_empty()
+
+    // A closure doesn't hide that no robot was fit for the work.
+    :was_closed => {
+      expect @held_up.has(missed.cell)
+      expect troubles.any((_, own) => own.all(trouble => trouble == :robot_paused))
+    }
+    else => {
+      own = troubles[missed.robot else panic("the reason names a robot")]
+      expect if reason == :out_of_time { own.is_empty() } else { own.has(reason) }
+    }
+  }
+}
+
 fn World.expect_true_report(self) {
   shift = @floor.shift else panic("the shift is running")
   findings = Report(@floor, shift, @now, is_final: false).cells
@@ -203,11 +247,18 @@ fn World.expect_true_report(self) {
   past_closures = @near_docks(cell => not @is_closed(cell))
   past_obstacles = @near_docks(cell => not @is_closed(cell) and not @obstacles.has(cell))
   in_reach = @near_docks(cell => @is_clear(cell))
-  for Finding { cell, outcome, reason, robot } in findings {
+  routes = @crew.map((_, machine) => (machine, flood([machine.position], cell => @is_clear(cell))))
+  for finding in findings {
+    Finding { cell, outcome, reason, robot } = finding
     if @cleaned.has(cell) {
       expect outcome == :cleaned and robot == @cleaned[cell]
     } else if in_reach.has(cell) {
       expect outcome == :missed
+      troubles = routes.filter_map(((machine, moves)) => {
+        (machine.id, @troubles(machine, in_reach[cell] + try moves.get(cell)))
+      })
+
+      @expect_true_reason(finding, Map.of_pairs(troubles))
     } else {
       causes: List<(Reason, Bool)> = [
         (:walled_off, not past_walls.has(cell)),
@@ -304,13 +355,23 @@ fn World.close(edit self, corner: Cell, width: Span, height: Span, minutes: Few?
   (id, closure) = ("{@next_number()}", Closure { area, note: "wet", closed_by: "cleo", until })
   @closed.push((id, closure))
   @floor.close(id, closure, @now)
+  @note_held_up()
+}
+
+fn World.note_held_up(edit self) {
+  past_closures = @near_docks(cell => not @is_closed(cell))
+  @held_up.extend(@near_docks(_ => true).keys().filter(cell => not past_closures.has(cell)))
 }
 
 fn World.start_shift(edit self) {
   @shifts_started += 1
   @shift = @shifts_started
   @obstacles.retain((_, seen_at) => @now - seen_at < 12h)
+  in_service = @machines.map(machine => machine.id)
+  @crew.retain((id, machine) => in_service.has(id) and @now < machine.told_at + 5m)
   @floor.start_shift(@now)
+  @held_up.clear()
+  @note_held_up()
 }
 
 fn World.end_shift(edit self) {
