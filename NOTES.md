@@ -48,5 +48,7 @@ SPEC.md is a brief, so these were decided without the owner.
 - Any cleaner may reopen any closure. A timed one lasts a year at most, and closures outlast shifts.
 - A shift runs until a supervisor ends it. Its report's reasons go by how things stood then, and by
   each robot's last check-in.
+- A closure that has ended is only given as the reason in place of `out_of_time` or `robot_paused`,
+  and only if closures alone cut the cell off. An obstacle that was cleared is never given.
 - A cleaner who is given an earlier one's name starts with no idempotency keys in use.
 - Floors' and cleaners' names are up to 40 lower-case letters, digits and hyphens.

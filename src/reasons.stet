@@ -47,8 +47,8 @@ pub fn causes(floor: Floor, shift: Shift, now: Moment) -> Layer<Cause> {
     if survey.moves_to_dock.at(cell) is none { return Cause { reason: :blocked_by_robot } }
 
     // A closure that has ended is only blamed if the robots weren't in trouble of their own.
-    is_robots_fault = cause.reason is :robot_stuck | :no_water | :low_battery
-    if shift.progress.at(cell) is :was_closed and not is_robots_fault {
+    has_fit_robot = cause.reason is :out_of_time | :robot_paused
+    if shift.progress.at(cell) is :was_closed and has_fit_robot {
       return Cause { reason: :was_closed }
     }
 
