@@ -472,6 +472,20 @@ test "a retry gets its first answer for just as long as that order stands" {
   })
 }
 
+test "a retry gets its first answer on a large floor too" {
+  with_server(() => {
+    _ = add_floor("ground", ["D" + ".".repeat(149)] + List.filled(149, ".".repeat(150)))
+    rosie = with_key(add_robot("ground", "Rosie"), "first")
+    _ = start_shift()
+
+    body = `{"sequence":1,"position":{"x":0,"y":0},"battery_mwh":99000,"water_ml":99000}`
+    first = rosie.post("/check-ins", body)
+    retry = rosie.post("/check-ins", body)
+    expect retry.status() == 200
+    expect retry.body == first.body
+  })
+}
+
 // A test counts running out of CPU time in a change as two panics.
 table Bug      | panics: Int {
   unsafe_order | 0
