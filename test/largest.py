@@ -6,6 +6,7 @@ import subprocess
 import time
 import urllib.error
 import urllib.request
+import uuid
 from concurrent.futures import ThreadPoolExecutor
 
 SIDE, ROBOTS, CLOSURES = 256, 32, 200
@@ -23,18 +24,28 @@ def start():
     return server
 
 
+def send(request):
+    try:
+        with opener.open(request, timeout=120) as response:
+            return response.read()
+    except urllib.error.HTTPError as error:
+        raise SystemExit(f"{request.method} {request.selector}: {error.code} {error.read()}")
+
+
 def call(label, method, path, body=None, token=SUPERVISOR):
     headers = {"authorization": f"Bearer {token}", "content-type": "application/json"}
+    if method == "POST":
+        headers["idempotency-key"] = str(uuid.uuid4())
     data = None if body is None else json.dumps(body).encode()
     request = urllib.request.Request(os.environ["URL"] + path, data, headers, method=method)
     began = time.monotonic()
-    try:
-        with opener.open(request, timeout=120) as response:
-            reply = response.read()
-    except urllib.error.HTTPError as error:
-        raise SystemExit(f"{method} {path}: {error.code} {error.read()}")
+    reply = send(request)
     slowest[label] = max(slowest.get(label, 0), time.monotonic() - began)
     assert b"planning_failed" not in reply
+
+    # Every write is retried, and gets its first answer. Only a token isn't shown twice.
+    if method == "POST" and b'"token"' not in reply:
+        assert send(request) == reply
     return json.loads(reply)
 
 
