@@ -13,6 +13,7 @@ import ./check_in_routes
 import ./cleaner_routes
 import ./closure_routes
 import ./floor_routes
+import ./grid { max_side }
 import ./robot_routes
 import ./shift_routes
 import ./state { database }
@@ -29,6 +30,10 @@ fn add_routes(edit router: http.Router<Text>) {
   router.health("/healthz", () => true)
 }
 
+// A retry only gets its first answer if that was kept. A report takes under 100 bytes for each cell
+// of the map. An order lists a cell six times at most, on average, at up to 18 bytes a time.
+const largest_answer = 128 * max_side * max_side
+
 fn main() {
   system.private_file_modes()  // so that this machine's other users can't read what it saves
   host = settings.host("HOST") else "127.0.0.1"
@@ -36,7 +41,12 @@ fn main() {
   supervisors = config.tokens_from_env("SUPERVISORS")
 
   // Planning or reporting on the largest floor takes about a quarter of a second.
-  http_config = http.Config { max_body: 131_072, cpu: 5s, staff_role: access.supervisor_role }
+  http_config = http.Config {
+    max_body: 131_072,
+    max_kept_response: largest_answer,
+    cpu: 5s,
+    staff_role: access.supervisor_role,
+  }
 
   // Check the settings first, since opening the data may upgrade it, and that can't be undone.
   http_config.validate(host)
