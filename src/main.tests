@@ -359,6 +359,7 @@ test "a floor that's out of use can be removed and mapped again, and keeps its r
     expect supervisor().delete("/floors/ground").text_at("error") == "has_robots"
     _ = supervisor().delete("/floors/ground/robots/1")
     expect supervisor().delete("/floors/ground").status() == 204
+    expect supervisor().get("/floors/ground/report").status() == 200
 
     _ = add_floor("ground", ["D.."])
     expect start_shift().int_at("shift") == 2
