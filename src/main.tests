@@ -367,6 +367,31 @@ test "a floor that's out of use can be removed and mapped again, and keeps its r
   })
 }
 
+type FloorEvent = add | remove | start_shift | end_shift
+
+test "the latest report is the last shift's, whatever becomes of the floor" (
+  events: [FloorEvent; 12],
+) {
+  with_server(() => {
+    var shifts = 0
+    for event in events {
+      match event {
+        :add => _ = add_floor("ground", ["D."])
+        :remove => _ = supervisor().delete("/floors/ground")
+        :start_shift => if start_shift().status() == 201 { shifts += 1 }
+        :end_shift => _ = end_shift(shifts)
+      }
+
+      latest = supervisor().get("/floors/ground/report")
+      expect latest.status() == if shifts == 0 { 404 } else { 200 }
+      expect shifts == 0 or latest.int_at("shift") == shifts
+      for number in 1..=shifts {
+        expect supervisor().get("/floors/ground/shifts/{number}/report").int_at("shift") == number
+      }
+    }
+  })
+}
+
 fn territory_in(answer: Reply) -> Set<Int> {
   Set.of(
     List.filled_by(
