@@ -31,12 +31,8 @@ fn add(caller: Supervisor, request: Request, new: NewFloor) -> Response {
   database.write(request, caller, (state, _) => {
     if state.floors.has(new.name) { fail error.conflict(code: "name_taken") }
 
-    // Reports outlast their floor, so a new map under an old name carries on its numbering.
-    state.floors.insert(new.name, Floor {
-      ..floor,
-      shifts_started: state.reports.count_under(new.name),
-    })
-
+    // A new map under an old name carries on its numbering.
+    state.floors.insert(new.name, Floor { ..floor, shifts_started: state.latest_shift(new.name) })
     Created(view(new.name, floor)).respond()
   })
 }

@@ -60,5 +60,5 @@ fn show_report(_: Person, request: Request, name: Str, number: Int) -> Report {
 
 fn show_latest_report(_: Person, request: Request, name: Str) -> Report {
   now = Clock.now()
-  database.read(request, state => report_on(state, name, state.floor(name).shifts_started, now))
+  database.read(request, state => report_on(state, name, state.latest_shift(name), now))
 }

@@ -45,6 +45,11 @@ pub const database = saved_state.Database<State>.new()
 
 pub fn State.floor(self, name: Str) -> Floor { error.found(@floors.get(name)) }
 
+// The number of the latest shift under this name, or 0. Reports outlast their floor.
+pub fn State.latest_shift(self, name: Str) -> Int {
+  @floors.get(name)?.shifts_started else @reports.count_under(name)
+}
+
 pub State is saved_state.Stored {
   // Stops a request whose key was revoked after it had signed in.
   fn check_caller(self, user: saved_state.AppUser, _now: Moment) {
