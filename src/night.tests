@@ -381,11 +381,30 @@ fn World.end_shift(edit self) {
   @floor.end_shift()
 }
 
-// After the events, every robot is made ready with ample supplies, and has to clean all in reach.
+// The robots work on with what they have, and none stops while it could still clean a cell.
+fn World.use_up_supplies(edit self) {
+  _ = @finish(moves_per_turn: 9)
+  @expect_true_report()
+
+  in_reach = @near_docks(cell => @is_clear(cell))
+  for machine in @machines {
+    for cell, moves in flood([machine.position], cell => @is_clear(cell)) {
+      if @symbol(cell) == '.' and in_reach.has(cell) and not @cleaned.has(cell) {
+        expect not @troubles(machine, moves + in_reach[cell]).is_empty()
+      }
+    }
+  }
+}
+
+// After the events, the night has two endings. In one, the robots aren't resupplied. In the other,
+// every robot is made ready with ample supplies, and has to clean all in reach.
 fn World.play_to_the_end(edit self, events: [Event]) {
   for event in events { @play(event) }
   if @shift is none { @start_shift() }
   @expect_true_report()
+
+  var unsupplied = copy self
+  unsupplied.use_up_supplies()
 
   @play(:pass_minutes(9))
   for i in 0..@machines.size {
