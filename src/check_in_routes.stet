@@ -68,6 +68,11 @@ pub fn check_in_with(
   new: NewCheckIn,
   plan: concurrent fn(Floor, Worker) -> Order,
 ) -> Response {
+  // No answer is sent unless the store has saved a change, or had it already.
+  claim if succeeds {
+    saved_state.Database.write returned _ or saved_state.Database.change returned _
+  }
+
   // A stored answer is only sent again if its order has just been checked again.
   claim if succeeds and result.is_repeat { can_repeat returned true }
 
@@ -108,6 +113,7 @@ fn record_and_answer(
       and is_recorded(new.received(tx.now), robot_id, was, saved)
       and any sent: Answer {
         can_be_followed(sent, saved, robot_id, tx.now)
+          and sent.valid_until == tx.now + 5m
           and identical(result, http.json_of(200, sent))
       }
   }
@@ -132,6 +138,8 @@ fn record_and_answer(
 
 // The store answers a retry with its first response, however the floor has changed since.
 fn can_repeat(caller: SignedIn<Text>, request: Request, sequence: Int, stored: Response) -> Bool {
+  claim if succeeds and result { Answer.still_stands(sequence: sequence) returned true }
+
   body = stored.bytes() else panic("a stored response has a body")
   answer = json.decode<Answer>(body) catch _ { panic("a stored answer reads back") }
   now = Clock.now()

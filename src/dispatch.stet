@@ -55,6 +55,11 @@ fn checked(take order: Order, worker: Worker, floor: Floor, now: Moment) -> Orde
   claim is_sound(result, worker.usage, worker.reading, floor, now)
   claim floor.can_give(worker.id, result.territory, now)
 
+  // A good order is never withheld.
+  claim if is_sound(old order, worker.usage, worker.reading, floor, now) {
+    if floor.can_give(worker.id, (old order).territory, now) { result == old order }
+  }
+
   is_safe = order.is_safe(worker.usage, worker.reading, floor, now)
   if is_safe and floor.can_give(worker.id, order.territory, now) { order } else { stand_by }
 }

@@ -103,23 +103,19 @@ pub fn Floor.is_obstructed(self, cell: Cell) -> Bool {
 
 // Whether a robot may drive onto this cell.
 pub fn Floor.is_open(self, cell: Cell, now: Moment) -> Bool {
-  // No robot is let through a wall, an obstacle, a stuck robot or an area that's still closed.
-  claim if result {
-    (@grid.is_floor(cell) or @grid.is_dock(cell))
+  // A wall, an obstacle, a stuck robot or an area that's still closed blocks it, and nothing else.
+  claim result
+    == ((@grid.is_floor(cell) or @grid.is_dock(cell))
       and not @obstacles.has(cell)
       and every _, robot in @robots {
         if robot.reading is some(last) and last.status is :stuck { last.position != cell }
       }
-  }
-
-  claim if result {
-    every _, closure in @closures {
-      Area { x, y, width, height } = closure.area
-      if 0 <= cell.x - x < width and 0 <= cell.y - y < height {
-        closure.until is some(end) and end <= now
-      }
-    }
-  }
+      and every _, closure in @closures {
+        Area { x, y, width, height } = closure.area
+        if 0 <= cell.x - x < width and 0 <= cell.y - y < height {
+          closure.until is some(end) and end <= now
+        }
+      })
 
   not (@grid.is_wall(cell) or @is_closed(cell, now) or @is_obstructed(cell))
 }

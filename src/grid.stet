@@ -87,7 +87,19 @@ pub table BadMap | message: Literal {
   no_dock        | "must have a dock"
 }
 
+spec fn shows(lines: [Text], cell: Cell, symbol: Char) -> Bool {
+  lines.get(cell.y) is some(line) and line.char_list().get(cell.x) == symbol
+}
+
 pub fn parse(lines: [Text]) -> Grid {
+  // The grid's floor and docks are just where the map has them.
+  claim if succeeds {
+    every cell: Cell {
+      result.is_floor(cell) == shows(lines, cell, '.')
+        and result.is_dock(cell) == shows(lines, cell, 'D')
+    }
+  }
+
   first = lines.first() else fail BadMap.bad_size
   if lines.size > max_side or not 1 <= first.size <= max_side { fail BadMap.bad_size }
 
