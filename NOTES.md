@@ -11,6 +11,20 @@ SPEC.md is a brief, so these were decided without the owner.
   and robots avoid each other and share docks by themselves.
 - **What does a late retry of a check-in get?** 409, if its order no longer stands. A new order would
   be planned from an old position and charge, so the robot has to check in anew.
+- **Is a removed robot's territory freed at once?** Yes, so if it's still running, another robot may
+  clean the same cells for up to five minutes. They could be held until its order expires instead.
+- **Does one bad cell spoil a check-in?** Yes. A stuck robot that also lists an obstacle in a wall
+  gets 400, and isn't known to be stuck. The bad cell could be ignored instead.
+- **Does a flat or silent robot block its cell?** No, only a stuck one does. Counting it would keep
+  routes off it, but it would shut a corridor even after someone had carried it away.
+- **Does cleaning count if it's reported after the shift ends?** No, though the check-in gets 200.
+  The report could wait for each robot's last check-in instead.
+- **Is a cell unreachable if it has a dock, but a shut door keeps every robot from it?** No, it's
+  `missed`, for `no_robot`. Reach could be measured from the robots and not from the docks.
+- **Do closures and obstacles outlast a floor's removal?** No, so they have to be entered again for
+  a new map. Removal could be refused while any closure is in force instead.
+- **How much must one server carry?** Floors, check-ins a minute and robots replaced in a shift have
+  no quota. README.md says what they cost.
 - **Do robots use lifts?** No. Each floor has its own map, docks and robots.
 
 ## What must always hold
