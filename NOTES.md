@@ -2,30 +2,10 @@
 
 ## Open questions
 SPEC.md is a brief, so these were decided without the owner.
-- **Who may call?** Supervisors, cleaners and robots each have a token. One server serves one
-  organization, so every supervisor and cleaner sees every floor.
-- **When may a cell change hands?** A robot only hears of changes when it checks in. So a cell stays
-  with the robot that was last told of it, until that robot checks in, is removed, or its order
-  expires.
-- **Do territories keep other robots out?** No. They say who cleans a cell. Routes may cross them,
-  and robots avoid each other and share docks by themselves.
-- **What does a late retry of a check-in get?** 409, if its order no longer stands. A new order would
-  be planned from an old position and charge, so the robot has to check in anew.
 - **Is a removed robot's territory freed at once?** Yes, so if it's still running, another robot may
   clean the same cells for up to five minutes. They could be held until its order expires instead.
 - **Does one bad cell spoil a check-in?** Yes. A stuck robot that also lists an obstacle in a wall
   gets 400, and isn't known to be stuck. The bad cell could be ignored instead.
-- **Does a flat or silent robot block its cell?** No, only a stuck one does. Counting it would keep
-  routes off it, but it would shut a corridor even after someone had carried it away.
-- **Does cleaning count if it's reported after the shift ends?** No, though the check-in gets 200.
-  The report could wait for each robot's last check-in instead.
-- **Is a cell unreachable if it has a dock, but a shut door keeps every robot from it?** No, it's
-  `missed`, for `no_robot`. Reach could be measured from the robots and not from the docks.
-- **Do closures and obstacles outlast a floor's removal?** No, so they have to be entered again for
-  a new map. Removal could be refused while any closure is in force instead.
-- **How much must one server carry?** Floors, check-ins a minute and robots replaced in a shift have
-  no quota. README.md says what they cost.
-- **Do robots use lifts?** No. Each floor has its own map, docks and robots.
 
 ## What must always hold
 1. No cell belongs to two robots' territories at once. This rule and the next three also hold for
@@ -41,7 +21,14 @@ SPEC.md is a brief, so these were decided without the owner.
 7. Only a robot can check in as itself, and only a supervisor can run shifts or hand out keys.
 
 ## Other rules
+- Supervisors, cleaners and robots each have a token. One server serves one organization, so every
+  supervisor and cleaner sees every floor.
+- Robots don't use lifts. Each floor has its own map, docks and robots.
 - Robots move up, down, left and right. Docks are driven over, but aren't cleaned or reported.
+- A territory says who cleans a cell, and doesn't keep other robots out. Routes may cross it, and
+  robots avoid each other and share docks by themselves.
+- A robot only hears of changes when it checks in. So a cell stays with the robot that was last told
+  of it, until that robot checks in, is removed, or its order expires.
 - A territory is sized for two moves a cell, which is the most that a tour of it can take. Charge
   that turns out to be spare is used at the next check-in.
 - A robot that arrives while others hold every cell gets work after one of them has checked in.
@@ -49,20 +36,29 @@ SPEC.md is a brief, so these were decided without the owner.
   robot's own cells are shared out again when it checks in.
 - A robot may spend its reserve to get to a dock. If it would run flat even so, it's told to wait.
 - A robot may drive off a cell that's closed under it, but not across other closed cells.
-- A stuck robot blocks its cell until it checks in as something else, or is removed.
+- A stuck robot blocks its cell until it checks in as something else, or is removed. A flat or
+  silent robot doesn't block its cell.
 - An obstacle is known until someone clears it, or a shift starts 12 hours or more after it was last
   reported.
 - A cell that a robot reports during a shift counts as cleaned, even if it's outside its territory
   or closed later. The first robot to report it gets the credit. Outside a shift it isn't recorded.
+- Cleaning that's reported after its shift has ended doesn't count, though the check-in gets 200.
 - A check-in is refused whole if its position or an obstacle is in a wall or off the map, or if a
   cleaned cell isn't floor.
 - Any other check-in with a new sequence is saved, even if the planner panics, takes over 4 seconds
   or proposes an unsafe order. The robot is then told to wait. After the first two, a retry gets
   409 `out_of_order`.
+- A retry of a check-in gets 409 if its order no longer stands. A new order would be planned from an
+  old position and charge, so the robot has to check in anew.
 - Any cleaner may reopen any closure. A timed one lasts a year at most, and closures outlast shifts.
+- Removing a floor drops its closures and obstacles, so they have to be entered again for a new map.
 - A shift runs until a supervisor ends it. Its report's reasons go by how things stood then, and by
   each robot's last check-in.
 - A closure that has ended is only given as the reason in place of `out_of_time` or `robot_paused`,
   and only if closures alone cut the cell off. An obstacle that was cleared is never given.
+- Reach is measured from the docks. A cell that has a way to a dock, but is shut off from every
+  robot, is `missed` for `no_robot`, and not `unreachable`.
+- Floors, check-ins a minute and robots replaced in a shift have no quota. README.md says what they
+  cost.
 - A cleaner who is given an earlier one's name starts with no idempotency keys in use.
 - Floors' and cleaners' names are up to 40 lower-case letters, digits and hyphens.
