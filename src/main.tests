@@ -8,6 +8,7 @@ import server/scenarios { Reply, TestClient, anonymous, as_user, kill, start, wa
 import server/verbs { Verbs }
 import ./check_in_routes { NewCheckIn }
 import ./order { Order }
+import ./robot { Usage }
 
 with scenarios
 
@@ -35,11 +36,10 @@ fn add_cleaner(name: Str) -> TestClient {
   as_user(name).with_login(added)
 }
 
-// It takes 1 mWh to drive a cell, and 1 mWh and 1 ml to clean it.
-fn register(floor: Str, name: Str) -> Reply {
-  usage =
-    json.object().put("drive_mwh", 1).put("clean_mwh", 1).put("water_ml", 1).put("reserve_mwh", 10)
-  body = json.object().put("name", name).object("usage", usage).finish()
+const simple_usage = Usage { drive_mwh: 1, clean_mwh: 1, water_ml: 1, reserve_mwh: 10 }
+
+fn register(floor: Str, name: Str, usage: Usage = simple_usage) -> Reply {
+  body = json.object().put("name", name).put("usage", usage).finish()
   supervisor().post("/floors/{floor}/robots", body)
 }
 
@@ -52,13 +52,19 @@ fn check_in(robot: TestClient, sequence: Int, x: Int, more: Str = "") -> Reply {
   robot.post("/check-ins", check_in_body(sequence, x, more))
 }
 
-fn check_in_body(sequence: Int, x: Int, more: Str) -> Text {
+fn check_in_body(
+  sequence: Int,
+  x: Int,
+  more: Str,
+  battery_mwh: Int = 1000,
+  water_ml: Int = 1000,
+) -> Text {
   position = json.object().put("x", x).put("y", 0)
   body = json.object()
     .put("sequence", sequence)
     .object("position", position)
-    .put("battery_mwh", 1000)
-    .put("water_ml", 1000)
+    .put("battery_mwh", battery_mwh)
+    .put("water_ml", water_ml)
     .finish()
   "{body.trim_suffix("}")}{more}}"
 }
@@ -509,6 +515,85 @@ test "a retry gets its first answer on a large floor too" {
     retry = rosie.post("/check-ins", body)
     expect retry.status() == 200
     expect retry.body == first.body
+  })
+}
+
+// These two have the usage and the supplies of README.md's example.
+fn add_example_robot(name: Str) -> TestClient {
+  usage = Usage { drive_mwh: 5, clean_mwh: 10, water_ml: 2, reserve_mwh: 500 }
+  as_user("robot {name}").with_login(register("ground", name, usage))
+}
+
+fn example_check_in(robot: TestClient, sequence: Int, x: Int, more: Str = "") -> Reply {
+  robot.post("/check-ins", check_in_body(sequence, x, more, battery_mwh: 9000, water_ml: 800))
+}
+
+fn remove_robot(id: Int) -> Reply { supervisor().delete("/floors/ground/robots/{id}") }
+
+fn time_left(answer: Reply) -> Duration {
+  json.decode<Moment>(answer.json_at("valid_until")) - Clock.now()
+}
+
+test "a removed robot's cells are held until its order expires, across a restart or a new shift" {
+  has_new_shift = each(false, true)
+  with_server(() => {
+    _ = add_floor("ground", ["D....D"])
+    (a, b) = (add_example_robot("A"), add_example_robot("B"))
+    _ = start_shift()
+    last_answer = example_check_in(a, 1, 0)
+    expect territory_in(last_answer) == Set.of([1, 2, 3, 4])
+    expect remove_robot(1).status() == 204
+    expect example_check_in(a, 2, 0).status() == 401
+
+    idle = example_check_in(b, 1, 5)
+    expect idle.text_at("order.action") == "wait"
+    expect idle.text_at("order.reason") == "nothing_to_do"
+    view = supervisor().get("/floors/ground/territories")
+    expect view.json_at("picture") == `["D....D"]` and view.int_at("unassigned") == 4
+
+    if has_new_shift {
+      expect end_shift(1).status() == 200 and start_shift().status() == 201
+    }
+
+    kill()
+    start([])
+    wait(time_left(last_answer) - 1s)
+    expect example_check_in(b, 2, 5).text_at("order.action") == "wait"
+    wait(time_left(last_answer))
+    expect territory_in(example_check_in(b, 3, 5)) == Set.of([1, 2, 3, 4])
+  })
+}
+
+test "a removed robot whose last order had no territory holds nothing, and blocks nothing" {
+  with_server(() => {
+    _ = add_floor("ground", ["D....D"])
+    (a, b) = (add_example_robot("A"), add_example_robot("B"))
+    _ = start_shift()
+    _ = example_check_in(a, 1, 0)
+    _ = example_check_in(a, 2, 2, `,"status":"stuck"`)
+    _ = remove_robot(1)
+    expect territory_in(example_check_in(b, 1, 5)) == Set.of([1, 2, 3, 4])
+
+    _ = end_shift(1)
+    _ = example_check_in(b, 2, 5)
+    _ = remove_robot(2)
+    expect supervisor().delete("/floors/ground").status() == 204
+  })
+}
+
+test "a floor can't be removed while a removed robot holds cells on it" {
+  with_server(() => {
+    _ = add_floor("ground", ["D....D"])
+    _ = start_shift()
+    last_answer = example_check_in(add_example_robot("A"), 1, 0)
+    _ = (remove_robot(1), end_shift(1))
+
+    refused = supervisor().delete("/floors/ground")
+    expect refused.status() == 409 and refused.text_at("error") == "has_robots"
+    wait(time_left(last_answer) - 1s)
+    expect supervisor().delete("/floors/ground").status() == 409
+    wait(time_left(last_answer))
+    expect supervisor().delete("/floors/ground").status() == 204
   })
 }
 
