@@ -35,11 +35,17 @@ pub fn Floor.add_robot(edit self, id: RobotId, take robot: Robot) {
 
 pub fn Floor.remove_robot(edit self, id: RobotId) { @robots.retain((other, _) => other != id) }
 
+pub fn Floor.order_expiry(self, id: RobotId) -> Moment? { @robots.get(id)?.order_expiry() }
+
 // Returns the robot that may be cleaning this cell, on an order that's still good.
 pub fn Floor.holder(self, cell: Cell, now: Moment) -> RobotId? {
   if not @given_to.has(cell) { return none }
   id = try @given_to.at(cell)
-  if @robots.get(id) is some(robot) and robot.is_in_contact(now) { id } else { none }
+  if @order_expiry(id) is some(expiry) and now < expiry { id } else { none }
+}
+
+pub fn Floor.has_held_cells(self, now: Moment) -> Bool {
+  not @given_to.all(cell => @holder(cell, now) is none)
 }
 
 // Whether these cells are on the map, and no other robot holds any of them.

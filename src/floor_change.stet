@@ -11,13 +11,13 @@ fn checks_in(id: RobotId, was: Floor, floor: Floor) -> Bool {
   earlier.sequence < reading.sequence
 }
 
-// Each cell that a robot held is still its own, unless it was removed or has checked in.
+// Each cell that a robot held is still its own, and for just as long, unless it has checked in.
 pub fn keeps_holds(was: Floor, floor: Floor, now: Moment) -> Bool {
   was.given_to.all(cell => {
     holder = was.holder(cell, now) else return true
-    floor.holder(cell, now) == holder
-      or not floor.robots.has(holder)
-      or checks_in(holder, was, floor)
+    is_kept =
+      floor.holder(cell, now) == holder and floor.order_expiry(holder) == was.order_expiry(holder)
+    is_kept or checks_in(holder, was, floor)
   })
 }
 

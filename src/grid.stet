@@ -50,6 +50,11 @@ pub fn Layer.all<T>(self, holds: fn(Cell) -> Bool) -> Bool {
 
   for y, row in @rows {
     for x in 0..row.size {
+      invariant every cell: Cell {
+        is_passed = cell.y < y or (cell.y == y and cell.x < x)
+        if @has(cell) and is_passed { holds(cell) }
+      }
+
       if not holds(Cell { x, y }) { return false }
     }
   }

@@ -27,6 +27,7 @@ data World {
   map: List<Text>,
   floor: Floor,
   machines: List<Machine> = [],
+  removed: List<Machine> = [],  // which never hear of that, and keep their last orders
   now: Moment = midnight,
   shift: Int? = 1,
   shifts_started: Int = 1,
@@ -121,7 +122,7 @@ fn World.expect_sound_order(self, i: Int) {
   Machine { usage, position, battery, water, status, order, .. } = @machines[i]
   expect order.reason != :planning_failed
   territory = Set.of(order.territory)
-  for j, other in @machines {
+  for j, other in @machines + @removed {
     if j != i and @now < other.told_at + 5m {
       expect not territory.has_any(Set.of(other.order.territory))
     }
@@ -327,7 +328,11 @@ fn World.play(edit self, event: Event) {
       var rng = random.new(seed)
       @add_random_machine(edit rng)
     }
-    :remove_robot(i) => if count > 1 { @floor.remove_robot(@machines.remove(i % count).id) }
+    :remove_robot(i) => if count > 1 {
+      machine = @machines.remove(i % count)
+      @floor.remove_robot(machine.id)
+      @removed.push(machine)
+    }
     :close(x, y, width, height, minutes) => @close(@cell(x, y), width, height, minutes)
     :reopen(i) => if @closed.size > 0 { @floor.reopen(@closed.remove(i % @closed.size).0) }
     :clear_obstacle(i) => if @obstacles.size > 0 {
@@ -345,7 +350,23 @@ fn World.play(edit self, event: Event) {
   }
 
   for cell in @cells() { expect @floor.is_open(cell, @now) == @is_clear(cell) }
-  for (_, order) in dispatch.preview(@floor, @now) { expect order.reason != :planning_failed }
+  @expect_true_holds()
+}
+
+// Just the cells of unexpired orders are held, and the view shows none of them as another robot's.
+fn World.expect_true_holds(self) {
+  var holders = Map<Cell, RobotId>()
+  for machine in @machines + @removed {
+    if @now >= machine.told_at + 5m { continue }
+    for cell in machine.order.territory { holders[cell] = machine.id }
+  }
+
+  for cell in @cells() { expect @floor.holder(cell, @now) == holders.get(cell) }
+  expect @floor.has_held_cells(@now) == (holders.size > 0)
+  for (worker, order) in dispatch.preview(@floor, @now) {
+    expect order.reason != :planning_failed
+    expect order.territory.all(cell => not holders.has(cell) or holders[cell] == worker.id)
+  }
 }
 
 fn World.close(edit self, corner: Cell, width: Span, height: Span, minutes: Few?) {

@@ -41,8 +41,10 @@ pub data Reading is Json {
 
 pub data Robot { name: RobotName, usage: Usage, reading: Reading? = none }
 
+pub fn Robot.order_expiry(self) -> Moment? { @reading.map(last => last.at + order_lifetime) }
+
 pub fn Robot.is_in_contact(self, now: Moment) -> Bool {
-  @reading is some(last) and now - last.at < order_lifetime
+  @order_expiry() is some(expiry) and now < expiry
 }
 
 pub fn Robot.is_stuck_at(self, cell: Cell) -> Bool {

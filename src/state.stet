@@ -65,8 +65,12 @@ pub State is saved_state.Stored {
     kept_maps = tx.keeps_rule("a floor's map never changes", maps_kept)
     proved require kept_maps
 
-    holds_kept =
-      all_edits(before, after, (was, floor) => floor_change.keeps_holds(was, floor, tx.now))
+    holds_kept = floors.all_changes(before.floors, (_, earlier, later) => {
+      was = earlier else return true
+      floor = later else return not was.has_held_cells(tx.now)
+      floor_change.keeps_holds(was, floor, tx.now)
+    })
+
     kept_holds = tx.keeps_rule("a robot only loses cells when it can hear of that", holds_kept)
     proved require kept_holds
 

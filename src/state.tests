@@ -68,6 +68,17 @@ test "a robot only loses cells when it can hear of that" {
     == "a robot only loses cells when it can hear of that"
 }
 
+fn forget_robots(edit state: State) { edit_ground(edit state, floor => floor.robots = Map()) }
+
+fn remove_ground(edit state: State) { state.floors.remove("ground") }
+
+test "held cells aren't lost along with their robot or their floor" {
+  rule = "a robot only loses cells when it can hear of that"
+  expect verdict("sam", forget_robots, now: midnight + 5m - 1ms) == rule
+  expect verdict("sam", remove_ground, now: midnight + 5m - 1ms) == rule
+  expect verdict("sam", forget_robots, now: midnight + 5m) == "allowed"
+}
+
 test "only a robot can check in as itself" {
   expect verdict("robot:1", state => check_in(edit state)) == "allowed"
   expect verdict(each("robot:2", "sam"), state => check_in(edit state))
@@ -159,7 +170,7 @@ test "a shift only ends with its report" {
   report = report_of(sample_state().floor("ground"))
   expect verdict("sam", state => end_shift(edit state, report)) == "allowed"
   expect verdict("sam", state => end_shift(edit state, none)) == rule
-  expect verdict("sam", state => state.floors.remove("ground")) == rule
+  expect verdict("sam", remove_ground, now: midnight + 5m) == rule
 
   none_cleaned = report_of(running(["D...."])).cells
   cells = each(copy report.cells[1..], report.cells + report.cells, none_cleaned)
