@@ -2,14 +2,12 @@
 
 ## Open questions
 SPEC.md is a brief, so these were decided without the owner.
-- **Is a removed robot's territory freed at once?** Yes, so if it's still running, another robot may
-  clean the same cells for up to five minutes. They could be held until its order expires instead.
 - **Does one bad cell spoil a check-in?** Yes. A stuck robot that also lists an obstacle in a wall
   gets 400, and isn't known to be stuck. The bad cell could be ignored instead.
 
 ## What must always hold
-1. No cell belongs to two robots' territories at once. This rule and the next three also hold for
-   the answer to a retry.
+1. No cell is in the territories of two robots' latest, unexpired orders, even if one of those
+   robots has been removed. This rule and the next three also hold for the answer to a retry.
 2. A robot is only given work that leaves it enough estimated charge to reach a dock by a known
    route, and that it has the water for.
 3. No order sends a robot through a wall, a known obstacle or a closed area.
@@ -28,7 +26,9 @@ SPEC.md is a brief, so these were decided without the owner.
 - A territory says who cleans a cell, and doesn't keep other robots out. Routes may cross it, and
   robots avoid each other and share docks by themselves.
 - A robot only hears of changes when it checks in. So a cell stays with the robot that was last told
-  of it, until that robot checks in, is removed, or its order expires.
+  of it, until that robot checks in or its order expires, even across a restart or a new shift.
+- Removing a robot frees its name and its place among the 32 at once. The cells that it still holds
+  make no difference to the report's reasons.
 - A territory is sized for two moves a cell, which is the most that a tour of it can take. Charge
   that turns out to be spare is used at the next check-in.
 - A robot that arrives while others hold every cell gets work after one of them has checked in.

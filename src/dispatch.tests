@@ -64,7 +64,7 @@ test "a cell changes hands only once its holder has checked in and given it up" 
   expect ask(edit floor, 2, at(0, 0)).territory == along_top([4, 5, 6])
 }
 
-type Stop = stuck | paused | flat | dry | removed
+type Stop = stuck | paused | flat | dry
 
 test "what a robot can't finish goes to another" {
   var floor = running(["D......", "D######"])
@@ -76,15 +76,17 @@ test "what a robot can't finish goes to another" {
     :paused => _ = ask(edit floor, 1, at(0, 1), status: :paused)
     :flat => _ = ask(edit floor, 1, at(0, 1), battery_mwh: 1)
     :dry => _ = ask(edit floor, 1, at(0, 1), water_ml: 0)
-    :removed => floor.remove_robot(1)
   }
 
   expect ask(edit floor, 2, at(0, 0)).territory == along_top([1, 2, 3, 4, 5, 6])
 }
 
-test "a silent robot's cells are shared out when its order expires, and no sooner" {
+test "a silent or removed robot's cells are shared out when its order expires, and no sooner" {
   var floor = running(["D..."])
   _ = ask(edit floor, 1, at(0, 0))
+  is_removed = each(false, true)
+  if is_removed { floor.remove_robot(1, midnight + 1m) }
+
   silence = each(5m - 1ms, 5m)
   reading = Reading {
     ..reading_of(edit floor, 2, at(0, 0), 99, 99, :ready),
@@ -93,6 +95,13 @@ test "a silent robot's cells are shared out when its order expires, and no soone
 
   order = check_in(edit floor, 2, CheckIn { reading }, propose).order
   expect order.clean.size == if silence < 5m { 0 } else { 3 }
+}
+
+test "a route may cross the cells that a removed robot holds" {
+  var floor = running(["D...."])
+  expect ask(edit floor, 1, at(0, 0), water_ml: 2).territory == along_top([1, 2])
+  floor.remove_robot(1, midnight)
+  expect ask(edit floor, 2, at(0, 0)) == out_and_back([3, 4])
 }
 
 // An order to clean these cells of the top row, from the dock at its left and back.

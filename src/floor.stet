@@ -16,6 +16,8 @@ pub data Floor {
   // which robot's latest order has each cell, though that may have expired
   given_to: Layer<RobotId?>,
   robots: Map<RobotId, Robot> = Map(),
+  // when the last order of each lately removed robot expires
+  removed_robots: Map<RobotId, Moment> = Map(),
   closures: Map<Text, Closure> = Map(),  // by id, including some that have run out
   obstacles: Map<Cell, Moment> = Map(),  // with when each was last seen
   shift: Shift? = none,                  // the one that's running
@@ -33,9 +35,22 @@ pub fn Floor.add_robot(edit self, id: RobotId, take robot: Robot) {
   @robots[id] = robot
 }
 
-pub fn Floor.remove_robot(edit self, id: RobotId) { @robots.retain((other, _) => other != id) }
+pub fn Floor.remove_robot(edit self, id: RobotId, now: Moment) {
+  // A robot can't hear of its removal, so its cells are held for just as long as they were.
+  claim every cell: Cell {
+    every time: Moment {
+      if time >= now { @holder(cell, time) == (old self).holder(cell, time) }
+    }
+  }
 
-pub fn Floor.order_expiry(self, id: RobotId) -> Moment? { @robots.get(id)?.order_expiry() }
+  if @order_expiry(id) is some(expiry) { @removed_robots[id] = expiry }
+  @removed_robots.retain((_, expiry) => now < expiry)
+  @robots.retain((other, _) => other != id)
+}
+
+pub fn Floor.order_expiry(self, id: RobotId) -> Moment? {
+  @robots.get(id)?.order_expiry() else @removed_robots.get(id)
+}
 
 // Returns the robot that may be cleaning this cell, on an order that's still good.
 pub fn Floor.holder(self, cell: Cell, now: Moment) -> RobotId? {
@@ -45,6 +60,8 @@ pub fn Floor.holder(self, cell: Cell, now: Moment) -> RobotId? {
 }
 
 pub fn Floor.has_held_cells(self, now: Moment) -> Bool {
+  claim result == any cell: Cell { @holder(cell, now) is not none }
+
   not @given_to.all(cell => @holder(cell, now) is none)
 }
 

@@ -39,3 +39,13 @@ test "a cell is credited to the first robot that cleans it during the shift" {
   place(edit floor, 1, at(1, 0), cleaned: [at(1, 0)])
   expect floor.shift?.progress.rows == [[:dirty, :cleaned(2), :dirty]]
 }
+
+test "a removal forgets the removed robots whose orders have expired" {
+  var floor = floor_of(["D."])
+  for id in 1..=3 { place(edit floor, id, at(0, 0)) }
+  floor.remove_robot(1, midnight)
+  floor.remove_robot(2, midnight + 5m - 1ms)
+  expect floor.removed_robots.keys() == [1, 2]
+  floor.remove_robot(3, midnight + 5m)
+  expect floor.removed_robots.is_empty()
+}

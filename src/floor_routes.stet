@@ -48,10 +48,13 @@ fn show(_: Person, request: Request, name: Str) -> FloorView {
 }
 
 fn remove(caller: Supervisor, request: Request, name: Str) -> Response {
-  database.write(request, caller, (state, _) => {
+  database.write(request, caller, (state, tx) => {
     floor = state.floor(name)
     if floor.shift is not none { fail error.conflict(code: "shift_running") }
-    if not floor.robots.is_empty() { fail error.conflict(code: "has_robots") }
+    if not floor.robots.is_empty() or floor.has_held_cells(tx.now) {
+      fail error.conflict(code: "has_robots")
+    }
+
     state.floors.remove(name)
     http.empty(204)
   })

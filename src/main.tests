@@ -530,8 +530,9 @@ fn example_check_in(robot: TestClient, sequence: Int, x: Int, more: Str = "") ->
 
 fn remove_robot(id: Int) -> Reply { supervisor().delete("/floors/ground/robots/{id}") }
 
+// This is in whole milliseconds, since `wait` would drop a fraction of one.
 fn time_left(answer: Reply) -> Duration {
-  json.decode<Moment>(answer.json_at("valid_until")) - Clock.now()
+  json.decode<Moment>(answer.json_at("valid_until")) - Clock.now().round_down(1ms)
 }
 
 test "a removed robot's cells are held until its order expires, across a restart or a new shift" {
@@ -578,6 +579,21 @@ test "a removed robot whose last order had no territory holds nothing, and block
     _ = example_check_in(b, 2, 5)
     _ = remove_robot(2)
     expect supervisor().delete("/floors/ground").status() == 204
+  })
+}
+
+test "a removed robot gives up its name and its place at once, though it still holds cells" {
+  with_server(() => {
+    _ = add_floor("ground", ["D.."])
+    _ = start_shift()
+    _ = check_in(add_robot("ground", "Rosie"), 1, 0)
+    for i in 1..32 { _ = register("ground", "robot {i}") }
+
+    _ = remove_robot(1)
+    expect not supervisor().get("/floors/ground/robots").contains("Rosie")
+    expect supervisor().get("/floors/ground/report").text_at("cells.0.reason") == "robot_removed"
+    expect check_in(add_robot("ground", "Rosie"), 1, 0).text_at("order.reason") == "nothing_to_do"
+    expect supervisor().get("/floors/ground/report").text_at("cells.0.reason") == "out_of_time"
   })
 }
 
@@ -693,6 +709,25 @@ test "robots that check in at the same time are never given the same cell" {
     for i in 0..3 {
       for j in 0..i { expect not given[i].has_any(given[j]) }
     }
+  })
+}
+
+test "a robot that's removed as it and another check in shares no cell with the other" {
+  with_server(() => {
+    _ = add_floor("ground", ["D....D"])
+    (rosie, wall_e) = (add_robot("ground", "Rosie"), add_robot("ground", "Wall-E"))
+    _ = start_shift()
+    first = check_in(rosie, 1, 0)
+
+    replies = simulate(only: [], () => tasks.map_index(3, i => match i {
+      0 => check_in(rosie, 2, 0)
+      1 => remove_robot(1)
+      else => check_in(wall_e, 1, 5)
+    }))
+
+    held = territory_in(if replies[0].status() == 401 { first } else { replies[0] })
+    expect replies[1].status() == 204 and not territory_in(replies[2]).has_any(held)
+    expect territory_in(check_in(wall_e, 2, 5)) == Set.of([1, 2, 3, 4]).difference(held)
   })
 }
 

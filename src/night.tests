@@ -330,7 +330,7 @@ fn World.play(edit self, event: Event) {
     }
     :remove_robot(i) => if count > 1 {
       machine = @machines.remove(i % count)
-      @floor.remove_robot(machine.id)
+      @floor.remove_robot(machine.id, @now)
       @removed.push(machine)
     }
     :close(x, y, width, height, minutes) => @close(@cell(x, y), width, height, minutes)
@@ -353,14 +353,19 @@ fn World.play(edit self, event: Event) {
   @expect_true_holds()
 }
 
-// Just the cells of unexpired orders are held, and the view shows none of them as another robot's.
-fn World.expect_true_holds(self) {
+fn World.holders(self) -> Map<Cell, RobotId> {
   var holders = Map<Cell, RobotId>()
   for machine in @machines + @removed {
     if @now >= machine.told_at + 5m { continue }
     for cell in machine.order.territory { holders[cell] = machine.id }
   }
 
+  holders
+}
+
+// Just the cells of unexpired orders are held, and the view shows none of them as another robot's.
+fn World.expect_true_holds(self) {
+  holders = @holders()
   for cell in @cells() { expect @floor.holder(cell, @now) == holders.get(cell) }
   expect @floor.has_held_cells(@now) == (holders.size > 0)
   for (worker, order) in dispatch.preview(@floor, @now) {
@@ -402,18 +407,25 @@ fn World.end_shift(edit self) {
   @floor.end_shift()
 }
 
-// The robots work on with what they have, and none stops while it could still clean a cell.
+// The robots work on with what they have, and none stops while it could still clean a cell. They
+// wait for those that a removed robot holds.
 fn World.use_up_supplies(edit self) {
   _ = @finish(moves_per_turn: 9)
   @expect_true_report()
 
-  in_reach = @near_docks(cell => @is_clear(cell))
+  (in_reach, held) = (@near_docks(cell => @is_clear(cell)), @holders())
   for machine in @machines {
     for cell, moves in flood([machine.position], cell => @is_clear(cell)) {
+      if held.has(cell) { continue }
       if @symbol(cell) == '.' and in_reach.has(cell) and not @cleaned.has(cell) {
         expect not @troubles(machine, moves + in_reach[cell]).is_empty()
       }
     }
+  }
+
+  if not held.is_empty() {
+    @play(:pass_minutes(5))
+    @use_up_supplies()
   }
 }
 

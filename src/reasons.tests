@@ -31,11 +31,11 @@ test "a missed cell is explained by the robot that came nearest to cleaning it" 
   expect cause_at(floor, 2) == Cause { reason: :no_water, robot: 2 }
   place(edit floor, 3, at(0, 0), status: :paused)
   expect cause_at(floor, 2) == Cause { reason: :robot_paused, robot: 3 }
-  floor.remove_robot(3)
+  floor.remove_robot(3, midnight)
   expect cause_at(floor, 2) == Cause { reason: :robot_removed, robot: 3 }
 
   place(edit floor, 4, at(4, 0), status: :stuck)
-  floor.remove_robot(4)
+  floor.remove_robot(4, midnight)
   expect cause_at(floor, 2) == Cause { reason: :robot_stuck, robot: 4 }
 }
 
@@ -78,6 +78,6 @@ test "a closure that has ended isn't blamed if no robot was left to do the work"
   expect cause_at(floor, 3, morning) == Cause { reason: :no_robot }
   place(edit floor, 1, at(0, 0))
   expect cause_at(floor, 3, morning) == Cause { reason: :robot_silent, robot: 1 }
-  floor.remove_robot(1)
+  floor.remove_robot(1, midnight)
   expect cause_at(floor, 3, morning) == Cause { reason: :robot_removed, robot: 1 }
 }

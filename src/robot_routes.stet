@@ -64,10 +64,10 @@ fn list(_: Person, request: Request, name: Str) -> RobotList {
 }
 
 fn remove(caller: Supervisor, request: Request, name: Str, id: RobotId) -> Response {
-  database.write(request, caller, (state, _) => {
+  database.write(request, caller, (state, tx) => {
     var floor = state.floor(name)
     if not floor.robots.has(id) { fail error.not_found() }
-    floor.remove_robot(id)
+    floor.remove_robot(id, tx.now)
     state.floors.put(name, floor)
     state.keys.remove(Bearer.robot(name, id).caller_id())
     http.empty(204)
