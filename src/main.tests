@@ -7,8 +7,10 @@ import server/request_search
 import server/scenarios { Reply, TestClient, anonymous, as_user, kill, start, wait }
 import server/verbs { Verbs }
 import ./check_in_routes { NewCheckIn }
+import ./grid { Cell }
 import ./order { Order }
 import ./robot { Usage }
+import ./samples { at }
 
 with scenarios
 
@@ -610,6 +612,49 @@ test "a floor can't be removed while a removed robot holds cells on it" {
     expect supervisor().delete("/floors/ground").status() == 409
     wait(time_left(last_answer))
     expect supervisor().delete("/floors/ground").status() == 204
+  })
+}
+
+fn cell_lists(cleaned: [Cell], obstacles: [Cell]) -> Text {
+  ",\"cleaned\":{json.encode(cleaned)},\"obstacles\":{json.encode(obstacles)}"
+}
+
+test "a check-in's stray cells are ignored, and the rest of it is saved" {
+  with_server(() => {
+    _ = add_floor("ground", ["D..#", "...."])
+    a = with_key(add_example_robot("A"), "first")
+    _ = start_shift()
+
+    news = `,"status":"stuck"`
+      + cell_lists(cleaned: [at(0, 0), at(1, 0), at(9, 9), at(0, 0)], obstacles: [
+        at(3, 0),
+        at(3, 1),
+        at(-1, 0),
+      ])
+
+    answer = example_check_in(a, 1, 2, news)
+    expect answer.status() == 200
+    expect answer.text_at("order.action") == "wait"
+      and answer.text_at("order.reason") == "not_ready"
+    expect condition_of_first_robot() == "stuck"
+    expect supervisor().get("/floors/ground/obstacles").json_at("obstacles") == `[{"x":3,"y":1}]`
+
+    report = supervisor().get("/floors/ground/report")
+    expect report.int_at("cells.size") == 6 and report.int_at("totals.cleaned") == 1
+    expect report.json_at("cells.0") == `{"cell":{"x":1,"y":0},"outcome":"cleaned","robot":1}`
+    expect example_check_in(a, 1, 2, news).body == answer.body
+  })
+}
+
+test "a position in a wall refuses the whole check-in" {
+  with_server(() => {
+    _ = add_floor("ground", ["D..#", "...."])
+    a = add_example_robot("A")
+    _ = start_shift()
+    expect example_check_in(a, 1, 3, `,"cleaned":[{"x":1,"y":0}]`).status() == 400
+
+    answer = example_check_in(a, 1, 0)
+    expect answer.int_at("order.clean.size") == 6
   })
 }
 
