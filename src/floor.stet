@@ -188,16 +188,15 @@ pub type BadCheckIn =
   | obstacle_in_wall
   | cleaned_off_floor
 
-// The check-in is the robot's newest, and names only cells where it could be, look or clean.
+// The check-in is the robot's newest, and from a cell where it could be, whatever cells it lists.
 pub spec fn is_valid(check_in: CheckIn, id: RobotId, floor: Floor) -> Bool {
   Reading { sequence, position, .. } = check_in.reading
   if floor.robots.get(id)?.reading is some(last) and last.sequence >= sequence { return false }
-  (floor.grid.is_floor(position) or floor.grid.is_dock(position))
-    and every cell in check_in.obstacles { floor.grid.is_floor(cell) or floor.grid.is_dock(cell) }
-    and every cell in check_in.cleaned { floor.grid.is_floor(cell) }
+  floor.grid.is_floor(position) or floor.grid.is_dock(position)
 }
 
 // `floor` has all that the robot said in this check-in, all that `was` had, and no other news.
+// Only floor counts as cleaned, and only floor and docks can have obstacles.
 pub spec fn is_recorded(check_in: CheckIn, id: RobotId, was: Floor, floor: Floor) -> Bool {
   Floor { given_to, robots, obstacles, shift, .. } = floor
   identical(floor, Floor { ..was, given_to, robots, obstacles, shift })
@@ -216,12 +215,9 @@ spec fn has_reading(check_in: CheckIn, id: RobotId, was: Floor, floor: Floor) ->
 
 spec fn has_obstacles(check_in: CheckIn, was: Floor, floor: Floor) -> Bool {
   every cell: Cell {
+    is_seen = check_in.obstacles.has(cell) and (was.grid.is_floor(cell) or was.grid.is_dock(cell))
     floor.obstacles.get(cell)
-      == if check_in.obstacles.has(cell) {
-        some(check_in.reading.at)
-      } else {
-        was.obstacles.get(cell)
-      }
+      == if is_seen { some(check_in.reading.at) } else { was.obstacles.get(cell) }
   }
 }
 
@@ -229,7 +225,8 @@ spec fn has_cleaning(check_in: CheckIn, id: RobotId, was: Floor, floor: Floor) -
   earlier = was.shift else return floor.shift is none
   is_for_this_shift = (check_in.shift else earlier.number) == earlier.number
   floor.shift is some(shift) and shift.number == earlier.number and every cell: Cell {
-    is_new = is_for_this_shift and check_in.cleaned.has(cell) and not earlier.is_cleaned(cell)
+    is_listed_floor = check_in.cleaned.has(cell) and was.grid.is_floor(cell)
+    is_new = is_for_this_shift and is_listed_floor and not earlier.is_cleaned(cell)
     shift.cleaned_by(cell) == if is_new { some(id) } else { earlier.cleaned_by(cell) }
   }
 }

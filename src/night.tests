@@ -100,16 +100,26 @@ fn World.near_docks(self, can_enter: fn(Cell) -> Bool) -> Map<Cell, Int> {
 
 fn World.check_in(edit self, i: Int, cleaned: List<Cell> = [], obstacles: List<Cell> = []) {
   Machine { id, position, battery, water, status, told_in_shift, .. } = @machines[i]
-  for cell in obstacles { @obstacles[cell] = @now }
+  real_cleaned = cleaned.filter(cell => @symbol(cell) == '.')
+  real_obstacles = obstacles.filter(cell => not @is_wall(cell))
+  for cell in real_obstacles { @obstacles[cell] = @now }
   if @shift is not none and (told_in_shift is none or told_in_shift == @shift) {
-    for cell in cleaned { _ = @cleaned.get_or_insert(cell, id) }
+    for cell in real_cleaned { _ = @cleaned.get_or_insert(cell, id) }
   }
 
   sequence = @next_number()
   reading = Reading { sequence, at: @now, position, battery_mwh: battery, water_ml: water, status }
   news = CheckIn { reading, cleaned, shift: told_in_shift, obstacles }
+  var twin = copy @floor
   answer = dispatch.check_in(edit @floor, id, news, dispatch.propose)
   expect answer.shift == @shift and answer.valid_until == @now + 5m
+
+  // It's recorded and answered as if its stray cells had been left out.
+  real_news = CheckIn { ..news, cleaned: real_cleaned, obstacles: real_obstacles }
+  if real_news != news {
+    expect dispatch.check_in(edit twin, id, real_news, dispatch.propose) == answer
+    expect twin == @floor
+  }
 
   @machines[i].order = answer.order
   @machines[i].told_at = @now
@@ -286,6 +296,7 @@ type Event =
   | all_work(moves: Few)
   | find_obstacle(robot: Pick, x: Pick, y: Pick)
   | clean_unasked(robot: Pick, x: Pick, y: Pick)
+  | list_any_cells(robot: Pick, cleaned: List<(Pick, Pick)>, obstacles: [(Pick, Pick); 2])
   | carry(robot: Pick, x: Pick, y: Pick)
   | set_status(robot: Pick, status: Status)
   | set_supplies(robot: Pick, battery: Supply, water: Supply)
@@ -300,6 +311,11 @@ type Event =
 
 fn World.cell(self, x: Pick, y: Pick) -> Cell { at(x % @map[0].size, y % @map.size) }
 
+// These may be just off the map, on any side.
+fn World.any_cells(self, picks: [(Pick, Pick)]) -> List<Cell> {
+  picks.map(((x, y)) => at(x % (@map[0].size + 2) - 1, y % (@map.size + 2) - 1))
+}
+
 fn World.play(edit self, event: Event) {
   count = @machines.size
   match event {
@@ -311,6 +327,8 @@ fn World.play(edit self, event: Event) {
     :clean_unasked(i, x, y) => if @symbol(@cell(x, y)) == '.' {
       @check_in(i % count, cleaned: [@cell(x, y)])
     }
+    :list_any_cells(i, cleaned, obstacles) =>
+      @check_in(i % count, @any_cells(cleaned), @any_cells(obstacles))
     :carry(i, x, y) => if not @is_wall(@cell(x, y)) {
       @machines[i % count].position = @cell(x, y)
       @check_in(i % count)
