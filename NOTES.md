@@ -1,9 +1,7 @@
 # Notes
 
 ## Open questions
-SPEC.md is a brief, so these were decided without the owner.
-- **Does one bad cell spoil a check-in?** Yes. A stuck robot that also lists an obstacle in a wall
-  gets 400, and isn't known to be stuck. The bad cell could be ignored instead.
+None.
 
 ## What must always hold
 1. No cell is in the territories of two robots' latest, unexpired orders, even if one of those
@@ -17,6 +15,8 @@ SPEC.md is a brief, so these were decided without the owner.
 6. A check-in or a closure that was acknowledged is never lost, and a finished report never changes.
    A check-in's cleaned cells and obstacles are part of it, and no slip in planning loses them.
 7. Only a robot can check in as itself, and only a supervisor can run shifts or hand out keys.
+8. A check-in with a new sequence and a good position is never refused for the cells that it lists,
+   and an ignored entry changes nothing.
 
 ## Other rules
 - Supervisors, cleaners and robots each have a token. One server serves one organization, so every
@@ -43,11 +43,11 @@ SPEC.md is a brief, so these were decided without the owner.
 - A cell that a robot reports during a shift counts as cleaned, even if it's outside its territory
   or closed later. The first robot to report it gets the credit. Outside a shift it isn't recorded.
 - Cleaning that's reported after its shift has ended doesn't count, though the check-in gets 200.
-- A check-in is refused whole if its position or an obstacle is in a wall or off the map, or if a
-  cleaned cell isn't floor.
-- Any other check-in with a new sequence is saved, even if the planner panics, takes over 4 seconds
-  or proposes an unsafe order. The robot is then told to wait. After the first two, a retry gets
-  409 `out_of_order`.
+- A check-in is refused whole if its position is in a wall or off the map, its sequence is old, or
+  its body is malformed or over 4 MiB, which is room to list every cell of the largest map twice.
+- Any other check-in is saved, even if the planner panics, takes over 4 seconds or proposes an
+  unsafe order. The robot is then told to wait. After the first two, a retry gets 409
+  `out_of_order`.
 - A retry of a check-in gets 409 if its order no longer stands. A new order would be planned from an
   old position and charge, so the robot has to check in anew.
 - Any cleaner may reopen any closure. A timed one lasts a year at most, and closures outlast shifts.

@@ -52,9 +52,6 @@ fn refusal(bad: BadCheckIn) -> error.Error {
   match bad {
     :out_of_order(last) => error.conflict("sequence must be above {last}", code: "out_of_order")
     :position_in_wall => error.with_field(error.bad_request("must be floor or a dock"), "position")
-    :obstacle_in_wall =>
-      error.with_field(error.bad_request("must be on floor or docks"), "obstacles")
-    :cleaned_off_floor => error.with_field(error.bad_request("must be floor cells"), "cleaned")
   }
 }
 

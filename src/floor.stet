@@ -114,6 +114,14 @@ fn Floor.note_closed_cells(edit self, now: Moment) {
 
 pub fn Floor.reopen(edit self, id: Str) { @closures.retain((other, _) => other != id) }
 
+fn Floor.note_obstacles(edit self, cells: [Cell], seen_at: Moment) {
+  claim every cell: Cell {
+    @obstacles.get(cell) == if cells.has(cell) { some(seen_at) } else { (old @obstacles).get(cell) }
+  }
+
+  for cell in cells { @obstacles[cell] = seen_at }
+}
+
 pub fn Floor.clear_obstacle(edit self, cell: Cell) { _ = @obstacles.swap_remove(cell) }
 
 pub fn Floor.is_closed(self, cell: Cell, now: Moment) -> Bool {
@@ -182,11 +190,22 @@ pub data CheckIn {
   obstacles: List<Cell> = [],
 }
 
-pub type BadCheckIn =
-  | out_of_order(last_sequence: Int)
-  | position_in_wall
-  | obstacle_in_wall
-  | cleaned_off_floor
+// Sensors see walls, and brushes run over docks.
+fn CheckIn.without_strays(self, grid: Grid) -> CheckIn {
+  claim every cell: Cell {
+    result.cleaned.has(cell) == (@cleaned.has(cell) and grid.is_floor(cell))
+  }
+
+  claim every cell: Cell {
+    result.obstacles.has(cell) == (@obstacles.has(cell) and not grid.is_wall(cell))
+  }
+
+  cleaned = @cleaned.filter(cell => grid.is_floor(cell))
+  obstacles = @obstacles.filter(cell => not grid.is_wall(cell))
+  CheckIn { ..self, cleaned, obstacles }
+}
+
+pub type BadCheckIn = out_of_order(last_sequence: Int) | position_in_wall
 
 // The check-in is the robot's newest, and from a cell where it could be, whatever cells it lists.
 pub spec fn is_valid(check_in: CheckIn, id: RobotId, floor: Floor) -> Bool {
@@ -246,18 +265,17 @@ pub fn Floor.record(edit self, id: RobotId, check_in: CheckIn) {
   }
 
   if @grid.is_wall(reading.position) { fail BadCheckIn.position_in_wall }
-  if check_in.obstacles.any(cell => @grid.is_wall(cell)) { fail BadCheckIn.obstacle_in_wall }
-  if not check_in.cleaned.all(cell => @grid.is_floor(cell)) { fail BadCheckIn.cleaned_off_floor }
 
+  CheckIn { cleaned, obstacles, .. } = check_in.without_strays(@grid)
   robot.reading = reading
   @robots[id] = robot
-  for cell in check_in.obstacles { @obstacles[cell] = reading.at }
+  @note_obstacles(obstacles, reading.at)
 
   edit shift = @shift else return
   shift.crew[id] = robot
 
   // Cleaning that was done for an earlier shift says nothing about tonight.
   if check_in.shift is none or check_in.shift == shift.number {
-    shift.mark_cleaned(check_in.cleaned, by: id)
+    shift.mark_cleaned(cleaned, by: id)
   }
 }

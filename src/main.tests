@@ -207,7 +207,7 @@ test "a robot's condition follows its check-ins, and their absence" {
   })
 }
 
-test "a check-in that's late, off the floor or not from a robot is refused" {
+test "a check-in that's late, off the floor, malformed or not from a robot is refused" {
   with_server(() => {
     _ = add_floor("ground", ["D.#"])
     rosie = add_robot("ground", "Rosie")
@@ -217,7 +217,7 @@ test "a check-in that's late, off the floor or not from a robot is refused" {
       expect check_in(rosie, 8, x).text_at("field") == "position"
     }
 
-    expect check_in(rosie, 8, 0, `,"obstacles":[{"x":2,"y":0}]`).text_at("field") == "obstacles"
+    expect check_in(rosie, 8, 0, `,"obstacles":[{"x":2}]`).status() == 400
     expect check_in(supervisor(), 8, 0).status() == 403
     expect check_in(add_cleaner("cleo"), 8, 0).status() == 403
     expect supervisor().get("/floors/ground/robots").int_at("robots.0.last_check_in.position.x")
@@ -247,8 +247,7 @@ test "a shift counts the floor cells that were cleaned for it" {
     expect start_shift().int_at("shift") == 1
     expect start_shift().status() == 409
 
-    with_dock = `,"cleaned":[{"x":1,"y":0},{"x":0,"y":0}]`
-    expect check_in(rosie, 1, 1, with_dock).text_at("field") == "cleaned"
+    expect check_in(rosie, 1, 1, `,"cleaned":[{"x":0,"y":0}]`).status() == 200
     _ = check_in(rosie, 2, 1, `,"shift":0,"cleaned":[{"x":1,"y":0}]`)
     expect cells_left() == 3
     _ = check_in(rosie, 3, 1, `,"shift":1,"cleaned":[{"x":1,"y":0}]`)
