@@ -16,7 +16,7 @@ None.
    A check-in's cleaned cells and obstacles are part of it, and no slip in planning loses them.
 7. Only a robot can check in as itself, and only a supervisor can run shifts or hand out keys.
 8. A check-in with a new sequence and a good position is never refused for the cells that it lists,
-   and an ignored entry changes nothing.
+   and an ignored entry changes nothing but its count.
 
 ## Other rules
 - Supervisors, cleaners and robots each have a token. One server serves one organization, so every
@@ -50,6 +50,7 @@ None.
   `out_of_order`.
 - A retry of a check-in gets 409 if its order no longer stands. A new order would be planned from an
   old position and charge, so the robot has to check in anew.
+- A kept answer that has no `ignored` is repeated just as it was first sent.
 - Any cleaner may reopen any closure. A timed one lasts a year at most, and closures outlast shifts.
 - Removing a floor drops its closures and obstacles, so they have to be entered again for a new map.
 - A shift runs until a supervisor ends it. Its report's reasons go by how things stood then, and by

@@ -7,7 +7,7 @@ import server/saved_state { Tx }
 import server/verbs { Verbs }
 import ./access { Person }
 import ./dispatch { can_be_followed, Answer }
-import ./floor { is_recorded, is_valid, BadCheckIn, CheckIn, Floor }
+import ./floor { counts_strays, is_recorded, is_valid, BadCheckIn, CheckIn, Floor }
 import ./grid { Cell }
 import ./order { Order }
 import ./robot { Amount, Reading, Status }
@@ -111,6 +111,7 @@ fn record_and_answer(
       and any sent: Answer {
         can_be_followed(sent, saved, robot_id, tx.now)
           and sent.valid_until == tx.now + 5m
+          and counts_strays(sent.ignored, new.received(tx.now), saved.grid)
           and identical(result, http.json_of(200, sent))
       }
   }

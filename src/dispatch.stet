@@ -1,6 +1,6 @@
 // Turns territories into orders.
 import json { Json }
-import ./floor { is_recorded, is_valid, CheckIn, Floor }
+import ./floor { counts_strays, is_recorded, is_valid, CheckIn, Floor, Ignored }
 import ./order { is_sound, Order, Reason }
 import ./paths
 import ./robot { order_lifetime, RobotId }
@@ -10,7 +10,13 @@ import ./territories { Territories }
 import ./tours
 import ./grid { Cell }
 
-pub data Answer is Json { shift: Int?, valid_until: Moment, order: Order }
+pub data Answer is Json {
+  shift: Int?,
+  valid_until: Moment,
+  order: Order,
+  // A retry may read an answer that was kept without this, from when strays were refused.
+  ignored: Ignored = Ignored { cleaned: 0, obstacles: 0 },
+}
 
 // What a robot is told if the planner makes a mistake, so that its news is still kept.
 pub const stand_by = Order { action: :wait, reason: :planning_failed }
@@ -27,6 +33,7 @@ pub fn check_in(
   claim if succeeds { is_recorded(news, id, old floor, floor) } else { identical(floor, old floor) }
   claim if succeeds { can_be_followed(result, floor, id, news.reading.at) }
   claim if succeeds { result.valid_until == news.reading.at + 5m }
+  claim if succeeds { counts_strays(result.ignored, news, floor.grid) }
 
   // What another robot holds is never given to this one, and stays that robot's.
   claim if succeeds {
@@ -38,12 +45,12 @@ pub fn check_in(
   }
 
   now = news.reading.at
-  floor.record(id, news)
+  ignored = floor.record(id, news)
   robot = floor.robots.get(id) else panic("the robot is on this floor")
   worker = Worker { id, usage: robot.usage, reading: news.reading }
   order = checked(plan(floor, worker), worker, floor, now)
   floor.give(id, order.territory, now)
-  Answer { shift: floor.shift?.number, valid_until: now + order_lifetime, order }
+  Answer { shift: floor.shift?.number, valid_until: now + order_lifetime, order, ignored }
 }
 
 // The planner's order for a robot whose check-in has just been recorded.

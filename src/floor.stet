@@ -1,4 +1,5 @@
 // All that's known about one floor, and the events that change it. Nothing here uses a port.
+import json { Json }
 import ./closure { Area, Closure }
 import ./grid { Cell, Grid, Layer }
 import ./paths { Distances }
@@ -205,6 +206,15 @@ fn CheckIn.without_strays(self, grid: Grid) -> CheckIn {
   CheckIn { ..self, cleaned, obstacles }
 }
 
+// How many entries of each of a check-in's lists were strays.
+pub data Ignored is Json { cleaned: Size, obstacles: Size }
+
+pub spec fn counts_strays(ignored: Ignored, check_in: CheckIn, grid: Grid) -> Bool {
+  ignored.cleaned == check_in.cleaned.count(cell => not grid.is_floor(cell))
+    and ignored.obstacles
+      == check_in.obstacles.count(cell => not (grid.is_floor(cell) or grid.is_dock(cell)))
+}
+
 pub type BadCheckIn = out_of_order(last_sequence: Int) | position_in_wall
 
 // The check-in is the robot's newest, and from a cell where it could be, whatever cells it lists.
@@ -250,10 +260,11 @@ spec fn has_cleaning(check_in: CheckIn, id: RobotId, was: Floor, floor: Floor) -
   }
 }
 
-pub fn Floor.record(edit self, id: RobotId, check_in: CheckIn) {
+pub fn Floor.record(edit self, id: RobotId, check_in: CheckIn) -> Ignored {
   require @robots.has(id)
   claim succeeds == is_valid(check_in, id, old self)
   claim if succeeds { is_recorded(check_in, id, old self, self) } else { identical(self, old self) }
+  claim if succeeds { counts_strays(result, check_in, @grid) }
   claim identical(@given_to, old @given_to)
 
   reading = check_in.reading
@@ -267,15 +278,22 @@ pub fn Floor.record(edit self, id: RobotId, check_in: CheckIn) {
   if @grid.is_wall(reading.position) { fail BadCheckIn.position_in_wall }
 
   CheckIn { cleaned, obstacles, .. } = check_in.without_strays(@grid)
+  ignored = Ignored {
+    cleaned: check_in.cleaned.size - cleaned.size,
+    obstacles: check_in.obstacles.size - obstacles.size,
+  }
+
   robot.reading = reading
   @robots[id] = robot
   @note_obstacles(obstacles, reading.at)
 
-  edit shift = @shift else return
+  edit shift = @shift else return ignored
   shift.crew[id] = robot
 
   // Cleaning that was done for an earlier shift says nothing about tonight.
   if check_in.shift is none or check_in.shift == shift.number {
     shift.mark_cleaned(cleaned, by: id)
   }
+
+  ignored
 }

@@ -7,9 +7,11 @@ import server/request_search
 import server/scenarios { Reply, TestClient, anonymous, as_user, kill, start, wait }
 import server/verbs { Verbs }
 import ./check_in_routes { NewCheckIn }
+import ./dispatch
+import ./floor { CheckIn }
 import ./grid { Cell }
 import ./order { Order }
-import ./robot { Usage }
+import ./robot { Reading, Usage }
 import ./samples { at }
 
 with scenarios
@@ -635,6 +637,7 @@ test "a check-in's stray cells are ignored, and the rest of it is saved" {
     expect answer.status() == 200
     expect answer.text_at("order.action") == "wait"
       and answer.text_at("order.reason") == "not_ready"
+    expect answer.json_at("ignored") == `{"cleaned":3,"obstacles":2}`
     expect condition_of_first_robot() == "stuck"
     expect supervisor().get("/floors/ground/obstacles").json_at("obstacles") == `[{"x":3,"y":1}]`
 
@@ -654,6 +657,21 @@ test "a position in a wall refuses the whole check-in" {
 
     answer = example_check_in(a, 1, 0)
     expect answer.int_at("order.clean.size") == 6
+    expect answer.json_at("ignored") == `{"cleaned":0,"obstacles":0}`
+  })
+}
+
+test "just the strays are counted, whichever shift is running or named" {
+  (has_shift, named) = (each(false, true), each("", `,"shift":1`, `,"shift":7`))
+  with_server(() => {
+    _ = add_floor("ground", ["D.#D"])
+    if has_shift { _ = start_shift() }
+
+    cells = [at(1, 0), at(1, 0), at(2, 0), at(2, 0), at(3, 0), at(Int.min_value(), Int.max_value())]
+    answer = check_in(add_robot("ground", "Rosie"), 1, 0, cell_lists(cells, cells) + named)
+    expect answer.json_at("ignored") == `{"cleaned":4,"obstacles":3}`
+    expect supervisor().get("/floors/ground/obstacles").json_at("obstacles")
+      == json.encode([at(1, 0), at(3, 0)])
   })
 }
 
@@ -682,8 +700,30 @@ fn check_in_with_bug(
   check_in_routes.check_in_with(caller, request, new, (_, _) => plan_with(bug))
 }
 
-// Serves the real routes, and one more, whose check-ins go to a planner that has the named bug.
-fn serve_with_bugs() {
+// Answers as the server did before its answers had `ignored`.
+fn check_in_without_counts(
+  caller: http.SignedIn<Text>,
+  request: http.Request,
+  new: NewCheckIn,
+) -> http.Response {
+  database.write(request, caller, (state, tx) => {
+    var floor = state.floor("ground")
+    NewCheckIn { sequence, position, battery_mwh, water_ml, status, .. } = new
+    reading = Reading { sequence, at: tx.now, position, battery_mwh, water_ml, status }
+    answer = dispatch.check_in(edit floor, 1, CheckIn { reading }, dispatch.propose) catch _ {
+      panic("the test's check-in is valid")
+    }
+
+    state.floors.put("ground", floor)
+    http.json(200, json.encode(answer).replace(`,"ignored":{"cleaned":0,"obstacles":0}`, ""))
+  })
+}
+
+// A server with bugs has the real routes, and one more, whose check-ins go to a planner that has
+// the named bug.
+type OtherServer = with_bugs | without_counts
+
+fn serve(server: OtherServer) {
   supervisors = config.tokens_from_env("SUPERVISORS")
   with saved_state.Store = saved_state_disk.open(database) {
     http.serve(
@@ -692,9 +732,17 @@ fn serve_with_bugs() {
       http.Config { cpu: 5s, staff_role: access.supervisor_role },
       request => access.sign_in(supervisors, request),
       http.coded_errors,
-      router => {
-        add_routes(edit router)
-        router.write("POST /bugs/:name", check_in_with_bug)
+      router => match server {
+        :with_bugs => {
+          add_routes(edit router)
+          router.write("POST /bugs/:name", check_in_with_bug)
+        }
+        :without_counts => {
+          floor_routes.add_routes(edit router)
+          robot_routes.add_routes(edit router)
+          shift_routes.add_routes(edit router)
+          router.write("POST /check-ins", check_in_without_counts)
+        }
       },
       store: database.upkeep(),
     )
@@ -702,7 +750,7 @@ fn serve_with_bugs() {
 }
 
 fn main_with_bugs() -> u8 {
-  serve_with_bugs() catch _ { return 1 }
+  serve(:with_bugs) catch _ { return 1 }
   0
 }
 
@@ -715,10 +763,11 @@ test "a bug in the planner is logged, and the robot's news is still saved" {
     _ = start_shift()
 
     since = scenarios.checkpoint()
-    news = check_in_body(1, 1, `,"cleaned":[{"x":1,"y":0}],"obstacles":[{"x":3,"y":0}]`)
+    news = check_in_body(1, 1, cell_lists(cleaned: [at(0, 0), at(1, 0)], obstacles: [at(3, 0)]))
     answer = with_key(rosie, "first").post("/bugs/{bug.name}", news)
     expect answer.text_at("order.action") == "wait"
     expect answer.text_at("order.reason") == "planning_failed"
+    expect answer.json_at("ignored") == `{"cleaned":1,"obstacles":0}`
     expect since.log_lines().count(line => line.contains("planning failed")) == 1
 
     kill()
@@ -733,6 +782,30 @@ test "a bug in the planner is logged, and the robot's news is still saved" {
     }
 
     expect check_in(rosie, 2, 1).json_at("order.clean") == `[{"x":2,"y":0}]`
+  })
+}
+
+// This is the real server once it's started with an argument.
+fn main_with_upgrade() -> u8 {
+  if not Env.args().is_empty() { return main() }
+  serve(:without_counts) catch _ { return 1 }
+  0
+}
+
+test "an answer that was kept before answers had counts can still be retried" {
+  scenarios.run(main_with_upgrade, settings: ["SUPERVISORS=sam:{supervisor_token}"], () => {
+    _ = add_floor("ground", ["D.."])
+    rosie = with_key(add_robot("ground", "Rosie"), "first")
+    _ = start_shift()
+    first = check_in(rosie, 1, 0)
+    expect first.text_at("order.action") == "clean" and not first.contains("ignored")
+
+    kill()
+    start(["--upgraded"])
+    retry = check_in(rosie, 1, 0)
+    expect retry.status() == 200 and retry.body == first.body
+    expect check_in(with_key(rosie, "second"), 2, 0).contains("ignored")
+    expect check_in(rosie, 1, 0).text_at("error") == "already_done"
   })
 }
 

@@ -2,8 +2,8 @@
 // this file's own record of the world and of what each robot was told, and not the service's.
 import random
 import ./closure { Area, Closure }
-import ./dispatch
-import ./floor { max_robots, CheckIn, Floor }
+import ./dispatch { Answer }
+import ./floor { max_robots, CheckIn, Floor, Ignored }
 import ./grid { Cell }
 import ./order { Order }
 import ./reasons { Reason }
@@ -113,11 +113,14 @@ fn World.check_in(edit self, i: Int, cleaned: List<Cell> = [], obstacles: List<C
   var twin = copy @floor
   answer = dispatch.check_in(edit @floor, id, news, dispatch.propose)
   expect answer.shift == @shift and answer.valid_until == @now + 5m
+  expect answer.ignored.cleaned == cleaned.count(cell => @symbol(cell) != '.')
+  expect answer.ignored.obstacles == obstacles.count(cell => @is_wall(cell))
 
-  // It's recorded and answered as if its stray cells had been left out.
+  // Apart from those counts, it's recorded and answered as if its stray cells had been left out.
   real_news = CheckIn { ..news, cleaned: real_cleaned, obstacles: real_obstacles }
   if real_news != news {
-    expect dispatch.check_in(edit twin, id, real_news, dispatch.propose) == answer
+    expect dispatch.check_in(edit twin, id, real_news, dispatch.propose)
+      == Answer { ..answer, ignored: Ignored { cleaned: 0, obstacles: 0 } }
     expect twin == @floor
   }
 

@@ -48,5 +48,5 @@ pub fn place(
   obstacles: List<Cell> = [],
 ) {
   reading = reading_of(edit floor, id, position, battery_mwh, water_ml, status)
-  floor.record(id, CheckIn { reading, cleaned, obstacles })
+  _ = floor.record(id, CheckIn { reading, cleaned, obstacles })
 }
