@@ -9,7 +9,7 @@ import urllib.request
 import uuid
 from concurrent.futures import ThreadPoolExecutor
 
-SIDE, ROBOTS, CLOSURES = 256, 32, 200
+SIDE, ROBOTS, CLOSURES, STRAYS = 256, 32, 200, 30_000
 SUPERVISOR = "a-token-for-this-test-only"
 USAGE = {"drive_mwh": 1, "clean_mwh": 2, "water_ml": 1, "reserve_mwh": 100}
 
@@ -46,12 +46,12 @@ def call(label, method, path, body=None, token=SUPERVISOR):
     # Every write is retried, and gets its first answer. Only a token isn't shown twice.
     if method == "POST" and b'"token"' not in reply:
         assert send(request) == reply
-    return json.loads(reply)
+    return json.loads(reply) if reply else None
 
 
 def check_in(token, sequence, label="check-in", **more):
     body = {"sequence": sequence, "position": {"x": 0, "y": 0}, "battery_mwh": 10**9, "water_ml": 10**9}
-    return call(label, "POST", "/check-ins", body | more, token)["order"]
+    return call(label, "POST", "/check-ins", body | more, token)
 
 
 def cells_of(cells):
@@ -73,23 +73,31 @@ def run_night():
     open_cells = SIDE * SIDE - 1 - CLOSURES
 
     # One robot is given the whole floor, and gives most of it up once the others have arrived.
-    assert len(check_in(tokens[0], 1)["clean"]) == open_cells
+    assert len(check_in(tokens[0], 1)["order"]["clean"]) == open_cells
     for token in tokens[1:]:
-        assert check_in(token, 1)["reason"] == "nothing_to_do"
-    assert len(check_in(tokens[0], 2)["clean"]) < open_cells / 8
+        assert check_in(token, 1)["order"]["reason"] == "nothing_to_do"
+    assert len(check_in(tokens[0], 2)["order"]["clean"]) < open_cells / 8
 
     with ThreadPoolExecutor(ROBOTS) as pool:
-        orders = list(pool.map(lambda token: check_in(token, 3, "32 check-ins at once"), tokens))
-    territories = [cells_of(order["territory"]) for order in orders]
+        answers = list(pool.map(lambda token: check_in(token, 3, "32 check-ins at once"), tokens))
+    territories = [cells_of(answer["order"]["territory"]) for answer in answers]
     assert all(territories) and len(set().union(*territories)) == sum(map(len, territories))
     assert len(call("territories", "GET", "/floors/hall/territories")["territories"]) == ROBOTS
     assert call("report", "GET", "/floors/hall/report")["totals"]["missed"] == open_cells
+
+    # The one robot that's left gets none of the cells that the others still hold.
+    for robot_id in range(2, ROBOTS + 1):
+        call("remove robot", "DELETE", f"/floors/hall/robots/{robot_id}")
+    territory = cells_of(check_in(tokens[0], 4)["order"]["territory"])
+    assert territory and territory.isdisjoint(set().union(*territories[1:]))
     call("end shift", "POST", "/floors/hall/shifts/1/end")
 
-    # The largest check-in there can be.
+    # A check-in with every floor cell, and enough strays to bring it near the limit of 4 MiB.
     call("start shift", "POST", "/floors/hall/shifts")
     everything = [{"x": x, "y": y} for y in range(SIDE) for x in range(SIDE)][1:]
-    check_in(tokens[0], 4, "largest check-in", cleaned=everything, obstacles=everything)
+    everything += [{"x": -1, "y": y} for y in range(STRAYS)]
+    answer = check_in(tokens[0], 5, "largest check-in", cleaned=everything, obstacles=everything)
+    assert answer["ignored"] == {"cleaned": STRAYS, "obstacles": STRAYS}
     return call("end shift", "POST", "/floors/hall/shifts/2/end")
 
 
