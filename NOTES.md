@@ -31,7 +31,8 @@ None.
   make no difference to the report's reasons.
 - A territory is sized for two moves a cell, which is the most that a tour of it can take. Charge
   that turns out to be spare is used at the next check-in.
-- A robot that arrives while others hold every cell gets work after one of them has checked in.
+- A robot that arrives while others hold every cell gets work after one of them has checked in, or
+  its order has expired.
 - The view of the territories is a fresh division. A robot's next order may differ from it, since a
   robot's own cells are shared out again when it checks in.
 - A robot may spend its reserve to get to a dock. If it would run flat even so, it's told to wait.
