@@ -1,7 +1,9 @@
 # Notes
 
 ## Open questions
-None.
+- In the view of the territories, two robots may have the same last `high` cell open to them. They
+  can't both have it, and neither may be idle or have lower work. So there, a cell that's drawn as
+  one robot's counts as held, and the other is shown with the next priority. Is that what's wanted?
 
 ## What must always hold
 1. No cell is in the territories of two robots' latest, unexpired orders, even if one of those
@@ -14,9 +16,16 @@ None.
    robot said that it cleaned it.
 6. A check-in or a closure that was acknowledged is never lost, and a finished report never changes.
    A check-in's cleaned cells and obstacles are part of it, and no slip in planning loses them.
-7. Only a robot can check in as itself, and only a supervisor can run shifts or hand out keys.
+7. Only a robot can check in as itself, and only a supervisor can run shifts, hand out keys or
+   change rooms.
 8. A check-in with a new sequence and a good position is never refused for the cells that it lists,
    and an ignored entry changes nothing but its count.
+9. No order, even on a retry, tells a robot to clean a surface that it lacks.
+10. No robot is given work while work of a higher priority is open to it. A cell is open to a robot
+    if it's dirty, on its surfaces and held by no other robot, and the robot has the water and
+    charge to get there, clean it and dock with its reserve. A retry isn't judged by this again.
+11. No floor cell is in two rooms, and the totals of a report's rooms and `outside_rooms` add up to
+    its own.
 
 ## Other rules
 - Supervisors, cleaners and robots each have a token. One server serves one organization, so every
@@ -35,6 +44,10 @@ None.
   its order has expired.
 - The view of the territories is a fresh division. A robot's next order may differ from it, since a
   robot's own cells are shared out again when it checks in.
+- A robot with just one priority open to it may be idle, if each such cell is where another ready
+  robot would start. One with more than one priority open to it never is.
+- A territory only crosses dirty cells that its robot isn't to clean once the other robots have had
+  their share. It then holds them like its other cells.
 - A robot may spend its reserve to get to a dock. If it would run flat even so, it's told to wait.
 - A robot may drive off a cell that's closed under it, but not across other closed cells.
 - A stuck robot blocks its cell until it checks in as something else, or is removed. A flat or
@@ -53,14 +66,21 @@ None.
   old position and charge, so the robot has to check in anew.
 - A kept answer that has no `ignored` is repeated just as it was first sent.
 - Any cleaner may reopen any closure. A timed one lasts a year at most, and closures outlast shifts.
-- Removing a floor drops its closures and obstacles, so they have to be entered again for a new map.
+- Removing a floor drops its rooms, closures and obstacles, so they have to be entered again for a
+  new map.
 - A shift runs until a supervisor ends it. Its report's reasons go by how things stood then, and by
   each robot's last check-in.
 - A closure that has ended is only given as the reason in place of `out_of_time` or `robot_paused`,
   and only if closures alone cut the cell off. An obstacle that was cleared is never given.
 - Reach is measured from the docks. A cell that has a way to a dock, but is shut off from every
   robot, is `missed` for `no_robot`, and not `unreachable`.
+- A robot gives `wrong_surface` for a cell that it has a route to, whatever its charge and water.
 - Floors, check-ins a minute and robots replaced in a shift have no quota. README.md says what they
   cost.
 - A cleaner who is given an earlier one's name starts with no idempotency keys in use.
-- Floors' and cleaners' names are up to 40 lower-case letters, digits and hyphens.
+- Floors', rooms' and cleaners' names are up to 40 lower-case letters, digits and hyphens. A `PUT`
+  of a room with any other name gets 400.
+- A room's rectangles have to cover some floor between them, so one of several may be all wall.
+- Replacing a room resets a `priority` or a `surface` that's left out. A 201st room that also
+  overlaps gets `rooms_overlap`.
+- A robot's `surfaces` can't name one twice, and can't be changed once the robot is added.
