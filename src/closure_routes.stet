@@ -4,7 +4,8 @@ import json { Json }
 import server/http { Created, Reply, Request, Response }
 import server/verbs { Verbs }
 import ./access { Person }
-import ./closure { Area, Closure, Note }
+import ./area { Area }
+import ./closure { Closure, Note }
 import ./floor { max_closures }
 import ./state { database }
 
@@ -27,7 +28,7 @@ fn view(id: Str, closure: Closure) -> ClosureView {
 fn close(person: Person, request: Request, name: Str, new: NewClosure) -> Response {
   database.write(request, person.caller, (state, tx) => {
     var floor = state.floor(name)
-    if not floor.grid.tiles.has(new.area.bottom_right()) {
+    if not new.area.is_on(floor.grid) {
       fail error.with_field(error.bad_request("must be on the map"), "area")
     }
 

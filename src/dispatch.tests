@@ -123,6 +123,6 @@ test "a planner's mistake isn't passed on, and doesn't lose the robot's news" {
 
   answer = check_in(edit floor, 1, news, (_, _) => proposed)
   expect answer.order == if proposed == sound { sound } else { stand_by }
-  expect not floor.is_dirty(at(1, 0)) and floor.is_obstructed(at(0, 1))
+  expect not floor.is_dirty(at(1, 0)) and floor.obstacles.has(at(0, 1))
   expect floor.holder(at(4, 0), midnight) == 2
 }

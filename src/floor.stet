@@ -1,7 +1,8 @@
 // All that's known about one floor, and the events that change it. Nothing here uses a port.
 import json { Json }
-import ./closure { Area, Closure }
-import ./grid { Cell, Grid, Layer }
+import ./area { Area }
+import ./closure { Closure }
+import ./grid { marks, Cell, Grid, Layer }
 import ./paths { Distances }
 import ./robot { Reading, Robot, RobotId }
 import ./shift { Shift }
@@ -107,7 +108,8 @@ pub fn Floor.close(edit self, id: Str, take closure: Closure, now: Moment) {
 fn Floor.note_closed_cells(edit self, now: Moment) {
   if @shift is none { return }
   past_walls = @reach(_ => false)
-  past_closures = @reach(cell => @is_closed(cell, now))
+  is_closed = @closed_cells(now)
+  past_closures = @reach(cell => is_closed.at(cell))
   cut_off =
     past_walls.cells_where((cell, moves) => moves is not none and past_closures.at(cell) is none)
   if edit @shift is some(shift) { shift.mark_closed(cut_off) }
@@ -125,35 +127,52 @@ fn Floor.note_obstacles(edit self, cells: [Cell], seen_at: Moment) {
 
 pub fn Floor.clear_obstacle(edit self, cell: Cell) { _ = @obstacles.swap_remove(cell) }
 
-pub fn Floor.is_closed(self, cell: Cell, now: Moment) -> Bool {
-  @closures.any((_, closure) => closure.area.has(cell) and closure.is_in_force(now))
+pub fn Floor.closed_cells(self, now: Moment) -> Layer<Bool> {
+  claim every cell: Cell {
+    if @grid.tiles.has(cell) {
+      result.has(cell) and result.at(cell) == @is_closed(cell, now)
+    }
+  }
+
+  var areas = List<Area>()
+  for _, closure in @closures {
+    if closure.is_in_force(now) { areas.push(closure.area) }
+  }
+
+  area.covered(@grid, areas)
 }
 
-pub fn Floor.is_obstructed(self, cell: Cell) -> Bool {
-  @obstacles.has(cell) or @robots.any((_, robot) => robot.is_stuck_at(cell))
+pub spec fn Floor.is_closed(self, cell: Cell, now: Moment) -> Bool {
+  any _, closure in @closures {
+    Area { x, y, width, height } = closure.area
+    0 <= cell.x - x < width
+      and 0 <= cell.y - y < height
+      and not (closure.until is some(end) and end <= now)
+  }
 }
 
-// Whether a robot may drive onto this cell.
-pub fn Floor.is_open(self, cell: Cell, now: Moment) -> Bool {
-  // A wall, an obstacle, a stuck robot or an area that's still closed blocks it, and nothing else.
-  claim result
-    == ((@grid.is_floor(cell) or @grid.is_dock(cell))
-      and not @obstacles.has(cell)
-      and every _, robot in @robots {
-        if robot.reading is some(last) and last.status is :stuck { last.position != cell }
-      }
-      and every _, closure in @closures {
-        Area { x, y, width, height } = closure.area
-        if 0 <= cell.x - x < width and 0 <= cell.y - y < height {
-          closure.until is some(end) and end <= now
-        }
-      })
-
-  not (@grid.is_wall(cell) or @is_closed(cell, now) or @is_obstructed(cell))
+// Whether a robot may drive onto this cell. A wall, an obstacle, a stuck robot or an area that's
+// still closed blocks it, and nothing else.
+pub spec fn Floor.is_open(self, cell: Cell, now: Moment) -> Bool {
+  (@grid.is_floor(cell) or @grid.is_dock(cell))
+    and not @obstacles.has(cell)
+    and every _, robot in @robots {
+      if robot.reading is some(last) and last.status is :stuck { last.position != cell }
+    }
+    and not @is_closed(cell, now)
 }
 
 pub fn Floor.open_cells(self, now: Moment) -> Layer<Bool> {
-  @grid.tiles.map((cell, _) => @is_open(cell, now))
+  claim every cell: Cell { marks(result, cell) == @is_open(cell, now) }
+
+  is_closed = @closed_cells(now)
+  var is_open = @grid.tiles.map((cell, tile) => tile is not :wall and not is_closed.at(cell))
+  for cell, _ in @obstacles { is_open.set(cell, false) }
+  for _, robot in @robots {
+    if robot.stuck_at() is some(cell) { is_open.set(cell, false) }
+  }
+
+  is_open
 }
 
 // How far each cell is from the nearest open dock.

@@ -8,12 +8,12 @@ test "a cell is blocked by a wall, a closure, an obstacle or a stuck robot" {
 
   open_at_first = [true, false, false, false, true, true, false]
   expect floor.open_cells(midnight).rows[0] == open_at_first
-  expect floor.is_open(at(1, 0), midnight + 10m)
-  expect not floor.is_open(at(each(-1, 7), 0), midnight)
+  expect floor.open_cells(midnight + 10m).at(at(1, 0))
+  expect not marks(floor.open_cells(midnight), at(each(-1, 7), 0))
 
   place(edit floor, 1, at(2, 0))
   floor.clear_obstacle(at(3, 0))
-  expect floor.is_open(at(2, 0), midnight) and floor.is_open(at(3, 0), midnight)
+  expect floor.open_cells(midnight).at(at(2, 0)) and floor.open_cells(midnight).at(at(3, 0))
 }
 
 test "a closed dock is no way home" {
@@ -28,7 +28,7 @@ test "a new shift forgets the obstacles that haven't been seen for 12 hours" {
   place(edit floor, 1, at(0, 0), obstacles: [at(2, 0)])
   age = each(0s, 12h - 1ms, 12h)
   floor.start_shift(midnight + age)
-  expect floor.is_obstructed(at(2, 0)) == (age < 12h)
+  expect floor.obstacles.has(at(2, 0)) == (age < 12h)
 }
 
 test "a cell is credited to the first robot that cleans it during the shift" {

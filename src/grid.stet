@@ -29,6 +29,9 @@ pub fn Layer.at<T: Copy>(self, cell: Cell) -> T {
   @rows[cell.y][cell.x]
 }
 
+// Whether the cell is in the layer, and has true.
+pub fn marks(layer: Layer<Bool>, cell: Cell) -> Bool { layer.has(cell) and layer.at(cell) }
+
 pub fn Layer.set<T>(edit self, cell: Cell, take value: T) {
   require @has(cell)
 

@@ -1,7 +1,8 @@
 // Whole nights, played by simulated robots that follow their orders. The rules are checked against
 // this file's own record of the world and of what each robot was told, and not the service's.
 import random
-import ./closure { Area, Closure }
+import ./area { Area }
+import ./closure { Closure }
 import ./dispatch { Answer }
 import ./floor { max_robots, CheckIn, Floor, Ignored }
 import ./grid { Cell }
@@ -370,7 +371,8 @@ fn World.play(edit self, event: Event) {
     :pass_minutes(minutes) => @now += 1m * minutes
   }
 
-  for cell in @cells() { expect @floor.is_open(cell, @now) == @is_clear(cell) }
+  is_open = @floor.open_cells(@now)
+  for cell in @cells() { expect is_open.at(cell) == @is_clear(cell) }
   @expect_true_holds()
 }
 

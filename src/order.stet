@@ -2,7 +2,7 @@
 // order has to pass `is_safe` before it's given.
 import json { Json }
 import ./floor { Floor }
-import ./grid { Cell }
+import ./grid { marks, Cell }
 import ./pieces { is_one_move, is_one_piece }
 import ./robot { Reading, Usage }
 
@@ -94,9 +94,10 @@ pub fn Order.is_safe(self, usage: Usage, reading: Reading, floor: Floor, now: Mo
   if not @has_right_action() { return false }
   last = @route.last() else return @clean.is_empty()
   if @route[0] != reading.position or not floor.grid.is_dock(last) { return false }
+  is_open = floor.open_cells(now)
   for i in 1..@route.size {
     if not @route[i - 1].neighbors().has(@route[i]) { return false }
-    if not floor.is_open(@route[i], now) { return false }
+    if not marks(is_open, @route[i]) { return false }
   }
 
   prove is_known_route(@route, reading.position, floor, now)
@@ -106,7 +107,7 @@ pub fn Order.is_safe(self, usage: Usage, reading: Reading, floor: Floor, now: Mo
     and @charge_used(usage) + reserve <= reading.battery_mwh
     and usage.water_needed(@clean.size) <= reading.water_ml
     and pieces.is_connected(@territory)
-    and @territory.all(cell => entered.has(cell) or floor.is_open(cell, now))
+    and @territory.all(cell => marks(is_open, cell))
     and @clean.all(cell => inside.has(cell) and floor.grid.is_floor(cell))
 }
 

@@ -33,14 +33,15 @@ pub data Cause { reason: Reason, robot: RobotId? = none }
 // Returns what would explain each cell's not having been cleaned by now.
 pub fn causes(floor: Floor, shift: Shift, now: Moment) -> Layer<Cause> {
   survey = Survey(floor, now)
+  is_closed = floor.closed_cells(now)
   past_walls = floor.reach(_ => false)
-  past_closures = floor.reach(cell => floor.is_closed(cell, now))
-  past_obstacles = floor.reach(cell => floor.is_closed(cell, now) or floor.obstacles.has(cell))
+  past_closures = floor.reach(cell => is_closed.at(cell))
+  past_obstacles = floor.reach(cell => is_closed.at(cell) or floor.obstacles.has(cell))
   by_crew = crew_causes(floor, shift, survey, now)
 
   by_crew.map((cell, cause) => {
     if past_walls.at(cell) is none { return Cause { reason: :walled_off } }
-    if floor.is_closed(cell, now) { return Cause { reason: :closed } }
+    if is_closed.at(cell) { return Cause { reason: :closed } }
     if floor.obstacles.has(cell) { return Cause { reason: :obstacle } }
     if past_closures.at(cell) is none { return Cause { reason: :behind_closure } }
     if past_obstacles.at(cell) is none { return Cause { reason: :behind_obstacle } }

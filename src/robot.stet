@@ -47,8 +47,8 @@ pub fn Robot.is_in_contact(self, now: Moment) -> Bool {
   @order_expiry() is some(expiry) and now < expiry
 }
 
-pub fn Robot.is_stuck_at(self, cell: Cell) -> Bool {
-  @reading is some(last) and last.status is :stuck and last.position == cell
+pub fn Robot.stuck_at(self) -> Cell? {
+  if @reading is some(last) and last.status is :stuck { last.position } else { none }
 }
 
 pub type Condition = never_seen | ready | paused | stuck | silent

@@ -1,5 +1,6 @@
 // Short ways for tests to set up a floor.
-import ./closure { Area, Closure }
+import ./area { Area }
+import ./closure { Closure }
 import ./floor { CheckIn, Floor }
 import ./grid { Cell }
 import ./robot { Amount, Reading, Robot, RobotId, Status, Usage }

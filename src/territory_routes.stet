@@ -63,9 +63,10 @@ fn view(floor: Floor, now: Moment) -> DivisionView {
     })
   }
 
+  is_open = floor.open_cells(now)
   picture = floor.grid.draw((cell, tile) => {
     if tile is :wall { return tile.symbol }
-    if not floor.is_open(cell, now) { return '!' }
+    if not is_open.at(cell) { return '!' }
     if floor.shift?.is_cleaned(cell) == true { return '-' }
     if tile is :dock { tile.symbol } else { symbols.at(cell) else tile.symbol }
   })
