@@ -8,6 +8,8 @@ pub type Length = Int where 1 <= it <= max_side
 // A rectangle, whose top left cell is (x, y).
 pub data Area is Json { x: Coordinate, y: Coordinate, width: Length = 1, height: Length = 1 }
 
+pub type Areas = List<Area> where 1 <= it.size <= 8, "must be 1 to 8 rectangles"
+
 pub fn Area.has(self, cell: Cell) -> Bool {
   @x <= cell.x < @x + @width and @y <= cell.y < @y + @height
 }

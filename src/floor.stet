@@ -5,10 +5,12 @@ import ./closure { Closure }
 import ./grid { marks, Cell, Grid, Layer }
 import ./paths { Distances }
 import ./robot { Reading, Robot, RobotId }
+import ./room { Room }
 import ./shift { Shift }
 
 pub const max_robots = 32
 pub const max_closures = 200
+pub const max_rooms = 200
 
 // Most obstacles are gone by the next night, so a new shift forgets those not seen for this long.
 const obstacle_memory = 12h
@@ -24,6 +26,7 @@ pub data Floor {
   obstacles: Map<Cell, Moment> = Map(),  // with when each was last seen
   shift: Shift? = none,                  // the one that's running
   shifts_started: Int = 0,
+  rooms: Map<Text, Room> = Map(),  // by name
 }
 
 pub fn Floor.new(take grid: Grid) -> Floor {
@@ -87,6 +90,19 @@ pub fn Floor.give(edit self, id: RobotId, territory: [Cell], now: Moment) {
   @given_to = @given_to.map((cell, earlier) => {
     if cells.has(cell) { id } else if earlier == id { none } else { earlier }
   })
+}
+
+// Whether this room shares a floor cell with one that has another name.
+pub fn Floor.overlaps_other_room(self, name: Str, new: Room) -> Bool {
+  claim result == any cell: Cell {
+    @grid.is_floor(cell)
+      and new.covers(cell)
+      and any other_name, other in @rooms { other_name != name and other.covers(cell) }
+  }
+
+  in_new = area.covered(@grid, new.areas)
+  in_other = room.covered(@grid, @rooms, (other_name, _) => other_name != name)
+  not @grid.tiles.all(cell => not (@grid.is_floor(cell) and in_new.at(cell) and in_other.at(cell)))
 }
 
 pub fn Floor.closures_in_force(self, now: Moment) -> Map<Text, Closure> {

@@ -1,8 +1,32 @@
 // What one saved change may do to a floor. `State.rules` asks these of every change.
 import ./floor { Floor }
+import ./grid { Cell }
 import ./robot { RobotId }
 
 pub fn keeps_map(was: Floor, floor: Floor) -> Bool { was.grid == floor.grid }
+
+spec fn has_separate_rooms(floor: Floor) -> Bool {
+  every cell: Cell {
+    every name, room in floor.rooms {
+      every other_name, other in floor.rooms {
+        if floor.grid.is_floor(cell) and room.covers(cell) and other.covers(cell) {
+          name == other_name
+        }
+      }
+    }
+  }
+}
+
+// No floor cell comes to be in two rooms. Only the rooms that have changed need to be looked at.
+pub fn keeps_rooms_apart(was: Floor, floor: Floor) -> Bool {
+  claim if result and identical(was.grid, floor.grid) and has_separate_rooms(was) {
+    has_separate_rooms(floor)
+  }
+
+  floor.rooms.all(
+    (name, room) => was.rooms.get(name) == room or not floor.overlaps_other_room(name, room)
+  )
+}
 
 // Whether this change records a newer check-in from the robot.
 fn checks_in(id: RobotId, was: Floor, floor: Floor) -> Bool {

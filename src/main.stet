@@ -15,6 +15,7 @@ import ./closure_routes
 import ./floor_routes
 import ./grid { max_side }
 import ./robot_routes
+import ./room_routes
 import ./shift_routes
 import ./state { database }
 import ./territory_routes
@@ -25,6 +26,7 @@ fn add_routes(edit router: http.Router<Text>) {
   closure_routes.add_routes(edit router)
   floor_routes.add_routes(edit router)
   robot_routes.add_routes(edit router)
+  room_routes.add_routes(edit router)
   shift_routes.add_routes(edit router)
   territory_routes.add_routes(edit router)
   router.health("/healthz", () => true)

@@ -4,6 +4,7 @@ import ./closure { Closure }
 import ./floor { CheckIn, Floor }
 import ./grid { Cell }
 import ./robot { Amount, Reading, Robot, RobotId, Status, Usage }
+import ./room { Priority, Room, Surface }
 
 pub const midnight = Moment.epoch()
 pub const usage = Usage { drive_mwh: 1, clean_mwh: 2, water_ml: 1, reserve_mwh: 5 }
@@ -21,6 +22,19 @@ pub fn running(lines: [Text]) -> Floor {
 pub fn shut(edit floor: Floor, cell: Cell, until: Moment? = none) {
   area = Area { x: cell.x, y: cell.y }
   floor.close("{cell}", Closure { area, note: "wet", closed_by: "cleo", until }, midnight)
+}
+
+pub fn rectangle(x: Int, y: Int, width: Int = 1, height: Int = 1) -> Area {
+  Area { x, y, width, height }
+}
+
+pub fn add_room(
+  edit floor: Floor,
+  area: Area,
+  priority: Priority = :normal,
+  surface: Surface = :hard,
+) {
+  floor.rooms["room-{floor.rooms.size + 1}"] = Room { areas: [area], priority, surface }
 }
 
 // Returns a robot's next reading, and first adds the robot if it's new.

@@ -65,6 +65,10 @@ pub State is saved_state.Stored {
     kept_maps = tx.keeps_rule("a floor's map never changes", maps_kept)
     proved require kept_maps
 
+    rooms_apart = all_edits(before, after, floor_change.keeps_rooms_apart)
+    kept_rooms_apart = tx.keeps_rule("no floor cell is in two rooms", rooms_apart)
+    proved require kept_rooms_apart
+
     holds_kept = floors.all_changes(before.floors, (_, earlier, later) => {
       was = earlier else return true
       floor = later else return not was.has_held_cells(tx.now)
@@ -127,6 +131,12 @@ pub State is saved_state.Stored {
     tx.guard_rule(
       "only a supervisor runs shifts or changes keys",
       tx.role >= access.supervisor_role or (same_shifts and same_keys),
+    )
+
+    same_rooms = all_edits(before, after, (was, floor) => was.rooms == floor.rooms)
+    tx.guard_rule(
+      "only a supervisor changes rooms",
+      tx.role >= access.supervisor_role or same_rooms,
     )
   }
 }

@@ -1,7 +1,8 @@
 // These tests break each rule in `State.rules` on purpose. The routes never do, so nothing else
 // would notice if a rule were weakened.
+import ./area { Area }
 import ./grid { Cell }
-import ./samples { at, floor_of, midnight, place, running, shut }
+import ./samples { add_room, at, floor_of, midnight, place, rectangle, running, shut }
 import ./shift { Progress }
 
 fn report_of(floor: Floor) -> Report {
@@ -55,6 +56,22 @@ test "a floor's map never changes" {
   other = floor_of(["DD..."]).grid
   expect verdict("sam", state => edit_ground(edit state, floor => floor.grid = other))
     == "a floor's map never changes"
+}
+
+fn add_rooms(edit state: State, areas: [Area]) {
+  for area in areas { edit_ground(edit state, floor => add_room(edit floor, area)) }
+}
+
+test "no floor cell is in two rooms" {
+  expect verdict("sam", state => add_rooms(edit state, [rectangle(0, 0), rectangle(0, 0, 2)]))
+    == "allowed"
+  expect verdict("sam", state => add_rooms(edit state, [rectangle(1, 0), rectangle(0, 0, 2)]))
+    == "no floor cell is in two rooms"
+}
+
+test "only a supervisor changes rooms" {
+  expect verdict(each("cleaner:cleo", "robot:1"), state => add_rooms(edit state, [rectangle(1, 0)]))
+    == "only a supervisor changes rooms"
 }
 
 fn free_cell(edit state: State) {

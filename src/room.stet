@@ -1,0 +1,42 @@
+// The named parts of a floor.
+import ./area { Area, Areas }
+import ./grid { Cell, Grid, Layer }
+
+// The most urgent comes first.
+pub type Priority = high | normal | low
+
+pub type Surface = hard | carpet
+
+// A room is the floor cells of its areas.
+pub data Room { areas: Areas, priority: Priority, surface: Surface }
+
+pub fn Room.floor_cells(self, grid: Grid) -> Size {
+  area.covered(grid, @areas)
+    .cells_where((cell, is_inside) => is_inside and grid.is_floor(cell)).size
+}
+
+pub spec fn Room.covers(self, cell: Cell) -> Bool {
+  any area in @areas { area.has(cell) }
+}
+
+// Which cells are in the areas of the rooms that are wanted.
+pub fn covered(
+  grid: Grid,
+  rooms: Map<Text, Room>,
+  is_wanted: fn(Str, Room) -> Bool,
+) -> Layer<Bool> {
+  claim every cell: Cell {
+    if grid.tiles.has(cell) {
+      result.has(cell)
+        and result.at(cell)
+          == any name, room in rooms { is_wanted(name, room) and room.covers(cell) }
+    }
+  }
+
+  var areas = List<Area>()
+  for name, room in rooms {
+    if is_wanted(name, room) { areas.extend(room.areas) }
+  }
+
+  area.covered(grid, areas)
+}
