@@ -10,8 +10,8 @@ pub data Area is Json { x: Coordinate, y: Coordinate, width: Length = 1, height:
 
 pub type Areas = List<Area> where 1 <= it.size <= 8, "must be 1 to 8 rectangles"
 
-pub fn Area.has(self, cell: Cell) -> Bool {
-  @x <= cell.x < @x + @width and @y <= cell.y < @y + @height
+pub spec fn Area.has(self, cell: Cell) -> Bool {
+  0 <= cell.x - @x < @width and 0 <= cell.y - @y < @height
 }
 
 pub fn Area.is_on(self, grid: Grid) -> Bool {

@@ -152,7 +152,7 @@ pub fn Floor.closed_cells(self, now: Moment) -> Layer<Bool> {
 
   var areas = List<Area>()
   for _, closure in @closures {
-    if closure.is_in_force(now) { areas.push(closure.area) }
+    if closure.is_in_force(now) { areas.extend(closure.rectangles()) }
   }
 
   area.covered(@grid, areas)
@@ -160,10 +160,7 @@ pub fn Floor.closed_cells(self, now: Moment) -> Layer<Bool> {
 
 pub spec fn Floor.is_closed(self, cell: Cell, now: Moment) -> Bool {
   any _, closure in @closures {
-    Area { x, y, width, height } = closure.area
-    0 <= cell.x - x < width
-      and 0 <= cell.y - y < height
-      and not (closure.until is some(end) and end <= now)
+    closure.covers(cell) and not (closure.until is some(end) and end <= now)
   }
 }
 

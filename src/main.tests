@@ -782,6 +782,48 @@ test "of the rooms that are made on one cell at the same time, just one is kept"
   })
 }
 
+// The cells that an order says to clean.
+fn given(answer: Reply) -> List<Cell> { json.decode<List<Cell>>(answer.json_at("order.clean")) }
+
+fn along_top(columns: [Int]) -> List<Cell> { columns.map(x => at(x, 0)) }
+
+fn latest_report() -> Reply { supervisor().get("/floors/ground/report") }
+
+test "a closure of a room closes it as it was then" {
+  with_server(() => {
+    _ = (add_floor("ground", ["D...."]), start_shift(), put_room("washroom", [rectangle(3, 0)]))
+    cleo = add_cleaner("cleo")
+    both = `{"room":"washroom","area":{"x":3,"y":0},"note":"wet"}`
+    for bad in [both, `{"note":"wet"}`, `{"room":"attic","note":"wet"}`] {
+      expect cleo.post(closures, bad).status() == 400
+    }
+
+    closed = cleo.post(closures, `{"room":"washroom","note":"wet"}`)
+    expect closed.status() == 201
+    _ = put_room("washroom", [rectangle(1, 0)])
+    expect given(example_check_in(add_example_robot("A"), 1, 0)) == along_top([1, 2])
+
+    shown = `"room":"washroom","areas":[{"x":3,"y":0,"width":1,"height":1}],"note":"wet","closed_by":"cleaner:cleo"`
+    expect closed.body == "\{\"id\":{closed.json_at("id")},{shown}}"
+    expect cleo.get(closures).json_at("closures") == "[{closed.body}]"
+    report = latest_report()
+    expect report.json_at("closures") == "[\{{shown}}]"
+    expect report.text_at("cells.2.reason") == "closed"
+    expect report.text_at("cells.3.reason") == "behind_closure"
+  })
+}
+
+test "a room's closure takes in its docks, counts as one, and outlasts the room" {
+  with_server(() => {
+    _ = (add_floor("ground", ["D..D..."]), put_room("bay", [rectangle(2, 0, 2), rectangle(6, 0)]))
+    bay = `{"room":"bay","note":"wet"}`
+    for _ in 0..200 { expect supervisor().post(closures, bay).status() == 201 }
+    expect supervisor().post(closures, bay).text_at("error") == "too_many_closures"
+    _ = supervisor().delete("{rooms}/bay")
+    expect picture() == "D.!!..!"
+  })
+}
+
 // A test counts running out of CPU time in a change as two panics.
 table Bug      | panics: Int {
   unsafe_order | 0
@@ -928,10 +970,10 @@ test "robots that check in at the same time are never given the same cell" {
       check_in(robots[i], 2, 0)
     }))
 
-    given = answers.map(answer => territory_in(answer))
-    expect given.any(cells => not cells.is_empty())
+    shares = answers.map(answer => territory_in(answer))
+    expect shares.any(cells => not cells.is_empty())
     for i in 0..3 {
-      for j in 0..i { expect not given[i].has_any(given[j]) }
+      for j in 0..i { expect not shares[i].has_any(shares[j]) }
     }
   })
 }
@@ -1054,6 +1096,7 @@ fn set_up_team(name: Str) -> Customer {
   _ = sam.post("{floor}/shifts", "")
   wet = `{"area":{"x":1,"y":1},"note":"wet","minutes":20}`
   _ = cleaner.post("{floor}/closures", wet)
+  _ = cleaner.post("{floor}/closures", `{"room":"office","note":"locked"}`)
   _ = cleaner.delete("{floor}/closures/{cleaner.post("{floor}/closures", wet).text_at("id")}")
   _ = check_in(robot, 1, 1, `,"cleaned":[{"x":1,"y":0}],"obstacles":[{"x":2,"y":0},{"x":0,"y":1}]`)
   _ = cleaner.delete("{floor}/obstacles/2/0")

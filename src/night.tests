@@ -10,6 +10,7 @@ import ./order { Order }
 import ./reasons { Reason }
 import ./report { Finding, Report }
 import ./robot { Reading, Robot, RobotId, Status, Usage }
+import ./room { Priority, Room, Surface }
 import ./samples { at, midnight, running }
 
 data Machine {
@@ -32,6 +33,7 @@ data World {
   now: Moment = midnight,
   shift: Int? = 1,
   shifts_started: Int = 1,
+  rooms: Map<Text, Room> = Map(),
   closed: List<(Text, Closure)> = [],
   obstacles: Map<Cell, Moment> = Map(),
   cleaned: Map<Cell, RobotId> = Map(),
@@ -64,11 +66,25 @@ fn World.cells(self) -> List<Cell> {
 
 fn World.is_wall(self, cell: Cell) -> Bool { @symbol(cell) is not some('.' | 'D') }
 
+fn is_inside(cell: Cell, areas: [Area]) -> Bool {
+  areas.any(
+    area => area.x <= cell.x < area.x + area.width and area.y <= cell.y < area.y + area.height
+  )
+}
+
+fn World.room_at(self, cell: Cell) -> Text? {
+  for name, room in @rooms {
+    if is_inside(cell, room.areas) { return name }
+  }
+
+  none
+}
+
 fn World.is_closed(self, cell: Cell) -> Bool {
   @closed.any(((_, closure)) => {
-    Area { x, y, width, height } = closure.area
     has_ended = closure.until is some(end) and end <= @now
-    0 <= cell.x - x < width and 0 <= cell.y - y < height and not has_ended
+    is_inside(cell, closure.areas else [closure.area else panic("it has no room")])
+      and not has_ended
   })
 }
 
@@ -307,6 +323,16 @@ type Event =
   | add_robot(seed: u64)
   | remove_robot(Pick)
   | close(x: Pick, y: Pick, width: Span, height: Span, minutes: Few?)
+  | close_room(Pick, minutes: Few?)
+  | put_room(
+    name: Few,
+    corners: [(Pick, Pick); 2],
+    width: Span,
+    height: Span,
+    priority: Priority,
+    surface: Surface,
+  )
+  | remove_room(Pick)
   | reopen(Pick)
   | clear_obstacle(Pick)
   | end_or_start_shift
@@ -355,7 +381,20 @@ fn World.play(edit self, event: Event) {
       @floor.remove_robot(machine.id, @now)
       @removed.push(machine)
     }
-    :close(x, y, width, height, minutes) => @close(@cell(x, y), width, height, minutes)
+    :close(x, y, width, height, minutes) =>
+      @close(Closure { ..@closure(minutes), area: @area(@cell(x, y), width, height) })
+    :close_room(i, minutes) => if @rooms.size > 0 {
+      name = @rooms.key_at(i % @rooms.size)
+      @close(Closure { ..@closure(minutes), room: name, areas: @rooms[name].areas })
+    }
+    :put_room(name, corners, width, height, priority, surface) => {
+      areas = corners.map(((x, y)) => @area(@cell(x, y), width, height))
+      @put_room("{name}", Room { areas, priority, surface })
+    }
+    :remove_room(i) => if @rooms.size > 0 {
+      name = copy @rooms.key_at(i % @rooms.size)
+      _ = (@rooms.swap_remove(name), @floor.rooms.swap_remove(name))
+    }
     :reopen(i) => if @closed.size > 0 { @floor.reopen(@closed.remove(i % @closed.size).0) }
     :clear_obstacle(i) => if @obstacles.size > 0 {
       cell = @obstacles.key_at(i % @obstacles.size)
@@ -397,11 +436,30 @@ fn World.expect_true_holds(self) {
   }
 }
 
-fn World.close(edit self, corner: Cell, width: Span, height: Span, minutes: Few?) {
+fn World.area(self, corner: Cell, width: Int, height: Int) -> Area {
   Cell { x, y } = corner
-  area = Area { x, y, width: min(width, @map[0].size - x), height: min(height, @map.size - y) }
-  until = minutes.map(count => @now + 1m * count)
-  (id, closure) = ("{@next_number()}", Closure { area, note: "wet", closed_by: "cleo", until })
+  Area { x, y, width: min(width, @map[0].size - x), height: min(height, @map.size - y) }
+}
+
+// A room that would share a floor cell with another is left out.
+fn World.put_room(edit self, name: Str, room: Room) {
+  overlaps = @cells().any(cell => {
+    @symbol(cell) == '.' and is_inside(cell, room.areas) and (@room_at(cell) else name) != name
+  })
+
+  expect @floor.overlaps_other_room(name, room) == overlaps
+  if overlaps { return }
+  @rooms[name] = room
+  @floor.rooms[name] = room
+}
+
+// This has yet to be told what it closes.
+fn World.closure(self, minutes: Few?) -> Closure {
+  Closure { note: "wet", closed_by: "cleo", until: minutes.map(count => @now + 1m * count) }
+}
+
+fn World.close(edit self, closure: Closure) {
+  id = "{@next_number()}"
   @closed.push((id, closure))
   @floor.close(id, closure, @now)
   @note_held_up()

@@ -1,4 +1,4 @@
-import ./samples { at, midnight, place, running, shut }
+import ./samples { at, midnight, place, rectangle, running, shut }
 
 test "a report's summaries agree with its cells" {
   var floor = running(["D........."])
@@ -16,5 +16,5 @@ test "a report's summaries agree with its cells" {
   expect report.reasons.map(total => (total.reason, total.cells))
     == [(:closed, 1), (:behind_closure, 3), (:no_water, 2)]
   expect report.robots.map(total => (total.id, total.cleaned)) == [(1, 2), (2, 1)]
-  expect report.closures.map(closure => closure.area.x) == [6]
+  expect report.closures.map(closure => closure.area) == [rectangle(6, 0)]
 }
