@@ -47,7 +47,7 @@ pub fn check_in(
   now = news.reading.at
   ignored = floor.record(id, news)
   robot = floor.robots.get(id) else panic("the robot is on this floor")
-  worker = Worker { id, usage: robot.usage, reading: news.reading }
+  worker = Worker { id, usage: robot.usage, surfaces: robot.surfaces, reading: news.reading }
   order = checked(plan(floor, worker), worker, floor, now)
   floor.give(id, order.territory, now)
   Answer { shift: floor.shift?.number, valid_until: now + order_lifetime, order, ignored }
@@ -59,15 +59,15 @@ pub fn propose(floor: Floor, worker: Worker) -> Order {
 }
 
 fn checked(take order: Order, worker: Worker, floor: Floor, now: Moment) -> Order {
-  claim is_sound(result, worker.usage, worker.reading, floor, now)
+  claim is_sound(result, worker.usage, worker.surfaces, worker.reading, floor, now)
   claim floor.can_give(worker.id, result.territory, now)
 
   // A good order is never withheld.
-  claim if is_sound(old order, worker.usage, worker.reading, floor, now) {
+  claim if is_sound(old order, worker.usage, worker.surfaces, worker.reading, floor, now) {
     if floor.can_give(worker.id, (old order).territory, now) { result == old order }
   }
 
-  is_safe = order.is_safe(worker.usage, worker.reading, floor, now)
+  is_safe = order.is_safe(worker.usage, worker.surfaces, worker.reading, floor, now)
   if is_safe and floor.can_give(worker.id, order.territory, now) { order } else { stand_by }
 }
 
@@ -75,7 +75,7 @@ fn checked(take order: Order, worker: Worker, floor: Floor, now: Moment) -> Orde
 pub spec fn can_be_followed(answer: Answer, floor: Floor, id: RobotId, now: Moment) -> Bool {
   floor.robots.get(id) is some(robot)
     and robot.reading is some(last)
-    and is_sound(answer.order, robot.usage, last, floor, now)
+    and is_sound(answer.order, robot.usage, robot.surfaces, last, floor, now)
     and answer.shift == floor.shift?.number
     and every time: Moment {
       if time < answer.valid_until {
@@ -94,14 +94,14 @@ pub fn Answer.still_stands(self, floor: Floor, id: RobotId, sequence: Int, now: 
     and now < @valid_until <= last.at + order_lifetime
     and @shift == floor.shift?.number
     and @order.territory.all(cell => floor.holder(cell, now) == id)
-    and @order.is_safe(robot.usage, last, floor, now)
+    and @order.is_safe(robot.usage, robot.surfaces, last, floor, now)
 }
 
 // Returns an order for each robot that's ready, from one division of the floor as it stands now.
 // Nothing is given out.
 pub fn preview(floor: Floor, now: Moment) -> List<(Worker, Order)> {
   claim every (worker, order) in result {
-    is_sound(order, worker.usage, worker.reading, floor, now)
+    is_sound(order, worker.usage, worker.surfaces, worker.reading, floor, now)
   }
 
   // No cell is in two robots' territories.
@@ -141,7 +141,8 @@ fn Plan.order_for(self, worker: Worker, floor: Floor) -> Order {
 
 fn Plan.work_order(self, seed: Seed) -> Order {
   is_inside = @territories.owners.map((_, owner) => owner == seed.worker.id)
-  tour = tours.tour(is_inside, @survey.is_work, seed.cell)
+  is_work = is_inside.map((cell, inside) => inside and @survey.is_work_for(cell, seed.worker))
+  tour = tours.tour(is_inside, is_work, seed.cell)
   way_back = paths.path_to_start(@survey.moves_to_dock, tour[tour.size - 1])
 
   var route = paths.path_to_start(@survey.moves_from(seed.worker.reading.position), seed.cell)
@@ -150,7 +151,7 @@ fn Plan.work_order(self, seed: Seed) -> Order {
   route.extend(way_back[1..])
 
   territory = @territories.cells_of(seed.worker.id)
-  clean = territory.filter(cell => @survey.is_work.at(cell))
+  clean = territory.filter(cell => is_work.at(cell))
   Order { action: :clean, territory, clean, route }
 }
 
@@ -175,7 +176,7 @@ fn Plan.idle_order(self, worker: Worker, floor: Floor) -> Order {
 
 fn Plan.why_idle(self, worker: Worker, floor: Floor, moves: paths.Distances) -> Reason {
   if floor.shift is none { return :no_shift }
-  work = @survey.is_work.cells_where((_, is_work) => is_work)
+  work = @survey.is_work.cells_where((cell, _) => @survey.is_work_for(cell, worker))
   shortest_trip =
     work.filter_map(cell => @survey.trip(moves, cell)).min() else return :nothing_to_do
   if not worker.has_water_for(1) { return :no_water }

@@ -1,6 +1,8 @@
 import ./grid { Cell }
 import ./robot { Amount, Reading, Status }
-import ./samples { at, floor_of, midnight, place, reading_of, running, shut }
+import ./samples {
+  add_robot_for, add_room, at, floor_of, midnight, place, reading_of, rectangle, running, shut,
+}
 
 fn ask(
   edit floor: Floor,
@@ -125,4 +127,14 @@ test "a planner's mistake isn't passed on, and doesn't lose the robot's news" {
   expect answer.order == if proposed == sound { sound } else { stand_by }
   expect not floor.is_dirty(at(1, 0)) and floor.obstacles.has(at(0, 1))
   expect floor.holder(at(4, 0), midnight) == 2
+}
+
+test "a robot's reason for being idle leaves out the surfaces that it lacks" {
+  var floor = running(["D..."])
+  add_room(edit floor, rectangle(1, 0, 2), surface: :carpet)
+  add_robot_for(edit floor, 1, :hard)
+  expect ask(edit floor, 1, at(0, 0), battery_mwh: 12).reason == :low_battery
+
+  place(edit floor, 1, at(0, 0), cleaned: [at(3, 0)])
+  expect ask(edit floor, 1, at(0, 0), battery_mwh: 0, water_ml: 0).reason == :nothing_to_do
 }

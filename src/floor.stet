@@ -5,7 +5,7 @@ import ./closure { Closure }
 import ./grid { marks, Cell, Grid, Layer }
 import ./paths { Distances }
 import ./robot { Reading, Robot, RobotId }
-import ./room { Room }
+import ./room { Room, Surface }
 import ./shift { Shift }
 
 pub const max_robots = 32
@@ -103,6 +103,21 @@ pub fn Floor.overlaps_other_room(self, name: Str, new: Room) -> Bool {
   in_new = area.covered(@grid, new.areas)
   in_other = room.covered(@grid, @rooms, (other_name, _) => other_name != name)
   not @grid.tiles.all(cell => not (@grid.is_floor(cell) and in_new.at(cell) and in_other.at(cell)))
+}
+
+// A cell that's in no room is hard.
+pub spec fn Floor.surface(self, cell: Cell) -> Surface {
+  is_carpet = any _, room in @rooms { room.surface is :carpet and room.covers(cell) }
+  if is_carpet { :carpet } else { :hard }
+}
+
+pub fn Floor.surfaces(self) -> Layer<Surface> {
+  claim every cell: Cell {
+    if @grid.tiles.has(cell) { result.has(cell) and result.at(cell) == @surface(cell) }
+  }
+
+  carpeted = room.covered(@grid, @rooms, (_, room) => room.surface is :carpet)
+  carpeted.map((_, is_carpet) => if is_carpet { Surface.carpet } else { :hard })
 }
 
 pub fn Floor.closures_in_force(self, now: Moment) -> Map<Text, Closure> {

@@ -522,10 +522,22 @@ test "a retry gets its first answer on a large floor too" {
   })
 }
 
-// These two have the usage and the supplies of README.md's example.
+// These have the usage and the supplies of README.md's example.
+const example_usage = Usage { drive_mwh: 5, clean_mwh: 10, water_ml: 2, reserve_mwh: 500 }
+
 fn add_example_robot(name: Str) -> TestClient {
-  usage = Usage { drive_mwh: 5, clean_mwh: 10, water_ml: 2, reserve_mwh: 500 }
-  as_user("robot {name}").with_login(register("ground", name, usage))
+  as_user("robot {name}").with_login(register("ground", name, example_usage))
+}
+
+fn add_robot_for(name: Str, surfaces: [Text], floor: Str = "ground") -> Reply {
+  body = json.object().put("name", name).put("usage", example_usage).put("surfaces", surfaces)
+  supervisor().post("/floors/{floor}/robots", body.finish())
+}
+
+fn add_scrubber() -> TestClient { as_user("robot S").with_login(add_robot_for("S", ["hard"])) }
+
+fn add_vacuum() -> TestClient {
+  as_user("robot V").with_login(add_robot_for("V", ["carpet"]))
 }
 
 fn example_check_in(robot: TestClient, sequence: Int, x: Int, more: Str = "") -> Reply {
@@ -824,6 +836,52 @@ test "a room's closure takes in its docks, counts as one, and outlasts the room"
   })
 }
 
+test "a robot has one surface or both" {
+  with_server(() => {
+    _ = add_floor("ground", ["D."])
+    bad: List<List<Text>> = [[], ["wood"], ["hard", "hard"], ["hard", "carpet", "hard"]]
+    for surfaces in bad { expect add_robot_for("A", surfaces).status() == 400 }
+
+    _ = (add_example_robot("A"), add_vacuum(), add_robot_for("B", ["carpet", "hard"]))
+    listed = supervisor().get("/floors/ground/robots")
+    expect List.filled_by(3, i => listed.json_at("robots.{i}.surfaces"))
+      == [`["hard","carpet"]`, `["carpet"]`, `["carpet","hard"]`]
+  })
+}
+
+fn has_nothing_to_do(answer: Reply) -> Bool {
+  answer.text_at("order.action") == "wait" and answer.text_at("order.reason") == "nothing_to_do"
+}
+
+test "a retry is spoiled by a room's new surface, but not by its priority, and no hold is undone" {
+  priority: Text? = each(none, "high")
+  with_server(() => {
+    _ = (add_floor("ground", ["D...."]), start_shift())
+    (s, v) = (add_scrubber(), add_vacuum())
+    first = example_check_in(with_key(s, "first"), 1, 0)
+    expect given(first) == along_top([1, 2, 3, 4])
+
+    _ = put_room("office", [rectangle(3, 0, 2)], priority: "high", surface: "hard")
+    expect example_check_in(with_key(s, "first"), 1, 0).body == first.body
+    _ = put_room("office", [rectangle(3, 0, 2)], priority, surface: "carpet")
+    retry = example_check_in(with_key(s, "first"), 1, 0)
+    expect retry.status() == 409 and retry.text_at("error") == "already_done"
+
+    expect has_nothing_to_do(example_check_in(v, 1, 0))
+    expect given(example_check_in(s, 2, 0)) == along_top([1, 2])
+    expect given(example_check_in(v, 2, 0)) == along_top([3, 4])
+  })
+}
+
+test "a robot that cleans a surface that it lacks still gets the credit" {
+  with_server(() => {
+    _ = (add_floor("ground", ["D."]), start_shift())
+    _ = put_room("office", [rectangle(1, 0)], surface: "carpet")
+    _ = example_check_in(add_scrubber(), 1, 0, cell_lists(cleaned: [at(1, 0)], obstacles: []))
+    expect latest_report().json_at("robots") == `[{"id":1,"name":"S","cleaned":1}]`
+  })
+}
+
 // A test counts running out of CPU time in a change as two panics.
 table Bug      | panics: Int {
   unsafe_order | 0
@@ -1082,7 +1140,8 @@ fn set_up_team(name: Str) -> Customer {
   (cleaner, robot) = (add_cleaner(name), add_robot(name, name))
   dismissed = add_cleaner("{name}-spare")
   _ = sam.delete("/cleaners/{name}-spare")
-  _ = sam.delete("{floor}/robots/{register(name, "{name} spare").int_at("id")}")
+  spare = add_robot_for("{name} spare", ["hard", "carpet"], floor: name)
+  _ = sam.delete("{floor}/robots/{spare.int_at("id")}")
   _ = add_floor("{name}-spare", ["D."])
   _ = sam.delete("/floors/{name}-spare")
 

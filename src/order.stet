@@ -5,6 +5,7 @@ import ./floor { Floor }
 import ./grid { marks, Cell }
 import ./pieces { is_one_move, is_one_piece }
 import ./robot { Reading, Usage }
+import ./room { Surface }
 
 pub type Action = clean | go_to_dock | wait
 
@@ -23,7 +24,7 @@ pub data Order is Json {
   action: Action,
   reason: Reason? = none,
   territory: List<Cell> = [],
-  clean: List<Cell> = [],  // the cells of the territory that are still dirty
+  clean: List<Cell> = [],  // the territory's dirty cells that this robot is to clean
   route: List<Cell> = [],  // from the robot's own cell to a dock, or empty if it's to stay put
 }
 
@@ -79,6 +80,7 @@ pub fn Order.has_right_action(self) -> Bool {
 pub spec fn is_sound(
   order: Order,
   usage: Usage,
+  surfaces: [Surface],
   reading: Reading,
   floor: Floor,
   now: Moment,
@@ -86,10 +88,18 @@ pub spec fn is_sound(
   order.has_right_action()
     and gets_home(order, usage, reading, floor, now)
     and has_sound_territory(order, floor, now)
+    and every cell in order.clean { surfaces.has(floor.surface(cell)) }
 }
 
-pub fn Order.is_safe(self, usage: Usage, reading: Reading, floor: Floor, now: Moment) -> Bool {
-  claim result == is_sound(self, usage, reading, floor, now)
+pub fn Order.is_safe(
+  self,
+  usage: Usage,
+  surfaces: [Surface],
+  reading: Reading,
+  floor: Floor,
+  now: Moment,
+) -> Bool {
+  claim result == is_sound(self, usage, surfaces, reading, floor, now)
 
   if not @has_right_action() { return false }
   last = @route.last() else return @clean.is_empty()
@@ -102,6 +112,7 @@ pub fn Order.is_safe(self, usage: Usage, reading: Reading, floor: Floor, now: Mo
 
   prove is_known_route(@route, reading.position, floor, now)
   (entered, inside) = (Set.of(@route[1..]), Set.of(@territory))
+  underfoot = floor.surfaces()
   reserve = if @clean.is_empty() { 0 } else { usage.reserve_mwh }
   @clean.all(cell => entered.has(cell) or cell == reading.position)
     and @charge_used(usage) + reserve <= reading.battery_mwh
@@ -109,6 +120,7 @@ pub fn Order.is_safe(self, usage: Usage, reading: Reading, floor: Floor, now: Mo
     and pieces.is_connected(@territory)
     and @territory.all(cell => marks(is_open, cell))
     and @clean.all(cell => inside.has(cell) and floor.grid.is_floor(cell))
+    and @clean.all(cell => surfaces.has(underfoot.at(cell)))
 }
 
 pub fn Order.charge_used(self, usage: Usage) -> Int {

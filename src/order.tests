@@ -1,7 +1,8 @@
 import ./robot { Amount }
-import ./samples { at, floor_of, midnight, place, shut, usage }
+import ./samples { add_room, at, floor_of, midnight, place, rectangle, shut, usage }
 
-// Judges an order for a robot at (1, 0). (2, 1) is closed and (0, 1) has an obstacle.
+// Judges an order for a robot at (1, 0). (2, 1) is closed, (0, 1) has an obstacle and (2, 0) is
+// carpet.
 fn is_allowed(
   route: List<Cell>,
   clean: List<Cell>,
@@ -9,9 +10,11 @@ fn is_allowed(
   water_ml: Amount = 9,
   territory: List<Cell>? = none,
   action: Action? = none,
+  surfaces: List<Surface> = [:hard, :carpet],
 ) -> Bool {
   var floor = floor_of(["D..#", "...."])
   shut(edit floor, at(2, 1))
+  add_room(edit floor, rectangle(2, 0), surface: :carpet)
   place(edit floor, 1, at(1, 0), battery_mwh, water_ml, obstacles: [at(0, 1)])
   reading = floor.robots.get(1)?.reading else panic("it has checked in")
   usual: Action = if route.is_empty() {
@@ -23,7 +26,7 @@ fn is_allowed(
   }
 
   order = Order { action: action else usual, territory: territory else clean, clean, route }
-  order.is_safe(usage, reading, floor, midnight)
+  order.is_safe(usage, surfaces, reading, floor, midnight)
 }
 
 const there_and_back: List<Cell> = [at(1, 0), at(2, 0), at(1, 0), at(0, 0)]
@@ -77,4 +80,13 @@ test "an order's action has to be what the rest of it says" {
   expect is_allowed(there_and_back, [], action: action) == (action == :go_to_dock)
   expect is_allowed([], [], action: action) == (action == :wait)
   expect not is_allowed([], [], territory: [at(2, 0)], action: action)
+}
+
+test "work has to be on the robot's surfaces, though its route and territory needn't be" {
+  (surface, both) = (each(Surface.all), [at(1, 0), at(2, 0)])
+  expect is_allowed(there_and_back, [at(1, 0)], territory: both, surfaces: [surface])
+    == (surface == :hard)
+  expect is_allowed(there_and_back, [at(2, 0)], territory: both, surfaces: [surface])
+    == (surface == :carpet)
+  expect not is_allowed(there_and_back, both, surfaces: [surface])
 }

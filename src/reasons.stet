@@ -63,7 +63,7 @@ fn crew_causes(floor: Floor, shift: Shift, survey: Survey, now: Moment) -> Layer
   work = survey.is_work.cells_where((_, is_work) => is_work)
   for id, robot in shift.crew {
     reading = robot.reading else panic("a robot joins a shift by checking in")
-    worker = Worker { id, usage: robot.usage, reading }
+    worker = Worker { id, usage: robot.usage, surfaces: robot.surfaces, reading }
     (condition, is_removed) = (robot.condition(now), not floor.robots.has(id))
     approaches = survey.moves_from(reading.position)
     for cell in work {

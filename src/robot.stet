@@ -1,6 +1,7 @@
 // A robot, and what its work costs it.
 import json { Json }
 import ./grid { Cell }
+import ./room { Surfaces }
 
 // How long an order lasts. A robot that hasn't checked in for this long has to stop working.
 pub const order_lifetime = 5m
@@ -39,7 +40,14 @@ pub data Reading is Json {
   status: Status,
 }
 
-pub data Robot { name: RobotName, usage: Usage, reading: Reading? = none }
+pub const any_surface: Surfaces = [:hard, :carpet]
+
+pub data Robot {
+  name: RobotName,
+  usage: Usage,
+  surfaces: Surfaces = any_surface,  // those that it can clean
+  reading: Reading? = none,
+}
 
 pub fn Robot.order_expiry(self) -> Moment? { @reading.map(last => last.at + order_lifetime) }
 

@@ -7,6 +7,9 @@ pub type Priority = high | normal | low
 
 pub type Surface = hard | carpet
 
+pub type Surfaces = List<Surface>
+  where it.size == 1 or (it.size == 2 and it[0] != it[1]), "must be hard, carpet or both"
+
 // A room is the floor cells of its areas.
 pub data Room { areas: Areas, priority: Priority, surface: Surface }
 

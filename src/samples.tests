@@ -37,6 +37,10 @@ pub fn add_room(
   floor.rooms["room-{floor.rooms.size + 1}"] = Room { areas: [area], priority, surface }
 }
 
+pub fn add_robot_for(edit floor: Floor, id: RobotId, surface: Surface) {
+  floor.add_robot(id, Robot { name: "robot {id}", usage, surfaces: [surface] })
+}
+
 // Returns a robot's next reading, and first adds the robot if it's new.
 pub fn reading_of(
   edit floor: Floor,

@@ -20,7 +20,9 @@ pub fn choose(survey: Survey) -> List<Seed> {
 
   // The weakest go first, so that they get the nearest work.
   for worker in newcomers.sorted_by(worker => worker.capacity()) {
-    if new_seed(survey, work, worker, seeds) is some(seed) { seeds.push(seed) }
+    suited = work.filter(cell => survey.is_work_for(cell, worker))
+    rivals = seeds.filter(seed => seed.worker.surfaces.any(surface => worker.surfaces.has(surface)))
+    if new_seed(survey, suited, worker, rivals) is some(seed) { seeds.push(seed) }
   }
 
   seeds
@@ -28,7 +30,9 @@ pub fn choose(survey: Survey) -> List<Seed> {
 
 // A robot that's partway through a territory carries on from the nearest of its cells.
 fn seed_in_own_work(survey: Survey, work: [Cell], worker: Worker) -> Seed? {
-  own = work.filter(cell => survey.holders.at(cell) == worker.id)
+  own = work.filter(
+    cell => survey.holders.at(cell) == worker.id and survey.is_work_for(cell, worker)
+  )
   if own.is_empty() { return none }
 
   approaches = survey.moves_from(worker.reading.position)

@@ -3,9 +3,10 @@ import ./floor { Floor }
 import ./grid { Cell, Layer }
 import ./paths { Distances }
 import ./robot { Reading, RobotId, Usage }
+import ./room { Surface, Surfaces }
 
 // A robot that's ready for work.
-pub data Worker { id: RobotId, usage: Usage, reading: Reading }
+pub data Worker { id: RobotId, usage: Usage, surfaces: Surfaces, reading: Reading }
 
 pub fn Worker.has_water_for(self, cells: Int) -> Bool {
   @usage.water_needed(cells) <= @reading.water_ml
@@ -26,6 +27,7 @@ pub fn Worker.capacity(self) -> Int {
 pub data Survey {
   is_open: Layer<Bool>,
   is_work: Layer<Bool>,  // whether a cell is dirty, and has a route to a dock
+  surfaces: Layer<Surface>,
   moves_to_dock: Distances,
   workers: List<Worker>,
   holders: Layer<RobotId?>,
@@ -38,11 +40,15 @@ pub fn Survey.new(floor: Floor, now: Moment, asking: RobotId? = none) -> Survey 
   is_work = moves_to_dock.map((cell, moves) => moves is not none and floor.is_dirty(cell))
   workers = floor.robots.filter_map((id, robot) => {
     if robot.condition(now) is not :ready { return none }
-    Worker { id, usage: robot.usage, reading: try robot.reading }
+    Worker { id, usage: robot.usage, surfaces: robot.surfaces, reading: try robot.reading }
   })
 
   holders = is_open.map((cell, _) => floor.holder(cell, now))
-  Survey { is_open, is_work, moves_to_dock, workers, holders, asking }
+  Survey { is_open, is_work, surfaces: floor.surfaces(), moves_to_dock, workers, holders, asking }
+}
+
+pub fn Survey.is_work_for(self, cell: Cell, worker: Worker) -> Bool {
+  @is_work.at(cell) and worker.surfaces.has(@surfaces.at(cell))
 }
 
 // Returns the robot that this cell can't be taken from, since it wouldn't hear of that.

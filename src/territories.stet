@@ -3,6 +3,9 @@
 // All territories grow at once, a cell at a time, and the robot with the least to do goes next. A
 // tour of n connected cells never takes more than 2(n - 1) moves, so a territory is charged two
 // moves for each cell that it adds, and stops growing when its robot can't afford another.
+//
+// A territory that can only grow across work that isn't for its robot waits for all the others, so
+// that it doesn't cut off a robot that could do that work.
 import ./grid { Cell, Layer }
 import ./robot { RobotId }
 import ./seeds { Seed }
@@ -24,7 +27,7 @@ pub fn draw(survey: Survey) -> Territories {
 
   var growers = chosen.map(seed => {
     kept = survey.is_work.cells_where(
-      (cell, is_work) => is_work and survey.keeper(cell) == seed.worker.id
+      (cell, _) => survey.keeper(cell) == seed.worker.id and survey.is_work_for(cell, seed.worker)
     )
     Grower { worker: seed.worker, moves: seed.trip, load: kept.size }
   })
@@ -34,14 +37,14 @@ pub fn draw(survey: Survey) -> Territories {
     growers[i].reach(survey, edit land, Step { from: seed.cell, to: seed.cell })
   }
 
-  while growers.find_min_by(grower => grower.load) is some(i) {
+  while growers.find_min_by(grower => (grower.has_to_cross(), grower.load)) is some(i) {
     if not growers[i].grow(survey, edit land) { _ = growers.remove(i) }
   }
 
   Territories { owners: land.owners, seeds: chosen }
 }
 
-// A cell that needs no cleaning is reached without being owned. It only joins a territory if it
+// A cell that a robot won't clean is reached without being owned. It only joins its territory if it
 // turns out to be on the way to some work.
 data Land { owners: Layer<RobotId?>, reached_from: Layer<Cell?> }
 
@@ -65,15 +68,21 @@ data Grower {
   load: Int,  // the work that it keeps from its last order, and the other cells that it has reached
   steps_to_work: Deque<Step> = Deque(),
   other_steps: Deque<Step> = Deque(),
+  steps_across_work: Deque<Step> = Deque(),  // to work that isn't for this robot
 }
+
+fn Grower.has_to_cross(self) -> Bool { @steps_to_work.is_empty() and @other_steps.is_empty() }
 
 // Tries one more step, and returns false once the territory is complete.
 fn Grower.grow(edit self, survey: Survey, edit land: Land) -> Bool {
   if not @worker.can_afford(@moves + 2, @cells + 1) { return false }
-  step = @steps_to_work.pop_front() else @other_steps.pop_front() else return false
+  step = @steps_to_work.pop_front()
+    else @other_steps.pop_front()
+    else @steps_across_work.pop_front()
+    else return false
   if land.reached_from.at(step.to) is not none { return true }
 
-  if survey.is_work.at(step.to) {
+  if survey.is_work_for(step.to, @worker) {
     added = land.bridge_to(step.from) + [step.to]
     @moves += 2 * added.size
     @cells += 1
@@ -91,7 +100,14 @@ fn Grower.reach(edit self, survey: Survey, edit land: Land, step: Step) {
   for next in step.to.neighbors() {
     if not survey.is_available(next, @worker.id) { continue }
     if land.reached_from.at(next) is not none { continue }
-    edit steps = if survey.is_work.at(next) { @steps_to_work } else { @other_steps }
+    edit steps = if survey.is_work_for(next, @worker) {
+      @steps_to_work
+    } else if survey.is_work.at(next) {
+      @steps_across_work
+    } else {
+      @other_steps
+    }
+
     steps.push_back(Step { from: step.to, to: next })
   }
 }

@@ -1,5 +1,5 @@
 import ./floor { Floor }
-import ./samples { at, midnight, place, running, shut }
+import ./samples { add_robot_for, add_room, at, midnight, place, rectangle, running, shut }
 
 // Shows each cell's owner by its id.
 fn picture(floor: Floor, now: Moment = midnight) -> List<Text> {
@@ -57,4 +57,15 @@ test "what's behind a closed door is left until it opens" {
   shut(edit floor, at(3, 0), until: midnight + 1m)
   expect picture(floor) == ["D11..."]
   expect picture(floor, midnight + 1m) == ["D11111"]
+}
+
+test "a territory doesn't cross work that another robot can do" {
+  var floor = running(["D........."])
+  add_room(edit floor, rectangle(2, 0, 7), surface: :carpet)
+  add_robot_for(edit floor, 1, :hard)
+  add_robot_for(edit floor, 2, :carpet)
+  place(edit floor, 1, at(0, 0))
+  expect picture(floor) == ["D111111111"]
+  place(edit floor, 2, at(9, 0))
+  expect picture(floor) == ["D12222222."]
 }
