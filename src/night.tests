@@ -9,13 +9,14 @@ import ./grid { Cell }
 import ./order { Order }
 import ./reasons { Reason }
 import ./report { Finding, Report }
-import ./robot { Reading, Robot, RobotId, Status, Usage }
-import ./room { Priority, Room, Surface }
+import ./robot { any_surface, Reading, Robot, RobotId, Status, Usage }
+import ./room { Priority, Room, Surface, Surfaces }
 import ./samples { at, midnight, running }
 
 data Machine {
   id: RobotId,
   usage: Usage,
+  surfaces: Surfaces,
   position: Cell,
   battery: Int,
   water: Int,
@@ -51,10 +52,17 @@ fn World.next_number(edit self) -> Int {
   @numbers_used
 }
 
-fn World.add_machine(edit self, usage: Usage, position: Cell, battery: Int, water: Int) {
+fn World.add_machine(
+  edit self,
+  usage: Usage,
+  position: Cell,
+  battery: Int,
+  water: Int,
+  surfaces: Surfaces = any_surface,
+) {
   id = @next_number()
-  @machines.push(Machine { id, usage, position, battery, water })
-  @floor.add_robot(id, Robot { name: "{id}", usage })
+  @machines.push(Machine { id, usage, surfaces, position, battery, water })
+  @floor.add_robot(id, Robot { name: "{id}", usage, surfaces })
 }
 
 fn World.symbol(self, cell: Cell) -> u8? { @map.get(cell.y)?.get(cell.x) }
@@ -78,6 +86,14 @@ fn World.room_at(self, cell: Cell) -> Text? {
   }
 
   none
+}
+
+fn World.surface(self, cell: Cell) -> Surface {
+  @room_at(cell).map(name => @rooms[name].surface) else :hard
+}
+
+fn World.is_work_for(self, machine: Machine, cell: Cell) -> Bool {
+  @symbol(cell) == '.' and not @cleaned.has(cell) and machine.surfaces.has(@surface(cell))
 }
 
 fn World.is_closed(self, cell: Cell) -> Bool {
@@ -161,8 +177,7 @@ fn World.expect_sound_order(self, i: Int) {
   expect flood(order.territory.first_items(1), cell => territory.has(cell)).size
     == order.territory.size
   expect order.territory.all(cell => @is_clear(cell))
-  expect order.clean
-    == order.territory.filter(cell => @symbol(cell) == '.' and not @cleaned.has(cell))
+  expect order.clean == order.territory.filter(cell => @is_work_for(@machines[i], cell))
   expect order.clean.is_empty() or (@shift is not none and status == :ready)
   expect (order.action == :clean) == (order.clean.size > 0)
   expect (order.action == :wait) == order.route.is_empty()
@@ -234,7 +249,8 @@ fn Machine.has_charge_for(self, moves: Int) -> Bool {
 }
 
 // All that keeps a robot from cleaning a cell, if going there and on to a dock takes these moves.
-fn World.troubles(self, machine: Machine, moves: Int) -> List<Reason> {
+fn World.troubles(self, machine: Machine, cell: Cell, moves: Int) -> List<Reason> {
+  if not machine.surfaces.has(@surface(cell)) { return [:wrong_surface] }
   troubles: List<(Reason, Bool)> = [
     (:robot_stuck, machine.status == :stuck),
     (:robot_paused, machine.status == :paused),
@@ -256,6 +272,10 @@ fn World.expect_true_reason(self, missed: Finding, troubles: Map<RobotId, List<R
 
   match reason {
     :no_robot => expect troubles.is_empty()
+    :wrong_surface => {
+      expect troubles.has(missed.robot else panic("the reason names a robot"))
+      expect troubles.all((_, own) => own == [:wrong_surface])
+    }
 
     // A closure doesn't hide that no robot was fit for the work.
     :was_closed => {
@@ -286,7 +306,7 @@ fn World.expect_true_report(self) {
     } else if in_reach.has(cell) {
       expect outcome == :missed
       troubles = routes.filter_map(((machine, moves)) => {
-        (machine.id, @troubles(machine, in_reach[cell] + try moves.get(cell)))
+        (machine.id, @troubles(machine, cell, in_reach[cell] + try moves.get(cell)))
       })
 
       @expect_true_reason(finding, Map.of_pairs(troubles))
@@ -499,7 +519,7 @@ fn World.use_up_supplies(edit self) {
     for cell, moves in flood([machine.position], cell => @is_clear(cell)) {
       if held.has(cell) { continue }
       if @symbol(cell) == '.' and in_reach.has(cell) and not @cleaned.has(cell) {
-        expect not @troubles(machine, moves + in_reach[cell]).is_empty()
+        expect not @troubles(machine, cell, moves + in_reach[cell]).is_empty()
       }
     }
   }
@@ -511,7 +531,8 @@ fn World.use_up_supplies(edit self) {
 }
 
 // After the events, the night has two endings. In one, the robots aren't resupplied. In the other,
-// every robot is made ready with ample supplies, and has to clean all in reach.
+// every robot is made ready with ample supplies, and has to clean all in reach that
+// it has the surface for.
 fn World.play_to_the_end(edit self, events: [Event]) {
   for event in events { @play(event) }
   if @shift is none { @start_shift() }
@@ -528,10 +549,12 @@ fn World.play_to_the_end(edit self, events: [Event]) {
   }
 
   near_docks = @near_docks(cell => @is_clear(cell))
-  starts = @machines.map(machine => machine.position).filter(cell => near_docks.has(cell))
+  at_large = @machines.filter(machine => near_docks.has(machine.position))
   _ = @finish(moves_per_turn: max(4, near_docks.size / 10))
-  for cell, _ in flood(starts, cell => @is_clear(cell)) {
-    expect @cleaned.has(cell) or @symbol(cell) == 'D'
+  for machine in at_large {
+    for cell, _ in flood([machine.position], cell => @is_clear(cell)) {
+      expect not @is_work_for(machine, cell)
+    }
   }
 
   @expect_true_report()
@@ -564,7 +587,26 @@ fn World.add_random_machine(edit self, edit rng: random.Rng) {
 
   places = @cells().filter(cell => not @is_wall(cell))
   position = places[rng.below(places.size)]
-  @add_machine(usage, position, rng.below(6 * places.size), rng.below(2 * places.size))
+  (battery, water) = (rng.below(6 * places.size), rng.below(2 * places.size))
+  @add_machine(usage, position, battery, water, random_surfaces(edit rng))
+}
+
+fn random_surfaces(edit rng: random.Rng) -> Surfaces {
+  match rng.below(4) {
+    0 => [:hard]
+    1 => [:carpet]
+    else => any_surface
+  }
+}
+
+// One floor in three starts with none.
+fn World.add_random_rooms(edit self, edit rng: random.Rng) {
+  if rng.below(3) == 0 { return }
+  for name in 0..10 {
+    area = @area(@cell(rng.below(60), rng.below(60)), 1 + rng.below(6), 1 + rng.below(6))
+    (priority, surface) = (Priority.all[rng.below(3)], Surface.all[rng.below(2)])
+    @put_room("{name}", Room { areas: [area], priority, surface })
+  }
 }
 
 test "every order is sound, and all that can be cleaned is, whatever happens" (
@@ -580,9 +622,11 @@ test "every order is sound, and all that can be cleaned is, whatever happens" (
       if i == 2 { at(5, 5) } else { at(0, 0) },
       rng.below(200),
       rng.below(60),
+      random_surfaces(edit rng),
     )
   }
 
+  world.add_random_rooms(edit rng)
   world.play_to_the_end(events)
 }
 
@@ -597,6 +641,7 @@ test "the same holds for long nights, on floors of any shape, with many robots" 
   wall_percent = rng.below(40)
   var world = World(random_map(edit rng, width, height, wall_percent, docks))
   for _ in 0..=rng.below(12) { world.add_random_machine(edit rng) }
+  world.add_random_rooms(edit rng)
   world.play_to_the_end(events)
 }
 

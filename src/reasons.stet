@@ -22,6 +22,7 @@ pub table Reason   | is_reachable: Bool | explanation: Literal {
   robot_paused     | true               | "A robot that could have cleaned it was paused."
   no_water         | true               | "The robots lacked the water to clean it."
   low_battery      | true               | "The robots lacked the charge to clean it and get back to a dock."
+  wrong_surface    | true               | "The robots that could get to it can't clean its surface."
   no_robot         | true               | "No robot on the shift had a route to it."
 }
 
@@ -68,8 +69,14 @@ fn crew_causes(floor: Floor, shift: Shift, survey: Survey, now: Moment) -> Layer
     approaches = survey.moves_from(reading.position)
     for cell in work {
       trip = survey.trip(approaches, cell) else continue
-      reason =
-        robot_reason(condition, worker.has_water_for(1), worker.can_afford(trip, 1), is_removed)
+      has_surface = survey.is_work_for(cell, worker)
+      reason = robot_reason(
+        has_surface,
+        condition,
+        worker.has_water_for(1),
+        worker.can_afford(trip, 1),
+        is_removed,
+      )
       if Int(reason) < Int(found.at(cell).reason) { found.set(cell, Cause { reason, robot: id }) }
     }
   }
@@ -78,16 +85,18 @@ fn crew_causes(floor: Floor, shift: Shift, survey: Survey, now: Moment) -> Layer
 }
 
 table robot_reason(
+  has_surface: Bool,
   condition: Condition,
   has_water: Bool,
   can_afford: Bool,
   is_removed: Bool,
 ) -> Reason {
-  :stuck                 | _     | _     | _    => :robot_stuck
-  _                      | false | _     | _    => :no_water
-  _                      | _     | false | _    => :low_battery
-  _                      | _     | _     | true => :robot_removed
-  :silent or :never_seen | _     | _     | _    => :robot_silent
-  :paused                | _     | _     | _    => :robot_paused
-  :ready                 | _     | _     | _    => :out_of_time
+  false | _                      | _     | _     | _    => :wrong_surface
+  _     | :stuck                 | _     | _     | _    => :robot_stuck
+  _     | _                      | false | _     | _    => :no_water
+  _     | _                      | _     | false | _    => :low_battery
+  _     | _                      | _     | _     | true => :robot_removed
+  _     | :silent or :never_seen | _     | _     | _    => :robot_silent
+  _     | :paused                | _     | _     | _    => :robot_paused
+  _     | :ready                 | _     | _     | _    => :out_of_time
 }

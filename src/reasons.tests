@@ -1,4 +1,7 @@
-import ./samples { at, floor_of, midnight, place, running, shut }
+import ./robot { Status }
+import ./samples {
+  add_robot_for, add_room, at, floor_of, midnight, place, rectangle, running, shut,
+}
 
 fn cause_at(floor: Floor, x: Int, now: Moment = midnight) -> Cause {
   causes(floor, floor.shift else panic("a shift is running"), now).at(at(x, 0))
@@ -80,4 +83,18 @@ test "a closure that has ended isn't blamed if no robot was left to do the work"
   expect cause_at(floor, 3, morning) == Cause { reason: :robot_silent, robot: 1 }
   floor.remove_robot(1, midnight)
   expect cause_at(floor, 3, morning) == Cause { reason: :robot_removed, robot: 1 }
+}
+
+test "a robot that lacks a cell's surface gives no other reason, and any other robot's comes first" {
+  var floor = running(["D..D#D."])
+  add_room(edit floor, rectangle(2, 0, 5), surface: :carpet)
+  add_robot_for(edit floor, 1, :hard)
+  supply = each(0, 99)
+  place(edit floor, 1, at(0, 0), supply, supply, status: each(Status.all))
+  if each(false, true) { floor.remove_robot(1, midnight) }
+  expect cause_at(floor, 2, midnight + each(0s, 1h)) == Cause { reason: :wrong_surface, robot: 1 }
+  expect cause_at(floor, 6) == Cause { reason: :no_robot }
+
+  place(edit floor, 2, at(3, 0), battery_mwh: 0)
+  expect cause_at(floor, 2) == Cause { reason: :low_battery, robot: 2 }
 }
