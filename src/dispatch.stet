@@ -141,7 +141,7 @@ fn Plan.order_for(self, worker: Worker, floor: Floor) -> Order {
 
 fn Plan.work_order(self, seed: Seed) -> Order {
   is_inside = @territories.owners.map((_, owner) => owner == seed.worker.id)
-  is_work = is_inside.map((cell, inside) => inside and @survey.is_work_for(cell, seed.worker))
+  is_work = is_inside.map((cell, inside) => inside and seed.is_to_clean(cell, @survey))
   tour = tours.tour(is_inside, is_work, seed.cell)
   way_back = paths.path_to_start(@survey.moves_to_dock, tour[tour.size - 1])
 

@@ -1,5 +1,6 @@
 import ./grid { Cell }
 import ./robot { Amount, Reading, Status }
+import ./room { Priority }
 import ./samples {
   add_robot_for, add_room, at, floor_of, midnight, place, reading_of, rectangle, running, shut,
 }
@@ -137,4 +138,22 @@ test "a robot's reason for being idle leaves out the surfaces that it lacks" {
 
   place(edit floor, 1, at(0, 0), cleaned: [at(3, 0)])
   expect ask(edit floor, 1, at(0, 0), battery_mwh: 0, water_ml: 0).reason == :nothing_to_do
+}
+
+test "the robot that asks gets the last urgent cell, though a weaker one is ready for it" {
+  var floor = running(["D...."])
+  add_room(edit floor, rectangle(4, 0), priority: each(Priority.high, :normal))
+  add_room(edit floor, rectangle(1, 0, 3), priority: :low)
+  place(edit floor, 1, at(0, 0), battery_mwh: 99)
+  expect ask(edit floor, 2, at(0, 0)).clean == [at(4, 0)]
+  expect ask(edit floor, 1, at(0, 0), battery_mwh: 99).clean == along_top([1, 2, 3])
+}
+
+test "a robot leaves its own work for a room that has become more urgent" {
+  var floor = running(["D....."])
+  expect ask(edit floor, 1, at(0, 0), water_ml: 2).clean == along_top([1, 2])
+  for x in [3, 5] { add_room(edit floor, rectangle(x, 0), priority: :high) }
+
+  order = ask(edit floor, 1, at(0, 0))
+  expect order.clean == along_top([3, 5]) and order.territory == along_top([3, 4, 5])
 }

@@ -5,7 +5,7 @@ import ./closure { Closure }
 import ./grid { marks, Cell, Grid, Layer }
 import ./paths { Distances }
 import ./robot { Reading, Robot, RobotId }
-import ./room { Room, Surface }
+import ./room { Priority, Room, Surface }
 import ./shift { Shift }
 
 pub const max_robots = 32
@@ -118,6 +118,29 @@ pub fn Floor.surfaces(self) -> Layer<Surface> {
 
   carpeted = room.covered(@grid, @rooms, (_, room) => room.surface is :carpet)
   carpeted.map((_, is_carpet) => if is_carpet { Surface.carpet } else { :hard })
+}
+
+// A cell that's in no room is normal.
+pub spec fn Floor.priority(self, cell: Cell) -> Priority {
+  is_high = any _, room in @rooms { room.priority is :high and room.covers(cell) }
+  is_low = any _, room in @rooms { room.priority is :low and room.covers(cell) }
+  if is_high { :high } else if is_low { :low } else { :normal }
+}
+
+pub fn Floor.priorities(self) -> Layer<Priority> {
+  claim every cell: Cell {
+    if @grid.tiles.has(cell) { result.has(cell) and result.at(cell) == @priority(cell) }
+  }
+
+  high = room.covered(@grid, @rooms, (_, room) => room.priority is :high)
+  low = room.covered(@grid, @rooms, (_, room) => room.priority is :low)
+  high.map((cell, is_high) => if is_high {
+    Priority.high
+  } else if low.at(cell) {
+    :low
+  } else {
+    :normal
+  })
 }
 
 pub fn Floor.closures_in_force(self, now: Moment) -> Map<Text, Closure> {

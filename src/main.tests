@@ -882,6 +882,50 @@ test "a robot that cleans a surface that it lacks still gets the credit" {
   })
 }
 
+test "a robot is given the most urgent room first, and then the rest" {
+  with_server(() => {
+    _ = (add_floor("ground", ["D..#..", "......"]), start_shift())
+    _ = put_room("lobby", [rectangle(3, 0, 3, 1), rectangle(4, 0, 2, 2)], priority: "high")
+    _ = put_room("hall", [rectangle(2, 0, 2, 2)])
+    (a, lobby) = (add_example_robot("A"), [at(4, 0), at(5, 0), at(4, 1), at(5, 1)])
+    expect given(example_check_in(a, 1, 0)) == lobby
+    expect supervisor().get("/floors/ground/territories").json_at("picture")
+      == `["D..#aa","....aa"]`
+
+    news = json.object()
+      .put("sequence", 2)
+      .put("position", at(4, 1))
+      .put("battery_mwh", 9000)
+      .put("water_ml", 800)
+      .put("cleaned", lobby)
+    expect given(a.post("/check-ins", news.finish()))
+      == [at(1, 0), at(2, 0), at(0, 1), at(1, 1), at(2, 1), at(3, 1)]
+  })
+}
+
+test "an urgent cell only comes first for a robot that has the charge for it" {
+  with_server(() => {
+    _ = (add_floor("ground", ["D......"]), start_shift())
+    _ = put_room("lobby", [rectangle(6, 0)], priority: "high")
+    a = add_example_robot("A")
+    lesser = given(a.post("/check-ins", check_in_body(1, 0, "", battery_mwh: 569, water_ml: 800)))
+    expect not lesser.is_empty() and not lesser.has(at(6, 0))
+    expect given(a.post("/check-ins", check_in_body(2, 0, "", battery_mwh: 570, water_ml: 800)))
+      == [at(6, 0)]
+  })
+}
+
+test "a robot takes the next priority while another holds the urgent work" {
+  with_server(() => {
+    _ = (add_floor("ground", ["D......D"]), start_shift())
+    _ = put_room("lobby", [rectangle(1, 0)], priority: "high")
+    _ = put_room("store", [rectangle(5, 0, 2)], priority: "low")
+    (a, b) = (add_example_robot("A"), add_example_robot("B"))
+    expect given(example_check_in(a, 1, 0)) == [at(1, 0)]
+    expect given(example_check_in(b, 1, 7)) == along_top([2, 3, 4])
+  })
+}
+
 // A test counts running out of CPU time in a change as two panics.
 table Bug      | panics: Int {
   unsafe_order | 0

@@ -92,6 +92,10 @@ fn World.surface(self, cell: Cell) -> Surface {
   @room_at(cell).map(name => @rooms[name].surface) else :hard
 }
 
+fn World.priority(self, cell: Cell) -> Priority {
+  @room_at(cell).map(name => @rooms[name].priority) else :normal
+}
+
 fn World.is_work_for(self, machine: Machine, cell: Cell) -> Bool {
   @symbol(cell) == '.' and not @cleaned.has(cell) and machine.surfaces.has(@surface(cell))
 }
@@ -177,7 +181,7 @@ fn World.expect_sound_order(self, i: Int) {
   expect flood(order.territory.first_items(1), cell => territory.has(cell)).size
     == order.territory.size
   expect order.territory.all(cell => @is_clear(cell))
-  expect order.clean == order.territory.filter(cell => @is_work_for(@machines[i], cell))
+  @expect_most_urgent(@machines[i], order, @holders())
   expect order.clean.is_empty() or (@shift is not none and status == :ready)
   expect (order.action == :clean) == (order.clean.size > 0)
   expect (order.action == :wait) == order.route.is_empty()
@@ -202,6 +206,31 @@ fn World.expect_sound_order(self, i: Int) {
 
   expect left >= if order.action == :clean { usage.reserve_mwh } else { 0 }
   expect order.clean.size * usage.water_ml <= water
+}
+
+// The priorities of the cells that are open to a robot, from the highest.
+fn World.open_priorities(self, machine: Machine, holders: Map<Cell, RobotId>) -> List<Priority> {
+  if @shift is none or machine.status != :ready or machine.water < machine.usage.water_ml {
+    return []
+  }
+
+  to_dock = @near_docks(cell => @is_clear(cell))
+  open = flood([machine.position], cell => @is_clear(cell)).filter_map((cell, moves) => {
+    is_free = (holders.get(cell) else machine.id) == machine.id
+    has_charge = machine.has_charge_for(moves + try to_dock.get(cell))
+    if is_free and has_charge and @is_work_for(machine, cell) { @priority(cell) } else { none }
+  })
+
+  [Priority.high, :normal, :low].filter(priority => open.has(priority))
+}
+
+// The order cleans all of its territory that has the highest open priority, and nothing else.
+fn World.expect_most_urgent(self, machine: Machine, order: Order, holders: Map<Cell, RobotId>) {
+  open = @open_priorities(machine, holders)
+  expect order.action == :clean or open.size <= 1
+  expect order.clean == order.territory.filter(
+    cell => @is_work_for(machine, cell) and @priority(cell) == open.first()
+  )
 }
 
 // Follows a robot's order for some moves, or until something is in the way, and then checks in.
@@ -450,9 +479,24 @@ fn World.expect_true_holds(self) {
   holders = @holders()
   for cell in @cells() { expect @floor.holder(cell, @now) == holders.get(cell) }
   expect @floor.has_held_cells(@now) == (holders.size > 0)
-  for (worker, order) in dispatch.preview(@floor, @now) {
+  view = dispatch.preview(@floor, @now)
+  for (worker, order) in view {
     expect order.reason != :planning_failed
     expect order.territory.all(cell => not holders.has(cell) or holders[cell] == worker.id)
+  }
+
+  // In the view, a cell that's shown as one robot's counts as held, and none is idle if it needn't
+  // be.
+  var taken = holders
+  for (worker, order) in view {
+    for cell in order.territory { taken[cell] = worker.id }
+  }
+
+  for (worker, order) in view {
+    machine =
+      @machines.first_where(machine => machine.id == worker.id) else panic("it's in service")
+    @expect_most_urgent(machine, order, taken)
+    expect order.action == :clean or @open_priorities(machine, taken).is_empty()
   }
 }
 

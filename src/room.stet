@@ -2,8 +2,12 @@
 import ./area { Area, Areas }
 import ./grid { Cell, Grid, Layer }
 
-// The most urgent comes first.
-pub type Priority = high | normal | low
+// Planning relies on the most urgent coming first.
+pub table Priority | urgency: Int {
+  high             | 2
+  normal           | 1
+  low              | 0
+}
 
 pub type Surface = hard | carpet
 

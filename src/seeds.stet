@@ -1,25 +1,55 @@
 // Chooses the cell that each robot's territory grows from.
 import ./grid { Cell }
+import ./robot { RobotId }
+import ./room { Priority }
 import ./survey { Survey, Worker }
 import ./paths
 
 // `trip` is the moves that it takes to drive to the cell, and from there to a dock.
 pub data Seed { worker: Worker, cell: Cell, trip: Int }
 
-// A worker that can't afford to clean any cell gets no seed.
+// All that a robot cleans on one order has the priority of its seed.
+pub fn Seed.is_to_clean(self, cell: Cell, survey: Survey) -> Bool {
+  survey.is_work_for(cell, @worker) and survey.priorities.at(cell) == survey.priorities.at(@cell)
+}
+
+// Each worker is seeded in the highest priority that has a cell left for it. One that can't afford
+// to clean any cell gets no seed.
 pub fn choose(survey: Survey) -> List<Seed> {
-  work = survey.is_work.cells_where((_, is_work) => is_work)
+  // The others are only left a share. If they took all of the asking robot's most urgent work, it
+  // would be left idle or given lesser work, so it chooses first when there's any of that.
+  asking = survey.workers.first_where(worker => worker.id == survey.asking)
+  first: RobotId? = if asking is some(worker) and survey.priorities_open_to(worker).size > 1 {
+    worker.id
+  } else {
+    none
+  }
+
+  var seeds = List<Seed>()
+  for priority in Priority.all {
+    work = survey.is_work.cells_where(
+      (cell, is_work) => is_work and survey.priorities.at(cell) == priority
+    )
+    if work.is_empty() { continue }
+    unseeded = survey.workers.filter(worker => not seeds.any(seed => seed.worker.id == worker.id))
+    seeds.append(choose_in(survey, work, unseeded, first))
+  }
+
+  seeds
+}
+
+fn choose_in(survey: Survey, work: [Cell], workers: [Worker], first: RobotId?) -> List<Seed> {
   var seeds = List<Seed>()
   var newcomers = List<Worker>()
-  for worker in survey.workers {
+  for worker in workers {
     match seed_in_own_work(survey, work, worker) {
       some(seed) => seeds.push(seed)
       none => newcomers.push(worker)
     }
   }
 
-  // The weakest go first, so that they get the nearest work.
-  for worker in newcomers.sorted_by(worker => worker.capacity()) {
+  // After `first`, the weakest go first, so that they get the nearest work.
+  for worker in newcomers.sorted_by(worker => (worker.id != first, worker.capacity())) {
     suited = work.filter(cell => survey.is_work_for(cell, worker))
     rivals = seeds.filter(seed => seed.worker.surfaces.any(surface => worker.surfaces.has(surface)))
     if new_seed(survey, suited, worker, rivals) is some(seed) { seeds.push(seed) }

@@ -3,7 +3,7 @@ import ./floor { Floor }
 import ./grid { Cell, Layer }
 import ./paths { Distances }
 import ./robot { Reading, RobotId, Usage }
-import ./room { Surface, Surfaces }
+import ./room { Priority, Surface, Surfaces }
 
 // A robot that's ready for work.
 pub data Worker { id: RobotId, usage: Usage, surfaces: Surfaces, reading: Reading }
@@ -28,6 +28,7 @@ pub data Survey {
   is_open: Layer<Bool>,
   is_work: Layer<Bool>,  // whether a cell is dirty, and has a route to a dock
   surfaces: Layer<Surface>,
+  priorities: Layer<Priority>,
   moves_to_dock: Distances,
   workers: List<Worker>,
   holders: Layer<RobotId?>,
@@ -44,7 +45,8 @@ pub fn Survey.new(floor: Floor, now: Moment, asking: RobotId? = none) -> Survey 
   })
 
   holders = is_open.map((cell, _) => floor.holder(cell, now))
-  Survey { is_open, is_work, surfaces: floor.surfaces(), moves_to_dock, workers, holders, asking }
+  (surfaces, priorities) = (floor.surfaces(), floor.priorities())
+  Survey { is_open, is_work, surfaces, priorities, moves_to_dock, workers, holders, asking }
 }
 
 pub fn Survey.is_work_for(self, cell: Cell, worker: Worker) -> Bool {
@@ -67,4 +69,17 @@ pub fn Survey.moves_from(self, cell: Cell) -> Distances { paths.distances(@is_op
 pub fn Survey.trip(self, approaches: Distances, cell: Cell) -> Int? {
   approach = try approaches.at(cell)
   approach + try @moves_to_dock.at(cell)
+}
+
+// The priorities of the cells that this robot could be sent to clean now.
+pub fn Survey.priorities_open_to(self, worker: Worker) -> List<Priority> {
+  approaches = @moves_from(worker.reading.position)
+  open = @is_work.cells_where((cell, _) => {
+    @is_work_for(cell, worker)
+      and @is_available(cell, worker.id)
+      and @trip(approaches, cell) is some(moves)
+      and worker.can_afford(moves, 1)
+  })
+
+  Priority.all.filter(priority => open.any(cell => @priorities.at(cell) == priority))
 }

@@ -9,7 +9,7 @@
 import ./grid { Cell, Layer }
 import ./robot { RobotId }
 import ./seeds { Seed }
-import ./survey { Survey, Worker }
+import ./survey { Survey }
 
 // A cell has one owner at most, so territories can't overlap.
 pub data Territories { owners: Layer<RobotId?>, seeds: List<Seed> }
@@ -27,9 +27,9 @@ pub fn draw(survey: Survey) -> Territories {
 
   var growers = chosen.map(seed => {
     kept = survey.is_work.cells_where(
-      (cell, _) => survey.keeper(cell) == seed.worker.id and survey.is_work_for(cell, seed.worker)
+      (cell, _) => survey.keeper(cell) == seed.worker.id and seed.is_to_clean(cell, survey)
     )
-    Grower { worker: seed.worker, moves: seed.trip, load: kept.size }
+    Grower { seed, moves: seed.trip, load: kept.size }
   })
 
   for i, seed in chosen {
@@ -62,7 +62,7 @@ fn Land.bridge_to(self, cell: Cell) -> List<Cell> {
 data Step { from: Cell, to: Cell }
 
 data Grower {
-  worker: Worker,
+  seed: Seed,
   moves: Int,  // enough to drive to the territory, tour it and get to a dock
   cells: Int = 1,  // to clean
   load: Int,  // the work that it keeps from its last order, and the other cells that it has reached
@@ -75,19 +75,19 @@ fn Grower.has_to_cross(self) -> Bool { @steps_to_work.is_empty() and @other_step
 
 // Tries one more step, and returns false once the territory is complete.
 fn Grower.grow(edit self, survey: Survey, edit land: Land) -> Bool {
-  if not @worker.can_afford(@moves + 2, @cells + 1) { return false }
+  if not @seed.worker.can_afford(@moves + 2, @cells + 1) { return false }
   step = @steps_to_work.pop_front()
     else @other_steps.pop_front()
     else @steps_across_work.pop_front()
     else return false
   if land.reached_from.at(step.to) is not none { return true }
 
-  if survey.is_work_for(step.to, @worker) {
+  if @seed.is_to_clean(step.to, survey) {
     added = land.bridge_to(step.from) + [step.to]
     @moves += 2 * added.size
     @cells += 1
-    if not @worker.can_afford(@moves, @cells) { return false }
-    for cell in added { land.owners.set(cell, @worker.id) }
+    if not @seed.worker.can_afford(@moves, @cells) { return false }
+    for cell in added { land.owners.set(cell, @seed.worker.id) }
   }
 
   @reach(survey, edit land, step)
@@ -98,9 +98,9 @@ fn Grower.reach(edit self, survey: Survey, edit land: Land, step: Step) {
   land.reached_from.set(step.to, step.from)
   if survey.keeper(step.to) is none { @load += 1 }
   for next in step.to.neighbors() {
-    if not survey.is_available(next, @worker.id) { continue }
+    if not survey.is_available(next, @seed.worker.id) { continue }
     if land.reached_from.at(next) is not none { continue }
-    edit steps = if survey.is_work_for(next, @worker) {
+    edit steps = if @seed.is_to_clean(next, survey) {
       @steps_to_work
     } else if survey.is_work.at(next) {
       @steps_across_work

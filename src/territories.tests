@@ -69,3 +69,13 @@ test "a territory doesn't cross work that another robot can do" {
   place(edit floor, 2, at(9, 0))
   expect picture(floor) == ["D12222222."]
 }
+
+test "the view gives a robot lesser work only if others have all of the more urgent" {
+  var floor = running(["D......"])
+  add_room(edit floor, rectangle(1, 0, 2), priority: :low)
+  add_room(edit floor, rectangle(6, 0), priority: :high)
+  place(edit floor, 1, at(0, 0))
+  expect picture(floor) == ["D.....1"]
+  place(edit floor, 2, at(0, 0))
+  expect picture(floor) == ["D..2221"]
+}
