@@ -8,6 +8,7 @@ import ./seeds { Seed }
 import ./survey { Survey, Worker }
 import ./territories { Territories }
 import ./tours
+import ./urgency { is_most_urgent, puts_urgent_first }
 import ./grid { Cell }
 
 pub data Answer is Json {
@@ -21,7 +22,8 @@ pub data Answer is Json {
 // What a robot is told if the planner makes a mistake, so that its news is still kept.
 pub const stand_by = Order { action: :wait, reason: :planning_failed }
 
-// Records a robot's check-in, and answers with the order that `plan` proposes, if that's safe.
+// Records a robot's check-in, and answers with the order that `plan` proposes, if that's safe and
+// passes over no work that's more urgent.
 pub fn check_in(
   edit floor: Floor,
   id: RobotId,
@@ -32,6 +34,7 @@ pub fn check_in(
   claim succeeds == is_valid(news, id, old floor)
   claim if succeeds { is_recorded(news, id, old floor, floor) } else { identical(floor, old floor) }
   claim if succeeds { can_be_followed(result, floor, id, news.reading.at) }
+  claim if succeeds { is_urgent_enough(result, floor, id, news.reading.at) }
   claim if succeeds { result.valid_until == news.reading.at + 5m }
   claim if succeeds { counts_strays(result.ignored, news, floor.grid) }
 
@@ -48,7 +51,8 @@ pub fn check_in(
   ignored = floor.record(id, news)
   robot = floor.robots.get(id) else panic("the robot is on this floor")
   worker = Worker { id, usage: robot.usage, surfaces: robot.surfaces, reading: news.reading }
-  order = checked(plan(floor, worker), worker, floor, now)
+  safe = checked(plan(floor, worker), worker, floor, now)
+  order = if is_most_urgent(safe, worker, floor, now) { safe } else { stand_by }
   floor.give(id, order.territory, now)
   Answer { shift: floor.shift?.number, valid_until: now + order_lifetime, order, ignored }
 }
@@ -82,6 +86,18 @@ pub spec fn can_be_followed(answer: Answer, floor: Floor, id: RobotId, now: Mome
         every cell in answer.order.territory { floor.holder(cell, time) == id }
       }
     }
+}
+
+// This only has to hold when the order is first given, and not for a retry.
+pub spec fn is_urgent_enough(answer: Answer, floor: Floor, id: RobotId, now: Moment) -> Bool {
+  floor.robots.get(id) is some(robot)
+    and robot.reading is some(reading)
+    and puts_urgent_first(
+      answer.order,
+      Worker { id, usage: robot.usage, surfaces: robot.surfaces, reading },
+      floor,
+      now,
+    )
 }
 
 // Whether this answer, to the check-in with this sequence, can be given again now.

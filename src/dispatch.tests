@@ -157,3 +157,15 @@ test "a robot leaves its own work for a room that has become more urgent" {
   order = ask(edit floor, 1, at(0, 0))
   expect order.clean == along_top([3, 5]) and order.territory == along_top([3, 4, 5])
 }
+
+test "an order for the wrong surface, or for lesser work, isn't passed on" {
+  var floor = running(["D...."])
+  add_room(edit floor, rectangle(1, 0), priority: :high, surface: :carpet)
+  add_room(edit floor, rectangle(2, 0), priority: :high)
+  add_robot_for(edit floor, 1, :hard)
+
+  x = each(1..=3)
+  news = CheckIn { reading: reading_of(edit floor, 1, at(0, 0), 99, 99, :ready) }
+  answer = check_in(edit floor, 1, news, (_, _) => out_and_back([x]))
+  expect answer.order == if x == 2 { out_and_back([x]) } else { stand_by }
+}

@@ -1,0 +1,65 @@
+// The check that an order doesn't pass over more urgent work. Like `Order.is_safe`, it doesn't
+// trust the planner, so it goes by the floor and not by a survey.
+import ./floor { Floor }
+import ./grid { Cell }
+import ./order { is_known_route, Order }
+import ./paths
+import ./survey { Worker }
+
+// The cell is dirty, on the robot's surfaces and held by no other robot.
+spec fn is_free_work(cell: Cell, worker: Worker, floor: Floor, now: Moment) -> Bool {
+  floor.is_dirty(cell)
+    and worker.surfaces.has(floor.surface(cell))
+    and (floor.holder(cell, now) else worker.id) == worker.id
+}
+
+// By this route, the robot could get to the cell, clean it and dock with its reserve.
+spec fn can_clean_by(route: [Cell], cell: Cell, worker: Worker, floor: Floor, now: Moment) -> Bool {
+  Worker { usage, reading, .. } = worker
+  is_known_route(route, reading.position, floor, now)
+    and route.has(cell)
+    and floor.is_open(cell, now)
+    and reading.battery_mwh - (route.size - 1) * usage.drive_mwh - usage.clean_mwh
+      >= usage.reserve_mwh
+    and usage.water_ml <= reading.water_ml
+}
+
+spec fn outranks(cell: Cell, order: Order, floor: Floor) -> Bool {
+  any given in order.clean { floor.priority(cell).urgency > floor.priority(given).urgency }
+}
+
+// No cell that's open to the robot has a higher priority than one that it's told to clean.
+pub spec fn puts_urgent_first(order: Order, worker: Worker, floor: Floor, now: Moment) -> Bool {
+  every cell: Cell {
+    if is_free_work(cell, worker, floor, now) and outranks(cell, order, floor) {
+      every route: List<Cell> { not can_clean_by(route, cell, worker, floor, now) }
+    }
+  }
+}
+
+pub fn is_most_urgent(order: Order, worker: Worker, floor: Floor, now: Moment) -> Bool {
+  require order.clean.all(cell => floor.grid.is_floor(cell))
+  claim if result { puts_urgent_first(order, worker, floor, now) }
+  claim result or any cell: Cell {
+    is_free_work(cell, worker, floor, now) and outranks(cell, order, floor)
+  }
+
+  (surfaces, priorities) = (floor.surfaces(), floor.priorities())
+  lowest = order.clean.map(cell => priorities.at(cell).urgency).min() else return true
+  passed_over = floor.grid.tiles.cells_where((cell, _) => {
+    priorities.at(cell).urgency > lowest
+      and floor.is_dirty(cell)
+      and worker.surfaces.has(surfaces.at(cell))
+      and (floor.holder(cell, now) else worker.id) == worker.id
+  })
+
+  if passed_over.is_empty() { return true }
+  is_open = floor.open_cells(now)
+  approaches = paths.distances(is_open, [worker.reading.position])
+  moves_to_dock = floor.moves_to_dock(is_open)
+  passed_over.all(cell => {
+    there = approaches.at(cell) else return true
+    back = moves_to_dock.at(cell) else return true
+    not worker.can_afford(there + back, 1)
+  })
+}
