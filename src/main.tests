@@ -882,6 +882,38 @@ test "a robot that cleans a surface that it lacks still gets the credit" {
   })
 }
 
+fn reasons_at(report: Reply, part: Str) -> List<Text> {
+  List.filled_by(report.int_at("{part}.reasons.size"), i => {
+    total = "{part}.reasons.{i}"
+    "{report.int_at("{total}.cells")} {report.text_at("{total}.reason")}"
+  })
+}
+
+test "carpet is left for a robot that can clean it, and a finished report keeps its rooms" {
+  with_server(() => {
+    _ = (add_floor("ground", ["D......"]), start_shift())
+    _ = put_room("office", [rectangle(3, 0, 2)], surface: "carpet")
+    (s, v, hard) = (add_scrubber(), add_vacuum(), along_top([1, 2, 5, 6]))
+    expect given(example_check_in(s, 1, 0)) == hard
+    expect has_nothing_to_do(example_check_in(s, 2, 0, cell_lists(cleaned: hard, obstacles: [])))
+    report = latest_report()
+    expect report.int_at("rooms.0.totals.missed") == 2
+      and reasons_at(report, "rooms.0") == ["2 wrong_surface"]
+    expect report.int_at("outside_rooms.totals.cleaned") == 4
+
+    expect given(example_check_in(v, 1, 0)) == along_top([3, 4])
+    expect reasons_at(latest_report(), "rooms.0") == ["2 out_of_time"]
+
+    finished = end_shift(1)
+    expect finished.text_at("rooms.0.name") == "office"
+    expect supervisor().delete("{rooms}/office").status() == 204
+    expect supervisor().delete("{rooms}/office").status() == 404
+    kill()
+    start([])
+    expect latest_report().body == finished.body
+  })
+}
+
 test "a robot is given the most urgent room first, and then the rest" {
   with_server(() => {
     _ = (add_floor("ground", ["D..#..", "......"]), start_shift())
@@ -900,6 +932,17 @@ test "a robot is given the most urgent room first, and then the rest" {
       .put("cleaned", lobby)
     expect given(a.post("/check-ins", news.finish()))
       == [at(1, 0), at(2, 0), at(0, 1), at(1, 1), at(2, 1), at(3, 1)]
+
+    report = latest_report()
+    expect report.int_at("rooms.size") == 2
+    expect report.text_at("rooms.0.name") == "hall"
+      and reasons_at(report, "rooms.0") == ["3 out_of_time"]
+    expect report.int_at("rooms.0.totals.missed") == 3
+    expect report.json_at("rooms.1")
+      == `{"name":"lobby","priority":"high","surface":"hard",`
+        + `"totals":{"floor_cells":4,"cleaned":4,"missed":0,"unreachable":0},"reasons":[]}`
+    expect report.int_at("outside_rooms.totals.missed") == 3
+    expect reasons_at(report, "outside_rooms") == ["3 out_of_time"]
   })
 }
 

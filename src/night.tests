@@ -8,7 +8,7 @@ import ./floor { max_robots, CheckIn, Floor, Ignored }
 import ./grid { Cell }
 import ./order { Order }
 import ./reasons { Reason }
-import ./report { Finding, Report }
+import ./report { Finding, ReasonTotal, Report, Totals }
 import ./robot { any_surface, Reading, Robot, RobotId, Status, Usage }
 import ./room { Priority, Room, Surface, Surfaces }
 import ./samples { at, midnight, running }
@@ -318,9 +318,35 @@ fn World.expect_true_reason(self, missed: Finding, troubles: Map<RobotId, List<R
   }
 }
 
+fn expect_summary_of(findings: [Finding], totals: Totals, reasons: [ReasonTotal]) {
+  expect totals.floor_cells == findings.size
+  expect totals.cleaned == findings.count(finding => finding.outcome == :cleaned)
+  expect totals.missed == findings.count(finding => finding.outcome == :missed)
+  expect totals.unreachable == findings.count(finding => finding.outcome == :unreachable)
+  counts = Reason.all.map(reason => (reason, findings.count(finding => finding.reason == reason)))
+  expect reasons.map(total => (total.reason, Int(total.cells)))
+    == counts.filter(count => count.1 > 0)
+}
+
+fn World.expect_true_rooms(self, report: Report) {
+  rooms = report.rooms else panic("a new report has rooms")
+  expect rooms.map(room => room.name) == @rooms.keys().sorted()
+  for room in rooms {
+    expect room.priority == @rooms[room.name].priority and room.surface == @rooms[room.name].surface
+    own = report.cells.filter(finding => is_inside(finding.cell, @rooms[room.name].areas))
+    expect_summary_of(own, room.totals, room.reasons)
+  }
+
+  outside = report.outside_rooms else panic("a new report has the rest")
+  rest = report.cells.filter(finding => @room_at(finding.cell) is none)
+  expect_summary_of(rest, outside.totals, outside.reasons)
+}
+
 fn World.expect_true_report(self) {
   shift = @floor.shift else panic("the shift is running")
-  findings = Report(@floor, shift, @now, is_final: false).cells
+  report = Report(@floor, shift, @now, is_final: false)
+  @expect_true_rooms(report)
+  findings = report.cells
   expect findings.map(finding => finding.cell) == @cells().filter(cell => @symbol(cell) == '.')
 
   past_walls = @near_docks(_ => true)

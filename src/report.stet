@@ -2,9 +2,10 @@
 import json { Json }
 import ./closure { Closure }
 import ./floor { Floor }
-import ./grid { Cell, Grid }
+import ./grid { Cell, Grid, Layer }
 import ./reasons { Cause, Reason }
 import ./robot { RobotId }
+import ./room { Priority, Room, Surface }
 import ./shift { Progress, Shift }
 
 pub table Outcome | symbol: Char {
@@ -19,6 +20,15 @@ pub data Finding { cell: Cell, outcome: Outcome, reason: Reason?, robot: RobotId
 pub data Totals { floor_cells: Size, cleaned: Size, missed: Size, unreachable: Size }
 pub data ReasonTotal { reason: Reason, cells: Size, explanation: Text }
 pub data RobotTotal { id: RobotId, name: Text, cleaned: Size }
+pub data Summary { totals: Totals, reasons: List<ReasonTotal> }
+
+pub data RoomSummary {
+  name: Text,
+  priority: Priority,
+  surface: Surface,
+  totals: Totals,
+  reasons: List<ReasonTotal>,
+}
 
 pub data Report is Json {
   shift: Int,
@@ -27,6 +37,9 @@ pub data Report is Json {
   is_final: Bool,
   totals: Totals,
   reasons: List<ReasonTotal>,
+  // A report that was finished before there were rooms has neither of these, and stays that way.
+  rooms: List<RoomSummary>? = none,
+  outside_rooms: Summary? = none,
   robots: List<RobotTotal>,
   closures: List<Closure>,  // those still in force
   picture: List<Text>,
@@ -52,6 +65,9 @@ pub fn Report.new(floor: Floor, shift: Shift, now: Moment, is_final: Bool) -> Re
   }
 
   claim result.accounts_for(floor.grid, shift)
+  claim result.rooms is some(rooms)
+    and result.outside_rooms is some(outside)
+    and adds_up(rooms, outside, result.totals)
 
   causes = reasons.causes(floor, shift, now)
   floor_cells = floor.grid.floor_cells()
@@ -65,6 +81,7 @@ pub fn Report.new(floor: Floor, shift: Shift, now: Moment, is_final: Bool) -> Re
     cells.push(finding_for(cell, shift.progress.at(cell), causes.at(cell)))
   }
 
+  (rooms, outside_rooms) = summaries_by_room(cells, floor)
   Report {
     shift: shift.number,
     started_at: shift.started_at,
@@ -72,6 +89,8 @@ pub fn Report.new(floor: Floor, shift: Shift, now: Moment, is_final: Bool) -> Re
     is_final,
     totals: totals_of(cells),
     reasons: reason_totals(cells),
+    rooms,
+    outside_rooms,
     robots: robot_totals(cells, shift),
     closures: floor.closures_in_force(now).values(),
     picture: picture_of(cells, floor),
@@ -111,6 +130,48 @@ fn reason_totals(cells: [Finding]) -> List<ReasonTotal> {
     if count == 0 { return none }
     ReasonTotal { reason, cells: count, explanation: "{reason.explanation}" }
   })
+}
+
+spec fn adds_up(rooms: [RoomSummary], outside: Summary, whole: Totals) -> Bool {
+  rooms.sum(room => room.totals.floor_cells) + outside.totals.floor_cells == whole.floor_cells
+    and rooms.sum(room => room.totals.cleaned) + outside.totals.cleaned == whole.cleaned
+    and rooms.sum(room => room.totals.missed) + outside.totals.missed == whole.missed
+    and rooms.sum(room => room.totals.unreachable) + outside.totals.unreachable == whole.unreachable
+}
+
+// Sums up each room's cells, in order of name, and then the cells that are in none.
+fn summaries_by_room(cells: [Finding], floor: Floor) -> (List<RoomSummary>, Summary) {
+  claim adds_up(result.0, result.1, totals_of(cells))
+
+  names = floor.rooms.keys().sorted()
+  var places: Layer<u8?> = floor.grid.tiles.map((_, _) => none)
+  for place, name in names {
+    for area in floor.rooms[name].areas { area.paint(edit places, u8(place)) }
+  }
+
+  var inside = List.filled(names.size, List<Finding>()), outside = List<Finding>()
+  for finding in cells {
+    if places.at(finding.cell) is some(place) {
+      inside[place].push(finding)
+    } else {
+      outside.push(finding)
+    }
+  }
+
+  var rooms = List<RoomSummary>()
+  for place, own in inside {
+    name = names[place]
+    Room { priority, surface, .. } = floor.rooms[name]
+    rooms.push(RoomSummary {
+      name,
+      priority,
+      surface,
+      totals: totals_of(own),
+      reasons: reason_totals(own),
+    })
+  }
+
+  (rooms, Summary { totals: totals_of(outside), reasons: reason_totals(outside) })
 }
 
 fn robot_totals(cells: [Finding], shift: Shift) -> List<RobotTotal> {

@@ -18,3 +18,11 @@ test "a report's summaries agree with its cells" {
   expect report.robots.map(total => (total.id, total.cleaned)) == [(1, 2), (2, 1)]
   expect report.closures.map(closure => closure.area) == [rectangle(6, 0)]
 }
+
+test "a floor with no rooms has all of its cells outside them, and an older report shows neither" {
+  floor = running(["D.."])
+  report = Report(floor, floor.shift else panic("a shift is running"), midnight, is_final: true)
+  expect report.rooms == some([])
+    and report.outside_rooms == Summary { totals: report.totals, reasons: report.reasons }
+  expect not json.encode(Report { ..report, rooms: none, outside_rooms: none }).contains("rooms")
+}
