@@ -1246,7 +1246,9 @@ fn set_up_team(name: Str) -> Customer {
   _ = cleaner.delete("{floor}/closures/{cleaner.post("{floor}/closures", wet).text_at("id")}")
   _ = check_in(robot, 1, 1, `,"cleaned":[{"x":1,"y":0}],"obstacles":[{"x":2,"y":0},{"x":0,"y":1}]`)
   _ = cleaner.delete("{floor}/obstacles/2/0")
-  _ = check_in(robot, 2, 1, `,"shift":2,"status":"ready","obstacles":[{"x":2,"y":0}]`)
+  _ = check_in(robot, 2, 1, `,"status":"paused"`)
+  _ = check_in(robot, 3, 1, `,"status":"stuck"`)
+  _ = check_in(robot, 4, 1, `,"shift":2,"status":"ready","obstacles":[{"x":2,"y":0}]`)
 
   Customer {
     people: [sam, cleaner, robot],

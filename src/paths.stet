@@ -1,5 +1,5 @@
 // Shortest paths. A robot moves one cell at a time, and never diagonally.
-import ./grid { Cell, Layer }
+import ./grid { marks, Cell, Layer }
 
 // The fewest moves between each cell and the nearest of some starting cells, or none if there's no
 // way through.
@@ -7,19 +7,23 @@ pub type Distances = Layer<Int?>
 
 // A start needn't be open, so a robot can drive off a cell that was closed under it.
 pub fn distances(is_open: Layer<Bool>, starts: [Cell]) -> Distances {
-  var found: Distances = is_open.map((_, _) => none), queue = Deque<(Cell, Int)>()
-  for start in starts {
-    found.set(start, 0)
-    queue.push_back((start, 0))
-  }
+  var found: Distances = is_open.map((_, _) => none)
+  for start in starts { found.set(start, 0) }
 
-  while queue.pop_front() is some((cell, moves)) {
-    for next in cell.neighbors() {
-      if is_open.has(next) and is_open.at(next) and found.at(next) is none {
-        found.set(next, moves + 1)
-        queue.push_back((next, moves + 1))
+  var edge = copy starts, next_edge = List<Cell>(), moves = 0
+  while not edge.is_empty() {
+    moves += 1
+    for cell in edge {
+      for next in cell.neighbors() {
+        if marks(is_open, next) and found.at(next) is none {
+          found.set(next, moves)
+          next_edge.push(next)
+        }
       }
     }
+
+    swap(edit edge, edit next_edge)
+    next_edge.clear()
   }
 
   found

@@ -16,26 +16,31 @@ pub fn Seed.is_to_clean(self, cell: Cell, survey: Survey) -> Bool {
 // Each worker is seeded in the highest priority that has a cell left for it. One that can't afford
 // to clean any cell gets no seed.
 pub fn choose(survey: Survey) -> List<Seed> {
-  // The others are only left a share. If they took all of the asking robot's most urgent work, it
-  // would be left idle or given lesser work, so it chooses first when there's any of that.
-  asking = survey.workers.first_where(worker => worker.id == survey.asking)
-  first: RobotId? = if asking is some(worker) and survey.priorities_open_to(worker).size > 1 {
-    worker.id
-  } else {
-    none
+  var tiers = Priority.all.map(_ => List<Cell>())
+  for cell in survey.is_work.cells_where((_, is_work) => is_work) {
+    tiers[Int(survey.priorities.at(cell))].push(cell)
   }
 
+  tiers.retain(work => not work.is_empty())
+
+  first = first_to_choose(survey, tiers)
   var seeds = List<Seed>()
-  for priority in Priority.all {
-    work = survey.is_work.cells_where(
-      (cell, is_work) => is_work and survey.priorities.at(cell) == priority
-    )
-    if work.is_empty() { continue }
+  for work in tiers {
     unseeded = survey.workers.filter(worker => not seeds.any(seed => seed.worker.id == worker.id))
     seeds.append(choose_in(survey, work, unseeded, first))
   }
 
   seeds
+}
+
+// If the others' seeds took all of the asking robot's most urgent work, it would be left idle or
+// given lesser work. So it chooses first whenever more than one priority is open to it.
+fn first_to_choose(survey: Survey, tiers: [List<Cell>]) -> RobotId? {
+  if tiers.size < 2 { return none }
+  worker = try survey.workers.first_where(worker => worker.id == survey.asking)
+  approaches = survey.moves_from(worker.reading.position)
+  open = tiers.count(work => work.any(cell => survey.is_open_to(worker, cell, approaches)))
+  if open > 1 { worker.id } else { none }
 }
 
 fn choose_in(survey: Survey, work: [Cell], workers: [Worker], first: RobotId?) -> List<Seed> {
@@ -50,9 +55,8 @@ fn choose_in(survey: Survey, work: [Cell], workers: [Worker], first: RobotId?) -
 
   // After `first`, the weakest go first, so that they get the nearest work.
   for worker in newcomers.sorted_by(worker => (worker.id != first, worker.capacity())) {
-    suited = work.filter(cell => survey.is_work_for(cell, worker))
     rivals = seeds.filter(seed => seed.worker.surfaces.any(surface => worker.surfaces.has(surface)))
-    if new_seed(survey, suited, worker, rivals) is some(seed) { seeds.push(seed) }
+    if new_seed(survey, work, worker, rivals) is some(seed) { seeds.push(seed) }
   }
 
   seeds
@@ -60,13 +64,12 @@ fn choose_in(survey: Survey, work: [Cell], workers: [Worker], first: RobotId?) -
 
 // A robot that's partway through a territory carries on from the nearest of its cells.
 fn seed_in_own_work(survey: Survey, work: [Cell], worker: Worker) -> Seed? {
-  own = work.filter(
-    cell => survey.holders.at(cell) == worker.id and survey.is_work_for(cell, worker)
-  )
+  own = work.filter(cell => survey.holders.at(cell) == worker.id)
   if own.is_empty() { return none }
 
   approaches = survey.moves_from(worker.reading.position)
   best(worker, own.filter_map(cell => {
+    if not survey.is_open_to(worker, cell, approaches) { return none }
     Option { cell, trip: try survey.trip(approaches, cell), approach: try approaches.at(cell) }
   }))
 }
@@ -76,11 +79,20 @@ fn seed_in_own_work(survey: Survey, work: [Cell], worker: Worker) -> Seed? {
 // back would take over half of its charge.
 fn new_seed(survey: Survey, work: [Cell], worker: Worker, earlier: [Seed]) -> Seed? {
   approaches = survey.moves_from(worker.reading.position)
-  gaps = paths.distances(survey.is_open, earlier.map(seed => seed.cell))
-  room = room_needed(work.filter_map(cell => gaps.at(cell)), earlier)
+  taken = earlier.map(seed => seed.cell)
+
+  // This saves a search of the floor for each priority that has nothing left for the robot.
+  if not work.any(cell => survey.is_open_to(worker, cell, approaches) and not taken.has(cell)) {
+    return none
+  }
+
+  gaps = paths.distances(survey.is_open, taken)
+  work_gaps =
+    work.filter_map(cell => if survey.is_work_for(cell, worker) { gaps.at(cell) } else { none })
+  room = room_needed(work_gaps, earlier)
 
   best(worker, work.filter_map(cell => {
-    if gaps.at(cell) == 0 or not survey.is_available(cell, worker.id) { return none }
+    if gaps.at(cell) == 0 or not survey.is_open_to(worker, cell, approaches) { return none }
     trip = try survey.trip(approaches, cell)
     gap = if worker.can_afford(2 * trip, 1) { min(gaps.at(cell) else room, room) } else { 0 }
     Option { cell, trip, approach: try approaches.at(cell), gap }
@@ -90,8 +102,7 @@ fn new_seed(survey: Survey, work: [Cell], worker: Worker, earlier: [Seed]) -> Se
 data Option { cell: Cell, trip: Int, approach: Int, gap: Int = 0 }
 
 fn best(worker: Worker, options: [Option]) -> Seed? {
-  affordable = options.filter(option => worker.can_afford(option.trip, 1))
-  chosen = try affordable.min_by(option => (-option.gap, option.approach))
+  chosen = try options.min_by(option => (-option.gap, option.approach))
   Seed { worker, cell: chosen.cell, trip: chosen.trip }
 }
 

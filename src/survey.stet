@@ -71,15 +71,10 @@ pub fn Survey.trip(self, approaches: Distances, cell: Cell) -> Int? {
   approach + try @moves_to_dock.at(cell)
 }
 
-// The priorities of the cells that this robot could be sent to clean now.
-pub fn Survey.priorities_open_to(self, worker: Worker) -> List<Priority> {
-  approaches = @moves_from(worker.reading.position)
-  open = @is_work.cells_where((cell, _) => {
-    @is_work_for(cell, worker)
-      and @is_available(cell, worker.id)
-      and @trip(approaches, cell) is some(moves)
-      and worker.can_afford(moves, 1)
-  })
-
-  Priority.all.filter(priority => open.any(cell => @priorities.at(cell) == priority))
+// Whether the robot could be sent to clean this cell now, given its `moves_from`.
+pub inline fn Survey.is_open_to(self, worker: Worker, cell: Cell, approaches: Distances) -> Bool {
+  @is_work_for(cell, worker)
+    and @is_available(cell, worker.id)
+    and @trip(approaches, cell) is some(moves)
+    and worker.can_afford(moves, 1)
 }
