@@ -1,5 +1,5 @@
 #!/usr/bin/env python3
-"""Runs the built server at its limits: 256 by 256 cells, 32 robots and 200 closures."""
+"""Runs the built server at its limits: 256 by 256 cells, 32 robots, 200 closures and 200 rooms."""
 import json
 import os
 import subprocess
@@ -9,7 +9,7 @@ import urllib.request
 import uuid
 from concurrent.futures import ThreadPoolExecutor
 
-SIDE, ROBOTS, CLOSURES, STRAYS = 256, 32, 200, 30_000
+SIDE, ROBOTS, CLOSURES, ROOMS, STRAYS = 256, 32, 200, 200, 30_000
 SUPERVISOR = "a-token-for-this-test-only"
 USAGE = {"drive_mwh": 1, "clean_mwh": 2, "water_ml": 1, "reserve_mwh": 100}
 
@@ -101,9 +101,49 @@ def run_night():
     return call("end shift", "POST", "/floors/hall/shifts/2/end")
 
 
+def area(x, y, width=1, height=1):
+    return {"x": x, "y": y, "width": width, "height": height}
+
+
+def run_night_with_rooms():
+    """Every room and closure has eight rectangles. Just one cell is high and one is normal, so the
+    planner has to try nearly every robot in all three priorities."""
+    floor = "/floors/offices"
+    rows = ["D" + "." * (SIDE - 1)] + ["." * SIDE] * (SIDE - 1)
+    call("add floor", "POST", "/floors", {"name": "offices", "map": rows})
+    rooms = [{"areas": [area(0, 1)] * 8, "priority": "high"}, {"areas": [area(0, 3, 1, SIDE - 3)] * 8}]
+    rooms += [{"areas": [area(x, 0, 1, SIDE)] * 8} for x in range(1, ROOMS - 2)]
+    rooms += [{"areas": [area(ROOMS - 2, 0, SIDE - ROOMS + 2, SIDE)] * 8}]
+    for i, room in enumerate(rooms):
+        rest = {"priority": "low", "surface": "carpet" if i % 2 else "hard"}
+        call("put room", "PUT", f"{floor}/rooms/{i:03}", rest | room)
+    assert len(call("list rooms", "GET", f"{floor}/rooms")["rooms"]) == ROOMS
+
+    surfaces = [["hard", "carpet"], ["hard"], ["hard"], ["carpet"]]
+    robots = [{"name": f"r{i}", "usage": USAGE, "surfaces": surfaces[i % 4]} for i in range(ROBOTS)]
+    tokens = [call("add robot", "POST", f"{floor}/robots", robot)["token"] for robot in robots]
+    for token in tokens:
+        check_in(token, 1)
+    for _ in range(CLOSURES - 1):
+        call("close room", "POST", f"{floor}/closures", {"room": "001", "note": "wet"})
+    call("start shift", "POST", f"{floor}/shifts")
+    call("close room", "POST", f"{floor}/closures", {"room": "001", "note": "wet"})
+
+    given = [cells_of(check_in(token, 2, "check-in with rooms")["order"]["clean"]) for token in tokens[:4]]
+    assert given[:2] == [{(0, 1)}, {(0, 2)}] and all(given)
+    assert {x % 2 for x, _ in given[2]} == {1} and {x % 2 for x, _ in given[3]} == {0}
+    view = call("territories with rooms", "GET", f"{floor}/territories")
+    assert [territory["action"] for territory in view["territories"]] == ["clean"] * ROBOTS
+
+    report = call("end shift with rooms", "POST", f"{floor}/shifts/1/end")
+    for name, total in report["totals"].items():
+        assert sum(part["totals"][name] for part in report["rooms"] + [report["outside_rooms"]]) == total
+
+
 server = start()
 try:
     report = run_night()
+    run_night_with_rooms()
     assert report["totals"]["cleaned"] == len(report["cells"]) == SIDE * SIDE - 1
     server.kill()
     server.wait()
