@@ -21,6 +21,8 @@ pub spec fn Closure.covers(self, cell: Cell) -> Bool {
 }
 
 pub fn Closure.rectangles(self) -> List<Area> {
+  claim every cell: Cell { result.any(one => one.has(cell)) == @covers(cell) }
+
   if @area is some(only) { return [only] }
   @areas else panic("a closure has an area or a room's areas")
 }

@@ -190,6 +190,12 @@ pub fn Floor.closed_cells(self, now: Moment) -> Layer<Bool> {
 
   var areas = List<Area>()
   for _, closure in @closures {
+    invariant every cell: Cell {
+      areas.any(area => area.has(cell)) == any done, earlier in @closures {
+        not _rest.has(done) and earlier.is_in_force(now) and earlier.covers(cell)
+      }
+    }
+
     if closure.is_in_force(now) { areas.extend(closure.rectangles()) }
   }
 
@@ -218,9 +224,14 @@ pub fn Floor.open_cells(self, now: Moment) -> Layer<Bool> {
 
   is_closed = @closed_cells(now)
   var is_open = @grid.tiles.map((cell, tile) => tile is not :wall and not is_closed.at(cell))
-  for cell, _ in @obstacles { is_open.set(cell, false) }
-  for _, robot in @robots {
-    if robot.stuck_at() is some(cell) { is_open.set(cell, false) }
+  obstructed = @obstacles.keys() + @robots.filter_map((_, robot) => robot.stuck_at())
+  spec unobstructed = is_open
+  for done, blocked in obstructed {
+    invariant every cell: Cell {
+      marks(is_open, cell) == (marks(unobstructed, cell) and not obstructed[..done].has(cell))
+    }
+
+    is_open.set(blocked, false)
   }
 
   is_open

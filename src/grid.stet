@@ -68,10 +68,18 @@ pub fn Layer.all<T>(self, holds: fn(Cell) -> Bool) -> Bool {
 // Returns the cells in reading order.
 pub fn Layer.cells_where<T>(self, is_wanted: fn(Cell, T) -> Bool) -> List<Cell> {
   claim every cell in result { @has(cell) and is_wanted(cell, @rows[cell.y][cell.x]) }
+  claim every cell: Cell {
+    if @has(cell) and is_wanted(cell, @rows[cell.y][cell.x]) { result.has(cell) }
+  }
 
   var cells = List<Cell>()
   for y, row in @rows {
     for x, value in row {
+      invariant every cell: Cell {
+        is_passed = cell.y < y or (cell.y == y and cell.x < x)
+        if @has(cell) and is_passed and is_wanted(cell, @rows[cell.y][cell.x]) { cells.has(cell) }
+      }
+
       if is_wanted(Cell { x, y }, value) { cells.push(Cell { x, y }) }
     }
   }

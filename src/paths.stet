@@ -1,25 +1,86 @@
 // Shortest paths. A robot moves one cell at a time, and never diagonally.
 import ./grid { marks, Cell, Layer }
+import ./pieces { is_one_move }
 
 // The fewest moves between each cell and the nearest of some starting cells, or none if there's no
 // way through.
 pub type Distances = Layer<Int?>
 
+pub spec fn is_within(moves: Distances, cell: Cell, limit: Int) -> Bool {
+  moves.has(cell) and moves.at(cell) is some(own) and own <= limit
+}
+
+spec fn leads_on(moves: Distances, is_open: Layer<Bool>, from: Cell, own: Int) -> Bool {
+  every to: Cell {
+    if is_one_move(from, to) and marks(is_open, to) { is_within(moves, to, own + 1) }
+  }
+}
+
+// An open cell is at most one move further than a neighbor, so no way is shorter than `moves` says.
+pub spec fn misses_no_way(moves: Distances, is_open: Layer<Bool>) -> Bool {
+  every cell: Cell {
+    if moves.has(cell) and moves.at(cell) is some(own) { leads_on(moves, is_open, cell, own) }
+  }
+}
+
 // A start needn't be open, so a robot can drive off a cell that was closed under it.
 pub fn distances(is_open: Layer<Bool>, starts: [Cell]) -> Distances {
+  claim every start in starts { is_within(result, start, 0) }
+  claim misses_no_way(result, is_open)
+
   var found: Distances = is_open.map((_, _) => none)
-  for start in starts { found.set(start, 0) }
+  for start in starts {
+    invariant every cell: Cell {
+      if found.has(cell) and found.at(cell) is some(own) { own == 0 and starts.has(cell) }
+    }
+
+    found.set(start, 0)
+  }
 
   var edge = copy starts, next_edge = List<Cell>(), moves = 0
   while not edge.is_empty() {
+    invariant every start in starts { is_within(found, start, 0) }
+    invariant every cell: Cell {
+      if found.has(cell) and found.at(cell) is some(own) {
+        own <= moves and (leads_on(found, is_open, cell, own) or (own == moves and edge.has(cell)))
+      }
+    }
+
     moves += 1
-    for cell in edge {
-      for next in cell.neighbors() {
+    for done, cell in edge {
+      invariant every start in starts { is_within(found, start, 0) }
+      invariant every other: Cell {
+        if found.has(other) and found.at(other) is some(own) {
+          own <= moves
+            and (leads_on(found, is_open, other, own)
+              or (own == moves - 1 and edge[done..].has(other))
+              or (own == moves and next_edge.has(other)))
+        }
+      }
+
+      spec earlier = found
+      spec earlier_edge = next_edge
+      around = cell.neighbors()
+      for tried, next in around {
+        invariant every i in 0..tried {
+          if marks(is_open, around[i]) { is_within(found, around[i], moves) }
+        }
+
+        invariant every other in earlier_edge { next_edge.has(other) }
+        invariant every other: Cell {
+          if found.has(other) {
+            found.at(other) == earlier.at(other)
+              or (earlier.at(other) is none and found.at(other) == moves and next_edge.has(other))
+          }
+        }
+
         if marks(is_open, next) and found.at(next) is none {
           found.set(next, moves)
           next_edge.push(next)
         }
       }
+
+      prove leads_on(found, is_open, cell, moves - 1)
     }
 
     swap(edit edge, edit next_edge)
@@ -41,4 +102,27 @@ pub fn path_to_start(moves: Distances, from: Cell) -> List<Cell> {
   }
 
   path
+}
+
+spec fn is_way(route: [Cell], is_open: Layer<Bool>) -> Bool {
+  every i in 1..route.size {
+    is_one_move(route[i - 1], route[i]) and marks(is_open, route[i])
+  }
+}
+
+pub proof fn bounds_way_there(moves: Distances, is_open: Layer<Bool>, route: [Cell], step: Int) {
+  require 0 <= step < route.size, is_way(route, is_open), misses_no_way(moves, is_open)
+  require is_within(moves, route[0], 0)
+  claim is_within(moves, route[step], step)
+
+  if step > 0 { bounds_way_there(moves, is_open, route, step - 1) }
+}
+
+pub proof fn bounds_way_back(moves: Distances, is_open: Layer<Bool>, route: [Cell], step: Int) {
+  require 0 <= step < route.size, is_way(route, is_open), misses_no_way(moves, is_open)
+  require marks(is_open, route[step]), is_within(moves, route[route.size - 1], 0)
+  claim is_within(moves, route[step], route.size - 1 - step)
+  decreases route.size - step
+
+  if step < route.size - 1 { bounds_way_back(moves, is_open, route, step + 1) }
 }

@@ -113,8 +113,14 @@ fn finding_for(cell: Cell, progress: Progress, cause: Cause) -> Finding {
   Finding { cell, outcome, reason: cause.reason, robot: cause.robot }
 }
 
+spec fn tally(cells: [Finding], outcome: Outcome) -> Int {
+  cells.count(finding => finding.outcome == outcome)
+}
+
 fn totals_of(cells: [Finding]) -> Totals {
   claim result.cleaned + result.missed + result.unreachable == result.floor_cells
+  claim result.floor_cells == cells.size and result.cleaned == tally(cells, :cleaned)
+  claim result.missed == tally(cells, :missed) and result.unreachable == tally(cells, :unreachable)
 
   Totals {
     floor_cells: cells.size,
@@ -150,7 +156,13 @@ fn summaries_by_room(cells: [Finding], floor: Floor) -> (List<RoomSummary>, Summ
   }
 
   var inside = List.filled(names.size, List<Finding>()), outside = List<Finding>()
-  for finding in cells {
+  for done, finding in cells {
+    invariant inside.sum(own => own.size) + outside.size == done
+    invariant every outcome: Outcome {
+      inside.sum(own => tally(own, outcome)) + tally(outside, outcome)
+        == tally(cells[..done], outcome)
+    }
+
     if places.at(finding.cell) is some(place) {
       inside[place].push(finding)
     } else {
@@ -160,6 +172,14 @@ fn summaries_by_room(cells: [Finding], floor: Floor) -> (List<RoomSummary>, Summ
 
   var rooms = List<RoomSummary>()
   for place, own in inside {
+    invariant rooms.sum(room => room.totals.floor_cells) == inside[..place].sum(part => part.size)
+    invariant rooms.sum(room => room.totals.cleaned)
+      == inside[..place].sum(part => tally(part, :cleaned))
+    invariant rooms.sum(room => room.totals.missed)
+      == inside[..place].sum(part => tally(part, :missed))
+    invariant rooms.sum(room => room.totals.unreachable)
+      == inside[..place].sum(part => tally(part, :unreachable))
+
     name = names[place]
     Room { priority, surface, .. } = floor.rooms[name]
     rooms.push(RoomSummary {

@@ -42,6 +42,12 @@ pub fn covered(
 
   var areas = List<Area>()
   for name, room in rooms {
+    invariant every cell: Cell {
+      areas.any(area => area.has(cell)) == any done, earlier in rooms {
+        not _rest.has(done) and is_wanted(done, earlier) and earlier.covers(cell)
+      }
+    }
+
     if is_wanted(name, room) { areas.extend(room.areas) }
   }
 

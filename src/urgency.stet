@@ -3,7 +3,7 @@
 import ./floor { Floor }
 import ./grid { Cell }
 import ./order { is_known_route, Order }
-import ./paths
+import ./paths { bounds_way_back, bounds_way_there, is_within }
 import ./survey { Worker }
 
 // The cell is dirty, on the robot's surfaces and held by no other robot.
@@ -57,6 +57,21 @@ pub fn is_most_urgent(order: Order, worker: Worker, floor: Floor, now: Moment) -
   is_open = floor.open_cells(now)
   approaches = paths.distances(is_open, [worker.reading.position])
   moves_to_dock = floor.moves_to_dock(is_open)
+  prove every cell: Cell {
+    every route: List<Cell> {
+      if can_clean_by(route, cell, worker, floor, now) {
+        route.find(cell) is some(step)
+          and is_within(approaches, cell, step)
+          and is_within(moves_to_dock, cell, route.size - 1 - step)
+      }
+    }
+  } by {
+    if can_clean_by(route, cell, worker, floor, now) and route.find(cell) is some(step) {
+      bounds_way_there(approaches, is_open, route, step)
+      bounds_way_back(moves_to_dock, is_open, route, step)
+    }
+  }
+
   passed_over.all(cell => {
     there = approaches.at(cell) else return true
     back = moves_to_dock.at(cell) else return true
