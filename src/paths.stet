@@ -39,7 +39,7 @@ pub fn distances(is_open: Layer<Bool>, starts: [Cell]) -> Distances {
 
   var edge = copy starts, next_edge = List<Cell>(), moves = 0
   while not edge.is_empty() {
-    invariant every start in starts { is_within(found, start, 0) }
+    // The search has gone on from each cell that it has found, except for those on its edge.
     invariant every cell: Cell {
       if found.has(cell) and found.at(cell) is some(own) {
         own <= moves and (leads_on(found, is_open, cell, own) or (own == moves and edge.has(cell)))
@@ -48,7 +48,6 @@ pub fn distances(is_open: Layer<Bool>, starts: [Cell]) -> Distances {
 
     moves += 1
     for done, cell in edge {
-      invariant every start in starts { is_within(found, start, 0) }
       invariant every other: Cell {
         if found.has(other) and found.at(other) is some(own) {
           own <= moves
@@ -79,8 +78,6 @@ pub fn distances(is_open: Layer<Bool>, starts: [Cell]) -> Distances {
           next_edge.push(next)
         }
       }
-
-      prove leads_on(found, is_open, cell, moves - 1)
     }
 
     swap(edit edge, edit next_edge)
