@@ -815,7 +815,8 @@ test "a closure of a room closes it as it was then" {
     _ = put_room("washroom", [rectangle(1, 0)])
     expect given(example_check_in(add_example_robot("A"), 1, 0)) == along_top([1, 2])
 
-    shown = `"room":"washroom","areas":[{"x":3,"y":0,"width":1,"height":1}],"note":"wet","closed_by":"cleaner:cleo"`
+    shown = `"room":"washroom","areas":[{"x":3,"y":0,"width":1,"height":1}],`
+      + `"note":"wet","closed_by":"cleaner:cleo"`
     expect closed.body == "\{\"id\":{closed.json_at("id")},{shown}}"
     expect cleo.get(closures).json_at("closures") == "[{closed.body}]"
     report = latest_report()

@@ -85,7 +85,7 @@ test "a closure that has ended isn't blamed if no robot was left to do the work"
   expect cause_at(floor, 3, morning) == Cause { reason: :robot_removed, robot: 1 }
 }
 
-test "a robot that lacks a cell's surface gives no other reason, and any other robot's comes first" {
+test "a robot that lacks a cell's surface gives only that reason, and another's comes first" {
   var floor = running(["D..D#D."])
   add_room(edit floor, rectangle(2, 0, 5), surface: :carpet)
   add_robot_for(edit floor, 1, :hard)
