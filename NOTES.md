@@ -1,9 +1,10 @@
 # Notes
 
 ## Open questions
-- In the view of the territories, two robots may have the same last `high` cell open to them. They
-  can't both have it, and neither may be idle or have lower work. So there, a cell that's drawn as
-  one robot's counts as held, and the other is shown with the next priority. Is that what's wanted?
+- A change of a robot's minutes starts with its next check-in. The robot can't hear of it sooner, so
+  fewer minutes can't free its cells early without breaking rule 1. Its silence and its retries go
+  by the same `valid_until`, and more minutes don't put that off. So lowering a dead robot's minutes
+  doesn't get its work to the others any sooner. Is that what's wanted?
 
 ## What must always hold
 1. No cell is in the territories of two robots' latest, unexpired orders, even if one of those
@@ -26,6 +27,11 @@
     charge to get there, clean it and dock with its reserve. A retry isn't judged by this again.
 11. No floor cell is in two rooms, and the totals of a report's rooms and `outside_rooms` add up to
     its own.
+12. Each new answer's `valid_until` is its robot's `order_minutes` after the check-in. No change of
+    those minutes shortens, extends or revives an order that was already given.
+13. Only a supervisor changes a robot's minutes, and a change that was acknowledged is never lost.
+14. A floor whose robots have always had 5 minutes behaves as it did before they could be set, and a
+    robot's minutes make no difference to how much work it's given.
 
 ## Other rules
 - Supervisors, cleaners and robots each have a token. One server serves one organization, so every
@@ -44,6 +50,8 @@
   its order has expired.
 - The view of the territories is a fresh division. A robot's next order may differ from it, since a
   robot's own cells are shared out again when it checks in.
+- In that view, a cell that's drawn as one robot's counts as held by it. So if two robots have the
+  same last `high` cell open to them, one is shown with it, and the other with the next priority.
 - A robot with just one priority open to it may be idle, if each such cell is where another ready
   robot would start. One with more than one priority open to it never is.
 - A territory only crosses dirty cells that its robot isn't to clean once the other robots have had
