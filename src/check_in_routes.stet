@@ -6,7 +6,7 @@ import server/http { Request, Response, SignedIn }
 import server/saved_state { Tx }
 import server/verbs { Verbs }
 import ./access { Person }
-import ./dispatch { can_be_followed, is_urgent_enough, Answer }
+import ./dispatch { can_be_followed, is_urgent_enough, lasts_its_minutes, Answer }
 import ./floor { counts_strays, is_recorded, is_valid, BadCheckIn, CheckIn, Floor }
 import ./grid { Cell }
 import ./order { Order }
@@ -111,7 +111,7 @@ fn record_and_answer(
       and any sent: Answer {
         can_be_followed(sent, saved, robot_id, tx.now)
           and is_urgent_enough(sent, saved, robot_id, tx.now)
-          and sent.valid_until == tx.now + 5m
+          and lasts_its_minutes(sent, saved, robot_id, tx.now)
           and counts_strays(sent.ignored, new.received(tx.now), saved.grid)
           and identical(result, http.json_of(200, sent))
       }

@@ -3,7 +3,7 @@ import json { Json }
 import ./floor { counts_strays, is_recorded, is_valid, CheckIn, Floor, Ignored }
 import ./order { is_sound, Order, Reason }
 import ./paths
-import ./robot { order_lifetime, RobotId }
+import ./robot { RobotId }
 import ./seeds { Seed }
 import ./survey { Survey, Worker }
 import ./territories { Territories }
@@ -35,7 +35,7 @@ pub fn check_in(
   claim if succeeds { is_recorded(news, id, old floor, floor) } else { identical(floor, old floor) }
   claim if succeeds { can_be_followed(result, floor, id, news.reading.at) }
   claim if succeeds { is_urgent_enough(result, floor, id, news.reading.at) }
-  claim if succeeds { result.valid_until == news.reading.at + 5m }
+  claim if succeeds { lasts_its_minutes(result, floor, id, news.reading.at) }
   claim if succeeds { counts_strays(result.ignored, news, floor.grid) }
 
   // What another robot holds is never given to this one, and stays that robot's.
@@ -54,7 +54,8 @@ pub fn check_in(
   safe = checked(plan(floor, worker), worker, floor, now)
   order = if is_most_urgent(safe, worker, floor, now) { safe } else { stand_by }
   floor.give(id, order.territory, now)
-  Answer { shift: floor.shift?.number, valid_until: now + order_lifetime, order, ignored }
+  valid_until = robot.order_expiry() else panic("it has just checked in")
+  Answer { shift: floor.shift?.number, valid_until, order, ignored }
 }
 
 // The planner's order for a robot whose check-in has just been recorded.
@@ -88,6 +89,13 @@ pub spec fn can_be_followed(answer: Answer, floor: Floor, id: RobotId, now: Mome
     }
 }
 
+// A new answer is valid for its robot's minutes, and the floor has it expire at just that time.
+pub spec fn lasts_its_minutes(answer: Answer, floor: Floor, id: RobotId, now: Moment) -> Bool {
+  floor.robots.get(id) is some(robot)
+    and answer.valid_until == now + 1m * robot.order_minutes
+    and floor.order_expiry(id) == answer.valid_until
+}
+
 // This only has to hold when the order is first given, and not for a retry.
 pub spec fn is_urgent_enough(answer: Answer, floor: Floor, id: RobotId, now: Moment) -> Bool {
   floor.robots.get(id) is some(robot)
@@ -107,7 +115,8 @@ pub fn Answer.still_stands(self, floor: Floor, id: RobotId, sequence: Int, now: 
   robot = floor.robots.get(id) else return false
   last = robot.reading else return false
   last.sequence == sequence
-    and now < @valid_until <= last.at + order_lifetime
+    and robot.order_expiry() is some(expiry)
+    and now < @valid_until <= expiry
     and @shift == floor.shift?.number
     and @order.territory.all(cell => floor.holder(cell, now) == id)
     and @order.is_safe(robot.usage, robot.surfaces, last, floor, now)

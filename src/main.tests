@@ -970,6 +970,104 @@ test "a robot takes the next priority while another holds the urgent work" {
   })
 }
 
+const robot_list = "/floors/ground/robots"
+
+// `minutes` is JSON, so that it needn't be a whole number.
+fn register_with_minutes(name: Str, minutes: Str) -> Reply {
+  body = json.object().put("name", name).put("usage", example_usage).finish()
+  supervisor().post(robot_list, "{body.trim_suffix("}")},\"order_minutes\":{minutes}}")
+}
+
+fn add_robot_with_minutes(name: Str, minutes: Int) -> TestClient {
+  added = register_with_minutes(name, "{minutes}")
+  expect added.int_at("order_minutes") == minutes
+  as_user("robot {name}").with_login(added)
+}
+
+fn listed_minutes(client: TestClient) -> List<Int> {
+  listed = client.get(robot_list)
+  List.filled_by(listed.int_at("robots.size"), i => listed.int_at("robots.{i}.order_minutes"))
+}
+
+// How long this answer lasts, from the last check-in of the robot at this place in the list.
+fn lifetime_of(answer: Reply, place: Int = 0) -> Duration {
+  checked_in_at = supervisor().get(robot_list).json_at("robots.{place}.last_check_in.at")
+  json.decode<Moment>(answer.json_at("valid_until")) - json.decode<Moment>(checked_in_at)
+}
+
+const bad_minutes: List<Text> = ["0", "61", "2.5", "-5", "null", `"5"`]
+
+test "an answer is valid for its robot's minutes, which are 5 unless they're given" {
+  with_server(() => {
+    _ = (add_floor("ground", ["D...."]), start_shift())
+    for bad in bad_minutes { expect register_with_minutes("A", bad).status() == 400 }
+    (a, b) = (add_example_robot("A"), add_robot_with_minutes("B", 20))
+    expect listed_minutes(add_cleaner("cleo")) == [5, 20]
+
+    working = example_check_in(a, 1, 0)
+    expect given(working) == along_top([1, 2, 3, 4]) and lifetime_of(working) == 5m
+    idle = example_check_in(b, 1, 0)
+    expect has_nothing_to_do(idle) and lifetime_of(idle, place: 1) == 20m
+  })
+}
+
+test "a robot is silent, and its work goes to another, after its own minutes" {
+  with_server(() => {
+    _ = (add_floor("ground", ["D...."]), start_shift())
+    (a, b) = (add_robot_with_minutes("A", 20), add_robot_with_minutes("B", 5))
+    expect given(example_check_in(a, 1, 0)) == along_top([1, 2, 3, 4])
+
+    wait(19m)
+    expect condition_of_first_robot() == "ready" and has_nothing_to_do(example_check_in(b, 1, 0))
+    wait(1m)
+    expect condition_of_first_robot() == "silent"
+    expect given(example_check_in(b, 2, 0)) == along_top([1, 2, 3, 4])
+  })
+}
+
+fn missed_for() -> List<Text> { reasons_at(latest_report(), "outside_rooms") }
+
+test "a report calls a robot silent after its own minutes" {
+  with_server(() => {
+    _ = (add_floor("ground", ["D...."]), start_shift())
+    answer = example_check_in(add_robot_with_minutes("A", 1), 1, 0)
+    expect given(answer) == along_top([1, 2, 3, 4])
+
+    wait(59s)
+    expect missed_for() == ["4 out_of_time"]
+    wait(1s)
+    expect missed_for() == ["4 robot_silent"]
+  })
+}
+
+test "a retry is answered for its robot's minutes" {
+  with_server(() => {
+    _ = (add_floor("ground", ["D...."]), start_shift())
+    a = with_key(add_robot_with_minutes("A", 20), "first")
+    first = example_check_in(a, 1, 0)
+
+    wait(10m)
+    retry = example_check_in(a, 1, 0)
+    expect retry.status() == 200 and retry.body == first.body
+    wait(10m)
+    late = example_check_in(a, 1, 0)
+    expect late.status() == 409 and late.text_at("error") == "already_done"
+  })
+}
+
+test "a shift starts with the robots that were heard from within their own minutes" {
+  minutes = each(5, 20)
+  with_server(() => {
+    _ = add_floor("ground", ["D...."])
+    idle = example_check_in(add_robot_with_minutes("A", minutes), 1, 0)
+    expect idle.text_at("order.action") == "wait" and idle.text_at("order.reason") == "no_shift"
+
+    wait(10m)
+    _ = start_shift()
+    expect missed_for() == [if minutes == 20 { "4 out_of_time" } else { "4 no_robot" }]
+  })
+}
+
 // A test counts running out of CPU time in a change as two panics.
 table Bug      | panics: Int {
   unsafe_order | 0

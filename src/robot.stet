@@ -3,8 +3,9 @@ import json { Json }
 import ./grid { Cell }
 import ./room { Surfaces }
 
-// How long an order lasts. A robot that hasn't checked in for this long has to stop working.
-pub const order_lifetime = 5m
+// How long a robot's orders last. One that hasn't checked in for this long has to stop working.
+pub type OrderMinutes = Int where 1 <= it <= 60
+pub const default_order_minutes: OrderMinutes = 5
 
 pub type RobotId = Int where 1 <= it <= 1_000_000_000
 pub type RobotName = Text where 1 <= it.size <= 100
@@ -46,10 +47,11 @@ pub data Robot {
   name: RobotName,
   usage: Usage,
   surfaces: Surfaces = any_surface,  // those that it can clean
+  order_minutes: OrderMinutes = default_order_minutes,
   reading: Reading? = none,
 }
 
-pub fn Robot.order_expiry(self) -> Moment? { @reading.map(last => last.at + order_lifetime) }
+pub fn Robot.order_expiry(self) -> Moment? { @reading.map(last => last.at + 1m * @order_minutes) }
 
 pub fn Robot.is_in_contact(self, now: Moment) -> Bool {
   @order_expiry() is some(expiry) and now < expiry

@@ -7,7 +7,10 @@ import server/http { Request, Response }
 import server/verbs { Verbs }
 import ./access { Person, Supervisor }
 import ./floor { max_robots }
-import ./robot { any_surface, Condition, Reading, Robot, RobotId, RobotName, Usage }
+import ./robot {
+  any_surface, default_order_minutes, Condition, OrderMinutes, Reading, Robot, RobotId, RobotName,
+  Usage,
+}
 import ./room { Surfaces }
 import ./state { database, Bearer, Key }
 
@@ -17,24 +20,37 @@ pub fn add_routes(edit router: http.Router<Text>) {
   router.write("DELETE /floors/:name/robots/:id", remove)
 }
 
-data NewRobot is Json { name: RobotName, usage: Usage, surfaces: Surfaces = any_surface }
+data NewRobot is Json {
+  name: RobotName,
+  usage: Usage,
+  surfaces: Surfaces = any_surface,
+  order_minutes: OrderMinutes = default_order_minutes,
+}
 
 data RobotView is Json {
   id: RobotId,
   name: Text,
   usage: Usage,
   surfaces: Surfaces,
+  order_minutes: OrderMinutes,
   condition: Condition,
   last_check_in: Reading?,
 }
 
 fn view(id: RobotId, robot: Robot, now: Moment) -> RobotView {
-  Robot { name, usage, surfaces, reading } = robot
-  RobotView { id, name, usage, surfaces, condition: robot.condition(now), last_check_in: reading }
+  Robot { name, usage, surfaces, order_minutes, reading } = robot
+  condition = robot.condition(now)
+  RobotView { id, name, usage, surfaces, order_minutes, condition, last_check_in: reading }
 }
 
 fn add(caller: Supervisor, request: Request, name: Str, new: NewRobot) -> Response {
-  robot = Robot { name: new.name, usage: new.usage, surfaces: new.surfaces }
+  robot = Robot {
+    name: new.name,
+    usage: new.usage,
+    surfaces: new.surfaces,
+    order_minutes: new.order_minutes,
+  }
+
   token = auth.new_token()
   response = database.write(request, caller, (state, tx) => {
     var floor = state.floor(name)
