@@ -4,7 +4,7 @@ import ./area { Area }
 import ./closure { Closure }
 import ./grid { marks, Cell, Grid, Layer }
 import ./paths { Distances }
-import ./robot { Reading, Robot, RobotId }
+import ./robot { OrderMinutes, Reading, Robot, RobotId }
 import ./room { Priority, Room, Surface }
 import ./shift { Shift }
 
@@ -51,6 +51,18 @@ pub fn Floor.remove_robot(edit self, id: RobotId, now: Moment) {
   if @order_expiry(id) is some(expiry) { @removed_robots[id] = expiry }
   @removed_robots.retain((_, expiry) => now < expiry)
   @robots.retain((other, _) => other != id)
+}
+
+pub fn Floor.set_order_minutes(edit self, id: RobotId, minutes: OrderMinutes) {
+  require @robots.has(id)
+  claim @robots.get(id)?.order_minutes == minutes
+
+  // No order that's been given is cut short, drawn out or brought back.
+  claim every cell: Cell {
+    every time: Moment { @holder(cell, time) == (old self).holder(cell, time) }
+  }
+
+  @robots[id].order_minutes = minutes
 }
 
 pub fn Floor.order_expiry(self, id: RobotId) -> Moment? {
@@ -317,7 +329,8 @@ pub spec fn is_recorded(check_in: CheckIn, id: RobotId, was: Floor, floor: Floor
 
 spec fn has_reading(check_in: CheckIn, id: RobotId, was: Floor, floor: Floor) -> Bool {
   was.robots.get(id) is some(robot)
-    and floor.robots.get(id) == Robot { ..robot, reading: check_in.reading }
+    and floor.robots.get(id)
+      == Robot { ..robot, reading: check_in.reading, last_order_minutes: robot.order_minutes }
     and every other: RobotId {
       other == id or floor.robots.get(other) == was.robots.get(other)
     }
@@ -365,6 +378,7 @@ pub fn Floor.record(edit self, id: RobotId, check_in: CheckIn) -> Ignored {
   }
 
   robot.reading = reading
+  robot.last_order_minutes = robot.order_minutes
   @robots[id] = robot
   @note_obstacles(obstacles, reading.at)
 

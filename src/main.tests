@@ -1068,6 +1068,124 @@ test "a shift starts with the robots that were heard from within their own minut
   })
 }
 
+fn minutes_body(minutes: Str) -> Text { "\{\"order_minutes\":{minutes}}" }
+
+fn set_minutes(id: Int, minutes: Int) -> Reply {
+  supervisor().patch("{robot_list}/{id}", minutes_body("{minutes}"))
+}
+
+test "a robot's minutes can be changed, and it keeps its id and its token" {
+  with_server(() => {
+    _ = (add_floor("ground", ["D...."]), start_shift())
+    a = add_example_robot("A")
+    changed = set_minutes(1, 30)
+    expect changed.status() == 200 and changed.int_at("id") == 1
+    expect changed.int_at("order_minutes") == 30 and changed.text_at("condition") == "never_seen"
+
+    kill()
+    start([])
+    expect supervisor().get(robot_list).json_at("robots") == "[{changed.body}]"
+    expect lifetime_of(example_check_in(a, 1, 0)) == 30m
+  })
+}
+
+test "a change of minutes needs a supervisor, 1 to 60 and nothing else, and a robot of that floor" {
+  with_server(() => {
+    _ = (add_floor("ground", ["D...."]), start_shift(), add_floor("attic", ["D."]))
+    (a, path) = (add_example_robot("A"), "{robot_list}/1")
+    others: List<Text> = ["\{}", `{"order_minutes":20,"name":"B"}`]
+    for bad in bad_minutes.map(minutes => minutes_body(minutes)) + others {
+      expect supervisor().patch(path, bad).status() == 400
+    }
+
+    for caller in [add_cleaner("cleo"), a] {
+      expect caller.patch(path, minutes_body("20")).status() == 403
+    }
+
+    _ = (register("ground", "removed"), remove_robot(2), register("attic", "upstairs"))
+    for id in 2..=4 { expect set_minutes(id, 20).status() == 404 }
+    expect listed_minutes(supervisor()) == [5]
+    expect supervisor().get("/floors/attic/robots").int_at("robots.0.order_minutes") == 5
+
+    for minutes in [1, 60] {
+      expect set_minutes(1, minutes).int_at("order_minutes") == minutes
+    }
+  })
+}
+
+test "an order that's been given ends at its valid_until, whatever its robot's minutes become" {
+  (minutes, is_removed) = (each(1, 60), each(false, true))
+  with_server(() => {
+    _ = (add_floor("ground", ["D...."]), start_shift())
+    (a, b) = (with_key(add_robot_with_minutes("A", 20), "first"), add_example_robot("B"))
+    first = example_check_in(a, 1, 0)
+    expect set_minutes(1, minutes).status() == 200
+    if is_removed { _ = remove_robot(1) }
+    kill()
+    start([])
+
+    wait(time_left(first) - 1s)
+    if not is_removed {
+      expect condition_of_first_robot() == "ready" and missed_for() == ["4 out_of_time"]
+      expect example_check_in(a, 1, 0).body == first.body
+    }
+
+    expect has_nothing_to_do(example_check_in(b, 1, 0))
+    wait(time_left(first))
+    if not is_removed {
+      expect condition_of_first_robot() == "silent"
+      expect example_check_in(a, 1, 0).text_at("error") == "already_done"
+    }
+
+    expect given(example_check_in(b, 2, 0)) == along_top([1, 2, 3, 4])
+  })
+}
+
+test "more minutes don't bring back an order that has expired" {
+  with_server(() => {
+    _ = (add_floor("ground", ["D...."]), start_shift())
+    (a, b) = (with_key(add_example_robot("A"), "first"), add_example_robot("B"))
+    _ = example_check_in(a, 1, 0)
+    wait(5m)
+
+    expect set_minutes(1, 60).text_at("condition") == "silent"
+    expect example_check_in(a, 1, 0).text_at("error") == "already_done"
+    expect given(example_check_in(b, 1, 0)) == along_top([1, 2, 3, 4])
+  })
+}
+
+test "a check-in that races a change of minutes is held for as long as it was told" {
+  with_server(() => {
+    _ = (add_floor("ground", ["D...."]), start_shift())
+    (a, b) = (add_robot_with_minutes("A", 20), add_example_robot("B"))
+    replies = simulate(only: [], () => tasks.map_index(2, i => {
+      if i == 0 { example_check_in(a, 1, 0) } else { set_minutes(1, 2) }
+    }))
+
+    came_first = replies[1].text_at("condition") == "ready"
+    expect lifetime_of(replies[0]) == if came_first { 20m } else { 2m }
+    wait(time_left(replies[0]) - 1s)
+    expect has_nothing_to_do(example_check_in(b, 1, 0))
+    wait(time_left(replies[0]))
+    expect given(example_check_in(b, 2, 0)) == along_top([1, 2, 3, 4])
+    expect lifetime_of(example_check_in(a, 2, 0)) == 2m
+  })
+}
+
+test "whatever fails, a change of minutes that was acknowledged is kept" {
+  with_server(() => {
+    _ = (add_floor("ground", ["D...."]), start_shift())
+    a = add_example_robot("A")
+    (changed, _) = simulate(() => (set_minutes(1, 30), example_check_in(a, 1, 0)))
+
+    scenarios.power_loss()
+    start([])
+    if changed.end is :status(200) {
+      expect listed_minutes(supervisor()) == [30] and lifetime_of(example_check_in(a, 2, 0)) == 30m
+    }
+  })
+}
+
 // A test counts running out of CPU time in a change as two panics.
 table Bug      | panics: Int {
   unsafe_order | 0
@@ -1327,6 +1445,7 @@ fn set_up_team(name: Str) -> Customer {
   dismissed = add_cleaner("{name}-spare")
   _ = sam.delete("/cleaners/{name}-spare")
   spare = add_robot_for("{name} spare", ["hard", "carpet"], floor: name)
+  _ = sam.patch("{floor}/robots/{spare.int_at("id")}", minutes_body("20"))
   _ = sam.delete("{floor}/robots/{spare.int_at("id")}")
   _ = add_floor("{name}-spare", ["D."])
   _ = sam.delete("/floors/{name}-spare")
@@ -1352,7 +1471,10 @@ fn set_up_team(name: Str) -> Customer {
   Customer {
     people: [sam, cleaner, robot],
     refused: [
-      (cleaner, "POST PUT DELETE /* except /floors/:name/closures/* /floors/:name/obstacles/*"),
+      (
+        cleaner,
+        "POST PUT PATCH DELETE /* except /floors/:name/closures/* /floors/:name/obstacles/*",
+      ),
       (robot, "/* except /check-ins /healthz"),
       (dismissed, "/* except /healthz"),
     ],

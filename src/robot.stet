@@ -46,12 +46,16 @@ pub const any_surface: Surfaces = [:hard, :carpet]
 pub data Robot {
   name: RobotName,
   usage: Usage,
-  surfaces: Surfaces = any_surface,  // those that it can clean
-  order_minutes: OrderMinutes = default_order_minutes,
+  surfaces: Surfaces = any_surface,                     // those that it can clean
+  order_minutes: OrderMinutes = default_order_minutes,  // for the orders that it's yet to be given
   reading: Reading? = none,
+  // how long its last order was given for, since it can't hear of a change until it checks in
+  last_order_minutes: OrderMinutes = default_order_minutes,
 }
 
-pub fn Robot.order_expiry(self) -> Moment? { @reading.map(last => last.at + 1m * @order_minutes) }
+pub fn Robot.order_expiry(self) -> Moment? {
+  @reading.map(last => last.at + 1m * @last_order_minutes)
+}
 
 pub fn Robot.is_in_contact(self, now: Moment) -> Bool {
   @order_expiry() is some(expiry) and now < expiry

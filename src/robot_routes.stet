@@ -17,6 +17,7 @@ import ./state { database, Bearer, Key }
 pub fn add_routes(edit router: http.Router<Text>) {
   router.write("POST /floors/:name/robots", add)
   router.read("GET /floors/:name/robots", list)
+  router.write("PATCH /floors/:name/robots/:id", change)
   router.write("DELETE /floors/:name/robots/:id", remove)
 }
 
@@ -38,7 +39,7 @@ data RobotView is Json {
 }
 
 fn view(id: RobotId, robot: Robot, now: Moment) -> RobotView {
-  Robot { name, usage, surfaces, order_minutes, reading } = robot
+  Robot { name, usage, surfaces, order_minutes, reading, .. } = robot
   condition = robot.condition(now)
   RobotView { id, name, usage, surfaces, order_minutes, condition, last_check_in: reading }
 }
@@ -78,6 +79,25 @@ fn list(_: Person, request: Request, name: Str) -> RobotList {
   now = Clock.now()
   database.read(request, state => {
     RobotList { robots: state.floor(name).robots.map((id, robot) => view(id, robot, now)) }
+  })
+}
+
+data RobotChange is Json { order_minutes: OrderMinutes }
+
+fn change(
+  caller: Supervisor,
+  request: Request,
+  name: Str,
+  id: RobotId,
+  new: RobotChange,
+) -> Response {
+  database.write(request, caller, (state, tx) => {
+    var floor = state.floor(name)
+    if not floor.robots.has(id) { fail error.not_found() }
+    floor.set_order_minutes(id, new.order_minutes)
+    shown = view(id, floor.robots[id], tx.now)
+    state.floors.put(name, floor)
+    http.json_of(200, shown)
   })
 }
 
