@@ -45,6 +45,17 @@ pub fn keeps_holds(was: Floor, floor: Floor, now: Moment) -> Bool {
   })
 }
 
+// When a robot's last order expires, or expired, only changes at its next check-in.
+pub fn keeps_expiries(was: Floor, floor: Floor) -> Bool {
+  floor.robots.all((id, robot) => {
+    robot.order_expiry() == was.robots.get(id)?.order_expiry() or checks_in(id, was, floor)
+  })
+}
+
+pub fn keeps_minutes(was: Floor, floor: Floor) -> Bool {
+  floor.robots.all((id, robot) => robot.order_minutes == was.robots.get(id)?.order_minutes)
+}
+
 // A robot's reading is only replaced by a newer one.
 pub fn keeps_readings(was: Floor, floor: Floor) -> Bool {
   floor.robots.all((id, robot) => {

@@ -82,6 +82,10 @@ pub State is saved_state.Stored {
     kept_readings = tx.keeps_rule("a reading is only replaced by a newer one", readings_kept)
     proved require kept_readings
 
+    expiries_kept = all_edits(before, after, floor_change.keeps_expiries)
+    kept_expiries = tx.keeps_rule("only a check-in moves a robot's expiry", expiries_kept)
+    proved require kept_expiries
+
     by_itself = floors.all_changes(before.floors, (name, earlier, later) => {
       floor = later else return true
       floor.robots.all((id, robot) => {
@@ -137,6 +141,12 @@ pub State is saved_state.Stored {
     tx.guard_rule(
       "only a supervisor changes rooms",
       tx.role >= access.supervisor_role or same_rooms,
+    )
+
+    same_minutes = all_edits(before, after, floor_change.keeps_minutes)
+    tx.guard_rule(
+      "only a supervisor changes a robot's minutes",
+      tx.role >= access.supervisor_role or same_minutes,
     )
   }
 }

@@ -2,6 +2,7 @@
 // would notice if a rule were weakened.
 import ./area { Area }
 import ./grid { Cell }
+import ./robot { OrderMinutes }
 import ./samples { add_room, at, floor_of, midnight, place, rectangle, running, shut }
 import ./shift { Progress }
 
@@ -72,6 +73,29 @@ test "no floor cell is in two rooms" {
 test "only a supervisor changes rooms" {
   expect verdict(each("cleaner:cleo", "robot:1"), state => add_rooms(edit state, [rectangle(1, 0)]))
     == "only a supervisor changes rooms"
+}
+
+fn set_minutes(edit state: State, minutes: OrderMinutes) {
+  edit_ground(edit state, floor => floor.set_order_minutes(1, minutes))
+}
+
+test "only a supervisor changes a robot's minutes" {
+  (rule, minutes) = ("only a supervisor changes a robot's minutes", each(1, 60))
+  expect verdict("sam", state => set_minutes(edit state, minutes)) == "allowed"
+  expect verdict("cleaner:cleo", state => set_minutes(edit state, minutes)) == rule
+  expect verdict_at_check_in(state => set_minutes(edit state, minutes)) == rule
+}
+
+fn move_expiry(edit state: State, minutes: OrderMinutes) {
+  edit_ground(edit state, floor => floor.robots[1].last_order_minutes = minutes)
+}
+
+test "an order isn't cut short, drawn out or brought back" {
+  minutes = each(1, 60)
+  expect verdict("sam", state => move_expiry(edit state, minutes))
+    == "a robot only loses cells when it can hear of that"
+  expect verdict("sam", state => move_expiry(edit state, minutes), now: midnight + 5m)
+    == "only a check-in moves a robot's expiry"
 }
 
 fn free_cell(edit state: State) {
