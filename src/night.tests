@@ -9,7 +9,7 @@ import ./grid { Cell }
 import ./order { Order }
 import ./reasons { Reason }
 import ./report { Finding, ReasonTotal, Report, Totals }
-import ./robot { any_surface, Reading, Robot, RobotId, Status, Usage }
+import ./robot { any_surface, OrderMinutes, Reading, Robot, RobotId, Status, Usage }
 import ./room { Priority, Room, Surface, Surfaces }
 import ./samples { at, midnight, running }
 
@@ -17,12 +17,13 @@ data Machine {
   id: RobotId,
   usage: Usage,
   surfaces: Surfaces,
+  minutes: OrderMinutes,
   position: Cell,
   battery: Int,
   water: Int,
   status: Status = :ready,
   order: Order = Order { action: :wait },
-  told_at: Moment = midnight,
+  stops_at: Moment = midnight,  // as it was last told
   told_in_shift: Int? = none,
 }
 
@@ -59,10 +60,11 @@ fn World.add_machine(
   battery: Int,
   water: Int,
   surfaces: Surfaces = any_surface,
+  minutes: OrderMinutes = 5,
 ) {
   id = @next_number()
-  @machines.push(Machine { id, usage, surfaces, position, battery, water })
-  @floor.add_robot(id, Robot { name: "{id}", usage, surfaces })
+  @machines.push(Machine { id, usage, surfaces, minutes, position, battery, water })
+  @floor.add_robot(id, Robot { name: "{id}", usage, surfaces, order_minutes: minutes })
 }
 
 fn World.symbol(self, cell: Cell) -> u8? { @map.get(cell.y)?.get(cell.x) }
@@ -136,7 +138,7 @@ fn World.near_docks(self, can_enter: fn(Cell) -> Bool) -> Map<Cell, Int> {
 }
 
 fn World.check_in(edit self, i: Int, cleaned: List<Cell> = [], obstacles: List<Cell> = []) {
-  Machine { id, position, battery, water, status, told_in_shift, .. } = @machines[i]
+  Machine { id, minutes, position, battery, water, status, told_in_shift, .. } = @machines[i]
   real_cleaned = cleaned.filter(cell => @symbol(cell) == '.')
   real_obstacles = obstacles.filter(cell => not @is_wall(cell))
   for cell in real_obstacles { @obstacles[cell] = @now }
@@ -149,9 +151,17 @@ fn World.check_in(edit self, i: Int, cleaned: List<Cell> = [], obstacles: List<C
   news = CheckIn { reading, cleaned, shift: told_in_shift, obstacles }
   var twin = copy @floor
   answer = dispatch.check_in(edit @floor, id, news, dispatch.propose)
-  expect answer.shift == @shift and answer.valid_until == @now + 5m
+  expect answer.shift == @shift and answer.valid_until == @now + 1m * minutes
   expect answer.ignored.cleaned == cleaned.count(cell => @symbol(cell) != '.')
   expect answer.ignored.obstacles == obstacles.count(cell => @is_wall(cell))
+
+  // Its minutes make no difference to its order.
+  if minutes != 5 {
+    var with_five = copy twin
+    with_five.set_order_minutes(id, 5)
+    expect dispatch.check_in(edit with_five, id, news, dispatch.propose)
+      == Answer { ..answer, valid_until: @now + 5m }
+  }
 
   // Apart from those counts, it's recorded and answered as if its stray cells had been left out.
   real_news = CheckIn { ..news, cleaned: real_cleaned, obstacles: real_obstacles }
@@ -162,7 +172,7 @@ fn World.check_in(edit self, i: Int, cleaned: List<Cell> = [], obstacles: List<C
   }
 
   @machines[i].order = answer.order
-  @machines[i].told_at = @now
+  @machines[i].stops_at = answer.valid_until
   @machines[i].told_in_shift = @shift
   @crew[id] = @machines[i]
   @expect_sound_order(i)
@@ -173,7 +183,7 @@ fn World.expect_sound_order(self, i: Int) {
   expect order.reason != :planning_failed
   territory = Set.of(order.territory)
   for j, other in @machines + @removed {
-    if j != i and @now < other.told_at + 5m {
+    if j != i and @now < other.stops_at {
       expect not territory.has_any(Set.of(other.order.territory))
     }
   }
@@ -237,7 +247,7 @@ fn World.expect_most_urgent(self, machine: Machine, order: Order, holders: Map<C
 fn World.work(edit self, i: Int, moves: Int) {
   var machine = @machines[i], cleaned = List<Cell>()
   var to_clean = Set.of(machine.order.clean)
-  is_expired = @now >= machine.told_at + 5m
+  is_expired = @now >= machine.stops_at
   for step, cell in machine.order.route.first_items(if is_expired { 0 } else { moves + 1 }) {
     if step > 0 {
       if not @is_clear(cell) { break }
@@ -284,7 +294,7 @@ fn World.troubles(self, machine: Machine, cell: Cell, moves: Int) -> List<Reason
     (:robot_stuck, machine.status == :stuck),
     (:robot_paused, machine.status == :paused),
     (:robot_removed, not @machines.any(other => other.id == machine.id)),
-    (:robot_silent, @now >= machine.told_at + 5m),
+    (:robot_silent, @now >= machine.stops_at),
     (:no_water, machine.water < machine.usage.water_ml),
     (:low_battery, not machine.has_charge_for(moves)),
   ]
@@ -395,6 +405,7 @@ type Event =
   | carry(robot: Pick, x: Pick, y: Pick)
   | set_status(robot: Pick, status: Status)
   | set_supplies(robot: Pick, battery: Supply, water: Supply)
+  | set_minutes(robot: Pick, minutes: OrderMinutes)
   | add_robot(seed: u64)
   | remove_robot(Pick)
   | close(x: Pick, y: Pick, width: Span, height: Span, minutes: Few?)
@@ -447,6 +458,10 @@ fn World.play(edit self, event: Event) {
       @machines[i % count].water = water
       @check_in(i % count)
     }
+    :set_minutes(i, minutes) => {
+      @machines[i % count].minutes = minutes
+      @floor.set_order_minutes(@machines[i % count].id, minutes)
+    }
     :add_robot(seed) => if count < max_robots {
       var rng = random.new(seed)
       @add_random_machine(edit rng)
@@ -493,7 +508,7 @@ fn World.play(edit self, event: Event) {
 fn World.holders(self) -> Map<Cell, RobotId> {
   var holders = Map<Cell, RobotId>()
   for machine in @machines + @removed {
-    if @now >= machine.told_at + 5m { continue }
+    if @now >= machine.stops_at { continue }
     for cell in machine.order.territory { holders[cell] = machine.id }
   }
 
@@ -506,6 +521,8 @@ fn World.expect_true_holds(self) {
   for cell in @cells() { expect @floor.holder(cell, @now) == holders.get(cell) }
   expect @floor.has_held_cells(@now) == (holders.size > 0)
   view = dispatch.preview(@floor, @now)
+  ready = @machines.filter(machine => machine.status == :ready and @now < machine.stops_at)
+  expect view.map(((worker, _)) => worker.id) == ready.map(machine => machine.id)
   for (worker, order) in view {
     expect order.reason != :planning_failed
     expect order.territory.all(cell => not holders.has(cell) or holders[cell] == worker.id)
@@ -565,7 +582,7 @@ fn World.start_shift(edit self) {
   @shift = @shifts_started
   @obstacles.retain((_, seen_at) => @now - seen_at < 12h)
   in_service = @machines.map(machine => machine.id)
-  @crew.retain((id, machine) => in_service.has(id) and @now < machine.told_at + 5m)
+  @crew.retain((id, machine) => in_service.has(id) and @now < machine.stops_at)
   @floor.start_shift(@now)
   @held_up.clear()
   @note_held_up()
@@ -611,7 +628,8 @@ fn World.play_to_the_end(edit self, events: [Event]) {
   var unsupplied = copy self
   unsupplied.use_up_supplies()
 
-  @play(:pass_minutes(9))
+  @now += 1h  // No order lasts longer.
+  @play(:pass_minutes(0))
   for i in 0..@machines.size {
     @machines[i].battery = 100_000
     @machines[i].water = 100_000
@@ -658,7 +676,12 @@ fn World.add_random_machine(edit self, edit rng: random.Rng) {
   places = @cells().filter(cell => not @is_wall(cell))
   position = places[rng.below(places.size)]
   (battery, water) = (rng.below(6 * places.size), rng.below(2 * places.size))
-  @add_machine(usage, position, battery, water, random_surfaces(edit rng))
+  @add_machine(usage, position, battery, water, random_surfaces(edit rng), random_minutes(edit rng))
+}
+
+// These are short, so that orders often expire between events.
+fn random_minutes(edit rng: random.Rng) -> OrderMinutes {
+  if rng.below(2) == 0 { 5 } else { 1 + rng.below(15) }
 }
 
 fn random_surfaces(edit rng: random.Rng) -> Surfaces {
@@ -693,6 +716,7 @@ test "every order is sound, and all that can be cleaned is, whatever happens" (
       rng.below(200),
       rng.below(60),
       random_surfaces(edit rng),
+      random_minutes(edit rng),
     )
   }
 
