@@ -82,6 +82,12 @@ def run_night():
         answers = list(pool.map(lambda token: check_in(token, 3, "32 check-ins at once"), tokens))
     territories = [cells_of(answer["order"]["territory"]) for answer in answers]
     assert all(territories) and len(set().union(*territories)) == sum(map(len, territories))
+
+    # The robots' minutes can change while they hold the whole floor.
+    for robot_id in range(1, ROBOTS + 1):
+        change = {"order_minutes": 61 - robot_id}
+        robot = call("change minutes", "PATCH", f"/floors/hall/robots/{robot_id}", change)
+        assert robot["order_minutes"] == change["order_minutes"] and robot["condition"] == "ready"
     assert len(call("territories", "GET", "/floors/hall/territories")["territories"]) == ROBOTS
     assert call("report", "GET", "/floors/hall/report")["totals"]["missed"] == open_cells
 
