@@ -57,3 +57,64 @@ Each of these was seen, and follows from README.md or NOTES.md, but could hurt a
 7. **Should a shift always be able to end?** After 8,000 robots had been replaced in one shift on
    the largest floor, ending it got 422 `over_cpu`. Starting another, or removing the floor, then
    got 409 `shift_running`. It would take a runaway script to get there.
+
+## 2027-01-08, again, at 89395bf
+
+One small bug, which needs an unusual state. No panic, lost data or unsafe order was seen. The
+code is the same as above, so that review's bug and questions still stand.
+
+### What was tried
+Every robot has the usage of README.md's example. Those in the bug and the questions have 800 ml.
+- On the built server, 3,362 random nights in which robots drive a few cells between check-ins and
+  charge at docks. Each cell's reason matched a separate model, as did the rooms' reasons and the
+  robots' totals. Every reason came up but `robot_silent`.
+- A whole night on the largest floor with 32 robots. It cleaned every cell in 3,264 check-ins of at
+  most 0.24 s, with 85 MB of memory and 221 MB of disk, and restarted in 0.14 s. That floor also
+  worked with `STET_MEMORY=96M`.
+- Robots that hang up in mid-request and retry, keys shared by two robots or reused with another
+  body, retries of added robots and cleaners, and SIGTERM during 120 check-ins.
+- A second server on the same data, directly and through a link, which won't start. The data folder
+  replaced or removed while in use, after which writes get 503. Floors whose names begin alike,
+  removed and mapped again.
+- In simulated scenes, and not on the built server: a full disk, where writes get 507 until there's
+  room, and the clock stepped by 30 seconds and by hours.
+
+### Bug
+**Robots that are charging can each leave the last cells to the other, so that none cleans them.**
+- Input: on `["D."]`, A checks in at (0,0) with 2000 mWh, and B with 2020. A shift starts. They
+  then take turns to check in there, `ready`, each with 20 mWh more than the other last had: A with
+  2040, B with 2060, and so on.
+- Right answer: one of them is given (1,0) by its first or second check-in. Either can afford it,
+  nobody holds it, and README.md says that all that the robots have the supplies for is cleaned.
+  NOTES.md lets a robot be idle where another would start, but here the other never starts.
+- What it did: 324 answers in a row were `wait`, for `nothing_to_do`, which is 81 minutes if each
+  checks in every half minute. The view showed the cell as the other robot's each time that it was
+  looked at, and the report said `out_of_time`. The cell was given out at 8520 mWh. Nine such
+  robots on `["D........"]` were given none of its eight cells in 306 check-ins.
+- It was only seen with fewer cells than robots, and charges that keep overtaking each other. None
+  of the random nights stalled in this way.
+
+### For the owner to decide
+Each of these was seen, and could hurt a user. The numbers go on from the list above.
+
+8. **Should a robot be sent to another dock, to reach work that's too far from its own?** A corridor
+   of 81 cells has a dock at every tenth, and one robot that's always recharged to 700 mWh. It starts
+   in the middle and is led to the left end. There it's told `low_battery` on a full battery, and 36
+   cells are missed for that reason. From the next dock, ten moves away, it would be given work.
+9. **Should a robot be let out of a room that's closed around it?** On `["D....."]`, a cleaner closes
+   a room of the last three cells, and gets a plain 201. A robot at (4,0) is told to wait for
+   `no_route_to_dock`, as NOTES.md implies. The list of robots calls it `ready`, and the two open
+   cells are missed for `no_robot`. Only the view of the territories says that it needs fetching.
+10. **Should a robot's sequence be its clock, as README.md suggests?** If that clock is an hour fast
+    and is put right, its check-ins get 409 `out_of_order` for an hour. One that said it was stuck
+    and had cleaned a cell was refused, and it stayed listed as `ready`. A supervisor can only
+    remove it and add it again, with a new token.
+11. **Should the view count cells that a robot only crosses as `unassigned`?** On `["D...."]`, with
+    carpet at (2,0) and (3,0) and one robot for hard floors, it shows `Daaaa` and `unassigned: 0`.
+    The floor looks covered, though no robot will clean those two cells.
+12. **Should `/healthz` fail when nothing can be saved?** It answers 200 with the disk full or the
+    data folder replaced, while check-ins or closures are refused.
+13. **Should a hold outlast a correction of the server's clock?** With the clock an hour fast, a
+    robot with 5 minutes is given every cell. The clock is put right, and the robot says no more.
+    Ten minutes later it's still `ready`, and another is told `nothing_to_do`, since the hold runs to
+    the `valid_until` that's now an hour further off.
