@@ -1186,6 +1186,44 @@ test "whatever fails, a change of minutes that was acknowledged is kept" {
   })
 }
 
+fn cleaned(columns: [Int]) -> Text { cell_lists(cleaned: along_top(columns), obstacles: []) }
+
+test "cleaning that names no shift doesn't count if its robot was last heard before this one" {
+  with_server(() => {
+    _ = (add_floor("ground", ["D...."]), start_shift())
+    a = add_example_robot("A")
+    expect given(example_check_in(a, 1, 0)) == along_top([1, 2, 3, 4])
+    _ = (end_shift(1), start_shift())
+    kill()
+    start([])
+
+    late = example_check_in(a, 2, 0, cleaned([1, 2, 3, 4]))
+    expect given(late) == along_top([1, 2, 3, 4])
+    expect late.json_at("ignored") == `{"cleaned":0,"obstacles":0}`
+    expect latest_report().int_at("totals.cleaned") == 0
+
+    _ = example_check_in(a, 3, 0, cleaned([1, 2, 3, 4]))
+    expect latest_report().int_at("totals.cleaned") == 4
+  })
+}
+
+test "a first check-in's cleaning counts, as do obstacles and cleaning that names the shift" {
+  with_server(() => {
+    _ = add_floor("ground", ["D...."])
+    (a, b) = (add_example_robot("A"), add_example_robot("B"))
+    _ = (example_check_in(a, 1, 0), example_check_in(b, 1, 0), start_shift())
+    c = add_example_robot("C")
+
+    _ = example_check_in(a, 2, 0, cell_lists(cleaned: [at(1, 0)], obstacles: [at(4, 0)]))
+    _ = example_check_in(b, 2, 0, cleaned([2]) + `,"shift":1`)
+    _ = example_check_in(c, 1, 0, cleaned([3]))
+    report = latest_report()
+    expect List.filled_by(4, i => report.text_at("cells.{i}.outcome"))
+      == ["missed", "cleaned", "cleaned", "unreachable"]
+    expect report.text_at("cells.3.reason") == "obstacle"
+  })
+}
+
 // A test counts running out of CPU time in a change as two panics.
 table Bug      | panics: Int {
   unsafe_order | 0
