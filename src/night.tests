@@ -25,6 +25,12 @@ data Machine {
   order: Order = Order { action: :wait },
   stops_at: Moment = midnight,  // as it was last told
   told_in_shift: Int? = none,
+  has_checked_in: Bool = false,
+}
+
+// Every other robot leaves `shift` out of its check-ins.
+fn Machine.named_shift(self) -> Int? {
+  if @id % 2 == 0 { @told_in_shift } else { none }
 }
 
 data World {
@@ -138,20 +144,24 @@ fn World.near_docks(self, can_enter: fn(Cell) -> Bool) -> Map<Cell, Int> {
 }
 
 fn World.check_in(edit self, i: Int, cleaned: List<Cell> = [], obstacles: List<Cell> = []) {
-  Machine { id, minutes, position, battery, water, status, told_in_shift, .. } = @machines[i]
+  Machine { id, minutes, position, battery, water, status, .. } = @machines[i]
   real_cleaned = cleaned.filter(cell => @symbol(cell) == '.')
   real_obstacles = obstacles.filter(cell => not @is_wall(cell))
   for cell in real_obstacles { @obstacles[cell] = @now }
-  if @shift is not none and (told_in_shift is none or told_in_shift == @shift) {
+
+  // Cleaning only counts for the shift in which its robot was last answered, if it ever was.
+  is_current = @machines[i].told_in_shift == @shift or not @machines[i].has_checked_in
+  if @shift is not none and is_current {
     for cell in real_cleaned { _ = @cleaned.get_or_insert(cell, id) }
   }
 
   sequence = @next_number()
   reading = Reading { sequence, at: @now, position, battery_mwh: battery, water_ml: water, status }
-  news = CheckIn { reading, cleaned, shift: told_in_shift, obstacles }
+  news = CheckIn { reading, cleaned, shift: @machines[i].named_shift(), obstacles }
   var twin = copy @floor
   answer = dispatch.check_in(edit @floor, id, news, dispatch.propose)
   expect answer.shift == @shift and answer.valid_until == @now + 1m * minutes
+  for cell in real_cleaned { expect @floor.shift?.cleaned_by(cell) == @cleaned.get(cell) }
   expect answer.ignored.cleaned == cleaned.count(cell => @symbol(cell) != '.')
   expect answer.ignored.obstacles == obstacles.count(cell => @is_wall(cell))
 
@@ -174,6 +184,7 @@ fn World.check_in(edit self, i: Int, cleaned: List<Cell> = [], obstacles: List<C
   @machines[i].order = answer.order
   @machines[i].stops_at = answer.valid_until
   @machines[i].told_in_shift = @shift
+  @machines[i].has_checked_in = true
   @crew[id] = @machines[i]
   @expect_sound_order(i)
 }
