@@ -14,7 +14,8 @@
 3. No order sends a robot through a wall, a known obstacle or a closed area.
 4. A territory is in one piece, and has no cell that's blocked when it's given.
 5. Every floor cell appears exactly once in the morning report, and is only called cleaned if a
-   robot said that it cleaned it.
+   robot said that it cleaned it. Cleaning that names no shift doesn't count if its robot's previous
+   check-in came before the running shift began.
 6. A check-in or a closure that was acknowledged is never lost, and a finished report never changes.
    A check-in's cleaned cells and obstacles are part of it, and no slip in planning loses them.
 7. Only a robot can check in as itself, and only a supervisor can run shifts, hand out keys or
@@ -64,6 +65,8 @@
   reported.
 - A cell that a robot reports during a shift counts as cleaned, even if it's outside its territory
   or closed later. The first robot to report it gets the credit. Outside a shift it isn't recorded.
+- Whether a check-in came before a shift began goes by the order in which they were saved, and not
+  by the clock, unless the check-in was saved by a version that didn't record that order.
 - Cleaning that's reported after its shift has ended doesn't count, though the check-in gets 200.
 - A check-in is refused whole if its position is in a wall or off the map, its sequence is old, or
   its body is malformed or over 4 MiB, which is room to list every cell of the largest map twice.

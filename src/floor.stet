@@ -329,8 +329,12 @@ pub spec fn is_recorded(check_in: CheckIn, id: RobotId, was: Floor, floor: Floor
 
 spec fn has_reading(check_in: CheckIn, id: RobotId, was: Floor, floor: Floor) -> Bool {
   was.robots.get(id) is some(robot)
-    and floor.robots.get(id)
-      == Robot { ..robot, reading: check_in.reading, last_order_minutes: robot.order_minutes }
+    and floor.robots.get(id) == Robot {
+      ..robot,
+      reading: check_in.reading,
+      last_order_minutes: robot.order_minutes,
+      shifts_seen: was.shifts_started,
+    }
     and every other: RobotId {
       other == id or floor.robots.get(other) == was.robots.get(other)
     }
@@ -346,7 +350,8 @@ spec fn has_obstacles(check_in: CheckIn, was: Floor, floor: Floor) -> Bool {
 
 spec fn has_cleaning(check_in: CheckIn, id: RobotId, was: Floor, floor: Floor) -> Bool {
   earlier = was.shift else return floor.shift is none
-  is_for_this_shift = (check_in.shift else earlier.number) == earlier.number
+  is_late = was.robots.get(id) is some(robot) and earlier.began_after_last_check_in(robot)
+  is_for_this_shift = check_in.shift == earlier.number or (check_in.shift is none and not is_late)
   floor.shift is some(shift) and shift.number == earlier.number and every cell: Cell {
     is_listed_floor = check_in.cleaned.has(cell) and was.grid.is_floor(cell)
     is_new = is_for_this_shift and is_listed_floor and not earlier.is_cleaned(cell)
@@ -377,8 +382,10 @@ pub fn Floor.record(edit self, id: RobotId, check_in: CheckIn) -> Ignored {
     obstacles: check_in.obstacles.size - obstacles.size,
   }
 
+  is_late = @shift?.began_after_last_check_in(robot) == true
   robot.reading = reading
   robot.last_order_minutes = robot.order_minutes
+  robot.shifts_seen = @shifts_started
   @robots[id] = robot
   @note_obstacles(obstacles, reading.at)
 
@@ -386,7 +393,7 @@ pub fn Floor.record(edit self, id: RobotId, check_in: CheckIn) -> Ignored {
   shift.crew[id] = robot
 
   // Cleaning that was done for an earlier shift says nothing about tonight.
-  if check_in.shift is none or check_in.shift == shift.number {
+  if check_in.shift == shift.number or (check_in.shift is none and not is_late) {
     shift.mark_cleaned(cleaned, by: id)
   }
 

@@ -316,7 +316,7 @@ test "the territories are redrawn as doors close and robots stop" {
     expect picture() == "DaaaabbbbD"
     _ = supervisor().post(closures, `{"area":{"x":3,"y":0},"note":"door shut","minutes":1}`)
     expect picture() == "Daa!bbbbbD"
-    _ = check_in(wall_e, 2, 7, `,"status":"stuck","cleaned":[{"x":8,"y":0}]`)
+    _ = check_in(wall_e, 2, 7, `,"status":"stuck","shift":1,"cleaned":[{"x":8,"y":0}]`)
     expect picture() == "Daa!...!-D"
     expect supervisor().get("/floors/ground/territories").int_at("unassigned") == 5
     wait(1m)

@@ -17,6 +17,13 @@ pub fn Shift.new(number: Int, grid: Grid, take crew: Map<RobotId, Robot>, now: M
   Shift { number, started_at: now, progress: grid.tiles.map((_, _) => Progress.dirty), crew }
 }
 
+// Times can tie, and clocks can be set back, so they only decide for a check-in that was saved
+// before robots had `shifts_seen`.
+pub fn Shift.began_after_last_check_in(self, robot: Robot) -> Bool {
+  last = robot.reading else return false
+  if robot.shifts_seen is some(seen) { seen < @number } else { last.at < @started_at }
+}
+
 pub fn Shift.is_cleaned(self, cell: Cell) -> Bool {
   @progress.has(cell) and @progress.at(cell) is :cleaned(_)
 }
