@@ -850,9 +850,7 @@ test "a robot has one surface or both" {
   })
 }
 
-fn has_nothing_to_do(answer: Reply) -> Bool {
-  answer.text_at("order.action") == "wait" and answer.text_at("order.reason") == "nothing_to_do"
-}
+fn has_nothing_to_do(answer: Reply) -> Bool { is_waiting_for(answer, "nothing_to_do") }
 
 test "a retry is spoiled by a room's new surface, but not by its priority, and no hold is undone" {
   priority: Text? = each(none, "high")
@@ -1221,6 +1219,61 @@ test "a first check-in's cleaning counts, as do obstacles and cleaning that name
     expect List.filled_by(4, i => report.text_at("cells.{i}.outcome"))
       == ["missed", "cleaned", "cleaned", "unreachable"]
     expect report.text_at("cells.3.reason") == "obstacle"
+  })
+}
+
+fn obstacles_at(columns: [Int]) -> Text { cell_lists(cleaned: [], obstacles: along_top(columns)) }
+
+fn listed_obstacles() -> List<Cell> {
+  json.decode<List<Cell>>(supervisor().get("/floors/ground/obstacles").json_at("obstacles"))
+}
+
+fn is_waiting_for(answer: Reply, reason: Str) -> Bool {
+  answer.text_at("order.action") == "wait" and answer.text_at("order.reason") == reason
+}
+
+test "a check-in from a dock clears its obstacle for good, in or out of a shift" {
+  has_shift = each(true, false)
+  with_server(() => {
+    _ = add_floor("ground", ["D...."])
+    if has_shift { _ = start_shift() }
+    (a, b) = (add_example_robot("A"), add_example_robot("B"))
+    expect is_waiting_for(example_check_in(a, 1, 1, obstacles_at([0])), "no_route_to_dock")
+
+    answer = example_check_in(b, 1, 0)
+    expect if has_shift { not given(answer).is_empty() } else { is_waiting_for(answer, "no_shift") }
+    expect listed_obstacles().is_empty()
+    kill()
+    start([])
+    expect listed_obstacles().is_empty()
+  })
+}
+
+test "a robot clears just the obstacle under it, and not if it's stuck or lists that cell" {
+  with_server(() => {
+    _ = (add_floor("ground", ["D...."]), start_shift())
+    a = add_example_robot("A")
+    _ = example_check_in(a, 1, 0, obstacles_at([1, 3]))
+    _ = example_check_in(a, 2, 1, `,"status":"stuck"`)
+    expect listed_obstacles() == along_top([1, 3])
+    _ = example_check_in(a, 3, 1, obstacles_at([1]))
+    expect listed_obstacles() == along_top([1, 3])
+
+    expect given(example_check_in(a, 4, 1, cleaned([3]))) == along_top([1, 2])
+    expect listed_obstacles() == [at(3, 0)]
+  })
+}
+
+test "a retry or a refused check-in clears no obstacle" {
+  with_server(() => {
+    _ = add_floor("ground", ["D...."])
+    (a, b) = (add_example_robot("A"), add_example_robot("B"))
+    first = example_check_in(with_key(a, "first"), 1, 0)
+    _ = example_check_in(b, 1, 1, obstacles_at([0]))
+
+    expect example_check_in(with_key(a, "first"), 1, 0).body == first.body
+    expect example_check_in(a, 1, 0).text_at("error") == "out_of_order"
+    expect listed_obstacles() == [at(0, 0)]
   })
 }
 
