@@ -318,7 +318,8 @@ pub spec fn is_valid(check_in: CheckIn, id: RobotId, floor: Floor) -> Bool {
 }
 
 // `floor` has all that the robot said in this check-in, all that `was` had, and no other news.
-// Only floor counts as cleaned, and only floor and docks can have obstacles.
+// Only floor counts as cleaned, and only floor and docks can have obstacles. A robot that isn't
+// stuck says that its own cell has none, unless it lists it.
 pub spec fn is_recorded(check_in: CheckIn, id: RobotId, was: Floor, floor: Floor) -> Bool {
   Floor { given_to, robots, obstacles, shift, .. } = floor
   identical(floor, Floor { ..was, given_to, robots, obstacles, shift })
@@ -341,10 +342,12 @@ spec fn has_reading(check_in: CheckIn, id: RobotId, was: Floor, floor: Floor) ->
 }
 
 spec fn has_obstacles(check_in: CheckIn, was: Floor, floor: Floor) -> Bool {
+  Reading { at, position, status, .. } = check_in.reading
   every cell: Cell {
     is_seen = check_in.obstacles.has(cell) and (was.grid.is_floor(cell) or was.grid.is_dock(cell))
+    is_disproved = cell == position and status is not :stuck
     floor.obstacles.get(cell)
-      == if is_seen { some(check_in.reading.at) } else { was.obstacles.get(cell) }
+      == if is_seen { some(at) } else if is_disproved { none } else { was.obstacles.get(cell) }
   }
 }
 

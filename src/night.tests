@@ -147,6 +147,7 @@ fn World.check_in(edit self, i: Int, cleaned: List<Cell> = [], obstacles: List<C
   Machine { id, minutes, position, battery, water, status, .. } = @machines[i]
   real_cleaned = cleaned.filter(cell => @symbol(cell) == '.')
   real_obstacles = obstacles.filter(cell => not @is_wall(cell))
+  if status != :stuck { @obstacles.retain((cell, _) => cell != position) }
   for cell in real_obstacles { @obstacles[cell] = @now }
 
   // Cleaning only counts for the shift in which its robot was last answered, if it ever was.
