@@ -33,6 +33,7 @@
 13. Only a supervisor changes a robot's minutes, and a change that was acknowledged is never lost.
 14. A floor whose robots have always had 5 minutes behaves as it did before they could be set, and a
     robot's minutes make no difference to how much work it's given.
+15. A check-in clears no obstacle but the one at its own position.
 
 ## Other rules
 - Supervisors, cleaners and robots each have a token. One server serves one organization, so every
@@ -61,8 +62,8 @@
 - A robot may drive off a cell that's closed under it, but not across other closed cells.
 - A stuck robot blocks its cell until it checks in as something else, or is removed. A flat or
   silent robot doesn't block its cell.
-- An obstacle is known until someone clears it, or a shift starts 12 hours or more after it was last
-  reported.
+- An obstacle is known until a person or a check-in clears it, or a shift starts 12 hours or more
+  after it was last reported.
 - A cell that a robot reports during a shift counts as cleaned, even if it's outside its territory
   or closed later. The first robot to report it gets the credit. Outside a shift it isn't recorded.
 - Whether a check-in came before a shift began goes by the order in which they were saved, and not

@@ -391,6 +391,9 @@ pub fn Floor.record(edit self, id: RobotId, check_in: CheckIn) -> Ignored {
   robot.shifts_seen = @shifts_started
   @robots[id] = robot
   @note_obstacles(obstacles, reading.at)
+  if reading.status is not :stuck and not obstacles.has(reading.position) {
+    @clear_obstacle(reading.position)
+  }
 
   edit shift = @shift else return ignored
   shift.crew[id] = robot

@@ -94,12 +94,21 @@ pub fn keeps_closures(was: Floor, floor: Floor, now: Moment) -> Bool {
     and floor == Floor { ..was, closures: floor.closures }
 }
 
-// An obstacle stays known until a shift starts 12 hours after it was last seen, or a change clears
-// it and does nothing else.
+// Whether this change records a check-in from this cell, by a robot that isn't stuck.
+fn checks_in_from(cell: Cell, was: Floor, floor: Floor) -> Bool {
+  floor.robots.any((id, robot) => {
+    robot.reading?.position == cell and robot.stuck_at() is none and checks_in(id, was, floor)
+  })
+}
+
+// An obstacle stays known until a shift starts 12 hours after it was last seen, a robot checks in
+// from its cell, or a change clears it and does nothing else.
 pub fn keeps_obstacles(was: Floor, floor: Floor, now: Moment) -> Bool {
   starts_shift = was.shift is none and floor.shift is not none
   all_kept = was.obstacles.all((cell, seen_at) => {
-    floor.obstacles.has(cell) or (starts_shift and seen_at + 12h <= now)
+    floor.obstacles.has(cell)
+      or (starts_shift and seen_at + 12h <= now)
+      or checks_in_from(cell, was, floor)
   })
 
   if all_kept { return true }

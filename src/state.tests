@@ -2,7 +2,7 @@
 // would notice if a rule were weakened.
 import ./area { Area }
 import ./grid { Cell }
-import ./robot { OrderMinutes }
+import ./robot { OrderMinutes, Status }
 import ./samples { add_room, at, floor_of, midnight, place, rectangle, running, shut }
 import ./shift { Progress }
 
@@ -192,6 +192,18 @@ test "no obstacle is lost" {
   expect verdict("cleaner:cleo", state => clear(edit state, [3])) == "allowed"
   expect verdict("sam", state => clear(edit state, [3, 4]), now: midnight + each(0s, 12h)) == rule
   expect verdict_at_check_in(state => clear(edit state, [3])) == rule
+}
+
+test "a check-in may only clear the obstacle under its robot, and not if that's stuck" {
+  (status, x) = (each(Status.all), each(3, 4))
+  found = verdict("robot:1", state => {
+    var floor = state.floor("ground")
+    place(edit floor, 1, at(3, 0), status: status)
+    floor.clear_obstacle(at(x, 0))
+    state.floors.put("ground", floor)
+  })
+
+  expect found == if x == 3 and status != :stuck { "allowed" } else { "no obstacle is lost" }
 }
 
 test "only an old obstacle may be forgotten when a shift starts" {
