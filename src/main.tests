@@ -1277,6 +1277,37 @@ test "a retry or a refused check-in clears no obstacle" {
   })
 }
 
+fn check_in_on(robot: TestClient, sequence: Int, x: Int, mwh: Int, more: Str = "") -> Reply {
+  robot.post("/check-ins", check_in_body(sequence, x, more, battery_mwh: mwh, water_ml: 800))
+}
+
+test "robots whose charges overtake each other don't each leave the last cell to the other" {
+  with_server(() => {
+    _ = add_floor("ground", ["D."])
+    (a, b) = (add_example_robot("A"), add_example_robot("B"))
+    _ = (check_in_on(a, 1, 0, mwh: 2000), check_in_on(b, 1, 0, mwh: 2020), start_shift())
+    expect given(check_in_on(a, 2, 0, mwh: 2040)) == [at(1, 0)]
+    expect has_nothing_to_do(check_in_on(b, 2, 0, mwh: 2060))
+  })
+}
+
+test "no cell is left for a robot that has died holding nothing" {
+  with_server(() => {
+    _ = add_floor("ground", ["D...."])
+    (a, b) = (add_example_robot("A"), add_example_robot("B"))
+    _ = (check_in_on(a, 1, 0, mwh: 8000), start_shift())
+
+    var work = given(example_check_in(b, 1, 0)), sequence = 1
+    expect work.size < 4  // It's still shared out.
+    while not work.is_empty() {
+      sequence += 1
+      work = given(example_check_in(b, sequence, 0, cell_lists(cleaned: work, obstacles: [])))
+    }
+
+    expect cells_left() == 0
+  })
+}
+
 // A test counts running out of CPU time in a change as two panics.
 table Bug      | panics: Int {
   unsafe_order | 0
