@@ -246,10 +246,11 @@ fn World.open_priorities(self, machine: Machine, holders: Map<Cell, RobotId>) ->
   [Priority.high, :normal, :low].filter(priority => open.has(priority))
 }
 
-// The order cleans all of its territory that has the highest open priority, and nothing else.
+// The robot is only idle if no cell is open to it. The order cleans all of its territory that has
+// the highest open priority, and nothing else.
 fn World.expect_most_urgent(self, machine: Machine, order: Order, holders: Map<Cell, RobotId>) {
   open = @open_priorities(machine, holders)
-  expect order.action == :clean or open.size <= 1
+  expect order.action == :clean or open.is_empty()
   expect order.clean == order.territory.filter(
     cell => @is_work_for(machine, cell) and @priority(cell) == open.first()
   )
@@ -540,8 +541,7 @@ fn World.expect_true_holds(self) {
     expect order.territory.all(cell => not holders.has(cell) or holders[cell] == worker.id)
   }
 
-  // In the view, a cell that's shown as one robot's counts as held, and none is idle if it needn't
-  // be.
+  // In the view, a cell that's shown as one robot's counts as held.
   var taken = holders
   for (worker, order) in view {
     for cell in order.territory { taken[cell] = worker.id }
@@ -551,7 +551,6 @@ fn World.expect_true_holds(self) {
     machine =
       @machines.first_where(machine => machine.id == worker.id) else panic("it's in service")
     @expect_most_urgent(machine, order, taken)
-    expect order.action == :clean or @open_priorities(machine, taken).is_empty()
   }
 }
 
