@@ -5,6 +5,8 @@
   fewer minutes can't free its cells early without breaking rule 1. Its silence and its retries go
   by the same `valid_until`, and more minutes don't put that off. So lowering a dead robot's minutes
   doesn't get its work to the others any sooner. Is that what's wanted?
+- Does rule 16 cover a retry? It's taken not to, like rule 10. A retry of an idle answer gets that
+  answer even if a cell has opened since, and the robot gets the work at its next check-in.
 
 ## What must always hold
 1. No cell is in the territories of two robots' latest, unexpired orders, even if one of those
@@ -34,6 +36,8 @@
 14. A floor whose robots have always had 5 minutes behaves as it did before they could be set, and a
     robot's minutes make no difference to how much work it's given.
 15. A check-in clears no obstacle but the one at its own position.
+16. A ready robot is never told to be idle while a cell is open to it. A retry isn't judged by this
+    again, and nor is `planning_failed`, which is what keeps the rules above if the planner slips.
 
 ## Other rules
 - Supervisors, cleaners and robots each have a token. One server serves one organization, so every
@@ -54,8 +58,6 @@
   robot's own cells are shared out again when it checks in.
 - In that view, a cell that's drawn as one robot's counts as held by it. So if two robots have the
   same last `high` cell open to them, one is shown with it, and the other with the next priority.
-- A robot with just one priority open to it may be idle, if each such cell is where another ready
-  robot would start. One with more than one priority open to it never is.
 - A territory only crosses dirty cells that its robot isn't to clean once the other robots have had
   their share. It then holds them like its other cells.
 - A robot may spend its reserve to get to a dock. If it would run flat even so, it's told to wait.

@@ -33,8 +33,7 @@ pub fn choose(survey: Survey) -> List<Seed> {
   seeds
 }
 
-// If the others' seeds took all of the asking robot's most urgent work, it would be left idle or
-// given lesser work. So it chooses first whenever more than one priority is open to it.
+// When more than one priority is open to the asking robot, it has first pick of the most urgent.
 fn first_to_choose(survey: Survey, tiers: [List<Cell>]) -> RobotId? {
   if tiers.size < 2 { return none }
   worker = try survey.workers.first_where(worker => worker.id == survey.asking)
@@ -56,7 +55,13 @@ fn choose_in(survey: Survey, work: [Cell], workers: [Worker], first: RobotId?) -
   // After `first`, the weakest go first, so that they get the nearest work.
   for worker in newcomers.sorted_by(worker => (worker.id != first, worker.capacity())) {
     rivals = seeds.filter(seed => seed.worker.surfaces.any(surface => worker.surfaces.has(surface)))
-    if new_seed(survey, work, worker, rivals) is some(seed) { seeds.push(seed) }
+    if new_seed(survey, work, worker, rivals) is some(seed) {
+      seeds.push(seed)
+    } else if worker.id == survey.asking and new_seed(survey, work, worker, []) is some(seed) {
+      // The others would start on all that's open to it, but they may never come for that work.
+      seeds.retain(other => other.cell != seed.cell)
+      seeds.push(seed)
+    }
   }
 
   seeds
