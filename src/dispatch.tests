@@ -169,3 +169,12 @@ test "an order for the wrong surface, or for lesser work, isn't passed on" {
   answer = check_in(edit floor, 1, news, (_, _) => out_and_back([x]))
   expect answer.order == if x == 2 { out_and_back([x]) } else { stand_by }
 }
+
+test "an order to be idle beside open work is taken for the planner's mistake" {
+  var floor = running(["D."])
+  status = each(Status.all)
+  news = CheckIn { reading: reading_of(edit floor, 1, at(0, 0), 99, 99, status) }
+  idle = Order { action: :wait, reason: :nothing_to_do }
+  expect check_in(edit floor, 1, news, (_, _) => idle).order
+    == if status == :ready { stand_by } else { idle }
+}

@@ -24,14 +24,21 @@ spec fn can_clean_by(route: [Cell], cell: Cell, worker: Worker, floor: Floor, no
     and usage.water_ml <= reading.water_ml
 }
 
-spec fn outranks(cell: Cell, order: Order, floor: Floor) -> Bool {
-  any given in order.clean { floor.priority(cell).urgency > floor.priority(given).urgency }
+// A ready robot is given no work, and isn't told that the service is at fault.
+fn leaves_idle(order: Order, worker: Worker) -> Bool {
+  order.clean.is_empty() and worker.reading.status is :ready and order.reason != :planning_failed
 }
 
-// No cell that's open to the robot has a higher priority than one that it's told to clean.
+spec fn outranks(cell: Cell, order: Order, worker: Worker, floor: Floor) -> Bool {
+  leaves_idle(order, worker)
+    or any given in order.clean { floor.priority(cell).urgency > floor.priority(given).urgency }
+}
+
+// No cell that's open to the robot has a higher priority than one that it's told to clean. If it's
+// left idle, no cell is open to it at all.
 pub spec fn puts_urgent_first(order: Order, worker: Worker, floor: Floor, now: Moment) -> Bool {
   every cell: Cell {
-    if is_free_work(cell, worker, floor, now) and outranks(cell, order, floor) {
+    if is_free_work(cell, worker, floor, now) and outranks(cell, order, worker, floor) {
       every route: List<Cell> { not can_clean_by(route, cell, worker, floor, now) }
     }
   }
@@ -41,13 +48,14 @@ pub fn is_most_urgent(order: Order, worker: Worker, floor: Floor, now: Moment) -
   require order.clean.all(cell => floor.grid.is_floor(cell))
   claim if result { puts_urgent_first(order, worker, floor, now) }
   claim result or any cell: Cell {
-    is_free_work(cell, worker, floor, now) and outranks(cell, order, floor)
+    is_free_work(cell, worker, floor, now) and outranks(cell, order, worker, floor)
   }
 
   (surfaces, priorities) = (floor.surfaces(), floor.priorities())
-  lowest = order.clean.map(cell => priorities.at(cell).urgency).min() else return true
+  is_idle = leaves_idle(order, worker)
+  lowest = order.clean.map(cell => priorities.at(cell).urgency).min()
   passed_over = floor.grid.tiles.cells_where((cell, _) => {
-    priorities.at(cell).urgency > lowest
+    (is_idle or (lowest is some(urgency) and priorities.at(cell).urgency > urgency))
       and floor.is_dirty(cell)
       and worker.surfaces.has(surfaces.at(cell))
       and (floor.holder(cell, now) else worker.id) == worker.id

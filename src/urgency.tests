@@ -24,8 +24,14 @@ fn is_allowed(
 
 test "all of an order's work has to have the highest priority that's open" {
   floor = three_priorities()
-  expect is_allowed(floor, [3]) and is_allowed(floor, [])
+  expect is_allowed(floor, [3])
   expect not (is_allowed(floor, [1]) or is_allowed(floor, [2]) or is_allowed(floor, [3, 2]))
+}
+
+test "a ready robot may only be idle if no cell is open to it" {
+  // The nearest takes 2 moves, 2 mWh of cleaning and the reserve of 5.
+  floor = three_priorities()
+  expect is_allowed(floor, [], battery_mwh: 8) and not is_allowed(floor, [], battery_mwh: 9)
 }
 
 test "a cell isn't open to a robot that lacks the charge or the surface for it" {
