@@ -1308,6 +1308,47 @@ test "no cell is left for a robot that has died holding nothing" {
   })
 }
 
+fn route_in(answer: Reply) -> List<Cell> { json.decode<List<Cell>>(answer.json_at("order.route")) }
+
+fn is_sent_along(answer: Reply, columns: [Int]) -> Bool {
+  answer.text_at("order.action") == "go_to_dock"
+    and answer.text_at("order.reason") == "low_battery"
+    and route_in(answer) == along_top(columns)
+}
+
+test "a robot is sent from dock to dock to reach far work, if it has the supplies for that" {
+  with_server(() => {
+    _ = (add_floor("ground", ["D...D...D."]), start_shift())
+    a = add_example_robot("A")
+    short = check_in_on(a, 1, 0, mwh: 519, more: cleaned([1, 2, 3, 5, 6, 7]))
+    expect is_waiting_for(short, "low_battery")
+    dry = a.post("/check-ins", check_in_body(2, 0, "", battery_mwh: 520, water_ml: 0))
+    expect is_waiting_for(dry, "no_water")
+
+    expect is_sent_along(check_in_on(a, 3, 0, mwh: 520), [0, 1, 2, 3, 4])
+    expect missed_for() == ["1 low_battery"]
+    expect is_sent_along(check_in_on(a, 4, 4, mwh: 520), [4, 5, 6, 7, 8])
+    expect given(check_in_on(a, 5, 8, mwh: 520)) == [at(9, 0)]
+  })
+}
+
+test "a robot that's always recharged cleans the whole of a long corridor of docks" {
+  stretches = each(8, 16)
+  with_server(() => {
+    _ = (add_floor("ground", ["D.........".repeat(stretches) + "D"]), start_shift())
+    a = add_example_robot("A")
+    var answer = check_in_on(a, 1, 5 * stretches, mwh: 700), sequence = 1
+    while route_in(answer).last() is some(end) {
+      sequence += 1
+      expect sequence < 100
+      news = cell_lists(cleaned: given(answer), obstacles: [])
+      answer = check_in_on(a, sequence, end.x, mwh: 700, more: news)
+    }
+
+    expect has_nothing_to_do(answer) and latest_report().int_at("totals.cleaned") == 9 * stretches
+  })
+}
+
 // A test counts running out of CPU time in a change as two panics.
 table Bug      | panics: Int {
   unsafe_order | 0
