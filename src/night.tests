@@ -204,6 +204,7 @@ fn World.expect_sound_order(self, i: Int) {
     == order.territory.size
   expect order.territory.all(cell => @is_clear(cell))
   @expect_most_urgent(@machines[i], order, @holders())
+  @expect_not_stranded(@machines[i], order, @holders())
   expect order.clean.is_empty() or (@shift is not none and status == :ready)
   expect (order.action == :clean) == (order.clean.size > 0)
   expect (order.action == :wait) == order.route.is_empty()
@@ -226,7 +227,8 @@ fn World.expect_sound_order(self, i: Int) {
     left -= usage.drive_mwh
   }
 
-  expect left >= if order.action == :clean { usage.reserve_mwh } else { 0 }
+  keeps_reserve = order.action == :clean or @symbol(position) == 'D'
+  expect left >= if keeps_reserve { usage.reserve_mwh } else { 0 }
   expect order.clean.size * usage.water_ml <= water
 }
 
@@ -256,8 +258,39 @@ fn World.expect_most_urgent(self, machine: Machine, order: Order, holders: Map<C
   )
 }
 
-// Follows a robot's order for some moves, or until something is in the way, and then checks in.
-fn World.work(edit self, i: Int, moves: Int) {
+// Whether a cell is open to the robot, here or at a dock that it could get to if every dock
+// refilled it to the charge that it has now.
+fn World.can_get_to_work(self, machine: Machine, holders: Map<Cell, RobotId>) -> Bool {
+  Machine { usage, battery, .. } = machine
+  var stops: List<Cell> = [machine.position], done = 0
+  while stops.get(done) is some(position) {
+    if not @open_priorities(Machine { ..machine, position }, holders).is_empty() { return true }
+    for cell, moves in flood([position], cell => @is_clear(cell)) {
+      if @symbol(cell) == 'D' and battery - moves * usage.drive_mwh >= usage.reserve_mwh {
+        stops.push_unique(cell)
+      }
+    }
+
+    done += 1
+  }
+
+  false
+}
+
+// An idle robot leaves a dock just if it's short of charge, and other docks lead it to work.
+fn World.expect_not_stranded(self, machine: Machine, order: Order, holders: Map<Cell, RobotId>) {
+  if order.action == :clean or @symbol(machine.position) != 'D' { return }
+  expect (order.action == :go_to_dock)
+    == (order.reason == :low_battery and @can_get_to_work(machine, holders))
+  if order.route.last() is some(position) {
+    expect position != machine.position
+    expect @can_get_to_work(Machine { ..machine, position }, holders)
+  }
+}
+
+// Follows a robot's order for some moves, or until something is in the way, and returns the cells
+// that it cleaned.
+fn World.drive(edit self, i: Int, moves: Int) -> List<Cell> {
   var machine = @machines[i], cleaned = List<Cell>()
   var to_clean = Set.of(machine.order.clean)
   is_expired = @now >= machine.stops_at
@@ -278,6 +311,11 @@ fn World.work(edit self, i: Int, moves: Int) {
 
   expect machine.battery >= 0 and machine.water >= 0
   @machines[i] = machine
+  cleaned
+}
+
+fn World.work(edit self, i: Int, moves: Int) {
+  cleaned = @drive(i, moves)
   @check_in(i, cleaned)
 }
 
@@ -551,6 +589,7 @@ fn World.expect_true_holds(self) {
     machine =
       @machines.first_where(machine => machine.id == worker.id) else panic("it's in service")
     @expect_most_urgent(machine, order, taken)
+    @expect_not_stranded(machine, order, taken)
   }
 }
 
@@ -748,6 +787,56 @@ test "the same holds for long nights, on floors of any shape, with many robots" 
   for _ in 0..=rng.below(12) { world.add_random_machine(edit rng) }
   world.add_random_rooms(edit rng)
   world.play_to_the_end(events)
+}
+
+// The world's one robot follows its orders until it has to wait with a full battery. Docks may fill
+// it unevenly, and it may check in before they've begun.
+fn World.roam(edit self, edit rng: random.Rng, full: Int, shortfall: Int) {
+  var sent_to = List<Cell>()  // since it last had work
+  @check_in(0)
+  for _ in 0..2000 {
+    order = copy @machines[0].order
+    cleaned = @drive(0, order.route.size)
+    is_docked = @symbol(@machines[0].position) == 'D'
+    match order.action {
+      :clean => sent_to.clear()
+      :go_to_dock => {
+        expect not sent_to.has(@machines[0].position)
+        sent_to.push(@machines[0].position)
+      }
+      :wait => {
+        if @machines[0].battery == full or not is_docked { return }
+        @machines[0].battery = full
+      }
+    }
+
+    if order.action != :wait and rng.below(2) == 0 {
+      @machines[0].battery = full - rng.below(shortfall + 1)
+    }
+
+    @check_in(0, cleaned)
+  }
+
+  panic("the robot never stops")
+}
+
+test "a robot that docks refill is led to all the work that it can get to, and never in circles" (
+  seed: u64,
+  events: [Event; 4],
+) {
+  set_time_limit(120s)
+  var rng = random.new(seed)
+  (width, height) = (8 + rng.below(33), 1 + rng.below(4))
+  docks = List.filled_by(2 + rng.below(10), _ => at(rng.below(width), rng.below(height)))
+  wall_percent = rng.below(5 * height)
+  var world = World(random_map(edit rng, width, height, wall_percent, docks))
+  usage = Usage { drive_mwh: 2, clean_mwh: rng.below(6), water_ml: 0, reserve_mwh: 5 }
+  full = 10 + rng.below(30)
+  world.add_machine(usage, docks[0], full, 0, random_surfaces(edit rng))
+  world.add_random_rooms(edit rng)
+  for event in events { world.play(event) }
+
+  world.roam(edit rng, full, shortfall: rng.below(10))
 }
 
 // Eight rooms off a corridor, which has the only dock at one end.

@@ -45,7 +45,8 @@ pub spec fn charge_left(order: Order, usage: Usage, reading: Reading) -> Int {
 }
 
 // A robot that follows this order passes over all of its work, and gets to a dock. If it has work,
-// it has the water for it and arrives with its reserve. It may spend the reserve just to get home.
+// it has the water for it. It may only spend its reserve to get home, and not on work or on a drive
+// from one dock to another.
 pub spec fn gets_home(
   order: Order,
   usage: Usage,
@@ -54,10 +55,10 @@ pub spec fn gets_home(
   now: Moment,
 ) -> Bool {
   if order.route.is_empty() { return order.clean.is_empty() }
+  is_going_home = order.clean.is_empty() and not floor.grid.is_dock(reading.position)
   is_known_route(order.route, reading.position, floor, now)
     and every cell in order.clean { order.route.has(cell) }
-    and charge_left(order, usage, reading)
-      >= (if order.clean.is_empty() { 0 } else { usage.reserve_mwh })
+    and charge_left(order, usage, reading) >= (if is_going_home { 0 } else { usage.reserve_mwh })
     and order.clean.size * usage.water_ml <= reading.water_ml
 }
 
