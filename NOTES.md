@@ -7,6 +7,9 @@
   doesn't get its work to the others any sooner. Is that what's wanted?
 - Does rule 16 cover a retry? It's taken not to, like rule 10. A retry of an idle answer gets that
   answer even if a cell has opened since, and the robot gets the work at its next check-in.
+- Should a robot that has `nothing_to_do` also be sent to another dock? It gets that reason when the
+  only dirty cells in its range are held by others. It then waits, even partway along a chain of
+  docks, until those are cleaned or freed, since only `low_battery` sends it on.
 
 ## What must always hold
 1. No cell is in the territories of two robots' latest, unexpired orders, even if one of those
@@ -38,6 +41,7 @@
 15. A check-in clears no obstacle but the one at its own position.
 16. A ready robot is never told to be idle while a cell is open to it. A retry isn't judged by this
     again, and nor is `planning_failed`, which is what keeps the rules above if the planner slips.
+17. A robot that's sent from one dock to another arrives with its reserve.
 
 ## Other rules
 - Supervisors, cleaners and robots each have a token. One server serves one organization, so every
@@ -60,7 +64,11 @@
   same last `high` cell open to them, one is shown with it, and the other with the next priority.
 - A territory only crosses dirty cells that its robot isn't to clean once the other robots have had
   their share. It then holds them like its other cells.
-- A robot may spend its reserve to get to a dock. If it would run flat even so, it's told to wait.
+- A robot that's away from the docks may spend its reserve to get to one. If it would run flat even
+  so, it's told to wait.
+- A robot that's sent from dock to dock is led to the work that needs the least charge, whatever its
+  priority, and then to the nearest. So its course doesn't change with the charge that it reports.
+  That work isn't held for it, and other robots may be sent toward it too.
 - A robot may drive off a cell that's closed under it, but not across other closed cells.
 - A stuck robot blocks its cell until it checks in as something else, or is removed. A flat or
   silent robot doesn't block its cell.

@@ -1,5 +1,6 @@
 // Turns territories into orders.
 import json { Json }
+import ./far_work
 import ./floor { counts_strays, is_recorded, is_valid, CheckIn, Floor, Ignored }
 import ./order { is_sound, Order, Reason }
 import ./paths
@@ -180,23 +181,44 @@ fn Plan.work_order(self, seed: Seed) -> Order {
   Order { action: :clean, territory, clean, route }
 }
 
-// Sends a robot that has no work to the nearest dock, if it can get there.
+// Sends a robot that has no work toward work that's too far for it, or else to the nearest dock if
+// it can get there.
 fn Plan.idle_order(self, worker: Worker, floor: Floor) -> Order {
   moves = @survey.moves_from(worker.reading.position)
   reason = @why_idle(worker, floor, moves)
+  if reason is :low_battery and @dock_toward_work(worker, floor, moves) is some(dock) {
+    return drive_to(dock, moves, reason)
+  }
+
   if floor.grid.is_dock(worker.reading.position) { return Order { action: :wait, reason } }
 
   docks = moves.cells_where((cell, found) => found is not none and floor.grid.is_dock(cell))
   nearest = docks.min_by(dock => moves.at(dock) else panic("it can be reached"))
     else return Order { action: :wait, reason: :no_route_to_dock }
 
-  route = paths.path_to_start(moves, nearest).reversed()
-  home = Order { action: :go_to_dock, reason, route }
+  home = drive_to(nearest, moves, reason)
   if home.charge_used(worker.usage) > worker.reading.battery_mwh {
     return Order { action: :wait, reason: :too_flat_to_dock }
   }
 
   home
+}
+
+fn drive_to(dock: Cell, moves: paths.Distances, reason: Reason) -> Order {
+  Order { action: :go_to_dock, reason, route: paths.path_to_start(moves, dock).reversed() }
+}
+
+fn Plan.dock_toward_work(self, worker: Worker, floor: Floor, moves: paths.Distances) -> Cell? {
+  if not floor.grid.is_dock(worker.reading.position) { return none }
+
+  // Only the view takes a cell that's drawn as another robot's to be held.
+  work = @territories.owners.cells_where((cell, owner) => {
+    @survey.is_work_for(cell, worker)
+      and @survey.is_available(cell, worker.id)
+      and (owner is none or @survey.asking is not none)
+  })
+
+  far_work.next_dock(@survey, worker, moves, work)
 }
 
 fn Plan.why_idle(self, worker: Worker, floor: Floor, moves: paths.Distances) -> Reason {

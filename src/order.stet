@@ -114,7 +114,8 @@ pub fn Order.is_safe(
   prove is_known_route(@route, reading.position, floor, now)
   (entered, inside) = (Set.of(@route[1..]), Set.of(@territory))
   underfoot = floor.surfaces()
-  reserve = if @clean.is_empty() { 0 } else { usage.reserve_mwh }
+  is_going_home = @clean.is_empty() and not floor.grid.is_dock(reading.position)
+  reserve = if is_going_home { 0 } else { usage.reserve_mwh }
   @clean.all(cell => entered.has(cell) or cell == reading.position)
     and @charge_used(usage) + reserve <= reading.battery_mwh
     and usage.water_needed(@clean.size) <= reading.water_ml

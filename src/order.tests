@@ -1,5 +1,5 @@
 import ./robot { Amount }
-import ./samples { add_room, at, floor_of, midnight, place, rectangle, shut, usage }
+import ./samples { add_room, at, floor_of, midnight, place, reading_of, rectangle, shut, usage }
 
 // Judges an order for a robot at (1, 0). (2, 1) is closed, (0, 1) has an obstacle and (2, 0) is
 // carpet.
@@ -40,6 +40,14 @@ test "work needs the charge, the reserve and the water" {
 test "going home may spend the reserve" {
   expect is_allowed([at(1, 0), at(0, 0)], [], battery_mwh: 1)
   expect not is_allowed([at(1, 0), at(0, 0)], [], battery_mwh: 0)
+}
+
+test "a drive from one dock to another has to leave the reserve" {
+  var floor = floor_of(["D.D"])
+  battery_mwh = each(6, 7)
+  reading = reading_of(edit floor, 1, at(0, 0), battery_mwh, 0, :ready)
+  order = Order { action: :go_to_dock, route: [at(0, 0), at(1, 0), at(2, 0)] }
+  expect order.is_safe(usage, [:hard], reading, floor, midnight) == (battery_mwh == 7)
 }
 
 test "work has to be on the route" {
