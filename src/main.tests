@@ -1332,6 +1332,23 @@ test "a robot is sent from dock to dock to reach far work, if it has the supplie
   })
 }
 
+test "a robot that checks in between two docks drives on, as long as it keeps its reserve" {
+  with_server(() => {
+    _ = (add_floor("ground", ["D...D...D."]), start_shift())
+    a = add_example_robot("A")
+    _ = check_in_on(a, 1, 0, mwh: 520, more: cleaned([1, 2, 3, 5, 6, 7]))
+    kill()
+    start([])
+    expect is_sent_along(check_in_on(a, 2, 1, mwh: 515), [1, 2, 3, 4])
+    expect is_sent_along(check_in_on(a, 3, 1, mwh: 515), [1, 2, 3, 4])
+    expect is_sent_along(check_in_on(a, 4, 1, mwh: 514), [1, 0])
+
+    // It's no longer on that drive, so it goes to the nearest dock like any other robot.
+    expect is_sent_along(check_in_on(a, 5, 1, mwh: 515), [1, 0])
+    expect is_sent_along(check_in_on(a, 6, 3, mwh: 515), [3, 4])
+  })
+}
+
 test "a robot that's always recharged cleans the whole of a long corridor of docks" {
   stretches = each(8, 16)
   with_server(() => {

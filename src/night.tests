@@ -790,19 +790,23 @@ test "the same holds for long nights, on floors of any shape, with many robots" 
 }
 
 // The world's one robot follows its orders until it has to wait with a full battery. Docks may fill
-// it unevenly, and it may check in before they've begun.
+// it unevenly, and it may check in before they've begun, or partway to one.
 fn World.roam(edit self, edit rng: random.Rng, full: Int, shortfall: Int) {
   var sent_to = List<Cell>()  // since it last had work
   @check_in(0)
   for _ in 0..2000 {
     order = copy @machines[0].order
-    cleaned = @drive(0, order.route.size)
+    stops_early = order.action == :go_to_dock and rng.below(2) == 0
+    cleaned = @drive(0, if stops_early { 1 + rng.below(3) } else { order.route.size })
     is_docked = @symbol(@machines[0].position) == 'D'
     match order.action {
       :clean => sent_to.clear()
       :go_to_dock => {
-        expect not sent_to.has(@machines[0].position)
-        sent_to.push(@machines[0].position)
+        dock = order.route[order.route.size - 1]
+        if sent_to.last() != dock {
+          expect not sent_to.has(dock)
+          sent_to.push(dock)
+        }
       }
       :wait => {
         if @machines[0].battery == full or not is_docked { return }
@@ -810,7 +814,7 @@ fn World.roam(edit self, edit rng: random.Rng, full: Int, shortfall: Int) {
       }
     }
 
-    if order.action != :wait and rng.below(2) == 0 {
+    if order.action != :wait and is_docked and rng.below(2) == 0 {
       @machines[0].battery = full - rng.below(shortfall + 1)
     }
 
