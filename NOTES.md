@@ -64,8 +64,8 @@
   same last `high` cell open to them, one is shown with it, and the other with the next priority.
 - A territory only crosses dirty cells that its robot isn't to clean once the other robots have had
   their share. It then holds them like its other cells.
-- A robot that's away from the docks may spend its reserve to get to one. If it would run flat even
-  so, it's told to wait.
+- An idle robot that's away from the docks is sent to the nearest, unless it's carrying on a drive
+  between two. It may spend its reserve on that. If it would run flat even so, it's told to wait.
 - A robot that's sent from dock to dock is led to the work that needs the least charge, whatever its
   priority, and then to the nearest. So its course doesn't change with the charge that it reports.
   That work isn't held for it, and other robots may be sent toward it too.

@@ -55,6 +55,8 @@ pub fn check_in(
   safe = checked(plan(floor, worker), worker, floor, now)
   order = if is_most_urgent(safe, worker, floor, now) { safe } else { stand_by }
   floor.give(id, order.territory, now)
+  dock = if order.action is :go_to_dock { order.route.last() } else { none }
+  floor.note_drive(id, from: news.reading.position, to: dock)
   valid_until = robot.order_expiry() else panic("it has just checked in")
   Answer { shift: floor.shift?.number, valid_until, order, ignored }
 }
@@ -209,7 +211,11 @@ fn drive_to(dock: Cell, moves: paths.Distances, reason: Reason) -> Order {
 }
 
 fn Plan.dock_toward_work(self, worker: Worker, floor: Floor, moves: paths.Distances) -> Cell? {
-  if not floor.grid.is_dock(worker.reading.position) { return none }
+  // One that checks in partway carries on, since the nearest dock may be the one that it left.
+  if not floor.grid.is_dock(worker.reading.position) {
+    dock = try floor.robots[worker.id].bound_for
+    return if worker.can_afford(try moves.at(dock), 0) { dock } else { none }
+  }
 
   // Only the view takes a cell that's drawn as another robot's to be held.
   work = @territories.owners.cells_where((cell, owner) => {

@@ -104,6 +104,14 @@ pub fn Floor.give(edit self, id: RobotId, territory: [Cell], now: Moment) {
   })
 }
 
+// Notes where a robot's new order leads, if that begins or carries on a drive between two docks.
+pub fn Floor.note_drive(edit self, id: RobotId, from: Cell, to: Cell?) {
+  require @robots.has(id)
+
+  is_between_docks = @grid.is_dock(from) or to == @robots[id].bound_for
+  @robots[id].bound_for = if is_between_docks { to } else { none }
+}
+
 // Whether this room shares a floor cell with one that has another name.
 pub fn Floor.overlaps_other_room(self, name: Str, new: Room) -> Bool {
   claim result == any cell: Cell {
@@ -330,11 +338,13 @@ pub spec fn is_recorded(check_in: CheckIn, id: RobotId, was: Floor, floor: Floor
 
 spec fn has_reading(check_in: CheckIn, id: RobotId, was: Floor, floor: Floor) -> Bool {
   was.robots.get(id) is some(robot)
-    and floor.robots.get(id) == Robot {
+    and floor.robots.get(id) is some(saved)
+    and saved == Robot {
       ..robot,
       reading: check_in.reading,
       last_order_minutes: robot.order_minutes,
       shifts_seen: was.shifts_started,
+      bound_for: saved.bound_for,
     }
     and every other: RobotId {
       other == id or floor.robots.get(other) == was.robots.get(other)

@@ -815,7 +815,7 @@ fn World.roam(edit self, edit rng: random.Rng, full: Int, shortfall: Int) {
     }
 
     if order.action != :wait and is_docked and rng.below(2) == 0 {
-      @machines[0].battery = full - rng.below(shortfall + 1)
+      @machines[0].battery = max(@machines[0].battery, full - rng.below(shortfall + 1))
     }
 
     @check_in(0, cleaned)

@@ -52,6 +52,7 @@ pub data Robot {
   // how long its last order was given for, since it can't hear of a change until it checks in
   last_order_minutes: OrderMinutes = default_order_minutes,
   shifts_seen: Int? = none,  // how many shifts its floor had started by its last check-in
+  bound_for: Cell? = none,   // where its last order leads, if that's a drive between two docks
 }
 
 pub fn Robot.order_expiry(self) -> Moment? {
