@@ -1366,6 +1366,17 @@ test "a robot that's always recharged cleans the whole of a long corridor of doc
   })
 }
 
+test "the view counts cells that a territory only crosses as unassigned" {
+  with_server(() => {
+    _ = (add_floor("ground", ["D...."]), start_shift())
+    _ = put_room("office", [rectangle(2, 0, 2)], surface: "carpet")
+    expect given(example_check_in(add_scrubber(), 1, 0)) == along_top([1, 4])
+
+    view = supervisor().get("/floors/ground/territories")
+    expect view.json_at("picture") == `["Daaaa"]` and view.int_at("unassigned") == 2
+  })
+}
+
 // A test counts running out of CPU time in a change as two panics.
 table Bug      | panics: Int {
   unsafe_order | 0
