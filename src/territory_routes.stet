@@ -47,11 +47,13 @@ fn show(_: Person, request: Request, name: Str) -> DivisionView {
 
 fn view(floor: Floor, now: Moment) -> DivisionView {
   var symbols: Layer<Char?> = floor.grid.tiles.map((_, _) => none)
+  var is_unassigned = floor.grid.tiles.map((cell, _) => floor.is_dirty(cell))
   var territories = List<TerritoryView>()
   for (worker, order) in dispatch.preview(floor, now) {
     place = floor.robots.keys().find(worker.id) else panic("a worker is one of the floor's robots")
     symbol = Char(robot_symbols[place])
     for cell in order.territory { symbols.set(cell, symbol) }
+    for cell in order.clean { is_unassigned.set(cell, false) }
     territories.push(TerritoryView {
       robot: worker.id,
       symbol: "{symbol}",
@@ -71,6 +73,6 @@ fn view(floor: Floor, now: Moment) -> DivisionView {
     if tile is :dock { tile.symbol } else { symbols.at(cell) else tile.symbol }
   })
 
-  unassigned = symbols.cells_where((cell, symbol) => symbol is none and floor.is_dirty(cell)).size
+  unassigned = is_unassigned.cells_where((_, is_left) => is_left).size
   DivisionView { picture, unassigned, territories }
 }
