@@ -1,5 +1,6 @@
 #!/usr/bin/env python3
-"""Runs the built server at its limits: 256 by 256 cells, 32 robots, 200 closures and 200 rooms."""
+"""Runs the built server at its limits: 256 by 256 cells, 32 robots, 200 closures, 200 rooms and any
+number of docks."""
 import json
 import os
 import subprocess
@@ -102,7 +103,7 @@ def run_night():
     call("start shift", "POST", "/floors/hall/shifts")
     everything = [{"x": x, "y": y} for y in range(SIDE) for x in range(SIDE)][1:]
     everything += [{"x": -1, "y": y} for y in range(STRAYS)]
-    answer = check_in(tokens[0], 5, "largest check-in", cleaned=everything, obstacles=everything)
+    answer = check_in(tokens[0], 5, "largest check-in", shift=2, cleaned=everything, obstacles=everything)
     assert answer["ignored"] == {"cleaned": STRAYS, "obstacles": STRAYS}
     return call("end shift", "POST", "/floors/hall/shifts/2/end")
 
@@ -146,10 +147,36 @@ def run_night_with_rooms():
         assert sum(part["totals"][name] for part in report["rooms"] + [report["outside_rooms"]]) == total
 
 
+def run_night_with_docks(name, symbol_at):
+    """Only the far corner is dirty, so the planner has to search the whole floor for each robot."""
+    floor, corner = f"/floors/{name}", (SIDE - 1, SIDE - 1)
+    rows = ["".join("." if (x, y) == corner else symbol_at(x, y) for x in range(SIDE)) for y in range(SIDE)]
+    call("add floor", "POST", "/floors", {"name": name, "map": rows})
+    robots = [{"name": f"r{i}", "usage": USAGE} for i in range(ROBOTS)]
+    tokens = [call("add robot", "POST", f"{floor}/robots", robot)["token"] for robot in robots]
+    call("start shift", "POST", f"{floor}/shifts")
+
+    label, charge = "check-in with many docks", {"battery_mwh": USAGE["reserve_mwh"] + 60}
+    rest = [{"x": x, "y": y} for y in range(SIDE) for x in range(SIDE) if (x, y) != corner]
+    check_in(tokens[0], 0, label, cleaned=rest, **charge)
+    for token in tokens:
+        order = check_in(token, 1, label, **charge)["order"]
+        assert (order["action"], order["reason"]) == ("go_to_dock", "low_battery")
+    view = call("territories with many docks", "GET", f"{floor}/territories")
+    assert [territory["action"] for territory in view["territories"]] == ["go_to_dock"] * ROBOTS
+
+    for sequence in range(2, 20):
+        if order["action"] == "go_to_dock":
+            order = check_in(tokens[0], sequence, label, position=order["route"][-1], **charge)["order"]
+    assert cells_of(order["clean"]) == {corner}
+
+
 server = start()
 try:
     report = run_night()
     run_night_with_rooms()
+    run_night_with_docks("all-docks", lambda x, y: "D")
+    run_night_with_docks("dock-grid", lambda x, y: "D" if x % 5 == y % 5 == 0 else ".")
     assert report["totals"]["cleaned"] == len(report["cells"]) == SIDE * SIDE - 1
     server.kill()
     server.wait()
