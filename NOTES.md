@@ -1,10 +1,6 @@
 # Notes
 
 ## Open questions
-- A change of a robot's minutes starts with its next check-in. The robot can't hear of it sooner, so
-  fewer minutes can't free its cells early without breaking rule 1. Its silence and its retries go
-  by the same `valid_until`, and more minutes don't put that off. So lowering a dead robot's minutes
-  doesn't get its work to the others any sooner. Is that what's wanted?
 - Does rule 16 cover a retry? It's taken not to, like rule 10. A retry of an idle answer gets that
   answer even if a cell has opened since, and the robot gets the work at its next check-in.
 - Should a robot that has `nothing_to_do` also be sent to another dock? It gets that reason when the
@@ -36,8 +32,8 @@
 12. Each new answer's `valid_until` is its robot's `order_minutes` after the check-in. No change of
     those minutes shortens, extends or revives an order that was already given.
 13. Only a supervisor changes a robot's minutes, and a change that was acknowledged is never lost.
-14. A floor whose robots have always had 5 minutes behaves as it did before they could be set, and a
-    robot's minutes make no difference to how much work it's given.
+14. As far as minutes go, a floor whose robots have always had 5 behaves as it did before they could
+    be set. A robot's minutes make no difference to how much work it's given.
 15. A check-in clears no obstacle but the one at its own position.
 16. A ready robot is never told to be idle while a cell is open to it. A retry isn't judged by this
     again, and nor is `planning_failed`, which is what keeps the rules above if the planner slips.
