@@ -25,7 +25,7 @@ spec fn can_clean_by(route: [Cell], cell: Cell, worker: Worker, floor: Floor, no
 }
 
 // A ready robot is given no work, and isn't told that the service is at fault.
-fn leaves_idle(order: Order, worker: Worker) -> Bool {
+spec fn leaves_idle(order: Order, worker: Worker) -> Bool {
   order.clean.is_empty() and worker.reading.status is :ready and order.reason != :planning_failed
 }
 
@@ -52,10 +52,13 @@ pub fn is_most_urgent(order: Order, worker: Worker, floor: Floor, now: Moment) -
   }
 
   (surfaces, priorities) = (floor.surfaces(), floor.priorities())
-  is_idle = leaves_idle(order, worker)
   lowest = order.clean.map(cell => priorities.at(cell).urgency).min()
+  if lowest is none and (worker.reading.status is not :ready or order.reason == :planning_failed) {
+    return true
+  }
+
   passed_over = floor.grid.tiles.cells_where((cell, _) => {
-    (is_idle or (lowest is some(urgency) and priorities.at(cell).urgency > urgency))
+    (lowest.map(urgency => priorities.at(cell).urgency > urgency) else true)
       and floor.is_dirty(cell)
       and worker.surfaces.has(surfaces.at(cell))
       and (floor.holder(cell, now) else worker.id) == worker.id
