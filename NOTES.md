@@ -1,43 +1,37 @@
 # Notes
 
-## Open questions
-- Does rule 16 cover a retry? It's taken not to, like rule 10. A retry of an idle answer gets that
-  answer even if a cell has opened since, and the robot gets the work at its next check-in.
-- Should a robot that has `nothing_to_do` also be sent to another dock? It gets that reason when the
-  only dirty cells in its range are held by others. It then waits, even partway along a chain of
-  docks, until those are cleaned or freed, since only `low_battery` sends it on.
-
 ## What must always hold
+Rules 1 to 5 also hold for the answer to a retry.
+
 1. No cell is in the territories of two robots' latest, unexpired orders, even if one of those
-   robots has been removed. This rule and the next three also hold for the answer to a retry.
-2. A robot is only given work that leaves it enough estimated charge to reach a dock by a known
-   route, and that it has the water for.
+   robots has been removed.
+2. A robot is only given work that it has the water for, and that leaves it enough estimated charge
+   to reach a dock by a known route. One that's sent from one dock to another arrives with its
+   reserve.
 3. No order sends a robot through a wall, a known obstacle or a closed area.
 4. A territory is in one piece, and has no cell that's blocked when it's given.
-5. Every floor cell appears exactly once in the morning report, and is only called cleaned if a
-   robot said that it cleaned it. Cleaning that names no shift doesn't count if its robot's previous
-   check-in came before the running shift began.
-6. A check-in or a closure that was acknowledged is never lost, and a finished report never changes.
-   A check-in's cleaned cells and obstacles are part of it, and no slip in planning loses them.
-7. Only a robot can check in as itself, and only a supervisor can run shifts, hand out keys or
-   change rooms.
+5. No order tells a robot to clean a surface that it lacks.
+6. While any cell is open to a ready robot, it's given work, and all of that work has the highest
+   priority that's open to it. A cell is open to a robot if it's dirty, on its surfaces and held by
+   no other robot, and the robot has the water and charge to get there, clean it and dock with its
+   reserve. A retry isn't judged by this again, and nor is `planning_failed`, which is what keeps
+   the rules above if the planner slips.
+7. Each new answer's `valid_until` is its robot's `order_minutes` after the check-in. Those minutes
+   make no difference to how much work it's given, and no change of them shortens, extends or
+   revives an order that was already given.
 8. A check-in with a new sequence and a good position is never refused for the cells that it lists,
    and an ignored entry changes nothing but its count.
-9. No order, even on a retry, tells a robot to clean a surface that it lacks.
-10. No robot is given work while work of a higher priority is open to it. A cell is open to a robot
-    if it's dirty, on its surfaces and held by no other robot, and the robot has the water and
-    charge to get there, clean it and dock with its reserve. A retry isn't judged by this again.
+9. A check-in clears no obstacle but the one at its own position.
+10. Every floor cell appears exactly once in the morning report, and is only called cleaned if a
+    robot said that it cleaned it. Cleaning that names no shift doesn't count if its robot's
+    previous check-in came before the running shift began.
 11. No floor cell is in two rooms, and the totals of a report's rooms and `outside_rooms` add up to
     its own.
-12. Each new answer's `valid_until` is its robot's `order_minutes` after the check-in. No change of
-    those minutes shortens, extends or revives an order that was already given.
-13. Only a supervisor changes a robot's minutes, and a change that was acknowledged is never lost.
-14. As far as minutes go, a floor whose robots have always had 5 behaves as it did before they could
-    be set. A robot's minutes make no difference to how much work it's given.
-15. A check-in clears no obstacle but the one at its own position.
-16. A ready robot is never told to be idle while a cell is open to it. A retry isn't judged by this
-    again, and nor is `planning_failed`, which is what keeps the rules above if the planner slips.
-17. A robot that's sent from one dock to another arrives with its reserve.
+12. A check-in, a closure or a change of minutes that was acknowledged is never lost, and a finished
+    report never changes. A check-in's cleaned cells and obstacles are part of it, and no slip in
+    planning loses them.
+13. Only a robot can check in as itself, and only a supervisor can run shifts, hand out keys, or
+    change rooms or a robot's minutes.
 
 ## Other rules
 - Supervisors, cleaners and robots each have a token. One server serves one organization, so every
