@@ -2,7 +2,8 @@ import ./grid { Cell }
 import ./robot { Amount, Reading, Status }
 import ./room { Priority }
 import ./samples {
-  add_robot_for, add_room, at, floor_of, midnight, place, reading_of, rectangle, running, shut,
+  add_robot_for, add_room, along_top, at, floor_of, midnight, place, reading_of, rectangle, running,
+  shut,
 }
 
 fn ask(
@@ -16,8 +17,6 @@ fn ask(
   reading = reading_of(edit floor, id, position, battery_mwh, water_ml, status)
   check_in(edit floor, id, CheckIn { reading }, propose).order
 }
-
-fn along_top(columns: [Int]) -> List<Cell> { columns.map(x => at(x, 0)) }
 
 test "an order leads through the territory to the nearest dock" {
   var floor = running(["D...D"])

@@ -6,18 +6,21 @@ import server/access_test { Customer }
 import server/request_search
 import server/scenarios { Reply, TestClient, anonymous, as_user, kill, start, wait }
 import server/verbs { Verbs }
-import ./area { Area }
 import ./check_in_routes { NewCheckIn }
 import ./dispatch
 import ./floor { CheckIn }
 import ./grid { Cell }
 import ./order { Order }
 import ./robot { Reading, Usage }
-import ./samples { at, rectangle }
+import ./samples { along_top, at, rectangle }
+import ./scenes/steps {
+  add_cleaner, add_floor, cells_left, closures, condition_of_first_robot, end_shift, given,
+  has_nothing_to_do, is_waiting_for, latest_report, listed_obstacles, missed_for, picture, put_room,
+  reasons_at, remove_robot, robot_list, room_body, rooms, route_in, start_shift, supervisor,
+  supervisor_token, territory_in, time_left, with_key,
+}
 
 with scenarios
-
-const supervisor_token = "a-long-token-for-sam"
 
 // The server gets over a mistake in planning, but no scene should cause one.
 fn with_server(scenario: fn()) {
@@ -26,19 +29,6 @@ fn with_server(scenario: fn()) {
     scenario()
     expect not since.was_logged("planning failed")
   })
-}
-
-fn supervisor() -> TestClient {
-  as_user("sam").with_header("authorization", "Bearer {supervisor_token}")
-}
-
-fn add_floor(name: Str, map: [Text]) -> Reply {
-  supervisor().post("/floors", json.object().put("name", name).put("map", map).finish())
-}
-
-fn add_cleaner(name: Str) -> TestClient {
-  added = supervisor().post("/cleaners", json.object().put("name", name).finish())
-  as_user(name).with_login(added)
 }
 
 const simple_usage = Usage { drive_mwh: 1, clean_mwh: 1, water_ml: 1, reserve_mwh: 10 }
@@ -134,8 +124,6 @@ test "a floor has at most 32 robots" {
   })
 }
 
-const closures = "/floors/ground/closures"
-
 test "a closure lasts for its minutes, or until someone reopens it" {
   with_server(() => {
     _ = add_floor("ground", ["D..", "..."])
@@ -189,10 +177,6 @@ test "a closure has to be on the map, and at most 200 are in force" {
   })
 }
 
-fn condition_of_first_robot() -> Text {
-  supervisor().get("/floors/ground/robots").text_at("robots.0.condition")
-}
-
 test "a robot's condition follows its check-ins, and their absence" {
   with_server(() => {
     _ = add_floor("ground", ["D.."])
@@ -238,10 +222,6 @@ test "an obstacle is known until someone clears it" {
     expect cleo.delete("/floors/ground/obstacles/2/0").status() == 404
   })
 }
-
-fn start_shift() -> Reply { supervisor().post("/floors/ground/shifts", "") }
-
-fn cells_left() -> Int { supervisor().get("/floors/ground").int_at("cells_left") }
 
 test "a shift counts the floor cells that were cleaned for it" {
   with_server(() => {
@@ -300,10 +280,6 @@ test "an order fits the charge and the water that were sent, on the robot's own 
   })
 }
 
-fn picture() -> Text {
-  supervisor().get("/floors/ground/territories").text_at("picture.0")
-}
-
 test "the territories are redrawn as doors close and robots stop" {
   with_server(() => {
     _ = add_floor("ground", ["D........D"])
@@ -323,8 +299,6 @@ test "the territories are redrawn as doors close and robots stop" {
     expect picture() == "Daaaaaa!-D"
   })
 }
-
-fn end_shift(number: Int) -> Reply { supervisor().post("/floors/ground/shifts/{number}/end", "") }
 
 test "the morning report accounts for every floor cell, and stays as it was" {
   with_server(() => {
@@ -400,19 +374,6 @@ test "the latest report is the last shift's, whatever becomes of the floor" (
       }
     }
   })
-}
-
-fn territory_in(answer: Reply) -> Set<Int> {
-  Set.of(
-    List.filled_by(
-      answer.int_at("order.territory.size"),
-      i => answer.int_at("order.territory.{i}.x"),
-    )
-  )
-}
-
-fn with_key(client: TestClient, key: Str) -> TestClient {
-  client.with_header("idempotency-key", key)
 }
 
 test "a new cleaner's closure isn't taken for a retry by an earlier one of the same name" {
@@ -542,13 +503,6 @@ fn add_vacuum() -> TestClient {
 
 fn example_check_in(robot: TestClient, sequence: Int, x: Int, more: Str = "") -> Reply {
   robot.post("/check-ins", check_in_body(sequence, x, more, battery_mwh: 9000, water_ml: 800))
-}
-
-fn remove_robot(id: Int) -> Reply { supervisor().delete("/floors/ground/robots/{id}") }
-
-// This is in whole milliseconds, since `wait` would drop a fraction of one.
-fn time_left(answer: Reply) -> Duration {
-  json.decode<Moment>(answer.json_at("valid_until")) - Clock.now().round_down(1ms)
 }
 
 test "a removed robot's cells are held until its order expires, across a restart or a new shift" {
@@ -688,18 +642,6 @@ test "just the strays are counted, whichever shift is running or named" {
   })
 }
 
-const rooms = "/floors/ground/rooms"
-
-data RoomBody is json.Json { areas: List<Area>, priority: Text?, surface: Text? }
-
-fn room_body(areas: List<Area>, priority: Text? = none, surface: Text? = none) -> Text {
-  json.encode(RoomBody { areas, priority, surface })
-}
-
-fn put_room(name: Str, areas: List<Area>, priority: Text? = none, surface: Text? = none) -> Reply {
-  supervisor().put("{rooms}/{name}", room_body(areas, priority, surface))
-}
-
 fn room_names(client: TestClient) -> List<Text> {
   listed = client.get(rooms)
   List.filled_by(listed.int_at("rooms.size"), i => listed.text_at("rooms.{i}.name"))
@@ -794,13 +736,6 @@ test "of the rooms that are made on one cell at the same time, just one is kept"
   })
 }
 
-// The cells that an order says to clean.
-fn given(answer: Reply) -> List<Cell> { json.decode<List<Cell>>(answer.json_at("order.clean")) }
-
-fn along_top(columns: [Int]) -> List<Cell> { columns.map(x => at(x, 0)) }
-
-fn latest_report() -> Reply { supervisor().get("/floors/ground/report") }
-
 test "a closure of a room closes it as it was then" {
   with_server(() => {
     _ = (add_floor("ground", ["D...."]), start_shift(), put_room("washroom", [rectangle(3, 0)]))
@@ -850,8 +785,6 @@ test "a robot has one surface or both" {
   })
 }
 
-fn has_nothing_to_do(answer: Reply) -> Bool { is_waiting_for(answer, "nothing_to_do") }
-
 test "a retry is spoiled by a room's new surface, but not by its priority, and no hold is undone" {
   priority: Text? = each(none, "high")
   with_server(() => {
@@ -878,13 +811,6 @@ test "a robot that cleans a surface that it lacks still gets the credit" {
     _ = put_room("office", [rectangle(1, 0)], surface: "carpet")
     _ = example_check_in(add_scrubber(), 1, 0, cell_lists(cleaned: [at(1, 0)], obstacles: []))
     expect latest_report().json_at("robots") == `[{"id":1,"name":"S","cleaned":1}]`
-  })
-}
-
-fn reasons_at(report: Reply, part: Str) -> List<Text> {
-  List.filled_by(report.int_at("{part}.reasons.size"), i => {
-    total = "{part}.reasons.{i}"
-    "{report.int_at("{total}.cells")} {report.text_at("{total}.reason")}"
   })
 }
 
@@ -968,8 +894,6 @@ test "a robot takes the next priority while another holds the urgent work" {
   })
 }
 
-const robot_list = "/floors/ground/robots"
-
 // `minutes` is JSON, so that it needn't be a whole number.
 fn register_with_minutes(name: Str, minutes: Str) -> Reply {
   body = json.object().put("name", name).put("usage", example_usage).finish()
@@ -1022,8 +946,6 @@ test "a robot is silent, and its work goes to another, after its own minutes" {
     expect given(example_check_in(b, 2, 0)) == along_top([1, 2, 3, 4])
   })
 }
-
-fn missed_for() -> List<Text> { reasons_at(latest_report(), "outside_rooms") }
 
 test "a report calls a robot silent after its own minutes" {
   with_server(() => {
@@ -1224,14 +1146,6 @@ test "a first check-in's cleaning counts, as do obstacles and cleaning that name
 
 fn obstacles_at(columns: [Int]) -> Text { cell_lists(cleaned: [], obstacles: along_top(columns)) }
 
-fn listed_obstacles() -> List<Cell> {
-  json.decode<List<Cell>>(supervisor().get("/floors/ground/obstacles").json_at("obstacles"))
-}
-
-fn is_waiting_for(answer: Reply, reason: Str) -> Bool {
-  answer.text_at("order.action") == "wait" and answer.text_at("order.reason") == reason
-}
-
 test "a check-in from a dock clears its obstacle for good, in or out of a shift" {
   has_shift = each(true, false)
   with_server(() => {
@@ -1307,8 +1221,6 @@ test "no cell is left for a robot that has died holding nothing" {
     expect cells_left() == 0
   })
 }
-
-fn route_in(answer: Reply) -> List<Cell> { json.decode<List<Cell>>(answer.json_at("order.route")) }
 
 fn is_sent_along(answer: Reply, columns: [Int]) -> Bool {
   answer.text_at("order.action") == "go_to_dock"

@@ -1,8 +1,8 @@
+import ./samples { at }
+
 fn open_cells(lines: [Str]) -> Layer<Bool> {
   Layer { rows: lines.map(line => line.char_list().map(symbol => symbol == '.')) }
 }
-
-fn at(x: Int, y: Int) -> Cell { Cell { x, y } }
 
 test "a path goes around walls, and not between corners" {
   moves = distances(open_cells([".#.#", "...#", "###."]), [at(0, 0)])

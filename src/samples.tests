@@ -11,6 +11,8 @@ pub const usage = Usage { drive_mwh: 1, clean_mwh: 2, water_ml: 1, reserve_mwh: 
 
 pub fn at(x: Int, y: Int) -> Cell { Cell { x, y } }
 
+pub fn along_top(columns: [Int]) -> List<Cell> { columns.map(x => at(x, 0)) }
+
 pub fn floor_of(lines: [Text]) -> Floor { Floor(grid.parse(lines)) }
 
 pub fn running(lines: [Text]) -> Floor {

@@ -1,6 +1,8 @@
 import ./robot { Amount }
 import ./room { Surface }
-import ./samples { add_room, at, midnight, place, reading_of, rectangle, running, shut, usage }
+import ./samples {
+  add_room, along_top, at, midnight, place, reading_of, rectangle, running, shut, usage,
+}
 
 // (1, 0) is low, (2, 0) is normal and (3, 0) is high and carpet.
 fn three_priorities() -> Floor {
@@ -18,7 +20,7 @@ fn is_allowed(
   surfaces: List<Surface> = [:hard, :carpet],
 ) -> Bool {
   reading = reading_of(edit floor, 1, at(0, 0), battery_mwh, 99, :ready)
-  order = Order { action: :clean, clean: columns.map(x => at(x, 0)) }
+  order = Order { action: :clean, clean: along_top(columns) }
   is_most_urgent(order, Worker { id: 1, usage, surfaces, reading }, floor, midnight)
 }
 

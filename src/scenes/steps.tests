@@ -1,0 +1,111 @@
+// The steps that scenes share. Each is about the floor named "ground", unless it's given another.
+import json
+import server/scenarios { Reply, TestClient, as_user }
+import ../area { Area }
+import ../grid { Cell }
+
+pub const supervisor_token = "a-long-token-for-sam"
+
+pub const closures = "/floors/ground/closures"
+pub const robot_list = "/floors/ground/robots"
+pub const rooms = "/floors/ground/rooms"
+
+// Callers
+
+pub fn supervisor() -> TestClient {
+  as_user("sam").with_header("authorization", "Bearer {supervisor_token}")
+}
+
+pub fn add_cleaner(name: Str) -> TestClient {
+  added = supervisor().post("/cleaners", json.object().put("name", name).finish())
+  as_user(name).with_login(added)
+}
+
+pub fn with_key(client: TestClient, key: Str) -> TestClient {
+  client.with_header("idempotency-key", key)
+}
+
+// Requests
+
+pub fn add_floor(name: Str, map: [Text]) -> Reply {
+  supervisor().post("/floors", json.object().put("name", name).put("map", map).finish())
+}
+
+pub fn remove_robot(id: Int) -> Reply { supervisor().delete("/floors/ground/robots/{id}") }
+
+data RoomBody is json.Json { areas: List<Area>, priority: Text?, surface: Text? }
+
+pub fn room_body(areas: List<Area>, priority: Text? = none, surface: Text? = none) -> Text {
+  json.encode(RoomBody { areas, priority, surface })
+}
+
+pub fn put_room(
+  name: Str,
+  areas: List<Area>,
+  priority: Text? = none,
+  surface: Text? = none,
+) -> Reply {
+  supervisor().put("{rooms}/{name}", room_body(areas, priority, surface))
+}
+
+pub fn start_shift() -> Reply { supervisor().post("/floors/ground/shifts", "") }
+
+pub fn end_shift(number: Int) -> Reply {
+  supervisor().post("/floors/ground/shifts/{number}/end", "")
+}
+
+// Reading an answer to a check-in
+
+// The cells that an order says to clean.
+pub fn given(answer: Reply) -> List<Cell> { json.decode<List<Cell>>(answer.json_at("order.clean")) }
+
+pub fn route_in(answer: Reply) -> List<Cell> {
+  json.decode<List<Cell>>(answer.json_at("order.route"))
+}
+
+pub fn territory_in(answer: Reply) -> Set<Int> {
+  Set.of(
+    List.filled_by(
+      answer.int_at("order.territory.size"),
+      i => answer.int_at("order.territory.{i}.x"),
+    )
+  )
+}
+
+pub fn is_waiting_for(answer: Reply, reason: Str) -> Bool {
+  answer.text_at("order.action") == "wait" and answer.text_at("order.reason") == reason
+}
+
+pub fn has_nothing_to_do(answer: Reply) -> Bool { is_waiting_for(answer, "nothing_to_do") }
+
+// This is in whole milliseconds, since `wait` would drop a fraction of one.
+pub fn time_left(answer: Reply) -> Duration {
+  json.decode<Moment>(answer.json_at("valid_until")) - Clock.now().round_down(1ms)
+}
+
+// Looking at the floor
+
+pub fn cells_left() -> Int { supervisor().get("/floors/ground").int_at("cells_left") }
+
+pub fn condition_of_first_robot() -> Text {
+  supervisor().get("/floors/ground/robots").text_at("robots.0.condition")
+}
+
+pub fn listed_obstacles() -> List<Cell> {
+  json.decode<List<Cell>>(supervisor().get("/floors/ground/obstacles").json_at("obstacles"))
+}
+
+pub fn picture() -> Text {
+  supervisor().get("/floors/ground/territories").text_at("picture.0")
+}
+
+pub fn latest_report() -> Reply { supervisor().get("/floors/ground/report") }
+
+pub fn reasons_at(report: Reply, part: Str) -> List<Text> {
+  List.filled_by(report.int_at("{part}.reasons.size"), i => {
+    total = "{part}.reasons.{i}"
+    "{report.int_at("{total}.cells")} {report.text_at("{total}.reason")}"
+  })
+}
+
+pub fn missed_for() -> List<Text> { reasons_at(latest_report(), "outside_rooms") }
