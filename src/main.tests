@@ -14,10 +14,10 @@ import ./order { Order }
 import ./robot { Reading, Usage }
 import ./samples { along_top, at, rectangle }
 import ./scenes/steps {
-  add_cleaner, add_floor, cells_left, closures, condition_of_first_robot, end_shift, given,
-  has_nothing_to_do, is_waiting_for, latest_report, listed_obstacles, missed_for, picture, put_room,
-  reasons_at, remove_robot, robot_list, room_body, rooms, route_in, start_shift, supervisor,
-  supervisor_token, territory_in, time_left, with_key,
+  add_cleaner, add_floor, add_robot, register, minutes_body, set_minutes, cells_left, closures,
+  condition_of_first_robot, end_shift, given, has_nothing_to_do, is_waiting_for, latest_report,
+  listed_obstacles, missed_for, picture, put_room, reasons_at, remove_robot, robot_list, room_body,
+  rooms, route_in, start_shift, supervisor, supervisor_token, territory_in, time_left, with_key,
 }
 
 with scenarios
@@ -29,17 +29,6 @@ fn with_server(scenario: fn()) {
     scenario()
     expect not since.was_logged("planning failed")
   })
-}
-
-const simple_usage = Usage { drive_mwh: 1, clean_mwh: 1, water_ml: 1, reserve_mwh: 10 }
-
-fn register(floor: Str, name: Str, usage: Usage = simple_usage) -> Reply {
-  body = json.object().put("name", name).put("usage", usage).finish()
-  supervisor().post("/floors/{floor}/robots", body)
-}
-
-fn add_robot(floor: Str, name: Str) -> TestClient {
-  as_user("robot {name}").with_login(register(floor, name))
 }
 
 // A check-in from the top row. `more` is further members of the JSON object, each after a comma.
@@ -103,15 +92,15 @@ test "a cleaner can read maps until their key is revoked, but can't add floors o
 test "a robot's key opens none of the people's routes, and ends when the robot is removed" {
   with_server(() => {
     _ = add_floor("ground", ["D.."])
-    rosie = add_robot("ground", "Rosie")
-    expect register("ground", "Rosie").status() == 409
-    expect register("attic", "Rosie").status() == 404
+    rosie = add_robot("Rosie")
+    expect register("Rosie").status() == 409
+    expect register("Rosie", floor: "attic").status() == 404
     expect supervisor().get("/floors/ground/robots").text_at("robots.0.name") == "Rosie"
     expect rosie.get("/floors/ground").status() == 403
 
     expect supervisor().delete("/floors/ground/robots/1").status() == 204
     expect supervisor().delete("/floors/ground/robots/1").status() == 404
-    expect register("ground", "Rosie").int_at("id") == 2
+    expect register("Rosie").int_at("id") == 2
     expect rosie.get("/floors/ground").status() == 401
   })
 }
@@ -119,8 +108,8 @@ test "a robot's key opens none of the people's routes, and ends when the robot i
 test "a floor has at most 32 robots" {
   with_server(() => {
     _ = add_floor("ground", ["D.."])
-    for i in 0..32 { expect register("ground", "robot {i}").status() == 201 }
-    expect register("ground", "one more").text_at("error") == "too_many_robots"
+    for i in 0..32 { expect register("robot {i}").status() == 201 }
+    expect register("one more").text_at("error") == "too_many_robots"
   })
 }
 
@@ -180,7 +169,7 @@ test "a closure has to be on the map, and at most 200 are in force" {
 test "a robot's condition follows its check-ins, and their absence" {
   with_server(() => {
     _ = add_floor("ground", ["D.."])
-    rosie = add_robot("ground", "Rosie")
+    rosie = add_robot("Rosie")
     expect condition_of_first_robot() == "never_seen"
     _ = check_in(rosie, 1, 0)
     expect condition_of_first_robot() == "ready"
@@ -197,7 +186,7 @@ test "a robot's condition follows its check-ins, and their absence" {
 test "a check-in that's late, off the floor, malformed or not from a robot is refused" {
   with_server(() => {
     _ = add_floor("ground", ["D.#"])
-    rosie = add_robot("ground", "Rosie")
+    rosie = add_robot("Rosie")
     _ = check_in(rosie, 7, 1)
     expect check_in(rosie, 7, 0).text_at("error") == "out_of_order"
     for x in [-1, 2, 3, Int.max_value()] {
@@ -215,7 +204,7 @@ test "a check-in that's late, off the floor, malformed or not from a robot is re
 test "an obstacle is known until someone clears it" {
   with_server(() => {
     _ = add_floor("ground", ["D.."])
-    _ = check_in(add_robot("ground", "Rosie"), 1, 0, `,"obstacles":[{"x":2,"y":0}]`)
+    _ = check_in(add_robot("Rosie"), 1, 0, `,"obstacles":[{"x":2,"y":0}]`)
     cleo = add_cleaner("cleo")
     expect cleo.get("/floors/ground/obstacles").json_at("obstacles") == `[{"x":2,"y":0}]`
     expect cleo.delete("/floors/ground/obstacles/2/0").status() == 204
@@ -226,7 +215,7 @@ test "an obstacle is known until someone clears it" {
 test "a shift counts the floor cells that were cleaned for it" {
   with_server(() => {
     _ = add_floor("ground", ["D..."])
-    rosie = add_robot("ground", "Rosie")
+    rosie = add_robot("Rosie")
     expect start_shift().int_at("shift") == 1
     expect start_shift().status() == 409
 
@@ -242,7 +231,7 @@ test "a shift counts the floor cells that were cleaned for it" {
 test "a check-in is answered with an order, which a closure changes" {
   with_server(() => {
     _ = add_floor("ground", ["D..."])
-    rosie = add_robot("ground", "Rosie")
+    rosie = add_robot("Rosie")
     expect check_in(rosie, 1, 0).text_at("order.reason") == "no_shift"
 
     _ = start_shift()
@@ -256,11 +245,11 @@ test "a check-in is answered with an order, which a closure changes" {
 }
 
 test "an order fits the charge and the water that were sent, on the robot's own floor" {
-  // Three cells take 6 moves, 3 mWh of cleaning and the reserve of 10.
-  (battery_mwh, water_ml, cells) = each((19, 3, 3), (18, 99, 2), (99, 2, 2))
+  // Three cells take 30 mWh of driving, 30 of cleaning, the reserve of 500 and 6 ml.
+  (battery_mwh, water_ml, cells) = each((560, 6, 3), (559, 800, 2), (9000, 5, 2))
   with_server(() => {
     _ = add_floor("attic", ["D."])
-    _ = add_robot("attic", "Rosie")
+    _ = add_robot("Rosie", floor: "attic")
     _ = add_floor("ground", ["D....."])
     _ = start_shift()
 
@@ -270,20 +259,20 @@ test "an order fits the charge and the water that were sent, on the robot's own 
       .put("battery_mwh", battery_mwh)
       .put("water_ml", water_ml)
       .finish()
-    expect add_robot("ground", "Rosie").post("/check-ins", body).int_at("order.clean.size") == cells
+    expect add_robot("Rosie").post("/check-ins", body).int_at("order.clean.size") == cells
 
     view = supervisor().get("/floors/ground/territories")
     expect view.int_at("territories.0.robot") == 2 and view.int_at("unassigned") == 5 - cells
     expect view.int_at("territories.0.cells.size") == cells
     expect view.int_at("territories.0.cells_to_clean") == cells
-    expect view.int_at("territories.0.estimated_mwh") == 3 * cells
+    expect view.int_at("territories.0.estimated_mwh") == 20 * cells
   })
 }
 
 test "the territories are redrawn as doors close and robots stop" {
   with_server(() => {
     _ = add_floor("ground", ["D........D"])
-    (rosie, wall_e) = (add_robot("ground", "Rosie"), add_robot("ground", "Wall-E"))
+    (rosie, wall_e) = (add_robot("Rosie"), add_robot("Wall-E"))
     _ = check_in(rosie, 1, 0)
     _ = check_in(wall_e, 1, 9)
     expect picture() == "D........D"
@@ -303,7 +292,7 @@ test "the territories are redrawn as doors close and robots stop" {
 test "the morning report accounts for every floor cell, and stays as it was" {
   with_server(() => {
     _ = add_floor("ground", ["D....#."])
-    rosie = add_robot("ground", "Rosie")
+    rosie = add_robot("Rosie")
     expect supervisor().get("/floors/ground/report").status() == 404
 
     _ = start_shift()
@@ -336,7 +325,7 @@ test "the morning report accounts for every floor cell, and stays as it was" {
 test "a floor that's out of use can be removed and mapped again, and keeps its reports" {
   with_server(() => {
     _ = add_floor("ground", ["D."])
-    _ = register("ground", "Rosie")
+    _ = register("Rosie")
     _ = start_shift()
     expect supervisor().delete("/floors/ground").text_at("error") == "shift_running"
     _ = end_shift(1)
@@ -395,7 +384,7 @@ test "a token is shown once, and is never saved or logged" {
     since = scenarios.checkpoint()
     _ = add_floor("ground", ["D."])
     sam = with_key(supervisor(), "1")
-    for added in [register("ground", "Rosie"), sam.post("/cleaners", `{"name":"cleo"}`)] {
+    for added in [register("Rosie"), sam.post("/cleaners", `{"name":"cleo"}`)] {
       token = added.text_at("token")
       expect check_in(anonymous().with_login(added), 1, 0).status() != 401
       for path in ["/cleaners", "/floors/ground/robots"] {
@@ -414,7 +403,7 @@ test "a token is shown once, and is never saved or logged" {
 test "a retry isn't answered with cells that have since gone to another robot" {
   with_server(() => {
     _ = add_floor("ground", ["D......D"])
-    (rosie, wall_e) = (add_robot("ground", "Rosie"), add_robot("ground", "Wall-E"))
+    (rosie, wall_e) = (add_robot("Rosie"), add_robot("Wall-E"))
     _ = start_shift()
     expect territory_in(check_in(with_key(rosie, "first"), 1, 0)).size == 6
     _ = check_in(wall_e, 1, 7)
@@ -442,7 +431,7 @@ test "a retry gets its first answer for just as long as that order stands" {
   meanwhile = each(Meanwhile.all)
   with_server(() => {
     _ = add_floor("ground", ["D..#."])
-    (rosie, wall_e) = (add_robot("ground", "Rosie"), add_robot("ground", "Wall-E"))
+    (rosie, wall_e) = (add_robot("Rosie"), add_robot("Wall-E"))
     _ = start_shift()
     first = check_in(with_key(rosie, "first"), 1, 0)
 
@@ -472,33 +461,15 @@ test "a retry gets its first answer for just as long as that order stands" {
 test "a retry gets its first answer on a large floor too" {
   with_server(() => {
     _ = add_floor("ground", ["D" + ".".repeat(149)] + List.filled(149, ".".repeat(150)))
-    rosie = with_key(add_robot("ground", "Rosie"), "first")
+    rosie = with_key(add_robot("Rosie"), "first")
     _ = start_shift()
 
-    body = `{"sequence":1,"position":{"x":0,"y":0},"battery_mwh":99000,"water_ml":99000}`
+    body = `{"sequence":1,"position":{"x":0,"y":0},"battery_mwh":990000,"water_ml":99000}`
     first = rosie.post("/check-ins", body)
     retry = rosie.post("/check-ins", body)
-    expect retry.status() == 200
-    expect retry.body == first.body
+    expect given(first).size == 150 * 150 - 1
+    expect retry.status() == 200 and retry.body == first.body
   })
-}
-
-// These have the usage and the supplies of README.md's example.
-const example_usage = Usage { drive_mwh: 5, clean_mwh: 10, water_ml: 2, reserve_mwh: 500 }
-
-fn add_example_robot(name: Str) -> TestClient {
-  as_user("robot {name}").with_login(register("ground", name, example_usage))
-}
-
-fn add_robot_for(name: Str, surfaces: [Text], floor: Str = "ground") -> Reply {
-  body = json.object().put("name", name).put("usage", example_usage).put("surfaces", surfaces)
-  supervisor().post("/floors/{floor}/robots", body.finish())
-}
-
-fn add_scrubber() -> TestClient { as_user("robot S").with_login(add_robot_for("S", ["hard"])) }
-
-fn add_vacuum() -> TestClient {
-  as_user("robot V").with_login(add_robot_for("V", ["carpet"]))
 }
 
 fn example_check_in(robot: TestClient, sequence: Int, x: Int, more: Str = "") -> Reply {
@@ -509,7 +480,7 @@ test "a removed robot's cells are held until its order expires, across a restart
   has_new_shift = each(false, true)
   with_server(() => {
     _ = add_floor("ground", ["D....D"])
-    (a, b) = (add_example_robot("A"), add_example_robot("B"))
+    (a, b) = (add_robot("A"), add_robot("B"))
     _ = start_shift()
     last_answer = example_check_in(a, 1, 0)
     expect territory_in(last_answer) == Set.of([1, 2, 3, 4])
@@ -538,7 +509,7 @@ test "a removed robot's cells are held until its order expires, across a restart
 test "a removed robot whose last order had no territory holds nothing, and blocks nothing" {
   with_server(() => {
     _ = add_floor("ground", ["D....D"])
-    (a, b) = (add_example_robot("A"), add_example_robot("B"))
+    (a, b) = (add_robot("A"), add_robot("B"))
     _ = start_shift()
     _ = example_check_in(a, 1, 0)
     _ = example_check_in(a, 2, 2, `,"status":"stuck"`)
@@ -556,13 +527,13 @@ test "a removed robot gives up its name and its place at once, though it still h
   with_server(() => {
     _ = add_floor("ground", ["D.."])
     _ = start_shift()
-    _ = check_in(add_robot("ground", "Rosie"), 1, 0)
-    for i in 1..32 { _ = register("ground", "robot {i}") }
+    _ = check_in(add_robot("Rosie"), 1, 0)
+    for i in 1..32 { _ = register("robot {i}") }
 
     _ = remove_robot(1)
     expect not supervisor().get("/floors/ground/robots").contains("Rosie")
     expect supervisor().get("/floors/ground/report").text_at("cells.0.reason") == "robot_removed"
-    expect check_in(add_robot("ground", "Rosie"), 1, 0).text_at("order.reason") == "nothing_to_do"
+    expect check_in(add_robot("Rosie"), 1, 0).text_at("order.reason") == "nothing_to_do"
     expect supervisor().get("/floors/ground/report").text_at("cells.0.reason") == "out_of_time"
   })
 }
@@ -571,7 +542,7 @@ test "a floor can't be removed while a removed robot holds cells on it" {
   with_server(() => {
     _ = add_floor("ground", ["D....D"])
     _ = start_shift()
-    last_answer = example_check_in(add_example_robot("A"), 1, 0)
+    last_answer = example_check_in(add_robot("A"), 1, 0)
     _ = (remove_robot(1), end_shift(1))
 
     refused = supervisor().delete("/floors/ground")
@@ -590,7 +561,7 @@ fn cell_lists(cleaned: [Cell], obstacles: [Cell]) -> Text {
 test "a check-in's stray cells are ignored, and the rest of it is saved" {
   with_server(() => {
     _ = add_floor("ground", ["D..#", "...."])
-    a = with_key(add_example_robot("A"), "first")
+    a = with_key(add_robot("A"), "first")
     _ = start_shift()
 
     news = `,"status":"stuck"`
@@ -618,7 +589,7 @@ test "a check-in's stray cells are ignored, and the rest of it is saved" {
 test "a position in a wall refuses the whole check-in" {
   with_server(() => {
     _ = add_floor("ground", ["D..#", "...."])
-    a = add_example_robot("A")
+    a = add_robot("A")
     _ = start_shift()
     expect example_check_in(a, 1, 3, `,"cleaned":[{"x":1,"y":0}]`).status() == 400
 
@@ -635,7 +606,7 @@ test "just the strays are counted, whichever shift is running or named" {
     if has_shift { _ = start_shift() }
 
     cells = [at(1, 0), at(1, 0), at(2, 0), at(2, 0), at(3, 0), at(Int.min_value(), Int.max_value())]
-    answer = check_in(add_robot("ground", "Rosie"), 1, 0, cell_lists(cells, cells) + named)
+    answer = check_in(add_robot("Rosie"), 1, 0, cell_lists(cells, cells) + named)
     expect answer.json_at("ignored") == `{"cleaned":4,"obstacles":3}`
     expect supervisor().get("/floors/ground/obstacles").json_at("obstacles")
       == json.encode([at(1, 0), at(3, 0)])
@@ -748,7 +719,7 @@ test "a closure of a room closes it as it was then" {
     closed = cleo.post(closures, `{"room":"washroom","note":"wet"}`)
     expect closed.status() == 201
     _ = put_room("washroom", [rectangle(1, 0)])
-    expect given(example_check_in(add_example_robot("A"), 1, 0)) == along_top([1, 2])
+    expect given(example_check_in(add_robot("A"), 1, 0)) == along_top([1, 2])
 
     shown = `"room":"washroom","areas":[{"x":3,"y":0,"width":1,"height":1}],`
       + `"note":"wet","closed_by":"cleaner:cleo"`
@@ -776,9 +747,13 @@ test "a robot has one surface or both" {
   with_server(() => {
     _ = add_floor("ground", ["D."])
     bad: List<List<Text>> = [[], ["wood"], ["hard", "hard"], ["hard", "carpet", "hard"]]
-    for surfaces in bad { expect add_robot_for("A", surfaces).status() == 400 }
+    for surfaces in bad { expect register("A", surfaces).status() == 400 }
 
-    _ = (add_example_robot("A"), add_vacuum(), add_robot_for("B", ["carpet", "hard"]))
+    _ = (
+      add_robot("A"),
+      add_robot("V", surfaces: ["carpet"]),
+      register("B", surfaces: ["carpet", "hard"]),
+    )
     listed = supervisor().get("/floors/ground/robots")
     expect List.filled_by(3, i => listed.json_at("robots.{i}.surfaces"))
       == [`["hard","carpet"]`, `["carpet"]`, `["carpet","hard"]`]
@@ -789,7 +764,7 @@ test "a retry is spoiled by a room's new surface, but not by its priority, and n
   priority: Text? = each(none, "high")
   with_server(() => {
     _ = (add_floor("ground", ["D...."]), start_shift())
-    (s, v) = (add_scrubber(), add_vacuum())
+    (s, v) = (add_robot("S", surfaces: ["hard"]), add_robot("V", surfaces: ["carpet"]))
     first = example_check_in(with_key(s, "first"), 1, 0)
     expect given(first) == along_top([1, 2, 3, 4])
 
@@ -809,7 +784,12 @@ test "a robot that cleans a surface that it lacks still gets the credit" {
   with_server(() => {
     _ = (add_floor("ground", ["D."]), start_shift())
     _ = put_room("office", [rectangle(1, 0)], surface: "carpet")
-    _ = example_check_in(add_scrubber(), 1, 0, cell_lists(cleaned: [at(1, 0)], obstacles: []))
+    _ = example_check_in(
+      add_robot("S", surfaces: ["hard"]),
+      1,
+      0,
+      cell_lists(cleaned: [at(1, 0)], obstacles: []),
+    )
     expect latest_report().json_at("robots") == `[{"id":1,"name":"S","cleaned":1}]`
   })
 }
@@ -818,7 +798,11 @@ test "carpet is left for a robot that can clean it, and a finished report keeps 
   with_server(() => {
     _ = (add_floor("ground", ["D......"]), start_shift())
     _ = put_room("office", [rectangle(3, 0, 2)], surface: "carpet")
-    (s, v, hard) = (add_scrubber(), add_vacuum(), along_top([1, 2, 5, 6]))
+    (s, v, hard) = (
+      add_robot("S", surfaces: ["hard"]),
+      add_robot("V", surfaces: ["carpet"]),
+      along_top([1, 2, 5, 6]),
+    )
     expect given(example_check_in(s, 1, 0)) == hard
     expect has_nothing_to_do(example_check_in(s, 2, 0, cell_lists(cleaned: hard, obstacles: [])))
     report = latest_report()
@@ -844,7 +828,7 @@ test "a robot is given the most urgent room first, and then the rest" {
     _ = (add_floor("ground", ["D..#..", "......"]), start_shift())
     _ = put_room("lobby", [rectangle(3, 0, 3, 1), rectangle(4, 0, 2, 2)], priority: "high")
     _ = put_room("hall", [rectangle(2, 0, 2, 2)])
-    (a, lobby) = (add_example_robot("A"), [at(4, 0), at(5, 0), at(4, 1), at(5, 1)])
+    (a, lobby) = (add_robot("A"), [at(4, 0), at(5, 0), at(4, 1), at(5, 1)])
     expect given(example_check_in(a, 1, 0)) == lobby
     expect supervisor().get("/floors/ground/territories").json_at("picture")
       == `["D..#aa","....aa"]`
@@ -875,7 +859,7 @@ test "an urgent cell only comes first for a robot that has the charge for it" {
   with_server(() => {
     _ = (add_floor("ground", ["D......"]), start_shift())
     _ = put_room("lobby", [rectangle(6, 0)], priority: "high")
-    a = add_example_robot("A")
+    a = add_robot("A")
     lesser = given(a.post("/check-ins", check_in_body(1, 0, "", battery_mwh: 569, water_ml: 800)))
     expect not lesser.is_empty() and not lesser.has(at(6, 0))
     expect given(a.post("/check-ins", check_in_body(2, 0, "", battery_mwh: 570, water_ml: 800)))
@@ -888,22 +872,10 @@ test "a robot takes the next priority while another holds the urgent work" {
     _ = (add_floor("ground", ["D......D"]), start_shift())
     _ = put_room("lobby", [rectangle(1, 0)], priority: "high")
     _ = put_room("store", [rectangle(5, 0, 2)], priority: "low")
-    (a, b) = (add_example_robot("A"), add_example_robot("B"))
+    (a, b) = (add_robot("A"), add_robot("B"))
     expect given(example_check_in(a, 1, 0)) == [at(1, 0)]
     expect given(example_check_in(b, 1, 7)) == along_top([2, 3, 4])
   })
-}
-
-// `minutes` is JSON, so that it needn't be a whole number.
-fn register_with_minutes(name: Str, minutes: Str) -> Reply {
-  body = json.object().put("name", name).put("usage", example_usage).finish()
-  supervisor().post(robot_list, "{body.trim_suffix("}")},\"order_minutes\":{minutes}}")
-}
-
-fn add_robot_with_minutes(name: Str, minutes: Int) -> TestClient {
-  added = register_with_minutes(name, "{minutes}")
-  expect added.int_at("order_minutes") == minutes
-  as_user("robot {name}").with_login(added)
 }
 
 fn listed_minutes(client: TestClient) -> List<Int> {
@@ -917,13 +889,15 @@ fn lifetime_of(answer: Reply, place: Int = 0) -> Duration {
   json.decode<Moment>(answer.json_at("valid_until")) - json.decode<Moment>(checked_in_at)
 }
 
-const bad_minutes: List<Text> = ["0", "61", "2.5", "-5", "null", `"5"`]
+fn bad_minutes() -> List<json.RawJson> {
+  json.decode<List<json.RawJson>>(`[0, 61, 2.5, -5, null, "5"]`)
+}
 
 test "an answer is valid for its robot's minutes, which are 5 unless they're given" {
   with_server(() => {
     _ = (add_floor("ground", ["D...."]), start_shift())
-    for bad in bad_minutes { expect register_with_minutes("A", bad).status() == 400 }
-    (a, b) = (add_example_robot("A"), add_robot_with_minutes("B", 20))
+    for bad in bad_minutes() { expect register("A", order_minutes: bad).status() == 400 }
+    (a, b) = (add_robot("A"), add_robot("B", order_minutes: 20))
     expect listed_minutes(add_cleaner("cleo")) == [5, 20]
 
     working = example_check_in(a, 1, 0)
@@ -936,7 +910,7 @@ test "an answer is valid for its robot's minutes, which are 5 unless they're giv
 test "a robot is silent, and its work goes to another, after its own minutes" {
   with_server(() => {
     _ = (add_floor("ground", ["D...."]), start_shift())
-    (a, b) = (add_robot_with_minutes("A", 20), add_robot_with_minutes("B", 5))
+    (a, b) = (add_robot("A", order_minutes: 20), add_robot("B", order_minutes: 5))
     expect given(example_check_in(a, 1, 0)) == along_top([1, 2, 3, 4])
 
     wait(19m)
@@ -950,7 +924,7 @@ test "a robot is silent, and its work goes to another, after its own minutes" {
 test "a report calls a robot silent after its own minutes" {
   with_server(() => {
     _ = (add_floor("ground", ["D...."]), start_shift())
-    answer = example_check_in(add_robot_with_minutes("A", 1), 1, 0)
+    answer = example_check_in(add_robot("A", order_minutes: 1), 1, 0)
     expect given(answer) == along_top([1, 2, 3, 4])
 
     wait(59s)
@@ -963,7 +937,7 @@ test "a report calls a robot silent after its own minutes" {
 test "a retry is answered for its robot's minutes" {
   with_server(() => {
     _ = (add_floor("ground", ["D...."]), start_shift())
-    a = with_key(add_robot_with_minutes("A", 20), "first")
+    a = with_key(add_robot("A", order_minutes: 20), "first")
     first = example_check_in(a, 1, 0)
 
     wait(10m)
@@ -979,7 +953,7 @@ test "a shift starts with the robots that were heard from within their own minut
   minutes = each(5, 20)
   with_server(() => {
     _ = add_floor("ground", ["D...."])
-    idle = example_check_in(add_robot_with_minutes("A", minutes), 1, 0)
+    idle = example_check_in(add_robot("A", order_minutes: minutes), 1, 0)
     expect idle.text_at("order.action") == "wait" and idle.text_at("order.reason") == "no_shift"
 
     wait(10m)
@@ -988,16 +962,10 @@ test "a shift starts with the robots that were heard from within their own minut
   })
 }
 
-fn minutes_body(minutes: Str) -> Text { "\{\"order_minutes\":{minutes}}" }
-
-fn set_minutes(id: Int, minutes: Int) -> Reply {
-  supervisor().patch("{robot_list}/{id}", minutes_body("{minutes}"))
-}
-
 test "a robot's minutes can be changed, and it keeps its id and its token" {
   with_server(() => {
     _ = (add_floor("ground", ["D...."]), start_shift())
-    a = add_example_robot("A")
+    a = add_robot("A")
     changed = set_minutes(1, 30)
     expect changed.status() == 200 and changed.int_at("id") == 1
     expect changed.int_at("order_minutes") == 30 and changed.text_at("condition") == "never_seen"
@@ -1012,17 +980,17 @@ test "a robot's minutes can be changed, and it keeps its id and its token" {
 test "a change of minutes needs a supervisor, 1 to 60 and nothing else, and a robot of that floor" {
   with_server(() => {
     _ = (add_floor("ground", ["D...."]), start_shift(), add_floor("attic", ["D."]))
-    (a, path) = (add_example_robot("A"), "{robot_list}/1")
+    (a, path) = (add_robot("A"), "{robot_list}/1")
     others: List<Text> = ["\{}", `{"order_minutes":20,"name":"B"}`]
-    for bad in bad_minutes.map(minutes => minutes_body(minutes)) + others {
+    for bad in bad_minutes().map(minutes => minutes_body(minutes)) + others {
       expect supervisor().patch(path, bad).status() == 400
     }
 
     for caller in [add_cleaner("cleo"), a] {
-      expect caller.patch(path, minutes_body("20")).status() == 403
+      expect caller.patch(path, minutes_body(20)).status() == 403
     }
 
-    _ = (register("ground", "removed"), remove_robot(2), register("attic", "upstairs"))
+    _ = (register("removed"), remove_robot(2), register("upstairs", floor: "attic"))
     for id in 2..=4 { expect set_minutes(id, 20).status() == 404 }
     expect listed_minutes(supervisor()) == [5]
     expect supervisor().get("/floors/attic/robots").int_at("robots.0.order_minutes") == 5
@@ -1037,7 +1005,7 @@ test "an order that's been given ends at its valid_until, whatever its robot's m
   (minutes, is_removed) = (each(1, 60), each(false, true))
   with_server(() => {
     _ = (add_floor("ground", ["D...."]), start_shift())
-    (a, b) = (with_key(add_robot_with_minutes("A", 20), "first"), add_example_robot("B"))
+    (a, b) = (with_key(add_robot("A", order_minutes: 20), "first"), add_robot("B"))
     first = example_check_in(a, 1, 0)
     expect set_minutes(1, minutes).status() == 200
     if is_removed { _ = remove_robot(1) }
@@ -1064,7 +1032,7 @@ test "an order that's been given ends at its valid_until, whatever its robot's m
 test "more minutes don't bring back an order that has expired" {
   with_server(() => {
     _ = (add_floor("ground", ["D...."]), start_shift())
-    (a, b) = (with_key(add_example_robot("A"), "first"), add_example_robot("B"))
+    (a, b) = (with_key(add_robot("A"), "first"), add_robot("B"))
     _ = example_check_in(a, 1, 0)
     wait(5m)
 
@@ -1077,7 +1045,7 @@ test "more minutes don't bring back an order that has expired" {
 test "a check-in that races a change of minutes is held for as long as it was told" {
   with_server(() => {
     _ = (add_floor("ground", ["D...."]), start_shift())
-    (a, b) = (add_robot_with_minutes("A", 20), add_example_robot("B"))
+    (a, b) = (add_robot("A", order_minutes: 20), add_robot("B"))
     replies = simulate(only: [], () => tasks.map_index(2, i => {
       if i == 0 { example_check_in(a, 1, 0) } else { set_minutes(1, 2) }
     }))
@@ -1095,7 +1063,7 @@ test "a check-in that races a change of minutes is held for as long as it was to
 test "whatever fails, a change of minutes that was acknowledged is kept" {
   with_server(() => {
     _ = (add_floor("ground", ["D...."]), start_shift())
-    a = add_example_robot("A")
+    a = add_robot("A")
     (changed, _) = simulate(() => (set_minutes(1, 30), example_check_in(a, 1, 0)))
 
     scenarios.power_loss()
@@ -1111,7 +1079,7 @@ fn cleaned(columns: [Int]) -> Text { cell_lists(cleaned: along_top(columns), obs
 test "cleaning that names no shift doesn't count if its robot was last heard before this one" {
   with_server(() => {
     _ = (add_floor("ground", ["D...."]), start_shift())
-    a = add_example_robot("A")
+    a = add_robot("A")
     expect given(example_check_in(a, 1, 0)) == along_top([1, 2, 3, 4])
     _ = (end_shift(1), start_shift())
     kill()
@@ -1130,9 +1098,9 @@ test "cleaning that names no shift doesn't count if its robot was last heard bef
 test "a first check-in's cleaning counts, as do obstacles and cleaning that names the shift" {
   with_server(() => {
     _ = add_floor("ground", ["D...."])
-    (a, b) = (add_example_robot("A"), add_example_robot("B"))
+    (a, b) = (add_robot("A"), add_robot("B"))
     _ = (example_check_in(a, 1, 0), example_check_in(b, 1, 0), start_shift())
-    c = add_example_robot("C")
+    c = add_robot("C")
 
     _ = example_check_in(a, 2, 0, cell_lists(cleaned: [at(1, 0)], obstacles: [at(4, 0)]))
     _ = example_check_in(b, 2, 0, cleaned([2]) + `,"shift":1`)
@@ -1151,7 +1119,7 @@ test "a check-in from a dock clears its obstacle for good, in or out of a shift"
   with_server(() => {
     _ = add_floor("ground", ["D...."])
     if has_shift { _ = start_shift() }
-    (a, b) = (add_example_robot("A"), add_example_robot("B"))
+    (a, b) = (add_robot("A"), add_robot("B"))
     expect is_waiting_for(example_check_in(a, 1, 1, obstacles_at([0])), "no_route_to_dock")
 
     answer = example_check_in(b, 1, 0)
@@ -1166,7 +1134,7 @@ test "a check-in from a dock clears its obstacle for good, in or out of a shift"
 test "a robot clears just the obstacle under it, and not if it's stuck or lists that cell" {
   with_server(() => {
     _ = (add_floor("ground", ["D...."]), start_shift())
-    a = add_example_robot("A")
+    a = add_robot("A")
     _ = example_check_in(a, 1, 0, obstacles_at([1, 3]))
     _ = example_check_in(a, 2, 1, `,"status":"stuck"`)
     expect listed_obstacles() == along_top([1, 3])
@@ -1181,7 +1149,7 @@ test "a robot clears just the obstacle under it, and not if it's stuck or lists 
 test "a retry or a refused check-in clears no obstacle" {
   with_server(() => {
     _ = add_floor("ground", ["D...."])
-    (a, b) = (add_example_robot("A"), add_example_robot("B"))
+    (a, b) = (add_robot("A"), add_robot("B"))
     first = example_check_in(with_key(a, "first"), 1, 0)
     _ = example_check_in(b, 1, 1, obstacles_at([0]))
 
@@ -1198,7 +1166,7 @@ fn check_in_on(robot: TestClient, sequence: Int, x: Int, mwh: Int, more: Str = "
 test "robots whose charges overtake each other don't each leave the last cell to the other" {
   with_server(() => {
     _ = add_floor("ground", ["D."])
-    (a, b) = (add_example_robot("A"), add_example_robot("B"))
+    (a, b) = (add_robot("A"), add_robot("B"))
     _ = (check_in_on(a, 1, 0, mwh: 2000), check_in_on(b, 1, 0, mwh: 2020), start_shift())
     expect given(check_in_on(a, 2, 0, mwh: 2040)) == [at(1, 0)]
     expect has_nothing_to_do(check_in_on(b, 2, 0, mwh: 2060))
@@ -1208,7 +1176,7 @@ test "robots whose charges overtake each other don't each leave the last cell to
 test "no cell is left for a robot that has died holding nothing" {
   with_server(() => {
     _ = add_floor("ground", ["D...."])
-    (a, b) = (add_example_robot("A"), add_example_robot("B"))
+    (a, b) = (add_robot("A"), add_robot("B"))
     _ = (check_in_on(a, 1, 0, mwh: 8000), start_shift())
 
     var work = given(example_check_in(b, 1, 0)), sequence = 1
@@ -1231,7 +1199,7 @@ fn is_sent_along(answer: Reply, columns: [Int]) -> Bool {
 test "a robot is sent from dock to dock to reach far work, if it has the supplies for that" {
   with_server(() => {
     _ = (add_floor("ground", ["D...D...D."]), start_shift())
-    a = add_example_robot("A")
+    a = add_robot("A")
     short = check_in_on(a, 1, 0, mwh: 519, more: cleaned([1, 2, 3, 5, 6, 7]))
     expect is_waiting_for(short, "low_battery")
     dry = a.post("/check-ins", check_in_body(2, 0, "", battery_mwh: 520, water_ml: 0))
@@ -1247,7 +1215,7 @@ test "a robot is sent from dock to dock to reach far work, if it has the supplie
 test "a robot that checks in between two docks drives on, as long as it keeps its reserve" {
   with_server(() => {
     _ = (add_floor("ground", ["D...D...D."]), start_shift())
-    a = add_example_robot("A")
+    a = add_robot("A")
     _ = check_in_on(a, 1, 0, mwh: 520, more: cleaned([1, 2, 3, 5, 6, 7]))
     kill()
     start([])
@@ -1265,7 +1233,7 @@ test "a robot that's always recharged cleans the whole of a long corridor of doc
   stretches = each(8, 16)
   with_server(() => {
     _ = (add_floor("ground", ["D.........".repeat(stretches) + "D"]), start_shift())
-    a = add_example_robot("A")
+    a = add_robot("A")
     var answer = check_in_on(a, 1, 5 * stretches, mwh: 700), sequence = 1
     while route_in(answer).last() is some(end) {
       sequence += 1
@@ -1282,7 +1250,7 @@ test "the view counts cells that a territory only crosses as unassigned" {
   with_server(() => {
     _ = (add_floor("ground", ["D...."]), start_shift())
     _ = put_room("office", [rectangle(2, 0, 2)], surface: "carpet")
-    expect given(example_check_in(add_scrubber(), 1, 0)) == along_top([1, 4])
+    expect given(example_check_in(add_robot("S", surfaces: ["hard"]), 1, 0)) == along_top([1, 4])
 
     view = supervisor().get("/floors/ground/territories")
     expect view.json_at("picture") == `["Daaaa"]` and view.int_at("unassigned") == 2
@@ -1373,7 +1341,7 @@ test "a bug in the planner is logged, and the robot's news is still saved" {
   sim.allow_panics(bug.panics)
   scenarios.run(main_with_bugs, settings: ["SUPERVISORS=sam:{supervisor_token}"], () => {
     _ = add_floor("ground", ["D..."])
-    rosie = add_robot("ground", "Rosie")
+    rosie = add_robot("Rosie")
     _ = start_shift()
 
     since = scenarios.checkpoint()
@@ -1409,7 +1377,7 @@ fn main_with_upgrade() -> u8 {
 test "an answer that was kept before answers had counts can still be retried" {
   scenarios.run(main_with_upgrade, settings: ["SUPERVISORS=sam:{supervisor_token}"], () => {
     _ = add_floor("ground", ["D.."])
-    rosie = with_key(add_robot("ground", "Rosie"), "first")
+    rosie = with_key(add_robot("Rosie"), "first")
     _ = start_shift()
     first = check_in(rosie, 1, 0)
     expect first.text_at("order.action") == "clean" and not first.contains("ignored")
@@ -1427,7 +1395,7 @@ test "an answer that was kept before answers had counts can still be retried" {
 test "robots that check in at the same time are never given the same cell" {
   with_server(() => {
     _ = add_floor("ground", ["D........."])
-    robots = List.filled_by(3, i => add_robot("ground", "robot {i}"))
+    robots = List.filled_by(3, i => add_robot("robot {i}"))
     _ = start_shift()
 
     answers = simulate(only: [], () => tasks.map_index(3, i => {
@@ -1446,7 +1414,7 @@ test "robots that check in at the same time are never given the same cell" {
 test "a robot that's removed as it and another check in shares no cell with the other" {
   with_server(() => {
     _ = add_floor("ground", ["D....D"])
-    (rosie, wall_e) = (add_robot("ground", "Rosie"), add_robot("ground", "Wall-E"))
+    (rosie, wall_e) = (add_robot("Rosie"), add_robot("Wall-E"))
     _ = start_shift()
     first = check_in(rosie, 1, 0)
 
@@ -1465,7 +1433,7 @@ test "a robot that's removed as it and another check in shares no cell with the 
 test "a check-in that races the end of a shift is in the report just if it came first" {
   with_server(() => {
     _ = add_floor("ground", ["D.."])
-    rosie = add_robot("ground", "Rosie")
+    rosie = add_robot("Rosie")
     _ = start_shift()
 
     replies = simulate(only: [], () => tasks.map_index(2, i => {
@@ -1481,7 +1449,7 @@ test "a check-in that races the end of a shift is in the report just if it came 
 test "whatever fails, what was acknowledged is in the report" {
   with_server(() => {
     _ = add_floor("ground", ["D..."])
-    rosie = add_robot("ground", "Rosie")
+    rosie = add_robot("Rosie")
     _ = start_shift()
 
     (checked_in, closed, ended) = simulate(
@@ -1503,7 +1471,7 @@ test "whatever fails, what was acknowledged is in the report" {
 test "whatever fails, a check-in that's retried is saved and answered" {
   with_server(() => {
     _ = add_floor("ground", ["D..."])
-    rosie = with_key(add_robot("ground", "Rosie"), "first")
+    rosie = with_key(add_robot("Rosie"), "first")
     _ = start_shift()
 
     news = `,"cleaned":[{"x":1,"y":0}],"obstacles":[{"x":3,"y":0}]`
@@ -1521,7 +1489,7 @@ test "whatever fails, a check-in that's retried is saved and answered" {
 test "a check-in, a closure, a reopening and a clearing at the same time all take effect" {
   with_server(() => {
     _ = add_floor("ground", ["D.......", "DDDDDDDD"])
-    (rosie, cleo) = (add_robot("ground", "Rosie"), add_cleaner("cleo"))
+    (rosie, cleo) = (add_robot("Rosie"), add_cleaner("cleo"))
     _ = start_shift()
     _ = check_in(rosie, 1, 0, `,"obstacles":[{"x":4,"y":0},{"x":5,"y":0}]`)
     wet = cleo.post(closures, `{"area":{"x":6,"y":0},"note":"wet"}`).text_at("id")
@@ -1544,11 +1512,11 @@ test "a check-in, a closure, a reopening and a clearing at the same time all tak
 fn set_up_team(name: Str) -> Customer {
   (sam, floor) = (supervisor(), "/floors/{name}")
   _ = add_floor(name, ["D...", "...D"])
-  (cleaner, robot) = (add_cleaner(name), add_robot(name, name))
+  (cleaner, robot) = (add_cleaner(name), add_robot(name, floor: name))
   dismissed = add_cleaner("{name}-spare")
   _ = sam.delete("/cleaners/{name}-spare")
-  spare = add_robot_for("{name} spare", ["hard", "carpet"], floor: name)
-  _ = sam.patch("{floor}/robots/{spare.int_at("id")}", minutes_body("20"))
+  spare = register("{name} spare", surfaces: ["hard", "carpet"], floor: name)
+  _ = sam.patch("{floor}/robots/{spare.int_at("id")}", minutes_body(20))
   _ = sam.delete("{floor}/robots/{spare.int_at("id")}")
   _ = add_floor("{name}-spare", ["D."])
   _ = sam.delete("/floors/{name}-spare")

@@ -3,6 +3,7 @@ import json
 import server/scenarios { Reply, TestClient, as_user }
 import ../area { Area }
 import ../grid { Cell }
+import ../robot { Usage }
 
 pub const supervisor_token = "a-long-token-for-sam"
 
@@ -31,7 +32,49 @@ pub fn add_floor(name: Str, map: [Text]) -> Reply {
   supervisor().post("/floors", json.object().put("name", name).put("map", map).finish())
 }
 
-pub fn remove_robot(id: Int) -> Reply { supervisor().delete("/floors/ground/robots/{id}") }
+// Every robot has the usage of README.md's example.
+const usage = Usage { drive_mwh: 5, clean_mwh: 10, water_ml: 2, reserve_mwh: 500 }
+
+// In these bodies, a field that's none is left out, so that the server's default applies.
+data RobotBody is json.Json {
+  name: Text,
+  usage: Usage,
+  surfaces: List<Text>?,
+  order_minutes: json.RawJson?,
+}
+
+// Asks to add a robot. Its minutes can be any JSON, so that a scene can send bad ones.
+pub fn register(
+  name: Str,
+  surfaces: List<Text>? = none,
+  order_minutes: json.RawJson? = none,
+  floor: Str = "ground",
+) -> Reply {
+  body = RobotBody { name, usage, surfaces, order_minutes }
+  supervisor().post("/floors/{floor}/robots", json.encode(body))
+}
+
+// Registers a robot, and signs it in.
+pub fn add_robot(
+  name: Str,
+  surfaces: List<Text>? = none,
+  order_minutes: Int? = none,
+  floor: Str = "ground",
+) -> TestClient {
+  added = register(name, surfaces, order_minutes.map(minutes => json.encode_raw(minutes)), floor)
+  if order_minutes is some(minutes) { expect added.int_at("order_minutes") == minutes }
+  as_user("robot {name}").with_login(added)
+}
+
+pub fn minutes_body<T: json.Json>(minutes: T) -> Text {
+  json.object().put("order_minutes", minutes).finish()
+}
+
+pub fn set_minutes(id: Int, minutes: Int) -> Reply {
+  supervisor().patch("{robot_list}/{id}", minutes_body(minutes))
+}
+
+pub fn remove_robot(id: Int) -> Reply { supervisor().delete("{robot_list}/{id}") }
 
 data RoomBody is json.Json { areas: List<Area>, priority: Text?, surface: Text? }
 
