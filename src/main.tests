@@ -14,10 +14,11 @@ import ./order { Order }
 import ./robot { Reading, Usage }
 import ./samples { along_top, at, rectangle }
 import ./scenes/steps {
-  add_cleaner, add_floor, add_robot, register, minutes_body, set_minutes, cells_left, closures,
-  condition_of_first_robot, end_shift, given, has_nothing_to_do, is_waiting_for, latest_report,
-  listed_obstacles, missed_for, picture, put_room, reasons_at, remove_robot, robot_list, room_body,
-  rooms, route_in, start_shift, supervisor, supervisor_token, territory_in, time_left, with_key,
+  add_cleaner, add_floor, check_in, add_robot, register, minutes_body, set_minutes, cells_left,
+  closures, condition_of_first_robot, end_shift, given, has_nothing_to_do, is_waiting_for,
+  latest_report, listed_obstacles, missed_for, picture, put_room, reasons_at, remove_robot,
+  robot_list, room_body, rooms, route_in, start_shift, supervisor, supervisor_token, territory_in,
+  time_left, with_key,
 }
 
 with scenarios
@@ -29,28 +30,6 @@ fn with_server(scenario: fn()) {
     scenario()
     expect not since.was_logged("planning failed")
   })
-}
-
-// A check-in from the top row. `more` is further members of the JSON object, each after a comma.
-fn check_in(robot: TestClient, sequence: Int, x: Int, more: Str = "") -> Reply {
-  robot.post("/check-ins", check_in_body(sequence, x, more))
-}
-
-fn check_in_body(
-  sequence: Int,
-  x: Int,
-  more: Str,
-  battery_mwh: Int = 1000,
-  water_ml: Int = 1000,
-) -> Text {
-  position = json.object().put("x", x).put("y", 0)
-  body = json.object()
-    .put("sequence", sequence)
-    .object("position", position)
-    .put("battery_mwh", battery_mwh)
-    .put("water_ml", water_ml)
-    .finish()
-  "{body.trim_suffix("}")}{more}}"
 }
 
 test "a floor survives a crash, and its name can't be used again" {
@@ -171,13 +150,13 @@ test "a robot's condition follows its check-ins, and their absence" {
     _ = add_floor("ground", ["D.."])
     rosie = add_robot("Rosie")
     expect condition_of_first_robot() == "never_seen"
-    _ = check_in(rosie, 1, 0)
+    _ = check_in(rosie, 1)
     expect condition_of_first_robot() == "ready"
-    _ = check_in(rosie, 2, 0, `,"status":"paused"`)
+    _ = check_in(rosie, 2, status: "paused")
     expect condition_of_first_robot() == "paused"
     wait(5m)
     expect condition_of_first_robot() == "silent"
-    _ = check_in(rosie, 3, 1, `,"status":"stuck"`)
+    _ = check_in(rosie, 3, at(1, 0), status: "stuck")
     wait(5m)
     expect condition_of_first_robot() == "stuck"
   })
@@ -187,15 +166,16 @@ test "a check-in that's late, off the floor, malformed or not from a robot is re
   with_server(() => {
     _ = add_floor("ground", ["D.#"])
     rosie = add_robot("Rosie")
-    _ = check_in(rosie, 7, 1)
-    expect check_in(rosie, 7, 0).text_at("error") == "out_of_order"
+    _ = check_in(rosie, 7, at(1, 0))
+    expect check_in(rosie, 7).text_at("error") == "out_of_order"
     for x in [-1, 2, 3, Int.max_value()] {
-      expect check_in(rosie, 8, x).text_at("field") == "position"
+      expect check_in(rosie, 8, at(x, 0)).text_at("field") == "position"
     }
 
-    expect check_in(rosie, 8, 0, `,"obstacles":[{"x":2}]`).status() == 400
-    expect check_in(supervisor(), 8, 0).status() == 403
-    expect check_in(add_cleaner("cleo"), 8, 0).status() == 403
+    lacks_y = `{"sequence":8,"position":{"x":0,"y":0},"battery_mwh":9000,"water_ml":800,"obstacles":[{"x":2}]}`
+    expect rosie.post("/check-ins", lacks_y).status() == 400
+    expect check_in(supervisor(), 8).status() == 403
+    expect check_in(add_cleaner("cleo"), 8).status() == 403
     expect supervisor().get("/floors/ground/robots").int_at("robots.0.last_check_in.position.x")
       == 1
   })
@@ -204,7 +184,7 @@ test "a check-in that's late, off the floor, malformed or not from a robot is re
 test "an obstacle is known until someone clears it" {
   with_server(() => {
     _ = add_floor("ground", ["D.."])
-    _ = check_in(add_robot("Rosie"), 1, 0, `,"obstacles":[{"x":2,"y":0}]`)
+    _ = check_in(add_robot("Rosie"), 1, obstacles: [at(2, 0)])
     cleo = add_cleaner("cleo")
     expect cleo.get("/floors/ground/obstacles").json_at("obstacles") == `[{"x":2,"y":0}]`
     expect cleo.delete("/floors/ground/obstacles/2/0").status() == 204
@@ -219,11 +199,11 @@ test "a shift counts the floor cells that were cleaned for it" {
     expect start_shift().int_at("shift") == 1
     expect start_shift().status() == 409
 
-    expect check_in(rosie, 1, 1, `,"cleaned":[{"x":0,"y":0}]`).status() == 200
-    _ = check_in(rosie, 2, 1, `,"shift":0,"cleaned":[{"x":1,"y":0}]`)
+    expect check_in(rosie, 1, at(1, 0), cleaned: [at(0, 0)]).status() == 200
+    _ = check_in(rosie, 2, at(1, 0), cleaned: [at(1, 0)], shift: 0)
     expect cells_left() == 3
-    _ = check_in(rosie, 3, 1, `,"shift":1,"cleaned":[{"x":1,"y":0}]`)
-    _ = check_in(rosie, 4, 2, `,"cleaned":[{"x":2,"y":0}]`)
+    _ = check_in(rosie, 3, at(1, 0), cleaned: [at(1, 0)], shift: 1)
+    _ = check_in(rosie, 4, at(2, 0), cleaned: [at(2, 0)])
     expect cells_left() == 1
   })
 }
@@ -232,15 +212,15 @@ test "a check-in is answered with an order, which a closure changes" {
   with_server(() => {
     _ = add_floor("ground", ["D..."])
     rosie = add_robot("Rosie")
-    expect check_in(rosie, 1, 0).text_at("order.reason") == "no_shift"
+    expect check_in(rosie, 1).text_at("order.reason") == "no_shift"
 
     _ = start_shift()
-    answer = check_in(rosie, 2, 0)
+    answer = check_in(rosie, 2)
     expect answer.int_at("shift") == 1 and answer.is_time_near("valid_until", 5m)
     expect answer.text_at("order.action") == "clean" and answer.int_at("order.clean.size") == 3
 
     _ = supervisor().post(closures, `{"area":{"x":2,"y":0},"note":"door shut"}`)
-    expect check_in(rosie, 3, 0).json_at("order.territory") == `[{"x":1,"y":0}]`
+    expect check_in(rosie, 3).json_at("order.territory") == `[{"x":1,"y":0}]`
   })
 }
 
@@ -253,13 +233,8 @@ test "an order fits the charge and the water that were sent, on the robot's own 
     _ = add_floor("ground", ["D....."])
     _ = start_shift()
 
-    body = json.object()
-      .put("sequence", 1)
-      .object("position", json.object().put("x", 0).put("y", 0))
-      .put("battery_mwh", battery_mwh)
-      .put("water_ml", water_ml)
-      .finish()
-    expect add_robot("Rosie").post("/check-ins", body).int_at("order.clean.size") == cells
+    answer = check_in(add_robot("Rosie"), 1, battery_mwh: battery_mwh, water_ml: water_ml)
+    expect given(answer).size == cells
 
     view = supervisor().get("/floors/ground/territories")
     expect view.int_at("territories.0.robot") == 2 and view.int_at("unassigned") == 5 - cells
@@ -273,15 +248,15 @@ test "the territories are redrawn as doors close and robots stop" {
   with_server(() => {
     _ = add_floor("ground", ["D........D"])
     (rosie, wall_e) = (add_robot("Rosie"), add_robot("Wall-E"))
-    _ = check_in(rosie, 1, 0)
-    _ = check_in(wall_e, 1, 9)
+    _ = check_in(rosie, 1)
+    _ = check_in(wall_e, 1, at(9, 0))
     expect picture() == "D........D"
 
     _ = start_shift()
     expect picture() == "DaaaabbbbD"
     _ = supervisor().post(closures, `{"area":{"x":3,"y":0},"note":"door shut","minutes":1}`)
     expect picture() == "Daa!bbbbbD"
-    _ = check_in(wall_e, 2, 7, `,"status":"stuck","shift":1,"cleaned":[{"x":8,"y":0}]`)
+    _ = check_in(wall_e, 2, at(7, 0), status: "stuck", cleaned: [at(8, 0)], shift: 1)
     expect picture() == "Daa!...!-D"
     expect supervisor().get("/floors/ground/territories").int_at("unassigned") == 5
     wait(1m)
@@ -297,7 +272,7 @@ test "the morning report accounts for every floor cell, and stays as it was" {
 
     _ = start_shift()
     _ = supervisor().post(closures, `{"area":{"x":3,"y":0},"note":"door shut"}`)
-    _ = check_in(rosie, 1, 1, `,"cleaned":[{"x":1,"y":0}]`)
+    _ = check_in(rosie, 1, at(1, 0), cleaned: [at(1, 0)])
     expect supervisor().get("/floors/ground/report").json_at("is_final") == "false"
     expect end_shift(2).status() == 404
 
@@ -313,7 +288,7 @@ test "the morning report accounts for every floor cell, and stays as it was" {
     expect report.text_at("closures.0.note") == "door shut"
 
     expect end_shift(1).status() == 409
-    expect check_in(rosie, 2, 2, `,"cleaned":[{"x":2,"y":0}]`).text_at("order.reason") == "no_shift"
+    expect check_in(rosie, 2, at(2, 0), cleaned: [at(2, 0)]).text_at("order.reason") == "no_shift"
     expect supervisor().get("/floors/ground/report").body == report.body
     expect start_shift().int_at("shift") == 2 and cells_left() == 5
     kill()
@@ -386,7 +361,7 @@ test "a token is shown once, and is never saved or logged" {
     sam = with_key(supervisor(), "1")
     for added in [register("Rosie"), sam.post("/cleaners", `{"name":"cleo"}`)] {
       token = added.text_at("token")
-      expect check_in(anonymous().with_login(added), 1, 0).status() != 401
+      expect check_in(anonymous().with_login(added), 1).status() != 401
       for path in ["/cleaners", "/floors/ground/robots"] {
         expect not supervisor().get(path).contains(token)
       }
@@ -405,12 +380,12 @@ test "a retry isn't answered with cells that have since gone to another robot" {
     _ = add_floor("ground", ["D......D"])
     (rosie, wall_e) = (add_robot("Rosie"), add_robot("Wall-E"))
     _ = start_shift()
-    expect territory_in(check_in(with_key(rosie, "first"), 1, 0)).size == 6
-    _ = check_in(wall_e, 1, 7)
-    expect territory_in(check_in(rosie, 2, 0)) == Set.of([1, 2, 3])
-    expect territory_in(check_in(wall_e, 2, 7)) == Set.of([4, 5, 6])
+    expect territory_in(check_in(with_key(rosie, "first"), 1)).size == 6
+    _ = check_in(wall_e, 1, at(7, 0))
+    expect territory_in(check_in(rosie, 2)) == Set.of([1, 2, 3])
+    expect territory_in(check_in(wall_e, 2, at(7, 0))) == Set.of([4, 5, 6])
 
-    retry = check_in(with_key(rosie, "first"), 1, 0)
+    retry = check_in(with_key(rosie, "first"), 1)
     expect retry.status() == 409 and retry.text_at("error") == "already_done"
     expect picture() == "DaaabbbD"
   })
@@ -433,23 +408,23 @@ test "a retry gets its first answer for just as long as that order stands" {
     _ = add_floor("ground", ["D..#."])
     (rosie, wall_e) = (add_robot("Rosie"), add_robot("Wall-E"))
     _ = start_shift()
-    first = check_in(with_key(rosie, "first"), 1, 0)
+    first = check_in(with_key(rosie, "first"), 1)
 
     match meanwhile {
       :restart => {
         kill()
         start([])
       }
-      :newcomer => _ = check_in(wall_e, 1, 0)
+      :newcomer => _ = check_in(wall_e, 1)
       :closure_elsewhere => _ = supervisor().post(closures, `{"area":{"x":4,"y":0},"note":"wet"}`)
       :closure_on_route => _ = supervisor().post(closures, `{"area":{"x":2,"y":0},"note":"wet"}`)
-      :obstacle_on_route => _ = check_in(wall_e, 1, 0, `,"obstacles":[{"x":2,"y":0}]`)
-      :next_check_in => _ = check_in(rosie, 2, 0)
+      :obstacle_on_route => _ = check_in(wall_e, 1, obstacles: [at(2, 0)])
+      :next_check_in => _ = check_in(rosie, 2)
       :expiry => wait(5m)
       :next_shift => _ = (end_shift(1), start_shift())
     }
 
-    retry = check_in(with_key(rosie, "first"), 1, 0)
+    retry = check_in(with_key(rosie, "first"), 1)
     if meanwhile.keeps_order {
       expect retry.status() == 200 and retry.body == first.body
     } else {
@@ -464,16 +439,11 @@ test "a retry gets its first answer on a large floor too" {
     rosie = with_key(add_robot("Rosie"), "first")
     _ = start_shift()
 
-    body = `{"sequence":1,"position":{"x":0,"y":0},"battery_mwh":990000,"water_ml":99000}`
-    first = rosie.post("/check-ins", body)
-    retry = rosie.post("/check-ins", body)
+    first = check_in(rosie, 1, battery_mwh: 990_000, water_ml: 99_000)
+    retry = check_in(rosie, 1, battery_mwh: 990_000, water_ml: 99_000)
     expect given(first).size == 150 * 150 - 1
     expect retry.status() == 200 and retry.body == first.body
   })
-}
-
-fn example_check_in(robot: TestClient, sequence: Int, x: Int, more: Str = "") -> Reply {
-  robot.post("/check-ins", check_in_body(sequence, x, more, battery_mwh: 9000, water_ml: 800))
 }
 
 test "a removed robot's cells are held until its order expires, across a restart or a new shift" {
@@ -482,12 +452,12 @@ test "a removed robot's cells are held until its order expires, across a restart
     _ = add_floor("ground", ["D....D"])
     (a, b) = (add_robot("A"), add_robot("B"))
     _ = start_shift()
-    last_answer = example_check_in(a, 1, 0)
+    last_answer = check_in(a, 1)
     expect territory_in(last_answer) == Set.of([1, 2, 3, 4])
     expect remove_robot(1).status() == 204
-    expect example_check_in(a, 2, 0).status() == 401
+    expect check_in(a, 2).status() == 401
 
-    idle = example_check_in(b, 1, 5)
+    idle = check_in(b, 1, at(5, 0))
     expect idle.text_at("order.action") == "wait"
     expect idle.text_at("order.reason") == "nothing_to_do"
     view = supervisor().get("/floors/ground/territories")
@@ -500,9 +470,9 @@ test "a removed robot's cells are held until its order expires, across a restart
     kill()
     start([])
     wait(time_left(last_answer) - 1s)
-    expect example_check_in(b, 2, 5).text_at("order.action") == "wait"
+    expect check_in(b, 2, at(5, 0)).text_at("order.action") == "wait"
     wait(time_left(last_answer))
-    expect territory_in(example_check_in(b, 3, 5)) == Set.of([1, 2, 3, 4])
+    expect territory_in(check_in(b, 3, at(5, 0))) == Set.of([1, 2, 3, 4])
   })
 }
 
@@ -511,13 +481,13 @@ test "a removed robot whose last order had no territory holds nothing, and block
     _ = add_floor("ground", ["D....D"])
     (a, b) = (add_robot("A"), add_robot("B"))
     _ = start_shift()
-    _ = example_check_in(a, 1, 0)
-    _ = example_check_in(a, 2, 2, `,"status":"stuck"`)
+    _ = check_in(a, 1)
+    _ = check_in(a, 2, at(2, 0), status: "stuck")
     _ = remove_robot(1)
-    expect territory_in(example_check_in(b, 1, 5)) == Set.of([1, 2, 3, 4])
+    expect territory_in(check_in(b, 1, at(5, 0))) == Set.of([1, 2, 3, 4])
 
     _ = end_shift(1)
-    _ = example_check_in(b, 2, 5)
+    _ = check_in(b, 2, at(5, 0))
     _ = remove_robot(2)
     expect supervisor().delete("/floors/ground").status() == 204
   })
@@ -527,13 +497,13 @@ test "a removed robot gives up its name and its place at once, though it still h
   with_server(() => {
     _ = add_floor("ground", ["D.."])
     _ = start_shift()
-    _ = check_in(add_robot("Rosie"), 1, 0)
+    _ = check_in(add_robot("Rosie"), 1)
     for i in 1..32 { _ = register("robot {i}") }
 
     _ = remove_robot(1)
     expect not supervisor().get("/floors/ground/robots").contains("Rosie")
     expect supervisor().get("/floors/ground/report").text_at("cells.0.reason") == "robot_removed"
-    expect check_in(add_robot("Rosie"), 1, 0).text_at("order.reason") == "nothing_to_do"
+    expect check_in(add_robot("Rosie"), 1).text_at("order.reason") == "nothing_to_do"
     expect supervisor().get("/floors/ground/report").text_at("cells.0.reason") == "out_of_time"
   })
 }
@@ -542,7 +512,7 @@ test "a floor can't be removed while a removed robot holds cells on it" {
   with_server(() => {
     _ = add_floor("ground", ["D....D"])
     _ = start_shift()
-    last_answer = example_check_in(add_robot("A"), 1, 0)
+    last_answer = check_in(add_robot("A"), 1)
     _ = (remove_robot(1), end_shift(1))
 
     refused = supervisor().delete("/floors/ground")
@@ -554,24 +524,15 @@ test "a floor can't be removed while a removed robot holds cells on it" {
   })
 }
 
-fn cell_lists(cleaned: [Cell], obstacles: [Cell]) -> Text {
-  ",\"cleaned\":{json.encode(cleaned)},\"obstacles\":{json.encode(obstacles)}"
-}
-
 test "a check-in's stray cells are ignored, and the rest of it is saved" {
   with_server(() => {
     _ = add_floor("ground", ["D..#", "...."])
     a = with_key(add_robot("A"), "first")
     _ = start_shift()
 
-    news = `,"status":"stuck"`
-      + cell_lists(cleaned: [at(0, 0), at(1, 0), at(9, 9), at(0, 0)], obstacles: [
-        at(3, 0),
-        at(3, 1),
-        at(-1, 0),
-      ])
-
-    answer = example_check_in(a, 1, 2, news)
+    cleaned: List<Cell> = [at(0, 0), at(1, 0), at(9, 9), at(0, 0)]
+    obstacles: List<Cell> = [at(3, 0), at(3, 1), at(-1, 0)]
+    answer = check_in(a, 1, at(2, 0), status: "stuck", cleaned: cleaned, obstacles: obstacles)
     expect answer.status() == 200
     expect answer.text_at("order.action") == "wait"
       and answer.text_at("order.reason") == "not_ready"
@@ -582,7 +543,8 @@ test "a check-in's stray cells are ignored, and the rest of it is saved" {
     report = supervisor().get("/floors/ground/report")
     expect report.int_at("cells.size") == 6 and report.int_at("totals.cleaned") == 1
     expect report.json_at("cells.0") == `{"cell":{"x":1,"y":0},"outcome":"cleaned","robot":1}`
-    expect example_check_in(a, 1, 2, news).body == answer.body
+    expect check_in(a, 1, at(2, 0), status: "stuck", cleaned: cleaned, obstacles: obstacles).body
+      == answer.body
   })
 }
 
@@ -591,22 +553,23 @@ test "a position in a wall refuses the whole check-in" {
     _ = add_floor("ground", ["D..#", "...."])
     a = add_robot("A")
     _ = start_shift()
-    expect example_check_in(a, 1, 3, `,"cleaned":[{"x":1,"y":0}]`).status() == 400
+    expect check_in(a, 1, at(3, 0), cleaned: [at(1, 0)]).status() == 400
 
-    answer = example_check_in(a, 1, 0)
+    answer = check_in(a, 1)
     expect answer.int_at("order.clean.size") == 6
     expect answer.json_at("ignored") == `{"cleaned":0,"obstacles":0}`
   })
 }
 
 test "just the strays are counted, whichever shift is running or named" {
-  (has_shift, named) = (each(false, true), each("", `,"shift":1`, `,"shift":7`))
+  has_shift = each(false, true)
+  named: Int? = each(none, 1, 7)
   with_server(() => {
     _ = add_floor("ground", ["D.#D"])
     if has_shift { _ = start_shift() }
 
     cells = [at(1, 0), at(1, 0), at(2, 0), at(2, 0), at(3, 0), at(Int.min_value(), Int.max_value())]
-    answer = check_in(add_robot("Rosie"), 1, 0, cell_lists(cells, cells) + named)
+    answer = check_in(add_robot("Rosie"), 1, cleaned: cells, obstacles: cells, shift: named)
     expect answer.json_at("ignored") == `{"cleaned":4,"obstacles":3}`
     expect supervisor().get("/floors/ground/obstacles").json_at("obstacles")
       == json.encode([at(1, 0), at(3, 0)])
@@ -719,7 +682,7 @@ test "a closure of a room closes it as it was then" {
     closed = cleo.post(closures, `{"room":"washroom","note":"wet"}`)
     expect closed.status() == 201
     _ = put_room("washroom", [rectangle(1, 0)])
-    expect given(example_check_in(add_robot("A"), 1, 0)) == along_top([1, 2])
+    expect given(check_in(add_robot("A"), 1)) == along_top([1, 2])
 
     shown = `"room":"washroom","areas":[{"x":3,"y":0,"width":1,"height":1}],`
       + `"note":"wet","closed_by":"cleaner:cleo"`
@@ -765,18 +728,18 @@ test "a retry is spoiled by a room's new surface, but not by its priority, and n
   with_server(() => {
     _ = (add_floor("ground", ["D...."]), start_shift())
     (s, v) = (add_robot("S", surfaces: ["hard"]), add_robot("V", surfaces: ["carpet"]))
-    first = example_check_in(with_key(s, "first"), 1, 0)
+    first = check_in(with_key(s, "first"), 1)
     expect given(first) == along_top([1, 2, 3, 4])
 
     _ = put_room("office", [rectangle(3, 0, 2)], priority: "high", surface: "hard")
-    expect example_check_in(with_key(s, "first"), 1, 0).body == first.body
+    expect check_in(with_key(s, "first"), 1).body == first.body
     _ = put_room("office", [rectangle(3, 0, 2)], priority, surface: "carpet")
-    retry = example_check_in(with_key(s, "first"), 1, 0)
+    retry = check_in(with_key(s, "first"), 1)
     expect retry.status() == 409 and retry.text_at("error") == "already_done"
 
-    expect has_nothing_to_do(example_check_in(v, 1, 0))
-    expect given(example_check_in(s, 2, 0)) == along_top([1, 2])
-    expect given(example_check_in(v, 2, 0)) == along_top([3, 4])
+    expect has_nothing_to_do(check_in(v, 1))
+    expect given(check_in(s, 2)) == along_top([1, 2])
+    expect given(check_in(v, 2)) == along_top([3, 4])
   })
 }
 
@@ -784,12 +747,7 @@ test "a robot that cleans a surface that it lacks still gets the credit" {
   with_server(() => {
     _ = (add_floor("ground", ["D."]), start_shift())
     _ = put_room("office", [rectangle(1, 0)], surface: "carpet")
-    _ = example_check_in(
-      add_robot("S", surfaces: ["hard"]),
-      1,
-      0,
-      cell_lists(cleaned: [at(1, 0)], obstacles: []),
-    )
+    _ = check_in(add_robot("S", surfaces: ["hard"]), 1, cleaned: [at(1, 0)])
     expect latest_report().json_at("robots") == `[{"id":1,"name":"S","cleaned":1}]`
   })
 }
@@ -803,14 +761,14 @@ test "carpet is left for a robot that can clean it, and a finished report keeps 
       add_robot("V", surfaces: ["carpet"]),
       along_top([1, 2, 5, 6]),
     )
-    expect given(example_check_in(s, 1, 0)) == hard
-    expect has_nothing_to_do(example_check_in(s, 2, 0, cell_lists(cleaned: hard, obstacles: [])))
+    expect given(check_in(s, 1)) == hard
+    expect has_nothing_to_do(check_in(s, 2, cleaned: hard))
     report = latest_report()
     expect report.int_at("rooms.0.totals.missed") == 2
       and reasons_at(report, "rooms.0") == ["2 wrong_surface"]
     expect report.int_at("outside_rooms.totals.cleaned") == 4
 
-    expect given(example_check_in(v, 1, 0)) == along_top([3, 4])
+    expect given(check_in(v, 1)) == along_top([3, 4])
     expect reasons_at(latest_report(), "rooms.0") == ["2 out_of_time"]
 
     finished = end_shift(1)
@@ -829,17 +787,11 @@ test "a robot is given the most urgent room first, and then the rest" {
     _ = put_room("lobby", [rectangle(3, 0, 3, 1), rectangle(4, 0, 2, 2)], priority: "high")
     _ = put_room("hall", [rectangle(2, 0, 2, 2)])
     (a, lobby) = (add_robot("A"), [at(4, 0), at(5, 0), at(4, 1), at(5, 1)])
-    expect given(example_check_in(a, 1, 0)) == lobby
+    expect given(check_in(a, 1)) == lobby
     expect supervisor().get("/floors/ground/territories").json_at("picture")
       == `["D..#aa","....aa"]`
 
-    news = json.object()
-      .put("sequence", 2)
-      .put("position", at(4, 1))
-      .put("battery_mwh", 9000)
-      .put("water_ml", 800)
-      .put("cleaned", lobby)
-    expect given(a.post("/check-ins", news.finish()))
+    expect given(check_in(a, 2, at(4, 1), cleaned: lobby))
       == [at(1, 0), at(2, 0), at(0, 1), at(1, 1), at(2, 1), at(3, 1)]
 
     report = latest_report()
@@ -860,10 +812,9 @@ test "an urgent cell only comes first for a robot that has the charge for it" {
     _ = (add_floor("ground", ["D......"]), start_shift())
     _ = put_room("lobby", [rectangle(6, 0)], priority: "high")
     a = add_robot("A")
-    lesser = given(a.post("/check-ins", check_in_body(1, 0, "", battery_mwh: 569, water_ml: 800)))
+    lesser = given(check_in(a, 1, battery_mwh: 569))
     expect not lesser.is_empty() and not lesser.has(at(6, 0))
-    expect given(a.post("/check-ins", check_in_body(2, 0, "", battery_mwh: 570, water_ml: 800)))
-      == [at(6, 0)]
+    expect given(check_in(a, 2, battery_mwh: 570)) == [at(6, 0)]
   })
 }
 
@@ -873,8 +824,8 @@ test "a robot takes the next priority while another holds the urgent work" {
     _ = put_room("lobby", [rectangle(1, 0)], priority: "high")
     _ = put_room("store", [rectangle(5, 0, 2)], priority: "low")
     (a, b) = (add_robot("A"), add_robot("B"))
-    expect given(example_check_in(a, 1, 0)) == [at(1, 0)]
-    expect given(example_check_in(b, 1, 7)) == along_top([2, 3, 4])
+    expect given(check_in(a, 1)) == [at(1, 0)]
+    expect given(check_in(b, 1, at(7, 0))) == along_top([2, 3, 4])
   })
 }
 
@@ -900,9 +851,9 @@ test "an answer is valid for its robot's minutes, which are 5 unless they're giv
     (a, b) = (add_robot("A"), add_robot("B", order_minutes: 20))
     expect listed_minutes(add_cleaner("cleo")) == [5, 20]
 
-    working = example_check_in(a, 1, 0)
+    working = check_in(a, 1)
     expect given(working) == along_top([1, 2, 3, 4]) and lifetime_of(working) == 5m
-    idle = example_check_in(b, 1, 0)
+    idle = check_in(b, 1)
     expect has_nothing_to_do(idle) and lifetime_of(idle, place: 1) == 20m
   })
 }
@@ -911,20 +862,20 @@ test "a robot is silent, and its work goes to another, after its own minutes" {
   with_server(() => {
     _ = (add_floor("ground", ["D...."]), start_shift())
     (a, b) = (add_robot("A", order_minutes: 20), add_robot("B", order_minutes: 5))
-    expect given(example_check_in(a, 1, 0)) == along_top([1, 2, 3, 4])
+    expect given(check_in(a, 1)) == along_top([1, 2, 3, 4])
 
     wait(19m)
-    expect condition_of_first_robot() == "ready" and has_nothing_to_do(example_check_in(b, 1, 0))
+    expect condition_of_first_robot() == "ready" and has_nothing_to_do(check_in(b, 1))
     wait(1m)
     expect condition_of_first_robot() == "silent"
-    expect given(example_check_in(b, 2, 0)) == along_top([1, 2, 3, 4])
+    expect given(check_in(b, 2)) == along_top([1, 2, 3, 4])
   })
 }
 
 test "a report calls a robot silent after its own minutes" {
   with_server(() => {
     _ = (add_floor("ground", ["D...."]), start_shift())
-    answer = example_check_in(add_robot("A", order_minutes: 1), 1, 0)
+    answer = check_in(add_robot("A", order_minutes: 1), 1)
     expect given(answer) == along_top([1, 2, 3, 4])
 
     wait(59s)
@@ -938,13 +889,13 @@ test "a retry is answered for its robot's minutes" {
   with_server(() => {
     _ = (add_floor("ground", ["D...."]), start_shift())
     a = with_key(add_robot("A", order_minutes: 20), "first")
-    first = example_check_in(a, 1, 0)
+    first = check_in(a, 1)
 
     wait(10m)
-    retry = example_check_in(a, 1, 0)
+    retry = check_in(a, 1)
     expect retry.status() == 200 and retry.body == first.body
     wait(10m)
-    late = example_check_in(a, 1, 0)
+    late = check_in(a, 1)
     expect late.status() == 409 and late.text_at("error") == "already_done"
   })
 }
@@ -953,7 +904,7 @@ test "a shift starts with the robots that were heard from within their own minut
   minutes = each(5, 20)
   with_server(() => {
     _ = add_floor("ground", ["D...."])
-    idle = example_check_in(add_robot("A", order_minutes: minutes), 1, 0)
+    idle = check_in(add_robot("A", order_minutes: minutes), 1)
     expect idle.text_at("order.action") == "wait" and idle.text_at("order.reason") == "no_shift"
 
     wait(10m)
@@ -973,7 +924,7 @@ test "a robot's minutes can be changed, and it keeps its id and its token" {
     kill()
     start([])
     expect supervisor().get(robot_list).json_at("robots") == "[{changed.body}]"
-    expect lifetime_of(example_check_in(a, 1, 0)) == 30m
+    expect lifetime_of(check_in(a, 1)) == 30m
   })
 }
 
@@ -1006,7 +957,7 @@ test "an order that's been given ends at its valid_until, whatever its robot's m
   with_server(() => {
     _ = (add_floor("ground", ["D...."]), start_shift())
     (a, b) = (with_key(add_robot("A", order_minutes: 20), "first"), add_robot("B"))
-    first = example_check_in(a, 1, 0)
+    first = check_in(a, 1)
     expect set_minutes(1, minutes).status() == 200
     if is_removed { _ = remove_robot(1) }
     kill()
@@ -1015,17 +966,17 @@ test "an order that's been given ends at its valid_until, whatever its robot's m
     wait(time_left(first) - 1s)
     if not is_removed {
       expect condition_of_first_robot() == "ready" and missed_for() == ["4 out_of_time"]
-      expect example_check_in(a, 1, 0).body == first.body
+      expect check_in(a, 1).body == first.body
     }
 
-    expect has_nothing_to_do(example_check_in(b, 1, 0))
+    expect has_nothing_to_do(check_in(b, 1))
     wait(time_left(first))
     if not is_removed {
       expect condition_of_first_robot() == "silent"
-      expect example_check_in(a, 1, 0).text_at("error") == "already_done"
+      expect check_in(a, 1).text_at("error") == "already_done"
     }
 
-    expect given(example_check_in(b, 2, 0)) == along_top([1, 2, 3, 4])
+    expect given(check_in(b, 2)) == along_top([1, 2, 3, 4])
   })
 }
 
@@ -1033,12 +984,12 @@ test "more minutes don't bring back an order that has expired" {
   with_server(() => {
     _ = (add_floor("ground", ["D...."]), start_shift())
     (a, b) = (with_key(add_robot("A"), "first"), add_robot("B"))
-    _ = example_check_in(a, 1, 0)
+    _ = check_in(a, 1)
     wait(5m)
 
     expect set_minutes(1, 60).text_at("condition") == "silent"
-    expect example_check_in(a, 1, 0).text_at("error") == "already_done"
-    expect given(example_check_in(b, 1, 0)) == along_top([1, 2, 3, 4])
+    expect check_in(a, 1).text_at("error") == "already_done"
+    expect given(check_in(b, 1)) == along_top([1, 2, 3, 4])
   })
 }
 
@@ -1047,16 +998,16 @@ test "a check-in that races a change of minutes is held for as long as it was to
     _ = (add_floor("ground", ["D...."]), start_shift())
     (a, b) = (add_robot("A", order_minutes: 20), add_robot("B"))
     replies = simulate(only: [], () => tasks.map_index(2, i => {
-      if i == 0 { example_check_in(a, 1, 0) } else { set_minutes(1, 2) }
+      if i == 0 { check_in(a, 1) } else { set_minutes(1, 2) }
     }))
 
     came_first = replies[1].text_at("condition") == "ready"
     expect lifetime_of(replies[0]) == if came_first { 20m } else { 2m }
     wait(time_left(replies[0]) - 1s)
-    expect has_nothing_to_do(example_check_in(b, 1, 0))
+    expect has_nothing_to_do(check_in(b, 1))
     wait(time_left(replies[0]))
-    expect given(example_check_in(b, 2, 0)) == along_top([1, 2, 3, 4])
-    expect lifetime_of(example_check_in(a, 2, 0)) == 2m
+    expect given(check_in(b, 2)) == along_top([1, 2, 3, 4])
+    expect lifetime_of(check_in(a, 2)) == 2m
   })
 }
 
@@ -1064,33 +1015,31 @@ test "whatever fails, a change of minutes that was acknowledged is kept" {
   with_server(() => {
     _ = (add_floor("ground", ["D...."]), start_shift())
     a = add_robot("A")
-    (changed, _) = simulate(() => (set_minutes(1, 30), example_check_in(a, 1, 0)))
+    (changed, _) = simulate(() => (set_minutes(1, 30), check_in(a, 1)))
 
     scenarios.power_loss()
     start([])
     if changed.end is :status(200) {
-      expect listed_minutes(supervisor()) == [30] and lifetime_of(example_check_in(a, 2, 0)) == 30m
+      expect listed_minutes(supervisor()) == [30] and lifetime_of(check_in(a, 2)) == 30m
     }
   })
 }
-
-fn cleaned(columns: [Int]) -> Text { cell_lists(cleaned: along_top(columns), obstacles: []) }
 
 test "cleaning that names no shift doesn't count if its robot was last heard before this one" {
   with_server(() => {
     _ = (add_floor("ground", ["D...."]), start_shift())
     a = add_robot("A")
-    expect given(example_check_in(a, 1, 0)) == along_top([1, 2, 3, 4])
+    expect given(check_in(a, 1)) == along_top([1, 2, 3, 4])
     _ = (end_shift(1), start_shift())
     kill()
     start([])
 
-    late = example_check_in(a, 2, 0, cleaned([1, 2, 3, 4]))
+    late = check_in(a, 2, cleaned: along_top([1, 2, 3, 4]))
     expect given(late) == along_top([1, 2, 3, 4])
     expect late.json_at("ignored") == `{"cleaned":0,"obstacles":0}`
     expect latest_report().int_at("totals.cleaned") == 0
 
-    _ = example_check_in(a, 3, 0, cleaned([1, 2, 3, 4]))
+    _ = check_in(a, 3, cleaned: along_top([1, 2, 3, 4]))
     expect latest_report().int_at("totals.cleaned") == 4
   })
 }
@@ -1099,12 +1048,12 @@ test "a first check-in's cleaning counts, as do obstacles and cleaning that name
   with_server(() => {
     _ = add_floor("ground", ["D...."])
     (a, b) = (add_robot("A"), add_robot("B"))
-    _ = (example_check_in(a, 1, 0), example_check_in(b, 1, 0), start_shift())
+    _ = (check_in(a, 1), check_in(b, 1), start_shift())
     c = add_robot("C")
 
-    _ = example_check_in(a, 2, 0, cell_lists(cleaned: [at(1, 0)], obstacles: [at(4, 0)]))
-    _ = example_check_in(b, 2, 0, cleaned([2]) + `,"shift":1`)
-    _ = example_check_in(c, 1, 0, cleaned([3]))
+    _ = check_in(a, 2, cleaned: [at(1, 0)], obstacles: [at(4, 0)])
+    _ = check_in(b, 2, cleaned: [at(2, 0)], shift: 1)
+    _ = check_in(c, 1, cleaned: [at(3, 0)])
     report = latest_report()
     expect List.filled_by(4, i => report.text_at("cells.{i}.outcome"))
       == ["missed", "cleaned", "cleaned", "unreachable"]
@@ -1112,17 +1061,15 @@ test "a first check-in's cleaning counts, as do obstacles and cleaning that name
   })
 }
 
-fn obstacles_at(columns: [Int]) -> Text { cell_lists(cleaned: [], obstacles: along_top(columns)) }
-
 test "a check-in from a dock clears its obstacle for good, in or out of a shift" {
   has_shift = each(true, false)
   with_server(() => {
     _ = add_floor("ground", ["D...."])
     if has_shift { _ = start_shift() }
     (a, b) = (add_robot("A"), add_robot("B"))
-    expect is_waiting_for(example_check_in(a, 1, 1, obstacles_at([0])), "no_route_to_dock")
+    expect is_waiting_for(check_in(a, 1, at(1, 0), obstacles: [at(0, 0)]), "no_route_to_dock")
 
-    answer = example_check_in(b, 1, 0)
+    answer = check_in(b, 1)
     expect if has_shift { not given(answer).is_empty() } else { is_waiting_for(answer, "no_shift") }
     expect listed_obstacles().is_empty()
     kill()
@@ -1135,13 +1082,13 @@ test "a robot clears just the obstacle under it, and not if it's stuck or lists 
   with_server(() => {
     _ = (add_floor("ground", ["D...."]), start_shift())
     a = add_robot("A")
-    _ = example_check_in(a, 1, 0, obstacles_at([1, 3]))
-    _ = example_check_in(a, 2, 1, `,"status":"stuck"`)
+    _ = check_in(a, 1, obstacles: along_top([1, 3]))
+    _ = check_in(a, 2, at(1, 0), status: "stuck")
     expect listed_obstacles() == along_top([1, 3])
-    _ = example_check_in(a, 3, 1, obstacles_at([1]))
+    _ = check_in(a, 3, at(1, 0), obstacles: [at(1, 0)])
     expect listed_obstacles() == along_top([1, 3])
 
-    expect given(example_check_in(a, 4, 1, cleaned([3]))) == along_top([1, 2])
+    expect given(check_in(a, 4, at(1, 0), cleaned: [at(3, 0)])) == along_top([1, 2])
     expect listed_obstacles() == [at(3, 0)]
   })
 }
@@ -1150,26 +1097,22 @@ test "a retry or a refused check-in clears no obstacle" {
   with_server(() => {
     _ = add_floor("ground", ["D...."])
     (a, b) = (add_robot("A"), add_robot("B"))
-    first = example_check_in(with_key(a, "first"), 1, 0)
-    _ = example_check_in(b, 1, 1, obstacles_at([0]))
+    first = check_in(with_key(a, "first"), 1)
+    _ = check_in(b, 1, at(1, 0), obstacles: [at(0, 0)])
 
-    expect example_check_in(with_key(a, "first"), 1, 0).body == first.body
-    expect example_check_in(a, 1, 0).text_at("error") == "out_of_order"
+    expect check_in(with_key(a, "first"), 1).body == first.body
+    expect check_in(a, 1).text_at("error") == "out_of_order"
     expect listed_obstacles() == [at(0, 0)]
   })
-}
-
-fn check_in_on(robot: TestClient, sequence: Int, x: Int, mwh: Int, more: Str = "") -> Reply {
-  robot.post("/check-ins", check_in_body(sequence, x, more, battery_mwh: mwh, water_ml: 800))
 }
 
 test "robots whose charges overtake each other don't each leave the last cell to the other" {
   with_server(() => {
     _ = add_floor("ground", ["D."])
     (a, b) = (add_robot("A"), add_robot("B"))
-    _ = (check_in_on(a, 1, 0, mwh: 2000), check_in_on(b, 1, 0, mwh: 2020), start_shift())
-    expect given(check_in_on(a, 2, 0, mwh: 2040)) == [at(1, 0)]
-    expect has_nothing_to_do(check_in_on(b, 2, 0, mwh: 2060))
+    _ = (check_in(a, 1, battery_mwh: 2000), check_in(b, 1, battery_mwh: 2020), start_shift())
+    expect given(check_in(a, 2, battery_mwh: 2040)) == [at(1, 0)]
+    expect has_nothing_to_do(check_in(b, 2, battery_mwh: 2060))
   })
 }
 
@@ -1177,13 +1120,13 @@ test "no cell is left for a robot that has died holding nothing" {
   with_server(() => {
     _ = add_floor("ground", ["D...."])
     (a, b) = (add_robot("A"), add_robot("B"))
-    _ = (check_in_on(a, 1, 0, mwh: 8000), start_shift())
+    _ = (check_in(a, 1, battery_mwh: 8000), start_shift())
 
-    var work = given(example_check_in(b, 1, 0)), sequence = 1
+    var work = given(check_in(b, 1)), sequence = 1
     expect work.size < 4  // It's still shared out.
     while not work.is_empty() {
       sequence += 1
-      work = given(example_check_in(b, sequence, 0, cell_lists(cleaned: work, obstacles: [])))
+      work = given(check_in(b, sequence, cleaned: work))
     }
 
     expect cells_left() == 0
@@ -1200,15 +1143,15 @@ test "a robot is sent from dock to dock to reach far work, if it has the supplie
   with_server(() => {
     _ = (add_floor("ground", ["D...D...D."]), start_shift())
     a = add_robot("A")
-    short = check_in_on(a, 1, 0, mwh: 519, more: cleaned([1, 2, 3, 5, 6, 7]))
+    short = check_in(a, 1, battery_mwh: 519, cleaned: along_top([1, 2, 3, 5, 6, 7]))
     expect is_waiting_for(short, "low_battery")
-    dry = a.post("/check-ins", check_in_body(2, 0, "", battery_mwh: 520, water_ml: 0))
+    dry = check_in(a, 2, battery_mwh: 520, water_ml: 0)
     expect is_waiting_for(dry, "no_water")
 
-    expect is_sent_along(check_in_on(a, 3, 0, mwh: 520), [0, 1, 2, 3, 4])
+    expect is_sent_along(check_in(a, 3, battery_mwh: 520), [0, 1, 2, 3, 4])
     expect missed_for() == ["1 low_battery"]
-    expect is_sent_along(check_in_on(a, 4, 4, mwh: 520), [4, 5, 6, 7, 8])
-    expect given(check_in_on(a, 5, 8, mwh: 520)) == [at(9, 0)]
+    expect is_sent_along(check_in(a, 4, at(4, 0), battery_mwh: 520), [4, 5, 6, 7, 8])
+    expect given(check_in(a, 5, at(8, 0), battery_mwh: 520)) == [at(9, 0)]
   })
 }
 
@@ -1216,16 +1159,16 @@ test "a robot that checks in between two docks drives on, as long as it keeps it
   with_server(() => {
     _ = (add_floor("ground", ["D...D...D."]), start_shift())
     a = add_robot("A")
-    _ = check_in_on(a, 1, 0, mwh: 520, more: cleaned([1, 2, 3, 5, 6, 7]))
+    _ = check_in(a, 1, battery_mwh: 520, cleaned: along_top([1, 2, 3, 5, 6, 7]))
     kill()
     start([])
-    expect is_sent_along(check_in_on(a, 2, 1, mwh: 515), [1, 2, 3, 4])
-    expect is_sent_along(check_in_on(a, 3, 1, mwh: 515), [1, 2, 3, 4])
-    expect is_sent_along(check_in_on(a, 4, 1, mwh: 514), [1, 0])
+    expect is_sent_along(check_in(a, 2, at(1, 0), battery_mwh: 515), [1, 2, 3, 4])
+    expect is_sent_along(check_in(a, 3, at(1, 0), battery_mwh: 515), [1, 2, 3, 4])
+    expect is_sent_along(check_in(a, 4, at(1, 0), battery_mwh: 514), [1, 0])
 
     // It's no longer on that drive, so it goes to the nearest dock like any other robot.
-    expect is_sent_along(check_in_on(a, 5, 1, mwh: 515), [1, 0])
-    expect is_sent_along(check_in_on(a, 6, 3, mwh: 515), [3, 4])
+    expect is_sent_along(check_in(a, 5, at(1, 0), battery_mwh: 515), [1, 0])
+    expect is_sent_along(check_in(a, 6, at(3, 0), battery_mwh: 515), [3, 4])
   })
 }
 
@@ -1234,12 +1177,11 @@ test "a robot that's always recharged cleans the whole of a long corridor of doc
   with_server(() => {
     _ = (add_floor("ground", ["D.........".repeat(stretches) + "D"]), start_shift())
     a = add_robot("A")
-    var answer = check_in_on(a, 1, 5 * stretches, mwh: 700), sequence = 1
+    var answer = check_in(a, 1, at(5 * stretches, 0), battery_mwh: 700), sequence = 1
     while route_in(answer).last() is some(end) {
       sequence += 1
       expect sequence < 100
-      news = cell_lists(cleaned: given(answer), obstacles: [])
-      answer = check_in_on(a, sequence, end.x, mwh: 700, more: news)
+      answer = check_in(a, sequence, end, battery_mwh: 700, cleaned: given(answer), obstacles: [])
     }
 
     expect has_nothing_to_do(answer) and latest_report().int_at("totals.cleaned") == 9 * stretches
@@ -1250,7 +1192,7 @@ test "the view counts cells that a territory only crosses as unassigned" {
   with_server(() => {
     _ = (add_floor("ground", ["D...."]), start_shift())
     _ = put_room("office", [rectangle(2, 0, 2)], surface: "carpet")
-    expect given(example_check_in(add_robot("S", surfaces: ["hard"]), 1, 0)) == along_top([1, 4])
+    expect given(check_in(add_robot("S", surfaces: ["hard"]), 1)) == along_top([1, 4])
 
     view = supervisor().get("/floors/ground/territories")
     expect view.json_at("picture") == `["Daaaa"]` and view.int_at("unassigned") == 2
@@ -1345,8 +1287,15 @@ test "a bug in the planner is logged, and the robot's news is still saved" {
     _ = start_shift()
 
     since = scenarios.checkpoint()
-    news = check_in_body(1, 1, cell_lists(cleaned: [at(0, 0), at(1, 0)], obstacles: [at(3, 0)]))
-    answer = with_key(rosie, "first").post("/bugs/{bug.name}", news)
+    (cleaned, obstacles, path) = (along_top([0, 1]), along_top([3]), "/bugs/{bug.name}")
+    answer = check_in(
+      with_key(rosie, "first"),
+      1,
+      at(1, 0),
+      cleaned: cleaned,
+      obstacles: obstacles,
+      path: path,
+    )
     expect answer.text_at("order.action") == "wait"
     expect answer.text_at("order.reason") == "planning_failed"
     expect answer.json_at("ignored") == `{"cleaned":1,"obstacles":0}`
@@ -1356,14 +1305,21 @@ test "a bug in the planner is logged, and the robot's news is still saved" {
     start([])
 
     // Where the first write was undone, so was its key, and the retry is known by its sequence.
-    retry = with_key(rosie, "first").post("/bugs/{bug.name}", news)
+    retry = check_in(
+      with_key(rosie, "first"),
+      1,
+      at(1, 0),
+      cleaned: cleaned,
+      obstacles: obstacles,
+      path: path,
+    )
     expect if bug == :unsafe_order {
       retry.body == answer.body
     } else {
       retry.text_at("error") == "out_of_order"
     }
 
-    expect check_in(rosie, 2, 1).json_at("order.clean") == `[{"x":2,"y":0}]`
+    expect check_in(rosie, 2, at(1, 0)).json_at("order.clean") == `[{"x":2,"y":0}]`
   })
 }
 
@@ -1379,15 +1335,15 @@ test "an answer that was kept before answers had counts can still be retried" {
     _ = add_floor("ground", ["D.."])
     rosie = with_key(add_robot("Rosie"), "first")
     _ = start_shift()
-    first = check_in(rosie, 1, 0)
+    first = check_in(rosie, 1)
     expect first.text_at("order.action") == "clean" and not first.contains("ignored")
 
     kill()
     start(["--upgraded"])
-    retry = check_in(rosie, 1, 0)
+    retry = check_in(rosie, 1)
     expect retry.status() == 200 and retry.body == first.body
-    expect check_in(with_key(rosie, "second"), 2, 0).contains("ignored")
-    expect check_in(rosie, 1, 0).text_at("error") == "already_done"
+    expect check_in(with_key(rosie, "second"), 2).contains("ignored")
+    expect check_in(rosie, 1).text_at("error") == "already_done"
   })
 }
 
@@ -1399,8 +1355,8 @@ test "robots that check in at the same time are never given the same cell" {
     _ = start_shift()
 
     answers = simulate(only: [], () => tasks.map_index(3, i => {
-      _ = check_in(robots[i], 1, 0)
-      check_in(robots[i], 2, 0)
+      _ = check_in(robots[i], 1)
+      check_in(robots[i], 2)
     }))
 
     shares = answers.map(answer => territory_in(answer))
@@ -1416,17 +1372,17 @@ test "a robot that's removed as it and another check in shares no cell with the 
     _ = add_floor("ground", ["D....D"])
     (rosie, wall_e) = (add_robot("Rosie"), add_robot("Wall-E"))
     _ = start_shift()
-    first = check_in(rosie, 1, 0)
+    first = check_in(rosie, 1)
 
     replies = simulate(only: [], () => tasks.map_index(3, i => match i {
-      0 => check_in(rosie, 2, 0)
+      0 => check_in(rosie, 2)
       1 => remove_robot(1)
-      else => check_in(wall_e, 1, 5)
+      else => check_in(wall_e, 1, at(5, 0))
     }))
 
     held = territory_in(if replies[0].status() == 401 { first } else { replies[0] })
     expect replies[1].status() == 204 and not territory_in(replies[2]).has_any(held)
-    expect territory_in(check_in(wall_e, 2, 5)) == Set.of([1, 2, 3, 4]).difference(held)
+    expect territory_in(check_in(wall_e, 2, at(5, 0))) == Set.of([1, 2, 3, 4]).difference(held)
   })
 }
 
@@ -1437,7 +1393,7 @@ test "a check-in that races the end of a shift is in the report just if it came 
     _ = start_shift()
 
     replies = simulate(only: [], () => tasks.map_index(2, i => {
-      if i == 0 { check_in(rosie, 1, 1, `,"cleaned":[{"x":1,"y":0}]`) } else { end_shift(1) }
+      if i == 0 { check_in(rosie, 1, at(1, 0), cleaned: [at(1, 0)]) } else { end_shift(1) }
     }))
 
     came_first = replies[0].text_at("order.action") == "clean"
@@ -1454,7 +1410,7 @@ test "whatever fails, what was acknowledged is in the report" {
 
     (checked_in, closed, ended) = simulate(
       () => (
-        check_in(rosie, 1, 1, `,"cleaned":[{"x":1,"y":0}]`),
+        check_in(rosie, 1, at(1, 0), cleaned: [at(1, 0)]),
         supervisor().post(closures, `{"area":{"x":3,"y":0},"note":"wet"}`),
         end_shift(1),
       )
@@ -1474,9 +1430,9 @@ test "whatever fails, a check-in that's retried is saved and answered" {
     rosie = with_key(add_robot("Rosie"), "first")
     _ = start_shift()
 
-    news = `,"cleaned":[{"x":1,"y":0}],"obstacles":[{"x":3,"y":0}]`
-    first = simulate(() => check_in(rosie, 1, 1, news))
-    retry = check_in(rosie, 1, 1, news)
+    (cleaned, obstacles) = (along_top([1]), along_top([3]))
+    first = simulate(() => check_in(rosie, 1, at(1, 0), cleaned: cleaned, obstacles: obstacles))
+    retry = check_in(rosie, 1, at(1, 0), cleaned: cleaned, obstacles: obstacles)
     expect retry.json_at("order.clean") == `[{"x":2,"y":0}]`
     if first.end is :status(200) { expect retry.body == first.body }
 
@@ -1491,13 +1447,12 @@ test "a check-in, a closure, a reopening and a clearing at the same time all tak
     _ = add_floor("ground", ["D.......", "DDDDDDDD"])
     (rosie, cleo) = (add_robot("Rosie"), add_cleaner("cleo"))
     _ = start_shift()
-    _ = check_in(rosie, 1, 0, `,"obstacles":[{"x":4,"y":0},{"x":5,"y":0}]`)
+    _ = check_in(rosie, 1, obstacles: [at(4, 0), at(5, 0)])
     wet = cleo.post(closures, `{"area":{"x":6,"y":0},"note":"wet"}`).text_at("id")
     _ = cleo.post(closures, `{"area":{"x":7,"y":0},"note":"wet"}`)
 
-    news = `,"status":"paused","cleaned":[{"x":1,"y":0}],"obstacles":[{"x":2,"y":0}]`
     _ = simulate(only: [], () => tasks.map_index(4, i => match i {
-      0 => check_in(rosie, 2, 0, news)
+      0 => check_in(rosie, 2, status: "paused", cleaned: [at(1, 0)], obstacles: [at(2, 0)])
       1 => cleo.post(closures, `{"area":{"x":3,"y":0},"note":"wet"}`)
       2 => cleo.delete("/floors/ground/obstacles/4/0")
       else => cleo.delete("{closures}/{wet}")
@@ -1533,11 +1488,11 @@ fn set_up_team(name: Str) -> Customer {
   _ = cleaner.post("{floor}/closures", wet)
   _ = cleaner.post("{floor}/closures", `{"room":"office","note":"locked"}`)
   _ = cleaner.delete("{floor}/closures/{cleaner.post("{floor}/closures", wet).text_at("id")}")
-  _ = check_in(robot, 1, 1, `,"cleaned":[{"x":1,"y":0}],"obstacles":[{"x":2,"y":0},{"x":0,"y":1}]`)
+  _ = check_in(robot, 1, at(1, 0), cleaned: [at(1, 0)], obstacles: [at(2, 0), at(0, 1)])
   _ = cleaner.delete("{floor}/obstacles/2/0")
-  _ = check_in(robot, 2, 1, `,"status":"paused"`)
-  _ = check_in(robot, 3, 1, `,"status":"stuck"`)
-  _ = check_in(robot, 4, 1, `,"shift":2,"status":"ready","obstacles":[{"x":2,"y":0}]`)
+  _ = check_in(robot, 2, at(1, 0), status: "paused")
+  _ = check_in(robot, 3, at(1, 0), status: "stuck")
+  _ = check_in(robot, 4, at(1, 0), status: "ready", obstacles: [at(2, 0)], shift: 2)
 
   Customer {
     people: [sam, cleaner, robot],

@@ -97,6 +97,44 @@ pub fn end_shift(number: Int) -> Reply {
   supervisor().post("/floors/ground/shifts/{number}/end", "")
 }
 
+data CheckInBody is json.Json {
+  sequence: Int,
+  position: Cell,
+  battery_mwh: Int,
+  water_ml: Int,
+  status: Text?,
+  cleaned: List<Cell>?,
+  obstacles: List<Cell>?,
+  shift: Int?,
+}
+
+// Unless it says otherwise, the robot is at the top left, with the supplies of README.md's example.
+pub fn check_in(
+  robot: TestClient,
+  sequence: Int,
+  position: Cell = Cell { x: 0, y: 0 },
+  battery_mwh: Int = 9000,
+  water_ml: Int = 800,
+  status: Text? = none,
+  cleaned: List<Cell>? = none,
+  obstacles: List<Cell>? = none,
+  shift: Int? = none,
+  path: Str = "/check-ins",
+) -> Reply {
+  body = CheckInBody {
+    sequence,
+    position,
+    battery_mwh,
+    water_ml,
+    status,
+    cleaned,
+    obstacles,
+    shift,
+  }
+
+  robot.post(path, json.encode(body))
+}
+
 // Reading an answer to a check-in
 
 // The cells that an order says to clean.
