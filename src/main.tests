@@ -15,10 +15,10 @@ import ./robot { Reading, Usage }
 import ./samples { along_top, at, rectangle }
 import ./scenes/steps {
   add_cleaner, add_floor, check_in, add_robot, register, minutes_body, set_minutes, cells_left,
-  closures, condition_of_first_robot, end_shift, given, has_nothing_to_do, is_waiting_for,
-  latest_report, listed_obstacles, missed_for, picture, put_room, reasons_at, remove_robot,
-  robot_list, room_body, rooms, route_in, start_shift, supervisor, supervisor_token, territory_in,
-  time_left, with_key,
+  closures, condition_of_first_robot, end_shift, given, is_conflict, restart, start_night,
+  territory_view, is_waiting_for, latest_report, listed_obstacles, missed_for, picture, put_room,
+  reasons_at, remove_robot, robot_list, room_body, rooms, route_in, start_shift, supervisor,
+  supervisor_token, territory_in, time_left, with_key,
 }
 
 with scenarios
@@ -35,8 +35,7 @@ fn with_server(scenario: fn()) {
 test "a floor survives a crash, and its name can't be used again" {
   with_server(() => {
     expect add_floor("ground", ["D.."]).text_at("map.0") == "D.."
-    kill()
-    start([])
+    restart()
     expect add_floor("ground", ["D."]).status() == 409
     expect supervisor().get("/floors").json_at("floors") == `["ground"]`
     expect supervisor().get("/floors/ground").json_at("map") == `["D.."]`
@@ -74,11 +73,11 @@ test "a robot's key opens none of the people's routes, and ends when the robot i
     rosie = add_robot("Rosie")
     expect register("Rosie").status() == 409
     expect register("Rosie", floor: "attic").status() == 404
-    expect supervisor().get("/floors/ground/robots").text_at("robots.0.name") == "Rosie"
+    expect supervisor().get(robot_list).text_at("robots.0.name") == "Rosie"
     expect rosie.get("/floors/ground").status() == 403
 
-    expect supervisor().delete("/floors/ground/robots/1").status() == 204
-    expect supervisor().delete("/floors/ground/robots/1").status() == 404
+    expect remove_robot(1).status() == 204
+    expect remove_robot(1).status() == 404
     expect register("Rosie").int_at("id") == 2
     expect rosie.get("/floors/ground").status() == 401
   })
@@ -88,7 +87,7 @@ test "a floor has at most 32 robots" {
   with_server(() => {
     _ = add_floor("ground", ["D.."])
     for i in 0..32 { expect register("robot {i}").status() == 201 }
-    expect register("one more").text_at("error") == "too_many_robots"
+    expect is_conflict(register("one more"), "too_many_robots")
   })
 }
 
@@ -139,7 +138,7 @@ test "a closure has to be on the map, and at most 200 are in force" {
 
     brief = `{"area":{"x":1,"y":0},"note":"wet","minutes":10}`
     for _ in 0..200 { expect supervisor().post(closures, brief).status() == 201 }
-    expect supervisor().post(closures, brief).text_at("error") == "too_many_closures"
+    expect is_conflict(supervisor().post(closures, brief), "too_many_closures")
     wait(10m)
     expect supervisor().post(closures, brief).status() == 201
   })
@@ -167,17 +166,20 @@ test "a check-in that's late, off the floor, malformed or not from a robot is re
     _ = add_floor("ground", ["D.#"])
     rosie = add_robot("Rosie")
     _ = check_in(rosie, 7, at(1, 0))
-    expect check_in(rosie, 7).text_at("error") == "out_of_order"
+    expect is_conflict(check_in(rosie, 7), "out_of_order")
     for x in [-1, 2, 3, Int.max_value()] {
       expect check_in(rosie, 8, at(x, 0)).text_at("field") == "position"
     }
 
-    lacks_y = `{"sequence":8,"position":{"x":0,"y":0},"battery_mwh":9000,"water_ml":800,"obstacles":[{"x":2}]}`
+    // `check_in` can't send a cell that's malformed.
+    lacks_y = """
+      \{"sequence": 8, "position": \{"x": 0, "y": 0}, "battery_mwh": 9000, "water_ml": 800,
+        "obstacles": [\{"x": 2}]}
+      """
     expect rosie.post("/check-ins", lacks_y).status() == 400
     expect check_in(supervisor(), 8).status() == 403
     expect check_in(add_cleaner("cleo"), 8).status() == 403
-    expect supervisor().get("/floors/ground/robots").int_at("robots.0.last_check_in.position.x")
-      == 1
+    expect supervisor().get(robot_list).int_at("robots.0.last_check_in.position.x") == 1
   })
 }
 
@@ -186,7 +188,7 @@ test "an obstacle is known until someone clears it" {
     _ = add_floor("ground", ["D.."])
     _ = check_in(add_robot("Rosie"), 1, obstacles: [at(2, 0)])
     cleo = add_cleaner("cleo")
-    expect cleo.get("/floors/ground/obstacles").json_at("obstacles") == `[{"x":2,"y":0}]`
+    expect listed_obstacles(cleo) == [at(2, 0)]
     expect cleo.delete("/floors/ground/obstacles/2/0").status() == 204
     expect cleo.delete("/floors/ground/obstacles/2/0").status() == 404
   })
@@ -212,15 +214,15 @@ test "a check-in is answered with an order, which a closure changes" {
   with_server(() => {
     _ = add_floor("ground", ["D..."])
     rosie = add_robot("Rosie")
-    expect check_in(rosie, 1).text_at("order.reason") == "no_shift"
+    expect is_waiting_for(check_in(rosie, 1), "no_shift")
 
     _ = start_shift()
     answer = check_in(rosie, 2)
     expect answer.int_at("shift") == 1 and answer.is_time_near("valid_until", 5m)
-    expect answer.text_at("order.action") == "clean" and answer.int_at("order.clean.size") == 3
+    expect answer.text_at("order.action") == "clean" and given(answer).size == 3
 
     _ = supervisor().post(closures, `{"area":{"x":2,"y":0},"note":"door shut"}`)
-    expect check_in(rosie, 3).json_at("order.territory") == `[{"x":1,"y":0}]`
+    expect territory_in(check_in(rosie, 3)) == [at(1, 0)]
   })
 }
 
@@ -230,13 +232,12 @@ test "an order fits the charge and the water that were sent, on the robot's own 
   with_server(() => {
     _ = add_floor("attic", ["D."])
     _ = add_robot("Rosie", floor: "attic")
-    _ = add_floor("ground", ["D....."])
-    _ = start_shift()
+    start_night(["D....."])
 
     answer = check_in(add_robot("Rosie"), 1, battery_mwh: battery_mwh, water_ml: water_ml)
     expect given(answer).size == cells
 
-    view = supervisor().get("/floors/ground/territories")
+    view = territory_view()
     expect view.int_at("territories.0.robot") == 2 and view.int_at("unassigned") == 5 - cells
     expect view.int_at("territories.0.cells.size") == cells
     expect view.int_at("territories.0.cells_to_clean") == cells
@@ -258,7 +259,7 @@ test "the territories are redrawn as doors close and robots stop" {
     expect picture() == "Daa!bbbbbD"
     _ = check_in(wall_e, 2, at(7, 0), status: "stuck", cleaned: [at(8, 0)], shift: 1)
     expect picture() == "Daa!...!-D"
-    expect supervisor().get("/floors/ground/territories").int_at("unassigned") == 5
+    expect territory_view().int_at("unassigned") == 5
     wait(1m)
     expect picture() == "Daaaaaa!-D"
   })
@@ -268,12 +269,12 @@ test "the morning report accounts for every floor cell, and stays as it was" {
   with_server(() => {
     _ = add_floor("ground", ["D....#."])
     rosie = add_robot("Rosie")
-    expect supervisor().get("/floors/ground/report").status() == 404
+    expect latest_report().status() == 404
 
     _ = start_shift()
     _ = supervisor().post(closures, `{"area":{"x":3,"y":0},"note":"door shut"}`)
     _ = check_in(rosie, 1, at(1, 0), cleaned: [at(1, 0)])
-    expect supervisor().get("/floors/ground/report").json_at("is_final") == "false"
+    expect latest_report().json_at("is_final") == "false"
     expect end_shift(2).status() == 404
 
     report = end_shift(1)
@@ -289,25 +290,23 @@ test "the morning report accounts for every floor cell, and stays as it was" {
 
     expect end_shift(1).status() == 409
     expect check_in(rosie, 2, at(2, 0), cleaned: [at(2, 0)]).text_at("order.reason") == "no_shift"
-    expect supervisor().get("/floors/ground/report").body == report.body
+    expect latest_report().body == report.body
     expect start_shift().int_at("shift") == 2 and cells_left() == 5
-    kill()
-    start([])
+    restart()
     expect supervisor().get("/floors/ground/shifts/1/report").body == report.body
   })
 }
 
 test "a floor that's out of use can be removed and mapped again, and keeps its reports" {
   with_server(() => {
-    _ = add_floor("ground", ["D."])
+    start_night(["D."])
     _ = register("Rosie")
-    _ = start_shift()
-    expect supervisor().delete("/floors/ground").text_at("error") == "shift_running"
+    expect is_conflict(supervisor().delete("/floors/ground"), "shift_running")
     _ = end_shift(1)
-    expect supervisor().delete("/floors/ground").text_at("error") == "has_robots"
-    _ = supervisor().delete("/floors/ground/robots/1")
+    expect is_conflict(supervisor().delete("/floors/ground"), "has_robots")
+    _ = remove_robot(1)
     expect supervisor().delete("/floors/ground").status() == 204
-    expect supervisor().get("/floors/ground/report").status() == 200
+    expect latest_report().status() == 200
 
     _ = add_floor("ground", ["D.."])
     expect start_shift().int_at("shift") == 2
@@ -330,7 +329,7 @@ test "the latest report is the last shift's, whatever becomes of the floor" (
         :end_shift => _ = end_shift(shifts)
       }
 
-      latest = supervisor().get("/floors/ground/report")
+      latest = latest_report()
       expect latest.status() == if shifts == 0 { 404 } else { 200 }
       expect shifts == 0 or latest.int_at("shift") == shifts
       for number in 1..=shifts {
@@ -362,31 +361,28 @@ test "a token is shown once, and is never saved or logged" {
     for added in [register("Rosie"), sam.post("/cleaners", `{"name":"cleo"}`)] {
       token = added.text_at("token")
       expect check_in(anonymous().with_login(added), 1).status() != 401
-      for path in ["/cleaners", "/floors/ground/robots"] {
-        expect not supervisor().get(path).contains(token)
-      }
+      for path in ["/cleaners", robot_list] { expect not supervisor().get(path).contains(token) }
 
       expect scenarios.count_writes_containing(added.text_at("name")) > 0
       expect scenarios.count_writes_containing(token) == 0
         and since.places_reached(token).is_empty()
     }
 
-    expect sam.post("/cleaners", `{"name":"cleo"}`).text_at("error") == "already_done"
+    expect is_conflict(sam.post("/cleaners", `{"name":"cleo"}`), "already_done")
   })
 }
 
 test "a retry isn't answered with cells that have since gone to another robot" {
   with_server(() => {
-    _ = add_floor("ground", ["D......D"])
+    start_night(["D......D"])
     (rosie, wall_e) = (add_robot("Rosie"), add_robot("Wall-E"))
-    _ = start_shift()
     expect territory_in(check_in(with_key(rosie, "first"), 1)).size == 6
     _ = check_in(wall_e, 1, at(7, 0))
-    expect territory_in(check_in(rosie, 2)) == Set.of([1, 2, 3])
-    expect territory_in(check_in(wall_e, 2, at(7, 0))) == Set.of([4, 5, 6])
+    expect territory_in(check_in(rosie, 2)) == along_top([1, 2, 3])
+    expect territory_in(check_in(wall_e, 2, at(7, 0))) == along_top([4, 5, 6])
 
     retry = check_in(with_key(rosie, "first"), 1)
-    expect retry.status() == 409 and retry.text_at("error") == "already_done"
+    expect is_conflict(retry, "already_done")
     expect picture() == "DaaabbbD"
   })
 }
@@ -405,16 +401,12 @@ table Meanwhile     | keeps_order: Bool {
 test "a retry gets its first answer for just as long as that order stands" {
   meanwhile = each(Meanwhile.all)
   with_server(() => {
-    _ = add_floor("ground", ["D..#."])
+    start_night(["D..#."])
     (rosie, wall_e) = (add_robot("Rosie"), add_robot("Wall-E"))
-    _ = start_shift()
     first = check_in(with_key(rosie, "first"), 1)
 
     match meanwhile {
-      :restart => {
-        kill()
-        start([])
-      }
+      :restart => restart()
       :newcomer => _ = check_in(wall_e, 1)
       :closure_elsewhere => _ = supervisor().post(closures, `{"area":{"x":4,"y":0},"note":"wet"}`)
       :closure_on_route => _ = supervisor().post(closures, `{"area":{"x":2,"y":0},"note":"wet"}`)
@@ -428,16 +420,15 @@ test "a retry gets its first answer for just as long as that order stands" {
     if meanwhile.keeps_order {
       expect retry.status() == 200 and retry.body == first.body
     } else {
-      expect retry.status() == 409 and retry.text_at("error") == "already_done"
+      expect is_conflict(retry, "already_done")
     }
   })
 }
 
 test "a retry gets its first answer on a large floor too" {
   with_server(() => {
-    _ = add_floor("ground", ["D" + ".".repeat(149)] + List.filled(149, ".".repeat(150)))
+    start_night(["D" + ".".repeat(149)] + List.filled(149, ".".repeat(150)))
     rosie = with_key(add_robot("Rosie"), "first")
-    _ = start_shift()
 
     first = check_in(rosie, 1, battery_mwh: 990_000, water_ml: 99_000)
     retry = check_in(rosie, 1, battery_mwh: 990_000, water_ml: 99_000)
@@ -449,42 +440,38 @@ test "a retry gets its first answer on a large floor too" {
 test "a removed robot's cells are held until its order expires, across a restart or a new shift" {
   has_new_shift = each(false, true)
   with_server(() => {
-    _ = add_floor("ground", ["D....D"])
+    start_night(["D....D"])
     (a, b) = (add_robot("A"), add_robot("B"))
-    _ = start_shift()
     last_answer = check_in(a, 1)
-    expect territory_in(last_answer) == Set.of([1, 2, 3, 4])
+    expect territory_in(last_answer) == along_top([1, 2, 3, 4])
     expect remove_robot(1).status() == 204
     expect check_in(a, 2).status() == 401
 
     idle = check_in(b, 1, at(5, 0))
-    expect idle.text_at("order.action") == "wait"
-    expect idle.text_at("order.reason") == "nothing_to_do"
-    view = supervisor().get("/floors/ground/territories")
+    expect is_waiting_for(idle, "nothing_to_do")
+    view = territory_view()
     expect view.json_at("picture") == `["D....D"]` and view.int_at("unassigned") == 4
 
     if has_new_shift {
       expect end_shift(1).status() == 200 and start_shift().status() == 201
     }
 
-    kill()
-    start([])
+    restart()
     wait(time_left(last_answer) - 1s)
-    expect check_in(b, 2, at(5, 0)).text_at("order.action") == "wait"
+    expect is_waiting_for(check_in(b, 2, at(5, 0)), "nothing_to_do")
     wait(time_left(last_answer))
-    expect territory_in(check_in(b, 3, at(5, 0))) == Set.of([1, 2, 3, 4])
+    expect territory_in(check_in(b, 3, at(5, 0))) == along_top([1, 2, 3, 4])
   })
 }
 
 test "a removed robot whose last order had no territory holds nothing, and blocks nothing" {
   with_server(() => {
-    _ = add_floor("ground", ["D....D"])
+    start_night(["D....D"])
     (a, b) = (add_robot("A"), add_robot("B"))
-    _ = start_shift()
     _ = check_in(a, 1)
     _ = check_in(a, 2, at(2, 0), status: "stuck")
     _ = remove_robot(1)
-    expect territory_in(check_in(b, 1, at(5, 0))) == Set.of([1, 2, 3, 4])
+    expect territory_in(check_in(b, 1, at(5, 0))) == along_top([1, 2, 3, 4])
 
     _ = end_shift(1)
     _ = check_in(b, 2, at(5, 0))
@@ -495,28 +482,26 @@ test "a removed robot whose last order had no territory holds nothing, and block
 
 test "a removed robot gives up its name and its place at once, though it still holds cells" {
   with_server(() => {
-    _ = add_floor("ground", ["D.."])
-    _ = start_shift()
+    start_night(["D.."])
     _ = check_in(add_robot("Rosie"), 1)
     for i in 1..32 { _ = register("robot {i}") }
 
     _ = remove_robot(1)
-    expect not supervisor().get("/floors/ground/robots").contains("Rosie")
-    expect supervisor().get("/floors/ground/report").text_at("cells.0.reason") == "robot_removed"
-    expect check_in(add_robot("Rosie"), 1).text_at("order.reason") == "nothing_to_do"
-    expect supervisor().get("/floors/ground/report").text_at("cells.0.reason") == "out_of_time"
+    expect not supervisor().get(robot_list).contains("Rosie")
+    expect latest_report().text_at("cells.0.reason") == "robot_removed"
+    expect is_waiting_for(check_in(add_robot("Rosie"), 1), "nothing_to_do")
+    expect latest_report().text_at("cells.0.reason") == "out_of_time"
   })
 }
 
 test "a floor can't be removed while a removed robot holds cells on it" {
   with_server(() => {
-    _ = add_floor("ground", ["D....D"])
-    _ = start_shift()
+    start_night(["D....D"])
     last_answer = check_in(add_robot("A"), 1)
     _ = (remove_robot(1), end_shift(1))
 
     refused = supervisor().delete("/floors/ground")
-    expect refused.status() == 409 and refused.text_at("error") == "has_robots"
+    expect is_conflict(refused, "has_robots")
     wait(time_left(last_answer) - 1s)
     expect supervisor().delete("/floors/ground").status() == 409
     wait(time_left(last_answer))
@@ -526,21 +511,19 @@ test "a floor can't be removed while a removed robot holds cells on it" {
 
 test "a check-in's stray cells are ignored, and the rest of it is saved" {
   with_server(() => {
-    _ = add_floor("ground", ["D..#", "...."])
+    start_night(["D..#", "...."])
     a = with_key(add_robot("A"), "first")
-    _ = start_shift()
 
     cleaned: List<Cell> = [at(0, 0), at(1, 0), at(9, 9), at(0, 0)]
     obstacles: List<Cell> = [at(3, 0), at(3, 1), at(-1, 0)]
     answer = check_in(a, 1, at(2, 0), status: "stuck", cleaned: cleaned, obstacles: obstacles)
     expect answer.status() == 200
-    expect answer.text_at("order.action") == "wait"
-      and answer.text_at("order.reason") == "not_ready"
+    expect is_waiting_for(answer, "not_ready")
     expect answer.json_at("ignored") == `{"cleaned":3,"obstacles":2}`
     expect condition_of_first_robot() == "stuck"
-    expect supervisor().get("/floors/ground/obstacles").json_at("obstacles") == `[{"x":3,"y":1}]`
+    expect listed_obstacles() == [at(3, 1)]
 
-    report = supervisor().get("/floors/ground/report")
+    report = latest_report()
     expect report.int_at("cells.size") == 6 and report.int_at("totals.cleaned") == 1
     expect report.json_at("cells.0") == `{"cell":{"x":1,"y":0},"outcome":"cleaned","robot":1}`
     expect check_in(a, 1, at(2, 0), status: "stuck", cleaned: cleaned, obstacles: obstacles).body
@@ -550,13 +533,12 @@ test "a check-in's stray cells are ignored, and the rest of it is saved" {
 
 test "a position in a wall refuses the whole check-in" {
   with_server(() => {
-    _ = add_floor("ground", ["D..#", "...."])
+    start_night(["D..#", "...."])
     a = add_robot("A")
-    _ = start_shift()
     expect check_in(a, 1, at(3, 0), cleaned: [at(1, 0)]).status() == 400
 
     answer = check_in(a, 1)
-    expect answer.int_at("order.clean.size") == 6
+    expect given(answer).size == 6
     expect answer.json_at("ignored") == `{"cleaned":0,"obstacles":0}`
   })
 }
@@ -571,8 +553,7 @@ test "just the strays are counted, whichever shift is running or named" {
     cells = [at(1, 0), at(1, 0), at(2, 0), at(2, 0), at(3, 0), at(Int.min_value(), Int.max_value())]
     answer = check_in(add_robot("Rosie"), 1, cleaned: cells, obstacles: cells, shift: named)
     expect answer.json_at("ignored") == `{"cleaned":4,"obstacles":3}`
-    expect supervisor().get("/floors/ground/obstacles").json_at("obstacles")
-      == json.encode([at(1, 0), at(3, 0)])
+    expect listed_obstacles() == along_top([1, 3])
   })
 }
 
@@ -583,14 +564,14 @@ fn room_names(client: TestClient) -> List<Text> {
 
 test "a room is the floor cells of its rectangles, and shares none with another" {
   with_server(() => {
-    _ = (add_floor("ground", ["D..#..", "......"]), start_shift())
+    start_night(["D..#..", "......"])
     lobby = put_room("lobby", [rectangle(3, 0, 3, 1), rectangle(4, 0, 2, 2)], priority: "high")
     expect lobby.status() == 200 and lobby.text_at("name") == "lobby"
     expect lobby.int_at("floor_cells") == 4 and lobby.int_at("areas.size") == 2
     expect lobby.text_at("priority") == "high" and lobby.text_at("surface") == "hard"
 
     overlapping = put_room("hall", [rectangle(2, 1, 3, 1)])
-    expect overlapping.status() == 409 and overlapping.text_at("error") == "rooms_overlap"
+    expect is_conflict(overlapping, "rooms_overlap")
     expect put_room("hall", [rectangle(3, 0)]).status() == 400
     hall = put_room("hall", [rectangle(2, 0, 2, 2)])
     expect hall.int_at("floor_cells") == 3 and hall.text_at("priority") == "normal"
@@ -637,7 +618,7 @@ test "a floor has at most 200 rooms, and each can still be replaced" {
     }
 
     refused = put_room("201", [rectangle(201, 0)])
-    expect refused.status() == 409 and refused.text_at("error") == "too_many_rooms"
+    expect is_conflict(refused, "too_many_rooms")
 
     replaced = put_room("200", [rectangle(200, 0, 2)])
     expect replaced.int_at("floor_cells") == 2 and replaced.text_at("priority") == "normal"
@@ -652,8 +633,7 @@ test "rooms outlast shifts and restarts, and go with their floor" {
     expect supervisor().delete("{rooms}/hall").status() == 404
 
     _ = (start_shift(), end_shift(1))
-    kill()
-    start([])
+    restart()
     expect room_names(supervisor()) == ["store"]
     _ = (supervisor().delete("/floors/ground"), add_floor("ground", ["D.."]))
     expect room_names(supervisor()).is_empty()
@@ -672,7 +652,8 @@ test "of the rooms that are made on one cell at the same time, just one is kept"
 
 test "a closure of a room closes it as it was then" {
   with_server(() => {
-    _ = (add_floor("ground", ["D...."]), start_shift(), put_room("washroom", [rectangle(3, 0)]))
+    start_night(["D...."])
+    _ = put_room("washroom", [rectangle(3, 0)])
     cleo = add_cleaner("cleo")
     both = `{"room":"washroom","area":{"x":3,"y":0},"note":"wet"}`
     for bad in [both, `{"note":"wet"}`, `{"room":"attic","note":"wet"}`] {
@@ -700,7 +681,7 @@ test "a room's closure takes in its docks, counts as one, and outlasts the room"
     _ = (add_floor("ground", ["D..D..."]), put_room("bay", [rectangle(2, 0, 2), rectangle(6, 0)]))
     bay = `{"room":"bay","note":"wet"}`
     for _ in 0..200 { expect supervisor().post(closures, bay).status() == 201 }
-    expect supervisor().post(closures, bay).text_at("error") == "too_many_closures"
+    expect is_conflict(supervisor().post(closures, bay), "too_many_closures")
     _ = supervisor().delete("{rooms}/bay")
     expect picture() == "D.!!..!"
   })
@@ -717,7 +698,7 @@ test "a robot has one surface or both" {
       add_robot("V", surfaces: ["carpet"]),
       register("B", surfaces: ["carpet", "hard"]),
     )
-    listed = supervisor().get("/floors/ground/robots")
+    listed = supervisor().get(robot_list)
     expect List.filled_by(3, i => listed.json_at("robots.{i}.surfaces"))
       == [`["hard","carpet"]`, `["carpet"]`, `["carpet","hard"]`]
   })
@@ -726,7 +707,7 @@ test "a robot has one surface or both" {
 test "a retry is spoiled by a room's new surface, but not by its priority, and no hold is undone" {
   priority: Text? = each(none, "high")
   with_server(() => {
-    _ = (add_floor("ground", ["D...."]), start_shift())
+    start_night(["D...."])
     (s, v) = (add_robot("S", surfaces: ["hard"]), add_robot("V", surfaces: ["carpet"]))
     first = check_in(with_key(s, "first"), 1)
     expect given(first) == along_top([1, 2, 3, 4])
@@ -735,9 +716,9 @@ test "a retry is spoiled by a room's new surface, but not by its priority, and n
     expect check_in(with_key(s, "first"), 1).body == first.body
     _ = put_room("office", [rectangle(3, 0, 2)], priority, surface: "carpet")
     retry = check_in(with_key(s, "first"), 1)
-    expect retry.status() == 409 and retry.text_at("error") == "already_done"
+    expect is_conflict(retry, "already_done")
 
-    expect has_nothing_to_do(check_in(v, 1))
+    expect is_waiting_for(check_in(v, 1), "nothing_to_do")
     expect given(check_in(s, 2)) == along_top([1, 2])
     expect given(check_in(v, 2)) == along_top([3, 4])
   })
@@ -745,7 +726,7 @@ test "a retry is spoiled by a room's new surface, but not by its priority, and n
 
 test "a robot that cleans a surface that it lacks still gets the credit" {
   with_server(() => {
-    _ = (add_floor("ground", ["D."]), start_shift())
+    start_night(["D."])
     _ = put_room("office", [rectangle(1, 0)], surface: "carpet")
     _ = check_in(add_robot("S", surfaces: ["hard"]), 1, cleaned: [at(1, 0)])
     expect latest_report().json_at("robots") == `[{"id":1,"name":"S","cleaned":1}]`
@@ -754,7 +735,7 @@ test "a robot that cleans a surface that it lacks still gets the credit" {
 
 test "carpet is left for a robot that can clean it, and a finished report keeps its rooms" {
   with_server(() => {
-    _ = (add_floor("ground", ["D......"]), start_shift())
+    start_night(["D......"])
     _ = put_room("office", [rectangle(3, 0, 2)], surface: "carpet")
     (s, v, hard) = (
       add_robot("S", surfaces: ["hard"]),
@@ -762,7 +743,7 @@ test "carpet is left for a robot that can clean it, and a finished report keeps 
       along_top([1, 2, 5, 6]),
     )
     expect given(check_in(s, 1)) == hard
-    expect has_nothing_to_do(check_in(s, 2, cleaned: hard))
+    expect is_waiting_for(check_in(s, 2, cleaned: hard), "nothing_to_do")
     report = latest_report()
     expect report.int_at("rooms.0.totals.missed") == 2
       and reasons_at(report, "rooms.0") == ["2 wrong_surface"]
@@ -775,21 +756,19 @@ test "carpet is left for a robot that can clean it, and a finished report keeps 
     expect finished.text_at("rooms.0.name") == "office"
     expect supervisor().delete("{rooms}/office").status() == 204
     expect supervisor().delete("{rooms}/office").status() == 404
-    kill()
-    start([])
+    restart()
     expect latest_report().body == finished.body
   })
 }
 
 test "a robot is given the most urgent room first, and then the rest" {
   with_server(() => {
-    _ = (add_floor("ground", ["D..#..", "......"]), start_shift())
+    start_night(["D..#..", "......"])
     _ = put_room("lobby", [rectangle(3, 0, 3, 1), rectangle(4, 0, 2, 2)], priority: "high")
     _ = put_room("hall", [rectangle(2, 0, 2, 2)])
     (a, lobby) = (add_robot("A"), [at(4, 0), at(5, 0), at(4, 1), at(5, 1)])
     expect given(check_in(a, 1)) == lobby
-    expect supervisor().get("/floors/ground/territories").json_at("picture")
-      == `["D..#aa","....aa"]`
+    expect territory_view().json_at("picture") == `["D..#aa","....aa"]`
 
     expect given(check_in(a, 2, at(4, 1), cleaned: lobby))
       == [at(1, 0), at(2, 0), at(0, 1), at(1, 1), at(2, 1), at(3, 1)]
@@ -809,7 +788,7 @@ test "a robot is given the most urgent room first, and then the rest" {
 
 test "an urgent cell only comes first for a robot that has the charge for it" {
   with_server(() => {
-    _ = (add_floor("ground", ["D......"]), start_shift())
+    start_night(["D......"])
     _ = put_room("lobby", [rectangle(6, 0)], priority: "high")
     a = add_robot("A")
     lesser = given(check_in(a, 1, battery_mwh: 569))
@@ -820,7 +799,7 @@ test "an urgent cell only comes first for a robot that has the charge for it" {
 
 test "a robot takes the next priority while another holds the urgent work" {
   with_server(() => {
-    _ = (add_floor("ground", ["D......D"]), start_shift())
+    start_night(["D......D"])
     _ = put_room("lobby", [rectangle(1, 0)], priority: "high")
     _ = put_room("store", [rectangle(5, 0, 2)], priority: "low")
     (a, b) = (add_robot("A"), add_robot("B"))
@@ -846,7 +825,7 @@ fn bad_minutes() -> List<json.RawJson> {
 
 test "an answer is valid for its robot's minutes, which are 5 unless they're given" {
   with_server(() => {
-    _ = (add_floor("ground", ["D...."]), start_shift())
+    start_night(["D...."])
     for bad in bad_minutes() { expect register("A", order_minutes: bad).status() == 400 }
     (a, b) = (add_robot("A"), add_robot("B", order_minutes: 20))
     expect listed_minutes(add_cleaner("cleo")) == [5, 20]
@@ -854,18 +833,18 @@ test "an answer is valid for its robot's minutes, which are 5 unless they're giv
     working = check_in(a, 1)
     expect given(working) == along_top([1, 2, 3, 4]) and lifetime_of(working) == 5m
     idle = check_in(b, 1)
-    expect has_nothing_to_do(idle) and lifetime_of(idle, place: 1) == 20m
+    expect is_waiting_for(idle, "nothing_to_do") and lifetime_of(idle, place: 1) == 20m
   })
 }
 
 test "a robot is silent, and its work goes to another, after its own minutes" {
   with_server(() => {
-    _ = (add_floor("ground", ["D...."]), start_shift())
+    start_night(["D...."])
     (a, b) = (add_robot("A", order_minutes: 20), add_robot("B", order_minutes: 5))
     expect given(check_in(a, 1)) == along_top([1, 2, 3, 4])
 
     wait(19m)
-    expect condition_of_first_robot() == "ready" and has_nothing_to_do(check_in(b, 1))
+    expect condition_of_first_robot() == "ready" and is_waiting_for(check_in(b, 1), "nothing_to_do")
     wait(1m)
     expect condition_of_first_robot() == "silent"
     expect given(check_in(b, 2)) == along_top([1, 2, 3, 4])
@@ -874,7 +853,7 @@ test "a robot is silent, and its work goes to another, after its own minutes" {
 
 test "a report calls a robot silent after its own minutes" {
   with_server(() => {
-    _ = (add_floor("ground", ["D...."]), start_shift())
+    start_night(["D...."])
     answer = check_in(add_robot("A", order_minutes: 1), 1)
     expect given(answer) == along_top([1, 2, 3, 4])
 
@@ -887,7 +866,7 @@ test "a report calls a robot silent after its own minutes" {
 
 test "a retry is answered for its robot's minutes" {
   with_server(() => {
-    _ = (add_floor("ground", ["D...."]), start_shift())
+    start_night(["D...."])
     a = with_key(add_robot("A", order_minutes: 20), "first")
     first = check_in(a, 1)
 
@@ -896,7 +875,7 @@ test "a retry is answered for its robot's minutes" {
     expect retry.status() == 200 and retry.body == first.body
     wait(10m)
     late = check_in(a, 1)
-    expect late.status() == 409 and late.text_at("error") == "already_done"
+    expect is_conflict(late, "already_done")
   })
 }
 
@@ -905,7 +884,7 @@ test "a shift starts with the robots that were heard from within their own minut
   with_server(() => {
     _ = add_floor("ground", ["D...."])
     idle = check_in(add_robot("A", order_minutes: minutes), 1)
-    expect idle.text_at("order.action") == "wait" and idle.text_at("order.reason") == "no_shift"
+    expect is_waiting_for(idle, "no_shift")
 
     wait(10m)
     _ = start_shift()
@@ -915,14 +894,13 @@ test "a shift starts with the robots that were heard from within their own minut
 
 test "a robot's minutes can be changed, and it keeps its id and its token" {
   with_server(() => {
-    _ = (add_floor("ground", ["D...."]), start_shift())
+    start_night(["D...."])
     a = add_robot("A")
     changed = set_minutes(1, 30)
     expect changed.status() == 200 and changed.int_at("id") == 1
     expect changed.int_at("order_minutes") == 30 and changed.text_at("condition") == "never_seen"
 
-    kill()
-    start([])
+    restart()
     expect supervisor().get(robot_list).json_at("robots") == "[{changed.body}]"
     expect lifetime_of(check_in(a, 1)) == 30m
   })
@@ -930,7 +908,8 @@ test "a robot's minutes can be changed, and it keeps its id and its token" {
 
 test "a change of minutes needs a supervisor, 1 to 60 and nothing else, and a robot of that floor" {
   with_server(() => {
-    _ = (add_floor("ground", ["D...."]), start_shift(), add_floor("attic", ["D."]))
+    start_night(["D...."])
+    _ = add_floor("attic", ["D."])
     (a, path) = (add_robot("A"), "{robot_list}/1")
     others: List<Text> = ["\{}", `{"order_minutes":20,"name":"B"}`]
     for bad in bad_minutes().map(minutes => minutes_body(minutes)) + others {
@@ -955,13 +934,12 @@ test "a change of minutes needs a supervisor, 1 to 60 and nothing else, and a ro
 test "an order that's been given ends at its valid_until, whatever its robot's minutes become" {
   (minutes, is_removed) = (each(1, 60), each(false, true))
   with_server(() => {
-    _ = (add_floor("ground", ["D...."]), start_shift())
+    start_night(["D...."])
     (a, b) = (with_key(add_robot("A", order_minutes: 20), "first"), add_robot("B"))
     first = check_in(a, 1)
     expect set_minutes(1, minutes).status() == 200
     if is_removed { _ = remove_robot(1) }
-    kill()
-    start([])
+    restart()
 
     wait(time_left(first) - 1s)
     if not is_removed {
@@ -969,11 +947,11 @@ test "an order that's been given ends at its valid_until, whatever its robot's m
       expect check_in(a, 1).body == first.body
     }
 
-    expect has_nothing_to_do(check_in(b, 1))
+    expect is_waiting_for(check_in(b, 1), "nothing_to_do")
     wait(time_left(first))
     if not is_removed {
       expect condition_of_first_robot() == "silent"
-      expect check_in(a, 1).text_at("error") == "already_done"
+      expect is_conflict(check_in(a, 1), "already_done")
     }
 
     expect given(check_in(b, 2)) == along_top([1, 2, 3, 4])
@@ -982,20 +960,20 @@ test "an order that's been given ends at its valid_until, whatever its robot's m
 
 test "more minutes don't bring back an order that has expired" {
   with_server(() => {
-    _ = (add_floor("ground", ["D...."]), start_shift())
+    start_night(["D...."])
     (a, b) = (with_key(add_robot("A"), "first"), add_robot("B"))
     _ = check_in(a, 1)
     wait(5m)
 
     expect set_minutes(1, 60).text_at("condition") == "silent"
-    expect check_in(a, 1).text_at("error") == "already_done"
+    expect is_conflict(check_in(a, 1), "already_done")
     expect given(check_in(b, 1)) == along_top([1, 2, 3, 4])
   })
 }
 
 test "a check-in that races a change of minutes is held for as long as it was told" {
   with_server(() => {
-    _ = (add_floor("ground", ["D...."]), start_shift())
+    start_night(["D...."])
     (a, b) = (add_robot("A", order_minutes: 20), add_robot("B"))
     replies = simulate(only: [], () => tasks.map_index(2, i => {
       if i == 0 { check_in(a, 1) } else { set_minutes(1, 2) }
@@ -1004,7 +982,7 @@ test "a check-in that races a change of minutes is held for as long as it was to
     came_first = replies[1].text_at("condition") == "ready"
     expect lifetime_of(replies[0]) == if came_first { 20m } else { 2m }
     wait(time_left(replies[0]) - 1s)
-    expect has_nothing_to_do(check_in(b, 1))
+    expect is_waiting_for(check_in(b, 1), "nothing_to_do")
     wait(time_left(replies[0]))
     expect given(check_in(b, 2)) == along_top([1, 2, 3, 4])
     expect lifetime_of(check_in(a, 2)) == 2m
@@ -1013,7 +991,7 @@ test "a check-in that races a change of minutes is held for as long as it was to
 
 test "whatever fails, a change of minutes that was acknowledged is kept" {
   with_server(() => {
-    _ = (add_floor("ground", ["D...."]), start_shift())
+    start_night(["D...."])
     a = add_robot("A")
     (changed, _) = simulate(() => (set_minutes(1, 30), check_in(a, 1)))
 
@@ -1027,12 +1005,11 @@ test "whatever fails, a change of minutes that was acknowledged is kept" {
 
 test "cleaning that names no shift doesn't count if its robot was last heard before this one" {
   with_server(() => {
-    _ = (add_floor("ground", ["D...."]), start_shift())
+    start_night(["D...."])
     a = add_robot("A")
     expect given(check_in(a, 1)) == along_top([1, 2, 3, 4])
     _ = (end_shift(1), start_shift())
-    kill()
-    start([])
+    restart()
 
     late = check_in(a, 2, cleaned: along_top([1, 2, 3, 4]))
     expect given(late) == along_top([1, 2, 3, 4])
@@ -1072,15 +1049,14 @@ test "a check-in from a dock clears its obstacle for good, in or out of a shift"
     answer = check_in(b, 1)
     expect if has_shift { not given(answer).is_empty() } else { is_waiting_for(answer, "no_shift") }
     expect listed_obstacles().is_empty()
-    kill()
-    start([])
+    restart()
     expect listed_obstacles().is_empty()
   })
 }
 
 test "a robot clears just the obstacle under it, and not if it's stuck or lists that cell" {
   with_server(() => {
-    _ = (add_floor("ground", ["D...."]), start_shift())
+    start_night(["D...."])
     a = add_robot("A")
     _ = check_in(a, 1, obstacles: along_top([1, 3]))
     _ = check_in(a, 2, at(1, 0), status: "stuck")
@@ -1101,7 +1077,7 @@ test "a retry or a refused check-in clears no obstacle" {
     _ = check_in(b, 1, at(1, 0), obstacles: [at(0, 0)])
 
     expect check_in(with_key(a, "first"), 1).body == first.body
-    expect check_in(a, 1).text_at("error") == "out_of_order"
+    expect is_conflict(check_in(a, 1), "out_of_order")
     expect listed_obstacles() == [at(0, 0)]
   })
 }
@@ -1112,7 +1088,7 @@ test "robots whose charges overtake each other don't each leave the last cell to
     (a, b) = (add_robot("A"), add_robot("B"))
     _ = (check_in(a, 1, battery_mwh: 2000), check_in(b, 1, battery_mwh: 2020), start_shift())
     expect given(check_in(a, 2, battery_mwh: 2040)) == [at(1, 0)]
-    expect has_nothing_to_do(check_in(b, 2, battery_mwh: 2060))
+    expect is_waiting_for(check_in(b, 2, battery_mwh: 2060), "nothing_to_do")
   })
 }
 
@@ -1141,7 +1117,7 @@ fn is_sent_along(answer: Reply, columns: [Int]) -> Bool {
 
 test "a robot is sent from dock to dock to reach far work, if it has the supplies for that" {
   with_server(() => {
-    _ = (add_floor("ground", ["D...D...D."]), start_shift())
+    start_night(["D...D...D."])
     a = add_robot("A")
     short = check_in(a, 1, battery_mwh: 519, cleaned: along_top([1, 2, 3, 5, 6, 7]))
     expect is_waiting_for(short, "low_battery")
@@ -1157,11 +1133,10 @@ test "a robot is sent from dock to dock to reach far work, if it has the supplie
 
 test "a robot that checks in between two docks drives on, as long as it keeps its reserve" {
   with_server(() => {
-    _ = (add_floor("ground", ["D...D...D."]), start_shift())
+    start_night(["D...D...D."])
     a = add_robot("A")
     _ = check_in(a, 1, battery_mwh: 520, cleaned: along_top([1, 2, 3, 5, 6, 7]))
-    kill()
-    start([])
+    restart()
     expect is_sent_along(check_in(a, 2, at(1, 0), battery_mwh: 515), [1, 2, 3, 4])
     expect is_sent_along(check_in(a, 3, at(1, 0), battery_mwh: 515), [1, 2, 3, 4])
     expect is_sent_along(check_in(a, 4, at(1, 0), battery_mwh: 514), [1, 0])
@@ -1175,7 +1150,7 @@ test "a robot that checks in between two docks drives on, as long as it keeps it
 test "a robot that's always recharged cleans the whole of a long corridor of docks" {
   stretches = each(8, 16)
   with_server(() => {
-    _ = (add_floor("ground", ["D.........".repeat(stretches) + "D"]), start_shift())
+    start_night(["D.........".repeat(stretches) + "D"])
     a = add_robot("A")
     var answer = check_in(a, 1, at(5 * stretches, 0), battery_mwh: 700), sequence = 1
     while route_in(answer).last() is some(end) {
@@ -1184,17 +1159,18 @@ test "a robot that's always recharged cleans the whole of a long corridor of doc
       answer = check_in(a, sequence, end, battery_mwh: 700, cleaned: given(answer), obstacles: [])
     }
 
-    expect has_nothing_to_do(answer) and latest_report().int_at("totals.cleaned") == 9 * stretches
+    expect is_waiting_for(answer, "nothing_to_do")
+      and latest_report().int_at("totals.cleaned") == 9 * stretches
   })
 }
 
 test "the view counts cells that a territory only crosses as unassigned" {
   with_server(() => {
-    _ = (add_floor("ground", ["D...."]), start_shift())
+    start_night(["D...."])
     _ = put_room("office", [rectangle(2, 0, 2)], surface: "carpet")
     expect given(check_in(add_robot("S", surfaces: ["hard"]), 1)) == along_top([1, 4])
 
-    view = supervisor().get("/floors/ground/territories")
+    view = territory_view()
     expect view.json_at("picture") == `["Daaaa"]` and view.int_at("unassigned") == 2
   })
 }
@@ -1282,9 +1258,8 @@ test "a bug in the planner is logged, and the robot's news is still saved" {
   bug = each(Bug.all)
   sim.allow_panics(bug.panics)
   scenarios.run(main_with_bugs, settings: ["SUPERVISORS=sam:{supervisor_token}"], () => {
-    _ = add_floor("ground", ["D..."])
+    start_night(["D..."])
     rosie = add_robot("Rosie")
-    _ = start_shift()
 
     since = scenarios.checkpoint()
     (cleaned, obstacles, path) = (along_top([0, 1]), along_top([3]), "/bugs/{bug.name}")
@@ -1296,13 +1271,11 @@ test "a bug in the planner is logged, and the robot's news is still saved" {
       obstacles: obstacles,
       path: path,
     )
-    expect answer.text_at("order.action") == "wait"
-    expect answer.text_at("order.reason") == "planning_failed"
+    expect is_waiting_for(answer, "planning_failed")
     expect answer.json_at("ignored") == `{"cleaned":1,"obstacles":0}`
     expect since.log_lines().count(line => line.contains("planning failed")) == 1
 
-    kill()
-    start([])
+    restart()
 
     // Where the first write was undone, so was its key, and the retry is known by its sequence.
     retry = check_in(
@@ -1316,10 +1289,10 @@ test "a bug in the planner is logged, and the robot's news is still saved" {
     expect if bug == :unsafe_order {
       retry.body == answer.body
     } else {
-      retry.text_at("error") == "out_of_order"
+      is_conflict(retry, "out_of_order")
     }
 
-    expect check_in(rosie, 2, at(1, 0)).json_at("order.clean") == `[{"x":2,"y":0}]`
+    expect given(check_in(rosie, 2, at(1, 0))) == [at(2, 0)]
   })
 }
 
@@ -1332,9 +1305,8 @@ fn main_with_upgrade() -> u8 {
 
 test "an answer that was kept before answers had counts can still be retried" {
   scenarios.run(main_with_upgrade, settings: ["SUPERVISORS=sam:{supervisor_token}"], () => {
-    _ = add_floor("ground", ["D.."])
+    start_night(["D.."])
     rosie = with_key(add_robot("Rosie"), "first")
-    _ = start_shift()
     first = check_in(rosie, 1)
     expect first.text_at("order.action") == "clean" and not first.contains("ignored")
 
@@ -1343,23 +1315,22 @@ test "an answer that was kept before answers had counts can still be retried" {
     retry = check_in(rosie, 1)
     expect retry.status() == 200 and retry.body == first.body
     expect check_in(with_key(rosie, "second"), 2).contains("ignored")
-    expect check_in(rosie, 1).text_at("error") == "already_done"
+    expect is_conflict(check_in(rosie, 1), "already_done")
   })
 }
 
 // `simulate` runs this many times. With `only: []`, just the order of the server's tasks changes.
 test "robots that check in at the same time are never given the same cell" {
   with_server(() => {
-    _ = add_floor("ground", ["D........."])
+    start_night(["D........."])
     robots = List.filled_by(3, i => add_robot("robot {i}"))
-    _ = start_shift()
 
     answers = simulate(only: [], () => tasks.map_index(3, i => {
       _ = check_in(robots[i], 1)
       check_in(robots[i], 2)
     }))
 
-    shares = answers.map(answer => territory_in(answer))
+    shares = answers.map(answer => Set.of(territory_in(answer)))
     expect shares.any(cells => not cells.is_empty())
     for i in 0..3 {
       for j in 0..i { expect not shares[i].has_any(shares[j]) }
@@ -1369,9 +1340,8 @@ test "robots that check in at the same time are never given the same cell" {
 
 test "a robot that's removed as it and another check in shares no cell with the other" {
   with_server(() => {
-    _ = add_floor("ground", ["D....D"])
+    start_night(["D....D"])
     (rosie, wall_e) = (add_robot("Rosie"), add_robot("Wall-E"))
-    _ = start_shift()
     first = check_in(rosie, 1)
 
     replies = simulate(only: [], () => tasks.map_index(3, i => match i {
@@ -1381,16 +1351,16 @@ test "a robot that's removed as it and another check in shares no cell with the 
     }))
 
     held = territory_in(if replies[0].status() == 401 { first } else { replies[0] })
-    expect replies[1].status() == 204 and not territory_in(replies[2]).has_any(held)
-    expect territory_in(check_in(wall_e, 2, at(5, 0))) == Set.of([1, 2, 3, 4]).difference(held)
+    expect replies[1].status() == 204 and not territory_in(replies[2]).any(cell => held.has(cell))
+    expect territory_in(check_in(wall_e, 2, at(5, 0)))
+      == along_top([1, 2, 3, 4]).filter(cell => not held.has(cell))
   })
 }
 
 test "a check-in that races the end of a shift is in the report just if it came first" {
   with_server(() => {
-    _ = add_floor("ground", ["D.."])
+    start_night(["D.."])
     rosie = add_robot("Rosie")
-    _ = start_shift()
 
     replies = simulate(only: [], () => tasks.map_index(2, i => {
       if i == 0 { check_in(rosie, 1, at(1, 0), cleaned: [at(1, 0)]) } else { end_shift(1) }
@@ -1404,9 +1374,8 @@ test "a check-in that races the end of a shift is in the report just if it came 
 // This runs many times, each with a different crash, power loss or disk fault.
 test "whatever fails, what was acknowledged is in the report" {
   with_server(() => {
-    _ = add_floor("ground", ["D..."])
+    start_night(["D..."])
     rosie = add_robot("Rosie")
-    _ = start_shift()
 
     (checked_in, closed, ended) = simulate(
       () => (
@@ -1426,14 +1395,13 @@ test "whatever fails, what was acknowledged is in the report" {
 
 test "whatever fails, a check-in that's retried is saved and answered" {
   with_server(() => {
-    _ = add_floor("ground", ["D..."])
+    start_night(["D..."])
     rosie = with_key(add_robot("Rosie"), "first")
-    _ = start_shift()
 
     (cleaned, obstacles) = (along_top([1]), along_top([3]))
     first = simulate(() => check_in(rosie, 1, at(1, 0), cleaned: cleaned, obstacles: obstacles))
     retry = check_in(rosie, 1, at(1, 0), cleaned: cleaned, obstacles: obstacles)
-    expect retry.json_at("order.clean") == `[{"x":2,"y":0}]`
+    expect given(retry) == [at(2, 0)]
     if first.end is :status(200) { expect retry.body == first.body }
 
     scenarios.power_loss()
@@ -1444,9 +1412,8 @@ test "whatever fails, a check-in that's retried is saved and answered" {
 
 test "a check-in, a closure, a reopening and a clearing at the same time all take effect" {
   with_server(() => {
-    _ = add_floor("ground", ["D.......", "DDDDDDDD"])
+    start_night(["D.......", "DDDDDDDD"])
     (rosie, cleo) = (add_robot("Rosie"), add_cleaner("cleo"))
-    _ = start_shift()
     _ = check_in(rosie, 1, obstacles: [at(4, 0), at(5, 0)])
     wet = cleo.post(closures, `{"area":{"x":6,"y":0},"note":"wet"}`).text_at("id")
     _ = cleo.post(closures, `{"area":{"x":7,"y":0},"note":"wet"}`)

@@ -1,6 +1,6 @@
 // The steps that scenes share. Each is about the floor named "ground", unless it's given another.
 import json
-import server/scenarios { Reply, TestClient, as_user }
+import server/scenarios { Reply, TestClient, as_user, kill, start }
 import ../area { Area }
 import ../grid { Cell }
 import ../robot { Usage }
@@ -10,6 +10,12 @@ pub const supervisor_token = "a-long-token-for-sam"
 pub const closures = "/floors/ground/closures"
 pub const robot_list = "/floors/ground/robots"
 pub const rooms = "/floors/ground/rooms"
+
+// Kills the server, and starts it again on the same data.
+pub fn restart() {
+  kill()
+  start([])
+}
 
 // Callers
 
@@ -93,6 +99,11 @@ pub fn put_room(
 
 pub fn start_shift() -> Reply { supervisor().post("/floors/ground/shifts", "") }
 
+// Maps the floor, and starts its first shift.
+pub fn start_night(map: [Text]) {
+  expect add_floor("ground", map).status() == 201 and start_shift().status() == 201
+}
+
 pub fn end_shift(number: Int) -> Reply {
   supervisor().post("/floors/ground/shifts/{number}/end", "")
 }
@@ -135,29 +146,24 @@ pub fn check_in(
   robot.post(path, json.encode(body))
 }
 
-// Reading an answer to a check-in
+// Reading replies
+
+pub fn is_conflict(reply: Reply, code: Str) -> Bool {
+  reply.status() == 409 and reply.text_at("error") == code
+}
+
+fn cells_at(reply: Reply, path: Str) -> List<Cell> { json.decode<List<Cell>>(reply.json_at(path)) }
 
 // The cells that an order says to clean.
-pub fn given(answer: Reply) -> List<Cell> { json.decode<List<Cell>>(answer.json_at("order.clean")) }
+pub fn given(answer: Reply) -> List<Cell> { cells_at(answer, "order.clean") }
 
-pub fn route_in(answer: Reply) -> List<Cell> {
-  json.decode<List<Cell>>(answer.json_at("order.route"))
-}
+pub fn route_in(answer: Reply) -> List<Cell> { cells_at(answer, "order.route") }
 
-pub fn territory_in(answer: Reply) -> Set<Int> {
-  Set.of(
-    List.filled_by(
-      answer.int_at("order.territory.size"),
-      i => answer.int_at("order.territory.{i}.x"),
-    )
-  )
-}
+pub fn territory_in(answer: Reply) -> List<Cell> { cells_at(answer, "order.territory") }
 
 pub fn is_waiting_for(answer: Reply, reason: Str) -> Bool {
   answer.text_at("order.action") == "wait" and answer.text_at("order.reason") == reason
 }
-
-pub fn has_nothing_to_do(answer: Reply) -> Bool { is_waiting_for(answer, "nothing_to_do") }
 
 // This is in whole milliseconds, since `wait` would drop a fraction of one.
 pub fn time_left(answer: Reply) -> Duration {
@@ -169,19 +175,21 @@ pub fn time_left(answer: Reply) -> Duration {
 pub fn cells_left() -> Int { supervisor().get("/floors/ground").int_at("cells_left") }
 
 pub fn condition_of_first_robot() -> Text {
-  supervisor().get("/floors/ground/robots").text_at("robots.0.condition")
+  supervisor().get(robot_list).text_at("robots.0.condition")
 }
 
-pub fn listed_obstacles() -> List<Cell> {
-  json.decode<List<Cell>>(supervisor().get("/floors/ground/obstacles").json_at("obstacles"))
+pub fn listed_obstacles(client: TestClient = supervisor()) -> List<Cell> {
+  cells_at(client.get("/floors/ground/obstacles"), "obstacles")
 }
 
-pub fn picture() -> Text {
-  supervisor().get("/floors/ground/territories").text_at("picture.0")
-}
+pub fn territory_view() -> Reply { supervisor().get("/floors/ground/territories") }
+
+// The top row of the view's picture.
+pub fn picture() -> Text { territory_view().text_at("picture.0") }
 
 pub fn latest_report() -> Reply { supervisor().get("/floors/ground/report") }
 
+// The reasons of one part of a report, each written like "2 low_battery".
 pub fn reasons_at(report: Reply, part: Str) -> List<Text> {
   List.filled_by(report.int_at("{part}.reasons.size"), i => {
     total = "{part}.reasons.{i}"
