@@ -2,8 +2,6 @@
 import json
 import sim
 import tasks
-import server/access_test { Customer }
-import server/request_search
 import server/scenarios { Reply, TestClient, anonymous, as_user, kill, start, wait }
 import server/verbs { Verbs }
 import ./check_in_routes { NewCheckIn }
@@ -24,70 +22,11 @@ import ./scenes/steps {
 with scenarios
 
 // The server gets over a mistake in planning, but no scene should cause one.
-fn with_server(scenario: fn()) {
+pub fn with_server(scenario: fn()) {
   scenarios.run(main, settings: ["SUPERVISORS=sam:{supervisor_token}"], () => {
     since = scenarios.checkpoint()
     scenario()
     expect not since.was_logged("planning failed")
-  })
-}
-
-test "a floor survives a crash, and its name can't be used again" {
-  with_server(() => {
-    expect add_floor("ground", ["D.."]).text_at("map.0") == "D.."
-    restart()
-    expect add_floor("ground", ["D."]).status() == 409
-    expect supervisor().get("/floors").json_at("floors") == `["ground"]`
-    expect supervisor().get("/floors/ground").json_at("map") == `["D.."]`
-    expect supervisor().get("/floors/attic").status() == 404
-  })
-}
-
-test "a floor needs a supervisor, a plain name and a valid map" {
-  with_server(() => {
-    expect anonymous().post("/floors", `{"name":"ground","map":["D."]}`).status() == 401
-    expect add_floor("Ground floor", ["D."]).text_at("field") == "name"
-    expect add_floor("ground", [".."]).text_at("message") == "map: must have a dock"
-  })
-}
-
-test "a cleaner can read maps until their key is revoked, but can't add floors or keys" {
-  with_server(() => {
-    cleo = add_cleaner("cleo")
-    expect supervisor().post("/cleaners", `{"name":"cleo"}`).status() == 409
-    expect supervisor().get("/cleaners").json_at("cleaners") == `["cleo"]`
-    expect cleo.get("/floors").status() == 200
-    expect cleo.post("/floors", `{"name":"ground","map":["D."]}`).status() == 403
-    expect cleo.post("/cleaners", `{"name":"pal"}`).status() == 403
-
-    expect supervisor().delete("/cleaners/cleo").status() == 204
-    expect supervisor().delete("/cleaners/cleo").status() == 404
-    _ = add_cleaner("cleo")
-    expect cleo.get("/floors").status() == 401
-  })
-}
-
-test "a robot's key opens none of the people's routes, and ends when the robot is removed" {
-  with_server(() => {
-    _ = add_floor("ground", ["D.."])
-    rosie = add_robot("Rosie")
-    expect register("Rosie").status() == 409
-    expect register("Rosie", floor: "attic").status() == 404
-    expect supervisor().get(robot_list).text_at("robots.0.name") == "Rosie"
-    expect rosie.get("/floors/ground").status() == 403
-
-    expect remove_robot(1).status() == 204
-    expect remove_robot(1).status() == 404
-    expect register("Rosie").int_at("id") == 2
-    expect rosie.get("/floors/ground").status() == 401
-  })
-}
-
-test "a floor has at most 32 robots" {
-  with_server(() => {
-    _ = add_floor("ground", ["D.."])
-    for i in 0..32 { expect register("robot {i}").status() == 201 }
-    expect is_conflict(register("one more"), "too_many_robots")
   })
 }
 
@@ -113,23 +52,6 @@ test "a closure lasts for its minutes, or until someone reopens it" {
   })
 }
 
-test "a write is refused if it signed in while its key was being revoked" {
-  with_server(() => {
-    _ = add_floor("ground", ["D."])
-    cleo = add_cleaner("cleo")
-    scenarios.set_disk_fault(:slow(2s))
-    (_, closed) = tasks.all(
-      () => supervisor().delete("/cleaners/cleo"),
-      () => {
-        wait(1s)
-        cleo.post(closures, `{"area":{"x":1,"y":0},"note":"wet"}`)
-      },
-    )
-
-    expect closed.status() == 401 and closed.text_at("error") == "key_revoked"
-  })
-}
-
 test "a closure has to be on the map, and at most 200 are in force" {
   with_server(() => {
     _ = add_floor("ground", ["D.."])
@@ -141,23 +63,6 @@ test "a closure has to be on the map, and at most 200 are in force" {
     expect is_conflict(supervisor().post(closures, brief), "too_many_closures")
     wait(10m)
     expect supervisor().post(closures, brief).status() == 201
-  })
-}
-
-test "a robot's condition follows its check-ins, and their absence" {
-  with_server(() => {
-    _ = add_floor("ground", ["D.."])
-    rosie = add_robot("Rosie")
-    expect condition_of_first_robot() == "never_seen"
-    _ = check_in(rosie, 1)
-    expect condition_of_first_robot() == "ready"
-    _ = check_in(rosie, 2, status: "paused")
-    expect condition_of_first_robot() == "paused"
-    wait(5m)
-    expect condition_of_first_robot() == "silent"
-    _ = check_in(rosie, 3, at(1, 0), status: "stuck")
-    wait(5m)
-    expect condition_of_first_robot() == "stuck"
   })
 }
 
@@ -297,23 +202,6 @@ test "the morning report accounts for every floor cell, and stays as it was" {
   })
 }
 
-test "a floor that's out of use can be removed and mapped again, and keeps its reports" {
-  with_server(() => {
-    start_night(["D."])
-    _ = register("Rosie")
-    expect is_conflict(supervisor().delete("/floors/ground"), "shift_running")
-    _ = end_shift(1)
-    expect is_conflict(supervisor().delete("/floors/ground"), "has_robots")
-    _ = remove_robot(1)
-    expect supervisor().delete("/floors/ground").status() == 204
-    expect latest_report().status() == 200
-
-    _ = add_floor("ground", ["D.."])
-    expect start_shift().int_at("shift") == 2
-    expect supervisor().get("/floors/ground/shifts/1/report").int_at("totals.floor_cells") == 1
-  })
-}
-
 type FloorEvent = add | remove | start_shift | end_shift
 
 test "the latest report is the last shift's, whatever becomes of the floor" (
@@ -350,25 +238,6 @@ test "a new cleaner's closure isn't taken for a retry by an earlier one of the s
     cleo = with_key(add_cleaner("cleo"), "1")
     for _ in 0..2 { expect cleo.post(closures, wet).status() == 201 }
     expect supervisor().get(closures).int_at("closures.size") == 1
-  })
-}
-
-test "a token is shown once, and is never saved or logged" {
-  with_server(() => {
-    since = scenarios.checkpoint()
-    _ = add_floor("ground", ["D."])
-    sam = with_key(supervisor(), "1")
-    for added in [register("Rosie"), sam.post("/cleaners", `{"name":"cleo"}`)] {
-      token = added.text_at("token")
-      expect check_in(anonymous().with_login(added), 1).status() != 401
-      for path in ["/cleaners", robot_list] { expect not supervisor().get(path).contains(token) }
-
-      expect scenarios.count_writes_containing(added.text_at("name")) > 0
-      expect scenarios.count_writes_containing(token) == 0
-        and since.places_reached(token).is_empty()
-    }
-
-    expect is_conflict(sam.post("/cleaners", `{"name":"cleo"}`), "already_done")
   })
 }
 
@@ -434,78 +303,6 @@ test "a retry gets its first answer on a large floor too" {
     retry = check_in(rosie, 1, battery_mwh: 990_000, water_ml: 99_000)
     expect given(first).size == 150 * 150 - 1
     expect retry.status() == 200 and retry.body == first.body
-  })
-}
-
-test "a removed robot's cells are held until its order expires, across a restart or a new shift" {
-  has_new_shift = each(false, true)
-  with_server(() => {
-    start_night(["D....D"])
-    (a, b) = (add_robot("A"), add_robot("B"))
-    last_answer = check_in(a, 1)
-    expect territory_in(last_answer) == along_top([1, 2, 3, 4])
-    expect remove_robot(1).status() == 204
-    expect check_in(a, 2).status() == 401
-
-    idle = check_in(b, 1, at(5, 0))
-    expect is_waiting_for(idle, "nothing_to_do")
-    view = territory_view()
-    expect view.json_at("picture") == `["D....D"]` and view.int_at("unassigned") == 4
-
-    if has_new_shift {
-      expect end_shift(1).status() == 200 and start_shift().status() == 201
-    }
-
-    restart()
-    wait(time_left(last_answer) - 1s)
-    expect is_waiting_for(check_in(b, 2, at(5, 0)), "nothing_to_do")
-    wait(time_left(last_answer))
-    expect territory_in(check_in(b, 3, at(5, 0))) == along_top([1, 2, 3, 4])
-  })
-}
-
-test "a removed robot whose last order had no territory holds nothing, and blocks nothing" {
-  with_server(() => {
-    start_night(["D....D"])
-    (a, b) = (add_robot("A"), add_robot("B"))
-    _ = check_in(a, 1)
-    _ = check_in(a, 2, at(2, 0), status: "stuck")
-    _ = remove_robot(1)
-    expect territory_in(check_in(b, 1, at(5, 0))) == along_top([1, 2, 3, 4])
-
-    _ = end_shift(1)
-    _ = check_in(b, 2, at(5, 0))
-    _ = remove_robot(2)
-    expect supervisor().delete("/floors/ground").status() == 204
-  })
-}
-
-test "a removed robot gives up its name and its place at once, though it still holds cells" {
-  with_server(() => {
-    start_night(["D.."])
-    _ = check_in(add_robot("Rosie"), 1)
-    for i in 1..32 { _ = register("robot {i}") }
-
-    _ = remove_robot(1)
-    expect not supervisor().get(robot_list).contains("Rosie")
-    expect latest_report().text_at("cells.0.reason") == "robot_removed"
-    expect is_waiting_for(check_in(add_robot("Rosie"), 1), "nothing_to_do")
-    expect latest_report().text_at("cells.0.reason") == "out_of_time"
-  })
-}
-
-test "a floor can't be removed while a removed robot holds cells on it" {
-  with_server(() => {
-    start_night(["D....D"])
-    last_answer = check_in(add_robot("A"), 1)
-    _ = (remove_robot(1), end_shift(1))
-
-    refused = supervisor().delete("/floors/ground")
-    expect is_conflict(refused, "has_robots")
-    wait(time_left(last_answer) - 1s)
-    expect supervisor().delete("/floors/ground").status() == 409
-    wait(time_left(last_answer))
-    expect supervisor().delete("/floors/ground").status() == 204
   })
 }
 
@@ -684,23 +481,6 @@ test "a room's closure takes in its docks, counts as one, and outlasts the room"
     expect is_conflict(supervisor().post(closures, bay), "too_many_closures")
     _ = supervisor().delete("{rooms}/bay")
     expect picture() == "D.!!..!"
-  })
-}
-
-test "a robot has one surface or both" {
-  with_server(() => {
-    _ = add_floor("ground", ["D."])
-    bad: List<List<Text>> = [[], ["wood"], ["hard", "hard"], ["hard", "carpet", "hard"]]
-    for surfaces in bad { expect register("A", surfaces).status() == 400 }
-
-    _ = (
-      add_robot("A"),
-      add_robot("V", surfaces: ["carpet"]),
-      register("B", surfaces: ["carpet", "hard"]),
-    )
-    listed = supervisor().get(robot_list)
-    expect List.filled_by(3, i => listed.json_at("robots.{i}.surfaces"))
-      == [`["hard","carpet"]`, `["carpet"]`, `["carpet","hard"]`]
   })
 }
 
@@ -1338,25 +1118,6 @@ test "robots that check in at the same time are never given the same cell" {
   })
 }
 
-test "a robot that's removed as it and another check in shares no cell with the other" {
-  with_server(() => {
-    start_night(["D....D"])
-    (rosie, wall_e) = (add_robot("Rosie"), add_robot("Wall-E"))
-    first = check_in(rosie, 1)
-
-    replies = simulate(only: [], () => tasks.map_index(3, i => match i {
-      0 => check_in(rosie, 2)
-      1 => remove_robot(1)
-      else => check_in(wall_e, 1, at(5, 0))
-    }))
-
-    held = territory_in(if replies[0].status() == 401 { first } else { replies[0] })
-    expect replies[1].status() == 204 and not territory_in(replies[2]).any(cell => held.has(cell))
-    expect territory_in(check_in(wall_e, 2, at(5, 0)))
-      == along_top([1, 2, 3, 4]).filter(cell => not held.has(cell))
-  })
-}
-
 test "a check-in that races the end of a shift is in the report just if it came first" {
   with_server(() => {
     start_night(["D.."])
@@ -1427,59 +1188,4 @@ test "a check-in, a closure, a reopening and a clearing at the same time all tak
 
     expect picture() == "D-!!.!.!"
   })
-}
-
-// Everyone on a server works together, so what's kept apart is the roles. This passes through every
-// route once, to give the next two tests requests that work.
-fn set_up_team(name: Str) -> Customer {
-  (sam, floor) = (supervisor(), "/floors/{name}")
-  _ = add_floor(name, ["D...", "...D"])
-  (cleaner, robot) = (add_cleaner(name), add_robot(name, floor: name))
-  dismissed = add_cleaner("{name}-spare")
-  _ = sam.delete("/cleaners/{name}-spare")
-  spare = register("{name} spare", surfaces: ["hard", "carpet"], floor: name)
-  _ = sam.patch("{floor}/robots/{spare.int_at("id")}", minutes_body(20))
-  _ = sam.delete("{floor}/robots/{spare.int_at("id")}")
-  _ = add_floor("{name}-spare", ["D."])
-  _ = sam.delete("/floors/{name}-spare")
-
-  _ = sam.put("{floor}/rooms/lobby", room_body([rectangle(1, 0, 2)], priority: "high"))
-  _ = sam.put("{floor}/rooms/office", room_body([rectangle(0, 1, 2)], surface: "carpet"))
-  _ = sam.put("{floor}/rooms/spare", room_body([rectangle(3, 0)]))
-  _ = sam.delete("{floor}/rooms/spare")
-
-  _ = sam.post("{floor}/shifts", "")
-  _ = sam.post("{floor}/shifts/1/end", "")
-  _ = sam.post("{floor}/shifts", "")
-  wet = `{"area":{"x":1,"y":1},"note":"wet","minutes":20}`
-  _ = cleaner.post("{floor}/closures", wet)
-  _ = cleaner.post("{floor}/closures", `{"room":"office","note":"locked"}`)
-  _ = cleaner.delete("{floor}/closures/{cleaner.post("{floor}/closures", wet).text_at("id")}")
-  _ = check_in(robot, 1, at(1, 0), cleaned: [at(1, 0)], obstacles: [at(2, 0), at(0, 1)])
-  _ = cleaner.delete("{floor}/obstacles/2/0")
-  _ = check_in(robot, 2, at(1, 0), status: "paused")
-  _ = check_in(robot, 3, at(1, 0), status: "stuck")
-  _ = check_in(robot, 4, at(1, 0), status: "ready", obstacles: [at(2, 0)], shift: 2)
-
-  Customer {
-    people: [sam, cleaner, robot],
-    refused: [
-      (
-        cleaner,
-        "POST PUT PATCH DELETE /* except /floors/:name/closures/* /floors/:name/obstacles/*",
-      ),
-      (robot, "/* except /check-ins /healthz"),
-      (dismissed, "/* except /healthz"),
-    ],
-  }
-}
-
-test "each route refuses those whose role it isn't for" {
-  set_time_limit(5m)
-  access_test.run(with_server, set_up_team, [:shared("/*")])
-}
-
-test "no sequence of requests breaks a rule or causes a panic" (seed: request_search.Seed) {
-  set_time_limit(5m)
-  request_search.run(with_server, seed, set_up_team)
 }
