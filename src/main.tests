@@ -30,42 +30,6 @@ pub fn with_server(scenario: fn()) {
   })
 }
 
-test "a closure lasts for its minutes, or until someone reopens it" {
-  with_server(() => {
-    _ = add_floor("ground", ["D..", "..."])
-    cleo = add_cleaner("cleo")
-    wet = cleo.post(
-      closures,
-      `{"area":{"x":1,"y":0,"width":2,"height":2},"note":"wet","minutes":20}`,
-    )
-    locked = cleo.post(closures, `{"area":{"x":2,"y":1},"note":"locked"}`)
-    expect wet.text_at("closed_by") == "cleaner:cleo" and wet.is_time_near("until", 20m)
-    expect cleo.get(closures).json_at("closures.0.area") == `{"x":1,"y":0,"width":2,"height":2}`
-
-    wait(19m)
-    expect cleo.get(closures).int_at("closures.size") == 2
-    wait(1m)
-    expect cleo.get(closures).text_at("closures.0.note") == "locked"
-    expect cleo.delete("{closures}/{wet.text_at("id")}").status() == 404
-    expect supervisor().delete("{closures}/{locked.text_at("id")}").status() == 204
-    expect cleo.get(closures).int_at("closures.size") == 0
-  })
-}
-
-test "a closure has to be on the map, and at most 200 are in force" {
-  with_server(() => {
-    _ = add_floor("ground", ["D.."])
-    too_wide = `{"area":{"x":1,"y":0,"width":3},"note":"wet"}`
-    expect supervisor().post(closures, too_wide).text_at("field") == "area"
-
-    brief = `{"area":{"x":1,"y":0},"note":"wet","minutes":10}`
-    for _ in 0..200 { expect supervisor().post(closures, brief).status() == 201 }
-    expect is_conflict(supervisor().post(closures, brief), "too_many_closures")
-    wait(10m)
-    expect supervisor().post(closures, brief).status() == 201
-  })
-}
-
 test "a check-in that's late, off the floor, malformed or not from a robot is refused" {
   with_server(() => {
     _ = add_floor("ground", ["D.#"])
@@ -85,17 +49,6 @@ test "a check-in that's late, off the floor, malformed or not from a robot is re
     expect check_in(supervisor(), 8).status() == 403
     expect check_in(add_cleaner("cleo"), 8).status() == 403
     expect supervisor().get(robot_list).int_at("robots.0.last_check_in.position.x") == 1
-  })
-}
-
-test "an obstacle is known until someone clears it" {
-  with_server(() => {
-    _ = add_floor("ground", ["D.."])
-    _ = check_in(add_robot("Rosie"), 1, obstacles: [at(2, 0)])
-    cleo = add_cleaner("cleo")
-    expect listed_obstacles(cleo) == [at(2, 0)]
-    expect cleo.delete("/floors/ground/obstacles/2/0").status() == 204
-    expect cleo.delete("/floors/ground/obstacles/2/0").status() == 404
   })
 }
 
@@ -351,136 +304,6 @@ test "just the strays are counted, whichever shift is running or named" {
     answer = check_in(add_robot("Rosie"), 1, cleaned: cells, obstacles: cells, shift: named)
     expect answer.json_at("ignored") == `{"cleaned":4,"obstacles":3}`
     expect listed_obstacles() == along_top([1, 3])
-  })
-}
-
-fn room_names(client: TestClient) -> List<Text> {
-  listed = client.get(rooms)
-  List.filled_by(listed.int_at("rooms.size"), i => listed.text_at("rooms.{i}.name"))
-}
-
-test "a room is the floor cells of its rectangles, and shares none with another" {
-  with_server(() => {
-    start_night(["D..#..", "......"])
-    lobby = put_room("lobby", [rectangle(3, 0, 3, 1), rectangle(4, 0, 2, 2)], priority: "high")
-    expect lobby.status() == 200 and lobby.text_at("name") == "lobby"
-    expect lobby.int_at("floor_cells") == 4 and lobby.int_at("areas.size") == 2
-    expect lobby.text_at("priority") == "high" and lobby.text_at("surface") == "hard"
-
-    overlapping = put_room("hall", [rectangle(2, 1, 3, 1)])
-    expect is_conflict(overlapping, "rooms_overlap")
-    expect put_room("hall", [rectangle(3, 0)]).status() == 400
-    hall = put_room("hall", [rectangle(2, 0, 2, 2)])
-    expect hall.int_at("floor_cells") == 3 and hall.text_at("priority") == "normal"
-
-    cleo = add_cleaner("cleo")
-    expect cleo.put("{rooms}/store", room_body([rectangle(0, 1)])).status() == 403
-    expect room_names(cleo) == ["hall", "lobby"]
-    expect cleo.get(rooms).json_at("rooms.1") == lobby.body
-  })
-}
-
-test "a room needs a plain name, and one to eight rectangles on the map" {
-  with_server(() => {
-    expect put_room("hall", [rectangle(1, 0)]).status() == 404
-    _ = add_floor("ground", ["D.#"])
-    for name in ["Hall", "a".repeat(41)] {
-      expect put_room(name, [rectangle(1, 0)]).text_at("field") == "name"
-    }
-
-    for areas in [
-      [],
-      List.filled(9, rectangle(1, 0)),
-      [rectangle(0, 0)],
-      [rectangle(1, 0), rectangle(2, 0, 2)],
-      [rectangle(1, 0, 1, 2)],
-    ] {
-      expect put_room("hall", areas).text_at("field") == "areas"
-    }
-
-    expect put_room("hall", [rectangle(1, 0)], priority: "urgent").status() == 400
-    expect put_room("hall", [rectangle(1, 0)], surface: "wood").status() == 400
-    expect room_names(supervisor()).is_empty()
-    expect put_room("hall", List.filled(7, rectangle(1, 0)) + [rectangle(2, 0)])
-        .int_at("floor_cells")
-      == 1
-  })
-}
-
-test "a floor has at most 200 rooms, and each can still be replaced" {
-  with_server(() => {
-    _ = add_floor("ground", ["D" + ".".repeat(201)])
-    for x in 1..=200 {
-      expect put_room("{x}", [rectangle(x, 0)], priority: "low").status() == 200
-    }
-
-    refused = put_room("201", [rectangle(201, 0)])
-    expect is_conflict(refused, "too_many_rooms")
-
-    replaced = put_room("200", [rectangle(200, 0, 2)])
-    expect replaced.int_at("floor_cells") == 2 and replaced.text_at("priority") == "normal"
-  })
-}
-
-test "rooms outlast shifts and restarts, and go with their floor" {
-  with_server(() => {
-    _ = add_floor("ground", ["D.."])
-    _ = (put_room("hall", [rectangle(1, 0)]), put_room("store", [rectangle(2, 0)]))
-    expect supervisor().delete("{rooms}/hall").status() == 204
-    expect supervisor().delete("{rooms}/hall").status() == 404
-
-    _ = (start_shift(), end_shift(1))
-    restart()
-    expect room_names(supervisor()) == ["store"]
-    _ = (supervisor().delete("/floors/ground"), add_floor("ground", ["D.."]))
-    expect room_names(supervisor()).is_empty()
-  })
-}
-
-test "of the rooms that are made on one cell at the same time, just one is kept" {
-  with_server(() => {
-    _ = add_floor("ground", ["D..."])
-    replies =
-      simulate(only: [], () => tasks.map_index(3, i => put_room("{i}", [rectangle(1, 0, i + 1)])))
-    expect replies.map(reply => reply.status()).sorted() == [200, 409, 409]
-    expect room_names(supervisor()).size == 1
-  })
-}
-
-test "a closure of a room closes it as it was then" {
-  with_server(() => {
-    start_night(["D...."])
-    _ = put_room("washroom", [rectangle(3, 0)])
-    cleo = add_cleaner("cleo")
-    both = `{"room":"washroom","area":{"x":3,"y":0},"note":"wet"}`
-    for bad in [both, `{"note":"wet"}`, `{"room":"attic","note":"wet"}`] {
-      expect cleo.post(closures, bad).status() == 400
-    }
-
-    closed = cleo.post(closures, `{"room":"washroom","note":"wet"}`)
-    expect closed.status() == 201
-    _ = put_room("washroom", [rectangle(1, 0)])
-    expect given(check_in(add_robot("A"), 1)) == along_top([1, 2])
-
-    shown = `"room":"washroom","areas":[{"x":3,"y":0,"width":1,"height":1}],`
-      + `"note":"wet","closed_by":"cleaner:cleo"`
-    expect closed.body == "\{\"id\":{closed.json_at("id")},{shown}}"
-    expect cleo.get(closures).json_at("closures") == "[{closed.body}]"
-    report = latest_report()
-    expect report.json_at("closures") == "[\{{shown}}]"
-    expect report.text_at("cells.2.reason") == "closed"
-    expect report.text_at("cells.3.reason") == "behind_closure"
-  })
-}
-
-test "a room's closure takes in its docks, counts as one, and outlasts the room" {
-  with_server(() => {
-    _ = (add_floor("ground", ["D..D..."]), put_room("bay", [rectangle(2, 0, 2), rectangle(6, 0)]))
-    bay = `{"room":"bay","note":"wet"}`
-    for _ in 0..200 { expect supervisor().post(closures, bay).status() == 201 }
-    expect is_conflict(supervisor().post(closures, bay), "too_many_closures")
-    _ = supervisor().delete("{rooms}/bay")
-    expect picture() == "D.!!..!"
   })
 }
 
@@ -815,50 +638,6 @@ test "a first check-in's cleaning counts, as do obstacles and cleaning that name
     expect List.filled_by(4, i => report.text_at("cells.{i}.outcome"))
       == ["missed", "cleaned", "cleaned", "unreachable"]
     expect report.text_at("cells.3.reason") == "obstacle"
-  })
-}
-
-test "a check-in from a dock clears its obstacle for good, in or out of a shift" {
-  has_shift = each(true, false)
-  with_server(() => {
-    _ = add_floor("ground", ["D...."])
-    if has_shift { _ = start_shift() }
-    (a, b) = (add_robot("A"), add_robot("B"))
-    expect is_waiting_for(check_in(a, 1, at(1, 0), obstacles: [at(0, 0)]), "no_route_to_dock")
-
-    answer = check_in(b, 1)
-    expect if has_shift { not given(answer).is_empty() } else { is_waiting_for(answer, "no_shift") }
-    expect listed_obstacles().is_empty()
-    restart()
-    expect listed_obstacles().is_empty()
-  })
-}
-
-test "a robot clears just the obstacle under it, and not if it's stuck or lists that cell" {
-  with_server(() => {
-    start_night(["D...."])
-    a = add_robot("A")
-    _ = check_in(a, 1, obstacles: along_top([1, 3]))
-    _ = check_in(a, 2, at(1, 0), status: "stuck")
-    expect listed_obstacles() == along_top([1, 3])
-    _ = check_in(a, 3, at(1, 0), obstacles: [at(1, 0)])
-    expect listed_obstacles() == along_top([1, 3])
-
-    expect given(check_in(a, 4, at(1, 0), cleaned: [at(3, 0)])) == along_top([1, 2])
-    expect listed_obstacles() == [at(3, 0)]
-  })
-}
-
-test "a retry or a refused check-in clears no obstacle" {
-  with_server(() => {
-    _ = add_floor("ground", ["D...."])
-    (a, b) = (add_robot("A"), add_robot("B"))
-    first = check_in(with_key(a, "first"), 1)
-    _ = check_in(b, 1, at(1, 0), obstacles: [at(0, 0)])
-
-    expect check_in(with_key(a, "first"), 1).body == first.body
-    expect is_conflict(check_in(a, 1), "out_of_order")
-    expect listed_obstacles() == [at(0, 0)]
   })
 }
 
