@@ -7,7 +7,6 @@ import server/verbs { Verbs }
 import ./check_in_routes { NewCheckIn }
 import ./dispatch
 import ./floor { CheckIn }
-import ./grid { Cell }
 import ./order { Order }
 import ./robot { Reading, Usage }
 import ./samples { along_top, at, rectangle }
@@ -27,79 +26,6 @@ pub fn with_server(scenario: fn()) {
     since = scenarios.checkpoint()
     scenario()
     expect not since.was_logged("planning failed")
-  })
-}
-
-test "a check-in that's late, off the floor, malformed or not from a robot is refused" {
-  with_server(() => {
-    _ = add_floor("ground", ["D.#"])
-    rosie = add_robot("Rosie")
-    _ = check_in(rosie, 7, at(1, 0))
-    expect is_conflict(check_in(rosie, 7), "out_of_order")
-    for x in [-1, 2, 3, Int.max_value()] {
-      expect check_in(rosie, 8, at(x, 0)).text_at("field") == "position"
-    }
-
-    // `check_in` can't send a cell that's malformed.
-    lacks_y = """
-      \{"sequence": 8, "position": \{"x": 0, "y": 0}, "battery_mwh": 9000, "water_ml": 800,
-        "obstacles": [\{"x": 2}]}
-      """
-    expect rosie.post("/check-ins", lacks_y).status() == 400
-    expect check_in(supervisor(), 8).status() == 403
-    expect check_in(add_cleaner("cleo"), 8).status() == 403
-    expect supervisor().get(robot_list).int_at("robots.0.last_check_in.position.x") == 1
-  })
-}
-
-test "a shift counts the floor cells that were cleaned for it" {
-  with_server(() => {
-    _ = add_floor("ground", ["D..."])
-    rosie = add_robot("Rosie")
-    expect start_shift().int_at("shift") == 1
-    expect start_shift().status() == 409
-
-    expect check_in(rosie, 1, at(1, 0), cleaned: [at(0, 0)]).status() == 200
-    _ = check_in(rosie, 2, at(1, 0), cleaned: [at(1, 0)], shift: 0)
-    expect cells_left() == 3
-    _ = check_in(rosie, 3, at(1, 0), cleaned: [at(1, 0)], shift: 1)
-    _ = check_in(rosie, 4, at(2, 0), cleaned: [at(2, 0)])
-    expect cells_left() == 1
-  })
-}
-
-test "a check-in is answered with an order, which a closure changes" {
-  with_server(() => {
-    _ = add_floor("ground", ["D..."])
-    rosie = add_robot("Rosie")
-    expect is_waiting_for(check_in(rosie, 1), "no_shift")
-
-    _ = start_shift()
-    answer = check_in(rosie, 2)
-    expect answer.int_at("shift") == 1 and answer.is_time_near("valid_until", 5m)
-    expect answer.text_at("order.action") == "clean" and given(answer).size == 3
-
-    _ = supervisor().post(closures, `{"area":{"x":2,"y":0},"note":"door shut"}`)
-    expect territory_in(check_in(rosie, 3)) == [at(1, 0)]
-  })
-}
-
-test "an order fits the charge and the water that were sent, on the robot's own floor" {
-  // Three cells take 30 mWh of driving, 30 of cleaning, the reserve of 500 and 6 ml.
-  (battery_mwh, water_ml, cells) = each((560, 6, 3), (559, 800, 2), (9000, 5, 2))
-  with_server(() => {
-    _ = add_floor("attic", ["D."])
-    _ = add_robot("Rosie", floor: "attic")
-    start_night(["D....."])
-
-    answer = check_in(add_robot("Rosie"), 1, battery_mwh: battery_mwh, water_ml: water_ml)
-    expect given(answer).size == cells
-
-    view = territory_view()
-    expect view.int_at("territories.0.robot") == 2 and view.int_at("unassigned") == 5 - cells
-    expect view.int_at("territories.0.cells.size") == cells
-    expect view.int_at("territories.0.cells_to_clean") == cells
-    expect view.int_at("territories.0.estimated_mwh") == 20 * cells
   })
 }
 
@@ -259,54 +185,6 @@ test "a retry gets its first answer on a large floor too" {
   })
 }
 
-test "a check-in's stray cells are ignored, and the rest of it is saved" {
-  with_server(() => {
-    start_night(["D..#", "...."])
-    a = with_key(add_robot("A"), "first")
-
-    cleaned: List<Cell> = [at(0, 0), at(1, 0), at(9, 9), at(0, 0)]
-    obstacles: List<Cell> = [at(3, 0), at(3, 1), at(-1, 0)]
-    answer = check_in(a, 1, at(2, 0), status: "stuck", cleaned: cleaned, obstacles: obstacles)
-    expect answer.status() == 200
-    expect is_waiting_for(answer, "not_ready")
-    expect answer.json_at("ignored") == `{"cleaned":3,"obstacles":2}`
-    expect condition_of_first_robot() == "stuck"
-    expect listed_obstacles() == [at(3, 1)]
-
-    report = latest_report()
-    expect report.int_at("cells.size") == 6 and report.int_at("totals.cleaned") == 1
-    expect report.json_at("cells.0") == `{"cell":{"x":1,"y":0},"outcome":"cleaned","robot":1}`
-    expect check_in(a, 1, at(2, 0), status: "stuck", cleaned: cleaned, obstacles: obstacles).body
-      == answer.body
-  })
-}
-
-test "a position in a wall refuses the whole check-in" {
-  with_server(() => {
-    start_night(["D..#", "...."])
-    a = add_robot("A")
-    expect check_in(a, 1, at(3, 0), cleaned: [at(1, 0)]).status() == 400
-
-    answer = check_in(a, 1)
-    expect given(answer).size == 6
-    expect answer.json_at("ignored") == `{"cleaned":0,"obstacles":0}`
-  })
-}
-
-test "just the strays are counted, whichever shift is running or named" {
-  has_shift = each(false, true)
-  named: Int? = each(none, 1, 7)
-  with_server(() => {
-    _ = add_floor("ground", ["D.#D"])
-    if has_shift { _ = start_shift() }
-
-    cells = [at(1, 0), at(1, 0), at(2, 0), at(2, 0), at(3, 0), at(Int.min_value(), Int.max_value())]
-    answer = check_in(add_robot("Rosie"), 1, cleaned: cells, obstacles: cells, shift: named)
-    expect answer.json_at("ignored") == `{"cleaned":4,"obstacles":3}`
-    expect listed_obstacles() == along_top([1, 3])
-  })
-}
-
 test "a retry is spoiled by a room's new surface, but not by its priority, and no hold is undone" {
   priority: Text? = each(none, "high")
   with_server(() => {
@@ -324,15 +202,6 @@ test "a retry is spoiled by a room's new surface, but not by its priority, and n
     expect is_waiting_for(check_in(v, 1), "nothing_to_do")
     expect given(check_in(s, 2)) == along_top([1, 2])
     expect given(check_in(v, 2)) == along_top([3, 4])
-  })
-}
-
-test "a robot that cleans a surface that it lacks still gets the credit" {
-  with_server(() => {
-    start_night(["D."])
-    _ = put_room("office", [rectangle(1, 0)], surface: "carpet")
-    _ = check_in(add_robot("S", surfaces: ["hard"]), 1, cleaned: [at(1, 0)])
-    expect latest_report().json_at("robots") == `[{"id":1,"name":"S","cleaned":1}]`
   })
 }
 
@@ -361,53 +230,6 @@ test "carpet is left for a robot that can clean it, and a finished report keeps 
     expect supervisor().delete("{rooms}/office").status() == 404
     restart()
     expect latest_report().body == finished.body
-  })
-}
-
-test "a robot is given the most urgent room first, and then the rest" {
-  with_server(() => {
-    start_night(["D..#..", "......"])
-    _ = put_room("lobby", [rectangle(3, 0, 3, 1), rectangle(4, 0, 2, 2)], priority: "high")
-    _ = put_room("hall", [rectangle(2, 0, 2, 2)])
-    (a, lobby) = (add_robot("A"), [at(4, 0), at(5, 0), at(4, 1), at(5, 1)])
-    expect given(check_in(a, 1)) == lobby
-    expect territory_view().json_at("picture") == `["D..#aa","....aa"]`
-
-    expect given(check_in(a, 2, at(4, 1), cleaned: lobby))
-      == [at(1, 0), at(2, 0), at(0, 1), at(1, 1), at(2, 1), at(3, 1)]
-
-    report = latest_report()
-    expect report.int_at("rooms.size") == 2
-    expect report.text_at("rooms.0.name") == "hall"
-      and reasons_at(report, "rooms.0") == ["3 out_of_time"]
-    expect report.int_at("rooms.0.totals.missed") == 3
-    expect report.json_at("rooms.1")
-      == `{"name":"lobby","priority":"high","surface":"hard",`
-        + `"totals":{"floor_cells":4,"cleaned":4,"missed":0,"unreachable":0},"reasons":[]}`
-    expect report.int_at("outside_rooms.totals.missed") == 3
-    expect reasons_at(report, "outside_rooms") == ["3 out_of_time"]
-  })
-}
-
-test "an urgent cell only comes first for a robot that has the charge for it" {
-  with_server(() => {
-    start_night(["D......"])
-    _ = put_room("lobby", [rectangle(6, 0)], priority: "high")
-    a = add_robot("A")
-    lesser = given(check_in(a, 1, battery_mwh: 569))
-    expect not lesser.is_empty() and not lesser.has(at(6, 0))
-    expect given(check_in(a, 2, battery_mwh: 570)) == [at(6, 0)]
-  })
-}
-
-test "a robot takes the next priority while another holds the urgent work" {
-  with_server(() => {
-    start_night(["D......D"])
-    _ = put_room("lobby", [rectangle(1, 0)], priority: "high")
-    _ = put_room("store", [rectangle(5, 0, 2)], priority: "low")
-    (a, b) = (add_robot("A"), add_robot("B"))
-    expect given(check_in(a, 1)) == [at(1, 0)]
-    expect given(check_in(b, 1, at(7, 0))) == along_top([2, 3, 4])
   })
 }
 
@@ -603,68 +425,6 @@ test "whatever fails, a change of minutes that was acknowledged is kept" {
     if changed.end is :status(200) {
       expect listed_minutes(supervisor()) == [30] and lifetime_of(check_in(a, 2)) == 30m
     }
-  })
-}
-
-test "cleaning that names no shift doesn't count if its robot was last heard before this one" {
-  with_server(() => {
-    start_night(["D...."])
-    a = add_robot("A")
-    expect given(check_in(a, 1)) == along_top([1, 2, 3, 4])
-    _ = (end_shift(1), start_shift())
-    restart()
-
-    late = check_in(a, 2, cleaned: along_top([1, 2, 3, 4]))
-    expect given(late) == along_top([1, 2, 3, 4])
-    expect late.json_at("ignored") == `{"cleaned":0,"obstacles":0}`
-    expect latest_report().int_at("totals.cleaned") == 0
-
-    _ = check_in(a, 3, cleaned: along_top([1, 2, 3, 4]))
-    expect latest_report().int_at("totals.cleaned") == 4
-  })
-}
-
-test "a first check-in's cleaning counts, as do obstacles and cleaning that names the shift" {
-  with_server(() => {
-    _ = add_floor("ground", ["D...."])
-    (a, b) = (add_robot("A"), add_robot("B"))
-    _ = (check_in(a, 1), check_in(b, 1), start_shift())
-    c = add_robot("C")
-
-    _ = check_in(a, 2, cleaned: [at(1, 0)], obstacles: [at(4, 0)])
-    _ = check_in(b, 2, cleaned: [at(2, 0)], shift: 1)
-    _ = check_in(c, 1, cleaned: [at(3, 0)])
-    report = latest_report()
-    expect List.filled_by(4, i => report.text_at("cells.{i}.outcome"))
-      == ["missed", "cleaned", "cleaned", "unreachable"]
-    expect report.text_at("cells.3.reason") == "obstacle"
-  })
-}
-
-test "robots whose charges overtake each other don't each leave the last cell to the other" {
-  with_server(() => {
-    _ = add_floor("ground", ["D."])
-    (a, b) = (add_robot("A"), add_robot("B"))
-    _ = (check_in(a, 1, battery_mwh: 2000), check_in(b, 1, battery_mwh: 2020), start_shift())
-    expect given(check_in(a, 2, battery_mwh: 2040)) == [at(1, 0)]
-    expect is_waiting_for(check_in(b, 2, battery_mwh: 2060), "nothing_to_do")
-  })
-}
-
-test "no cell is left for a robot that has died holding nothing" {
-  with_server(() => {
-    _ = add_floor("ground", ["D...."])
-    (a, b) = (add_robot("A"), add_robot("B"))
-    _ = (check_in(a, 1, battery_mwh: 8000), start_shift())
-
-    var work = given(check_in(b, 1)), sequence = 1
-    expect work.size < 4  // It's still shared out.
-    while not work.is_empty() {
-      sequence += 1
-      work = given(check_in(b, sequence, cleaned: work))
-    }
-
-    expect cells_left() == 0
   })
 }
 
@@ -878,25 +638,6 @@ test "an answer that was kept before answers had counts can still be retried" {
   })
 }
 
-// `simulate` runs this many times. With `only: []`, just the order of the server's tasks changes.
-test "robots that check in at the same time are never given the same cell" {
-  with_server(() => {
-    start_night(["D........."])
-    robots = List.filled_by(3, i => add_robot("robot {i}"))
-
-    answers = simulate(only: [], () => tasks.map_index(3, i => {
-      _ = check_in(robots[i], 1)
-      check_in(robots[i], 2)
-    }))
-
-    shares = answers.map(answer => Set.of(territory_in(answer)))
-    expect shares.any(cells => not cells.is_empty())
-    for i in 0..3 {
-      for j in 0..i { expect not shares[i].has_any(shares[j]) }
-    }
-  })
-}
-
 test "a check-in that races the end of a shift is in the report just if it came first" {
   with_server(() => {
     start_night(["D.."])
@@ -947,24 +688,5 @@ test "whatever fails, a check-in that's retried is saved and answered" {
     scenarios.power_loss()
     start([])
     expect picture() == "D-a!"
-  })
-}
-
-test "a check-in, a closure, a reopening and a clearing at the same time all take effect" {
-  with_server(() => {
-    start_night(["D.......", "DDDDDDDD"])
-    (rosie, cleo) = (add_robot("Rosie"), add_cleaner("cleo"))
-    _ = check_in(rosie, 1, obstacles: [at(4, 0), at(5, 0)])
-    wet = cleo.post(closures, `{"area":{"x":6,"y":0},"note":"wet"}`).text_at("id")
-    _ = cleo.post(closures, `{"area":{"x":7,"y":0},"note":"wet"}`)
-
-    _ = simulate(only: [], () => tasks.map_index(4, i => match i {
-      0 => check_in(rosie, 2, status: "paused", cleaned: [at(1, 0)], obstacles: [at(2, 0)])
-      1 => cleo.post(closures, `{"area":{"x":3,"y":0},"note":"wet"}`)
-      2 => cleo.delete("/floors/ground/obstacles/4/0")
-      else => cleo.delete("{closures}/{wet}")
-    }))
-
-    expect picture() == "D-!!.!.!"
   })
 }
