@@ -1,21 +1,13 @@
 // The servers that the tests in scenes/ run, on a simulated network, disk and clock.
 import json
-import sim
-import tasks
-import server/scenarios { Reply, TestClient, anonymous, as_user, kill, start, wait }
+import server/scenarios
 import server/verbs { Verbs }
 import ./check_in_routes { NewCheckIn }
 import ./dispatch
 import ./floor { CheckIn }
 import ./order { Order }
-import ./robot { Reading, Usage }
-import ./scenes/steps {
-  add_cleaner, add_floor, check_in, add_robot, register, minutes_body, set_minutes, cells_left,
-  closures, condition_of_first_robot, end_shift, given, is_conflict, restart, start_night,
-  territory_view, is_waiting_for, latest_report, listed_obstacles, missed_for, picture, put_room,
-  reasons_at, remove_robot, robot_list, room_body, rooms, route_in, start_shift, supervisor,
-  supervisor_token, territory_in, time_left, with_key,
-}
+import ./robot { Reading }
+import ./scenes/steps { supervisor_token }
 
 const supervisors_setting: Text = "SUPERVISORS=sam:{supervisor_token}"
 
