@@ -3,8 +3,8 @@ import server/scenarios
 import ../main { with_server }
 import ../samples { along_top, at }
 import ./steps {
-  add_cleaner, add_floor, add_robot, check_in, given, is_conflict, is_waiting_for, listed_obstacles,
-  restart, start_night, start_shift, with_key,
+  add_cleaner, add_floor, add_robot, check_in, end_shift, given, is_conflict, is_waiting_for,
+  listed_obstacles, picture, restart, start_night, start_shift, territory_view, with_key,
 }
 
 with scenarios
@@ -17,6 +17,21 @@ test "an obstacle is known until someone clears it" {
     expect listed_obstacles(cleo) == [at(2, 0)]
     expect cleo.delete("/floors/ground/obstacles/2/0").status() == 204
     expect cleo.delete("/floors/ground/obstacles/2/0").status() == 404
+  })
+}
+
+test "an obstacle that was cleared comes back if it's repeated, and outlasts the shift" {
+  with_server(() => {
+    start_night(["D...."])
+    a = add_robot("A")
+    expect given(check_in(a, 1, obstacles: [at(3, 0)])) == along_top([1, 2])
+    expect add_cleaner("cleo").delete("/floors/ground/obstacles/3/0").status() == 204
+    expect given(check_in(a, 2)) == along_top([1, 2, 3, 4])
+
+    expect given(check_in(a, 3, obstacles: [at(3, 0)])) == along_top([1, 2])
+    expect picture() == "Daa!." and territory_view().int_at("unassigned") == 2
+    _ = end_shift(1)
+    expect picture() == "D..!." and territory_view().int_at("unassigned") == 0
   })
 }
 

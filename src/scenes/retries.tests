@@ -83,6 +83,34 @@ test "a retry is spoiled by a room's new surface, but not by its priority, and n
   })
 }
 
+test "a retry of an idle answer gets that answer, even if work has opened since" {
+  with_server(() => {
+    start_night(["D...."])
+    (a, b) = (add_robot("A"), add_robot("B"))
+    expect given(check_in(a, 1)) == along_top([1, 2, 3, 4])
+    first = check_in(with_key(b, "first"), 1)
+    expect is_waiting_for(first, "nothing_to_do")
+
+    _ = check_in(a, 2, status: "paused")
+    expect check_in(with_key(b, "first"), 1).body == first.body
+    expect given(check_in(b, 2)) == along_top([1, 2, 3, 4])
+  })
+}
+
+test "a no_shift answer stands whenever no shift is running" {
+  with_server(() => {
+    _ = add_floor("ground", ["D...."])
+    a = with_key(add_robot("A"), "first")
+    first = check_in(a, 1)
+    expect is_waiting_for(first, "no_shift")
+
+    _ = start_shift()
+    expect is_conflict(check_in(a, 1), "already_done")
+    _ = end_shift(1)
+    expect check_in(a, 1).body == first.body
+  })
+}
+
 test "a retry is answered for its robot's minutes" {
   with_server(() => {
     start_night(["D...."])
