@@ -2,7 +2,7 @@
 import json { Json }
 import ./far_work
 import ./floor { counts_strays, is_recorded, is_valid, CheckIn, Floor, Ignored }
-import ./order { is_sound, Order, Reason }
+import ./order { is_sound, Order, IdleReason }
 import ./paths
 import ./robot { RobotId }
 import ./seeds { Seed }
@@ -206,7 +206,7 @@ fn Plan.idle_order(self, worker: Worker, floor: Floor) -> Order {
   home
 }
 
-fn drive_to(dock: Cell, moves: paths.Distances, reason: Reason) -> Order {
+fn drive_to(dock: Cell, moves: paths.Distances, reason: IdleReason) -> Order {
   Order { action: :go_to_dock, reason, route: paths.path_to_start(moves, dock).reversed() }
 }
 
@@ -227,7 +227,7 @@ fn Plan.dock_toward_work(self, worker: Worker, floor: Floor, moves: paths.Distan
   far_work.next_dock(@survey, worker, moves, work)
 }
 
-fn Plan.why_idle(self, worker: Worker, floor: Floor, moves: paths.Distances) -> Reason {
+fn Plan.why_idle(self, worker: Worker, floor: Floor, moves: paths.Distances) -> IdleReason {
   if floor.shift is none { return :no_shift }
   work = @survey.is_work.cells_where((cell, _) => @survey.is_work_for(cell, worker))
   shortest_trip =

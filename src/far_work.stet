@@ -22,7 +22,7 @@ pub fn next_dock(survey: Survey, worker: Worker, approaches: Distances, work: [C
   usage = worker.usage
   last_trips =
     work.map(cell => Way { charge: usage.charge_for(2 * to_dock(survey, cell), 1), moves: 0, cell })
-  var ways = Heap.of(last_trips, is_better), is_unsearched = copy survey.is_open
+  var ways = Heap.of(last_trips, is_better), is_unsearched = copy survey.is_passable
   while ways.pop(is_better) is some(way) {
     if way.charge + usage.reserve_mwh > worker.reading.battery_mwh { break }
     if not is_unsearched.at(way.cell) { continue }

@@ -230,7 +230,7 @@ pub spec fn Floor.is_closed(self, cell: Cell, now: Moment) -> Bool {
 
 // Whether a robot may drive onto this cell. A wall, an obstacle, a stuck robot or an area that's
 // still closed blocks it, and nothing else.
-pub spec fn Floor.is_open(self, cell: Cell, now: Moment) -> Bool {
+pub spec fn Floor.is_passable(self, cell: Cell, now: Moment) -> Bool {
   (@grid.is_floor(cell) or @grid.is_dock(cell))
     and not @obstacles.has(cell)
     and every _, robot in @robots {
@@ -239,27 +239,28 @@ pub spec fn Floor.is_open(self, cell: Cell, now: Moment) -> Bool {
     and not @is_closed(cell, now)
 }
 
-pub fn Floor.open_cells(self, now: Moment) -> Layer<Bool> {
-  claim every cell: Cell { marks(result, cell) == @is_open(cell, now) }
+pub fn Floor.passable_cells(self, now: Moment) -> Layer<Bool> {
+  claim every cell: Cell { marks(result, cell) == @is_passable(cell, now) }
 
   is_closed = @closed_cells(now)
-  var is_open = @grid.tiles.map((cell, tile) => tile is not :wall and not is_closed.at(cell))
+  var is_passable = @grid.tiles.map((cell, tile) => tile is not :wall and not is_closed.at(cell))
   obstructed = @obstacles.keys() + @robots.filter_map((_, robot) => robot.stuck_at())
-  spec unobstructed = is_open
+  spec unobstructed = is_passable
   for done, blocked in obstructed {
     invariant every cell: Cell {
-      marks(is_open, cell) == (marks(unobstructed, cell) and not obstructed[..done].has(cell))
+      marks(is_passable, cell) == (marks(unobstructed, cell) and not obstructed[..done].has(cell))
     }
 
-    is_open.set(blocked, false)
+    is_passable.set(blocked, false)
   }
 
-  is_open
+  is_passable
 }
 
-// How far each cell is from the nearest open dock.
-pub fn Floor.moves_to_dock(self, is_open: Layer<Bool>) -> Distances {
-  paths.distances(is_open, is_open.cells_where((cell, open) => open and @grid.is_dock(cell)))
+// How far each cell is from the nearest passable dock.
+pub fn Floor.moves_to_dock(self, is_passable: Layer<Bool>) -> Distances {
+  docks = is_passable.cells_where((cell, passable) => passable and @grid.is_dock(cell))
+  paths.distances(is_passable, docks)
 }
 
 // The same, if only walls and these cells were in the way.

@@ -6,21 +6,21 @@ test "a cell is blocked by a wall, a closure, an obstacle or a stuck robot" {
   place(edit floor, 1, at(2, 0), status: :stuck, obstacles: [at(3, 0)])
   place(edit floor, 2, at(4, 0))
 
-  open_at_first = [true, false, false, false, true, true, false]
-  expect floor.open_cells(midnight).rows[0] == open_at_first
-  expect floor.open_cells(midnight + 10m).at(at(1, 0))
-  expect not marks(floor.open_cells(midnight), at(each(-1, 7), 0))
+  passable_at_first = [true, false, false, false, true, true, false]
+  expect floor.passable_cells(midnight).rows[0] == passable_at_first
+  expect floor.passable_cells(midnight + 10m).at(at(1, 0))
+  expect not marks(floor.passable_cells(midnight), at(each(-1, 7), 0))
 
   place(edit floor, 1, at(2, 0))
   floor.clear_obstacle(at(3, 0))
-  expect floor.open_cells(midnight).at(at(2, 0)) and floor.open_cells(midnight).at(at(3, 0))
+  expect floor.passable_cells(midnight).at(at(2, 0)) and floor.passable_cells(midnight).at(at(3, 0))
 }
 
 test "a closed dock is no way home" {
   var floor = floor_of(["D...D"])
-  expect floor.moves_to_dock(floor.open_cells(midnight)).at(at(1, 0)) == 1
+  expect floor.moves_to_dock(floor.passable_cells(midnight)).at(at(1, 0)) == 1
   shut(edit floor, at(0, 0))
-  expect floor.moves_to_dock(floor.open_cells(midnight)).at(at(1, 0)) == 3
+  expect floor.moves_to_dock(floor.passable_cells(midnight)).at(at(1, 0)) == 3
 }
 
 test "a new shift forgets the obstacles that haven't been seen for 12 hours" {

@@ -7,7 +7,7 @@ import ./dispatch { Answer }
 import ./floor { max_robots, CheckIn, Floor, Ignored }
 import ./grid { Cell }
 import ./order { Order }
-import ./reasons { Reason }
+import ./reasons { CellReason }
 import ./report { Finding, ReasonTotal, Report, Totals }
 import ./robot { any_surface, OrderMinutes, Reading, Robot, RobotId, Status, Usage }
 import ./room { Priority, Room, Surface, Surfaces }
@@ -339,9 +339,9 @@ fn Machine.has_charge_for(self, moves: Int) -> Bool {
 }
 
 // All that keeps a robot from cleaning a cell, if going there and on to a dock takes these moves.
-fn World.troubles(self, machine: Machine, cell: Cell, moves: Int) -> List<Reason> {
+fn World.troubles(self, machine: Machine, cell: Cell, moves: Int) -> List<CellReason> {
   if not machine.surfaces.has(@surface(cell)) { return [:wrong_surface] }
-  troubles: List<(Reason, Bool)> = [
+  troubles: List<(CellReason, Bool)> = [
     (:robot_stuck, machine.status == :stuck),
     (:robot_paused, machine.status == :paused),
     (:robot_removed, not @machines.any(other => other.id == machine.id)),
@@ -354,7 +354,7 @@ fn World.troubles(self, machine: Machine, cell: Cell, moves: Int) -> List<Reason
 }
 
 // `troubles` has an entry for each of the shift's robots that has a route to the cell.
-fn World.expect_true_reason(self, missed: Finding, troubles: Map<RobotId, List<Reason>>) {
+fn World.expect_true_reason(self, missed: Finding, troubles: Map<RobotId, List<CellReason>>) {
   reason = missed.reason else panic("a missed cell has a reason")
   if troubles.any((_, own) => own.is_empty()) {
     expect reason == if @held_up.has(missed.cell) { :was_closed } else { :out_of_time }
@@ -384,7 +384,8 @@ fn expect_summary_of(findings: [Finding], totals: Totals, reasons: [ReasonTotal]
   expect totals.cleaned == findings.count(finding => finding.outcome == :cleaned)
   expect totals.missed == findings.count(finding => finding.outcome == :missed)
   expect totals.unreachable == findings.count(finding => finding.outcome == :unreachable)
-  counts = Reason.all.map(reason => (reason, findings.count(finding => finding.reason == reason)))
+  counts =
+    CellReason.all.map(reason => (reason, findings.count(finding => finding.reason == reason)))
   expect reasons.map(total => (total.reason, Int(total.cells)))
     == counts.filter(count => count.1 > 0)
 }
@@ -427,7 +428,7 @@ fn World.expect_true_report(self) {
 
       @expect_true_reason(finding, Map.of_pairs(troubles))
     } else {
-      causes: List<(Reason, Bool)> = [
+      causes: List<(CellReason, Bool)> = [
         (:walled_off, not past_walls.has(cell)),
         (:closed, @is_closed(cell)),
         (:obstacle, @obstacles.has(cell)),
@@ -551,8 +552,8 @@ fn World.play(edit self, event: Event) {
     :pass_minutes(minutes) => @now += 1m * minutes
   }
 
-  is_open = @floor.open_cells(@now)
-  for cell in @cells() { expect is_open.at(cell) == @is_clear(cell) }
+  is_passable = @floor.passable_cells(@now)
+  for cell in @cells() { expect is_passable.at(cell) == @is_clear(cell) }
   @expect_true_holds()
 }
 

@@ -10,7 +10,7 @@ import ./room { Surface }
 pub type Action = clean | go_to_dock | wait
 
 // Why a robot has no work.
-pub type Reason =
+pub type IdleReason =
   | no_shift
   | not_ready
   | nothing_to_do
@@ -22,7 +22,7 @@ pub type Reason =
 
 pub data Order is Json {
   action: Action,
-  reason: Reason? = none,
+  reason: IdleReason? = none,
   territory: List<Cell> = [],
   clean: List<Cell> = [],  // the territory's dirty cells that this robot is to clean
   route: List<Cell> = [],  // from the robot's own cell to a dock, or empty if it's to stay put
@@ -34,7 +34,7 @@ pub spec fn is_known_route(route: [Cell], start: Cell, floor: Floor, now: Moment
     and route[0] == start
     and floor.grid.is_dock(route[route.size - 1])
     and every i in 1..route.size {
-      is_one_move(route[i - 1], route[i]) and floor.is_open(route[i], now)
+      is_one_move(route[i - 1], route[i]) and floor.is_passable(route[i], now)
     }
 }
 
@@ -65,7 +65,7 @@ pub spec fn gets_home(
 // The territory is in one piece, none of it is blocked, and it has all of the work in it.
 pub spec fn has_sound_territory(order: Order, floor: Floor, now: Moment) -> Bool {
   is_one_piece(order.territory)
-    and every cell in order.territory { floor.is_open(cell, now) }
+    and every cell in order.territory { floor.is_passable(cell, now) }
     and every cell in order.clean { order.territory.has(cell) and floor.grid.is_floor(cell) }
 }
 
@@ -105,10 +105,10 @@ pub fn Order.is_safe(
   if not @has_right_action() { return false }
   last = @route.last() else return @clean.is_empty()
   if @route[0] != reading.position or not floor.grid.is_dock(last) { return false }
-  is_open = floor.open_cells(now)
+  is_passable = floor.passable_cells(now)
   for i in 1..@route.size {
     if not @route[i - 1].neighbors().has(@route[i]) { return false }
-    if not marks(is_open, @route[i]) { return false }
+    if not marks(is_passable, @route[i]) { return false }
   }
 
   prove is_known_route(@route, reading.position, floor, now)
@@ -120,7 +120,7 @@ pub fn Order.is_safe(
     and @charge_used(usage) + reserve <= reading.battery_mwh
     and usage.water_needed(@clean.size) <= reading.water_ml
     and pieces.is_connected(@territory)
-    and @territory.all(cell => marks(is_open, cell))
+    and @territory.all(cell => marks(is_passable, cell))
     and @clean.all(cell => inside.has(cell) and floor.grid.is_floor(cell))
     and @clean.all(cell => surfaces.has(underfoot.at(cell)))
 }

@@ -56,7 +56,7 @@ test "work has to be on the route" {
   expect not is_allowed(there_and_back, [at(1, 1)])
 }
 
-test "a route has to lead from the robot to a dock, over open cells" {
+test "a route has to lead from the robot to a dock, over passable cells" {
   expect not is_allowed([at(0, 0)], [])
   expect not is_allowed([at(1, 0), at(2, 0)], [])
   expect not is_allowed([at(1, 0), at(1, 1), at(0, 0)], [])

@@ -10,25 +10,26 @@ pub spec fn is_within(moves: Distances, cell: Cell, limit: Int) -> Bool {
   moves.has(cell) and moves.at(cell) is some(own) and own <= limit
 }
 
-spec fn leads_on(moves: Distances, is_open: Layer<Bool>, from: Cell, own: Int) -> Bool {
+spec fn leads_on(moves: Distances, is_passable: Layer<Bool>, from: Cell, own: Int) -> Bool {
   every to: Cell {
-    if is_one_move(from, to) and marks(is_open, to) { is_within(moves, to, own + 1) }
+    if is_one_move(from, to) and marks(is_passable, to) { is_within(moves, to, own + 1) }
   }
 }
 
-// An open cell is at most one move further than a neighbor, so no way is shorter than `moves` says.
-pub spec fn misses_no_way(moves: Distances, is_open: Layer<Bool>) -> Bool {
+// A passable cell is at most a move further than a neighbor, so no way is shorter than
+// `moves` says.
+pub spec fn misses_no_way(moves: Distances, is_passable: Layer<Bool>) -> Bool {
   every cell: Cell {
-    if moves.has(cell) and moves.at(cell) is some(own) { leads_on(moves, is_open, cell, own) }
+    if moves.has(cell) and moves.at(cell) is some(own) { leads_on(moves, is_passable, cell, own) }
   }
 }
 
-// A start needn't be open, so a robot can drive off a cell that was closed under it.
-pub fn distances(is_open: Layer<Bool>, starts: [Cell]) -> Distances {
+// A start needn't be passable, so a robot can drive off a cell that was closed under it.
+pub fn distances(is_passable: Layer<Bool>, starts: [Cell]) -> Distances {
   claim every start in starts { is_within(result, start, 0) }
-  claim misses_no_way(result, is_open)
+  claim misses_no_way(result, is_passable)
 
-  var found: Distances = is_open.map((_, _) => none)
+  var found: Distances = is_passable.map((_, _) => none)
   for start in starts {
     invariant every cell: Cell {
       if found.has(cell) and found.at(cell) is some(own) { own == 0 and starts.has(cell) }
@@ -42,7 +43,8 @@ pub fn distances(is_open: Layer<Bool>, starts: [Cell]) -> Distances {
     // The search has gone on from each cell that it has found, except for those on its edge.
     invariant every cell: Cell {
       if found.has(cell) and found.at(cell) is some(own) {
-        own <= moves and (leads_on(found, is_open, cell, own) or (own == moves and edge.has(cell)))
+        own <= moves
+          and (leads_on(found, is_passable, cell, own) or (own == moves and edge.has(cell)))
       }
     }
 
@@ -51,7 +53,7 @@ pub fn distances(is_open: Layer<Bool>, starts: [Cell]) -> Distances {
       invariant every other: Cell {
         if found.has(other) and found.at(other) is some(own) {
           own <= moves
-            and (leads_on(found, is_open, other, own)
+            and (leads_on(found, is_passable, other, own)
               or (own == moves - 1 and edge[done..].has(other))
               or (own == moves and next_edge.has(other)))
         }
@@ -62,7 +64,7 @@ pub fn distances(is_open: Layer<Bool>, starts: [Cell]) -> Distances {
       around = cell.neighbors()
       for tried, next in around {
         invariant every i in 0..tried {
-          if marks(is_open, around[i]) { is_within(found, around[i], moves) }
+          if marks(is_passable, around[i]) { is_within(found, around[i], moves) }
         }
 
         invariant every other in earlier_edge { next_edge.has(other) }
@@ -73,7 +75,7 @@ pub fn distances(is_open: Layer<Bool>, starts: [Cell]) -> Distances {
           }
         }
 
-        if marks(is_open, next) and found.at(next) is none {
+        if marks(is_passable, next) and found.at(next) is none {
           found.set(next, moves)
           next_edge.push(next)
         }
@@ -101,25 +103,30 @@ pub fn path_to_start(moves: Distances, from: Cell) -> List<Cell> {
   path
 }
 
-spec fn is_way(route: [Cell], is_open: Layer<Bool>) -> Bool {
+spec fn is_way(route: [Cell], is_passable: Layer<Bool>) -> Bool {
   every i in 1..route.size {
-    is_one_move(route[i - 1], route[i]) and marks(is_open, route[i])
+    is_one_move(route[i - 1], route[i]) and marks(is_passable, route[i])
   }
 }
 
-pub proof fn bounds_way_there(moves: Distances, is_open: Layer<Bool>, route: [Cell], step: Int) {
-  require 0 <= step < route.size, is_way(route, is_open), misses_no_way(moves, is_open)
+pub proof fn bounds_way_there(
+  moves: Distances,
+  is_passable: Layer<Bool>,
+  route: [Cell],
+  step: Int,
+) {
+  require 0 <= step < route.size, is_way(route, is_passable), misses_no_way(moves, is_passable)
   require is_within(moves, route[0], 0)
   claim is_within(moves, route[step], step)
 
-  if step > 0 { bounds_way_there(moves, is_open, route, step - 1) }
+  if step > 0 { bounds_way_there(moves, is_passable, route, step - 1) }
 }
 
-pub proof fn bounds_way_back(moves: Distances, is_open: Layer<Bool>, route: [Cell], step: Int) {
-  require 0 <= step < route.size, is_way(route, is_open), misses_no_way(moves, is_open)
-  require marks(is_open, route[step]), is_within(moves, route[route.size - 1], 0)
+pub proof fn bounds_way_back(moves: Distances, is_passable: Layer<Bool>, route: [Cell], step: Int) {
+  require 0 <= step < route.size, is_way(route, is_passable), misses_no_way(moves, is_passable)
+  require marks(is_passable, route[step]), is_within(moves, route[route.size - 1], 0)
   claim is_within(moves, route[step], route.size - 1 - step)
   decreases route.size - step
 
-  if step < route.size - 1 { bounds_way_back(moves, is_open, route, step + 1) }
+  if step < route.size - 1 { bounds_way_back(moves, is_passable, route, step + 1) }
 }

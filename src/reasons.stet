@@ -7,29 +7,29 @@ import ./shift { Shift }
 import ./survey { Survey, Worker }
 
 // Where several robots could be the reason for a missed cell, the earliest row here wins.
-pub table Reason   | is_reachable: Bool | explanation: Literal {
-  walled_off       | false              | "The map has no way to it from a dock."
-  closed           | false              | "It was in a closed area."
-  obstacle         | false              | "An obstacle was on it."
-  behind_closure   | false              | "Closed areas cut it off from every dock."
-  behind_obstacle  | false              | "Obstacles cut it off from every dock."
-  blocked_by_robot | false              | "A stuck robot was on it, or cut it off from every dock."
-  was_closed       | true               | "It was closed or cut off for part of the shift."
-  out_of_time      | true               | "A robot could still have cleaned it when the shift ended."
-  robot_stuck      | true               | "A robot that could have got to it was stuck."
-  robot_removed    | true               | "A robot that could have cleaned it was taken out of service."
-  robot_silent     | true               | "A robot that could have cleaned it stopped checking in."
-  robot_paused     | true               | "A robot that could have cleaned it was paused."
-  no_water         | true               | "The robots lacked the water to clean it."
-  low_battery      | true               | "The robots lacked the charge to clean it and get back to a dock."
-  wrong_surface    | true               | "The robots that could get to it can't clean its surface."
-  no_robot         | true               | "No robot on the shift had a route to it."
+pub table CellReason | is_reachable: Bool | explanation: Literal {
+  walled_off         | false              | "The map has no way to it from a dock."
+  closed             | false              | "It was in a closed area."
+  obstacle           | false              | "An obstacle was on it."
+  behind_closure     | false              | "Closed areas cut it off from every dock."
+  behind_obstacle    | false              | "Obstacles cut it off from every dock."
+  blocked_by_robot   | false              | "A stuck robot was on it, or cut it off from every dock."
+  was_closed         | true               | "It was closed or cut off for part of the shift."
+  out_of_time        | true               | "A robot could still have cleaned it when the shift ended."
+  robot_stuck        | true               | "A robot that could have got to it was stuck."
+  robot_removed      | true               | "A robot that could have cleaned it was taken out of service."
+  robot_silent       | true               | "A robot that could have cleaned it stopped checking in."
+  robot_paused       | true               | "A robot that could have cleaned it was paused."
+  no_water           | true               | "The robots lacked the water to clean it."
+  low_battery        | true               | "The robots lacked the charge to clean it and get back to a dock."
+  wrong_surface      | true               | "The robots that could get to it can't clean its surface."
+  no_robot           | true               | "No robot on the shift had a route to it."
 }
 
-pub Reason is Json
+pub CellReason is Json
 
 // A reason, and the robot that it's about.
-pub data Cause { reason: Reason, robot: RobotId? = none }
+pub data Cause { reason: CellReason, robot: RobotId? = none }
 
 // Returns what would explain each cell's not having been cleaned by now.
 pub fn causes(floor: Floor, shift: Shift, now: Moment) -> Layer<Cause> {
@@ -90,7 +90,7 @@ table robot_reason(
   has_water: Bool,
   can_afford: Bool,
   is_removed: Bool,
-) -> Reason {
+) -> CellReason {
   false | _                      | _     | _     | _    => :wrong_surface
   _     | :stuck                 | _     | _     | _    => :robot_stuck
   _     | _                      | false | _     | _    => :no_water

@@ -3,7 +3,7 @@ import json { Json }
 import ./closure { Closure }
 import ./floor { Floor }
 import ./grid { Cell, Grid, Layer }
-import ./reasons { Cause, Reason }
+import ./reasons { Cause, CellReason }
 import ./robot { RobotId }
 import ./room { Priority, Room, Surface }
 import ./shift { Progress, Shift }
@@ -15,10 +15,10 @@ pub table Outcome | symbol: Char {
 }
 
 // `robot` is the one that cleaned the cell, or that the reason is about.
-pub data Finding { cell: Cell, outcome: Outcome, reason: Reason?, robot: RobotId? }
+pub data Finding { cell: Cell, outcome: Outcome, reason: CellReason?, robot: RobotId? }
 
 pub data Totals { floor_cells: Size, cleaned: Size, missed: Size, unreachable: Size }
-pub data ReasonTotal { reason: Reason, cells: Size, explanation: Text }
+pub data ReasonTotal { reason: CellReason, cells: Size, explanation: Text }
 pub data RobotTotal { id: RobotId, name: Text, cleaned: Size }
 pub data Summary { totals: Totals, reasons: List<ReasonTotal> }
 
@@ -131,7 +131,7 @@ fn totals_of(cells: [Finding]) -> Totals {
 }
 
 fn reason_totals(cells: [Finding]) -> List<ReasonTotal> {
-  Reason.all.filter_map(reason => {
+  CellReason.all.filter_map(reason => {
     count = cells.count(finding => finding.reason == reason)
     if count == 0 { return none }
     ReasonTotal { reason, cells: count, explanation: "{reason.explanation}" }

@@ -91,7 +91,7 @@ fn new_seed(survey: Survey, work: [Cell], worker: Worker, earlier: [Seed]) -> Se
     return none
   }
 
-  gaps = paths.distances(survey.is_open, taken)
+  gaps = paths.distances(survey.is_passable, taken)
   work_gaps =
     work.filter_map(cell => if survey.is_work_for(cell, worker) { gaps.at(cell) } else { none })
   room = room_needed(work_gaps, earlier)

@@ -25,7 +25,7 @@ pub fn Worker.capacity(self) -> Int {
 }
 
 pub data Survey {
-  is_open: Layer<Bool>,
+  is_passable: Layer<Bool>,
   is_work: Layer<Bool>,  // whether a cell is dirty, and has a route to a dock
   surfaces: Layer<Surface>,
   priorities: Layer<Priority>,
@@ -36,17 +36,17 @@ pub data Survey {
 }
 
 pub fn Survey.new(floor: Floor, now: Moment, asking: RobotId? = none) -> Survey {
-  is_open = floor.open_cells(now)
-  moves_to_dock = floor.moves_to_dock(is_open)
+  is_passable = floor.passable_cells(now)
+  moves_to_dock = floor.moves_to_dock(is_passable)
   is_work = moves_to_dock.map((cell, moves) => moves is not none and floor.is_dirty(cell))
   workers = floor.robots.filter_map((id, robot) => {
     if robot.condition(now) is not :ready { return none }
     Worker { id, usage: robot.usage, surfaces: robot.surfaces, reading: try robot.reading }
   })
 
-  holders = is_open.map((cell, _) => floor.holder(cell, now))
+  holders = is_passable.map((cell, _) => floor.holder(cell, now))
   (surfaces, priorities) = (floor.surfaces(), floor.priorities())
-  Survey { is_open, is_work, surfaces, priorities, moves_to_dock, workers, holders, asking }
+  Survey { is_passable, is_work, surfaces, priorities, moves_to_dock, workers, holders, asking }
 }
 
 pub fn Survey.is_work_for(self, cell: Cell, worker: Worker) -> Bool {
@@ -60,10 +60,10 @@ pub fn Survey.keeper(self, cell: Cell) -> RobotId? {
 }
 
 pub fn Survey.is_available(self, cell: Cell, to: RobotId) -> Bool {
-  @is_open.has(cell) and @is_open.at(cell) and (@keeper(cell) else to) == to
+  @is_passable.has(cell) and @is_passable.at(cell) and (@keeper(cell) else to) == to
 }
 
-pub fn Survey.moves_from(self, cell: Cell) -> Distances { paths.distances(@is_open, [cell]) }
+pub fn Survey.moves_from(self, cell: Cell) -> Distances { paths.distances(@is_passable, [cell]) }
 
 // The moves that it takes to drive to a cell and on to a dock, given a robot's `moves_from`.
 pub fn Survey.trip(self, approaches: Distances, cell: Cell) -> Int? {

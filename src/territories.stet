@@ -21,8 +21,8 @@ pub fn Territories.cells_of(self, id: RobotId) -> List<Cell> {
 pub fn draw(survey: Survey) -> Territories {
   chosen = seeds.choose(survey)
   var land = Land {
-    owners: survey.is_open.map((_, _) => none),
-    reached_from: survey.is_open.map((_, _) => none),
+    owners: survey.is_passable.map((_, _) => none),
+    reached_from: survey.is_passable.map((_, _) => none),
   }
 
   var growers = chosen.map(seed => {

@@ -6,7 +6,7 @@ import ./access { Person }
 import ./dispatch
 import ./floor { max_robots, Floor }
 import ./grid { Cell, Layer }
-import ./order { Action, Reason }
+import ./order { Action, IdleReason }
 import ./robot { RobotId }
 import ./state { database }
 
@@ -18,7 +18,7 @@ data TerritoryView is Json {
   robot: RobotId,
   symbol: Text,
   action: Action,
-  reason: Reason?,
+  reason: IdleReason?,
   cells_to_clean: Size,
   estimated_mwh: Int,
   cells: List<Cell>,
@@ -65,10 +65,10 @@ fn view(floor: Floor, now: Moment) -> DivisionView {
     })
   }
 
-  is_open = floor.open_cells(now)
+  is_passable = floor.passable_cells(now)
   picture = floor.grid.draw((cell, tile) => {
     if tile is :wall { return tile.symbol }
-    if not is_open.at(cell) { return '!' }
+    if not is_passable.at(cell) { return '!' }
     if floor.shift?.is_cleaned(cell) == true { return '-' }
     if tile is :dock { tile.symbol } else { symbols.at(cell) else tile.symbol }
   })

@@ -18,7 +18,7 @@ spec fn can_clean_by(route: [Cell], cell: Cell, worker: Worker, floor: Floor, no
   Worker { usage, reading, .. } = worker
   is_known_route(route, reading.position, floor, now)
     and route.has(cell)
-    and floor.is_open(cell, now)
+    and floor.is_passable(cell, now)
     and reading.battery_mwh - (route.size - 1) * usage.drive_mwh - usage.clean_mwh
       >= usage.reserve_mwh
     and usage.water_ml <= reading.water_ml
@@ -65,9 +65,9 @@ pub fn is_most_urgent(order: Order, worker: Worker, floor: Floor, now: Moment) -
   })
 
   if passed_over.is_empty() { return true }
-  is_open = floor.open_cells(now)
-  approaches = paths.distances(is_open, [worker.reading.position])
-  moves_to_dock = floor.moves_to_dock(is_open)
+  is_passable = floor.passable_cells(now)
+  approaches = paths.distances(is_passable, [worker.reading.position])
+  moves_to_dock = floor.moves_to_dock(is_passable)
   prove every cell: Cell {
     every route: List<Cell> {
       if can_clean_by(route, cell, worker, floor, now) {
@@ -78,8 +78,8 @@ pub fn is_most_urgent(order: Order, worker: Worker, floor: Floor, now: Moment) -
     }
   } by {
     if can_clean_by(route, cell, worker, floor, now) and route.find(cell) is some(step) {
-      bounds_way_there(approaches, is_open, route, step)
-      bounds_way_back(moves_to_dock, is_open, route, step)
+      bounds_way_there(approaches, is_passable, route, step)
+      bounds_way_back(moves_to_dock, is_passable, route, step)
     }
   }
 

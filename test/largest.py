@@ -71,13 +71,13 @@ def run_night():
 
     call("start shift", "POST", "/floors/hall/shifts")
     call("close", "POST", "/floors/hall/closures", {"area": {"x": 9, "y": 9}, "note": "wet"})
-    open_cells = SIDE * SIDE - 1 - CLOSURES
+    passable_cells = SIDE * SIDE - 1 - CLOSURES
 
     # One robot is given the whole floor, and gives most of it up once the others have arrived.
-    assert len(check_in(tokens[0], 1)["order"]["clean"]) == open_cells
+    assert len(check_in(tokens[0], 1)["order"]["clean"]) == passable_cells
     for token in tokens[1:]:
         assert check_in(token, 1)["order"]["reason"] == "nothing_to_do"
-    assert len(check_in(tokens[0], 2)["order"]["clean"]) < open_cells / 8
+    assert len(check_in(tokens[0], 2)["order"]["clean"]) < passable_cells / 8
 
     with ThreadPoolExecutor(ROBOTS) as pool:
         answers = list(pool.map(lambda token: check_in(token, 3, "32 check-ins at once"), tokens))
@@ -90,7 +90,7 @@ def run_night():
         robot = call("change minutes", "PATCH", f"/floors/hall/robots/{robot_id}", change)
         assert robot["order_minutes"] == change["order_minutes"] and robot["condition"] == "ready"
     assert len(call("territories", "GET", "/floors/hall/territories")["territories"]) == ROBOTS
-    assert call("report", "GET", "/floors/hall/report")["totals"]["missed"] == open_cells
+    assert call("report", "GET", "/floors/hall/report")["totals"]["missed"] == passable_cells
 
     # The one robot that's left gets none of the cells that the others still hold.
     for robot_id in range(2, ROBOTS + 1):
