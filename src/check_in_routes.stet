@@ -6,7 +6,7 @@ import server/http { Request, Response, SignedIn }
 import server/saved_state { Tx }
 import server/verbs { Verbs }
 import ./access { Person }
-import ./dispatch { can_be_followed, is_urgent_enough, lasts_its_minutes, Answer }
+import ./dispatch { can_be_followed, leaves_no_better_work, lasts_its_minutes, Answer }
 import ./floor { counts_strays, is_recorded, is_valid, BadCheckIn, CheckIn, Floor }
 import ./grid { Cell }
 import ./order { Order }
@@ -110,7 +110,7 @@ fn record_and_answer(
       and is_recorded(new.received(tx.now), robot_id, was, saved)
       and any sent: Answer {
         can_be_followed(sent, saved, robot_id, tx.now)
-          and is_urgent_enough(sent, saved, robot_id, tx.now)
+          and leaves_no_better_work(sent, saved, robot_id, tx.now)
           and lasts_its_minutes(sent, saved, robot_id, tx.now)
           and counts_strays(sent.ignored, new.received(tx.now), saved.grid)
           and identical(result, http.json_of(200, sent))

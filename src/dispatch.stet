@@ -9,7 +9,7 @@ import ./seeds { Seed }
 import ./survey { Survey, Worker }
 import ./territories { Territories }
 import ./tours
-import ./urgency { is_most_urgent, puts_urgent_first }
+import ./better_work { finds_no_better_work, no_better_work_is_open }
 import ./grid { Cell }
 
 pub data Answer is Json {
@@ -24,7 +24,7 @@ pub data Answer is Json {
 pub const stand_by = Order { action: :wait, reason: :planning_failed }
 
 // Records a robot's check-in, and answers with the order that `plan` proposes, if that's safe and
-// passes over no work that's more urgent.
+// no better work is open to the robot, which includes any work at all if it would be left idle.
 pub fn check_in(
   edit floor: Floor,
   id: RobotId,
@@ -35,7 +35,7 @@ pub fn check_in(
   claim succeeds == is_valid(news, id, old floor)
   claim if succeeds { is_recorded(news, id, old floor, floor) } else { identical(floor, old floor) }
   claim if succeeds { can_be_followed(result, floor, id, news.reading.at) }
-  claim if succeeds { is_urgent_enough(result, floor, id, news.reading.at) }
+  claim if succeeds { leaves_no_better_work(result, floor, id, news.reading.at) }
   claim if succeeds { lasts_its_minutes(result, floor, id, news.reading.at) }
   claim if succeeds { counts_strays(result.ignored, news, floor.grid) }
 
@@ -53,7 +53,7 @@ pub fn check_in(
   robot = floor.robots.get(id) else panic("the robot is on this floor")
   worker = Worker { id, usage: robot.usage, surfaces: robot.surfaces, reading: news.reading }
   safe = checked(plan(floor, worker), worker, floor, now)
-  order = if is_most_urgent(safe, worker, floor, now) { safe } else { stand_by }
+  order = if finds_no_better_work(safe, worker, floor, now) { safe } else { stand_by }
   floor.give(id, order.territory, now)
   dock = if order.action is :go_to_dock { order.route.last() } else { none }
   floor.note_drive(id, from: news.reading.position, to: dock)
@@ -100,10 +100,10 @@ pub spec fn lasts_its_minutes(answer: Answer, floor: Floor, id: RobotId, now: Mo
 }
 
 // This only has to hold when the order is first given, and not for a retry.
-pub spec fn is_urgent_enough(answer: Answer, floor: Floor, id: RobotId, now: Moment) -> Bool {
+pub spec fn leaves_no_better_work(answer: Answer, floor: Floor, id: RobotId, now: Moment) -> Bool {
   floor.robots.get(id) is some(robot)
     and robot.reading is some(reading)
-    and puts_urgent_first(
+    and no_better_work_is_open(
       answer.order,
       Worker { id, usage: robot.usage, surfaces: robot.surfaces, reading },
       floor,

@@ -203,7 +203,7 @@ fn World.expect_sound_order(self, i: Int) {
   expect flood(order.territory.first_items(1), cell => territory.has(cell)).size
     == order.territory.size
   expect order.territory.all(cell => @is_clear(cell))
-  @expect_most_urgent(@machines[i], order, @holders())
+  @expect_best_work(@machines[i], order, @holders())
   @expect_not_stranded(@machines[i], order, @holders())
   expect order.clean.is_empty() or (@shift is not none and status == :ready)
   expect (order.action == :clean) == (order.clean.size > 0)
@@ -250,7 +250,7 @@ fn World.open_priorities(self, machine: Machine, holders: Map<Cell, RobotId>) ->
 
 // The robot is only idle if no cell is open to it. The order cleans all of its territory that has
 // the highest open priority, and nothing else.
-fn World.expect_most_urgent(self, machine: Machine, order: Order, holders: Map<Cell, RobotId>) {
+fn World.expect_best_work(self, machine: Machine, order: Order, holders: Map<Cell, RobotId>) {
   open = @open_priorities(machine, holders)
   expect order.action == :clean or open.is_empty()
   expect order.clean == order.territory.filter(
@@ -589,7 +589,7 @@ fn World.expect_true_holds(self) {
   for (worker, order) in view {
     machine =
       @machines.first_where(machine => machine.id == worker.id) else panic("it's in service")
-    @expect_most_urgent(machine, order, taken)
+    @expect_best_work(machine, order, taken)
     @expect_not_stranded(machine, order, taken)
   }
 }

@@ -1,5 +1,6 @@
-// The check that an order doesn't pass over more urgent work. Like `Order.is_safe`, it doesn't
-// trust the planner, so it goes by the floor and not by a survey.
+// The check that no better work is open to a robot than its order gives it. Work of a higher
+// priority is better, and any work is better than none. Like `Order.is_safe`, this doesn't trust
+// the planner, so it goes by the floor and not by a survey.
 import ./floor { Floor }
 import ./grid { Cell }
 import ./order { is_known_route, Order }
@@ -29,26 +30,32 @@ spec fn leaves_idle(order: Order, worker: Worker) -> Bool {
   order.clean.is_empty() and worker.reading.status is :ready and order.reason != :planning_failed
 }
 
-spec fn outranks(cell: Cell, order: Order, worker: Worker, floor: Floor) -> Bool {
+// Cleaning this cell would be better than following the order.
+spec fn is_better_work(cell: Cell, order: Order, worker: Worker, floor: Floor) -> Bool {
   leaves_idle(order, worker)
     or any given in order.clean { floor.priority(cell).urgency > floor.priority(given).urgency }
 }
 
 // No cell that's open to the robot has a higher priority than one that it's told to clean. If it's
 // left idle, no cell is open to it at all.
-pub spec fn puts_urgent_first(order: Order, worker: Worker, floor: Floor, now: Moment) -> Bool {
+pub spec fn no_better_work_is_open(
+  order: Order,
+  worker: Worker,
+  floor: Floor,
+  now: Moment,
+) -> Bool {
   every cell: Cell {
-    if is_free_work(cell, worker, floor, now) and outranks(cell, order, worker, floor) {
+    if is_free_work(cell, worker, floor, now) and is_better_work(cell, order, worker, floor) {
       every route: List<Cell> { not can_clean_by(route, cell, worker, floor, now) }
     }
   }
 }
 
-pub fn is_most_urgent(order: Order, worker: Worker, floor: Floor, now: Moment) -> Bool {
+pub fn finds_no_better_work(order: Order, worker: Worker, floor: Floor, now: Moment) -> Bool {
   require order.clean.all(cell => floor.grid.is_floor(cell))
-  claim if result { puts_urgent_first(order, worker, floor, now) }
+  claim if result { no_better_work_is_open(order, worker, floor, now) }
   claim result or any cell: Cell {
-    is_free_work(cell, worker, floor, now) and outranks(cell, order, worker, floor)
+    is_free_work(cell, worker, floor, now) and is_better_work(cell, order, worker, floor)
   }
 
   (surfaces, priorities) = (floor.surfaces(), floor.priorities())

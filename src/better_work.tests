@@ -21,7 +21,7 @@ fn is_allowed(
 ) -> Bool {
   reading = reading_of(edit floor, 1, at(0, 0), battery_mwh, 99, :ready)
   order = Order { action: :clean, clean: along_top(columns) }
-  is_most_urgent(order, Worker { id: 1, usage, surfaces, reading }, floor, midnight)
+  finds_no_better_work(order, Worker { id: 1, usage, surfaces, reading }, floor, midnight)
 }
 
 test "all of an order's work has to have the highest priority that's open" {
