@@ -5,7 +5,8 @@ import ./floor { Floor }
 import ./grid { Cell }
 import ./order { is_known_route, Order }
 import ./paths { bounds_way_back, bounds_way_there, is_within }
-import ./survey { Worker }
+import ./survey
+import ./worker { Worker }
 
 // The cell is dirty, on the robot's surfaces and held by no other robot.
 spec fn is_free_work(cell: Cell, worker: Worker, floor: Floor, now: Moment) -> Bool {

@@ -3,6 +3,7 @@ import ./room { Surface }
 import ./samples {
   add_room, along_top, at, midnight, place, reading_of, rectangle, running, shut, usage,
 }
+import ./worker { Worker }
 
 // (1, 0) is low, (2, 0) is normal and (3, 0) is high and carpet.
 fn three_priorities() -> Floor {

@@ -6,13 +6,15 @@ import server/http { Request, Response, SignedIn }
 import server/saved_state { Tx }
 import server/verbs { Verbs }
 import ./access { Person }
-import ./dispatch { can_be_followed, leaves_no_better_work, lasts_its_minutes, Answer }
+import ./dispatch { can_be_followed, lasts_its_minutes, leaves_no_better_work, Answer }
 import ./floor { counts_strays, is_recorded, is_valid, BadCheckIn, CheckIn, Floor }
 import ./grid { Cell }
 import ./order { Order }
+import ./planner/plan
 import ./robot { Amount, Reading, Status }
 import ./state { database, State }
-import ./survey { Worker }
+import ./survey
+import ./worker { Worker }
 
 pub fn add_routes(edit router: http.Router<Text>) {
   // This is room for every cell of the largest floor.
@@ -56,14 +58,14 @@ fn refusal(bad: BadCheckIn) -> error.Error {
 }
 
 fn check_in(caller: SignedIn<Text>, request: Request, new: NewCheckIn) -> Response {
-  check_in_with(caller, request, new, dispatch.propose)
+  check_in_with(caller, request, new, plan.propose)
 }
 
 pub fn check_in_with(
   caller: SignedIn<Text>,
   request: Request,
   new: NewCheckIn,
-  plan: concurrent fn(Floor, Worker) -> Order,
+  propose: concurrent fn(Floor, Worker) -> Order,
 ) -> Response {
   // No answer is sent unless the store has saved a change, or had it already.
   claim if succeeds {
@@ -77,7 +79,7 @@ pub fn check_in_with(
     database.write(
       request,
       caller,
-      (state, tx) => record_and_answer(edit state, edit tx, new, plan),
+      (state, tx) => record_and_answer(edit state, edit tx, new, propose),
     )
   }) catch tasks.StopReport(_) {
     // A planner that panics or runs away undoes its whole change, so save the news without it.
@@ -100,7 +102,7 @@ fn record_and_answer(
   edit state: State,
   edit tx: Tx,
   new: NewCheckIn,
-  plan: fn(Floor, Worker) -> Order,
+  propose: fn(Floor, Worker) -> Order,
 ) -> Response {
   // The news is in the row that's saved, and the reply is an answer that suits that row.
   claim if succeeds {
@@ -126,7 +128,7 @@ fn record_and_answer(
 
   (name, id) = access.calling_robot(state, tx.user_id, tx.role)
   var floor = state.floor(name)
-  answer = dispatch.check_in(edit floor, id, new.received(tx.now), plan) catch bad {
+  answer = dispatch.check_in(edit floor, id, new.received(tx.now), propose) catch bad {
     fail refusal(bad)
   }
 

@@ -1,4 +1,4 @@
-import ./grid { Cell }
+import ./planner/plan { propose }
 import ./robot { Amount, Reading, Status }
 import ./room { Priority }
 import ./samples {

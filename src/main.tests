@@ -6,6 +6,7 @@ import ./check_in_routes { NewCheckIn }
 import ./dispatch
 import ./floor { CheckIn }
 import ./order { Order }
+import ./planner/plan { propose }
 import ./robot { Reading }
 import ./scenes/steps { supervisor_token }
 
@@ -55,7 +56,7 @@ fn check_in_without_counts(
     var floor = state.floor("ground")
     NewCheckIn { sequence, position, battery_mwh, water_ml, status, .. } = new
     reading = Reading { sequence, at: tx.now, position, battery_mwh, water_ml, status }
-    answer = dispatch.check_in(edit floor, 1, CheckIn { reading }, dispatch.propose) catch _ {
+    answer = dispatch.check_in(edit floor, 1, CheckIn { reading }, propose) catch _ {
       panic("the test's check-in is valid")
     }
 

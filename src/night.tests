@@ -7,6 +7,7 @@ import ./dispatch { Answer }
 import ./floor { max_robots, CheckIn, Floor, Ignored }
 import ./grid { Cell }
 import ./order { Order }
+import ./planner/plan { propose }
 import ./reasons { CellReason }
 import ./report { Finding, ReasonTotal, Report, Totals }
 import ./robot { any_surface, OrderMinutes, Reading, Robot, RobotId, Status, Usage }
@@ -160,7 +161,7 @@ fn World.check_in(edit self, i: Int, cleaned: List<Cell> = [], obstacles: List<C
   reading = Reading { sequence, at: @now, position, battery_mwh: battery, water_ml: water, status }
   news = CheckIn { reading, cleaned, shift: @machines[i].named_shift(), obstacles }
   var twin = copy @floor
-  answer = dispatch.check_in(edit @floor, id, news, dispatch.propose)
+  answer = dispatch.check_in(edit @floor, id, news, propose)
   expect answer.shift == @shift and answer.valid_until == @now + 1m * minutes
   for cell in real_cleaned { expect @floor.shift?.cleaned_by(cell) == @cleaned.get(cell) }
   expect answer.ignored.cleaned == cleaned.count(cell => @symbol(cell) != '.')
@@ -170,14 +171,14 @@ fn World.check_in(edit self, i: Int, cleaned: List<Cell> = [], obstacles: List<C
   if minutes != 5 {
     var with_five = copy twin
     with_five.set_order_minutes(id, 5)
-    expect dispatch.check_in(edit with_five, id, news, dispatch.propose)
+    expect dispatch.check_in(edit with_five, id, news, propose)
       == Answer { ..answer, valid_until: @now + 5m }
   }
 
   // Apart from those counts, it's recorded and answered as if its stray cells had been left out.
   real_news = CheckIn { ..news, cleaned: real_cleaned, obstacles: real_obstacles }
   if real_news != news {
-    expect dispatch.check_in(edit twin, id, real_news, dispatch.propose)
+    expect dispatch.check_in(edit twin, id, real_news, propose)
       == Answer { ..answer, ignored: Ignored { cleaned: 0, obstacles: 0 } }
     expect twin == @floor
   }

@@ -4,7 +4,8 @@ import ./floor { Floor }
 import ./grid { Cell, Layer }
 import ./robot { Condition, RobotId }
 import ./shift { Shift }
-import ./survey { Survey, Worker }
+import ./survey { Survey }
+import ./worker { Worker }
 
 // Where several robots could be the reason for a missed cell, the earliest row here wins.
 pub table CellReason | is_reachable: Bool | explanation: Literal {

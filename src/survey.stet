@@ -1,28 +1,10 @@
-// A floor as it stands at one moment, in the form that planning needs.
+// A floor as it stands at one moment, in the form that the planner and a report's reasons need.
 import ./floor { Floor }
 import ./grid { Cell, Layer }
 import ./paths { Distances }
-import ./robot { Reading, RobotId, Usage }
-import ./room { Priority, Surface, Surfaces }
-
-// A robot that's ready for work.
-pub data Worker { id: RobotId, usage: Usage, surfaces: Surfaces, reading: Reading }
-
-pub fn Worker.has_water_for(self, cells: Int) -> Bool {
-  @usage.water_needed(cells) <= @reading.water_ml
-}
-
-pub fn Worker.can_afford(self, moves: Int, cells: Int) -> Bool {
-  @usage.charge_for(moves, cells) + @usage.reserve_mwh <= @reading.battery_mwh
-    and @has_water_for(cells)
-}
-
-// About how many cells it could clean if they were right beside a dock.
-pub fn Worker.capacity(self) -> Int {
-  spare = max(@reading.battery_mwh - @usage.reserve_mwh, 0)
-  by_charge = spare / (2 * @usage.drive_mwh + @usage.clean_mwh)
-  if @usage.water_ml == 0 { by_charge } else { min(by_charge, @reading.water_ml / @usage.water_ml) }
-}
+import ./robot { RobotId }
+import ./room { Priority, Surface }
+import ./worker { Worker }
 
 pub data Survey {
   is_passable: Layer<Bool>,
@@ -30,7 +12,7 @@ pub data Survey {
   surfaces: Layer<Surface>,
   priorities: Layer<Priority>,
   moves_to_dock: Distances,
-  workers: List<Worker>,
+  workers: List<Worker>,  // the robots that are ready
   holders: Layer<RobotId?>,
   asking: RobotId?,  // the robot that's checking in, whose cells can be shared out again
 }

@@ -1,5 +1,5 @@
-import ./paths
-import ./samples { at }
+import ../paths
+import ../samples { at }
 
 test "a room is swept in rows, with no wasted move" {
   room = Layer { rows: List.filled(3, List.filled(2, true)) }

@@ -1,5 +1,5 @@
-import ./floor { Floor }
-import ./samples { add_robot_for, add_room, at, midnight, place, rectangle, running, shut }
+import ../floor { Floor }
+import ../samples { add_robot_for, add_room, at, midnight, place, rectangle, running, shut }
 
 // Shows each cell's owner by its id.
 fn picture(floor: Floor, now: Moment = midnight) -> List<Text> {

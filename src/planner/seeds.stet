@@ -1,9 +1,10 @@
 // Chooses the cell that each robot's territory grows from.
-import ./grid { Cell }
-import ./robot { RobotId }
-import ./room { Priority }
-import ./survey { Survey, Worker }
-import ./paths
+import ../grid { Cell }
+import ../paths
+import ../robot { RobotId }
+import ../room { Priority }
+import ../survey { Survey }
+import ../worker { Worker }
 
 // `trip` is the moves that it takes to drive to the cell, and from there to a dock.
 pub data Seed { worker: Worker, cell: Cell, trip: Int }

@@ -3,9 +3,10 @@
 // A drive that crosses from one cell to the next is at least as long as the ways from those two to
 // their nearest docks, plus that move, and there's a drive of just that length between those docks.
 // So one search of the cells finds every chain of drives, however many docks there are.
-import ./grid { marks, Cell }
-import ./paths { Distances }
-import ./survey { Survey, Worker }
+import ../grid { marks, Cell }
+import ../paths { Distances }
+import ../survey { Survey }
+import ../worker { Worker }
 
 // A way from `cell` to some work. `charge` is what its hardest trip takes, on top of the reserve.
 data Way { charge: Int, moves: Int, cell: Cell }

@@ -1,5 +1,5 @@
 // A walk over a territory.
-import ./grid { Cell, Layer }
+import ../grid { Cell, Layer }
 
 // Returns a walk from `start` that visits every cell of work that's connected to it in the
 // territory. It follows a spanning tree, with short cuts on the way back. So for a territory of n

@@ -6,10 +6,10 @@
 //
 // A territory that can only grow across work that isn't for its robot waits for all the others, so
 // that it doesn't cut off a robot that could do that work.
-import ./grid { Cell, Layer }
-import ./robot { RobotId }
+import ../grid { Cell, Layer }
+import ../robot { RobotId }
+import ../survey { Survey }
 import ./seeds { Seed }
-import ./survey { Survey }
 
 // A cell has one owner at most, so territories can't overlap.
 pub data Territories { owners: Layer<RobotId?>, seeds: List<Seed> }
