@@ -6,6 +6,7 @@ import ./better_work { finds_no_better_work, no_better_work_is_open }
 import ./floor { counts_strays, is_recorded, is_valid, CheckIn, Floor, Ignored }
 import ./grid { Cell }
 import ./order { is_sound, Order }
+import ./planner/dock_drives
 import ./planner/plan { Plan }
 import ./robot { RobotId }
 import ./worker { Worker }
@@ -53,8 +54,9 @@ pub fn check_in(
   safe = checked(propose(floor, worker), worker, floor, now)
   order = if finds_no_better_work(safe, worker, floor, now) { safe } else { stand_by }
   floor.give(id, order.territory, now)
-  dock = if order.action is :go_to_dock { order.route.last() } else { none }
-  floor.note_drive(id, from: news.reading.position, to: dock)
+
+  // This is only the planner's own note for next time, so it needs no check.
+  floor.robots[id].bound_for = dock_drives.bound_for(order, robot, floor.grid)
   valid_until = robot.order_expiry() else panic("it has just checked in")
   Answer { shift: floor.shift?.number, valid_until, order, ignored }
 }
@@ -134,7 +136,7 @@ pub fn preview(floor: Floor, now: Moment) -> List<(Worker, Order)> {
     }
   }
 
-  division = Plan(floor, now, asking: none)
+  division = Plan(floor, now, :overview)
   division.survey.workers.map(worker => {
     (worker, checked(division.order_for(worker, floor), worker, floor, now))
   })

@@ -104,14 +104,6 @@ pub fn Floor.give(edit self, id: RobotId, territory: [Cell], now: Moment) {
   })
 }
 
-// Notes where a robot's new order leads, if that begins or carries on a drive between two docks.
-pub fn Floor.note_drive(edit self, id: RobotId, from: Cell, to: Cell?) {
-  require @robots.has(id)
-
-  is_between_docks = @grid.is_dock(from) or to == @robots[id].bound_for
-  @robots[id].bound_for = if is_between_docks { to } else { none }
-}
-
 // Whether this room shares a floor cell with one that has another name.
 pub fn Floor.overlaps_other_room(self, name: Str, new: Room) -> Bool {
   claim result == any cell: Cell {

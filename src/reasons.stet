@@ -34,7 +34,7 @@ pub data Cause { reason: CellReason, robot: RobotId? = none }
 
 // Returns what would explain each cell's not having been cleaned by now.
 pub fn causes(floor: Floor, shift: Shift, now: Moment) -> Layer<Cause> {
-  survey = Survey(floor, now)
+  survey = Survey(floor, now, :overview)
   is_closed = floor.closed_cells(now)
   past_walls = floor.reach(_ => false)
   past_closures = floor.reach(cell => is_closed.at(cell))

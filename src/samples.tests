@@ -1,8 +1,11 @@
 // Short ways for tests to set up a floor.
 import ./area { Area }
 import ./closure { Closure }
+import ./dispatch
 import ./floor { CheckIn, Floor }
 import ./grid { Cell }
+import ./order { Order }
+import ./planner/plan { propose }
 import ./robot { Amount, Reading, Robot, RobotId, Status, Usage }
 import ./room { Priority, Room, Surface }
 
@@ -70,4 +73,17 @@ pub fn place(
 ) {
   reading = reading_of(edit floor, id, position, battery_mwh, water_ml, status)
   _ = floor.record(id, CheckIn { reading, cleaned, obstacles })
+}
+
+// Records a check-in, and returns the order that the robot is given.
+pub fn ask(
+  edit floor: Floor,
+  id: RobotId,
+  position: Cell,
+  battery_mwh: Amount = 1_000,
+  water_ml: Amount = 1_000,
+  status: Status = :ready,
+) -> Order {
+  reading = reading_of(edit floor, id, position, battery_mwh, water_ml, status)
+  dispatch.check_in(edit floor, id, CheckIn { reading }, propose).order
 }

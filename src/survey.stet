@@ -6,6 +6,9 @@ import ./robot { RobotId }
 import ./room { Priority, Surface }
 import ./worker { Worker }
 
+// At a check-in, one robot is asking for an order. The view and a report give nothing out.
+pub type Purpose = check_in(asking: RobotId) | overview
+
 pub data Survey {
   is_passable: Layer<Bool>,
   is_work: Layer<Bool>,  // whether a cell is dirty, and has a route to a dock
@@ -14,10 +17,10 @@ pub data Survey {
   moves_to_dock: Distances,
   workers: List<Worker>,  // the robots that are ready
   holders: Layer<RobotId?>,
-  asking: RobotId?,  // the robot that's checking in, whose cells can be shared out again
+  purpose: Purpose,
 }
 
-pub fn Survey.new(floor: Floor, now: Moment, asking: RobotId? = none) -> Survey {
+pub fn Survey.new(floor: Floor, now: Moment, purpose: Purpose) -> Survey {
   is_passable = floor.passable_cells(now)
   moves_to_dock = floor.moves_to_dock(is_passable)
   is_work = moves_to_dock.map((cell, moves) => moves is not none and floor.is_dirty(cell))
@@ -28,17 +31,20 @@ pub fn Survey.new(floor: Floor, now: Moment, asking: RobotId? = none) -> Survey 
 
   holders = is_passable.map((cell, _) => floor.holder(cell, now))
   (surfaces, priorities) = (floor.surfaces(), floor.priorities())
-  Survey { is_passable, is_work, surfaces, priorities, moves_to_dock, workers, holders, asking }
+  Survey { is_passable, is_work, surfaces, priorities, moves_to_dock, workers, holders, purpose }
 }
+
+pub fn Survey.is_asking(self, id: RobotId) -> Bool { @purpose == :check_in(id) }
 
 pub fn Survey.is_work_for(self, cell: Cell, worker: Worker) -> Bool {
   @is_work.at(cell) and worker.surfaces.has(@surfaces.at(cell))
 }
 
-// Returns the robot that this cell can't be taken from, since it wouldn't hear of that.
+// Returns the robot that this cell can't be taken from, since it wouldn't hear of that. The asking
+// robot will, so its own cells can be shared out again.
 pub fn Survey.keeper(self, cell: Cell) -> RobotId? {
-  holder = @holders.at(cell)
-  if holder == @asking { none } else { holder }
+  holder = try @holders.at(cell)
+  if @is_asking(holder) { none } else { holder }
 }
 
 pub fn Survey.is_available(self, cell: Cell, to: RobotId) -> Bool {

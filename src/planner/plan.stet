@@ -4,24 +4,23 @@ import ../floor { Floor }
 import ../grid { Cell }
 import ../order { IdleReason, Order }
 import ../paths { Distances }
-import ../robot { RobotId }
-import ../survey { Survey }
+import ../survey { Purpose, Survey }
 import ../worker { Worker }
-import ./far_work
+import ./dock_drives
 import ./seeds { Seed }
 import ./territories { Territories }
 import ./tours
 
 // The planner's order for a robot whose check-in has just been recorded.
 pub fn propose(floor: Floor, worker: Worker) -> Order {
-  Plan(floor, worker.reading.at, asking: worker.id).order_for(worker, floor)
+  Plan(floor, worker.reading.at, :check_in(worker.id)).order_for(worker, floor)
 }
 
 // One division of the floor among all the robots that are ready.
 pub data Plan { survey: Survey, territories: Territories }
 
-pub fn Plan.new(floor: Floor, now: Moment, asking: RobotId?) -> Plan {
-  survey = Survey(floor, now, asking)
+pub fn Plan.new(floor: Floor, now: Moment, purpose: Purpose) -> Plan {
+  survey = Survey(floor, now, purpose)
   drawn = territories.draw(survey)
   Plan { survey, territories: drawn }
 }
@@ -60,11 +59,18 @@ fn Plan.work_order(self, seed: Seed) -> Order {
 fn Plan.idle_order(self, worker: Worker, floor: Floor) -> Order {
   moves = @survey.moves_from(worker.reading.position)
   reason = @why_idle(worker, floor, moves)
-  if reason is :low_battery and @dock_toward_work(worker, floor, moves) is some(dock) {
-    return drive_to(dock, moves, reason)
+  is_docked = floor.grid.is_dock(worker.reading.position)
+  if reason is :low_battery {
+    next_dock = if is_docked {
+      dock_drives.begin(@survey, worker, moves, @work_to_head_for(worker))
+    } else {
+      dock_drives.carry_on(floor.robots[worker.id], worker, moves)
+    }
+
+    if next_dock is some(dock) { return drive_to(dock, moves, reason) }
   }
 
-  if floor.grid.is_dock(worker.reading.position) { return Order { action: :wait, reason } }
+  if is_docked { return Order { action: :wait, reason } }
 
   docks = moves.cells_where((cell, found) => found is not none and floor.grid.is_dock(cell))
   nearest = docks.min_by(dock => moves.at(dock) else panic("it can be reached"))
@@ -82,21 +88,15 @@ fn drive_to(dock: Cell, moves: Distances, reason: IdleReason) -> Order {
   Order { action: :go_to_dock, reason, route: paths.path_to_start(moves, dock).reversed() }
 }
 
-fn Plan.dock_toward_work(self, worker: Worker, floor: Floor, moves: Distances) -> Cell? {
-  // One that checks in partway carries on, since the nearest dock may be the one that it left.
-  if not floor.grid.is_dock(worker.reading.position) {
-    dock = try floor.robots[worker.id].bound_for
-    return if worker.can_afford(try moves.at(dock), 0) { dock } else { none }
-  }
-
-  // Only the view takes a cell that's drawn as another robot's to be held.
-  work = @territories.owners.cells_where((cell, owner) => {
+// The work that the robot could be given if it were near enough.
+fn Plan.work_to_head_for(self, worker: Worker) -> List<Cell> {
+  @territories.owners.cells_where((cell, owner) => {
+    // A check-in gives out no other robot's territory, but the view shows each as if it were held.
+    is_drawn_as_held = @survey.purpose is :overview and owner is not none
     @survey.is_work_for(cell, worker)
       and @survey.is_available(cell, worker.id)
-      and (owner is none or @survey.asking is not none)
+      and not is_drawn_as_held
   })
-
-  far_work.next_dock(@survey, worker, moves, work)
 }
 
 fn Plan.why_idle(self, worker: Worker, floor: Floor, moves: Distances) -> IdleReason {

@@ -37,7 +37,7 @@ pub fn choose(survey: Survey) -> List<Seed> {
 // When more than one priority is open to the asking robot, it has first pick of the most urgent.
 fn first_to_choose(survey: Survey, tiers: [List<Cell>]) -> RobotId? {
   if tiers.size < 2 { return none }
-  worker = try survey.workers.first_where(worker => worker.id == survey.asking)
+  worker = try survey.workers.first_where(worker => survey.is_asking(worker.id))
   approaches = survey.moves_from(worker.reading.position)
   open = tiers.count(work => work.any(cell => survey.is_open_to(worker, cell, approaches)))
   if open > 1 { worker.id } else { none }
@@ -58,7 +58,7 @@ fn choose_in(survey: Survey, work: [Cell], workers: [Worker], first: RobotId?) -
     rivals = seeds.filter(seed => seed.worker.surfaces.any(surface => worker.surfaces.has(surface)))
     if new_seed(survey, work, worker, rivals) is some(seed) {
       seeds.push(seed)
-    } else if worker.id == survey.asking and new_seed(survey, work, worker, []) is some(seed) {
+    } else if survey.is_asking(worker.id) and new_seed(survey, work, worker, []) is some(seed) {
       // The others would start on all that's open to it, but they may never come for that work.
       seeds.retain(other => other.cell != seed.cell)
       seeds.push(seed)

@@ -3,7 +3,7 @@ import ../samples { add_robot_for, add_room, at, midnight, place, rectangle, run
 
 // Shows each cell's owner by its id.
 fn picture(floor: Floor, now: Moment = midnight) -> List<Text> {
-  owners = draw(Survey(floor, now)).owners
+  owners = draw(Survey(floor, now, :overview)).owners
   floor.grid.draw((cell, tile) => {
     if owners.at(cell) is some(id) { Char(u8('0') + u8(id)) } else { tile.symbol }
   })

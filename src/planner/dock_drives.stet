@@ -1,10 +1,11 @@
 // Leads a robot from dock to dock, to work that's too far from its own.
 //
-// A drive that crosses from one cell to the next is at least as long as the ways from those two to
-// their nearest docks, plus that move, and there's a drive of just that length between those docks.
-// So one search of the cells finds every chain of drives, however many docks there are.
-import ../grid { marks, Cell }
+// `begin` chooses the next dock for a robot that's at one, and `bound_for` is what's saved of that
+// order. If the robot checks in partway, `carry_on` sends it on to the same dock.
+import ../grid { marks, Cell, Grid }
+import ../order { Order }
 import ../paths { Distances }
+import ../robot { Robot }
 import ../survey { Survey }
 import ../worker { Worker }
 
@@ -19,7 +20,11 @@ fn is_better(a: Way, b: Way) -> Bool {
 
 // Of the docks that the robot can drive to with its reserve, returns the one with the best way to
 // any of this work, supposing that each dock refills it to the charge that it has now.
-pub fn next_dock(survey: Survey, worker: Worker, approaches: Distances, work: [Cell]) -> Cell? {
+//
+// A drive that crosses from one cell to the next is at least as long as the ways from those two to
+// their nearest docks, plus that move, and there's a drive of just that length between those docks.
+// So one search of the cells finds every chain of drives, however many docks there are.
+pub fn begin(survey: Survey, worker: Worker, approaches: Distances, work: [Cell]) -> Cell? {
   usage = worker.usage
   last_trips =
     work.map(cell => Way { charge: usage.charge_for(2 * to_dock(survey, cell), 1), moves: 0, cell })
@@ -45,4 +50,19 @@ pub fn next_dock(survey: Survey, worker: Worker, approaches: Distances, work: [C
 
 fn to_dock(survey: Survey, cell: Cell) -> Int {
   survey.moves_to_dock.at(cell) else panic("a cell that leads to work has a route to a dock")
+}
+
+// Returns the dock that a robot's new order leads to, if that order begins or carries on a drive.
+// Any other order ends the drive.
+pub fn bound_for(order: Order, robot: Robot, grid: Grid) -> Cell? {
+  if order.action is not :go_to_dock { return none }
+  (from, to) = (try robot.reading?.position, try order.route.last())
+  if grid.is_dock(from) or to == robot.bound_for { to } else { none }
+}
+
+// Returns the dock that a robot is driving to, if it can still get there with its reserve. Without
+// this it would go to the nearest, which may be the one that it left.
+pub fn carry_on(robot: Robot, worker: Worker, approaches: Distances) -> Cell? {
+  dock = try robot.bound_for
+  if worker.can_afford(try approaches.at(dock), 0) { dock } else { none }
 }
