@@ -136,6 +136,16 @@ test "the robot that asks gets the last urgent cell, though a weaker one is read
   expect ask(edit floor, 1, at(0, 0), battery_mwh: 99).clean == along_top([1, 2, 3])
 }
 
+test "the robot that asks only starts nearer than a weaker one if lesser work is open to it too" {
+  var floor = running(["D....."])
+  add_room(edit floor, rectangle(1, 0, 4), priority: :high)
+  has_lesser_work = each(true, false)
+  if not has_lesser_work { shut(edit floor, at(5, 0)) }
+  place(edit floor, 1, at(0, 0), battery_mwh: 99)
+  expect ask(edit floor, 2, at(0, 0)).clean
+    == along_top(if has_lesser_work { [1, 2] } else { [3, 4] })
+}
+
 test "a robot leaves its own work for a room that has become more urgent" {
   var floor = running(["D....."])
   expect ask(edit floor, 1, at(0, 0), water_ml: 2).clean == along_top([1, 2])
