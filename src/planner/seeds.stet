@@ -16,6 +16,14 @@ pub fn Seed.is_to_clean(self, cell: Cell, survey: Survey) -> Bool {
 
 // Each worker is seeded in the highest priority that has a cell left for it. One that can't afford
 // to clean any cell gets no seed.
+//
+// The weakest choose first, so that they get the nearest work. But at a check-in, the others' seeds
+// are only a guess, and mustn't cost the asking robot work that's open to it. So it's favored in
+// one of two ways, by how many priorities are open to it:
+// - If several are, it could be pushed down to a lower one, so it has `first_pick`. Taking over a
+//   seed would prevent that too, but it would often start at the far end of the urgent work.
+// - If just one is, it could be left idle. It keeps its turn, so that weaker robots still get the
+//   nearest work, and only if they leave it none does it `take_over_seed`.
 pub fn choose(survey: Survey) -> List<Seed> {
   var tiers = Priority.all.map(_ => List<Cell>())
   for cell in survey.is_work.cells_where((_, is_work) => is_work) {
@@ -24,7 +32,7 @@ pub fn choose(survey: Survey) -> List<Seed> {
 
   tiers.retain(work => not work.is_empty())
 
-  first = first_to_choose(survey, tiers)
+  first = first_pick(survey, tiers)
   var seeds = List<Seed>()
   for work in tiers {
     unseeded = survey.workers.filter(worker => not seeds.any(seed => seed.worker.id == worker.id))
@@ -34,8 +42,9 @@ pub fn choose(survey: Survey) -> List<Seed> {
   seeds
 }
 
-// When more than one priority is open to the asking robot, it has first pick of the most urgent.
-fn first_to_choose(survey: Survey, tiers: [List<Cell>]) -> RobotId? {
+// Returns the asking robot, if more than one priority is open to it. This keeps the rule that a
+// robot's work has the highest priority that's open to it.
+fn first_pick(survey: Survey, tiers: [List<Cell>]) -> RobotId? {
   if tiers.size < 2 { return none }
   worker = try survey.workers.first_where(worker => survey.is_asking(worker.id))
   approaches = survey.moves_from(worker.reading.position)
@@ -53,19 +62,25 @@ fn choose_in(survey: Survey, work: [Cell], workers: [Worker], first: RobotId?) -
     }
   }
 
-  // After `first`, the weakest go first, so that they get the nearest work.
   for worker in newcomers.sorted_by(worker => (worker.id != first, worker.capacity())) {
     rivals = seeds.filter(seed => seed.worker.surfaces.any(surface => worker.surfaces.has(surface)))
     if new_seed(survey, work, worker, rivals) is some(seed) {
       seeds.push(seed)
-    } else if survey.is_asking(worker.id) and new_seed(survey, work, worker, []) is some(seed) {
-      // The others would start on all that's open to it, but they may never come for that work.
-      seeds.retain(other => other.cell != seed.cell)
-      seeds.push(seed)
+    } else if survey.is_asking(worker.id) {
+      take_over_seed(edit seeds, survey, work, worker)
     }
   }
 
   seeds
+}
+
+// If any of this work is open to the worker, gives it the nearest, though that's another's seed.
+// This keeps the rule that a ready robot isn't left idle while a cell is open to it, since the
+// other robot may never come for that work.
+fn take_over_seed(edit seeds: List<Seed>, survey: Survey, work: [Cell], worker: Worker) {
+  seed = new_seed(survey, work, worker, earlier: []) else return
+  seeds.retain(other => other.cell != seed.cell)
+  seeds.push(seed)
 }
 
 // A robot that's partway through a territory carries on from the nearest of its cells.
@@ -74,9 +89,9 @@ fn seed_in_own_work(survey: Survey, work: [Cell], worker: Worker) -> Seed? {
   if own.is_empty() { return none }
 
   approaches = survey.moves_from(worker.reading.position)
-  best(worker, own.filter_map(cell => {
+  clearest_then_nearest(worker, own.filter_map(cell => {
     if not survey.is_open_to(worker, cell, approaches) { return none }
-    Option { cell, trip: try survey.trip(approaches, cell), approach: try approaches.at(cell) }
+    Candidate { cell, trip: try survey.trip(approaches, cell), approach: try approaches.at(cell) }
   }))
 }
 
@@ -95,26 +110,33 @@ fn new_seed(survey: Survey, work: [Cell], worker: Worker, earlier: [Seed]) -> Se
   gaps = paths.distances(survey.is_passable, taken)
   work_gaps =
     work.filter_map(cell => if survey.is_work_for(cell, worker) { gaps.at(cell) } else { none })
-  room = room_needed(work_gaps, earlier)
+  clearance = clearance_needed(work_gaps, earlier)
 
-  best(worker, work.filter_map(cell => {
+  clearest_then_nearest(worker, work.filter_map(cell => {
     if gaps.at(cell) == 0 or not survey.is_open_to(worker, cell, approaches) { return none }
     trip = try survey.trip(approaches, cell)
-    gap = if worker.can_afford(2 * trip, 1) { min(gaps.at(cell) else room, room) } else { 0 }
-    Option { cell, trip, approach: try approaches.at(cell), gap }
+    gap = if worker.can_afford(2 * trip, 1) {
+      min(gaps.at(cell) else clearance, clearance)
+    } else {
+      0
+    }
+
+    Candidate { cell, trip, approach: try approaches.at(cell), gap }
   }))
 }
 
-data Option { cell: Cell, trip: Int, approach: Int, gap: Int = 0 }
+// A cell that could be a robot's seed. `approach` is the moves that it takes to get there, and
+// `gap` is its distance from the earlier seeds, as far as that's of any use.
+data Candidate { cell: Cell, trip: Int, approach: Int, gap: Int = 0 }
 
-fn best(worker: Worker, options: [Option]) -> Seed? {
-  chosen = try options.min_by(option => (-option.gap, option.approach))
+fn clearest_then_nearest(worker: Worker, candidates: [Candidate]) -> Seed? {
+  chosen = try candidates.min_by(candidate => (-candidate.gap, candidate.approach))
   Seed { worker, cell: chosen.cell, trip: chosen.trip }
 }
 
 // Given how far each cell of work is from these seeds, returns a distance that's beyond all that
 // their robots can clean.
-fn room_needed(take gaps: List<Int>, seeds: [Seed]) -> Int {
+fn clearance_needed(take gaps: List<Int>, seeds: [Seed]) -> Int {
   gaps.sort_by_int(gap => gap)
   farthest = gaps.first_items(seeds.sum(seed => seed.worker.capacity())).last() else return 0
   farthest + 1
