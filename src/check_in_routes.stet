@@ -6,8 +6,9 @@ import server/http { Request, Response, SignedIn }
 import server/saved_state { Tx }
 import server/verbs { Verbs }
 import ./access { Person }
+import ./check_ins { counts_strays, is_recorded, is_valid, BadCheckIn, CheckIn }
 import ./dispatch { can_be_followed, lasts_its_minutes, leaves_no_better_work, Answer }
-import ./floor { counts_strays, is_recorded, is_valid, BadCheckIn, CheckIn, Floor }
+import ./floor { Floor }
 import ./grid { Cell }
 import ./order { Order }
 import ./planner/plan

@@ -3,7 +3,8 @@
 // better_work.stet.
 import json { Json }
 import ./better_work { finds_no_better_work, no_better_work_is_open }
-import ./floor { counts_strays, is_recorded, is_valid, CheckIn, Floor, Ignored }
+import ./check_ins { counts_strays, is_recorded, is_valid, CheckIn, Ignored }
+import ./floor { Floor }
 import ./grid { Cell }
 import ./order { is_sound, Order }
 import ./planner/dock_drives
@@ -48,7 +49,7 @@ pub fn check_in(
   }
 
   now = news.reading.at
-  ignored = floor.record(id, news)
+  ignored = check_ins.record(edit floor, id, news)
   robot = floor.robots.get(id) else panic("the robot is on this floor")
   worker = Worker { id, usage: robot.usage, surfaces: robot.surfaces, reading: news.reading }
   safe = checked(propose(floor, worker), worker, floor, now)

@@ -1,10 +1,9 @@
 // All that's known about one floor, and the events that change it. Nothing here uses a port.
-import json { Json }
 import ./area { Area }
 import ./closure { Closure }
 import ./grid { marks, Cell, Grid, Layer }
 import ./paths { Distances }
-import ./robot { OrderMinutes, Reading, Robot, RobotId }
+import ./robot { OrderMinutes, Robot, RobotId }
 import ./room { Priority, Room, Surface }
 import ./shift { Shift }
 
@@ -183,7 +182,7 @@ fn Floor.note_closed_cells(edit self, now: Moment) {
 
 pub fn Floor.reopen(edit self, id: Str) { @closures.retain((other, _) => other != id) }
 
-fn Floor.note_obstacles(edit self, cells: [Cell], seen_at: Moment) {
+pub fn Floor.note_obstacles(edit self, cells: [Cell], seen_at: Moment) {
   claim every cell: Cell {
     @obstacles.get(cell) == if cells.has(cell) { some(seen_at) } else { (old @obstacles).get(cell) }
   }
@@ -276,135 +275,4 @@ pub fn Floor.end_shift(edit self) { @shift = none }
 // Whether the running shift has yet to clean this cell.
 pub fn Floor.is_dirty(self, cell: Cell) -> Bool {
   @shift is some(shift) and @grid.is_floor(cell) and not shift.is_cleaned(cell)
-}
-
-pub data CheckIn {
-  reading: Reading,
-  cleaned: List<Cell> = [],
-  shift: Int? = none,  // the shift that those were cleaned for, if the robot says
-  obstacles: List<Cell> = [],
-}
-
-// Sensors see walls, and brushes run over docks.
-fn CheckIn.without_strays(self, grid: Grid) -> CheckIn {
-  claim every cell: Cell {
-    result.cleaned.has(cell) == (@cleaned.has(cell) and grid.is_floor(cell))
-  }
-
-  claim every cell: Cell {
-    result.obstacles.has(cell) == (@obstacles.has(cell) and not grid.is_wall(cell))
-  }
-
-  cleaned = @cleaned.filter(cell => grid.is_floor(cell))
-  obstacles = @obstacles.filter(cell => not grid.is_wall(cell))
-  CheckIn { ..self, cleaned, obstacles }
-}
-
-// How many entries of each of a check-in's lists were strays.
-pub data Ignored is Json { cleaned: Size, obstacles: Size }
-
-pub spec fn counts_strays(ignored: Ignored, check_in: CheckIn, grid: Grid) -> Bool {
-  ignored.cleaned == check_in.cleaned.count(cell => not grid.is_floor(cell))
-    and ignored.obstacles
-      == check_in.obstacles.count(cell => not (grid.is_floor(cell) or grid.is_dock(cell)))
-}
-
-pub type BadCheckIn = out_of_order(last_sequence: Int) | position_in_wall
-
-// The check-in is the robot's newest, and from a cell where it could be, whatever cells it lists.
-pub spec fn is_valid(check_in: CheckIn, id: RobotId, floor: Floor) -> Bool {
-  Reading { sequence, position, .. } = check_in.reading
-  if floor.robots.get(id)?.reading is some(last) and last.sequence >= sequence { return false }
-  floor.grid.is_floor(position) or floor.grid.is_dock(position)
-}
-
-// `floor` has all that the robot said in this check-in, all that `was` had, and no other news.
-// Only floor counts as cleaned, and only floor and docks can have obstacles. A robot that isn't
-// stuck says that its own cell has none, unless it lists it.
-pub spec fn is_recorded(check_in: CheckIn, id: RobotId, was: Floor, floor: Floor) -> Bool {
-  Floor { given_to, robots, obstacles, shift, .. } = floor
-  identical(floor, Floor { ..was, given_to, robots, obstacles, shift })
-    and has_reading(check_in, id, was, floor)
-    and has_obstacles(check_in, was, floor)
-    and has_cleaning(check_in, id, was, floor)
-}
-
-spec fn has_reading(check_in: CheckIn, id: RobotId, was: Floor, floor: Floor) -> Bool {
-  was.robots.get(id) is some(robot)
-    and floor.robots.get(id) is some(saved)
-    and saved == Robot {
-      ..robot,
-      reading: check_in.reading,
-      last_order_minutes: robot.order_minutes,
-      shifts_seen: was.shifts_started,
-      bound_for: saved.bound_for,
-    }
-    and every other: RobotId {
-      other == id or floor.robots.get(other) == was.robots.get(other)
-    }
-}
-
-spec fn has_obstacles(check_in: CheckIn, was: Floor, floor: Floor) -> Bool {
-  Reading { at, position, status, .. } = check_in.reading
-  every cell: Cell {
-    is_seen = check_in.obstacles.has(cell) and (was.grid.is_floor(cell) or was.grid.is_dock(cell))
-    is_disproved = cell == position and status is not :stuck
-    floor.obstacles.get(cell)
-      == if is_seen { some(at) } else if is_disproved { none } else { was.obstacles.get(cell) }
-  }
-}
-
-spec fn has_cleaning(check_in: CheckIn, id: RobotId, was: Floor, floor: Floor) -> Bool {
-  earlier = was.shift else return floor.shift is none
-  is_late = was.robots.get(id) is some(robot) and earlier.began_after_last_check_in(robot)
-  is_for_this_shift = check_in.shift == earlier.number or (check_in.shift is none and not is_late)
-  floor.shift is some(shift) and shift.number == earlier.number and every cell: Cell {
-    is_listed_floor = check_in.cleaned.has(cell) and was.grid.is_floor(cell)
-    is_new = is_for_this_shift and is_listed_floor and not earlier.is_cleaned(cell)
-    shift.cleaned_by(cell) == if is_new { some(id) } else { earlier.cleaned_by(cell) }
-  }
-}
-
-pub fn Floor.record(edit self, id: RobotId, check_in: CheckIn) -> Ignored {
-  require @robots.has(id)
-  claim succeeds == is_valid(check_in, id, old self)
-  claim if succeeds { is_recorded(check_in, id, old self, self) } else { identical(self, old self) }
-  claim if succeeds { counts_strays(result, check_in, @grid) }
-  claim identical(@given_to, old @given_to)
-
-  reading = check_in.reading
-  var robot = @robots.get(id) else panic("the robot is on this floor")
-
-  // A check-in that was delayed would replace a reading with an older one.
-  if robot.reading is some(last) and reading.sequence <= last.sequence {
-    fail BadCheckIn.out_of_order(last.sequence)
-  }
-
-  if @grid.is_wall(reading.position) { fail BadCheckIn.position_in_wall }
-
-  CheckIn { cleaned, obstacles, .. } = check_in.without_strays(@grid)
-  ignored = Ignored {
-    cleaned: check_in.cleaned.size - cleaned.size,
-    obstacles: check_in.obstacles.size - obstacles.size,
-  }
-
-  is_late = @shift?.began_after_last_check_in(robot) == true
-  robot.reading = reading
-  robot.last_order_minutes = robot.order_minutes
-  robot.shifts_seen = @shifts_started
-  @robots[id] = robot
-  @note_obstacles(obstacles, reading.at)
-  if reading.status is not :stuck and not obstacles.has(reading.position) {
-    @clear_obstacle(reading.position)
-  }
-
-  edit shift = @shift else return ignored
-  shift.crew[id] = robot
-
-  // Cleaning that was done for an earlier shift says nothing about tonight.
-  if check_in.shift == shift.number or (check_in.shift is none and not is_late) {
-    shift.mark_cleaned(cleaned, by: id)
-  }
-
-  ignored
 }

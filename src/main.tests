@@ -3,8 +3,8 @@ import json
 import server/scenarios
 import server/verbs { Verbs }
 import ./check_in_routes { NewCheckIn }
+import ./check_ins { CheckIn }
 import ./dispatch
-import ./floor { CheckIn }
 import ./order { Order }
 import ./planner/plan { propose }
 import ./robot { Reading }

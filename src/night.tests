@@ -2,9 +2,10 @@
 // this file's own record of the world and of what each robot was told, and not the service's.
 import random
 import ./area { Area }
+import ./check_ins { CheckIn, Ignored }
 import ./closure { Closure }
 import ./dispatch { Answer }
-import ./floor { max_robots, CheckIn, Floor, Ignored }
+import ./floor { max_robots, Floor }
 import ./grid { Cell }
 import ./order { Order }
 import ./planner/plan { propose }

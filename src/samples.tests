@@ -1,8 +1,9 @@
 // Short ways for tests to set up a floor.
 import ./area { Area }
+import ./check_ins { CheckIn }
 import ./closure { Closure }
 import ./dispatch
-import ./floor { CheckIn, Floor }
+import ./floor { Floor }
 import ./grid { Cell }
 import ./order { Order }
 import ./planner/plan { propose }
@@ -72,7 +73,7 @@ pub fn place(
   obstacles: List<Cell> = [],
 ) {
   reading = reading_of(edit floor, id, position, battery_mwh, water_ml, status)
-  _ = floor.record(id, CheckIn { reading, cleaned, obstacles })
+  _ = check_ins.record(edit floor, id, CheckIn { reading, cleaned, obstacles })
 }
 
 // Records a check-in, and returns the order that the robot is given.
