@@ -3,6 +3,7 @@ import json { Json }
 import ./floor { Floor }
 import ./grid { Cell, Grid }
 import ./robot { Reading, Robot, RobotId }
+import ./shift { Shift }
 
 pub data CheckIn {
   reading: Reading,
@@ -28,41 +29,52 @@ pub fn record(edit floor: Floor, id: RobotId, check_in: CheckIn) -> Ignored {
   claim if succeeds { counts_strays(result, check_in, floor.grid) }
   claim identical(floor.given_to, old floor.given_to)
 
-  reading = check_in.reading
-  var robot = floor.robots.get(id) else panic("the robot is on this floor")
+  // Whether the check-in is in order, and which shift it's for, go by the robot's previous one.
+  previous = floor.robots.get(id) else panic("the robot is on this floor")
+  if refusal(check_in.reading, previous, floor.grid) is some(bad) { fail bad }
 
+  news = check_in.without_strays(floor.grid)
+  record_reading(edit floor, id, news.reading)
+  record_obstacles(edit floor, news)
+  if edit floor.shift is some(shift) and news.is_for(shift, previous) {
+    shift.mark_cleaned(news.cleaned, by: id)
+  }
+
+  Ignored {
+    cleaned: check_in.cleaned.size - news.cleaned.size,
+    obstacles: check_in.obstacles.size - news.obstacles.size,
+  }
+}
+
+fn refusal(reading: Reading, previous: Robot, grid: Grid) -> BadCheckIn? {
   // A check-in that was delayed would replace a reading with an older one.
-  if robot.reading is some(last) and reading.sequence <= last.sequence {
-    fail BadCheckIn.out_of_order(last.sequence)
+  if previous.reading is some(last) and reading.sequence <= last.sequence {
+    return :out_of_order(last.sequence)
   }
 
-  if floor.grid.is_wall(reading.position) { fail BadCheckIn.position_in_wall }
+  if grid.is_wall(reading.position) { :position_in_wall } else { none }
+}
 
-  CheckIn { cleaned, obstacles, .. } = check_in.without_strays(floor.grid)
-  ignored = Ignored {
-    cleaned: check_in.cleaned.size - cleaned.size,
-    obstacles: check_in.obstacles.size - obstacles.size,
-  }
-
-  is_late = floor.shift?.began_after_last_check_in(robot) == true
+fn record_reading(edit floor: Floor, id: RobotId, reading: Reading) {
+  var robot = floor.robots.get(id) else panic("the robot is on this floor")
   robot.reading = reading
   robot.last_order_minutes = robot.order_minutes
   robot.shifts_seen = floor.shifts_started
   floor.robots[id] = robot
-  floor.note_obstacles(obstacles, reading.at)
-  if reading.status is not :stuck and not obstacles.has(reading.position) {
-    floor.clear_obstacle(reading.position)
-  }
+  if edit floor.shift is some(shift) { shift.crew[id] = robot }
+}
 
-  edit shift = floor.shift else return ignored
-  shift.crew[id] = robot
+// A robot that isn't stuck shows that its own cell is clear, unless it says otherwise.
+fn record_obstacles(edit floor: Floor, news: CheckIn) {
+  Reading { at, position, status, .. } = news.reading
+  floor.note_obstacles(news.obstacles, at)
+  if status is not :stuck and not news.obstacles.has(position) { floor.clear_obstacle(position) }
+}
 
-  // Cleaning that was done for an earlier shift says nothing about tonight.
-  if check_in.shift == shift.number or (check_in.shift is none and not is_late) {
-    shift.mark_cleaned(cleaned, by: id)
-  }
-
-  ignored
+// Cleaning that was done for an earlier shift says nothing about this one. `previous` has to be the
+// robot as it was before this check-in, since afterward it has always seen the running shift.
+fn CheckIn.is_for(self, shift: Shift, previous: Robot) -> Bool {
+  @shift == shift.number or (@shift is none and not shift.began_after_last_check_in(previous))
 }
 
 // Sensors see walls, and brushes run over docks.
